@@ -1,0 +1,61 @@
+// The dimensions of a part, on the old drawing and the new one, and how they're cut.
+
+import ./routing { OperationNumber }
+
+// Four places, since ISO 286 has tolerances such as js6 that end in half a micrometre.
+pub type Mm = Decimal(4)
+
+// The bound of a kilometre only keeps sums of lengths from overflowing.
+pub type Length = Mm where 0 <= it <= 1_000_000
+pub type Deviation = Mm where -1_000_000 <= it <= 1_000_000
+
+// The sizes from min to max, including both.
+pub data Range { min: Mm, max: Mm } where min <= max, "min is above max"
+
+pub fn Range.is_within(self, other: Range) -> Bool { other.min <= @min and @max <= other.max }
+
+// A size as a drawing gives it. 40 h6 is a nominal 40, with deviations of 0 and -0.016.
+pub data Toleranced { nominal: Length, upper: Deviation, lower: Deviation }
+  where lower <= upper, "the lower deviation is above the upper one"
+
+pub fn Toleranced.limits(self) -> Range { Range { min: @nominal + @lower, max: @nominal + @upper } }
+
+pub type Feature =
+  | outer     // Cutting makes it smaller, as with a shaft's diameter.
+  | inner     // Cutting makes it larger, as with a bore or a slot.
+  | position  // Cutting fixes it for good, as with the distance between two holes.
+
+// What one operation does to one dimension. Its lengths are changes in the dimension itself, so on
+// a diameter they count both sides.
+pub data Cut {
+  operation: OperationNumber,
+  leaves: Length = 0,           // the stock that it leaves for later cuts
+  min_stock: Length = 0,        // the stock that it needs to clean up the surface before it
+  max_removal: Length? = none,  // the most that one run can take off, if there's a limit
+}
+
+pub data Dimension {
+  name: Text,
+  kind: Feature,
+  before: Toleranced,   // on the old drawing
+  revised: Toleranced,  // on the new drawing
+  blank: Length = 0,    // its size before the first cut, which is 0 for a hole in solid metal
+  cuts: List<Cut>,      // in the order of their operations
+}
+
+// The sizes that a cut leaves when it works to the old drawing.
+pub fn Dimension.size_left_by(self, cut: Cut) -> Range {
+  limits = @before.limits()
+  match @kind {
+    :outer => Range { min: limits.min + cut.leaves, max: limits.max + cut.leaves }
+    :inner => Range { min: limits.min - cut.leaves, max: limits.max - cut.leaves }
+    :position => limits
+  }
+}
+
+// The sizes that good parts may have once they've been through operation `after`. A position has
+// none until it's cut.
+pub fn Dimension.size_after(self, after: OperationNumber) -> Range? {
+  if @cuts.last_where(cut => cut.operation <= after) is some(cut) { return @size_left_by(cut) }
+  if @kind == :position { none } else { Range { min: @blank, max: @blank } }
+}

@@ -1,0 +1,37 @@
+// The sequence of operations that makes a part, and what hardening does to it.
+
+pub type Euros = Decimal(2)
+pub type Minutes = Decimal(2)
+pub type Cost = Euros where it >= 0
+pub type Time = Minutes where it >= 0
+
+// Operations are numbered in the order that they run, as on a route card: 10, 20, 30.
+pub type OperationNumber = Int where it >= 1
+
+pub type Process =
+  | soft  // It cuts only unhardened metal, as sawing, turning and drilling do.
+  | hard  // It cuts hardened metal too, as grinding and spark erosion do.
+  | harden
+  | finish  // It cuts nothing, and has to follow any cut again, as coating and inspection do.
+
+pub data Operation {
+  number: OperationNumber,
+  name: Text,
+  kind: Process,
+  part_cost: Cost,
+  part_minutes: Time,
+  setup_cost: Cost = 0,
+  setup_minutes: Time = 0,
+}
+
+// Whether parts that have been through operation `after` are hard.
+pub fn is_hardened(operations: [Operation], after: OperationNumber) -> Bool {
+  operations.any(operation => operation.kind == :harden and operation.number <= after)
+}
+
+pub table can_repeat(kind: Process, is_hard: Bool) -> Bool {
+  :soft            | false => true
+  :soft            | true  => false
+  :harden          | _     => false
+  :hard or :finish | _     => true
+}

@@ -1,0 +1,67 @@
+// A hardened shaft, for the tests to revise.
+
+import ./drawing { Cut, Deviation, Dimension, Length, Mm, Range, Toleranced }
+import ./routing { Cost, Operation, OperationNumber, Process, Time }
+
+pub const saw = 10
+pub const turn = 20
+pub const drill = 30
+pub const harden = 40
+pub const grind = 50
+pub const inspect = 60
+
+pub fn operations() -> List<Operation> {
+  [
+    operation(saw, "Saw", :soft, 1.50, 2, 10, 10),
+    operation(turn, "Turn", :soft, 12, 8, 60, 45),
+    operation(drill, "Drill", :soft, 4, 3, 30, 20),
+    operation(harden, "Harden", :harden, 3, 0, 80, 0),
+    operation(grind, "Grind", :hard, 9, 6, 50, 30),
+    operation(inspect, "Inspect", :finish, 2, 1.5, 0, 0),
+  ]
+}
+
+fn operation(
+  number: OperationNumber,
+  name: Str,
+  kind: Process,
+  part_cost: Cost,
+  part_minutes: Time,
+  setup_cost: Cost,
+  setup_minutes: Time,
+) -> Operation {
+  Operation { number, name, kind, part_cost, part_minutes, setup_cost, setup_minutes }
+}
+
+pub fn size(nominal: Length, upper: Deviation, lower: Deviation) -> Toleranced {
+  Toleranced { nominal, upper, lower }
+}
+
+pub fn range(min: Mm, max: Mm) -> Range { Range { min, max } }
+
+// It was 40 h6, turned from 45 mm bar and ground after hardening.
+pub fn journal(revised: Toleranced) -> Dimension {
+  Dimension {
+    name: "journal",
+    kind: :outer,
+    before: size(40, 0, -0.016),
+    revised,
+    blank: 45,
+    cuts: [
+      Cut { operation: turn, leaves: 0.3 },
+      Cut { operation: grind, min_stock: 0.1, max_removal: 0.5 },
+    ],
+  }
+}
+
+// It was 10 +0.1, drilled from solid and never cut again.
+pub fn bore(revised: Toleranced) -> Dimension {
+  before = size(10, 0.1, 0)
+  Dimension { name: "bore", kind: :inner, before, revised, cuts: [Cut { operation: drill }] }
+}
+
+// It was 25 ±0.1.
+pub fn pitch(revised: Toleranced) -> Dimension {
+  before = size(25, 0.1, -0.1)
+  Dimension { name: "pitch", kind: :position, before, revised, cuts: [Cut { operation: drill }] }
+}
