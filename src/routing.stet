@@ -35,3 +35,13 @@ pub table can_repeat(kind: Process, is_hard: Bool) -> Bool {
   :harden          | _     => false
   :hard or :finish | _     => true
 }
+
+// Whether an operation can be run an extra time on parts that have been through operation `after`.
+pub fn can_run_again(
+  operations: [Operation],
+  number: OperationNumber,
+  after: OperationNumber,
+) -> Bool {
+  is_hard = is_hardened(operations, after)
+  operations.all(operation => operation.number != number or can_repeat(operation.kind, is_hard))
+}

@@ -1,0 +1,68 @@
+// Decides whether one dimension of a started part can still be made to the new drawing.
+
+import ./drawing { Cut, Dimension, Mm, Range }
+import ./routing { Operation, OperationNumber }
+
+pub table Reason   | text: Str {
+  too_little_metal | "too little metal is left"
+  misplaced        | "a position can't be moved"
+  hardened         | "it can't be cut that far after hardening"
+  too_much_metal   | "the operations can't remove that much"
+}
+
+pub type Fit =
+  | fits              // The operations that are still ahead, if any, will bring it to size.
+  | recut(List<Cut>)  // It will fit if each of these cuts is run one extra time.
+  | scrap(Reason)
+
+// Judges parts that have been through operation `after`. They may be anywhere in `size`, so the
+// answer holds for the worst of them.
+pub fn judge(
+  dimension: Dimension,
+  size: Range,
+  operations: [Operation],
+  after: OperationNumber,
+) -> Fit {
+  wanted = dimension.revised.limits()
+  stock = stock_between(dimension.kind, size, wanted)
+    else return if size.is_within(wanted) { :fits } else { :scrap(:misplaced) }
+
+  ahead = dimension.cuts.filter(cut => cut.operation > after)
+  if stock.spare < ahead.sum(cut => cut.min_stock) { return :scrap(:too_little_metal) }
+  if can_remove(ahead, stock.excess) { return :fits }
+
+  // A roughing cut is no use unless the finer cuts after it can be repeated too.
+  done = dimension.cuts.filter(cut => cut.operation <= after)
+  ruled_out =
+    done.find_last_where(cut => not routing.can_run_again(operations, cut.operation, after))
+  repeatable = if ruled_out is some(at) { done[at + 1..] } else { done[..] }
+
+  // Going back comes first, since it spares a slow finishing operation from taking off the bulk.
+  options = repeatable.reversed()
+    + ahead.filter(cut => routing.can_run_again(operations, cut.operation, after))
+  for count in 1..=options.size {
+    if can_remove(ahead + options[..count], stock.excess) { return :recut(options[..count]) }
+  }
+
+  :scrap(if ruled_out is none { :too_much_metal } else { :hardened })
+}
+
+// The metal between some parts and the sizes that are wanted. Either amount may be negative.
+pub data Stock {
+  spare: Mm,   // the most that can come off the leanest part
+  excess: Mm,  // the least that has to come off the fullest part
+}
+
+// Returns none for a position, which removing metal doesn't change.
+pub fn stock_between(kind: drawing.Feature, size: Range, wanted: Range) -> Stock? {
+  match kind {
+    :outer => Stock { spare: size.min - wanted.min, excess: size.max - wanted.max }
+    :inner => Stock { spare: wanted.max - size.max, excess: wanted.min - size.min }
+    :position => none
+  }
+}
+
+// Whether one run of each of these cuts is enough to take off `amount`.
+fn can_remove(cuts: [Cut], amount: Mm) -> Bool {
+  cuts.any(cut => cut.max_removal is none) or cuts.sum(cut => cut.max_removal else 0) >= amount
+}

@@ -1,0 +1,70 @@
+import ./samples { bore, drill, grind, harden, inspect, journal, pitch, saw, size, turn }
+
+// Says what becomes of good parts after an operation, as in "recut [20]".
+fn outcome(dimension: Dimension, after: OperationNumber) -> Text {
+  current = dimension.size_after(after) else panic("the tests only judge what has a size")
+  match judge(dimension, current, samples.operations(), after) {
+    :fits => "fits"
+    :recut(cuts) => "recut {cuts.map(cut => cut.operation)}"
+    :scrap(reason) => "{reason.name}"
+  }
+}
+
+fn h6(nominal: drawing.Length) -> Dimension { journal(size(nominal, 0, -0.016)) }
+
+test "the same tolerance or a wider one fits at every stage" {
+  after = each(saw, turn, drill, harden, grind, inspect)
+  expect outcome(h6(40), after) == "fits"
+  expect outcome(journal(size(40, 0.1, -0.1)), after) == "fits"
+}
+
+test "grinding that's still ahead absorbs a small change, up to its limits" {
+  expect outcome(h6(each(39.8, 40.2)), each(turn, harden)) == "fits"
+  expect outcome(h6(40.2001), turn) == "too_little_metal"
+  expect outcome(h6(39.7999), turn) == "recut [20]"
+}
+
+test "a ground shaft can shrink, but can't grow" {
+  expect outcome(h6(each(39.9999, 39.5)), grind) == "recut [50]"
+  expect outcome(h6(40.0001), grind) == "too_little_metal"
+}
+
+test "a tighter tolerance is judged by the worst part" {
+  expect outcome(journal(size(40, -0.005, -0.016)), grind) == "recut [50]"
+  expect outcome(journal(size(40, 0, -0.011)), grind) == "too_little_metal"
+}
+
+test "hardening rules out turning, and leaves what one more grinding can take" {
+  expect outcome(h6(30), drill) == "recut [20]"
+  expect outcome(h6(39.3), harden) == "recut [50]"
+  expect outcome(h6(39.2999), harden) == "hardened"
+  expect outcome(h6(39.4999), grind) == "hardened"
+}
+
+test "a drilled bore can grow until it's hardened, and can never shrink" {
+  expect outcome(bore(size(12, 0.1, 0)), drill) == "recut [30]"
+  expect outcome(bore(size(12, 0.1, 0)), each(harden, inspect)) == "hardened"
+  expect outcome(bore(size(8, 0.1, 0)), turn) == "fits"
+  expect outcome(bore(size(8, 0.1, 0)), drill) == "too_little_metal"
+}
+
+test "a position that's been cut either fits or is scrap" {
+  expect outcome(pitch(size(25.1, 0.2, -0.2)), drill) == "fits"
+  expect outcome(pitch(size(each(24.9, 25.1), 0.1, -0.1)), drill) == "misplaced"
+}
+
+test "a blank that's too small is scrap before it's cut" {
+  expect outcome(h6(44.9), saw) == "fits"
+  expect outcome(h6(45), saw) == "too_little_metal"
+}
+
+test "a soft part goes back as far as it has to, and through every finer cut" {
+  var dimension = h6(39)
+  dimension.cuts[0].max_removal = 5
+  soft = samples.operations().filter(operation => operation.kind != :harden)
+  ground = samples.range(39.984, 40)
+  expect judge(dimension, ground, soft, grind) == :recut(dimension.cuts.reversed())
+
+  dimension.revised = size(34.4, 0, -0.016)
+  expect judge(dimension, ground, soft, grind) == :scrap(:too_much_metal)
+}
