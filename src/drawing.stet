@@ -59,3 +59,8 @@ pub fn Dimension.size_after(self, after: OperationNumber) -> Range? {
   if @cuts.last_where(cut => cut.operation <= after) is some(cut) { return @size_left_by(cut) }
   if @kind == :position { none } else { Range { min: @blank, max: @blank } }
 }
+
+// Whether it has had all of its cuts once it's been through operation `after`.
+pub fn Dimension.is_finished(self, after: OperationNumber) -> Bool {
+  @cuts.all(cut => cut.operation <= after)
+}

@@ -1,6 +1,7 @@
 // A hardened shaft, for the tests to revise.
 
 import ./drawing { Cut, Deviation, Dimension, Length, Mm, Range, Toleranced }
+import ./job { Group, Job }
 import ./routing { Cost, Operation, OperationNumber, Process, Time }
 
 pub const saw = 10
@@ -64,4 +65,19 @@ pub fn bore(revised: Toleranced) -> Dimension {
 pub fn pitch(revised: Toleranced) -> Dimension {
   before = size(25, 0.1, -0.1)
   Dimension { name: "pitch", kind: :position, before, revised, cuts: [Cut { operation: drill }] }
+}
+
+// The shaft with nothing revised yet, and a different number of parts at each stage.
+pub fn shaft() -> Job {
+  Job {
+    blank_cost: 7,
+    operations: operations(),
+    dimensions: [journal(size(40, 0, -0.016)), bore(size(10, 0.1, 0)), pitch(size(25, 0.1, -0.1))],
+    groups: [
+      Group { after: saw, good: 30 },
+      Group { after: drill, good: 20, rejects: 1 },
+      Group { after: harden, good: 10 },
+      Group { after: inspect, good: 5, rejects: 2 },
+    ],
+  }
 }
