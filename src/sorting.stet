@@ -1,0 +1,83 @@
+// Decides what becomes of a group of good parts, from all of its dimensions.
+
+import ./drawing { Cut, Dimension, Range }
+import ./fit { Fit, Reason }
+import ./routing { Operation, OperationNumber }
+
+// Where a group is, and what's known about its sizes. It has no counts, as they mustn't affect
+// the verdict.
+pub data Stage { after: OperationNumber, measured: read Map<Text, Range> }
+
+// A dimension that doesn't fit as it is.
+pub data Misfit { dimension: Text, size: Range, wanted: Range }
+pub data Recut { misfit: Misfit, cuts: List<Cut> }
+pub data Fault { misfit: Misfit, reason: Reason }
+
+pub data Rework {
+  recuts: List<Recut>,
+  operations: List<OperationNumber>,  // Each is run one extra time, for all of the recuts.
+}
+
+pub data Scrap {
+  faults: List<Fault>,
+  is_worth_measuring: Bool,  // Each fault is in only part of the range that the parts may have.
+}
+
+pub type Verdict = usable | rework(Rework) | scrap(Scrap)
+
+pub fn decide(dimensions: [Dimension], operations: [Operation], stage: Stage) -> Verdict {
+  var recuts = List<Recut>(), faults = List<Fault>(), is_worth_measuring = true
+  for dimension in dimensions {
+    size = stage.size_of(dimension) else continue
+    misfit = Misfit { dimension: dimension.name, size, wanted: dimension.revised.limits() }
+    match fit.judge(dimension, size, operations, stage.after) {
+      :fits => {}
+      :recut(cuts) => recuts.push(Recut { misfit, cuts })
+      :scrap(reason) => {
+        faults.push(Fault { misfit, reason })
+        if not can_save_some(dimension, size, operations, stage.after) {
+          is_worth_measuring = false
+        }
+      }
+    }
+  }
+
+  if not faults.is_empty() { return :scrap(Scrap { faults, is_worth_measuring }) }
+  if recuts.is_empty() { return :usable }
+  :rework(Rework { operations: extra_operations(recuts, operations, stage.after), recuts })
+}
+
+// A position that hasn't been cut has no size, and can still go anywhere.
+pub fn Stage.size_of(self, dimension: Dimension) -> Range? {
+  if @measured.get(dimension.name) is some(size) { size } else { dimension.size_after(@after) }
+}
+
+// Whether the luckiest part in this range would escape, so that measuring could pick it out.
+fn can_save_some(
+  dimension: Dimension,
+  size: Range,
+  operations: [Operation],
+  after: OperationNumber,
+) -> Bool {
+  nearest = dimension.revised.limits().min.clamp(size.min, size.max)
+  dimension.is_finished(after)
+    and fit.judge(dimension, Range { min: nearest, max: nearest }, operations, after)
+      is not :scrap(_)
+}
+
+// The operations that make the recuts, and the completed finishing steps that those undo.
+fn extra_operations(
+  recuts: [Recut],
+  operations: [Operation],
+  after: OperationNumber,
+) -> List<OperationNumber> {
+  cutting = recuts.flat_map(recut => recut.cuts.map(cut => cut.operation))
+  operations
+    .filter(operation => {
+      is_undone = operation.kind == :finish
+        and operation.number <= after
+        and cutting.any(number => number < operation.number)
+      is_undone or cutting.has(operation.number)
+    })
+    .map(operation => operation.number)
+}
