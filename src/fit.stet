@@ -47,6 +47,14 @@ pub fn judge(
   :scrap(if ruled_out is none { :too_much_metal } else { :hardened })
 }
 
+// Whether the planned blank and cuts can make the new drawing, as they have to for a replacement.
+pub fn blank_suits(dimension: Dimension) -> Bool {
+  blank = Range { min: dimension.blank, max: dimension.blank }
+  stock = stock_between(dimension.kind, blank, dimension.revised.limits()) else return true
+  stock.spare >= dimension.cuts.sum(cut => cut.min_stock)
+    and can_remove(dimension.cuts, stock.excess)
+}
+
 // The metal between some parts and the sizes that are wanted. Either amount may be negative.
 pub data Stock {
   spare: Mm,   // the most that can come off the leanest part
