@@ -1,5 +1,6 @@
 // The dimensions of a part, on the old drawing and the new one, and how they're cut.
 
+import json { Json }
 import ./routing { OperationNumber }
 
 // Four places, since ISO 286 has tolerances such as js6 that end in half a micrometre.
@@ -41,6 +42,11 @@ pub data Dimension {
   revised: Toleranced,  // on the new drawing
   blank: Length = 0,    // its size before the first cut, which is 0 for a hole in solid metal
   cuts: List<Cut>,      // in the order of their operations
+}
+
+pub Dimension is Json {
+  before as "old"
+  revised as "new"
 }
 
 // The sizes that a cut leaves when it works to the old drawing.

@@ -40,8 +40,10 @@ pub fn judge(
   // Going back comes first, since it spares a slow finishing operation from taking off the bulk.
   options = repeatable.reversed()
     + ahead.filter(cut => routing.can_run_again(operations, cut.operation, after))
-  for count in 1..=options.size {
-    if can_remove(ahead + options[..count], stock.excess) { return :recut(options[..count]) }
+  var extra = List<Cut>(), left = stock.excess - removable(ahead)
+  for cut in options {
+    extra.push(cut)
+    if can_remove(extra, left) { return :recut(extra) }
   }
 
   :scrap(if ruled_out is none { :too_much_metal } else { :hardened })
@@ -72,5 +74,8 @@ pub fn stock_between(kind: drawing.Feature, size: Range, wanted: Range) -> Stock
 
 // Whether one run of each of these cuts is enough to take off `amount`.
 fn can_remove(cuts: [Cut], amount: Mm) -> Bool {
-  cuts.any(cut => cut.max_removal is none) or cuts.sum(cut => cut.max_removal else 0) >= amount
+  cuts.any(cut => cut.max_removal is none) or removable(cuts) >= amount
 }
+
+// What one run of each can take off, leaving out the cuts that have no limit.
+fn removable(cuts: [Cut]) -> Mm { cuts.sum(cut => cut.max_removal else 0) }

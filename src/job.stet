@@ -1,5 +1,6 @@
 // What the estimator supplies, and the checks that it's consistent.
 
+import json { Json }
 import ./drawing { Cut, Dimension, Range }
 import ./fit
 import ./routing { Cost, Operation, OperationNumber }
@@ -20,6 +21,8 @@ pub data Job {
   dimensions: List<Dimension>,
   groups: List<Group>,
 }
+
+pub Job is Json
 
 pub table Mistake      | text: Str {
   out_of_order         | "operation numbers have to rise"

@@ -1,6 +1,7 @@
 // The library's entry point. `quote` sorts a job's started parts by the revised drawing, and prices
 // the change.
 
+import json { Json }
 import ./fit
 import ./job { Count, Group, Job }
 import ./pricing { Lot, Price, TooLarge }
@@ -30,6 +31,8 @@ pub data Quote {
   price: Price,
   needs_other_blank: List<Text>,  // the dimensions that can't be made from the planned blank
 }
+
+pub Quote is Json
 
 // Fails with a job.Invalid or a pricing.TooLarge.
 pub fn quote(job: Job) -> Quote {

@@ -1,5 +1,6 @@
 // Decides what becomes of a group of good parts, from all of its dimensions.
 
+import json { Json }
 import ./drawing { Cut, Dimension, Range }
 import ./fit { Fit, Reason }
 import ./routing { Operation, OperationNumber }
@@ -24,6 +25,8 @@ pub data Scrap {
 }
 
 pub type Verdict = usable | rework(Rework) | scrap(Scrap)
+
+pub Verdict is Json { tag = :member("is") }
 
 pub fn decide(dimensions: [Dimension], operations: [Operation], stage: Stage) -> Verdict {
   var recuts = List<Recut>(), faults = List<Fault>(), is_worth_measuring = true
