@@ -2,6 +2,7 @@
 import server/scenarios { CommandResult, run_command }
 
 const example: [u8] = embed "../examples/shaft.json"
+const example_report: [u8] = embed "../examples/shaft.txt"
 
 fn example_text() -> Str { example.utf8() else panic("the example is UTF-8") }
 
@@ -18,13 +19,19 @@ fn refusal(from: Str, to: Str) -> Text {
 
 test "the example is quoted from a file or from standard input" with scenarios {
   with_tool(() => {
-    ran = run_command("shaft.json")
-    expect ran == run_command("", input: example_text())
+    ran = run_command("--json shaft.json")
+    expect ran == run_command("--json", input: example_text())
 
     quote = json.decode_strict<revision.Quote>(ran.stdout)
     expect quote.parts == revision.Tally { usable: 30, rework: 25, scrap: 13 }
     expect quote.replacements == revision.Replacements { charged: 10, free: 3 }
     expect quote.price.total == 640 and quote.price.minutes == 332.5
+  })
+}
+
+test "the example's report" with scenarios {
+  with_tool(() => {
+    expect run_command("shaft.json").stdout.bytes == example_report
   })
 }
 
@@ -53,5 +60,5 @@ test "a damaged job is quoted or refused, and never panics" (position: u16, new_
   var input = copy example
   index = Int(position) % input.size
   if new_byte is some(byte) { input[index] = byte } else { input.truncate(index) }
-  _ = quote_for(input) catch _ { return }
+  _ = quote_for(input, as_json: false) catch _ { return }
 }

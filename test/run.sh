@@ -20,6 +20,9 @@ expect_text() {
 
 cp "$(dirname "$0")/../examples/shaft.json" .
 expect_exit 0 "$PROGRAM" shaft.json
+expect_text out 'Change quote: EUR 640.00'
+
+expect_exit 0 "$PROGRAM" --json < shaft.json
 expect_text out '"total": 640.00'
 
 echo '{}' > empty.json

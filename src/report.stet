@@ -1,0 +1,102 @@
+// Writes a quote as text, for the estimator to read.
+
+import printf
+import unicode
+import ./drawing { Range }
+import ./pricing { Price }
+import ./revision { Quote, SortedGroup, Tally }
+import ./routing { OperationNumber }
+import ./sorting { Misfit }
+
+pub fn text(quote: Quote) -> Text {
+  sections = [
+    parts_table(quote),
+    quote.groups.map(explanation).join(""),
+    price_table(quote.price),
+    summary(quote),
+  ]
+  sections.filter(section => not section.is_empty()).join("\n")
+}
+
+fn parts_table(quote: Quote) -> Text {
+  var rows: List<List<Text>> = [["After", "Usable", "Rework", "Scrap", "Of which rejects"]]
+  for group in quote.groups {
+    rows.push(parts_row("{group.after}", group.parts, group.rejects))
+  }
+
+  rows.push(parts_row("Total", quote.parts, quote.replacements.free))
+  unicode.format_table(rows, [:left, :right, :right, :right, :right])
+}
+
+fn parts_row(label: Str, parts: Tally, rejects: Int) -> List<Text> {
+  [label, "{parts.usable}", "{parts.rework}", "{parts.scrap}", "{rejects}"]
+}
+
+// Says why a group's good parts can't be used as they are.
+fn explanation(group: SortedGroup) -> Text {
+  var text = ""
+  match group.verdict {
+    :usable => {}
+    :rework(rework) => if group.parts.rework > 0 {
+      text.add("Rework {group.parts.rework} after {group.after}, ")
+      text.add("with an extra run of {listed(rework.operations)}:\n")
+      for recut in rework.recuts {
+        operations = recut.cuts.map(cut => cut.operation).sorted()
+        text.add("  {misfit_text(recut.misfit)}: recut at {listed(operations)}\n")
+      }
+    }
+    :scrap(scrap) => if group.parts.scrap > group.rejects {
+      text.add("Scrap {group.parts.scrap - group.rejects} after {group.after}:\n")
+      for fault in scrap.faults {
+        text.add("  {misfit_text(fault.misfit)}: {fault.reason.text}\n")
+      }
+
+      if scrap.is_worth_measuring { text.add("  Measuring these parts may save some.\n") }
+    }
+  }
+
+  text
+}
+
+fn listed(numbers: [OperationNumber]) -> Text { numbers.map(number => "{number}").join(", ") }
+
+fn misfit_text(misfit: Misfit) -> Text {
+  name = printf.replace_control_chars(misfit.dimension)
+  "{name} is {range_text(misfit.size)} and must be {range_text(misfit.wanted)}"
+}
+
+fn range_text(range: Range) -> Text {
+  min = range.min.text().without_trailing_zeros()
+  if range.min == range.max { min } else { "{min} to {range.max.text().without_trailing_zeros()}" }
+}
+
+fn price_table(price: Price) -> Text {
+  if price.lines.is_empty() { return "" }
+
+  var rows: List<List<Text>> = [["Added work", "Reworked", "Replacements", "Minutes", "EUR"]]
+  if price.blanks > 0 {
+    rows.push(["Blanks", "", "{price.blanks}", "", "{price.blanks_cost}"])
+  }
+
+  for line in price.lines {
+    label = "{line.operation} {line.name}"
+    rows.push([label, "{line.reworked}", "{line.replacements}", "{line.minutes}", "{line.cost}"])
+  }
+
+  unicode.format_table(rows, [:left, :right, :right, :right, :right])
+}
+
+fn summary(quote: Quote) -> Text {
+  var text = """
+    Replacements: {quote.replacements.charged} charged, and {quote.replacements.free} free for earlier rejects
+    Added machine time: {quote.price.minutes} minutes
+    Change quote: EUR {quote.price.total}
+
+    """
+  for name in quote.needs_other_blank {
+    text.add("The planned blank doesn't suit the new {printf.replace_control_chars(name)}. ")
+    text.add("Check that blank_cost is for one that does.\n")
+  }
+
+  text
+}
