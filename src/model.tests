@@ -1,0 +1,240 @@
+// Compares whole quotes with a model that follows parts through the shop, one size at a time. It
+// calls none of the library's logic, and works in small whole numbers so that limits often meet.
+
+import ./drawing { Cut, Dimension, Feature, Mm, Range, Toleranced }
+import ./job { Group, Job }
+import ./revision
+import ./routing { Cost, Operation, Process, Time }
+
+type Small = Int where 0 <= it <= 3
+type Shift = Int where -9 <= it <= 3
+
+// What one of the five operations does to a dimension.
+data CutSketch { is_used: Bool, takes: Small, slack_below: Small, slack_above: Small? }
+
+data DimensionSketch {
+  kind: Feature,
+  cuts: [CutSketch; 5],
+  old_width: Small,
+  new_width: Small,
+  shift: Shift,  // how much more metal the new drawing has
+}
+
+type Stage = Int where 1 <= it <= 5
+data GroupSketch { after: Stage, good: Small, rejects: Small, measured_width: Small? }
+
+data Sketch {
+  kinds: [Process; 4],  // of the operations after the first, which is always soft
+  dimensions: [DimensionSketch; 2],
+  groups: [GroupSketch; 4],
+}
+
+// Builds a job that's always consistent.
+fn Sketch.job(self) -> Job {
+  var operations = List<Operation>(), is_hard = false
+  for number in 1..=5 {
+    var kind = if number == 1 { Process.soft } else { @kinds[number - 2] }
+    if kind == :soft and is_hard { kind = :hard }
+    if kind == :harden { is_hard = true }
+    operations.push(Operation {
+      number,
+      name: "step",
+      kind,
+      part_cost: Cost.units(101 * number),
+      part_minutes: Time.units(7 * number),
+      setup_cost: Cost.units(5003 * number),
+      setup_minutes: Time.units(311 * number),
+    })
+  }
+
+  dimensions = List.filled_by(2, at => @dimensions[at].dimension("d{at}", operations))
+  groups = @groups.map(sketch => {
+    var group = Group { after: sketch.after, good: sketch.good, rejects: sketch.rejects }
+    first = dimensions[0]
+    if sketch.measured_width is some(width)
+        and first.cuts.all(cut => cut.operation <= group.after) {
+      max = Mm(100) + min(Mm(width), first.before.upper)
+      group.measured["d0"] = Range { min: 100, max }
+    }
+
+    group
+  })
+
+  Job { blank_cost: 0.13, operations, dimensions, groups }
+}
+
+fn DimensionSketch.dimension(self, name: Str, operations: [Operation]) -> Dimension {
+  var cuts = List<Cut>(), stock = 0
+  for at, operation in reverse operations {
+    sketch = @cuts[at]
+    is_last_chance = at == 0 and cuts.is_empty()
+    if operation.kind is :harden | :finish or not (sketch.is_used or is_last_chance) { continue }
+
+    var cut = Cut { operation: operation.number }
+    if @kind != :position {
+      cut.leaves = Mm(stock)
+      cut.min_stock = Mm(max(sketch.takes - sketch.slack_below, 0))
+      if operation.kind == :hard or sketch.slack_above is not none {
+        cut.max_removal = Mm(sketch.takes + (sketch.slack_above else 0))
+      }
+
+      stock += sketch.takes
+    }
+
+    cuts.insert(0, cut)
+  }
+
+  (blank, nominal) = match @kind {
+    :outer => (100 + stock, 100 + @shift)
+    :inner => (100 - stock, 100 - @shift)
+    :position => (0, 100 + @shift / 3)
+  }
+
+  Dimension {
+    name,
+    kind: @kind,
+    before: Toleranced { nominal: 100, upper: Mm(@old_width), lower: 0 },
+    revised: Toleranced { nominal: Mm(nominal), upper: Mm(@new_width), lower: 0 },
+    blank: Mm(blank),
+    cuts,
+  }
+}
+
+fn whole(length: Mm) -> Int { length.to_int(:down) }
+
+// Every size that a good part of this group may have.
+fn sizes(dimension: Dimension, group: Group) -> List<Int> {
+  var low = whole(dimension.blank), high = low
+  for cut in dimension.cuts {
+    if cut.operation > group.after { break }
+    offset = if dimension.kind == :inner { -whole(cut.leaves) } else { whole(cut.leaves) }
+    low = 100 + offset
+    high = 100 + whole(dimension.before.upper) + offset
+  }
+
+  if group.measured.get(dimension.name) is some(range) {
+    low = whole(range.min)
+    high = whole(range.max)
+  }
+
+  List.filled_by(high - low + 1, at => low + at)
+}
+
+// Whether some choice of depths takes a part of this size to the new drawing. A cut that's ahead
+// has to clean up, and an extra one may take nothing.
+fn can_machine(dimension: Dimension, size: Int, after: Int, extra: [Int]) -> Bool {
+  var removed = Set.of([0])
+  for cut in dimension.cuts {
+    most = whole(cut.max_removal else 40)
+    if cut.operation > after { removed = deepened(removed, whole(cut.min_stock), most) }
+    if extra.has(cut.operation) { removed = deepened(removed, 0, most) }
+  }
+
+  removed.any(depth => {
+    finished = Mm(match dimension.kind {
+      :outer => size - depth
+      :inner => size + depth
+      :position => size
+    })
+
+    dimension.revised.nominal <= finished <= dimension.revised.nominal + dimension.revised.upper
+  })
+}
+
+fn deepened(removed: Set<Int>, least: Int, most: Int) -> Set<Int> {
+  var deeper = Set<Int>()
+  for depth in removed {
+    for total in depth + least..=min(depth + most, 40) { deeper.add(total) }
+  }
+
+  deeper
+}
+
+fn can_finish(dimension: Dimension, group: Group, extra: [Int]) -> Bool {
+  if dimension.kind == :position and dimension.cuts[0].operation > group.after { return true }
+  sizes(dimension, group).all(size => can_machine(dimension, size, group.after, extra))
+}
+
+fn is_ruled_out(job: Job, group: Group, number: Int) -> Bool {
+  kind = job.operations[number - 1].kind
+  is_hard = job.operations[..group.after].any(operation => operation.kind == :harden)
+  kind == :harden or (kind == :soft and is_hard)
+}
+
+// The cuts that can be run again, along with every finer cut after them.
+fn repeatable(job: Job, dimension: Dimension, group: Group) -> List<Int> {
+  var numbers = List<Int>()
+  for cut in dimension.cuts {
+    if is_ruled_out(job, group, cut.operation) {
+      numbers.clear()
+    } else {
+      numbers.push(cut.operation)
+    }
+  }
+
+  numbers
+}
+
+test "sorting agrees with trying every size and depth of cut" (sketch: Sketch) {
+  job = sketch.job()
+  quote = revision.quote(job)
+  for at, group in job.groups {
+    is_usable = job.dimensions.all(each => can_finish(each, group, []))
+    can_keep = job.dimensions.all(each => can_finish(each, group, repeatable(job, each, group)))
+    expect quote.groups[at].parts == revision.Tally {
+      usable: if is_usable { group.good } else { 0 },
+      rework: if can_keep and not is_usable { group.good } else { 0 },
+      scrap: group.rejects + if can_keep { 0 } else { group.good },
+    }
+
+    if quote.groups[at].verdict is :rework(rework) {
+      extra = rework.operations.map(number => Int(number))
+      expect job.dimensions.all(each => can_finish(each, group, extra))
+      expect not extra.any(number => is_ruled_out(job, group, number))
+      expect extra.is_sorted() and Set.of(extra).size == extra.size
+    }
+  }
+}
+
+test "the price agrees with charging part by part" (sketch: Sketch) {
+  job = sketch.job()
+  quote = revision.quote(job)
+  var cents = 0, hundredths = 0, set_up = Set<Int>()
+  for at, group in job.groups {
+    for _ in 0..group.good {
+      route: List<Int> = match quote.groups[at].verdict {
+        :usable => []
+        :rework(rework) => rework.operations.map(number => Int(number))
+        :scrap(_) => List.filled_by(group.after, before => before + 1)
+      }
+
+      if quote.groups[at].verdict is :scrap(_) { cents += 13 }
+      for number in route {
+        cents += 101 * number + if set_up.has(number) { 0 } else { 5003 * number }
+        hundredths += 7 * number + if set_up.has(number) { 0 } else { 311 * number }
+        set_up.add(number)
+      }
+    }
+  }
+
+  expect quote.price.total.units == cents and quote.price.minutes.units == hundredths
+}
+
+test "an unchanged drawing, or a wider tolerance, costs nothing" (sketch: Sketch, wider: Small) {
+  var job = sketch.job()
+  for edit dimension in job.dimensions {
+    upper = dimension.before.upper + Mm(wider)
+    dimension.revised = Toleranced { nominal: 100, upper, lower: Mm(-wider) }
+  }
+
+  quote = revision.quote(job)
+  expect quote.groups.all(group => group.verdict is :usable)
+  expect quote.price.total == 0 and quote.price.minutes == 0 and quote.needs_other_blank.is_empty()
+}
+
+test "rejects never change the price" (sketch: Sketch) {
+  var job = sketch.job()
+  before = revision.quote(job).price
+  for edit group in job.groups { group.rejects = 0 }
+  expect revision.quote(job).price == before
+}
