@@ -2,6 +2,7 @@
 
 import ./drawing { Cut, Dimension, Mm, Range }
 import ./routing { Operation, OperationNumber }
+import ./rules
 
 pub table Reason   | text: Str {
   too_little_metal | "too little metal is left"
@@ -23,6 +24,15 @@ pub fn judge(
   operations: [Operation],
   after: OperationNumber,
 ) -> Fit {
+  claim if result is not :scrap(_) { rules.needs_no_metal_back(dimension, size) }
+  claim (result is :fits) == rules.can_be_finished(dimension, size, after, [])
+  claim if result is :recut(cuts) { rules.can_be_finished(dimension, size, after, cuts) }
+  claim if result is :recut(cuts) {
+    every cut in cuts {
+      dimension.cuts.has(cut) and rules.is_allowed(cut.operation, operations, after)
+    }
+  }
+
   wanted = dimension.revised.limits()
   stock = stock_between(dimension.kind, size, wanted)
     else return if size.is_within(wanted) { :fits } else { :scrap(:misplaced) }

@@ -4,6 +4,7 @@ import json { Json }
 import ./drawing { Cut, Dimension, Range }
 import ./fit
 import ./routing { Cost, Operation, OperationNumber }
+import ./rules
 
 pub type Count = Int where it >= 0
 
@@ -52,6 +53,8 @@ pub Invalid is Shown {
 
 // Fails with the first mistake that it finds.
 pub fn Job.check(self) {
+  claim if succeeds { rules.has_distinct_numbers(@operations) }
+
   check_operations(@operations)
 
   var names = Set<Text>()
@@ -66,7 +69,13 @@ pub fn Job.check(self) {
 }
 
 fn check_operations(operations: [Operation]) {
+  claim if succeeds { rules.has_distinct_numbers(operations) }
+
   for at, operation in operations {
+    invariant every i in 0..at {
+      every j in 0..i { operations[j].number < operations[i].number }
+    }
+
     place = "operation {operation.number}"
     if at > 0 and operation.number <= operations[at - 1].number {
       fail Invalid { place, mistake: :out_of_order }

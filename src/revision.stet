@@ -6,6 +6,7 @@ import ./fit
 import ./job { Count, Group, Job }
 import ./pricing { Lot, Price, TooLarge }
 import ./routing { OperationNumber }
+import ./rules
 import ./sorting { Stage, Verdict }
 
 // Scrap includes the parts that were already rejects.
@@ -36,6 +37,28 @@ pub Quote is Json
 
 // Fails with a job.Invalid or a pricing.TooLarge.
 pub fn quote(job: Job) -> Quote {
+  // Every started part is counted once, in its own group and in the totals.
+  claim if succeeds {
+    result.groups.size == job.groups.size
+      and every at, group in job.groups { is_counted_once(group, result.groups[at]) }
+  }
+
+  claim if succeeds {
+    result.parts.usable == result.groups.sum(group => group.parts.usable)
+      and result.parts.rework == result.groups.sum(group => group.parts.rework)
+      and result.parts.scrap == result.groups.sum(group => group.parts.scrap)
+  }
+
+  claim if succeeds {
+    result.parts.usable + result.parts.rework + result.parts.scrap
+      == job.groups.sum(group => group.good + group.rejects)
+  }
+
+  // No part is kept that would need metal put back, or a step that hardening rules out.
+  claim if succeeds {
+    every at, group in job.groups { is_sound(job, group, result.groups[at].verdict) }
+  }
+
   job.check()
 
   // Every count below is a part of this one.
@@ -64,6 +87,8 @@ pub fn quote(job: Job) -> Quote {
 }
 
 fn good_lot(job: Job, group: Group) -> Lot {
+  proved require rules.has_distinct_numbers(job.operations)
+
   stage = Stage { after: group.after, measured: group.measured }
   verdict = sorting.decide(job.dimensions, job.operations, stage)
   Lot { after: group.after, good: group.good, verdict }
@@ -77,4 +102,20 @@ fn with_rejects(lot: Lot, rejects: Count) -> SortedGroup {
   }
 
   SortedGroup { after: lot.after, parts, rejects, verdict: lot.verdict }
+}
+
+spec fn is_counted_once(group: Group, sorted: SortedGroup) -> Bool {
+  sorted.after == group.after
+    and sorted.rejects == group.rejects
+    and sorted.parts.usable == (if sorted.verdict is :usable { group.good } else { 0 })
+    and sorted.parts.rework == (if sorted.verdict is :rework(_) { group.good } else { 0 })
+    and sorted.parts.scrap
+      == group.rejects + (if sorted.verdict is :scrap(_) { group.good } else { 0 })
+}
+
+spec fn is_sound(job: Job, group: Group, verdict: Verdict) -> Bool {
+  sorting.is_sound(verdict, job.dimensions, job.operations, Stage {
+    after: group.after,
+    measured: group.measured,
+  })
 }

@@ -4,6 +4,7 @@ import json { Json }
 import ./drawing { Cut, Dimension, Range }
 import ./fit { Fit, Reason }
 import ./routing { Operation, OperationNumber }
+import ./rules
 
 // Where a group is, and what's known about its sizes. It has no counts, as they mustn't affect
 // the verdict.
@@ -28,9 +29,50 @@ pub type Verdict = usable | rework(Rework) | scrap(Scrap)
 
 pub Verdict is Json { tag = :member("is") }
 
+// What every verdict promises about the good parts at this stage.
+pub spec fn is_sound(
+  verdict: Verdict,
+  dimensions: [Dimension],
+  operations: [Operation],
+  stage: Stage,
+) -> Bool {
+  has_the_metal = every dimension in dimensions {
+    if stage.size_of(dimension) is some(size) { rules.needs_no_metal_back(dimension, size) }
+  }
+
+  fits = every dimension in dimensions { fits_with([], dimension, stage) }
+  match verdict {
+    :usable => has_the_metal and fits
+    :scrap(_) => not fits
+    :rework(rework) => has_the_metal
+      and not fits
+      and (every number in rework.operations { rules.is_allowed(number, operations, stage.after) })
+      and every dimension in dimensions { is_mended(dimension, rework.recuts, stage) }
+  }
+}
+
+spec fn fits_with(extra: [Cut], dimension: Dimension, stage: Stage) -> Bool {
+  size = stage.size_of(dimension) else return true
+  rules.can_be_finished(dimension, size, stage.after, extra)
+}
+
+spec fn is_mended(dimension: Dimension, recuts: [Recut], stage: Stage) -> Bool {
+  fits_with([], dimension, stage) or any recut in recuts {
+    recut.misfit.dimension == dimension.name and fits_with(recut.cuts, dimension, stage)
+  }
+}
+
 pub fn decide(dimensions: [Dimension], operations: [Operation], stage: Stage) -> Verdict {
+  proved require rules.has_distinct_numbers(operations)
+
+  claim is_sound(result, dimensions, operations, stage)
+
   var recuts = List<Recut>(), faults = List<Fault>(), is_worth_measuring = true
   for dimension in dimensions {
+    invariant every recut in recuts {
+      every cut in recut.cuts { rules.is_allowed(cut.operation, operations, stage.after) }
+    }
+
     size = stage.size_of(dimension) else continue
     misfit = Misfit { dimension: dimension.name, size, wanted: dimension.revised.limits() }
     match fit.judge(dimension, size, operations, stage.after) {
@@ -74,6 +116,13 @@ fn extra_operations(
   operations: [Operation],
   after: OperationNumber,
 ) -> List<OperationNumber> {
+  claim every number in result {
+    (any operation in operations { operation.number == number and operation.kind == :finish })
+      or any recut in recuts {
+        any cut in recut.cuts { cut.operation == number }
+      }
+  }
+
   cutting = recuts.flat_map(recut => recut.cuts.map(cut => cut.operation))
   operations
     .filter(operation => {

@@ -1,0 +1,56 @@
+// The terms that the claims are stated in. They're written apart from the code that they judge, so
+// that one slip can't change both.
+
+import ./drawing { Cut, Dimension, Range, Toleranced }
+import ./routing { Operation }
+
+// Lengths are counted here in the units of Mm's last place.
+spec fn smallest(size: Toleranced) -> Int { size.nominal.units + size.lower.units }
+spec fn largest(size: Toleranced) -> Int { size.nominal.units + size.upper.units }
+
+// Every part in `size` still has all of the metal that the new drawing needs.
+pub spec fn needs_no_metal_back(dimension: Dimension, size: Range) -> Bool {
+  is_large_enough = size.min.units >= smallest(dimension.revised)
+  is_small_enough = size.max.units <= largest(dimension.revised)
+  match dimension.kind {
+    :outer => is_large_enough
+    :inner => is_small_enough
+    :position => is_large_enough and is_small_enough
+  }
+}
+
+// Every part in `size` can be brought within the new tolerance by the cuts that come after
+// operation `after`, and one more run of each in `extra`.
+pub spec fn can_be_finished(dimension: Dimension, size: Range, after: Int, extra: [Cut]) -> Bool {
+  ahead = dimension.cuts.filter(cut => cut.operation > after)
+  least = ahead.sum(cut => cut.min_stock).units
+  most =
+    ahead.sum(cut => cut.max_removal else 0).units + extra.sum(cut => cut.max_removal else 0).units
+  has_no_limit =
+    ahead.any(cut => cut.max_removal is none) or extra.any(cut => cut.max_removal is none)
+  low = smallest(dimension.revised)
+  high = largest(dimension.revised)
+  match dimension.kind {
+    :outer => size.min.units - least >= low and (has_no_limit or size.max.units - most <= high)
+    :inner => size.max.units + least <= high and (has_no_limit or size.min.units + most >= low)
+    :position => low <= size.min.units and size.max.units <= high
+  }
+}
+
+// Hardening is never repeated, and nor is a soft operation once the parts are hard.
+pub spec fn is_ruled_out(operation: Operation, operations: [Operation], after: Int) -> Bool {
+  is_hard = any earlier in operations { earlier.number <= after and earlier.kind == :harden }
+  operation.kind == :harden or (operation.kind == :soft and is_hard)
+}
+
+pub spec fn is_allowed(number: Int, operations: [Operation], after: Int) -> Bool {
+  every operation in operations {
+    if operation.number == number { not is_ruled_out(operation, operations, after) }
+  }
+}
+
+pub spec fn has_distinct_numbers(operations: [Operation]) -> Bool {
+  every i in 0..operations.size {
+    every j in 0..i { operations[j].number != operations[i].number }
+  }
+}
