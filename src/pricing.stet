@@ -32,8 +32,55 @@ pub TooLarge is Shown {
   fn text(self) -> Text { "the quantities, costs or times are too large to add up" }
 }
 
+// The blanks, the total and the time are exactly what these lots need.
+pub spec fn is_price_of(
+  price: Price,
+  lots: [Lot],
+  operations: [Operation],
+  blank_cost: Cost,
+) -> Bool {
+  price.blanks == lots.sum(lot => if lot.verdict is :scrap(_) { lot.good } else { 0 })
+    and price.total.units
+      == blank_cost.units * price.blanks + operations.sum(each => cents_at(each, lots))
+    and price.minutes.units == operations.sum(each => time_at(each, lots))
+}
+
+spec fn cents_at(operation: Operation, lots: [Lot]) -> Int {
+  with_setup(
+    operation.setup_cost.units,
+    operation.part_cost.units,
+    parts_at(operation.number, lots),
+  )
+}
+
+spec fn time_at(operation: Operation, lots: [Lot]) -> Int {
+  with_setup(
+    operation.setup_minutes.units,
+    operation.part_minutes.units,
+    parts_at(operation.number, lots),
+  )
+}
+
+spec fn with_setup(setup: Int, each: Int, parts: Int) -> Int {
+  if parts == 0 { 0 } else { setup + each * parts }
+}
+
+spec fn parts_at(number: OperationNumber, lots: [Lot]) -> Int {
+  lots.sum(lot => match lot.verdict {
+    :usable => 0
+    :rework(rework) => if rework.operations.has(number) { lot.good } else { 0 }
+    :scrap(_) => if number <= lot.after { lot.good } else { 0 }
+  })
+}
+
 // The lots' parts have to add up to no more than an Int holds.
 pub fn price(lots: [Lot], operations: [Operation], blank_cost: Cost) -> Price {
+  claim if succeeds { is_price_of(result, lots, operations, blank_cost) }
+  claim if succeeds {
+    result.total.units == result.blanks_cost.units + result.lines.sum(line => line.cost.units)
+      and result.minutes.units == result.lines.sum(line => line.minutes.units)
+  }
+
   blanks = lots.sum(lot => if lot.verdict is :scrap(_) { lot.good } else { 0 })
   blanks_cost = times<Euros>(blank_cost, blanks)
 
@@ -50,6 +97,15 @@ pub fn price(lots: [Lot], operations: [Operation], blank_cost: Cost) -> Price {
 
 // Returns none if no part needs the operation, so that there's no setup to pay for.
 fn line_for(operation: Operation, lots: [Lot]) -> Line? {
+  claim if succeeds {
+    if result is some(line) {
+      line.cost.units == cents_at(operation, lots)
+        and line.minutes.units == time_at(operation, lots)
+    } else {
+      parts_at(operation.number, lots) == 0
+    }
+  }
+
   reworked = lots.sum(lot => if lot.is_reworked_at(operation.number) { lot.good } else { 0 })
   replacements = lots.sum(lot => if lot.is_remade_at(operation.number) { lot.good } else { 0 })
   parts = reworked + replacements

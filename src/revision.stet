@@ -59,6 +59,17 @@ pub fn quote(job: Job) -> Quote {
     every at, group in job.groups { is_sound(job, group, result.groups[at].verdict) }
   }
 
+  // The price is that of the good parts alone.
+  claim if succeeds {
+    pricing.is_price_of(result.price, good_parts(job, result), job.operations, job.blank_cost)
+  }
+
+  claim if succeeds {
+    result.replacements.charged == result.price.blanks
+      and result.replacements.free == job.groups.sum(group => group.rejects)
+      and result.replacements.charged + result.replacements.free == result.parts.scrap
+  }
+
   job.check()
 
   // Every count below is a part of this one.
@@ -68,6 +79,7 @@ pub fn quote(job: Job) -> Quote {
   lots = job.groups.map(group => good_lot(job, group))
   price = pricing.price(lots, job.operations, job.blank_cost)
   groups = List.filled_by(lots.size, at => with_rejects(lots[at], job.groups[at].rejects))
+  proof scrap_adds_up(job.groups, lots, groups)
   Quote {
     parts: Tally {
       usable: groups.sum(group => group.parts.usable),
@@ -118,4 +130,31 @@ spec fn is_sound(job: Job, group: Group, verdict: Verdict) -> Bool {
     after: group.after,
     measured: group.measured,
   })
+}
+
+spec fn good_parts(job: Job, quote: Quote) -> [Lot] {
+  range_list(0, min(job.groups.size, quote.groups.size)).map(at => {
+    Lot {
+      after: job.groups[at].after,
+      good: job.groups[at].good,
+      verdict: quote.groups[at].verdict,
+    }
+  })
+}
+
+proof fn scrap_adds_up(groups: [Group], lots: [Lot], sorted: [SortedGroup]) {
+  require groups.size == lots.size and sorted.size == lots.size
+  require every at, lot in lots {
+    sorted[at].parts.scrap
+      == groups[at].rejects + (if lot.verdict is :scrap(_) { lot.good } else { 0 })
+  }
+
+  claim sorted.sum(group => group.parts.scrap)
+    == groups.sum(group => group.rejects)
+      + lots.sum(lot => if lot.verdict is :scrap(_) { lot.good } else { 0 })
+
+  if lots.size > 0 {
+    last = lots.size - 1
+    scrap_adds_up(groups[..last], lots[..last], sorted[..last])
+  }
 }
