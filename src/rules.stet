@@ -8,6 +8,24 @@ import ./routing { Operation }
 spec fn smallest(size: Toleranced) -> Int { size.nominal.units + size.lower.units }
 spec fn largest(size: Toleranced) -> Int { size.nominal.units + size.upper.units }
 
+// Unmeasured parts are the size that their latest cut left, or else that of the blank.
+pub spec fn is_size_after(size: Range?, dimension: Dimension, after: Int) -> Bool {
+  cut = dimension.cuts.last_where(each => each.operation <= after) else {
+    if dimension.kind == :position { return size is none }
+    return size is some(blank) and blank.min == dimension.blank and blank.max == dimension.blank
+  }
+
+  stock = match dimension.kind {
+    :outer => cut.leaves.units
+    :inner => -cut.leaves.units
+    :position => 0
+  }
+
+  size is some(range)
+    and range.min.units == smallest(dimension.before) + stock
+    and range.max.units == largest(dimension.before) + stock
+}
+
 // Every part in `size` still has all of the metal that the new drawing needs.
 pub spec fn needs_no_metal_back(dimension: Dimension, size: Range) -> Bool {
   is_large_enough = size.min.units >= smallest(dimension.revised)

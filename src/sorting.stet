@@ -48,6 +48,7 @@ pub spec fn is_sound(
       and not fits
       and (every number in rework.operations { rules.is_allowed(number, operations, stage.after) })
       and every dimension in dimensions { is_mended(dimension, rework.recuts, stage) }
+      and runs_every_cut(rework.operations, rework.recuts, operations)
   }
 }
 
@@ -59,6 +60,20 @@ spec fn fits_with(extra: [Cut], dimension: Dimension, stage: Stage) -> Bool {
 spec fn is_mended(dimension: Dimension, recuts: [Recut], stage: Stage) -> Bool {
   fits_with([], dimension, stage) or any recut in recuts {
     recut.misfit.dimension == dimension.name and fits_with(recut.cuts, dimension, stage)
+  }
+}
+
+spec fn runs_every_cut(
+  numbers: [OperationNumber],
+  recuts: [Recut],
+  operations: [Operation],
+) -> Bool {
+  every recut in recuts {
+    every cut in recut.cuts {
+      if any operation in operations { operation.number == cut.operation } {
+        numbers.has(cut.operation)
+      }
+    }
   }
 }
 
@@ -94,6 +109,12 @@ pub fn decide(dimensions: [Dimension], operations: [Operation], stage: Stage) ->
 
 // A position that hasn't been cut has no size, and can still go anywhere.
 pub fn Stage.size_of(self, dimension: Dimension) -> Range? {
+  claim if @measured.has(dimension.name) {
+    result == @measured.get(dimension.name)
+  } else {
+    rules.is_size_after(result, dimension, @after)
+  }
+
   if @measured.get(dimension.name) is some(size) { size } else { dimension.size_after(@after) }
 }
 
@@ -116,6 +137,7 @@ fn extra_operations(
   operations: [Operation],
   after: OperationNumber,
 ) -> List<OperationNumber> {
+  claim runs_every_cut(result, recuts, operations)
   claim every number in result {
     (any operation in operations { operation.number == number and operation.kind == :finish })
       or any recut in recuts {
