@@ -72,10 +72,6 @@ fn check_operations(operations: [Operation]) {
   claim if succeeds { rules.has_distinct_numbers(operations) }
 
   for at, operation in operations {
-    invariant every i in 0..at {
-      every j in 0..i { operations[j].number < operations[i].number }
-    }
-
     place = "operation {operation.number}"
     if at > 0 and operation.number <= operations[at - 1].number {
       fail Invalid { place, mistake: :out_of_order }
