@@ -1,0 +1,45 @@
+#!/usr/bin/env python3
+# Quotes a job far larger than a real one: 100 operations, 500 dimensions and 500 groups.
+import json
+import os
+import subprocess
+
+HARDEN, LAST = 60, 100
+
+
+def operation(number):
+    kind = "soft" if number < HARDEN else "harden" if number == HARDEN else "hard"
+    return {"number": number, "name": f"Step {number}", "kind": kind,
+            "part_cost": 1, "part_minutes": 2, "setup_cost": 10, "setup_minutes": 5}
+
+
+# Each one loses 1 mm, which only turning can take off.
+def dimension(at):
+    return {"name": f"diameter {at}", "kind": "outer", "blank": 45,
+            "old": {"nominal": 40, "upper": 0, "lower": -0.02},
+            "new": {"nominal": 39, "upper": 0, "lower": -0.02},
+            "cuts": [{"operation": 11 + at % 40, "leaves": 0.3},
+                     {"operation": 61 + at % 40, "max_removal": 0.4}]}
+
+
+job = {"blank_cost": 3,
+       "operations": [operation(number) for number in range(1, LAST + 1)],
+       "dimensions": [dimension(at) for at in range(500)],
+       "groups": [{"after": 1 + at % LAST, "good": 1000, "rejects": 1} for at in range(500)]}
+
+
+def run(*options):
+    return subprocess.run([os.environ["PROGRAM"], *options], input=json.dumps(job).encode(),
+                          stdout=subprocess.PIPE, check=True).stdout
+
+
+# There are 5,000 good parts at each stage. Turning starts at 11.
+quote = json.loads(run("--json"))
+assert quote["parts"] == {"usable": 50_000, "rework": 245_000, "scrap": 205_500}, quote["parts"]
+assert quote["replacements"] == {"charged": 205_000, "free": 500}, quote["replacements"]
+
+turned_again = 5000 * sum(min(after, 50) - 10 for after in range(11, HARDEN))
+remade = 5000 * sum(range(HARDEN, LAST + 1))
+total = 3 * 205_000 + turned_again + remade + 10 * LAST
+assert quote["price"]["total"] == total, quote["price"]["total"]
+assert f"Change quote: EUR {total}.00\n".encode() in run()
