@@ -23,3 +23,23 @@
 4. The customer isn't charged for parts that were already rejects.
 5. A part that we keep can really be finished to the new drawing.
 6. The customer pays only for work that the change adds, so an unchanged drawing costs nothing.
+
+## Other rules
+
+- A size that's exactly on a limit is within tolerance.
+- Rework runs an operation at most one extra time, and pays its full cost for every good part of
+  the group, however many dimensions it recuts.
+- Rework goes back through the completed cuts, latest first, as far as it has to. If that isn't
+  enough, or hardening blocks it, a cut that's still ahead is run twice.
+- A part is scrap if one extra run of each allowed cut can't remove enough.
+- An extra run doesn't need `min_stock`, and each operation is trusted to hold the new tolerance.
+- An operation's setup is charged once if any rework or charged replacement needs it, even if the
+  rest of the batch has yet to go through it.
+- Machine time is the setups and runs of all added work, including hardening and finishing. The
+  shop's own time for replacing rejects isn't in it.
+- Each scrapped part is replaced, since the job doesn't say how many were ordered.
+- If the planned blank can't make the new drawing, the quote says so, and still uses `blank_cost`.
+  Blanks for parts that haven't been started aren't priced.
+- A job is refused if its cuts couldn't have made the old drawing, if a soft operation follows
+  hardening, or if good parts were measured outside the old tolerance.
+- A length is at most a kilometre, so that sums can't overflow.

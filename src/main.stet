@@ -5,9 +5,9 @@ import cli
 import io
 import json
 import system
-import ./job { Job }
-import ./report
-import ./revision
+import ./revision/job { Job }
+import ./revision/report
+import ./revision/revision
 
 // Prices a drawing revision for parts that are already in production.
 data Options {

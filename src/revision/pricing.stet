@@ -1,5 +1,7 @@
 // Prices the work that a revision adds. Rejects never reach this module.
 
+pub module
+
 import ./job { Count }
 import ./routing { Cost, Euros, Minutes, Operation, OperationNumber }
 import ./sorting { Verdict }
@@ -74,7 +76,7 @@ spec fn parts_at(number: OperationNumber, lots: [Lot]) -> Int {
 }
 
 // The lots' parts have to add up to no more than an Int holds.
-pub fn price(lots: [Lot], operations: [Operation], blank_cost: Cost) -> Price {
+internal fn price(lots: [Lot], operations: [Operation], blank_cost: Cost) -> Price fails TooLarge {
   claim if succeeds { is_price_of(result, lots, operations, blank_cost) }
   claim if succeeds {
     result.total.units == result.blanks_cost.units + result.lines.sum(line => line.cost.units)

@@ -1,5 +1,7 @@
 // Decides what becomes of a group of good parts, from all of its dimensions.
 
+pub module
+
 import json { Json }
 import ./drawing { Cut, Dimension, Range }
 import ./fit { Fit, Reason }
@@ -77,7 +79,7 @@ spec fn runs_every_cut(
   }
 }
 
-pub fn decide(dimensions: [Dimension], operations: [Operation], stage: Stage) -> Verdict {
+internal fn decide(dimensions: [Dimension], operations: [Operation], stage: Stage) -> Verdict {
   proved require rules.has_distinct_numbers(operations)
 
   claim is_sound(result, dimensions, operations, stage)
@@ -108,7 +110,7 @@ pub fn decide(dimensions: [Dimension], operations: [Operation], stage: Stage) ->
 }
 
 // A position that hasn't been cut has no size, and can still go anywhere.
-pub fn Stage.size_of(self, dimension: Dimension) -> Range? {
+internal fn Stage.size_of(self, dimension: Dimension) -> Range? {
   claim if @measured.has(dimension.name) {
     result == @measured.get(dimension.name)
   } else {

@@ -1,5 +1,7 @@
 // What the estimator supplies, and the checks that it's consistent.
 
+pub module
+
 import json { Json }
 import ./drawing { Cut, Dimension, Range }
 import ./fit
@@ -52,7 +54,7 @@ pub Invalid is Shown {
 }
 
 // Fails with the first mistake that it finds.
-pub fn Job.check(self) {
+pub fn Job.check(self) fails Invalid {
   claim if succeeds { rules.has_distinct_numbers(@operations) }
 
   check_operations(@operations)

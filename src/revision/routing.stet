@@ -1,5 +1,7 @@
 // The sequence of operations that makes a part, and what hardening does to it.
 
+pub module
+
 pub type Euros = Decimal(2)
 pub type Minutes = Decimal(2)
 pub type Cost = Euros where it >= 0
@@ -25,7 +27,7 @@ pub data Operation {
 }
 
 // Whether parts that have been through operation `after` are hard.
-pub fn is_hardened(operations: [Operation], after: OperationNumber) -> Bool {
+internal fn is_hardened(operations: [Operation], after: OperationNumber) -> Bool {
   operations.any(operation => operation.kind == :harden and operation.number <= after)
 }
 
@@ -37,7 +39,7 @@ pub table can_repeat(kind: Process, is_hard: Bool) -> Bool {
 }
 
 // Whether an operation can be run an extra time on parts that have been through operation `after`.
-pub fn can_run_again(
+internal fn can_run_again(
   operations: [Operation],
   number: OperationNumber,
   after: OperationNumber,

@@ -1,5 +1,7 @@
 // The dimensions of a part, on the old drawing and the new one, and how they're cut.
 
+pub module
+
 import json { Json }
 import ./routing { OperationNumber }
 

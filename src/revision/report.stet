@@ -1,5 +1,7 @@
 // Writes a quote as text, for the estimator to read.
 
+pub module
+
 import printf
 import unicode
 import ./drawing { Range }

@@ -1,4 +1,3 @@
-import ./job { Invalid }
 import ./samples { size }
 
 // The bore opens from 10 to 12 mm, which is too late for the hardened parts.

@@ -1,9 +1,11 @@
 // The library's entry point. `quote` sorts a job's started parts by the revised drawing, and prices
 // the change.
 
+pub module
+
 import json { Json }
 import ./fit
-import ./job { Count, Group, Job }
+import ./job { Count, Group, Invalid, Job }
 import ./pricing { Lot, Price, TooLarge }
 import ./routing { OperationNumber }
 import ./rules
@@ -35,8 +37,7 @@ pub data Quote {
 
 pub Quote is Json
 
-// Fails with a job.Invalid or a pricing.TooLarge.
-pub fn quote(job: Job) -> Quote {
+pub fn quote(job: Job) -> Quote fails Invalid | TooLarge {
   // Every started part is counted once, in its own group and in the totals.
   claim if succeeds {
     result.groups.size == job.groups.size

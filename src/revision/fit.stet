@@ -1,5 +1,7 @@
 // Decides whether one dimension of a started part can still be made to the new drawing.
 
+pub module
+
 import ./drawing { Cut, Dimension, Mm, Range }
 import ./routing { Operation, OperationNumber }
 import ./rules
@@ -18,7 +20,7 @@ pub type Fit =
 
 // Judges parts that have been through operation `after`. They may be anywhere in `size`, so the
 // answer holds for the worst of them.
-pub fn judge(
+internal fn judge(
   dimension: Dimension,
   size: Range,
   operations: [Operation],
@@ -60,7 +62,7 @@ pub fn judge(
 }
 
 // Whether the planned blank and cuts can make the new drawing, as they have to for a replacement.
-pub fn blank_suits(dimension: Dimension) -> Bool {
+internal fn blank_suits(dimension: Dimension) -> Bool {
   blank = Range { min: dimension.blank, max: dimension.blank }
   stock = stock_between(dimension.kind, blank, dimension.revised.limits()) else return true
   stock.spare >= dimension.cuts.sum(cut => cut.min_stock)
@@ -74,7 +76,7 @@ pub data Stock {
 }
 
 // Returns none for a position, which removing metal doesn't change.
-pub fn stock_between(kind: drawing.Feature, size: Range, wanted: Range) -> Stock? {
+internal fn stock_between(kind: drawing.Feature, size: Range, wanted: Range) -> Stock? {
   match kind {
     :outer => Stock { spare: size.min - wanted.min, excess: size.max - wanted.max }
     :inner => Stock { spare: wanted.max - size.max, excess: wanted.min - size.min }
