@@ -38,9 +38,7 @@ pub spec fn is_sound(
   operations: [Operation],
   stage: Stage,
 ) -> Bool {
-  has_the_metal = every dimension in dimensions {
-    if stage.size_of(dimension) is some(size) { rules.needs_no_metal_back(dimension, size) }
-  }
+  has_the_metal = every dimension in dimensions { has_its_metal(dimension, stage) }
 
   fits = every dimension in dimensions { fits_with([], dimension, stage) }
   match verdict {
@@ -52,6 +50,11 @@ pub spec fn is_sound(
       and every dimension in dimensions { is_mended(dimension, rework.recuts, stage) }
       and runs_every_cut(rework.operations, rework.recuts, operations)
   }
+}
+
+spec fn has_its_metal(dimension: Dimension, stage: Stage) -> Bool {
+  size = stage.size_of(dimension) else return true
+  rules.needs_no_metal_back(dimension, size)
 }
 
 spec fn fits_with(extra: [Cut], dimension: Dimension, stage: Stage) -> Bool {
@@ -85,7 +88,18 @@ internal fn decide(dimensions: [Dimension], operations: [Operation], stage: Stag
   claim is_sound(result, dimensions, operations, stage)
 
   var recuts = List<Recut>(), faults = List<Fault>(), is_worth_measuring = true
-  for dimension in dimensions {
+  for at, dimension in dimensions {
+    // A dimension is listed exactly when it doesn't fit.
+    invariant (faults.is_empty() and recuts.is_empty())
+      == every judged in dimensions[..at] { fits_with([], judged, stage) }
+
+    // With no fault so far, every dimension has its metal and its recuts.
+    invariant if faults.is_empty() {
+      every judged in dimensions[..at] {
+        has_its_metal(judged, stage) and is_mended(judged, recuts, stage)
+      }
+    }
+
     invariant every recut in recuts {
       every cut in recut.cuts { rules.is_allowed(cut.operation, operations, stage.after) }
     }
