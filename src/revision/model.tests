@@ -5,6 +5,7 @@ import ./drawing { Cut, Dimension, Feature, Mm, Range, Toleranced }
 import ./job { Group, Job }
 import ./revision
 import ./routing { Cost, Operation, Process, Time }
+import ./sorting { Misfit }
 
 type Small = Int where 0 <= it <= 3
 type Shift = Int where -9 <= it <= 3
@@ -21,7 +22,14 @@ data DimensionSketch {
 }
 
 type Stage = Int where 1 <= it <= 5
-data GroupSketch { after: Stage, good: Small, rejects: Small, measured_width: Small? }
+
+data GroupSketch {
+  after: Stage,
+  good: Small,
+  rejects: Small,
+  measured_from: Small,
+  measured_width: Small?,
+}
 
 data Sketch {
   kinds: [Process; 4],  // of the operations after the first, which is always soft
@@ -53,8 +61,9 @@ fn Sketch.job(self) -> Job {
     first = dimensions[0]
     if sketch.measured_width is some(width)
         and first.cuts.all(cut => cut.operation <= group.after) {
-      max = Mm(100) + min(Mm(width), first.before.upper)
-      group.measured["d0"] = Range { min: 100, max }
+      low = min(Mm(sketch.measured_from), first.before.upper)
+      high = min(low + Mm(width), first.before.upper)
+      group.measured["d0"] = Range { min: 100 + low, max: 100 + high }
     }
 
     group
@@ -194,6 +203,47 @@ test "sorting agrees with trying every size and depth of cut" (sketch: Sketch) {
       expect extra.is_sorted() and Set.of(extra).size == extra.size
     }
   }
+}
+
+// Whether measuring this dimension could pick out a part that can be kept.
+fn has_lucky_size(job: Job, dimension: Dimension, group: Group) -> Bool {
+  extra = repeatable(job, dimension, group)
+  dimension.cuts.all(cut => cut.operation <= group.after)
+    and sizes(dimension, group).any(size => can_machine(dimension, size, group.after, extra))
+}
+
+fn misfit_of(dimension: Dimension, group: Group) -> Misfit {
+  possible = sizes(dimension, group)
+  Misfit {
+    dimension: dimension.name,
+    size: Range { min: Mm(possible[0]), max: Mm(possible[possible.size - 1]) },
+    wanted: Range {
+      min: dimension.revised.nominal,
+      max: dimension.revised.nominal + dimension.revised.upper,
+    },
+  }
+}
+
+test "scrap names each lost dimension, and says when measuring could save a part" (sketch: Sketch) {
+  job = sketch.job()
+  quote = revision.quote(job)
+  for at, group in job.groups {
+    :scrap(scrap) = quote.groups[at].verdict else continue
+    lost = job.dimensions.filter(each => not can_finish(each, group, repeatable(job, each, group)))
+    expect scrap.faults.map(fault => fault.misfit) == lost.map(each => misfit_of(each, group))
+    expect scrap.is_worth_measuring == lost.all(each => has_lucky_size(job, each, group))
+  }
+}
+
+test "another blank is needed exactly when the planned cuts can't finish this one" (
+  sketch: Sketch,
+) {
+  job = sketch.job()
+  unsuited = job.dimensions.filter(each => {
+    each.kind != :position and not can_machine(each, whole(each.blank), after: 0, extra: [])
+  })
+
+  expect revision.quote(job).needs_other_blank == unsuited.map(each => each.name)
 }
 
 test "the price agrees with charging part by part" (sketch: Sketch) {
