@@ -10,6 +10,9 @@
   VAT or credit for scrap metal.
 - **Should a part be scrapped when rework is dearer than a new one?** The spec sorts by what can be
   done, so it stays rework.
+- **Should a rework be the cheapest possible?** Each dimension's cuts are chosen on their own, by
+  the order below and not by cost. None of them can be left out, but another set may be cheaper,
+  such as one that shares an operation with another dimension.
 - **Can a reject be saved by the new drawing?** We aren't told what's wrong with it, so it stays
   scrap, and the shop replaces it at its own cost.
 - **Can a revision change the operations or their costs?** The spec gives one sequence, so both
@@ -30,7 +33,8 @@
 - Rework runs an operation at most one extra time, and pays its full cost for every good part of
   the group, however many dimensions it recuts.
 - Rework goes back through the completed cuts, latest first, as far as it has to. If that isn't
-  enough, or hardening blocks it, a cut that's still ahead is run twice.
+  enough, or hardening blocks it, cuts that are still ahead are run twice, earliest first. Any cut
+  that the others can then do without is left out.
 - A part is scrap if one extra run of each allowed cut can't remove enough.
 - An extra run doesn't need `min_stock`, and each operation is trusted to hold the new tolerance.
 - An operation's setup is charged once if any rework or charged replacement needs it, even if the

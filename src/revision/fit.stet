@@ -49,17 +49,44 @@ internal fn judge(
     done.find_last_where(cut => not routing.can_run_again(operations, cut.operation, after))
   repeatable = if ruled_out is some(at) { done[at + 1..] } else { done[..] }
 
-  // Going back comes first, since it spares a slow finishing operation from taking off the bulk.
-  options = repeatable.reversed()
-    + ahead.filter(cut => routing.can_run_again(operations, cut.operation, after))
-  var extra = List<Cut>(), left = stock.excess - removable(ahead)
-  for cut in options {
-    extra.push(cut)
-    if can_remove(extra, left) { return :recut(extra) }
-  }
+  // Going back is given up last, since it spares a slow finishing operation from taking off the
+  // bulk.
+  twice = ahead.filter(cut => routing.can_run_again(operations, cut.operation, after))
+  options = twice.reversed() + repeatable
+  left = stock.excess - removable(ahead)
+  if can_remove(options, left) { return :recut(needed_cuts(options, after, left).reversed()) }
 
   :scrap(if ruled_out is none { :too_much_metal } else { :hardened })
 }
+
+// Leaves out each of the options, in turn, that isn't needed to take off `amount`.
+fn needed_cuts(options: [Cut], after: OperationNumber, amount: Mm) -> List<Cut> {
+  proved require amount > 0 and removes(options, amount)
+
+  claim removes(result, amount)
+  claim every cut in result { options.has(cut) }
+
+  proof reach_decides(options, amount)
+  var kept = List<Cut>(), surplus = options.sum(cut => reach(cut, amount)) - amount
+  for at, cut in options {
+    invariant surplus >= 0
+      and reach_of(kept, amount) + reach_of(options[at..], amount) == amount.units + surplus.units
+    invariant every each in kept { options[..at].has(each) }
+
+    follows_rougher = kept.any(rougher => rougher.operation < cut.operation <= after)
+    if follows_rougher or reach(cut, amount) > surplus {
+      kept.push(cut)
+    } else {
+      surplus -= reach(cut, amount)
+    }
+  }
+
+  proof reach_decides(kept, amount)
+  kept
+}
+
+// What one run of a cut can do toward taking off `amount`.
+fn reach(cut: Cut, amount: Mm) -> Mm { cut.max_removal else amount }
 
 // Whether the planned blank and cuts can make the new drawing, as they have to for a replacement.
 internal fn blank_suits(dimension: Dimension) -> Bool {
@@ -91,3 +118,17 @@ fn can_remove(cuts: [Cut], amount: Mm) -> Bool {
 
 // What one run of each can take off, leaving out the cuts that have no limit.
 fn removable(cuts: [Cut]) -> Mm { cuts.sum(cut => cut.max_removal else 0) }
+
+spec fn removes(cuts: [Cut], amount: Mm) -> Bool {
+  cuts.any(cut => cut.max_removal is none)
+    or cuts.sum(cut => cut.max_removal else 0).units >= amount.units
+}
+
+spec fn reach_of(cuts: [Cut], amount: Mm) -> Int { cuts.sum(cut => reach(cut, amount)).units }
+
+// Counting a cut with no limit as the whole amount gives the same answer.
+proof fn reach_decides(cuts: [Cut], amount: Mm) {
+  require amount > 0
+
+  claim removes(cuts, amount) == (reach_of(cuts, amount) >= amount.units)
+}

@@ -68,3 +68,16 @@ test "a soft part goes back as far as it has to, and through every finer cut" {
   dimension.revised = size(34.4, 0, -0.016)
   expect judge(dimension, ground, soft, grind) == :scrap(:too_much_metal)
 }
+
+test "going back is left out when it isn't enough, and a cut that's ahead can do it all" {
+  var dimension = h6(39.4)
+  dimension.blank = 40.5
+  dimension.cuts[0].max_removal = 0.2
+  expect outcome(dimension, turn) == "recut [50]"
+
+  dimension.revised = size(39.6, 0, -0.016)
+  expect outcome(dimension, turn) == "recut [20]"
+
+  dimension.revised = size(39.2999, 0, -0.016)
+  expect outcome(dimension, turn) == "recut [20, 50]"
+}

@@ -3,8 +3,9 @@
 
 import ./drawing { Cut, Dimension, Feature, Mm, Range, Toleranced }
 import ./job { Group, Job }
+import ./pricing { Line, Price }
 import ./revision
-import ./routing { Cost, Operation, Process, Time }
+import ./routing { Cost, Euros, Minutes, Operation, Process, Time }
 import ./sorting { Misfit }
 
 type Small = Int where 0 <= it <= 3
@@ -246,28 +247,95 @@ test "another blank is needed exactly when the planned cuts can't finish this on
   expect revision.quote(job).needs_other_blank == unsuited.map(each => each.name)
 }
 
-test "the price agrees with charging part by part" (sketch: Sketch) {
+// Whether these cuts may be run again, with no finer cut that's been made skipped after them.
+fn is_permitted(job: Job, dimension: Dimension, group: Group, extra: [Int]) -> Bool {
+  skipped =
+    dimension.cuts.filter(cut => cut.operation <= group.after and not extra.has(cut.operation))
+  extra.all(number => {
+    not is_ruled_out(job, group, number) and skipped.all(cut => cut.operation < number)
+  })
+}
+
+// Tries every set of cuts. Counting in binary reaches a set before any larger one that includes
+// it, and tries all that use only the preferred cuts before it takes up the next.
+fn first_recut(job: Job, dimension: Dimension, group: Group) -> List<Int>? {
+  numbers = dimension.cuts.map(cut => Int(cut.operation))
+  preferred = numbers.filter(number => number <= group.after).reversed()
+    + numbers.filter(number => number > group.after)
+  for choice in 0..1 << preferred.size {
+    var extra = List<Int>()
+    for bit, number in preferred {
+      if ((choice >> bit) & 1) == 1 { extra.push(number) }
+    }
+
+    if is_permitted(job, dimension, group, extra) and can_finish(dimension, group, extra) {
+      return extra
+    }
+  }
+
+  none
+}
+
+// The extra operations that a group's good parts go through, or none if they're scrap.
+fn rework_route(job: Job, group: Group) -> List<Int>? {
+  var cutting = List<Int>()
+  for dimension in job.dimensions { cutting += try first_recut(job, dimension, group) }
+
+  var route = List<Int>()
+  for operation in job.operations {
+    is_undone = operation.kind == :finish and operation.number <= group.after and route.size > 0
+    if is_undone or cutting.has(operation.number) { route.push(operation.number) }
+  }
+
+  route
+}
+
+test "a rework has the cuts and the operations that the model chooses" (sketch: Sketch) {
   job = sketch.job()
   quote = revision.quote(job)
-  var cents = 0, hundredths = 0, set_up = Set<Int>()
   for at, group in job.groups {
-    for _ in 0..group.good {
-      route: List<Int> = match quote.groups[at].verdict {
-        :usable => []
-        :rework(rework) => rework.operations.map(number => Int(number))
-        :scrap(_) => List.filled_by(group.after, before => before + 1)
-      }
+    :rework(rework) = quote.groups[at].verdict else continue
+    expect rework_route(job, group) == rework.operations.map(number => Int(number))
 
-      if quote.groups[at].verdict is :scrap(_) { cents += 13 }
+    misfits = job.dimensions.filter(each => not can_finish(each, group, []))
+    expect rework.recuts.map(recut => recut.misfit) == misfits.map(each => misfit_of(each, group))
+    for index, dimension in misfits {
+      listed = rework.recuts[index].cuts.map(cut => Int(cut.operation))
+      expect first_recut(job, dimension, group) == listed
+    }
+  }
+}
+
+test "each line of the price agrees with charging part by part" (sketch: Sketch) {
+  job = sketch.job()
+  var blanks = 0
+  var lines = List.filled_by(5, at => {
+    Line { operation: at + 1, name: "step", reworked: 0, replacements: 0, minutes: 0, cost: 0 }
+  })
+
+  for group in job.groups {
+    rework = rework_route(job, group)
+    route = rework else List.filled_by(group.after, before => before + 1)
+    for _ in 0..group.good {
+      if rework is none { blanks += 1 }
       for number in route {
-        cents += 101 * number + if set_up.has(number) { 0 } else { 5003 * number }
-        hundredths += 7 * number + if set_up.has(number) { 0 } else { 311 * number }
-        set_up.add(number)
+        edit line = lines[number - 1]
+        is_set_up = line.reworked + line.replacements > 0
+        line.cost += Euros.units(101 * number + if is_set_up { 0 } else { 5003 * number })
+        line.minutes += Minutes.units(7 * number + if is_set_up { 0 } else { 311 * number })
+        if rework is none { line.replacements += 1 } else { line.reworked += 1 }
       }
     }
   }
 
-  expect quote.price.total.units == cents and quote.price.minutes.units == hundredths
+  blanks_cost = Euros.units(13 * blanks)
+  expect revision.quote(job).price == Price {
+    blanks,
+    blanks_cost,
+    lines: lines.filter(line => line.reworked + line.replacements > 0),
+    minutes: lines.sum(line => line.minutes),
+    total: blanks_cost + lines.sum(line => line.cost),
+  }
 }
 
 test "an unchanged drawing, or a wider tolerance, costs nothing" (sketch: Sketch, wider: Small) {
