@@ -37,6 +37,8 @@
   that the others can then do without is left out.
 - A part is scrap if one extra run of each allowed cut can't remove enough.
 - An extra run doesn't need `min_stock`, and each operation is trusted to hold the new tolerance.
+- A hole that the new drawing drops needs no `min_stock`, so it doesn't scrap parts that are still
+  solid there.
 - An operation's setup is charged once if any rework or charged replacement needs it, even if the
   rest of the batch has yet to go through it.
 - Machine time is the setups and runs of all added work, including hardening and finishing. The

@@ -40,7 +40,7 @@ internal fn judge(
     else return if size.is_within(wanted) { :fits } else { :scrap(:misplaced) }
 
   ahead = dimension.cuts.filter(cut => cut.operation > after)
-  if stock.spare < ahead.sum(cut => cut.min_stock) { return :scrap(:too_little_metal) }
+  if stock.spare < stock_needed(dimension, ahead) { return :scrap(:too_little_metal) }
   if can_remove(ahead, stock.excess) { return :fits }
 
   // A roughing cut is no use unless the finer cuts after it can be repeated too.
@@ -92,8 +92,14 @@ fn reach(cut: Cut, amount: Mm) -> Mm { cut.max_removal else amount }
 internal fn blank_suits(dimension: Dimension) -> Bool {
   blank = Range { min: dimension.blank, max: dimension.blank }
   stock = stock_between(dimension.kind, blank, dimension.revised.limits()) else return true
-  stock.spare >= dimension.cuts.sum(cut => cut.min_stock)
+  stock.spare >= stock_needed(dimension, dimension.cuts)
     and can_remove(dimension.cuts, stock.excess)
+}
+
+// The stock that these cuts need to clean up. A hole that's been dropped is no longer cut.
+fn stock_needed(dimension: Dimension, cuts: [Cut]) -> Mm {
+  is_dropped = dimension.kind == :inner and dimension.revised.limits().max == 0
+  if is_dropped { 0 } else { cuts.sum(cut => cut.min_stock) }
 }
 
 // The metal between some parts and the sizes that are wanted. Either amount may be negative.

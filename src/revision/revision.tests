@@ -1,3 +1,4 @@
+import ./drawing { Cut }
 import ./samples { size }
 
 // The bore opens from 10 to 12 mm, which is too late for the hardened parts.
@@ -55,4 +56,19 @@ test "a job with a mistake, or too many parts to count, gets no quote" {
 
   job.groups[0].after = 15
   expect quote(job) fails Invalid { mistake: :unknown_operation, .. }
+}
+
+test "dropping a ground bore costs nothing for parts that haven't been drilled" {
+  var job = samples.shaft()
+  job.dimensions[1].revised = size(0, 0, 0)
+  job.dimensions[1].cuts = [
+    Cut { operation: samples.drill, leaves: 0.2 },
+    Cut { operation: samples.grind, min_stock: 0.1, max_removal: 0.3 },
+  ]
+  expect quote(job).parts == Tally { usable: 30, rework: 0, scrap: 38 }
+  expect quote(job).needs_other_blank.is_empty()
+
+  // The smallest hole still has to be cut.
+  job.dimensions[1].revised = size(0, 0.0001, 0)
+  expect quote(job).parts.usable == 0 and quote(job).needs_other_blank == ["bore"]
 }

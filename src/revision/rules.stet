@@ -41,7 +41,8 @@ pub spec fn needs_no_metal_back(dimension: Dimension, size: Range) -> Bool {
 // operation `after`, and one more run of each in `extra`.
 pub spec fn can_be_finished(dimension: Dimension, size: Range, after: Int, extra: [Cut]) -> Bool {
   ahead = dimension.cuts.filter(cut => cut.operation > after)
-  least = ahead.sum(cut => cut.min_stock).units
+  is_dropped_hole = dimension.kind == :inner and largest(dimension.revised) == 0
+  least = if is_dropped_hole { 0 } else { ahead.sum(cut => cut.min_stock).units }
   most =
     ahead.sum(cut => cut.max_removal else 0).units + extra.sum(cut => cut.max_removal else 0).units
   has_no_limit =
