@@ -26,14 +26,12 @@ internal fn judge(
   operations: [Operation],
   after: OperationNumber,
 ) -> Fit {
+  proved require rules.is_rising(dimension.cuts)
+
   claim if result is not :scrap(_) { rules.needs_no_metal_back(dimension, size) }
   claim (result is :fits) == rules.can_be_finished(dimension, size, after, [])
   claim if result is :recut(cuts) { rules.can_be_finished(dimension, size, after, cuts) }
-  claim if result is :recut(cuts) {
-    every cut in cuts {
-      dimension.cuts.has(cut) and rules.is_allowed(cut.operation, operations, after)
-    }
-  }
+  claim if result is :recut(cuts) { rules.is_permitted(cuts, dimension, operations, after) }
 
   wanted = dimension.revised.limits()
   stock = stock_between(dimension.kind, size, wanted)
@@ -43,28 +41,53 @@ internal fn judge(
   if stock.spare < stock_needed(dimension, ahead) { return :scrap(:too_little_metal) }
   if can_remove(ahead, stock.excess) { return :fits }
 
-  // A roughing cut is no use unless the finer cuts after it can be repeated too.
-  done = dimension.cuts.filter(cut => cut.operation <= after)
-  ruled_out =
-    done.find_last_where(cut => not routing.can_run_again(operations, cut.operation, after))
-  repeatable = if ruled_out is some(at) { done[at + 1..] } else { done[..] }
-
-  // Going back is given up last, since it spares a slow finishing operation from taking off the
-  // bulk.
-  twice = ahead.filter(cut => routing.can_run_again(operations, cut.operation, after))
-  options = twice.reversed() + repeatable
+  options = recut_options(dimension.cuts, operations, after)
   left = stock.excess - removable(ahead)
   if can_remove(options, left) { return :recut(needed_cuts(options, after, left).reversed()) }
 
-  :scrap(if ruled_out is none { :too_much_metal } else { :hardened })
+  is_blocked = dimension.cuts.any(cut => {
+    cut.operation <= after and not routing.can_run_again(operations, cut.operation, after)
+  })
+
+  :scrap(if is_blocked { :hardened } else { :too_much_metal })
+}
+
+// The cuts that can be run an extra time, in the order that a recut gives them up. Going back is
+// given up last, since it spares a slow finishing operation from taking off the bulk.
+fn recut_options(cuts: [Cut], operations: [Operation], after: OperationNumber) -> List<Cut> {
+  proved require rules.is_rising(cuts)
+
+  claim every cut in result {
+    cuts.has(cut) and rules.is_allowed(cut.operation, operations, after)
+  }
+
+  claim rules.has_each_once(result) and has_rougher_first(result, after)
+  claim rules.repeats_finer_cuts(result, cuts, after)
+
+  // A roughing cut is no use unless the finer cuts after it can be repeated too.
+  done = cuts.filter(cut => cut.operation <= after)
+  ruled_out =
+    done.find_last_where(cut => not routing.can_run_again(operations, cut.operation, after))
+  repeatable = if ruled_out is some(at) { done[at + 1..] } else { done[..] }
+  twice = cuts.filter(cut => {
+    cut.operation > after and routing.can_run_again(operations, cut.operation, after)
+  })
+
+  prove rules.is_rising(done)
+  prove rules.is_rising(twice)
+  prove rules.is_rising(repeatable)
+  prove rules.repeats_finer_cuts(repeatable, cuts, after)
+  twice.reversed() + repeatable
 }
 
 // Leaves out each of the options, in turn, that isn't needed to take off `amount`.
 fn needed_cuts(options: [Cut], after: OperationNumber, amount: Mm) -> List<Cut> {
   proved require amount > 0 and removes(options, amount)
+  proved require rules.has_each_once(options) and has_rougher_first(options, after)
 
   claim removes(result, amount)
   claim every cut in result { options.has(cut) }
+  claim rules.has_each_once(result) and rules.repeats_finer_cuts(result, options, after)
 
   proof reach_decides(options, amount)
   var kept = List<Cut>(), surplus = options.sum(cut => reach(cut, amount)) - amount
@@ -72,6 +95,7 @@ fn needed_cuts(options: [Cut], after: OperationNumber, amount: Mm) -> List<Cut> 
     invariant surplus >= 0
       and reach_of(kept, amount) + reach_of(options[at..], amount) == amount.units + surplus.units
     invariant every each in kept { options[..at].has(each) }
+    invariant rules.has_each_once(kept) and rules.repeats_finer_cuts(kept, options[..at], after)
 
     follows_rougher = kept.any(rougher => rougher.operation < cut.operation <= after)
     if follows_rougher or reach(cut, amount) > surplus {
@@ -128,6 +152,12 @@ fn removable(cuts: [Cut]) -> Mm { cuts.sum(cut => cut.max_removal else 0) }
 spec fn removes(cuts: [Cut], amount: Mm) -> Bool {
   cuts.any(cut => cut.max_removal is none)
     or cuts.sum(cut => cut.max_removal else 0).units >= amount.units
+}
+
+spec fn has_rougher_first(cuts: [Cut], after: Int) -> Bool {
+  every i in 0..cuts.size {
+    every j in 0..i { not (cuts[i].operation < cuts[j].operation <= after) }
+  }
 }
 
 spec fn reach_of(cuts: [Cut], amount: Mm) -> Int { cuts.sum(cut => reach(cut, amount)).units }

@@ -56,6 +56,9 @@ pub Invalid is Shown {
 // Fails with the first mistake that it finds.
 pub fn Job.check(self) fails Invalid {
   claim if succeeds { rules.has_distinct_numbers(@operations) }
+  claim if succeeds {
+    every dimension in @dimensions { rules.is_planned(dimension, @operations) }
+  }
 
   check_operations(@operations)
 
@@ -86,6 +89,8 @@ fn check_operations(operations: [Operation]) {
 }
 
 fn check_dimension(dimension: Dimension, operations: [Operation], place: Str) {
+  claim if succeeds { rules.is_planned(dimension, operations) }
+
   last = dimension.cuts.last() else fail Invalid { place, mistake: :no_cuts }
   if last.leaves != 0 { fail Invalid { place, mistake: :unfinished } }
   if dimension.kind == :position {

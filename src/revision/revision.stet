@@ -101,6 +101,7 @@ pub fn quote(job: Job) -> Quote fails Invalid | TooLarge {
 
 fn good_lot(job: Job, group: Group) -> Lot {
   proved require rules.has_distinct_numbers(job.operations)
+  proved require every dimension in job.dimensions { rules.is_planned(dimension, job.operations) }
 
   stage = Stage { after: group.after, measured: group.measured }
   verdict = sorting.decide(job.dimensions, job.operations, stage)

@@ -73,3 +73,45 @@ pub spec fn has_distinct_numbers(operations: [Operation]) -> Bool {
     every j in 0..i { operations[j].number != operations[i].number }
   }
 }
+
+// A dimension's cuts are in order, and each is made by one of the operations.
+pub spec fn is_planned(dimension: Dimension, operations: [Operation]) -> Bool {
+  is_rising(dimension.cuts) and every cut in dimension.cuts {
+    any operation in operations { operation.number == cut.operation }
+  }
+}
+
+pub spec fn is_rising(cuts: [Cut]) -> Bool {
+  every i in 0..cuts.size {
+    every j in 0..i { cuts[j].operation < cuts[i].operation }
+  }
+}
+
+pub spec fn has_each_once(cuts: [Cut]) -> Bool {
+  every i in 0..cuts.size {
+    every j in 0..i { cuts[j].operation != cuts[i].operation }
+  }
+}
+
+// The shop may run these cuts one extra time: they're the dimension's own, each is listed once,
+// hardening rules none out, and each is followed by the finer cuts that had been made after it.
+pub spec fn is_permitted(
+  extra: [Cut],
+  dimension: Dimension,
+  operations: [Operation],
+  after: Int,
+) -> Bool {
+  (every cut in extra {
+    dimension.cuts.has(cut) and is_allowed(cut.operation, operations, after)
+  })
+    and has_each_once(extra)
+    and repeats_finer_cuts(extra, dimension.cuts, after)
+}
+
+pub spec fn repeats_finer_cuts(extra: [Cut], cuts: [Cut], after: Int) -> Bool {
+  every rougher in extra {
+    every finer in cuts {
+      if rougher.operation < finer.operation <= after { extra.has(finer) }
+    }
+  }
+}

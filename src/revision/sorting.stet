@@ -47,8 +47,8 @@ pub spec fn is_sound(
     :rework(rework) => has_the_metal
       and not fits
       and (every number in rework.operations { rules.is_allowed(number, operations, stage.after) })
-      and every dimension in dimensions { is_mended(dimension, rework.recuts, stage) }
-      and runs_every_cut(rework.operations, rework.recuts, operations)
+      and mends_each(rework.recuts, dimensions, operations, stage)
+      and runs_every_cut(rework.operations, rework.recuts)
   }
 }
 
@@ -62,28 +62,43 @@ spec fn fits_with(extra: [Cut], dimension: Dimension, stage: Stage) -> Bool {
   rules.can_be_finished(dimension, size, stage.after, extra)
 }
 
-spec fn is_mended(dimension: Dimension, recuts: [Recut], stage: Stage) -> Bool {
-  fits_with([], dimension, stage) or any recut in recuts {
-    recut.misfit.dimension == dimension.name and fits_with(recut.cuts, dimension, stage)
+// There's one recut for each dimension that doesn't fit, and no other.
+spec fn mends_each(
+  recuts: [Recut],
+  dimensions: [Dimension],
+  operations: [Operation],
+  stage: Stage,
+) -> Bool {
+  misfits = dimensions.filter(dimension => not fits_with([], dimension, stage))
+  recuts.size == misfits.size
+    and every at, recut in recuts { mends(recut, misfits[at], operations, stage) }
+}
+
+spec fn mends(recut: Recut, dimension: Dimension, operations: [Operation], stage: Stage) -> Bool {
+  opaque
+
+  recut.misfit.dimension == dimension.name
+    and fits_with(recut.cuts, dimension, stage)
+    and rules.is_permitted(recut.cuts, dimension, operations, stage.after)
+}
+
+spec fn runs_every_cut(numbers: [OperationNumber], recuts: [Recut]) -> Bool {
+  every recut in recuts {
+    every cut in recut.cuts { numbers.has(cut.operation) }
   }
 }
 
-spec fn runs_every_cut(
-  numbers: [OperationNumber],
-  recuts: [Recut],
-  operations: [Operation],
-) -> Bool {
+spec fn names_operations(recuts: [Recut], operations: [Operation]) -> Bool {
   every recut in recuts {
     every cut in recut.cuts {
-      if any operation in operations { operation.number == cut.operation } {
-        numbers.has(cut.operation)
-      }
+      any operation in operations { operation.number == cut.operation }
     }
   }
 }
 
 internal fn decide(dimensions: [Dimension], operations: [Operation], stage: Stage) -> Verdict {
   proved require rules.has_distinct_numbers(operations)
+  proved require every dimension in dimensions { rules.is_planned(dimension, operations) }
 
   claim is_sound(result, dimensions, operations, stage)
 
@@ -95,11 +110,11 @@ internal fn decide(dimensions: [Dimension], operations: [Operation], stage: Stag
 
     // With no fault so far, every dimension has its metal and its recuts.
     invariant if faults.is_empty() {
-      every judged in dimensions[..at] {
-        has_its_metal(judged, stage) and is_mended(judged, recuts, stage)
-      }
+      every judged in dimensions[..at] { has_its_metal(judged, stage) }
     }
 
+    invariant if faults.is_empty() { mends_each(recuts, dimensions[..at], operations, stage) }
+    invariant names_operations(recuts, operations)
     invariant every recut in recuts {
       every cut in recut.cuts { rules.is_allowed(cut.operation, operations, stage.after) }
     }
@@ -141,6 +156,8 @@ fn can_save_some(
   operations: [Operation],
   after: OperationNumber,
 ) -> Bool {
+  proved require rules.is_rising(dimension.cuts)
+
   nearest = dimension.revised.limits().min.clamp(size.min, size.max)
   dimension.is_finished(after)
     and fit.judge(dimension, Range { min: nearest, max: nearest }, operations, after)
@@ -153,7 +170,9 @@ fn extra_operations(
   operations: [Operation],
   after: OperationNumber,
 ) -> List<OperationNumber> {
-  claim runs_every_cut(result, recuts, operations)
+  proved require names_operations(recuts, operations)
+
+  claim runs_every_cut(result, recuts)
   claim every number in result {
     (any operation in operations { operation.number == number and operation.kind == :finish })
       or any recut in recuts {
