@@ -29,6 +29,7 @@ internal fn judge(
   proved require rules.is_rising(dimension.cuts)
 
   claim if result is not :scrap(_) { rules.needs_no_metal_back(dimension, size) }
+  claim if result is :scrap(_) { rules.is_lost(dimension, size, operations, after) }
   claim (result is :fits) == rules.can_be_finished(dimension, size, after, [])
   claim if result is :recut(cuts) { rules.can_be_finished(dimension, size, after, cuts) }
   claim if result is :recut(cuts) { rules.is_permitted(cuts, dimension, operations, after) }
@@ -44,6 +45,13 @@ internal fn judge(
   options = recut_options(dimension.cuts, operations, after)
   left = stock.excess - removable(ahead)
   if can_remove(options, left) { return :recut(needed_cuts(options, after, left).reversed()) }
+
+  prove every extra: List<Cut> {
+    if rules.is_permitted(extra, dimension, operations, after) { not removes(extra, left) }
+  } by {
+    prove every cut in extra { is_repeatable(cut, dimension.cuts, operations, after) }
+    fewer_remove_less(extra, options)
+  }
 
   is_blocked = dimension.cuts.any(cut => {
     cut.operation <= after and not routing.can_run_again(operations, cut.operation, after)
@@ -63,6 +71,9 @@ fn recut_options(cuts: [Cut], operations: [Operation], after: OperationNumber) -
 
   claim rules.has_each_once(result) and has_rougher_first(result, after)
   claim rules.repeats_finer_cuts(result, cuts, after)
+  claim every cut in cuts {
+    if is_repeatable(cut, cuts, operations, after) { result.has(cut) }
+  }
 
   // A roughing cut is no use unless the finer cuts after it can be repeated too.
   done = cuts.filter(cut => cut.operation <= after)
@@ -154,6 +165,14 @@ spec fn removes(cuts: [Cut], amount: Mm) -> Bool {
     or cuts.sum(cut => cut.max_removal else 0).units >= amount.units
 }
 
+spec fn is_repeatable(cut: Cut, cuts: [Cut], operations: [Operation], after: Int) -> Bool {
+  rules.is_allowed(cut.operation, operations, after) and every finer in cuts {
+    if cut.operation < finer.operation <= after {
+      rules.is_allowed(finer.operation, operations, after)
+    }
+  }
+}
+
 spec fn has_rougher_first(cuts: [Cut], after: Int) -> Bool {
   every i in 0..cuts.size {
     every j in 0..i { not (cuts[i].operation < cuts[j].operation <= after) }
@@ -167,4 +186,16 @@ proof fn reach_decides(cuts: [Cut], amount: Mm) {
   require amount > 0
 
   claim removes(cuts, amount) == (reach_of(cuts, amount) >= amount.units)
+}
+
+proof fn fewer_remove_less(fewer: [Cut], cuts: [Cut]) {
+  require rules.has_each_once(fewer) and every cut in fewer { cuts.has(cut) }
+  decreases fewer.size
+
+  claim fewer.sum(cut => cut.max_removal else 0).units
+    <= cuts.sum(cut => cut.max_removal else 0).units
+
+  if fewer.last() is some(last) and cuts.find(last) is some(at) {
+    fewer_remove_less(fewer[..fewer.size - 1], cuts.without(at))
+  }
 }

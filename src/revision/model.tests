@@ -2,6 +2,7 @@
 // calls none of the library's logic, and works in small whole numbers so that limits often meet.
 
 import ./drawing { Cut, Dimension, Feature, Mm, Range, Toleranced }
+import ./fit { Reason }
 import ./job { Group, Job }
 import ./pricing { Line, Price }
 import ./revision
@@ -213,6 +214,17 @@ fn has_lucky_size(job: Job, dimension: Dimension, group: Group) -> Bool {
     and sizes(dimension, group).any(size => can_machine(dimension, size, group.after, extra))
 }
 
+// Why a dimension is lost. It has the metal if a cut with no limit would finish it.
+fn reason_for(job: Job, dimension: Dimension, group: Group) -> Reason {
+  if dimension.kind == :position { return :misplaced }
+
+  var unlimited = dimension
+  for edit cut in unlimited.cuts { cut.max_removal = none }
+  numbers = dimension.cuts.map(cut => Int(cut.operation))
+  if not can_finish(unlimited, group, numbers) { return :too_little_metal }
+  if numbers.any(number => is_ruled_out(job, group, number)) { :hardened } else { :too_much_metal }
+}
+
 fn misfit_of(dimension: Dimension, group: Group) -> Misfit {
   possible = sizes(dimension, group)
   Misfit {
@@ -232,6 +244,7 @@ test "scrap names each lost dimension, and says when measuring could save a part
     :scrap(scrap) = quote.groups[at].verdict else continue
     lost = job.dimensions.filter(each => not can_finish(each, group, repeatable(job, each, group)))
     expect scrap.faults.map(fault => fault.misfit) == lost.map(each => misfit_of(each, group))
+    expect scrap.faults.map(fault => fault.reason) == lost.map(each => reason_for(job, each, group))
     expect scrap.is_worth_measuring == lost.all(each => has_lucky_size(job, each, group))
   }
 }

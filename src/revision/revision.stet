@@ -55,7 +55,8 @@ pub fn quote(job: Job) -> Quote fails Invalid | TooLarge {
       == job.groups.sum(group => group.good + group.rejects)
   }
 
-  // No part is kept that would need metal put back, or a step that hardening rules out.
+  // No part is kept that would need metal put back, or a step that hardening rules out, and no
+  // group is scrapped that rework could save.
   claim if succeeds {
     every at, group in job.groups { is_sound(job, group, result.groups[at].verdict) }
   }

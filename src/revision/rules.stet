@@ -115,3 +115,17 @@ pub spec fn repeats_finer_cuts(extra: [Cut], cuts: [Cut], after: Int) -> Bool {
     }
   }
 }
+
+// No list of extra cuts that the shop may run would finish every part in `size`.
+pub spec fn is_lost(
+  dimension: Dimension,
+  size: Range,
+  operations: [Operation],
+  after: Int,
+) -> Bool {
+  every extra: List<Cut> {
+    if is_permitted(extra, dimension, operations, after) {
+      not can_be_finished(dimension, size, after, extra)
+    }
+  }
+}

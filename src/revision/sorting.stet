@@ -43,7 +43,9 @@ pub spec fn is_sound(
   fits = every dimension in dimensions { fits_with([], dimension, stage) }
   match verdict {
     :usable => has_the_metal and fits
-    :scrap(_) => not fits
+    :scrap(scrap) => not fits
+      and not scrap.faults.is_empty()
+      and are_real(scrap.faults, dimensions, operations, stage)
     :rework(rework) => has_the_metal
       and not fits
       and (every number in rework.operations { rules.is_allowed(number, operations, stage.after) })
@@ -60,6 +62,27 @@ spec fn has_its_metal(dimension: Dimension, stage: Stage) -> Bool {
 spec fn fits_with(extra: [Cut], dimension: Dimension, stage: Stage) -> Bool {
   size = stage.size_of(dimension) else return true
   rules.can_be_finished(dimension, size, stage.after, extra)
+}
+
+// Each fault names a dimension that no rework could save.
+spec fn are_real(
+  faults: [Fault],
+  dimensions: [Dimension],
+  operations: [Operation],
+  stage: Stage,
+) -> Bool {
+  every fault in faults {
+    any dimension in dimensions {
+      fault.misfit.dimension == dimension.name and is_lost(dimension, operations, stage)
+    }
+  }
+}
+
+spec fn is_lost(dimension: Dimension, operations: [Operation], stage: Stage) -> Bool {
+  opaque
+
+  size = stage.size_of(dimension) else return false
+  rules.is_lost(dimension, size, operations, stage.after)
 }
 
 // There's one recut for each dimension that doesn't fit, and no other.
@@ -114,6 +137,7 @@ internal fn decide(dimensions: [Dimension], operations: [Operation], stage: Stag
     }
 
     invariant if faults.is_empty() { mends_each(recuts, dimensions[..at], operations, stage) }
+    invariant are_real(faults, dimensions, operations, stage)
     invariant names_operations(recuts, operations)
     invariant every recut in recuts {
       every cut in recut.cuts { rules.is_allowed(cut.operation, operations, stage.after) }
