@@ -51,6 +51,8 @@ pub spec fn is_sound(
       and (every number in rework.operations { rules.is_allowed(number, operations, stage.after) })
       and mends_each(rework.recuts, dimensions, operations, stage)
       and runs_every_cut(rework.operations, rework.recuts)
+      and repeats_undone_steps(rework.operations, rework.recuts, operations, stage.after)
+      and runs_nothing_else(rework.operations, rework.recuts, operations, stage.after)
   }
 }
 
@@ -108,6 +110,40 @@ spec fn mends(recut: Recut, dimension: Dimension, operations: [Operation], stage
 spec fn runs_every_cut(numbers: [OperationNumber], recuts: [Recut]) -> Bool {
   every recut in recuts {
     every cut in recut.cuts { numbers.has(cut.operation) }
+  }
+}
+
+spec fn repeats_undone_steps(
+  numbers: [OperationNumber],
+  recuts: [Recut],
+  operations: [Operation],
+  after: Int,
+) -> Bool {
+  every operation in operations {
+    if is_undone_by(recuts, operation, after) { numbers.has(operation.number) }
+  }
+}
+
+spec fn runs_nothing_else(
+  numbers: [OperationNumber],
+  recuts: [Recut],
+  operations: [Operation],
+  after: Int,
+) -> Bool {
+  every number in numbers {
+    (any recut in recuts {
+      any cut in recut.cuts { cut.operation == number }
+    })
+      or any operation in operations {
+        operation.number == number and is_undone_by(recuts, operation, after)
+      }
+  }
+}
+
+// A finishing step that the parts have had is undone by a cut that comes before it.
+spec fn is_undone_by(recuts: [Recut], operation: Operation, after: Int) -> Bool {
+  operation.kind == :finish and any recut in recuts {
+    any cut in recut.cuts { cut.operation < operation.number <= after }
   }
 }
 
@@ -197,12 +233,8 @@ fn extra_operations(
   proved require names_operations(recuts, operations)
 
   claim runs_every_cut(result, recuts)
-  claim every number in result {
-    (any operation in operations { operation.number == number and operation.kind == :finish })
-      or any recut in recuts {
-        any cut in recut.cuts { cut.operation == number }
-      }
-  }
+  claim repeats_undone_steps(result, recuts, operations, after)
+  claim runs_nothing_else(result, recuts, operations, after)
 
   cutting = recuts.flat_map(recut => recut.cuts.map(cut => cut.operation))
   operations
