@@ -33,6 +33,7 @@ internal fn judge(
   claim (result is :fits) == rules.can_be_finished(dimension, size, after, [])
   claim if result is :recut(cuts) { rules.can_be_finished(dimension, size, after, cuts) }
   claim if result is :recut(cuts) { rules.is_permitted(cuts, dimension, operations, after) }
+  claim if result is :recut(cuts) { rules.needs_every_cut(dimension, size, after, cuts) }
 
   wanted = dimension.revised.limits()
   stock = stock_between(dimension.kind, size, wanted)
@@ -44,7 +45,17 @@ internal fn judge(
 
   options = recut_options(dimension.cuts, operations, after)
   left = stock.excess - removable(ahead)
-  if can_remove(options, left) { return :recut(needed_cuts(options, after, left).reversed()) }
+  if can_remove(options, left) {
+    extra = needed_cuts(options, after, left).reversed()
+    prove every at in 0..extra.size {
+      not rules.repeats_finer_cuts(extra.without(at), dimension.cuts, after)
+        or not removes(extra.without(at), left)
+    } by {
+      leaving_out_fails(extra, at, dimension.cuts, after, left)
+    }
+
+    return :recut(extra)
+  }
 
   prove every extra: List<Cut> {
     if rules.is_permitted(extra, dimension, operations, after) { not removes(extra, left) }
@@ -99,6 +110,7 @@ fn needed_cuts(options: [Cut], after: OperationNumber, amount: Mm) -> List<Cut> 
   claim removes(result, amount)
   claim every cut in result { options.has(cut) }
   claim rules.has_each_once(result) and rules.repeats_finer_cuts(result, options, after)
+  claim are_needed(result, after, amount, reach_of(result, amount) - amount.units)
 
   proof reach_decides(options, amount)
   var kept = List<Cut>(), surplus = options.sum(cut => reach(cut, amount)) - amount
@@ -107,6 +119,7 @@ fn needed_cuts(options: [Cut], after: OperationNumber, amount: Mm) -> List<Cut> 
       and reach_of(kept, amount) + reach_of(options[at..], amount) == amount.units + surplus.units
     invariant every each in kept { options[..at].has(each) }
     invariant rules.has_each_once(kept) and rules.repeats_finer_cuts(kept, options[..at], after)
+    invariant are_needed(kept, after, amount, surplus.units)
 
     follows_rougher = kept.any(rougher => rougher.operation < cut.operation <= after)
     if follows_rougher or reach(cut, amount) > surplus {
@@ -181,6 +194,14 @@ spec fn has_rougher_first(cuts: [Cut], after: Int) -> Bool {
 
 spec fn reach_of(cuts: [Cut], amount: Mm) -> Int { cuts.sum(cut => reach(cut, amount)).units }
 
+// Each cut follows a rougher one, or does more than the surplus could make up for.
+spec fn are_needed(cuts: [Cut], after: Int, amount: Mm, surplus: Int) -> Bool {
+  every cut in cuts {
+    reach(cut, amount).units > surplus
+      or any rougher in cuts { rougher.operation < cut.operation <= after }
+  }
+}
+
 // Counting a cut with no limit as the whole amount gives the same answer.
 proof fn reach_decides(cuts: [Cut], amount: Mm) {
   require amount > 0
@@ -198,4 +219,16 @@ proof fn fewer_remove_less(fewer: [Cut], cuts: [Cut]) {
   if fewer.last() is some(last) and cuts.find(last) is some(at) {
     fewer_remove_less(fewer[..fewer.size - 1], cuts.without(at))
   }
+}
+
+proof fn leaving_out_fails(extra: [Cut], at: Int, cuts: [Cut], after: Int, amount: Mm) {
+  require amount > 0 and 0 <= at < extra.size and cuts.has(extra[at]) and rules.has_each_once(extra)
+  require are_needed(extra, after, amount, reach_of(extra, amount) - amount.units)
+
+  claim not rules.repeats_finer_cuts(extra.without(at), cuts, after)
+    or not removes(extra.without(at), amount)
+
+  reach_decides(extra.without(at), amount)
+  prove not extra.without(at).has(extra[at])
+  prove every rougher in extra { rougher == extra[at] or extra.without(at).has(rougher) }
 }

@@ -129,3 +129,11 @@ pub spec fn is_lost(
     }
   }
 }
+
+// Leaving out any one of these cuts would skip a finer cut, or leave too much metal.
+pub spec fn needs_every_cut(dimension: Dimension, size: Range, after: Int, extra: [Cut]) -> Bool {
+  every at in 0..extra.size {
+    not repeats_finer_cuts(extra.without(at), dimension.cuts, after)
+      or not can_be_finished(dimension, size, after, extra.without(at))
+  }
+}

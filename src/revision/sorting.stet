@@ -40,7 +40,7 @@ pub spec fn is_sound(
 ) -> Bool {
   has_the_metal = every dimension in dimensions { has_its_metal(dimension, stage) }
 
-  fits = every dimension in dimensions { fits_with([], dimension, stage) }
+  fits = every dimension in dimensions { fits_as_planned(dimension, stage) }
   match verdict {
     :usable => has_the_metal and fits
     :scrap(scrap) => not fits
@@ -61,9 +61,9 @@ spec fn has_its_metal(dimension: Dimension, stage: Stage) -> Bool {
   rules.needs_no_metal_back(dimension, size)
 }
 
-spec fn fits_with(extra: [Cut], dimension: Dimension, stage: Stage) -> Bool {
+spec fn fits_as_planned(dimension: Dimension, stage: Stage) -> Bool {
   size = stage.size_of(dimension) else return true
-  rules.can_be_finished(dimension, size, stage.after, extra)
+  rules.can_be_finished(dimension, size, stage.after, [])
 }
 
 // Each fault names a dimension that no rework could save.
@@ -94,7 +94,7 @@ spec fn mends_each(
   operations: [Operation],
   stage: Stage,
 ) -> Bool {
-  misfits = dimensions.filter(dimension => not fits_with([], dimension, stage))
+  misfits = dimensions.filter(dimension => not fits_as_planned(dimension, stage))
   recuts.size == misfits.size
     and every at, recut in recuts { mends(recut, misfits[at], operations, stage) }
 }
@@ -102,9 +102,11 @@ spec fn mends_each(
 spec fn mends(recut: Recut, dimension: Dimension, operations: [Operation], stage: Stage) -> Bool {
   opaque
 
+  size = stage.size_of(dimension) else return false
   recut.misfit.dimension == dimension.name
-    and fits_with(recut.cuts, dimension, stage)
+    and rules.can_be_finished(dimension, size, stage.after, recut.cuts)
     and rules.is_permitted(recut.cuts, dimension, operations, stage.after)
+    and rules.needs_every_cut(dimension, size, stage.after, recut.cuts)
 }
 
 spec fn runs_every_cut(numbers: [OperationNumber], recuts: [Recut]) -> Bool {
@@ -165,7 +167,7 @@ internal fn decide(dimensions: [Dimension], operations: [Operation], stage: Stag
   for at, dimension in dimensions {
     // A dimension is listed exactly when it doesn't fit.
     invariant (faults.is_empty() and recuts.is_empty())
-      == every judged in dimensions[..at] { fits_with([], judged, stage) }
+      == every judged in dimensions[..at] { fits_as_planned(judged, stage) }
 
     // With no fault so far, every dimension has its metal and its recuts.
     invariant if faults.is_empty() {
