@@ -53,17 +53,35 @@ pub Invalid is Shown {
   fn text(self) -> Text { "{@place}: {@mistake.text}" }
 }
 
+// What the quote's claims rely on in a job that has passed its check.
+pub spec fn is_consistent(job: Job) -> Bool {
+  rules.has_distinct_numbers(job.operations)
+    and rules.has_distinct_names(job.dimensions)
+    and (every dimension in job.dimensions {
+      rules.is_planned(dimension, job.operations) and rules.makes_old_drawing(dimension)
+    })
+    and every group in job.groups { has_good_sizes(group, job.dimensions) }
+}
+
+spec fn has_good_sizes(group: Group, dimensions: [Dimension]) -> Bool {
+  every dimension in dimensions {
+    if group.measured.get(dimension.name) is some(size) {
+      rules.is_good_size(size, dimension, group.after)
+    }
+  }
+}
+
 // Fails with the first mistake that it finds.
 pub fn Job.check(self) fails Invalid {
-  claim if succeeds { rules.has_distinct_numbers(@operations) }
-  claim if succeeds {
-    every dimension in @dimensions { rules.is_planned(dimension, @operations) }
-  }
+  claim if succeeds { is_consistent(self) }
 
   check_operations(@operations)
 
   var names = Set<Text>()
-  for dimension in @dimensions {
+  for at, dimension in @dimensions {
+    invariant rules.has_distinct_names(@dimensions[..at])
+    invariant every checked in @dimensions[..at] { names.has(checked.name) }
+
     place = "dimension {dimension.name}"
     if names.has(dimension.name) { fail Invalid { place, mistake: :repeated_name } }
     names.add(dimension.name)
@@ -90,6 +108,7 @@ fn check_operations(operations: [Operation]) {
 
 fn check_dimension(dimension: Dimension, operations: [Operation], place: Str) {
   claim if succeeds { rules.is_planned(dimension, operations) }
+  claim if succeeds { rules.makes_old_drawing(dimension) }
 
   last = dimension.cuts.last() else fail Invalid { place, mistake: :no_cuts }
   if last.leaves != 0 { fail Invalid { place, mistake: :unfinished } }
@@ -100,7 +119,16 @@ fn check_dimension(dimension: Dimension, operations: [Operation], place: Str) {
   }
 
   var previous = 0, size = Range { min: dimension.blank, max: dimension.blank }
-  for cut in dimension.cuts {
+  for at, cut in dimension.cuts {
+    invariant size
+      == if at == 0 {
+        Range { min: dimension.blank, max: dimension.blank }
+      } else {
+        dimension.size_left_by(dimension.cuts[at - 1])
+      }
+
+    invariant dimension.kind == :position or every done in 0..at { rules.can_cut(dimension, done) }
+
     mistake = if cut.operation <= previous {
       :out_of_order
     } else {
@@ -138,6 +166,10 @@ fn cut_mistake(dimension: Dimension, cut: Cut, size: Range, operations: [Operati
 }
 
 fn Job.check_group(self, group: Group, place: Str) {
+  proved require rules.has_distinct_names(@dimensions)
+
+  claim if succeeds { has_good_sizes(group, @dimensions) }
+
   if not @operations.any(operation => operation.number == group.after) {
     fail Invalid { place, mistake: :unknown_operation }
   }

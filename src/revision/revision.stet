@@ -5,7 +5,7 @@ pub module
 
 import json { Json }
 import ./fit
-import ./job { Count, Group, Invalid, Job }
+import ./job { Count, Group, Invalid, Job, is_consistent }
 import ./pricing { Lot, Price, TooLarge }
 import ./routing { OperationNumber }
 import ./rules
@@ -38,6 +38,9 @@ pub data Quote {
 pub Quote is Json
 
 pub fn quote(job: Job) -> Quote fails Invalid | TooLarge {
+  // A job that contradicts itself gets no quote.
+  claim if succeeds { is_consistent(job) }
+
   // Every started part is counted once, in its own group and in the totals.
   claim if succeeds {
     result.groups.size == job.groups.size

@@ -137,3 +137,56 @@ pub spec fn needs_every_cut(dimension: Dimension, size: Range, after: Int, extra
       or not can_be_finished(dimension, size, after, extra.without(at))
   }
 }
+
+// Each cut can make its size on the old drawing from what it's given, and the last leaves no stock.
+pub spec fn makes_old_drawing(dimension: Dimension) -> Bool {
+  dimension.cuts.last() is some(last)
+    and last.leaves == 0
+    and (dimension.kind == :position
+      or every at in 0..dimension.cuts.size { can_cut(dimension, at) })
+}
+
+pub spec fn can_cut(dimension: Dimension, at: Int) -> Bool {
+  cut = dimension.cuts.get(at) else return false
+  least = least_stock(dimension, at) - cut.leaves.units
+  most = most_stock(dimension, at) - cut.leaves.units
+  least >= cut.min_stock.units
+    and if cut.max_removal is some(limit) {
+      most <= limit.units and cut.min_stock <= limit
+    } else {
+      true
+    }
+}
+
+// What can come off the leanest part before the cut at this index, by the old drawing.
+pub spec fn least_stock(dimension: Dimension, at: Int) -> Int {
+  if dimension.cuts.get(at - 1) is some(previous) { return previous.leaves.units }
+  if dimension.kind == :outer {
+    dimension.blank.units - smallest(dimension.before)
+  } else {
+    largest(dimension.before) - dimension.blank.units
+  }
+}
+
+// What has to come off the fullest part before the cut at this index, by the old drawing.
+pub spec fn most_stock(dimension: Dimension, at: Int) -> Int {
+  if dimension.cuts.get(at - 1) is some(previous) { return previous.leaves.units }
+  if dimension.kind == :outer {
+    dimension.blank.units - largest(dimension.before)
+  } else {
+    smallest(dimension.before) - dimension.blank.units
+  }
+}
+
+// Good parts can only be measured once they're finished, and are then within the old tolerance.
+pub spec fn is_good_size(size: Range, dimension: Dimension, after: Int) -> Bool {
+  smallest(dimension.before) <= size.min.units
+    and size.max.units <= largest(dimension.before)
+    and every cut in dimension.cuts { cut.operation <= after }
+}
+
+pub spec fn has_distinct_names(dimensions: [Dimension]) -> Bool {
+  every i in 0..dimensions.size {
+    every j in 0..i { dimensions[j].name != dimensions[i].name }
+  }
+}
