@@ -75,6 +75,21 @@ spec fn parts_at(number: OperationNumber, lots: [Lot]) -> Int {
   })
 }
 
+// Usable parts cost nothing, not even a setup.
+internal proof fn usable_is_free(
+  price: Price,
+  lots: [Lot],
+  operations: [Operation],
+  blank_cost: Cost,
+) {
+  require is_price_of(price, lots, operations, blank_cost)
+  require every lot in lots { lot.verdict is :usable }
+
+  claim price.blanks == 0 and price.total == 0 and price.minutes == 0
+
+  prove every operation in operations { parts_at(operation.number, lots) == 0 }
+}
+
 // The lots' parts have to add up to no more than an Int holds.
 internal fn price(lots: [Lot], operations: [Operation], blank_cost: Cost) -> Price fails TooLarge {
   claim if succeeds { is_price_of(result, lots, operations, blank_cost) }

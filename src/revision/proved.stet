@@ -1,7 +1,10 @@
-// Rules that compare two quotes. These functions are here to be proved, and nothing calls them.
+// Rules that follow from the claims of `quote`. They're here to be proved, and no code calls them.
 
-import ./job { Count, Job }
+import ./drawing { Dimension }
+import ./job { Count, Job, is_consistent }
 import ./revision
+import ./rules
+import ./sorting { Stage }
 
 // However many rejects a group has, the customer pays the same.
 pub fn rejects_are_free(job: Job, at: Size, rejects: Count) -> Bool {
@@ -14,4 +17,63 @@ pub fn rejects_are_free(job: Job, at: Size, rejects: Count) -> Bool {
   first = revision.quote(job).price
   second = revision.quote(other).price
   first.total == second.total and first.minutes == second.minutes
+}
+
+// An unchanged drawing, or one that only widens tolerances, keeps every good part and costs
+// nothing.
+pub proof fn unchanged_is_free(job: Job) {
+  require every dimension in job.dimensions { rules.is_no_stricter(dimension) }
+
+  claim if revision.quote(job) returns quote {
+    (every group in quote.groups { group.verdict is :usable })
+      and quote.replacements.charged == 0
+      and quote.price.total == 0
+      and quote.price.minutes == 0
+  }
+
+  if is_consistent(job) {
+    prove every group in job.groups {
+      every dimension in job.dimensions {
+        sorting.fits_as_planned(dimension, Stage { after: group.after, measured: group.measured })
+      }
+    } by {
+      still_fits(dimension, Stage { after: group.after, measured: group.measured })
+    }
+  }
+}
+
+proof fn still_fits(dimension: Dimension, stage: Stage) {
+  require rules.is_no_stricter(dimension)
+  require rules.is_rising(dimension.cuts) and rules.makes_old_drawing(dimension)
+  require if stage.measured.get(dimension.name) is some(size) {
+    rules.is_good_size(size, dimension, stage.after)
+  }
+
+  claim sorting.fits_as_planned(dimension, stage)
+
+  cuts = dimension.cuts
+  next = cuts.find_where(cut => cut.operation > stage.after) else cuts.size
+  filter_join(cuts[..next], cuts[next..], cut => cut.operation > stage.after)
+  filter_none(cuts[..next], cut => cut.operation > stage.after)
+  filter_all(cuts[next..], cut => cut.operation > stage.after)
+  prove cuts.filter(cut => cut.operation > stage.after) == cuts[next..]
+  prove cuts.last_where(cut => cut.operation <= stage.after) == cuts.get(next - 1)
+  if dimension.kind != :position { rest_takes_the_stock(dimension, next) }
+}
+
+// The cuts from this index on need no more stock than they're left, and can take off all of it.
+proof fn rest_takes_the_stock(dimension: Dimension, next: Int) {
+  require rules.makes_old_drawing(dimension) and dimension.kind != :position
+  require 0 <= next <= dimension.cuts.size
+  decreases dimension.cuts.size - next
+
+  spec rest = dimension.cuts[next..]
+  claim rest.sum(cut => cut.min_stock).units <= rules.least_stock(dimension, next)
+  claim rest.any(cut => cut.max_removal is none)
+    or rest.sum(cut => cut.max_removal else 0).units >= rules.most_stock(dimension, next)
+
+  if next < dimension.cuts.size {
+    prove rules.can_cut(dimension, next)
+    rest_takes_the_stock(dimension, next + 1)
+  }
 }

@@ -69,6 +69,10 @@ pub fn quote(job: Job) -> Quote fails Invalid | TooLarge {
     pricing.is_price_of(result.price, good_parts(job, result), job.operations, job.blank_cost)
   }
 
+  claim if succeeds and every group in result.groups { group.verdict is :usable } {
+    result.price.total == 0 and result.price.minutes == 0
+  }
+
   claim if succeeds {
     result.replacements.charged == result.price.blanks
       and result.replacements.free == job.groups.sum(group => group.rejects)
@@ -84,6 +88,10 @@ pub fn quote(job: Job) -> Quote fails Invalid | TooLarge {
   lots = job.groups.map(group => good_lot(job, group))
   price = pricing.price(lots, job.operations, job.blank_cost)
   groups = List.filled_by(lots.size, at => with_rejects(lots[at], job.groups[at].rejects))
+  proof if every lot in lots { lot.verdict is :usable } {
+    pricing.usable_is_free(price, lots, job.operations, job.blank_cost)
+  }
+
   proof scrap_adds_up(job.groups, lots, groups)
   Quote {
     parts: Tally {

@@ -190,3 +190,9 @@ pub spec fn has_distinct_names(dimensions: [Dimension]) -> Bool {
     every j in 0..i { dimensions[j].name != dimensions[i].name }
   }
 }
+
+// The new drawing accepts every size that the old one did.
+pub spec fn is_no_stricter(dimension: Dimension) -> Bool {
+  smallest(dimension.revised) <= smallest(dimension.before)
+    and largest(dimension.before) <= largest(dimension.revised)
+}

@@ -61,7 +61,7 @@ spec fn has_its_metal(dimension: Dimension, stage: Stage) -> Bool {
   rules.needs_no_metal_back(dimension, size)
 }
 
-spec fn fits_as_planned(dimension: Dimension, stage: Stage) -> Bool {
+pub spec fn fits_as_planned(dimension: Dimension, stage: Stage) -> Bool {
   size = stage.size_of(dimension) else return true
   rules.can_be_finished(dimension, size, stage.after, [])
 }
