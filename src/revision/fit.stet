@@ -57,10 +57,10 @@ internal fn judge(
     return :recut(extra)
   }
 
+  // A permitted rework uses only some of the options, so it can't remove more than they all do.
   prove every extra: List<Cut> {
     if rules.is_permitted(extra, dimension, operations, after) { not removes(extra, left) }
   } by {
-    prove every cut in extra { is_repeatable(cut, dimension.cuts, operations, after) }
     fewer_remove_less(extra, options)
   }
 
@@ -97,8 +97,6 @@ fn recut_options(cuts: [Cut], operations: [Operation], after: OperationNumber) -
 
   prove rules.is_rising(done)
   prove rules.is_rising(twice)
-  prove rules.is_rising(repeatable)
-  prove rules.repeats_finer_cuts(repeatable, cuts, after)
   twice.reversed() + repeatable
 }
 
@@ -112,13 +110,11 @@ fn needed_cuts(options: [Cut], after: OperationNumber, amount: Mm) -> List<Cut> 
   claim rules.has_each_once(result) and rules.repeats_finer_cuts(result, options, after)
   claim are_needed(result, after, amount, reach_of(result, amount) - amount.units)
 
-  proof reach_decides(options, amount)
   var kept = List<Cut>(), surplus = options.sum(cut => reach(cut, amount)) - amount
   for at, cut in options {
     invariant surplus >= 0
       and reach_of(kept, amount) + reach_of(options[at..], amount) == amount.units + surplus.units
     invariant every each in kept { options[..at].has(each) }
-    invariant rules.has_each_once(kept) and rules.repeats_finer_cuts(kept, options[..at], after)
     invariant are_needed(kept, after, amount, surplus.units)
 
     follows_rougher = kept.any(rougher => rougher.operation < cut.operation <= after)
@@ -129,7 +125,6 @@ fn needed_cuts(options: [Cut], after: OperationNumber, amount: Mm) -> List<Cut> 
     }
   }
 
-  proof reach_decides(kept, amount)
   kept
 }
 
@@ -173,6 +168,8 @@ fn can_remove(cuts: [Cut], amount: Mm) -> Bool {
 // What one run of each can take off, leaving out the cuts that have no limit.
 fn removable(cuts: [Cut]) -> Mm { cuts.sum(cut => cut.max_removal else 0) }
 
+// The rest of this file is only for the proofs above.
+
 spec fn removes(cuts: [Cut], amount: Mm) -> Bool {
   cuts.any(cut => cut.max_removal is none)
     or cuts.sum(cut => cut.max_removal else 0).units >= amount.units
@@ -209,6 +206,7 @@ proof fn reach_decides(cuts: [Cut], amount: Mm) {
   claim removes(cuts, amount) == (reach_of(cuts, amount) >= amount.units)
 }
 
+// Some of a list's cuts, each taken once, have limits that add up to no more than the list's.
 proof fn fewer_remove_less(fewer: [Cut], cuts: [Cut]) {
   require rules.has_each_once(fewer) and every cut in fewer { cuts.has(cut) }
   decreases fewer.size
@@ -221,6 +219,7 @@ proof fn fewer_remove_less(fewer: [Cut], cuts: [Cut]) {
   }
 }
 
+// Without a cut that's needed, a finer cut is skipped or too little comes off.
 proof fn leaving_out_fails(extra: [Cut], at: Int, cuts: [Cut], after: Int, amount: Mm) {
   require amount > 0 and 0 <= at < extra.size and cuts.has(extra[at]) and rules.has_each_once(extra)
   require are_needed(extra, after, amount, reach_of(extra, amount) - amount.units)
@@ -229,6 +228,4 @@ proof fn leaving_out_fails(extra: [Cut], at: Int, cuts: [Cut], after: Int, amoun
     or not removes(extra.without(at), amount)
 
   reach_decides(extra.without(at), amount)
-  prove not extra.without(at).has(extra[at])
-  prove every rougher in extra { rougher == extra[at] or extra.without(at).has(rougher) }
 }

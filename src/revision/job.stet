@@ -78,10 +78,7 @@ pub fn Job.check(self) fails Invalid {
   check_operations(@operations)
 
   var names = Set<Text>()
-  for at, dimension in @dimensions {
-    invariant rules.has_distinct_names(@dimensions[..at])
-    invariant every checked in @dimensions[..at] { names.has(checked.name) }
-
+  for dimension in @dimensions {
     place = "dimension {dimension.name}"
     if names.has(dimension.name) { fail Invalid { place, mistake: :repeated_name } }
     names.add(dimension.name)
@@ -126,8 +123,6 @@ fn check_dimension(dimension: Dimension, operations: [Operation], place: Str) {
       } else {
         dimension.size_left_by(dimension.cuts[at - 1])
       }
-
-    invariant dimension.kind == :position or every done in 0..at { rules.can_cut(dimension, done) }
 
     mistake = if cut.operation <= previous {
       :out_of_order

@@ -42,6 +42,7 @@ pub proof fn unchanged_is_free(job: Job) {
   }
 }
 
+// At any stage, the cuts ahead still reach a tolerance that includes the old one.
 proof fn still_fits(dimension: Dimension, stage: Stage) {
   require rules.is_no_stricter(dimension)
   require rules.is_rising(dimension.cuts) and rules.makes_old_drawing(dimension)
@@ -72,8 +73,5 @@ proof fn rest_takes_the_stock(dimension: Dimension, next: Int) {
   claim rest.any(cut => cut.max_removal is none)
     or rest.sum(cut => cut.max_removal else 0).units >= rules.most_stock(dimension, next)
 
-  if next < dimension.cuts.size {
-    prove rules.can_cut(dimension, next)
-    rest_takes_the_stock(dimension, next + 1)
-  }
+  if next < dimension.cuts.size { rest_takes_the_stock(dimension, next + 1) }
 }

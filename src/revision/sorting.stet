@@ -176,7 +176,6 @@ internal fn decide(dimensions: [Dimension], operations: [Operation], stage: Stag
 
     invariant if faults.is_empty() { mends_each(recuts, dimensions[..at], operations, stage) }
     invariant are_real(faults, dimensions, operations, stage)
-    invariant names_operations(recuts, operations)
     invariant every recut in recuts {
       every cut in recut.cuts { rules.is_allowed(cut.operation, operations, stage.after) }
     }
