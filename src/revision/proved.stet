@@ -14,9 +14,16 @@ pub fn rejects_are_free(job: Job, at: Size, rejects: Count) -> Bool {
 
   var other = job
   other.groups[at].rejects = rejects
-  first = revision.quote(job).price
-  second = revision.quote(other).price
-  first.total == second.total and first.minutes == second.minutes
+  first = revision.quote(job)
+  second = revision.quote(other)
+
+  // Both prices are of the same good parts. Without these steps, the search is long.
+  prove every index in 0..job.groups.size {
+    first.groups[index].verdict == second.groups[index].verdict
+  }
+
+  prove revision.good_parts(job, first) == revision.good_parts(other, second)
+  first.price.total == second.price.total and first.price.minutes == second.price.minutes
 }
 
 // An unchanged drawing, or one that only widens tolerances, keeps every good part and costs

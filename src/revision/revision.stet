@@ -64,6 +64,16 @@ pub fn quote(job: Job) -> Quote fails Invalid | TooLarge {
     every at, group in job.groups { is_sound(job, group, result.groups[at].verdict) }
   }
 
+  // A group's counts, and the other groups, have no say in its verdict.
+  claim if succeeds {
+    every at, group in job.groups {
+      result.groups[at].verdict == sorting.decide(job.dimensions, job.operations, Stage {
+        after: group.after,
+        measured: group.measured,
+      })
+    }
+  }
+
   // The price is that of the good parts alone.
   claim if succeeds {
     pricing.is_price_of(result.price, good_parts(job, result), job.operations, job.blank_cost)
@@ -146,7 +156,7 @@ spec fn is_sound(job: Job, group: Group, verdict: Verdict) -> Bool {
   })
 }
 
-spec fn good_parts(job: Job, quote: Quote) -> [Lot] {
+pub spec fn good_parts(job: Job, quote: Quote) -> [Lot] {
   range_list(0, min(job.groups.size, quote.groups.size)).map(at => {
     Lot {
       after: job.groups[at].after,
