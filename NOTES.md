@@ -15,6 +15,8 @@
   such as one that shares an operation with another dimension.
 - **Can a reject be saved by the new drawing?** We aren't told what's wrong with it, so it stays
   scrap, and the shop replaces it at its own cost.
+- **Can an added hole be drilled and then reamed?** Its cuts are checked against the old drawing,
+  where its size is 0, so the job is refused if they have any `leaves` or `min_stock`.
 - **Can a revision change the operations or their costs?** The spec gives one sequence, so both
   drawings use it.
 

@@ -81,17 +81,37 @@ For every job that gets a quote:
   scrapped part has one replacement.
 - Every part that's kept still has all the metal that the new drawing needs.
 - Rework never repeats hardening, and never runs a soft operation on hardened parts.
-- Good parts are usable exactly when the cuts ahead of them can reach the new drawing. For rework,
-  the listed recuts remove enough to reach it too.
+- Good parts are usable exactly when the cuts ahead of them can reach the new drawing.
+- A rework has one recut for each dimension that doesn't fit, and it removes enough. Its cuts are
+  that dimension's own, each listed once, and a repeated cut is followed by every finer cut that
+  had been made. None of them can be left out without skipping a finer cut or leaving too much
+  metal.
+- A rework runs the operations of its recuts, and the completed finishing steps that come after
+  one of those cuts, and nothing else.
+- Good parts are scrapped only if no such recut could save the whole group, and that's so of each
+  dimension that the quote blames.
 - The total and the machine time are exactly those of the good parts' rework and replacements, with
   one setup for each operation. Changing a group's number of rejects changes neither.
+- An unchanged drawing, or one that only widens tolerances, leaves every good part usable, and adds
+  no cost or time.
+
+The proofs stop at the `Quote` that the library returns. They take the job's stock and removal
+limits on trust, judge a group by its worst possible part, and allow one extra run of each cut. They
+don't say that a rework is the cheapest one. The claims are on `quote` and in proved.stet, and the
+shop's rules that they rely on are in [rules.stet](src/revision/rules.stet).
 
 ## What's only tested
 
-- That parts are scrapped only when no allowed rework can save them, and that an unchanged drawing
-  costs nothing. Generated jobs are compared with a model that tries every size and depth of cut.
-- Which operations a rework chooses, and which finishing steps it repeats.
-- Which jobs are refused, the hints about measuring and blanks, how the price is split into lines,
-  reading and writing JSON, and the report.
+Generated jobs are compared with a model that tries every size, depth of cut and set of extra cuts.
+It checks the sorting and the total again, and also:
+
+- That a consistent job does get a quote.
+- Which cuts a recut prefers when several sets would do, and the order of a rework's operations.
+- That scrap lists every lost dimension, with the right reason, and the sizes that the quote shows.
+- The hints about measuring and blanks.
+- How the price is split into lines.
+
+Examples test why a job is refused, added and dropped holes, reading and writing JSON, the report
+and the exit codes.
 
 Totals that are too large for 64 bits are checked for as it runs, and refused.

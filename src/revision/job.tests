@@ -62,3 +62,13 @@ test "a group has a known stage, and measurements of good, finished sizes" {
   expect mistake_in(job => job.groups[3].measured["neck"] = range(40, 40))
     == "group 4, measured neck: unknown_dimension"
 }
+
+test "an added hole's cuts can't leave or need stock" {
+  expect mistake_in(job => {
+    job.dimensions[1].before = size(0, 0, 0)
+    job.dimensions[1].cuts = each(
+      [Cut { operation: 30, leaves: 0.2 }, Cut { operation: 50, max_removal: 0.3 }],
+      [Cut { operation: 30 }, Cut { operation: 50, min_stock: 0.1, max_removal: 0.3 }],
+    )
+  }).ends_with(": too_little_stock")
+}
