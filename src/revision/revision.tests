@@ -72,3 +72,35 @@ test "dropping a ground bore costs nothing for parts that haven't been drilled" 
   job.dimensions[1].revised = size(0, 0.0001, 0)
   expect quote(job).parts.usable == 0 and quote(job).needs_other_blank == ["bore"]
 }
+
+// The old drawing had no bore, and the new one has a 6 H7.
+fn added_bore(cuts: [Cut]) -> Job {
+  var job = samples.shaft()
+  job.dimensions[1].before = size(0, 0, 0)
+  job.dimensions[1].revised = size(6, 0.012, 0)
+  job.dimensions[1].cuts = cuts
+  job
+}
+
+test "an added hole can be drilled and then ground" {
+  quoted = quote(added_bore([
+    Cut { operation: samples.drill, leaves: 0.2 },
+    Cut { operation: samples.grind, min_stock: 0.1, max_removal: 0.3 },
+  ]))
+  expect quoted.parts == Tally { usable: 30, rework: 20, scrap: 18 }
+  expect quoted.groups[1].verdict is :rework(sorting.Rework { operations: [30], .. })
+  expect quoted.price.total == 777.50 and quoted.needs_other_blank.is_empty()
+}
+
+test "an added hole's last cut doesn't stand in for its first, even with no limit" {
+  var job = added_bore([Cut { operation: samples.turn }, Cut { operation: samples.drill }])
+  job.groups[0].after = samples.turn
+  quoted = quote(job)
+  expect quoted.groups[0].verdict is :rework(sorting.Rework { operations: [20], .. })
+  expect quoted.groups[1].verdict is :rework(sorting.Rework { operations: [20, 30], .. })
+}
+
+test "the customer isn't charged for an added hole that its own cuts can't make" {
+  job = added_bore([Cut { operation: samples.drill, max_removal: 2 }])
+  expect quote(job) fails Invalid { mistake: :too_much_stock, .. }
+}
