@@ -58,7 +58,7 @@ pub spec fn is_consistent(job: Job) -> Bool {
   rules.has_distinct_numbers(job.operations)
     and rules.has_distinct_names(job.dimensions)
     and (every dimension in job.dimensions {
-      rules.is_planned(dimension, job.operations) and rules.makes_old_drawing(dimension)
+      rules.is_planned(dimension, job.operations) and rules.makes_planned_size(dimension)
     })
     and every group in job.groups { has_good_sizes(group, job.dimensions) }
 }
@@ -105,7 +105,7 @@ fn check_operations(operations: [Operation]) {
 
 fn check_dimension(dimension: Dimension, operations: [Operation], place: Str) {
   claim if succeeds { rules.is_planned(dimension, operations) }
-  claim if succeeds { rules.makes_old_drawing(dimension) }
+  claim if succeeds { rules.makes_planned_size(dimension) }
 
   last = dimension.cuts.last() else fail Invalid { place, mistake: :no_cuts }
   if last.leaves != 0 { fail Invalid { place, mistake: :unfinished } }

@@ -15,8 +15,12 @@ type Shift = Int where -9 <= it <= 3
 // What one of the five operations does to a dimension.
 data CutSketch { is_used: Bool, takes: Small, slack_below: Small, slack_above: Small? }
 
+// Which drawings have an inner dimension. One that's added or dropped is a hole in solid metal.
+type Presence = on_both | added | dropped
+
 data DimensionSketch {
   kind: Feature,
+  presence: Presence,
   cuts: [CutSketch; 5],
   old_width: Small,
   new_width: Small,
@@ -65,7 +69,10 @@ fn Sketch.job(self) -> Job {
         and first.cuts.all(cut => cut.operation <= group.after) {
       low = min(Mm(sketch.measured_from), first.before.upper)
       high = min(low + Mm(width), first.before.upper)
-      group.measured["d0"] = Range { min: 100 + low, max: 100 + high }
+      group.measured["d0"] = Range {
+        min: first.before.nominal + low,
+        max: first.before.nominal + high,
+      }
     }
 
     group
@@ -101,7 +108,7 @@ fn DimensionSketch.dimension(self, name: Str, operations: [Operation]) -> Dimens
     :position => (0, 100 + @shift / 3)
   }
 
-  Dimension {
+  var dimension = Dimension {
     name,
     kind: @kind,
     before: Toleranced { nominal: 100, upper: Mm(@old_width), lower: 0 },
@@ -109,6 +116,23 @@ fn DimensionSketch.dimension(self, name: Str, operations: [Operation]) -> Dimens
     blank: Mm(blank),
     cuts,
   }
+
+  if @kind == :inner and @presence != :on_both {
+    solid = Toleranced { nominal: 0, upper: 0, lower: 0 }
+    hole = Toleranced { nominal: Mm(stock), upper: Mm(@new_width), lower: 0 }
+    dimension.blank = 0
+    dimension.before = if @presence == :added { solid } else { hole }
+    dimension.revised = if @presence == :added { hole } else { solid }
+  }
+
+  dimension
+}
+
+fn is_hole(size: Toleranced) -> Bool { size.nominal + size.upper > 0 }
+
+// Whether the new drawing needs a hole where the old one had solid metal.
+fn is_added(dimension: Dimension) -> Bool {
+  not is_hole(dimension.before) and dimension.revised.nominal > 0
 }
 
 fn whole(length: Mm) -> Int { length.to_int(:down) }
@@ -117,10 +141,10 @@ fn whole(length: Mm) -> Int { length.to_int(:down) }
 fn sizes(dimension: Dimension, group: Group) -> List<Int> {
   var low = whole(dimension.blank), high = low
   for cut in dimension.cuts {
-    if cut.operation > group.after { break }
+    if cut.operation > group.after or is_added(dimension) { break }
     offset = if dimension.kind == :inner { -whole(cut.leaves) } else { whole(cut.leaves) }
-    low = 100 + offset
-    high = 100 + whole(dimension.before.upper) + offset
+    low = whole(dimension.before.nominal) + offset
+    high = low + whole(dimension.before.upper)
   }
 
   if group.measured.get(dimension.name) is some(range) {
@@ -132,10 +156,16 @@ fn sizes(dimension: Dimension, group: Group) -> List<Int> {
 }
 
 // Whether some choice of depths takes a part of this size to the new drawing. A cut that's ahead
-// has to clean up, and an extra one may take nothing.
+// has to clean up, and an extra one may take nothing. An added hole can't miss any of its cuts, and
+// a dropped one gets none.
 fn can_machine(dimension: Dimension, size: Int, after: Int, extra: [Int]) -> Bool {
+  if not is_hole(dimension.revised) { return size == 0 }
+
   var removed = Set.of([0])
   for cut in dimension.cuts {
+    is_missed = cut.operation <= after and not extra.has(cut.operation)
+    if is_added(dimension) and is_missed { return false }
+
     most = whole(cut.max_removal else 40)
     if cut.operation > after { removed = deepened(removed, whole(cut.min_stock), most) }
     if extra.has(cut.operation) { removed = deepened(removed, 0, most) }
@@ -352,10 +382,17 @@ test "each line of the price agrees with charging part by part" (sketch: Sketch)
 }
 
 test "an unchanged drawing, or a wider tolerance, costs nothing" (sketch: Sketch, wider: Small) {
-  var job = sketch.job()
+  // A hole has to be on the old drawing to stay unchanged.
+  var unrevised = sketch
+  for edit dimension in unrevised.dimensions {
+    if dimension.presence == :added { dimension.presence = :dropped }
+  }
+
+  var job = unrevised.job()
   for edit dimension in job.dimensions {
+    nominal = dimension.before.nominal
     upper = dimension.before.upper + Mm(wider)
-    dimension.revised = Toleranced { nominal: 100, upper, lower: Mm(-wider) }
+    dimension.revised = Toleranced { nominal, upper, lower: -min(Mm(wider), nominal) }
   }
 
   quote = revision.quote(job)

@@ -52,7 +52,7 @@ pub proof fn unchanged_is_free(job: Job) {
 // At any stage, the cuts ahead still reach a tolerance that includes the old one.
 proof fn still_fits(dimension: Dimension, stage: Stage) {
   require rules.is_no_stricter(dimension)
-  require rules.is_rising(dimension.cuts) and rules.makes_old_drawing(dimension)
+  require rules.is_rising(dimension.cuts) and rules.makes_planned_size(dimension)
   require if stage.measured.get(dimension.name) is some(size) {
     rules.is_good_size(size, dimension, stage.after)
   }
@@ -71,7 +71,7 @@ proof fn still_fits(dimension: Dimension, stage: Stage) {
 
 // The cuts from this index on need no more stock than they're left, and can take off all of it.
 proof fn rest_takes_the_stock(dimension: Dimension, next: Int) {
-  require rules.makes_old_drawing(dimension) and dimension.kind != :position
+  require rules.makes_planned_size(dimension) and dimension.kind != :position
   require 0 <= next <= dimension.cuts.size
   decreases dimension.cuts.size - next
 

@@ -8,8 +8,25 @@ import ./routing { Operation }
 spec fn smallest(size: Toleranced) -> Int { size.nominal.units + size.lower.units }
 spec fn largest(size: Toleranced) -> Int { size.nominal.units + size.upper.units }
 
+// The new drawing needs a hole where the old one had solid metal.
+pub spec fn is_added_hole(dimension: Dimension) -> Bool {
+  dimension.kind == :inner
+    and dimension.blank == 0
+    and largest(dimension.before) == 0
+    and smallest(dimension.revised) > 0
+}
+
+// The size that a dimension's cuts were planned for. An added hole's are for the new drawing.
+spec fn planned(dimension: Dimension) -> Toleranced {
+  if is_added_hole(dimension) { dimension.revised } else { dimension.before }
+}
+
 // Unmeasured parts are the size that their latest cut left, or else that of the blank.
 pub spec fn is_size_after(size: Range?, dimension: Dimension, after: Int) -> Bool {
+  if is_added_hole(dimension) {
+    return size is some(solid) and solid.min == 0 and solid.max == 0
+  }
+
   cut = dimension.cuts.last_where(each => each.operation <= after) else {
     if dimension.kind == :position { return size is none }
     return size is some(blank) and blank.min == dimension.blank and blank.max == dimension.blank
@@ -49,6 +66,13 @@ pub spec fn can_be_finished(dimension: Dimension, size: Range, after: Int, extra
     ahead.any(cut => cut.max_removal is none) or extra.any(cut => cut.max_removal is none)
   low = smallest(dimension.revised)
   high = largest(dimension.revised)
+
+  // No part has had any of an added hole's cuts, and it takes them all.
+  if is_added_hole(dimension) {
+    return size.max.units + least <= high
+      and every cut in dimension.cuts { cut.operation > after or extra.has(cut) }
+  }
+
   match dimension.kind {
     :outer => size.min.units - least >= low and (has_no_limit or size.max.units - most <= high)
     :inner => size.max.units + least <= high and (has_no_limit or size.min.units + most >= low)
@@ -138,8 +162,8 @@ pub spec fn needs_every_cut(dimension: Dimension, size: Range, after: Int, extra
   }
 }
 
-// Each cut can make its size on the old drawing from what it's given, and the last leaves no stock.
-pub spec fn makes_old_drawing(dimension: Dimension) -> Bool {
+// Each cut can make its planned size from what it's given, and the last leaves no stock.
+pub spec fn makes_planned_size(dimension: Dimension) -> Bool {
   dimension.cuts.last() is some(last)
     and last.leaves == 0
     and (dimension.kind == :position
@@ -158,23 +182,23 @@ pub spec fn can_cut(dimension: Dimension, at: Int) -> Bool {
     }
 }
 
-// What can come off the leanest part before the cut at this index, by the old drawing.
+// What can come off the leanest part before the cut at this index, as planned.
 pub spec fn least_stock(dimension: Dimension, at: Int) -> Int {
   if dimension.cuts.get(at - 1) is some(previous) { return previous.leaves.units }
   if dimension.kind == :outer {
-    dimension.blank.units - smallest(dimension.before)
+    dimension.blank.units - smallest(planned(dimension))
   } else {
-    largest(dimension.before) - dimension.blank.units
+    largest(planned(dimension)) - dimension.blank.units
   }
 }
 
-// What has to come off the fullest part before the cut at this index, by the old drawing.
+// What has to come off the fullest part before the cut at this index, as planned.
 pub spec fn most_stock(dimension: Dimension, at: Int) -> Int {
   if dimension.cuts.get(at - 1) is some(previous) { return previous.leaves.units }
   if dimension.kind == :outer {
-    dimension.blank.units - largest(dimension.before)
+    dimension.blank.units - largest(planned(dimension))
   } else {
-    smallest(dimension.before) - dimension.blank.units
+    smallest(planned(dimension)) - dimension.blank.units
   }
 }
 
