@@ -15,8 +15,6 @@
   such as one that shares an operation with another dimension.
 - **Can a reject be saved by the new drawing?** We aren't told what's wrong with it, so it stays
   scrap, and the shop replaces it at its own cost.
-- **Can an added hole be drilled and then reamed?** Its cuts are checked against the old drawing,
-  where its size is 0, so the job is refused if they have any `leaves` or `min_stock`.
 - **Can a revision change the operations or their costs?** The spec gives one sequence, so both
   drawings use it.
 
@@ -39,6 +37,8 @@
   that the others can then do without is left out.
 - A part is scrap if one extra run of each allowed cut can't remove enough.
 - An extra run doesn't need `min_stock`, and each operation is trusted to hold the new tolerance.
+- An added hole takes all of its cuts. Parts go back for each one that they've passed, and are scrap
+  if hardening rules one out.
 - A hole that the new drawing drops needs no `min_stock`, so it doesn't scrap parts that are still
   solid there.
 - An operation's setup is charged once if any rework or charged replacement needs it, even if the
@@ -48,6 +48,6 @@
 - Each scrapped part is replaced, since the job doesn't say how many were ordered.
 - If the planned blank can't make the new drawing, the quote says so, and still uses `blank_cost`.
   Blanks for parts that haven't been started aren't priced.
-- A job is refused if its cuts couldn't have made the old drawing, if a soft operation follows
-  hardening, or if good parts were measured outside the old tolerance.
+- A job is refused if its cuts couldn't have made the old drawing (the new one, for an added hole),
+  if a soft operation follows hardening, or if good parts were measured outside the old tolerance.
 - A length is at most a kilometre, so that sums can't overflow.

@@ -66,7 +66,8 @@ places, costs in euros and times in minutes, both with up to two.
 - `cuts` name the `operation`s that cut it. A cut may say how much stock it `leaves`, the
   `min_stock` that it needs to clean up, and the `max_removal` of one run. A `hard` cut needs that
   limit, and a position has none of the three. On a diameter, they count both sides.
-- A hole that's added or dropped has a size of 0 on the drawing that lacks it.
+- A hole that's added or dropped has a size of 0 on the drawing that lacks it. An added hole's
+  `cuts` are those that make it on a new part.
 
 **`groups`** are the started parts. Each gives the last operation that it's been through as
 `after`, how many parts were `good` by the old drawing, and how many more were `rejects`. Good parts

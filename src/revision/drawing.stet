@@ -51,9 +51,15 @@ pub Dimension is Json {
   revised as "new"
 }
 
-// The sizes that a cut leaves when it works to the old drawing.
+// Whether the new drawing needs a hole where the old one had solid metal.
+pub fn Dimension.is_added_hole(self) -> Bool {
+  @kind == :inner and @blank == 0 and @before.limits().max == 0 and @revised.limits().min > 0
+}
+
+// The sizes that a cut leaves when it works to the old drawing, or to the new one for an added
+// hole.
 pub fn Dimension.size_left_by(self, cut: Cut) -> Range {
-  limits = @before.limits()
+  limits = if @is_added_hole() { @revised.limits() } else { @before.limits() }
   match @kind {
     :outer => Range { min: limits.min + cut.leaves, max: limits.max + cut.leaves }
     :inner => Range { min: limits.min - cut.leaves, max: limits.max - cut.leaves }
@@ -64,6 +70,7 @@ pub fn Dimension.size_left_by(self, cut: Cut) -> Range {
 // The sizes that good parts may have once they've been through operation `after`. A position has
 // none until it's cut.
 pub fn Dimension.size_after(self, after: OperationNumber) -> Range? {
+  if @is_added_hole() { return Range { min: 0, max: 0 } }
   if @cuts.last_where(cut => cut.operation <= after) is some(cut) { return @size_left_by(cut) }
   if @kind == :position { none } else { Range { min: @blank, max: @blank } }
 }

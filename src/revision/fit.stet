@@ -41,6 +41,7 @@ internal fn judge(
 
   ahead = dimension.cuts.filter(cut => cut.operation > after)
   if stock.spare < stock_needed(dimension, ahead) { return :scrap(:too_little_metal) }
+  if dimension.is_added_hole() { return make_up_cuts(dimension.cuts, operations, after) }
   if can_remove(ahead, stock.excess) { return :fits }
 
   options = recut_options(dimension.cuts, operations, after)
@@ -69,6 +70,17 @@ internal fn judge(
   })
 
   :scrap(if is_blocked { :hardened } else { :too_much_metal })
+}
+
+// An added hole takes all of its cuts, so the parts go back for each one that they've passed.
+fn make_up_cuts(cuts: [Cut], operations: [Operation], after: OperationNumber) -> Fit {
+  missed = cuts.filter(cut => cut.operation <= after)
+  if missed.is_empty() { return :fits }
+  if missed.all(cut => routing.can_run_again(operations, cut.operation, after)) {
+    :recut(missed.reversed())
+  } else {
+    :scrap(:hardened)
+  }
 }
 
 // The cuts that can be run an extra time, in the order that a recut gives them up. Going back is

@@ -39,8 +39,8 @@ pub table Mistake      | text: Str {
   stock_on_position    | "a position has no blank, leaves, min_stock or max_removal"
   no_max_removal       | "a hard operation's cut needs a max_removal"
   limits_reversed      | "min_stock is above max_removal"
-  too_little_stock     | "on the old drawing, the blank or the cut before leaves too little stock"
-  too_much_stock       | "on the old drawing, the blank or the cut before leaves more than max_removal"
+  too_little_stock     | "as planned, the blank or the cut before leaves too little stock"
+  too_much_stock       | "as planned, the blank or the cut before leaves more than max_removal"
   unknown_dimension    | "no dimension has that name"
   measured_early       | "it has a cut ahead of it, and only finished sizes can be given"
   measured_reject      | "parts outside the old tolerance are rejects, and can't be counted as good"
@@ -139,7 +139,7 @@ fn check_dimension(dimension: Dimension, operations: [Operation], place: Str) {
   }
 }
 
-// A cut has to be able to make the old drawing from the size that it's given. Otherwise, the
+// A cut has to be able to make its planned size from the size that it's given. Otherwise, the
 // customer would be charged for a fault in the shop's own plan.
 fn cut_mistake(dimension: Dimension, cut: Cut, size: Range, operations: [Operation]) -> Mistake? {
   operation =

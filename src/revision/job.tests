@@ -63,12 +63,21 @@ test "a group has a known stage, and measurements of good, finished sizes" {
     == "group 4, measured neck: unknown_dimension"
 }
 
-test "an added hole's cuts can't leave or need stock" {
-  expect mistake_in(job => {
+test "an added hole's cuts have to be able to make the new drawing" {
+  grinding = Cut { operation: 50, min_stock: 0.1, max_removal: 0.3 }
+  expect mistake_in_added([Cut { operation: 30, leaves: each(0.1, 0.3) }, grinding]) == "none"
+  expect mistake_in_added([Cut { operation: 30 }, grinding])
+    == "dimension bore, operation 50: too_little_stock"
+  expect mistake_in_added([Cut { operation: 30, leaves: 0.3001 }, grinding])
+    == "dimension bore, operation 50: too_much_stock"
+  expect mistake_in_added([Cut { operation: 30, max_removal: 10 }]) == "none"
+  expect mistake_in_added([Cut { operation: 30, max_removal: 9.9999 }])
+    == "dimension bore, operation 30: too_much_stock"
+}
+
+fn mistake_in_added(cuts: [Cut]) -> Text {
+  mistake_in(job => {
     job.dimensions[1].before = size(0, 0, 0)
-    job.dimensions[1].cuts = each(
-      [Cut { operation: 30, leaves: 0.2 }, Cut { operation: 50, max_removal: 0.3 }],
-      [Cut { operation: 30 }, Cut { operation: 50, min_stock: 0.1, max_removal: 0.3 }],
-    )
-  }).ends_with(": too_little_stock")
+    job.dimensions[1].cuts = cuts
+  })
 }
