@@ -3,7 +3,7 @@
 pub module
 
 import ./drawing { Cut, Dimension, Mm, Range }
-import ./routing { Operation, OperationNumber }
+import ./routing { OperationNumber }
 import ./rules
 
 pub table Reason   | text: Str {
@@ -19,20 +19,20 @@ pub type Fit =
   | scrap(Reason)
 
 // Judges parts that have been through operation `after`. They may be anywhere in `size`, so the
-// answer holds for the worst of them.
+// answer holds for the worst of them. Only the `allowed` operations can be run an extra time.
 internal fn judge(
   dimension: Dimension,
   size: Range,
-  operations: [Operation],
+  allowed: [OperationNumber],
   after: OperationNumber,
 ) -> Fit {
   proved require rules.is_rising(dimension.cuts)
 
   claim if result is not :scrap(_) { rules.needs_no_metal_back(dimension, size) }
-  claim if result is :scrap(_) { rules.is_lost(dimension, size, operations, after) }
+  claim if result is :scrap(_) { rules.is_lost(dimension, size, allowed, after) }
   claim (result is :fits) == rules.can_be_finished(dimension, size, after, [])
   claim if result is :recut(cuts) { rules.can_be_finished(dimension, size, after, cuts) }
-  claim if result is :recut(cuts) { rules.is_permitted(cuts, dimension, operations, after) }
+  claim if result is :recut(cuts) { rules.is_permitted(cuts, dimension, allowed, after) }
   claim if result is :recut(cuts) { rules.needs_every_cut(dimension, size, after, cuts) }
 
   wanted = dimension.revised.limits()
@@ -41,10 +41,10 @@ internal fn judge(
 
   ahead = dimension.cuts.filter(cut => cut.operation > after)
   if stock.spare < stock_needed(dimension, ahead) { return :scrap(:too_little_metal) }
-  if dimension.is_added_hole() { return make_up_cuts(dimension.cuts, operations, after) }
+  if dimension.is_added_hole() { return make_up_cuts(dimension.cuts, allowed, after) }
   if can_remove(ahead, stock.excess) { return :fits }
 
-  options = recut_options(dimension.cuts, operations, after)
+  options = recut_options(dimension.cuts, allowed, after)
   left = stock.excess - removable(ahead)
   if can_remove(options, left) {
     extra = needed_cuts(options, after, left).reversed()
@@ -60,23 +60,28 @@ internal fn judge(
 
   // A permitted rework uses only some of the options, so it can't remove more than they all do.
   prove every extra: List<Cut> {
-    if rules.is_permitted(extra, dimension, operations, after) { not removes(extra, left) }
+    if rules.is_permitted(extra, dimension, allowed, after) { not removes(extra, left) }
   } by {
     fewer_remove_less(extra, options)
   }
 
-  is_blocked = dimension.cuts.any(cut => {
-    cut.operation <= after and not routing.can_run_again(operations, cut.operation, after)
-  })
-
+  is_blocked = dimension.cuts.any(cut => cut.operation <= after and not allowed.has(cut.operation))
   :scrap(if is_blocked { :hardened } else { :too_much_metal })
 }
 
 // An added hole takes all of its cuts, so the parts go back for each one that they've passed.
-fn make_up_cuts(cuts: [Cut], operations: [Operation], after: OperationNumber) -> Fit {
+fn make_up_cuts(cuts: [Cut], allowed: [OperationNumber], after: OperationNumber) -> Fit {
+  proved require rules.is_rising(cuts)
+
+  claim if result is :recut(extra) {
+    every at in 0..extra.size {
+      extra[at].operation <= after and cuts.has(extra[at]) and not extra.without(at).has(extra[at])
+    }
+  }
+
   missed = cuts.filter(cut => cut.operation <= after)
   if missed.is_empty() { return :fits }
-  if missed.all(cut => routing.can_run_again(operations, cut.operation, after)) {
+  if missed.all(cut => allowed.has(cut.operation)) {
     :recut(missed.reversed())
   } else {
     :scrap(:hardened)
@@ -85,27 +90,21 @@ fn make_up_cuts(cuts: [Cut], operations: [Operation], after: OperationNumber) ->
 
 // The cuts that can be run an extra time, in the order that a recut gives them up. Going back is
 // given up last, since it spares a slow finishing operation from taking off the bulk.
-fn recut_options(cuts: [Cut], operations: [Operation], after: OperationNumber) -> List<Cut> {
+fn recut_options(cuts: [Cut], allowed: [OperationNumber], after: OperationNumber) -> List<Cut> {
   proved require rules.is_rising(cuts)
 
-  claim every cut in result {
-    cuts.has(cut) and rules.is_allowed(cut.operation, operations, after)
-  }
-
+  claim every cut in result { cuts.has(cut) and allowed.has(cut.operation) }
   claim rules.has_each_once(result) and has_rougher_first(result, after)
   claim rules.repeats_finer_cuts(result, cuts, after)
   claim every cut in cuts {
-    if is_repeatable(cut, cuts, operations, after) { result.has(cut) }
+    if is_repeatable(cut, cuts, allowed, after) { result.has(cut) }
   }
 
   // A roughing cut is no use unless the finer cuts after it can be repeated too.
   done = cuts.filter(cut => cut.operation <= after)
-  ruled_out =
-    done.find_last_where(cut => not routing.can_run_again(operations, cut.operation, after))
+  ruled_out = done.find_last_where(cut => not allowed.has(cut.operation))
   repeatable = if ruled_out is some(at) { done[at + 1..] } else { done[..] }
-  twice = cuts.filter(cut => {
-    cut.operation > after and routing.can_run_again(operations, cut.operation, after)
-  })
+  twice = cuts.filter(cut => cut.operation > after and allowed.has(cut.operation))
 
   prove rules.is_rising(done)
   prove rules.is_rising(twice)
@@ -187,11 +186,9 @@ spec fn removes(cuts: [Cut], amount: Mm) -> Bool {
     or cuts.sum(cut => cut.max_removal else 0).units >= amount.units
 }
 
-spec fn is_repeatable(cut: Cut, cuts: [Cut], operations: [Operation], after: Int) -> Bool {
-  rules.is_allowed(cut.operation, operations, after) and every finer in cuts {
-    if cut.operation < finer.operation <= after {
-      rules.is_allowed(finer.operation, operations, after)
-    }
+spec fn is_repeatable(cut: Cut, cuts: [Cut], allowed: [OperationNumber], after: Int) -> Bool {
+  allowed.has(cut.operation) and every finer in cuts {
+    if cut.operation < finer.operation <= after { allowed.has(finer.operation) }
   }
 }
 

@@ -3,7 +3,7 @@ import ./samples { bore, drill, grind, harden, inspect, journal, pitch, saw, siz
 // Says what becomes of good parts after an operation, as in "recut [20]".
 fn outcome(dimension: Dimension, after: OperationNumber) -> Text {
   current = dimension.size_after(after) else panic("the tests only judge what has a size")
-  match judge(dimension, current, samples.operations(), after) {
+  match judge(dimension, current, routing.repeatable(samples.operations(), after), after) {
     :fits => "fits"
     :recut(cuts) => "recut {cuts.map(cut => cut.operation)}"
     :scrap(reason) => "{reason.name}"
@@ -61,7 +61,8 @@ test "a blank that's too small is scrap before it's cut" {
 test "a soft part goes back as far as it has to, and through every finer cut" {
   var dimension = h6(39)
   dimension.cuts[0].max_removal = 5
-  soft = samples.operations().filter(operation => operation.kind != :harden)
+  unhardened = samples.operations().filter(operation => operation.kind != :harden)
+  soft = routing.repeatable(unhardened, grind)
   ground = samples.range(39.984, 40)
   expect judge(dimension, ground, soft, grind) == :recut(dimension.cuts.reversed())
 

@@ -2,6 +2,8 @@
 
 pub module
 
+import ./rules
+
 pub type Euros = Decimal(2)
 pub type Minutes = Decimal(2)
 pub type Cost = Euros where it >= 0
@@ -38,12 +40,12 @@ pub table can_repeat(kind: Process, is_hard: Bool) -> Bool {
   :hard or :finish | _     => true
 }
 
-// Whether an operation can be run an extra time on parts that have been through operation `after`.
-internal fn can_run_again(
-  operations: [Operation],
-  number: OperationNumber,
-  after: OperationNumber,
-) -> Bool {
+// The operations that can be run an extra time on parts that have been through operation `after`.
+internal fn repeatable(operations: [Operation], after: OperationNumber) -> List<OperationNumber> {
+  claim result == rules.allowed_numbers(operations, after)
+
   is_hard = is_hardened(operations, after)
-  operations.all(operation => operation.number != number or can_repeat(operation.kind, is_hard))
+  operations
+    .filter(operation => can_repeat(operation.kind, is_hard))
+    .map(operation => operation.number)
 }

@@ -2,7 +2,7 @@
 // that one slip can't change both.
 
 import ./drawing { Cut, Dimension, Range, Toleranced }
-import ./routing { Operation }
+import ./routing { Operation, OperationNumber }
 
 // Lengths are counted here in the units of Mm's last place.
 spec fn smallest(size: Toleranced) -> Int { size.nominal.units + size.lower.units }
@@ -92,6 +92,12 @@ pub spec fn is_allowed(number: Int, operations: [Operation], after: Int) -> Bool
   }
 }
 
+pub spec fn allowed_numbers(operations: [Operation], after: Int) -> [OperationNumber] {
+  operations
+    .filter(operation => not is_ruled_out(operation, operations, after))
+    .map(operation => operation.number)
+}
+
 pub spec fn has_distinct_numbers(operations: [Operation]) -> Bool {
   every i in 0..operations.size {
     every j in 0..i { operations[j].number != operations[i].number }
@@ -118,16 +124,14 @@ pub spec fn has_each_once(cuts: [Cut]) -> Bool {
 }
 
 // The shop may run these cuts one extra time: they're the dimension's own, each is listed once,
-// hardening rules none out, and each is followed by the finer cuts that had been made after it.
+// their operations are allowed, and each is followed by the finer cuts that had been made after it.
 pub spec fn is_permitted(
   extra: [Cut],
   dimension: Dimension,
-  operations: [Operation],
+  allowed: [OperationNumber],
   after: Int,
 ) -> Bool {
-  (every cut in extra {
-    dimension.cuts.has(cut) and is_allowed(cut.operation, operations, after)
-  })
+  (every cut in extra { dimension.cuts.has(cut) and allowed.has(cut.operation) })
     and has_each_once(extra)
     and repeats_finer_cuts(extra, dimension.cuts, after)
 }
@@ -144,11 +148,11 @@ pub spec fn repeats_finer_cuts(extra: [Cut], cuts: [Cut], after: Int) -> Bool {
 pub spec fn is_lost(
   dimension: Dimension,
   size: Range,
-  operations: [Operation],
+  allowed: [OperationNumber],
   after: Int,
 ) -> Bool {
   every extra: List<Cut> {
-    if is_permitted(extra, dimension, operations, after) {
+    if is_permitted(extra, dimension, allowed, after) {
       not can_be_finished(dimension, size, after, extra)
     }
   }

@@ -41,15 +41,16 @@ pub spec fn is_sound(
   has_the_metal = every dimension in dimensions { has_its_metal(dimension, stage) }
 
   fits = every dimension in dimensions { fits_as_planned(dimension, stage) }
+  allowed = rules.allowed_numbers(operations, stage.after)
   match verdict {
     :usable => has_the_metal and fits
     :scrap(scrap) => not fits
       and not scrap.faults.is_empty()
-      and are_real(scrap.faults, dimensions, operations, stage)
+      and are_real(scrap.faults, dimensions, allowed, stage)
     :rework(rework) => has_the_metal
       and not fits
       and (every number in rework.operations { rules.is_allowed(number, operations, stage.after) })
-      and mends_each(rework.recuts, dimensions, operations, stage)
+      and mends_each(rework.recuts, dimensions, allowed, stage)
       and runs_every_cut(rework.operations, rework.recuts)
       and repeats_undone_steps(rework.operations, rework.recuts, operations, stage.after)
       and runs_nothing_else(rework.operations, rework.recuts, operations, stage.after)
@@ -70,42 +71,47 @@ pub spec fn fits_as_planned(dimension: Dimension, stage: Stage) -> Bool {
 spec fn are_real(
   faults: [Fault],
   dimensions: [Dimension],
-  operations: [Operation],
+  allowed: [OperationNumber],
   stage: Stage,
 ) -> Bool {
   every fault in faults {
     any dimension in dimensions {
-      fault.misfit.dimension == dimension.name and is_lost(dimension, operations, stage)
+      fault.misfit.dimension == dimension.name and is_lost(dimension, allowed, stage)
     }
   }
 }
 
-spec fn is_lost(dimension: Dimension, operations: [Operation], stage: Stage) -> Bool {
+spec fn is_lost(dimension: Dimension, allowed: [OperationNumber], stage: Stage) -> Bool {
   opaque
 
   size = stage.size_of(dimension) else return false
-  rules.is_lost(dimension, size, operations, stage.after)
+  rules.is_lost(dimension, size, allowed, stage.after)
 }
 
 // There's one recut for each dimension that doesn't fit, and no other.
 spec fn mends_each(
   recuts: [Recut],
   dimensions: [Dimension],
-  operations: [Operation],
+  allowed: [OperationNumber],
   stage: Stage,
 ) -> Bool {
   misfits = dimensions.filter(dimension => not fits_as_planned(dimension, stage))
   recuts.size == misfits.size
-    and every at, recut in recuts { mends(recut, misfits[at], operations, stage) }
+    and every at, recut in recuts { mends(recut, misfits[at], allowed, stage) }
 }
 
-spec fn mends(recut: Recut, dimension: Dimension, operations: [Operation], stage: Stage) -> Bool {
+spec fn mends(
+  recut: Recut,
+  dimension: Dimension,
+  allowed: [OperationNumber],
+  stage: Stage,
+) -> Bool {
   opaque
 
   size = stage.size_of(dimension) else return false
   recut.misfit.dimension == dimension.name
     and rules.can_be_finished(dimension, size, stage.after, recut.cuts)
-    and rules.is_permitted(recut.cuts, dimension, operations, stage.after)
+    and rules.is_permitted(recut.cuts, dimension, allowed, stage.after)
     and rules.needs_every_cut(dimension, size, stage.after, recut.cuts)
 }
 
@@ -163,6 +169,7 @@ internal fn decide(dimensions: [Dimension], operations: [Operation], stage: Stag
 
   claim is_sound(result, dimensions, operations, stage)
 
+  allowed = routing.repeatable(operations, stage.after)
   var recuts = List<Recut>(), faults = List<Fault>(), is_worth_measuring = true
   for at, dimension in dimensions {
     // A dimension is listed exactly when it doesn't fit.
@@ -174,22 +181,20 @@ internal fn decide(dimensions: [Dimension], operations: [Operation], stage: Stag
       every judged in dimensions[..at] { has_its_metal(judged, stage) }
     }
 
-    invariant if faults.is_empty() { mends_each(recuts, dimensions[..at], operations, stage) }
-    invariant are_real(faults, dimensions, operations, stage)
+    invariant if faults.is_empty() { mends_each(recuts, dimensions[..at], allowed, stage) }
+    invariant are_real(faults, dimensions, allowed, stage)
     invariant every recut in recuts {
-      every cut in recut.cuts { rules.is_allowed(cut.operation, operations, stage.after) }
+      every cut in recut.cuts { allowed.has(cut.operation) }
     }
 
     size = stage.size_of(dimension) else continue
     misfit = Misfit { dimension: dimension.name, size, wanted: dimension.revised.limits() }
-    match fit.judge(dimension, size, operations, stage.after) {
+    match fit.judge(dimension, size, allowed, stage.after) {
       :fits => {}
       :recut(cuts) => recuts.push(Recut { misfit, cuts })
       :scrap(reason) => {
         faults.push(Fault { misfit, reason })
-        if not can_save_some(dimension, size, operations, stage.after) {
-          is_worth_measuring = false
-        }
+        if not can_save_some(dimension, size, allowed, stage.after) { is_worth_measuring = false }
       }
     }
   }
@@ -214,15 +219,14 @@ internal fn Stage.size_of(self, dimension: Dimension) -> Range? {
 fn can_save_some(
   dimension: Dimension,
   size: Range,
-  operations: [Operation],
+  allowed: [OperationNumber],
   after: OperationNumber,
 ) -> Bool {
   proved require rules.is_rising(dimension.cuts)
 
   nearest = dimension.revised.limits().min.clamp(size.min, size.max)
   dimension.is_finished(after)
-    and fit.judge(dimension, Range { min: nearest, max: nearest }, operations, after)
-      is not :scrap(_)
+    and fit.judge(dimension, Range { min: nearest, max: nearest }, allowed, after) is not :scrap(_)
 }
 
 // The operations that make the recuts, and the completed finishing steps that those undo.
