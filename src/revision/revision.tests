@@ -104,3 +104,22 @@ test "the customer isn't charged for an added hole that its own cuts can't make"
   job = added_bore([Cut { operation: samples.drill, max_removal: 2 }])
   expect quote(job) fails Invalid { mistake: :too_much_stock, .. }
 }
+
+test "turning isn't charged when another dimension's second grinding does its work too" {
+  var job = samples.shaft()
+  job.groups = [Group { after: samples.turn, good: 30 }]
+  job.dimensions[0].revised = size(39.7, 0, -0.016)
+  expect quote(job).groups[0].verdict is :rework(sorting.Rework { operations: [20], .. })
+
+  job.dimensions.push(drawing.Dimension {
+    name: "length",
+    kind: :outer,
+    before: size(100, 0, -0.02),
+    revised: size(99.6, 0, -0.02),
+    blank: 100.3,
+    cuts: [Cut { operation: samples.grind, max_removal: 0.5 }],
+  })
+
+  expect quote(job).groups[0].verdict is :rework(sorting.Rework { operations: [50], .. })
+  expect quote(job).price.total == 50 + 30 * 9
+}
