@@ -299,30 +299,37 @@ fn is_permitted(job: Job, dimension: Dimension, group: Group, extra: [Int]) -> B
   })
 }
 
-// Tries every set of cuts. Counting in binary reaches a set before any larger one that includes
-// it, and tries all that use only the preferred cuts before it takes up the next.
-fn first_recut(job: Job, dimension: Dimension, group: Group) -> List<Int>? {
-  numbers = dimension.cuts.map(cut => Int(cut.operation))
+const every_number: List<Int> = [1, 2, 3, 4, 5]
+
+// Every set of these operations. Counting in binary reaches a set before any larger one that
+// includes it, and lists all that use only the preferred operations before it takes up the next.
+fn choices(numbers: [Int], group: Group) -> List<List<Int>> {
   preferred = numbers.filter(number => number <= group.after).reversed()
     + numbers.filter(number => number > group.after)
-  for choice in 0..1 << preferred.size {
-    var extra = List<Int>()
+  List.filled_by(1 << preferred.size, choice => {
+    var chosen = List<Int>()
     for bit, number in preferred {
-      if ((choice >> bit) & 1) == 1 { extra.push(number) }
+      if ((choice >> bit) & 1) == 1 { chosen.push(number) }
     }
 
-    if is_permitted(job, dimension, group, extra) and can_finish(dimension, group, extra) {
-      return extra
-    }
-  }
+    chosen
+  })
+}
 
-  none
+// Tries every set of the cuts that these operations make.
+fn first_recut(job: Job, dimension: Dimension, group: Group, offered: [Int]) -> List<Int>? {
+  numbers = offered.filter(number => dimension.cuts.any(cut => cut.operation == number))
+  choices(numbers, group).first_where(extra => {
+    is_permitted(job, dimension, group, extra) and can_finish(dimension, group, extra)
+  })
 }
 
 // The extra operations that a group's good parts go through, or none if they're scrap.
 fn rework_route(job: Job, group: Group) -> List<Int>? {
   var cutting = List<Int>()
-  for dimension in job.dimensions { cutting += try first_recut(job, dimension, group) }
+  for dimension in job.dimensions {
+    cutting += try first_recut(job, dimension, group, every_number)
+  }
 
   var route = List<Int>()
   for operation in job.operations {
@@ -344,7 +351,21 @@ test "a rework has the cuts and the operations that the model chooses" (sketch: 
     expect rework.recuts.map(recut => recut.misfit) == misfits.map(each => misfit_of(each, group))
     for index, dimension in misfits {
       listed = rework.recuts[index].cuts.map(cut => Int(cut.operation))
-      expect first_recut(job, dimension, group) == listed
+      expect first_recut(job, dimension, group, every_number) == listed
+    }
+  }
+}
+
+test "no operation that a rework cuts with can be left out" (sketch: Sketch) {
+  job = sketch.job()
+  quote = revision.quote(job)
+  for at, group in job.groups {
+    :rework(rework) = quote.groups[at].verdict else continue
+    for number in rework.operations {
+      if job.operations[number - 1].kind == :finish { continue }
+
+      others = rework.operations.filter(each => each != number).map(each => Int(each))
+      expect job.dimensions.any(each => first_recut(job, each, group, others) is none)
     }
   }
 }

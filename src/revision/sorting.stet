@@ -51,6 +51,7 @@ pub spec fn is_sound(
       and not fits
       and (every number in rework.operations { rules.is_allowed(number, operations, stage.after) })
       and mends_each(rework.recuts, dimensions, allowed, stage)
+      and needs_every_operation(rework.recuts, dimensions, stage)
       and runs_every_cut(rework.operations, rework.recuts)
       and repeats_undone_steps(rework.operations, rework.recuts, operations, stage.after)
       and runs_nothing_else(rework.operations, rework.recuts, operations, stage.after)
@@ -113,6 +114,16 @@ spec fn mends(
     and rules.can_be_finished(dimension, size, stage.after, recut.cuts)
     and rules.is_permitted(recut.cuts, dimension, allowed, stage.after)
     and rules.needs_every_cut(dimension, size, stage.after, recut.cuts)
+}
+
+// Without any one of the operations that these recuts use, the rest couldn't save some dimension.
+spec fn needs_every_operation(recuts: [Recut], dimensions: [Dimension], stage: Stage) -> Bool {
+  used = recuts.flat_map(recut => recut.cuts.map(cut => cut.operation))
+  every number in used {
+    any dimension in dimensions {
+      is_lost(dimension, used.filter(each => each != number), stage)
+    }
+  }
 }
 
 spec fn runs_every_cut(numbers: [OperationNumber], recuts: [Recut]) -> Bool {
