@@ -10,9 +10,9 @@
   VAT or credit for scrap metal.
 - **Should a part be scrapped when rework is dearer than a new one?** The spec sorts by what can be
   done, so it stays rework.
-- **Should a rework be the cheapest possible?** Each dimension's cuts are chosen on their own, by
-  the order below and not by cost. None of them can be left out, but another set may be cheaper,
-  such as one that shares an operation with another dimension.
+- **Should a rework be the cheapest possible?** Its operations are chosen by the order below and
+  not by cost. None of them can be left out, but another set may be cheaper, such as grinding twice
+  in place of turning again.
 - **Can a reject be saved by the new drawing?** We aren't told what's wrong with it, so it stays
   scrap, and the shop replaces it at its own cost.
 - **Can a revision change the operations or their costs?** The spec gives one sequence, so both
@@ -34,7 +34,8 @@
   the group, however many dimensions it recuts.
 - Rework goes back through the completed cuts, latest first, as far as it has to. If that isn't
   enough, or hardening blocks it, cuts that are still ahead are run twice, earliest first. Any cut
-  that the others can then do without is left out.
+  that the others can then do without is left out. So is an operation whose dimensions can all be
+  recut by the rework's other operations.
 - A part is scrap if one extra run of each allowed cut can't remove enough.
 - An extra run doesn't need `min_stock`, and each operation is trusted to hold the new tolerance.
 - An added hole takes all of its cuts. Parts go back for each one that they've passed, and are scrap

@@ -88,7 +88,8 @@ For every job that gets a quote:
   had been made. None of them can be left out without skipping a finer cut or leaving too much
   metal.
 - A rework runs the operations of its recuts, and the completed finishing steps that come after
-  one of those cuts, and nothing else.
+  one of those cuts, and nothing else. Without any one of its cutting operations, the rest couldn't
+  save the group.
 - Good parts are scrapped only if no such recut could save the whole group, and that's so of each
   dimension that the quote blames.
 - The total and the machine time are exactly those of the good parts' rework and replacements, with

@@ -299,8 +299,6 @@ fn is_permitted(job: Job, dimension: Dimension, group: Group, extra: [Int]) -> B
   })
 }
 
-const every_number: List<Int> = [1, 2, 3, 4, 5]
-
 // Every set of these operations. Counting in binary reaches a set before any larger one that
 // includes it, and lists all that use only the preferred operations before it takes up the next.
 fn choices(numbers: [Int], group: Group) -> List<List<Int>> {
@@ -326,10 +324,13 @@ fn first_recut(job: Job, dimension: Dimension, group: Group, offered: [Int]) -> 
 
 // The extra operations that a group's good parts go through, or none if they're scrap.
 fn rework_route(job: Job, group: Group) -> List<Int>? {
-  var cutting = List<Int>()
-  for dimension in job.dimensions {
-    cutting += try first_recut(job, dimension, group, every_number)
-  }
+  numbers = job.operations.map(operation => Int(operation.number))
+  var preferred = List<Int>()
+  for dimension in job.dimensions { preferred += try first_recut(job, dimension, group, numbers) }
+  cutting = try choices(numbers.filter(number => preferred.has(number)), group)
+    .first_where(fewer => {
+      job.dimensions.all(each => first_recut(job, each, group, fewer) is not none)
+    })
 
   var route = List<Int>()
   for operation in job.operations {
@@ -345,13 +346,14 @@ test "a rework has the cuts and the operations that the model chooses" (sketch: 
   quote = revision.quote(job)
   for at, group in job.groups {
     :rework(rework) = quote.groups[at].verdict else continue
-    expect rework_route(job, group) == rework.operations.map(number => Int(number))
+    route = rework.operations.map(number => Int(number))
+    expect rework_route(job, group) == route
 
     misfits = job.dimensions.filter(each => not can_finish(each, group, []))
     expect rework.recuts.map(recut => recut.misfit) == misfits.map(each => misfit_of(each, group))
     for index, dimension in misfits {
       listed = rework.recuts[index].cuts.map(cut => Int(cut.operation))
-      expect first_recut(job, dimension, group, every_number) == listed
+      expect first_recut(job, dimension, group, route) == listed
     }
   }
 }

@@ -116,13 +116,24 @@ spec fn mends(
     and rules.needs_every_cut(dimension, size, stage.after, recut.cuts)
 }
 
-// Without any one of the operations that these recuts use, the rest couldn't save some dimension.
 spec fn needs_every_operation(recuts: [Recut], dimensions: [Dimension], stage: Stage) -> Bool {
-  used = recuts.flat_map(recut => recut.cuts.map(cut => cut.operation))
-  every number in used {
-    any dimension in dimensions {
-      is_lost(dimension, used.filter(each => each != number), stage)
-    }
+  used = operations_of(recuts)
+  every number in used { is_needed(number, used, dimensions, stage) }
+}
+
+spec fn operations_of(recuts: [Recut]) -> [OperationNumber] {
+  recuts.flat_map(recut => recut.cuts.map(cut => cut.operation))
+}
+
+// Without this operation, the rest of those that are used couldn't save some dimension.
+spec fn is_needed(
+  number: OperationNumber,
+  used: [OperationNumber],
+  dimensions: [Dimension],
+  stage: Stage,
+) -> Bool {
+  any dimension in dimensions {
+    is_lost(dimension, used.filter(each => each != number), stage)
   }
 }
 
@@ -181,38 +192,114 @@ internal fn decide(dimensions: [Dimension], operations: [Operation], stage: Stag
   claim is_sound(result, dimensions, operations, stage)
 
   allowed = routing.repeatable(operations, stage.after)
-  var recuts = List<Recut>(), faults = List<Fault>(), is_worth_measuring = true
+  preferred =
+    recuts_by(allowed, dimensions, stage) else return :scrap(scrap_of(dimensions, allowed, stage))
+  if preferred.is_empty() { return :usable }
+
+  recuts = with_fewer_operations(preferred, dimensions, allowed, stage)
+  :rework(Rework { operations: extra_operations(recuts, operations, stage.after), recuts })
+}
+
+// The recut that each dimension prefers, or none if these operations can't save one of them.
+fn recuts_by(allowed: [OperationNumber], dimensions: [Dimension], stage: Stage) -> List<Recut>? {
+  proved require every dimension in dimensions { rules.is_rising(dimension.cuts) }
+
+  claim if result is some(recuts) {
+    mends_each(recuts, dimensions, allowed, stage)
+      and runs_every_cut(allowed, recuts)
+      and every dimension in dimensions { has_its_metal(dimension, stage) }
+  } else {
+    any dimension in dimensions { is_lost(dimension, allowed, stage) }
+  }
+
+  var recuts = List<Recut>()
   for at, dimension in dimensions {
-    // A dimension is listed exactly when it doesn't fit.
-    invariant (faults.is_empty() and recuts.is_empty())
-      == every judged in dimensions[..at] { fits_as_planned(judged, stage) }
-
-    // With no fault so far, every dimension has its metal and its recuts.
-    invariant if faults.is_empty() {
-      every judged in dimensions[..at] { has_its_metal(judged, stage) }
-    }
-
-    invariant if faults.is_empty() { mends_each(recuts, dimensions[..at], allowed, stage) }
-    invariant are_real(faults, dimensions, allowed, stage)
-    invariant every recut in recuts {
-      every cut in recut.cuts { allowed.has(cut.operation) }
-    }
+    invariant mends_each(recuts, dimensions[..at], allowed, stage)
+      and runs_every_cut(allowed, recuts)
+    invariant every judged in dimensions[..at] { has_its_metal(judged, stage) }
 
     size = stage.size_of(dimension) else continue
-    misfit = Misfit { dimension: dimension.name, size, wanted: dimension.revised.limits() }
     match fit.judge(dimension, size, allowed, stage.after) {
       :fits => {}
-      :recut(cuts) => recuts.push(Recut { misfit, cuts })
-      :scrap(reason) => {
-        faults.push(Fault { misfit, reason })
-        if not can_save_some(dimension, size, allowed, stage.after) { is_worth_measuring = false }
-      }
+      :recut(cuts) => recuts.push(Recut { misfit: misfit_of(dimension, size), cuts })
+      :scrap(_) => return none
     }
   }
 
-  if not faults.is_empty() { return :scrap(Scrap { faults, is_worth_measuring }) }
-  if recuts.is_empty() { return :usable }
-  :rework(Rework { operations: extra_operations(recuts, operations, stage.after), recuts })
+  recuts
+}
+
+// An operation costs the same however many dimensions it cuts, so one that a dimension prefers is
+// given up if the rest of the rework can do its job. Going back is given up last, as in a recut.
+fn with_fewer_operations(
+  preferred: [Recut],
+  dimensions: [Dimension],
+  allowed: [OperationNumber],
+  stage: Stage,
+) -> List<Recut> {
+  proved require every dimension in dimensions { rules.is_rising(dimension.cuts) }
+  proved require mends_each(preferred, dimensions, allowed, stage)
+    and runs_every_cut(allowed, preferred)
+
+  claim mends_each(result, dimensions, allowed, stage) and runs_every_cut(allowed, result)
+  claim needs_every_operation(result, dimensions, stage)
+
+  used = allowed.filter(number => {
+    preferred.any(recut => recut.cuts.any(cut => cut.operation == number))
+  })
+
+  candidates = used.filter(number => number > stage.after).reversed()
+    + used.filter(number => number <= stage.after)
+
+  var recuts = copy preferred, kept = used
+  for at, number in candidates {
+    invariant mends_each(recuts, dimensions, allowed, stage) and runs_every_cut(kept, recuts)
+    invariant every each in kept { allowed.has(each) and candidates.has(each) }
+    invariant every tried in candidates[..at] {
+      if kept.has(tried) { is_needed(tried, kept, dimensions, stage) }
+    }
+
+    others = kept.filter(each => each != number)
+    recuts = recuts_by(others, dimensions, stage) else continue
+    proof still_needed(kept, others, dimensions, stage)
+    kept = others
+  }
+
+  proof still_needed(kept, operations_of(recuts), dimensions, stage)
+  recuts
+}
+
+// Says why parts that no rework can save are scrap.
+fn scrap_of(dimensions: [Dimension], allowed: [OperationNumber], stage: Stage) -> Scrap {
+  proved require every dimension in dimensions { rules.is_rising(dimension.cuts) }
+
+  claim are_real(result.faults, dimensions, allowed, stage)
+  claim every dimension in dimensions {
+    if is_lost(dimension, allowed, stage) {
+      not result.faults.is_empty() and not fits_as_planned(dimension, stage)
+    }
+  }
+
+  var faults = List<Fault>(), is_worth_measuring = true
+  for at, dimension in dimensions {
+    invariant are_real(faults, dimensions, allowed, stage)
+    invariant every judged in dimensions[..at] {
+      if is_lost(judged, allowed, stage) {
+        not faults.is_empty() and not fits_as_planned(judged, stage)
+      }
+    }
+
+    size = stage.size_of(dimension) else continue
+    :scrap(reason) = fit.judge(dimension, size, allowed, stage.after) else continue
+    faults.push(Fault { misfit: misfit_of(dimension, size), reason })
+    if not can_save_some(dimension, size, allowed, stage.after) { is_worth_measuring = false }
+  }
+
+  Scrap { faults, is_worth_measuring }
+}
+
+fn misfit_of(dimension: Dimension, size: Range) -> Misfit {
+  Misfit { dimension: dimension.name, size, wanted: dimension.revised.limits() }
 }
 
 // A position that hasn't been cut has no size, and can still go anywhere.
@@ -261,4 +348,44 @@ fn extra_operations(
       is_undone or cutting.has(operation.number)
     })
     .map(operation => operation.number)
+}
+
+// An operation that many others can't stand in for is still needed among fewer.
+proof fn still_needed(
+  many: [OperationNumber],
+  fewer: [OperationNumber],
+  dimensions: [Dimension],
+  stage: Stage,
+) {
+  require every number in fewer { many.has(number) }
+
+  claim every number in fewer {
+    if is_needed(number, many, dimensions, stage) { is_needed(number, fewer, dimensions, stage) }
+  }
+
+  prove every number in fewer {
+    every dimension in dimensions {
+      if is_lost(dimension, many.filter(each => each != number), stage) {
+        is_lost(dimension, fewer.filter(each => each != number), stage)
+      }
+    }
+  } by {
+    still_lost(
+      dimension,
+      many.filter(each => each != number),
+      fewer.filter(each => each != number),
+      stage,
+    )
+  }
+}
+
+proof fn still_lost(
+  dimension: Dimension,
+  many: [OperationNumber],
+  fewer: [OperationNumber],
+  stage: Stage,
+) {
+  require every number in fewer { many.has(number) }
+
+  claim if is_lost(dimension, many, stage) { is_lost(dimension, fewer, stage) }
 }
