@@ -56,6 +56,7 @@ pub Invalid is Shown {
 // What the quote's claims rely on in a job that has passed its check.
 pub spec fn is_consistent(job: Job) -> Bool {
   rules.has_distinct_numbers(job.operations)
+    and rules.cuts_soft_first(job.operations)
     and rules.has_distinct_names(job.dimensions)
     and (every dimension in job.dimensions {
       rules.is_planned(dimension, job.operations) and rules.makes_planned_size(dimension)
@@ -89,7 +90,9 @@ pub fn Job.check(self) fails Invalid {
 }
 
 fn check_operations(operations: [Operation]) {
-  claim if succeeds { rules.has_distinct_numbers(operations) }
+  claim if succeeds {
+    rules.has_distinct_numbers(operations) and rules.cuts_soft_first(operations)
+  }
 
   for at, operation in operations {
     place = "operation {operation.number}"

@@ -104,6 +104,15 @@ pub spec fn has_distinct_numbers(operations: [Operation]) -> Bool {
   }
 }
 
+// No soft operation follows hardening, so one that's still ahead of soft parts finds them soft.
+pub spec fn cuts_soft_first(operations: [Operation]) -> Bool {
+  every soft in operations {
+    every hardening in operations {
+      if soft.kind == :soft and hardening.kind == :harden { soft.number < hardening.number }
+    }
+  }
+}
+
 // A dimension's cuts are in order, and each is made by one of the operations.
 pub spec fn is_planned(dimension: Dimension, operations: [Operation]) -> Bool {
   is_rising(dimension.cuts) and every cut in dimension.cuts {
