@@ -2,9 +2,15 @@
 
 ## Open questions
 
+- **May a soft cut be run more than one extra time?** It may not, so soft parts with metal to spare
+  can be scrapped. If turning has a `max_removal` of 5 and the example's journal goes from 40 to
+  34 mm, turned parts are scrap, though two more runs would save them. With no limit, they're rework.
 - **What if the old and new tolerances only overlap?** Nobody knows where in the old tolerance a
   part lies, so a group is judged by its worst possible part. The quote says when measuring might
   save some, and measured sizes can be given.
+- **Should unfinished sizes be measured too?** They're refused, and the quote gives no hint about
+  them. So a turned group is scrap if its leanest possible part lacks grinding stock, and so is one
+  whose position may be out while it has a second cut ahead.
 - **What does the customer pay for a scrapped part?** A new blank, and the operations that the
   scrapped part had been through. The rest were in the order's price already. There's no margin,
   VAT or credit for scrap metal.
@@ -16,7 +22,11 @@
 - **Can a reject be saved by the new drawing?** We aren't told what's wrong with it, so it stays
   scrap, and the shop replaces it at its own cost.
 - **Can a revision change the operations or their costs?** The spec gives one sequence, so both
-  drawings use it.
+  drawings use it. An added hole is therefore free on parts that haven't reached its operations.
+- **Should every finishing cut need a `max_removal`?** Only a hard one does. A reamer with none is
+  trusted to open a 10 mm bore to 20 mm by itself, and the drilling isn't quoted.
+- **Should a position know its hole?** It doesn't, so an added hole's position has to be given as
+  unchanged. If its old size is given as 0, parts that could still be drilled are scrap.
 
 ## Rules that must always hold
 
@@ -48,7 +58,8 @@
   shop's own time for replacing rejects isn't in it.
 - Each scrapped part is replaced, since the job doesn't say how many were ordered.
 - If the planned blank can't make the new drawing, the quote says so, and still uses `blank_cost`.
-  Blanks for parts that haven't been started aren't priced.
+  Replacements are priced with one run of each operation even then. Blanks for parts that haven't
+  been started aren't priced.
 - A job is refused if its cuts couldn't have made the old drawing (the new one, for an added hole),
   if a soft operation follows hardening, or if good parts were measured outside the old tolerance.
 - A length is at most a kilometre, so that sums can't overflow.

@@ -65,9 +65,11 @@ places, costs in euros and times in minutes, both with up to two.
 - `blank` is its size before the first cut. Leave it out for a position, or a hole in solid metal.
 - `cuts` name the `operation`s that cut it. A cut may say how much stock it `leaves`, the
   `min_stock` that it needs to clean up, and the `max_removal` of one run. A `hard` cut needs that
-  limit, and a position has none of the three. On a diameter, they count both sides.
+  limit, and a position has none of the three. On a diameter, they count both sides. A cut with no
+  `max_removal` is trusted to take off any amount, so give one for a reamer or the like.
 - A hole that's added or dropped has a size of 0 on the drawing that lacks it. An added hole's
-  `cuts` are those that make it on a new part.
+  `cuts` are those that make it on a new part. Give its position, if you list it, the same on both
+  drawings.
 
 **`groups`** are the started parts. Each gives the last operation that it's been through as
 `after`, how many parts were `good` by the old drawing, and how many more were `rejects`. Good parts
@@ -90,6 +92,7 @@ For every job that gets a quote:
 - A rework runs the operations of its recuts, and the completed finishing steps that come after
   one of those cuts, and nothing else. Without any one of its cutting operations, the rest couldn't
   save the group.
+- A part that's kept gets every cut of an added hole, in its rework or from the operations ahead.
 - Good parts are scrapped only if no such recut could save the whole group, and that's so of each
   dimension that the quote blames.
 - The total and the machine time are exactly those of the good parts' rework and replacements, with
@@ -104,16 +107,15 @@ shop's rules that they rely on are in [rules.stet](src/revision/rules.stet).
 
 ## What's only tested
 
-Generated jobs are compared with a model that tries every size, depth of cut and set of extra cuts.
-It checks the sorting and the total again, and also:
+Generated jobs, some with added and dropped holes, are compared with a model that tries every size,
+depth of cut and set of extra cuts. It checks the sorting and the total again, and also:
 
 - That a consistent job does get a quote.
-- Which cuts a recut prefers when several sets would do, and the order of a rework's operations.
+- Which cuts and operations a rework prefers when several sets would do, and their order.
 - That scrap lists every lost dimension, with the right reason, and the sizes that the quote shows.
 - The hints about measuring and blanks.
 - How the price is split into lines.
 
-Examples test why a job is refused, added and dropped holes, reading and writing JSON, the report
-and the exit codes.
+Examples test why a job is refused, reading and writing JSON, the report and the exit codes.
 
 Totals that are too large for 64 bits are checked for as it runs, and refused.
