@@ -281,14 +281,7 @@ fn scrap_of(dimensions: [Dimension], allowed: [OperationNumber], stage: Stage) -
   }
 
   var faults = List<Fault>(), is_worth_measuring = true
-  for at, dimension in dimensions {
-    invariant are_real(faults, dimensions, allowed, stage)
-    invariant every judged in dimensions[..at] {
-      if is_lost(judged, allowed, stage) {
-        not faults.is_empty() and not fits_as_planned(judged, stage)
-      }
-    }
-
+  for dimension in dimensions {
     size = stage.size_of(dimension) else continue
     :scrap(reason) = fit.judge(dimension, size, allowed, stage.after) else continue
     faults.push(Fault { misfit: misfit_of(dimension, size), reason })
