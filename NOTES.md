@@ -4,7 +4,8 @@
 
 - **May a soft cut be run more than one extra time?** It may not, so soft parts with metal to spare
   can be scrapped. If turning has a `max_removal` of 5 and the example's journal goes from 40 to
-  34 mm, turned parts are scrap, though two more runs would save them. With no limit, they're rework.
+  34 mm, turned parts are scrap, though two more runs would save them. With no limit, they're
+  rework.
 - **What if the old and new tolerances only overlap?** Nobody knows where in the old tolerance a
   part lies, so a group is judged by its worst possible part. The quote says when measuring might
   save some, and measured sizes can be given.
