@@ -6,26 +6,6 @@
   can be scrapped. If turning has a `max_removal` of 5 and the example's journal goes from 40 to
   34 mm, turned parts are scrap, though two more runs would save them. With no limit, they're
   rework.
-- **What if the old and new tolerances only overlap?** Nobody knows where in the old tolerance a
-  part lies, so a group is judged by its worst possible part. The quote says when measuring might
-  save some, and measured sizes can be given.
-- **Should unfinished sizes be measured too?** They're refused, and the quote gives no hint about
-  them. So a turned group is scrap if its leanest possible part lacks grinding stock, and so is one
-  whose position may be out while it has a second cut ahead.
-- **What does the customer pay for a scrapped part?** A new blank, and the operations that the
-  scrapped part had been through. The rest were in the order's price already. There's no margin,
-  VAT or credit for scrap metal.
-- **Should a part be scrapped when rework is dearer than a new one?** The spec sorts by what can be
-  done, so it stays rework.
-- **Should a rework be the cheapest possible?** Its operations are chosen by the order below and
-  not by cost. None of them can be left out, but another set may be cheaper, such as grinding twice
-  in place of turning again.
-- **Can a reject be saved by the new drawing?** We aren't told what's wrong with it, so it stays
-  scrap, and the shop replaces it at its own cost.
-- **Can a revision change the operations or their costs?** The spec gives one sequence, so both
-  drawings use it. An added hole is therefore free on parts that haven't reached its operations.
-- **Should every finishing cut need a `max_removal`?** Only a hard one does. A reamer with none is
-  trusted to open a 10 mm bore to 20 mm by itself, and the drilling isn't quoted.
 - **Should a position know its hole?** It doesn't, so an added hole's position has to be given as
   unchanged. If its old size is given as 0, parts that could still be drilled are scrap.
 
@@ -41,12 +21,25 @@
 ## Other rules
 
 - A size that's exactly on a limit is within tolerance.
+- A group is judged by its worst possible part, even where the old and new tolerances overlap. The
+  quote says when measuring might save some.
+- Unfinished sizes can't be given as measured, and the quote gives no hint about them. So a turned
+  group is scrap if its leanest possible part lacks grinding stock, and so is one whose position may
+  be out while it has a second cut ahead.
+- A part that can be reworked is, even if a new one would be cheaper.
+- A reject stays scrap whatever the new drawing says, and the shop replaces it at its own cost.
+- Both drawings use the same operations and costs, so an added hole is free on parts that haven't
+  reached its operations.
 - Rework runs an operation at most one extra time, and pays its full cost for every good part of
   the group, however many dimensions it recuts.
 - Rework goes back through the completed cuts, latest first, as far as it has to. If that isn't
   enough, or hardening blocks it, cuts that are still ahead are run twice, earliest first. Any cut
   that the others can then do without is left out. So is an operation whose dimensions can all be
   recut by the rework's other operations.
+- A rework is chosen by that order and not by cost, so another may be cheaper, such as grinding
+  twice in place of turning again.
+- Only a hard cut needs a `max_removal`. A reamer with none is trusted to open a 10 mm bore to 20 mm
+  by itself, and the drilling isn't quoted.
 - A part is scrap if one extra run of each allowed cut can't remove enough.
 - An extra run doesn't need `min_stock`, and each operation is trusted to hold the new tolerance.
 - An added hole takes all of its cuts. Parts go back for each one that they've passed, and are scrap
@@ -57,7 +50,9 @@
   rest of the batch has yet to go through it.
 - Machine time is the setups and runs of all added work, including hardening and finishing. The
   shop's own time for replacing rejects isn't in it.
-- Each scrapped part is replaced, since the job doesn't say how many were ordered.
+- Each scrapped part is replaced, since the job doesn't say how many were ordered. The customer pays
+  for a new blank, and the operations that the scrapped part had been through. There's no margin,
+  VAT or credit for scrap metal.
 - If the planned blank can't make the new drawing, the quote says so, and still uses `blank_cost`.
   Replacements are priced with one run of each operation even then. Blanks for parts that haven't
   been started aren't priced.
