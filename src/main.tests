@@ -48,6 +48,17 @@ test "a bad job exits with 1, and says where the mistake is" with scenarios {
   })
 }
 
+test "a wrong hole exits with 1, and says where and why" with scenarios {
+  with_tool(() => {
+    expect refusal(`"name": "pitch"`, `"name": "pitch", "hole": "neck"`)
+      == "change-quote: dimension pitch, hole neck: no dimension has that name\n"
+    expect refusal(`"name": "pitch"`, `"name": "pitch", "hole": "journal"`)
+      == "change-quote: dimension pitch, hole journal: a position's hole has to be an inner dimension\n"
+    expect refusal(`"name": "journal"`, `"name": "journal", "hole": "bore"`)
+      == "change-quote: dimension journal, hole bore: only a position can have a hole\n"
+  })
+}
+
 test "a file that can't be read exits with 2" with scenarios {
   with_tool(() => {
     expect run_command("x")

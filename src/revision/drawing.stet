@@ -44,6 +44,7 @@ pub data Dimension {
   revised: Toleranced,  // on the new drawing
   blank: Length = 0,    // its size before the first cut, which is 0 for a hole in solid metal
   cuts: List<Cut>,      // in the order of their operations
+  hole: Text? = none,   // for a position, the name of the inner dimension that it locates
 }
 
 pub Dimension is Json {

@@ -42,6 +42,8 @@ pub table Mistake      | text: Str {
   too_little_stock     | "as planned, the blank or the cut before leaves too little stock"
   too_much_stock       | "as planned, the blank or the cut before leaves more than max_removal"
   unknown_dimension    | "no dimension has that name"
+  not_a_position       | "only a position can have a hole"
+  not_a_hole           | "a position's hole has to be an inner dimension"
   measured_early       | "it has a cut ahead of it, and only finished sizes can be given"
   measured_reject      | "parts outside the old tolerance are rejects, and can't be counted as good"
 }
@@ -58,6 +60,7 @@ pub spec fn is_consistent(job: Job) -> Bool {
   rules.has_distinct_numbers(job.operations)
     and rules.cuts_soft_first(job.operations)
     and rules.has_distinct_names(job.dimensions)
+    and rules.locates_only_holes(job.dimensions)
     and (every dimension in job.dimensions {
       rules.is_planned(dimension, job.operations) and rules.makes_planned_size(dimension)
     })
@@ -86,6 +89,7 @@ pub fn Job.check(self) fails Invalid {
     check_dimension(dimension, @operations, place)
   }
 
+  check_holes(@dimensions)
   for at, group in @groups { @check_group(group, "group {at + 1}") }
 }
 
@@ -161,6 +165,21 @@ fn cut_mistake(dimension: Dimension, cut: Cut, size: Range, operations: [Operati
   }
 
   if stock.spare < cut.min_stock { :too_little_stock } else { none }
+}
+
+fn check_holes(dimensions: [Dimension]) {
+  claim if succeeds { rules.locates_only_holes(dimensions) }
+
+  inner = Set.of(dimensions.filter(each => each.kind == :inner).map(each => each.name))
+  for dimension in dimensions {
+    hole = dimension.hole else continue
+    place = "dimension {dimension.name}, hole {hole}"
+    if dimension.kind != :position { fail Invalid { place, mistake: :not_a_position } }
+    if inner.has(hole) { continue }
+
+    is_known = dimensions.any(each => each.name == hole)
+    fail Invalid { place, mistake: if is_known { :not_a_hole } else { :unknown_dimension } }
+  }
 }
 
 fn Job.check_group(self, group: Group, place: Str) {

@@ -35,6 +35,26 @@ test "a position has no stock" {
     == "dimension pitch, operation 30: stock_on_position"
 }
 
+test "only a position has a hole, which is an inner dimension" {
+  expect mistake_in(job => job.dimensions[2].hole = "neck")
+    == "dimension pitch, hole neck: unknown_dimension"
+  expect mistake_in(job => job.dimensions[2].hole = "journal")
+    == "dimension pitch, hole journal: not_a_hole"
+  expect mistake_in(job => job.dimensions[2].hole = "pitch")
+    == "dimension pitch, hole pitch: not_a_hole"
+  expect mistake_in(job => job.dimensions[0].hole = "bore")
+    == "dimension journal, hole bore: not_a_position"
+  expect mistake_in(job => job.dimensions[1].hole = "bore")
+    == "dimension bore, hole bore: not_a_position"
+}
+
+test "several positions may name one hole, before or after it" {
+  var job = samples.shaft()
+  job.dimensions[2].hole = "bore"
+  job.dimensions.insert(0, Dimension { ..job.dimensions[2], name: "height" })
+  job.check()
+}
+
 test "the cuts have to be able to make the old drawing" {
   grinding = "dimension journal, operation 50"
   expect mistake_in(job => job.dimensions[0].cuts[0].leaves = each(0.1, 0.5)) == "none"

@@ -228,6 +228,16 @@ pub spec fn has_distinct_names(dimensions: [Dimension]) -> Bool {
   }
 }
 
+// Only a position names a hole, and what it names is an inner dimension.
+pub spec fn locates_only_holes(dimensions: [Dimension]) -> Bool {
+  every dimension in dimensions {
+    if dimension.hole is some(name) {
+      dimension.kind == :position
+        and any hole in dimensions { hole.name == name and hole.kind == :inner }
+    }
+  }
+}
+
 // The new drawing accepts every size that the old one did.
 pub spec fn is_no_stricter(dimension: Dimension) -> Bool {
   smallest(dimension.revised) <= smallest(dimension.before)
