@@ -123,3 +123,39 @@ test "turning isn't charged when another dimension's second grinding does its wo
   expect quote(job).groups[0].verdict is :rework(sorting.Rework { operations: [50], .. })
   expect quote(job).price.total == 50 + 30 * 9
 }
+
+// Sums up the quote for a job with one group.
+fn summary(job: Job) -> Text {
+  quoted = quote(job)
+  outcome = match quoted.groups[0].verdict {
+    :usable => "usable"
+    :rework(rework) => "rework {rework.operations}"
+    :scrap(scrap) => "scrap {scrap.faults.map(fault => fault.reason)}"
+  }
+
+  "{outcome}, EUR {quoted.price.total}, {quoted.price.minutes} minutes"
+}
+
+fn with_oil_hole(after: OperationNumber) -> Job {
+  var job = samples.batch(after)
+  job.dimensions += [samples.oil_hole(), samples.oil_offset()]
+  job
+}
+
+test "an added hole's position is cut with the hole" {
+  expect summary(with_oil_hole(samples.drill)) == "rework [30], EUR 110.00, 80.00 minutes"
+  expect summary(with_oil_hole(samples.turn)) == "usable, EUR 0.00, 0.00 minutes"
+  expect summary(with_oil_hole(samples.harden))
+    == "scrap [hardened, hardened], EUR 1790.00, 335.00 minutes"
+}
+
+test "the position of a hole that's really there can't be moved" {
+  var job = samples.batch()
+  job.dimensions[2].hole = "bore"
+  job.dimensions[2].revised = size(26, 0.1, -0.1)
+  expect summary(job) == "scrap [misplaced], EUR 1650.00, 335.00 minutes"
+
+  // An old position of 0 is then on the centre line.
+  job.dimensions[2].before = size(0, 0, 0)
+  expect summary(job) == "scrap [misplaced], EUR 1650.00, 335.00 minutes"
+}

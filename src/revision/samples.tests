@@ -81,3 +81,20 @@ pub fn shaft() -> Job {
     ],
   }
 }
+
+// The shaft with a dear blank, at most 5 mm to a run of turning, and 20 good parts at one stage.
+pub fn batch(after: OperationNumber = drill) -> Job {
+  var job = Job { ..shaft(), blank_cost: 60, groups: [Group { after, good: 20 }] }
+  job.dimensions[0].cuts[0].max_removal = 5
+  job
+}
+
+// A hole that the revision adds.
+pub fn oil_hole() -> Dimension {
+  Dimension { ..bore(size(4, 0.1, 0)), name: "oil hole", before: size(0, 0, 0) }
+}
+
+pub fn oil_offset() -> Dimension {
+  revised = size(12, 0.1, -0.1)
+  Dimension { ..pitch(revised), name: "oil offset", before: size(0, 0, 0), hole: "oil hole" }
+}
