@@ -21,6 +21,7 @@ type Presence = on_both | added | dropped
 data DimensionSketch {
   kind: Feature,
   presence: Presence,
+  names_hole: Bool,  // whether a position names an inner dimension, if there is one
   cuts: [CutSketch; 5],
   old_width: Small,
   new_width: Small,
@@ -39,7 +40,7 @@ data GroupSketch {
 
 data Sketch {
   kinds: [Process; 4],  // of the operations after the first, which is always soft
-  dimensions: [DimensionSketch; 2],
+  dimensions: [DimensionSketch; 3],
   groups: [GroupSketch; 4],
 }
 
@@ -61,7 +62,14 @@ fn Sketch.job(self) -> Job {
     })
   }
 
-  dimensions = List.filled_by(2, at => @dimensions[at].dimension("d{at}", operations))
+  var dimensions = List.filled_by(3, at => @dimensions[at].dimension("d{at}", operations))
+  holes = dimensions.filter(each => each.kind == :inner).map(each => each.name)
+  for at, sketch in @dimensions {
+    if sketch.kind == :position and sketch.names_hole and not holes.is_empty() {
+      dimensions[at].hole = holes[at % holes.size]
+    }
+  }
+
   groups = @groups.map(sketch => {
     var group = Group { after: sketch.after, good: sketch.good, rejects: sketch.rejects }
     first = dimensions[0]
@@ -135,6 +143,10 @@ fn is_added(dimension: Dimension) -> Bool {
   not is_hole(dimension.before) and dimension.revised.nominal > 0
 }
 
+fn locates_added(job: Job, dimension: Dimension) -> Bool {
+  job.dimensions.any(hole => dimension.hole == hole.name and is_added(hole))
+}
+
 fn whole(length: Mm) -> Int { length.to_int(:down) }
 
 // Every size that a good part of this group may have.
@@ -191,7 +203,11 @@ fn deepened(removed: Set<Int>, least: Int, most: Int) -> Set<Int> {
   deeper
 }
 
-fn can_finish(dimension: Dimension, group: Group, extra: [Int]) -> Bool {
+fn can_finish(job: Job, dimension: Dimension, group: Group, extra: [Int]) -> Bool {
+  if locates_added(job, dimension) {
+    return dimension.cuts.all(cut => cut.operation > group.after or extra.has(cut.operation))
+  }
+
   if dimension.kind == :position and dimension.cuts[0].operation > group.after { return true }
   sizes(dimension, group).all(size => can_machine(dimension, size, group.after, extra))
 }
@@ -220,8 +236,9 @@ test "sorting agrees with trying every size and depth of cut" (sketch: Sketch) {
   job = sketch.job()
   quote = revision.quote(job)
   for at, group in job.groups {
-    is_usable = job.dimensions.all(each => can_finish(each, group, []))
-    can_keep = job.dimensions.all(each => can_finish(each, group, repeatable(job, each, group)))
+    is_usable = job.dimensions.all(each => can_finish(job, each, group, []))
+    can_keep =
+      job.dimensions.all(each => can_finish(job, each, group, repeatable(job, each, group)))
     expect quote.groups[at].parts == revision.Tally {
       usable: if is_usable { group.good } else { 0 },
       rework: if can_keep and not is_usable { group.good } else { 0 },
@@ -230,7 +247,7 @@ test "sorting agrees with trying every size and depth of cut" (sketch: Sketch) {
 
     if quote.groups[at].verdict is :rework(rework) {
       extra = rework.operations.map(number => Int(number))
-      expect job.dimensions.all(each => can_finish(each, group, extra))
+      expect job.dimensions.all(each => can_finish(job, each, group, extra))
       expect not extra.any(number => is_ruled_out(job, group, number))
       expect extra.is_sorted() and Set.of(extra).size == extra.size
     }
@@ -240,23 +257,24 @@ test "sorting agrees with trying every size and depth of cut" (sketch: Sketch) {
 // Whether measuring this dimension could pick out a part that can be kept.
 fn has_lucky_size(job: Job, dimension: Dimension, group: Group) -> Bool {
   extra = repeatable(job, dimension, group)
-  dimension.cuts.all(cut => cut.operation <= group.after)
+  not locates_added(job, dimension)
+    and dimension.cuts.all(cut => cut.operation <= group.after)
     and sizes(dimension, group).any(size => can_machine(dimension, size, group.after, extra))
 }
 
 // Why a dimension is lost. It has the metal if a cut with no limit would finish it.
 fn reason_for(job: Job, dimension: Dimension, group: Group) -> Reason {
-  if dimension.kind == :position { return :misplaced }
+  if dimension.kind == :position and not locates_added(job, dimension) { return :misplaced }
 
   var unlimited = dimension
   for edit cut in unlimited.cuts { cut.max_removal = none }
   numbers = dimension.cuts.map(cut => Int(cut.operation))
-  if not can_finish(unlimited, group, numbers) { return :too_little_metal }
+  if not can_finish(job, unlimited, group, numbers) { return :too_little_metal }
   if numbers.any(number => is_ruled_out(job, group, number)) { :hardened } else { :too_much_metal }
 }
 
-fn misfit_of(dimension: Dimension, group: Group) -> Misfit {
-  possible = sizes(dimension, group)
+fn misfit_of(job: Job, dimension: Dimension, group: Group) -> Misfit {
+  possible: List<Int> = if locates_added(job, dimension) { [0] } else { sizes(dimension, group) }
   Misfit {
     dimension: dimension.name,
     size: Range { min: Mm(possible[0]), max: Mm(possible[possible.size - 1]) },
@@ -272,8 +290,9 @@ test "scrap names each lost dimension, and says when measuring could save a part
   quote = revision.quote(job)
   for at, group in job.groups {
     :scrap(scrap) = quote.groups[at].verdict else continue
-    lost = job.dimensions.filter(each => not can_finish(each, group, repeatable(job, each, group)))
-    expect scrap.faults.map(fault => fault.misfit) == lost.map(each => misfit_of(each, group))
+    lost =
+      job.dimensions.filter(each => not can_finish(job, each, group, repeatable(job, each, group)))
+    expect scrap.faults.map(fault => fault.misfit) == lost.map(each => misfit_of(job, each, group))
     expect scrap.faults.map(fault => fault.reason) == lost.map(each => reason_for(job, each, group))
     expect scrap.is_worth_measuring == lost.all(each => has_lucky_size(job, each, group))
   }
@@ -318,7 +337,7 @@ fn choices(numbers: [Int], group: Group) -> List<List<Int>> {
 fn first_recut(job: Job, dimension: Dimension, group: Group, offered: [Int]) -> List<Int>? {
   numbers = offered.filter(number => dimension.cuts.any(cut => cut.operation == number))
   choices(numbers, group).first_where(extra => {
-    is_permitted(job, dimension, group, extra) and can_finish(dimension, group, extra)
+    is_permitted(job, dimension, group, extra) and can_finish(job, dimension, group, extra)
   })
 }
 
@@ -349,8 +368,9 @@ test "a rework has the cuts and the operations that the model chooses" (sketch: 
     route = rework.operations.map(number => Int(number))
     expect rework_route(job, group) == route
 
-    misfits = job.dimensions.filter(each => not can_finish(each, group, []))
-    expect rework.recuts.map(recut => recut.misfit) == misfits.map(each => misfit_of(each, group))
+    misfits = job.dimensions.filter(each => not can_finish(job, each, group, []))
+    expect rework.recuts.map(recut => recut.misfit)
+      == misfits.map(each => misfit_of(job, each, group))
     for index, dimension in misfits {
       listed = rework.recuts[index].cuts.map(cut => Int(cut.operation))
       expect first_recut(job, dimension, group, route) == listed

@@ -1,7 +1,7 @@
 // Rules that follow from the claims of `quote`. They're here to be proved, and no code calls them.
 
 import ./drawing { Dimension }
-import ./job { Count, Job, is_consistent }
+import ./job { Count, Group, Job, is_consistent }
 import ./revision
 import ./rules
 import ./sorting { Stage }
@@ -46,6 +46,40 @@ pub proof fn unchanged_is_free(job: Job) {
     } by {
       still_fits(dimension, Stage { after: group.after, measured: group.measured })
     }
+  }
+}
+
+// Whatever its old size, a part that's kept gets every cut of an added hole's position, and parts
+// are scrapped for it only if they can't go back for one.
+pub proof fn new_position_is_cut(job: Job, group: Group, at: Size, position: Dimension) {
+  require job.groups.get(at) == group and job.dimensions.has(position)
+  require rules.locates_added_hole(position, job.dimensions)
+
+  claim if revision.quote(job) returns quote {
+    match quote.groups[at].verdict {
+      :usable => rules.gets_every_cut(position, group.after, [])
+      :rework(rework) => every cut in position.cuts {
+        cut.operation > group.after or rework.operations.has(cut.operation)
+      }
+      :scrap(scrap) => if scrap.faults.any(fault => fault.misfit.dimension == position.name) {
+        any cut in position.cuts {
+          cut.operation <= group.after
+            and not rules.is_allowed(cut.operation, job.operations, group.after)
+        }
+      }
+    }
+  }
+}
+
+// Once any other position is cut, parts are kept only if it's already where the new drawing has it.
+pub proof fn cut_position_stays(job: Job, group: Group, at: Size, position: Dimension) {
+  require job.groups.get(at) == group and job.dimensions.has(position)
+  require position.kind == :position and not rules.locates_added_hole(position, job.dimensions)
+  require any cut in position.cuts { cut.operation <= group.after }
+
+  spec size = group.measured.get(position.name) else position.before.limits()
+  claim if revision.quote(job) returns quote {
+    quote.groups[at].verdict is :scrap(_) or size.is_within(position.revised.limits())
   }
 }
 

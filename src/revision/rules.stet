@@ -16,6 +16,17 @@ pub spec fn is_added_hole(dimension: Dimension) -> Bool {
     and smallest(dimension.revised) > 0
 }
 
+// It's the position of an added hole, so no started part has it, whatever its old size says.
+pub spec fn locates_added_hole(dimension: Dimension, dimensions: [Dimension]) -> Bool {
+  dimension.hole is some(name)
+    and any hole in dimensions { hole.name == name and is_added_hole(hole) }
+}
+
+// Each of its cuts is still ahead, or is run again.
+pub spec fn gets_every_cut(dimension: Dimension, after: Int, extra: [Cut]) -> Bool {
+  every cut in dimension.cuts { cut.operation > after or extra.has(cut) }
+}
+
 // The size that a dimension's cuts were planned for. An added hole's are for the new drawing.
 spec fn planned(dimension: Dimension) -> Toleranced {
   if is_added_hole(dimension) { dimension.revised } else { dimension.before }
@@ -69,8 +80,7 @@ pub spec fn can_be_finished(dimension: Dimension, size: Range, after: Int, extra
 
   // No part has had any of an added hole's cuts, and it takes them all.
   if is_added_hole(dimension) {
-    return size.max.units + least <= high
-      and every cut in dimension.cuts { cut.operation > after or extra.has(cut) }
+    return size.max.units + least <= high and gets_every_cut(dimension, after, extra)
   }
 
   match dimension.kind {
