@@ -6,8 +6,6 @@
   can be scrapped. If turning has a `max_removal` of 5 and the example's journal goes from 40 to
   34 mm, turned parts are scrap, though two more runs would save them. With no limit, they're
   rework.
-- **Should a position know its hole?** It doesn't, so an added hole's position has to be given as
-  unchanged. If its old size is given as 0, parts that could still be drilled are scrap.
 
 ## Rules that must always hold
 
@@ -17,6 +15,7 @@
 4. The customer isn't charged for parts that were already rejects.
 5. A part that we keep can really be finished to the new drawing.
 6. The customer pays only for work that the change adds, so an unchanged drawing costs nothing.
+7. A position that has really been cut is never moved.
 
 ## Other rules
 
@@ -43,7 +42,9 @@
 - A part is scrap if one extra run of each allowed cut can't remove enough.
 - An extra run doesn't need `min_stock`, and each operation is trusted to hold the new tolerance.
 - An added hole takes all of its cuts. Parts go back for each one that they've passed, and are scrap
-  if hardening rules one out.
+  if hardening rules one out. So it is with a position that names it as its `hole`.
+- The quote shows an added hole, and its position, with a size of 0. A measured size for such a
+  position is checked like any other, and then ignored.
 - A hole that the new drawing drops needs no `min_stock`, so it doesn't scrap parts that are still
   solid there.
 - An operation's setup is charged once if any rework or charged replacement needs it, even if the

@@ -68,8 +68,11 @@ places, costs in euros and times in minutes, both with up to two.
   limit, and a position has none of the three. On a diameter, they count both sides. A cut with no
   `max_removal` is trusted to take off any amount, so give one for a reamer or the like.
 - A hole that's added or dropped has a size of 0 on the drawing that lacks it. An added hole's
-  `cuts` are those that make it on a new part. Give its position, if you list it, the same on both
-  drawings.
+  `cuts` are those that make it on a new part.
+- A position may have `hole`, the name of the `inner` dimension that it locates. If that's an added
+  hole, the position's old size doesn't count, and it takes all of its cuts as the hole does. With
+  any other `hole`, or none, it's taken to have been cut to the old drawing, even at 0. So it can
+  scrap parts if it's an added hole's and doesn't say so, or if the new drawing drops its hole.
 
 **`groups`** are the started parts. Each gives the last operation that it's been through as
 `after`, how many parts were `good` by the old drawing, and how many more were `rejects`. Good parts

@@ -4,6 +4,7 @@ pub module
 
 import json { Json }
 import ./routing { OperationNumber }
+import ./rules
 
 // Four places, since ISO 286 has tolerances such as js6 that end in half a micrometre.
 pub type Mm = Decimal(4)
@@ -55,6 +56,14 @@ pub Dimension is Json {
 // Whether the new drawing needs a hole where the old one had solid metal.
 pub fn Dimension.is_added_hole(self) -> Bool {
   @kind == :inner and @blank == 0 and @before.limits().max == 0 and @revised.limits().min > 0
+}
+
+internal fn added_holes(dimensions: [Dimension]) -> Set<Text> {
+  claim every name: Text {
+    result.has(name) == any hole in dimensions { hole.name == name and rules.is_added_hole(hole) }
+  }
+
+  Set.of(dimensions.filter(each => each.is_added_hole()).map(each => each.name))
 }
 
 // The sizes that a cut leaves when it works to the old drawing, or to the new one for an added

@@ -19,10 +19,11 @@ pub type Fit =
   | scrap(Reason)
 
 // Judges parts that have been through operation `after`. They may be anywhere in `size`, so the
-// answer holds for the worst of them. Only the `allowed` operations can be run an extra time.
+// answer holds for the worst of them. It's none for a position that hasn't been cut. Only the
+// `allowed` operations can be run an extra time.
 internal fn judge(
   dimension: Dimension,
-  size: Range,
+  size: Range?,
   allowed: [OperationNumber],
   after: OperationNumber,
 ) -> Fit {
@@ -35,9 +36,10 @@ internal fn judge(
   claim if result is :recut(cuts) { rules.is_permitted(cuts, dimension, allowed, after) }
   claim if result is :recut(cuts) { rules.needs_every_cut(dimension, size, after, cuts) }
 
+  current = size else return make_up_cuts(dimension.cuts, allowed, after)
   wanted = dimension.revised.limits()
-  stock = stock_between(dimension.kind, size, wanted)
-    else return if size.is_within(wanted) { :fits } else { :scrap(:misplaced) }
+  stock = stock_between(dimension.kind, current, wanted)
+    else return if current.is_within(wanted) { :fits } else { :scrap(:misplaced) }
 
   ahead = dimension.cuts.filter(cut => cut.operation > after)
   if stock.spare < stock_needed(dimension, ahead) { return :scrap(:too_little_metal) }
@@ -69,7 +71,8 @@ internal fn judge(
   :scrap(if is_blocked { :hardened } else { :too_much_metal })
 }
 
-// An added hole takes all of its cuts, so the parts go back for each one that they've passed.
+// An added hole, or its position, takes all of its cuts, so the parts go back for each one that
+// they've passed.
 fn make_up_cuts(cuts: [Cut], allowed: [OperationNumber], after: OperationNumber) -> Fit {
   proved require rules.is_rising(cuts)
 

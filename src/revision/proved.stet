@@ -38,13 +38,18 @@ pub proof fn unchanged_is_free(job: Job) {
       and quote.price.minutes == 0
   }
 
+  added_holes = drawing.added_holes(job.dimensions)
   if is_consistent(job) {
     prove every group in job.groups {
       every dimension in job.dimensions {
-        sorting.fits_as_planned(dimension, Stage { after: group.after, measured: group.measured })
+        sorting.fits_as_planned(dimension, Stage {
+          after: group.after,
+          measured: group.measured,
+          added_holes,
+        })
       }
     } by {
-      still_fits(dimension, Stage { after: group.after, measured: group.measured })
+      still_fits(dimension, Stage { after: group.after, measured: group.measured, added_holes })
     }
   }
 }
@@ -86,6 +91,7 @@ pub proof fn cut_position_stays(job: Job, group: Group, at: Size, position: Dime
 // At any stage, the cuts ahead still reach a tolerance that includes the old one.
 proof fn still_fits(dimension: Dimension, stage: Stage) {
   require rules.is_no_stricter(dimension)
+  require if dimension.hole is some(hole) { not stage.added_holes.has(hole) }
   require rules.is_rising(dimension.cuts) and rules.makes_planned_size(dimension)
   require if stage.measured.get(dimension.name) is some(size) {
     rules.is_good_size(size, dimension, stage.after)

@@ -4,6 +4,7 @@
 pub module
 
 import json { Json }
+import ./drawing
 import ./fit
 import ./job { Count, Group, Invalid, Job, is_consistent }
 import ./pricing { Lot, Price, TooLarge }
@@ -70,6 +71,7 @@ pub fn quote(job: Job) -> Quote fails Invalid | TooLarge {
       result.groups[at].verdict == sorting.decide(job.dimensions, job.operations, Stage {
         after: group.after,
         measured: group.measured,
+        added_holes: drawing.added_holes(job.dimensions),
       })
     }
   }
@@ -95,7 +97,8 @@ pub fn quote(job: Job) -> Quote fails Invalid | TooLarge {
   started = job.groups.sum(group => i128(group.good) + i128(group.rejects))
   if started > Int.max_value() { fail TooLarge {} }
 
-  lots = job.groups.map(group => good_lot(job, group))
+  added_holes = drawing.added_holes(job.dimensions)
+  lots = job.groups.map(group => good_lot(job, group, added_holes))
   price = pricing.price(lots, job.operations, job.blank_cost)
   groups = List.filled_by(lots.size, at => with_rejects(lots[at], job.groups[at].rejects))
   proof if every lot in lots { lot.verdict is :usable } {
@@ -121,11 +124,11 @@ pub fn quote(job: Job) -> Quote fails Invalid | TooLarge {
   }
 }
 
-fn good_lot(job: Job, group: Group) -> Lot {
+fn good_lot(job: Job, group: Group, added_holes: Set<Text>) -> Lot {
   proved require rules.has_distinct_numbers(job.operations)
   proved require every dimension in job.dimensions { rules.is_planned(dimension, job.operations) }
 
-  stage = Stage { after: group.after, measured: group.measured }
+  stage = Stage { after: group.after, measured: group.measured, added_holes }
   verdict = sorting.decide(job.dimensions, job.operations, stage)
   Lot { after: group.after, good: group.good, verdict }
 }
@@ -153,6 +156,7 @@ spec fn is_sound(job: Job, group: Group, verdict: Verdict) -> Bool {
   sorting.is_sound(verdict, job.dimensions, job.operations, Stage {
     after: group.after,
     measured: group.measured,
+    added_holes: drawing.added_holes(job.dimensions),
   })
 }
 

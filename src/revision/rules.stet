@@ -54,8 +54,9 @@ pub spec fn is_size_after(size: Range?, dimension: Dimension, after: Int) -> Boo
     and range.max.units == largest(dimension.before) + stock
 }
 
-// Every part in `size` still has all of the metal that the new drawing needs.
-pub spec fn needs_no_metal_back(dimension: Dimension, size: Range) -> Bool {
+// Every part in `sizes` still has all of the metal that the new drawing needs.
+pub spec fn needs_no_metal_back(dimension: Dimension, sizes: Range?) -> Bool {
+  size = sizes else return true
   is_large_enough = size.min.units >= smallest(dimension.revised)
   is_small_enough = size.max.units <= largest(dimension.revised)
   match dimension.kind {
@@ -65,9 +66,11 @@ pub spec fn needs_no_metal_back(dimension: Dimension, size: Range) -> Bool {
   }
 }
 
-// Every part in `size` can be brought within the new tolerance by the cuts that come after
-// operation `after`, and one more run of each in `extra`.
-pub spec fn can_be_finished(dimension: Dimension, size: Range, after: Int, extra: [Cut]) -> Bool {
+// Every part in `sizes` can be brought within the new tolerance by the cuts that come after
+// operation `after`, and one more run of each in `extra`. A position that hasn't been cut has no
+// size.
+pub spec fn can_be_finished(dimension: Dimension, sizes: Range?, after: Int, extra: [Cut]) -> Bool {
+  size = sizes else return gets_every_cut(dimension, after, extra)
   ahead = dimension.cuts.filter(cut => cut.operation > after)
   is_dropped_hole = dimension.kind == :inner and largest(dimension.revised) == 0
   least = if is_dropped_hole { 0 } else { ahead.sum(cut => cut.min_stock).units }
@@ -166,7 +169,7 @@ pub spec fn repeats_finer_cuts(extra: [Cut], cuts: [Cut], after: Int) -> Bool {
 // No list of extra cuts that the shop may run would finish every part in `size`.
 pub spec fn is_lost(
   dimension: Dimension,
-  size: Range,
+  size: Range?,
   allowed: [OperationNumber],
   after: Int,
 ) -> Bool {
@@ -178,7 +181,7 @@ pub spec fn is_lost(
 }
 
 // Leaving out any one of these cuts would skip a finer cut, or leave too much metal.
-pub spec fn needs_every_cut(dimension: Dimension, size: Range, after: Int, extra: [Cut]) -> Bool {
+pub spec fn needs_every_cut(dimension: Dimension, size: Range?, after: Int, extra: [Cut]) -> Bool {
   every at in 0..extra.size {
     not repeats_finer_cuts(extra.without(at), dimension.cuts, after)
       or not can_be_finished(dimension, size, after, extra.without(at))

@@ -10,9 +10,13 @@ import ./rules
 
 // Where a group is, and what's known about its sizes. It has no counts, as they mustn't affect
 // the verdict.
-pub data Stage { after: OperationNumber, measured: read Map<Text, Range> }
+pub data Stage {
+  after: OperationNumber,
+  measured: read Map<Text, Range>,
+  added_holes: read Set<Text>,  // the names of the holes that no started part has
+}
 
-// A dimension that doesn't fit as it is.
+// A dimension that doesn't fit as it is. An added hole and its position have a size of 0.
 pub data Misfit { dimension: Text, size: Range, wanted: Range }
 pub data Recut { misfit: Misfit, cuts: List<Cut> }
 pub data Fault { misfit: Misfit, reason: Reason }
@@ -59,13 +63,11 @@ pub spec fn is_sound(
 }
 
 spec fn has_its_metal(dimension: Dimension, stage: Stage) -> Bool {
-  size = stage.size_of(dimension) else return true
-  rules.needs_no_metal_back(dimension, size)
+  rules.needs_no_metal_back(dimension, stage.size_of(dimension))
 }
 
 pub spec fn fits_as_planned(dimension: Dimension, stage: Stage) -> Bool {
-  size = stage.size_of(dimension) else return true
-  rules.can_be_finished(dimension, size, stage.after, [])
+  rules.can_be_finished(dimension, stage.size_of(dimension), stage.after, [])
 }
 
 // Each fault names a dimension that no rework could save.
@@ -85,8 +87,7 @@ spec fn are_real(
 spec fn is_lost(dimension: Dimension, allowed: [OperationNumber], stage: Stage) -> Bool {
   opaque
 
-  size = stage.size_of(dimension) else return false
-  rules.is_lost(dimension, size, allowed, stage.after)
+  rules.is_lost(dimension, stage.size_of(dimension), allowed, stage.after)
 }
 
 // There's one recut for each dimension that doesn't fit, and no other.
@@ -109,7 +110,7 @@ spec fn mends(
 ) -> Bool {
   opaque
 
-  size = stage.size_of(dimension) else return false
+  size = stage.size_of(dimension)
   recut.misfit.dimension == dimension.name
     and rules.can_be_finished(dimension, size, stage.after, recut.cuts)
     and rules.is_permitted(recut.cuts, dimension, allowed, stage.after)
@@ -218,7 +219,7 @@ fn recuts_by(allowed: [OperationNumber], dimensions: [Dimension], stage: Stage) 
       and runs_every_cut(allowed, recuts)
     invariant every judged in dimensions[..at] { has_its_metal(judged, stage) }
 
-    size = stage.size_of(dimension) else continue
+    size = stage.size_of(dimension)
     match fit.judge(dimension, size, allowed, stage.after) {
       :fits => {}
       :recut(cuts) => recuts.push(Recut { misfit: misfit_of(dimension, size), cuts })
@@ -282,7 +283,7 @@ fn scrap_of(dimensions: [Dimension], allowed: [OperationNumber], stage: Stage) -
 
   var faults = List<Fault>(), is_worth_measuring = true
   for dimension in dimensions {
-    size = stage.size_of(dimension) else continue
+    size = stage.size_of(dimension)
     :scrap(reason) = fit.judge(dimension, size, allowed, stage.after) else continue
     faults.push(Fault { misfit: misfit_of(dimension, size), reason })
     if not can_save_some(dimension, size, allowed, stage.after) { is_worth_measuring = false }
@@ -291,30 +292,39 @@ fn scrap_of(dimensions: [Dimension], allowed: [OperationNumber], stage: Stage) -
   Scrap { faults, is_worth_measuring }
 }
 
-fn misfit_of(dimension: Dimension, size: Range) -> Misfit {
-  Misfit { dimension: dimension.name, size, wanted: dimension.revised.limits() }
+fn misfit_of(dimension: Dimension, size: Range?) -> Misfit {
+  Misfit {
+    dimension: dimension.name,
+    size: size else Range { min: 0, max: 0 },
+    wanted: dimension.revised.limits(),
+  }
 }
 
-// A position that hasn't been cut has no size, and can still go anywhere.
+// A position that hasn't been cut has no size, and can still go anywhere. Nor has an added hole's,
+// whichever operations the parts have passed.
 internal fn Stage.size_of(self, dimension: Dimension) -> Range? {
-  claim if @measured.has(dimension.name) {
+  claim if dimension.hole is some(hole) and @added_holes.has(hole) {
+    result is none
+  } else if @measured.has(dimension.name) {
     result == @measured.get(dimension.name)
   } else {
     rules.is_size_after(result, dimension, @after)
   }
 
+  if dimension.hole is some(hole) and @added_holes.has(hole) { return none }
   if @measured.get(dimension.name) is some(size) { size } else { dimension.size_after(@after) }
 }
 
 // Whether the luckiest part in this range would escape, so that measuring could pick it out.
 fn can_save_some(
   dimension: Dimension,
-  size: Range,
+  sizes: Range?,
   allowed: [OperationNumber],
   after: OperationNumber,
 ) -> Bool {
   proved require rules.is_rising(dimension.cuts)
 
+  size = sizes else return false
   nearest = dimension.revised.limits().min.clamp(size.min, size.max)
   dimension.is_finished(after)
     and fit.judge(dimension, Range { min: nearest, max: nearest }, allowed, after) is not :scrap(_)

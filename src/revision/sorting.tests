@@ -3,7 +3,8 @@ import ./samples { bore, drill, grind, harden, inspect, journal, pitch, range, s
 // Says what becomes of a group, as in "rework [20, 30]".
 fn outcome(dimensions: [Dimension], after: OperationNumber, sizes: [(Text, Range)] = []) -> Text {
   measured = Map.of_pairs(sizes)
-  match decide(dimensions, samples.operations(), Stage { after, measured }) {
+  added_holes = drawing.added_holes(dimensions)
+  match decide(dimensions, samples.operations(), Stage { after, measured, added_holes }) {
     :usable => "usable"
     :rework(rework) => "rework {rework.operations}"
     :scrap(scrap) => {
@@ -38,7 +39,7 @@ test "a finishing step is repeated only if it was done, and comes after the recu
 
   var operations = samples.operations()
   operations[2].kind = :finish
-  expect decide(dimensions, operations, Stage { after: grind, measured: Map() })
+  expect decide(dimensions, operations, Stage { after: grind, measured: Map(), added_holes: Set() })
     is :rework(Rework { operations: [50], .. })
 }
 
@@ -65,4 +66,22 @@ test "a hole that's added or dropped has a size of 0 on the other drawing" {
   expect outcome([added], drill) == "rework [30]"
   expect outcome([each(added, dropped)], harden) == "scrap bore"
   expect outcome([dropped], drill) == "scrap bore"
+}
+
+test "an added hole's position takes all of its own cuts, whatever its old size" {
+  var offset = samples.oil_offset()
+  offset.before = each(size(0, 0, 0), size(7, 0.1, 0), offset.revised)
+  offset.cuts = [Cut { operation: turn }, Cut { operation: grind }]
+  dimensions = [offset, Dimension { ..samples.oil_hole(), cuts: [Cut { operation: grind }] }]
+  expect outcome(dimensions, samples.saw) == "usable"
+  expect outcome(dimensions, drill) == "rework [20]"
+  expect outcome(dimensions, harden) == "scrap oil offset"
+
+  offset.cuts = [Cut { operation: grind }]
+  expect outcome([offset, dimensions[1]], inspect) == "rework [50, 60]"
+}
+
+test "a position that doesn't name its added hole is taken to have been cut" {
+  unnamed = Dimension { ..samples.oil_offset(), hole: none }
+  expect outcome([samples.oil_hole(), unnamed], drill) == "scrap oil offset"
 }
