@@ -396,7 +396,15 @@ test "each line of the price agrees with charging part by part" (sketch: Sketch)
   job = sketch.job()
   var blanks = 0
   var lines = List.filled_by(5, at => {
-    Line { operation: at + 1, name: "step", reworked: 0, replacements: 0, minutes: 0, cost: 0 }
+    Line {
+      operation: at + 1,
+      name: "step",
+      reworked: 0,
+      rework_runs: 0,
+      replacements: 0,
+      minutes: 0,
+      cost: 0,
+    }
   })
 
   for group in job.groups {
@@ -410,6 +418,7 @@ test "each line of the price agrees with charging part by part" (sketch: Sketch)
         line.cost += Euros.units(101 * number + if is_set_up { 0 } else { 5003 * number })
         line.minutes += Minutes.units(7 * number + if is_set_up { 0 } else { 311 * number })
         if rework is none { line.replacements += 1 } else { line.reworked += 1 }
+        if rework is not none { line.rework_runs += 1 }
       }
     }
   }

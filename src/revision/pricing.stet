@@ -3,17 +3,20 @@
 pub module
 
 import ./job { Count }
-import ./routing { Cost, Euros, Minutes, Operation, OperationNumber }
+import ./routing { Cost, Euros, Minutes, Operation, OperationNumber, RunCount }
+import ./rules
 import ./sorting { Verdict }
 
 // Parts that were good by the old drawing, and what's to become of them.
 pub data Lot { after: OperationNumber, good: Count, verdict: Verdict }
 
-// The added work at one operation, which is set up once for all of it.
+// The added work at one operation. It's set up once, and then run for each of `rework_runs` and
+// `replacements`.
 pub data Line {
   operation: OperationNumber,
   name: Text,
   reworked: Int,
+  rework_runs: Int,  // the extra runs of all those parts together
   replacements: Int,
   minutes: Minutes,
   cost: Euros,
@@ -51,7 +54,7 @@ spec fn cents_at(operation: Operation, lots: [Lot]) -> Int {
   with_setup(
     operation.setup_cost.units,
     operation.part_cost.units,
-    parts_at(operation.number, lots),
+    added_runs(operation.number, lots),
   )
 }
 
@@ -59,18 +62,18 @@ spec fn time_at(operation: Operation, lots: [Lot]) -> Int {
   with_setup(
     operation.setup_minutes.units,
     operation.part_minutes.units,
-    parts_at(operation.number, lots),
+    added_runs(operation.number, lots),
   )
 }
 
-spec fn with_setup(setup: Int, each: Int, parts: Int) -> Int {
-  if parts == 0 { 0 } else { setup + each * parts }
+spec fn with_setup(setup: Int, each: Int, runs: Int) -> Int {
+  if runs == 0 { 0 } else { setup + each * runs }
 }
 
-spec fn parts_at(number: OperationNumber, lots: [Lot]) -> Int {
+spec fn added_runs(number: OperationNumber, lots: [Lot]) -> Int {
   lots.sum(lot => match lot.verdict {
     :usable => 0
-    :rework(rework) => if rework.operations.has(number) { lot.good } else { 0 }
+    :rework(rework) => lot.good * rules.runs_at(rework.extra_runs, number)
     :scrap(_) => if number <= lot.after { lot.good } else { 0 }
   })
 }
@@ -87,7 +90,7 @@ internal proof fn usable_is_free(
 
   claim price.blanks == 0 and price.total == 0 and price.minutes == 0
 
-  prove every operation in operations { parts_at(operation.number, lots) == 0 }
+  prove every operation in operations { added_runs(operation.number, lots) == 0 }
 }
 
 // The lots' parts have to add up to no more than an Int holds.
@@ -119,27 +122,28 @@ fn line_for(operation: Operation, lots: [Lot]) -> Line? {
       line.cost.units == cents_at(operation, lots)
         and line.minutes.units == time_at(operation, lots)
     } else {
-      parts_at(operation.number, lots) == 0
+      added_runs(operation.number, lots) == 0
     }
   }
 
-  reworked = lots.sum(lot => if lot.is_reworked_at(operation.number) { lot.good } else { 0 })
+  rework_runs = lots.sum(lot => i128(lot.good) * lot.extra_runs_at(operation.number))
   replacements = lots.sum(lot => if lot.is_remade_at(operation.number) { lot.good } else { 0 })
-  parts = reworked + replacements
-  if parts == 0 { return none }
+  runs = Int.of(rework_runs + replacements) else fail TooLarge {}
+  if runs == 0 { return none }
 
   Line {
     operation: operation.number,
     name: operation.name,
-    reworked,
+    reworked: lots.sum(lot => if lot.extra_runs_at(operation.number) > 0 { lot.good } else { 0 }),
+    rework_runs: Int(rework_runs),
     replacements,
-    minutes: plus<Minutes>(operation.setup_minutes, times<Minutes>(operation.part_minutes, parts)),
-    cost: plus<Euros>(operation.setup_cost, times<Euros>(operation.part_cost, parts)),
+    minutes: plus<Minutes>(operation.setup_minutes, times<Minutes>(operation.part_minutes, runs)),
+    cost: plus<Euros>(operation.setup_cost, times<Euros>(operation.part_cost, runs)),
   }
 }
 
-fn Lot.is_reworked_at(self, operation: OperationNumber) -> Bool {
-  @verdict is :rework(rework) and rework.operations.has(operation)
+fn Lot.extra_runs_at(self, operation: OperationNumber) -> RunCount {
+  if @verdict is :rework(rework) { routing.runs_at(rework.extra_runs, operation) } else { 0 }
 }
 
 // A replacement is charged only as far as the scrapped part had got. The order pays for the rest.

@@ -7,7 +7,7 @@ import unicode
 import ./drawing { Range }
 import ./pricing { Price }
 import ./revision { Quote, SortedGroup, Tally }
-import ./routing { OperationNumber }
+import ./routing { ExtraRuns, OperationNumber }
 import ./sorting { Misfit }
 
 pub fn text(quote: Quote) -> Text {
@@ -41,7 +41,7 @@ fn explanation(group: SortedGroup) -> Text {
     :usable => {}
     :rework(rework) => if group.parts.rework > 0 {
       text.add("Rework {group.parts.rework} after {group.after}, ")
-      text.add("with an extra run of {listed(rework.operations)}:\n")
+      text.add("with {runs_text(rework.extra_runs)}:\n")
       for recut in rework.recuts {
         operations = recut.cuts.map(cut => cut.operation).sorted()
         text.add("  {misfit_text(recut.misfit)}: recut at {listed(operations)}\n")
@@ -60,6 +60,19 @@ fn explanation(group: SortedGroup) -> Text {
   text
 }
 
+// As in "an extra run of 20, 25", or "2 extra runs of 20, 1 extra run of 25".
+fn runs_text(extra_runs: [ExtraRuns]) -> Text {
+  if extra_runs.all(each => each.runs == 1) {
+    return "an extra run of {listed(extra_runs.map(each => each.operation))}"
+  }
+
+  extra_runs
+    .map(
+      each => "{each.runs} extra {if each.runs == 1 { "run" } else { "runs" }} of {each.operation}"
+    )
+    .join(", ")
+}
+
 fn listed(numbers: [OperationNumber]) -> Text { numbers.map(number => "{number}").join(", ") }
 
 fn misfit_text(misfit: Misfit) -> Text {
@@ -75,17 +88,30 @@ fn range_text(range: Range) -> Text {
 fn price_table(price: Price) -> Text {
   if price.lines.is_empty() { return "" }
 
-  var rows: List<List<Text>> = [["Added work", "Reworked", "Replacements", "Minutes", "EUR"]]
+  var rows: List<List<Text>> = [
+    ["Added work", "Reworked", "Rework runs", "Replacements", "Minutes", "EUR"],
+  ]
   if price.blanks > 0 {
-    rows.push(["Blanks", "", "{price.blanks}", "", "{price.blanks_cost}"])
+    rows.push(["Blanks", "", "", "{price.blanks}", "", "{price.blanks_cost}"])
   }
 
   for line in price.lines {
-    label = "{line.operation} {line.name}"
-    rows.push([label, "{line.reworked}", "{line.replacements}", "{line.minutes}", "{line.cost}"])
+    rows.push([
+      "{line.operation} {line.name}",
+      "{line.reworked}",
+      "{line.rework_runs}",
+      "{line.replacements}",
+      "{line.minutes}",
+      "{line.cost}",
+    ])
   }
 
-  unicode.format_table(rows, [:left, :right, :right, :right, :right])
+  // With one run for each reworked part, the column of runs would only repeat the one before it.
+  if price.lines.all(line => line.rework_runs == line.reworked) {
+    for edit row in rows { _ = row.remove(2) }
+  }
+
+  unicode.format_table(rows, [:left, :right, :right, :right, :right, :right])
 }
 
 fn summary(quote: Quote) -> Text {

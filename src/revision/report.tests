@@ -29,3 +29,25 @@ test "an unsuitable blank is pointed out, and a name can't forge a line" {
   expect written.contains("Scrap 30 after 10:\n  a\u{fffd}b is 45 and must be 50: too little metal")
   expect written.contains("The planned blank doesn't suit the new a\u{fffd}b.")
 }
+
+test "second extra runs are counted for the group, and in the price" {
+  expect runs_text([ExtraRuns { operation: 20, runs: 2 }, ExtraRuns { operation: 25, runs: 1 }])
+    == "2 extra runs of 20, 1 extra run of 25"
+
+  var price = revision.quote(samples.shaft()).price
+  price.lines.push(pricing.Line {
+    operation: 20,
+    name: "Turn",
+    reworked: 20,
+    rework_runs: 40,
+    replacements: 0,
+    minutes: 365,
+    cost: 540,
+  })
+
+  expect price_table(price) == """
+    Added work  Reworked  Rework runs  Replacements  Minutes     EUR
+    20 Turn           20           40             0   365.00  540.00
+
+    """
+}

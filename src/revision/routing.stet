@@ -28,6 +28,18 @@ pub data Operation {
   setup_minutes: Time = 0,
 }
 
+pub type RunCount = Int where it >= 0
+
+// How many extra runs of an operation each part gets.
+pub data ExtraRuns { operation: OperationNumber, runs: RunCount }
+
+// An operation that isn't listed gets none.
+pub fn runs_at(extra_runs: [ExtraRuns], operation: OperationNumber) -> RunCount {
+  claim result == rules.runs_at(extra_runs, operation)
+
+  extra_runs.first_where(each => each.operation == operation)?.runs else 0
+}
+
 // Whether parts that have been through operation `after` are hard.
 internal fn is_hardened(operations: [Operation], after: OperationNumber) -> Bool {
   operations.any(operation => operation.kind == :harden and operation.number <= after)

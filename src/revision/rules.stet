@@ -2,7 +2,7 @@
 // that one slip can't change both.
 
 import ./drawing { Cut, Dimension, Range, Toleranced }
-import ./routing { Operation, OperationNumber }
+import ./routing { ExtraRuns, Operation, OperationNumber }
 
 // Lengths are counted here in the units of Mm's last place.
 spec fn smallest(size: Toleranced) -> Int { size.nominal.units + size.lower.units }
@@ -91,6 +91,11 @@ pub spec fn can_be_finished(dimension: Dimension, sizes: Range?, after: Int, ext
     :inner => size.max.units + least <= high and (has_no_limit or size.min.units + most >= low)
     :position => low <= size.min.units and size.max.units <= high
   }
+}
+
+pub spec fn runs_at(extra_runs: [ExtraRuns], number: Int) -> Int {
+  at = extra_runs.find_where(each => each.operation == number) else return 0
+  extra_runs[at].runs
 }
 
 // Hardening is never repeated, and nor is a soft operation once the parts are hard.

@@ -5,7 +5,7 @@ pub module
 import json { Json }
 import ./drawing { Cut, Dimension, Range }
 import ./fit { Fit, Reason }
-import ./routing { Operation, OperationNumber }
+import ./routing { ExtraRuns, Operation, OperationNumber }
 import ./rules
 
 // Where a group is, and what's known about its sizes. It has no counts, as they mustn't affect
@@ -23,7 +23,8 @@ pub data Fault { misfit: Misfit, reason: Reason }
 
 pub data Rework {
   recuts: List<Recut>,
-  operations: List<OperationNumber>,  // Each is run one extra time, for all of the recuts.
+  operations: List<OperationNumber>,  // in order, for all of the recuts
+  extra_runs: List<ExtraRuns>,        // of each of those operations
 }
 
 pub data Scrap {
@@ -198,7 +199,9 @@ internal fn decide(dimensions: [Dimension], operations: [Operation], stage: Stag
   if preferred.is_empty() { return :usable }
 
   recuts = with_fewer_operations(preferred, dimensions, allowed, stage)
-  :rework(Rework { operations: extra_operations(recuts, operations, stage.after), recuts })
+  numbers = extra_operations(recuts, operations, stage.after)
+  extra_runs = numbers.map(operation => ExtraRuns { operation, runs: 1 })
+  :rework(Rework { recuts, operations: numbers, extra_runs })
 }
 
 // The recut that each dimension prefers, or none if these operations can't save one of them.
