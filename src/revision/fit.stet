@@ -3,7 +3,7 @@
 pub module
 
 import ./drawing { Cut, Dimension, Mm, Range }
-import ./routing { OperationNumber }
+import ./routing { ExtraRuns, OperationNumber, runs_at }
 import ./rules
 
 pub table Reason   | text: Str {
@@ -15,26 +15,49 @@ pub table Reason   | text: Str {
 
 pub type Fit =
   | fits              // The operations that are still ahead, if any, will bring it to size.
-  | recut(List<Cut>)  // It will fit if each of these cuts is run one extra time.
+  | recut(List<Cut>)  // It will fit if each of these cuts gets its extra runs.
   | scrap(Reason)
 
+// What a dimension asks of a rework, before the group's other dimensions have a say.
+internal type Need = runs(List<ExtraRuns>) | scrap(Reason)
+
+// `once` has one run of each operation that the parts can go through again.
+internal fn need(
+  dimension: Dimension,
+  size: Range?,
+  once: [ExtraRuns],
+  after: OperationNumber,
+) -> Need {
+  proved require rules.is_rising(dimension.cuts)
+
+  match judge(dimension, size, once, after) {
+    :fits => :runs([])
+    :recut(cuts) => :runs(one_run_of(cuts))
+    :scrap(reason) => :scrap(reason)
+  }
+}
+
+fn one_run_of(cuts: [Cut]) -> List<ExtraRuns> {
+  cuts.map(cut => ExtraRuns { operation: cut.operation, runs: 1 })
+}
+
 // Judges parts that have been through operation `after`. They may be anywhere in `size`, so the
-// answer holds for the worst of them. It's none for a position that hasn't been cut. Only the
-// `allowed` operations can be run an extra time.
+// answer holds for the worst of them. It's none for a position that hasn't been cut. Each
+// operation can have only its `allowed` extra runs.
 internal fn judge(
   dimension: Dimension,
   size: Range?,
-  allowed: [OperationNumber],
+  allowed: [ExtraRuns],
   after: OperationNumber,
 ) -> Fit {
   proved require rules.is_rising(dimension.cuts)
 
   claim if result is not :scrap(_) { rules.needs_no_metal_back(dimension, size) }
   claim if result is :scrap(_) { rules.is_lost(dimension, size, allowed, after) }
-  claim (result is :fits) == rules.can_be_finished(dimension, size, after, [])
-  claim if result is :recut(cuts) { rules.can_be_finished(dimension, size, after, cuts) }
+  claim (result is :fits) == rules.can_be_finished(dimension, size, after, [], [])
+  claim if result is :recut(cuts) { rules.can_be_finished(dimension, size, after, cuts, allowed) }
   claim if result is :recut(cuts) { rules.is_permitted(cuts, dimension, allowed, after) }
-  claim if result is :recut(cuts) { rules.needs_every_cut(dimension, size, after, cuts) }
+  claim if result is :recut(cuts) { rules.needs_every_cut(dimension, size, after, cuts, allowed) }
 
   current = size else return make_up_cuts(dimension.cuts, allowed, after)
   wanted = dimension.revised.limits()
@@ -48,13 +71,14 @@ internal fn judge(
 
   options = recut_options(dimension.cuts, allowed, after)
   left = stock.excess - removable(ahead)
-  if can_remove(options, left) {
-    extra = needed_cuts(options, after, left).reversed()
+  proof reach_decides(options, allowed, left)
+  if options.sum(cut => reach(cut, allowed, left)) >= left {
+    extra = needed_cuts(options, allowed, after, left).reversed()
     prove every at in 0..extra.size {
       not rules.repeats_finer_cuts(extra.without(at), dimension.cuts, after)
-        or not removes(extra.without(at), left)
+        or not removes(extra.without(at), allowed, left)
     } by {
-      leaving_out_fails(extra, at, dimension.cuts, after, left)
+      leaving_out_fails(extra, at, dimension.cuts, allowed, after, left)
     }
 
     return :recut(extra)
@@ -62,18 +86,18 @@ internal fn judge(
 
   // A permitted rework uses only some of the options, so it can't remove more than they all do.
   prove every extra: List<Cut> {
-    if rules.is_permitted(extra, dimension, allowed, after) { not removes(extra, left) }
+    if rules.is_permitted(extra, dimension, allowed, after) { not removes(extra, allowed, left) }
   } by {
-    fewer_remove_less(extra, options)
+    fewer_remove_less(extra, options, allowed)
   }
 
-  is_blocked = dimension.cuts.any(cut => cut.operation <= after and not allowed.has(cut.operation))
+  is_blocked = dimension.cuts.any(cut => cut.operation <= after and not is_allowed(cut, allowed))
   :scrap(if is_blocked { :hardened } else { :too_much_metal })
 }
 
 // An added hole, or its position, takes all of its cuts, so the parts go back for each one that
 // they've passed.
-fn make_up_cuts(cuts: [Cut], allowed: [OperationNumber], after: OperationNumber) -> Fit {
+fn make_up_cuts(cuts: [Cut], allowed: [ExtraRuns], after: OperationNumber) -> Fit {
   proved require rules.is_rising(cuts)
 
   claim if result is :recut(extra) {
@@ -84,7 +108,7 @@ fn make_up_cuts(cuts: [Cut], allowed: [OperationNumber], after: OperationNumber)
 
   missed = cuts.filter(cut => cut.operation <= after)
   if missed.is_empty() { return :fits }
-  if missed.all(cut => allowed.has(cut.operation)) {
+  if missed.all(cut => is_allowed(cut, allowed)) {
     :recut(missed.reversed())
   } else {
     :scrap(:hardened)
@@ -93,10 +117,10 @@ fn make_up_cuts(cuts: [Cut], allowed: [OperationNumber], after: OperationNumber)
 
 // The cuts that can be run an extra time, in the order that a recut gives them up. Going back is
 // given up last, since it spares a slow finishing operation from taking off the bulk.
-fn recut_options(cuts: [Cut], allowed: [OperationNumber], after: OperationNumber) -> List<Cut> {
+fn recut_options(cuts: [Cut], allowed: [ExtraRuns], after: OperationNumber) -> List<Cut> {
   proved require rules.is_rising(cuts)
 
-  claim every cut in result { cuts.has(cut) and allowed.has(cut.operation) }
+  claim every cut in result { cuts.has(cut) and rules.runs_at(allowed, cut.operation) > 0 }
   claim rules.has_each_once(result) and has_rougher_first(result, after)
   claim rules.repeats_finer_cuts(result, cuts, after)
   claim every cut in cuts {
@@ -105,45 +129,57 @@ fn recut_options(cuts: [Cut], allowed: [OperationNumber], after: OperationNumber
 
   // A roughing cut is no use unless the finer cuts after it can be repeated too.
   done = cuts.filter(cut => cut.operation <= after)
-  ruled_out = done.find_last_where(cut => not allowed.has(cut.operation))
+  ruled_out = done.find_last_where(cut => not is_allowed(cut, allowed))
   repeatable = if ruled_out is some(at) { done[at + 1..] } else { done[..] }
-  twice = cuts.filter(cut => cut.operation > after and allowed.has(cut.operation))
+  twice = cuts.filter(cut => cut.operation > after and is_allowed(cut, allowed))
 
   prove rules.is_rising(done)
   prove rules.is_rising(twice)
   twice.reversed() + repeatable
 }
 
+fn is_allowed(cut: Cut, allowed: [ExtraRuns]) -> Bool { runs_at(allowed, cut.operation) > 0 }
+
 // Leaves out each of the options, in turn, that isn't needed to take off `amount`.
-fn needed_cuts(options: [Cut], after: OperationNumber, amount: Mm) -> List<Cut> {
-  proved require amount > 0 and removes(options, amount)
+fn needed_cuts(
+  options: [Cut],
+  allowed: [ExtraRuns],
+  after: OperationNumber,
+  amount: Mm,
+) -> List<Cut> {
+  proved require amount > 0 and reach_of(options, allowed, amount) >= amount.units
   proved require rules.has_each_once(options) and has_rougher_first(options, after)
 
-  claim removes(result, amount)
+  claim reach_of(result, allowed, amount) >= amount.units
   claim every cut in result { options.has(cut) }
   claim rules.has_each_once(result) and rules.repeats_finer_cuts(result, options, after)
-  claim are_needed(result, after, amount, reach_of(result, amount) - amount.units)
+  claim are_needed(result, allowed, after, amount, reach_of(result, allowed, amount) - amount.units)
 
-  var kept = List<Cut>(), surplus = options.sum(cut => reach(cut, amount)) - amount
+  var kept = List<Cut>(), surplus = options.sum(cut => reach(cut, allowed, amount)) - amount
   for at, cut in options {
     invariant surplus >= 0
-      and reach_of(kept, amount) + reach_of(options[at..], amount) == amount.units + surplus.units
+      and reach_of(kept, allowed, amount) + reach_of(options[at..], allowed, amount)
+        == amount.units + surplus.units
     invariant every each in kept { options[..at].has(each) }
-    invariant are_needed(kept, after, amount, surplus.units)
+    invariant are_needed(kept, allowed, after, amount, surplus.units)
 
     follows_rougher = kept.any(rougher => rougher.operation < cut.operation <= after)
-    if follows_rougher or reach(cut, amount) > surplus {
+    if follows_rougher or reach(cut, allowed, amount) > surplus {
       kept.push(cut)
     } else {
-      surplus -= reach(cut, amount)
+      surplus -= reach(cut, allowed, amount)
     }
   }
 
   kept
 }
 
-// What one run of a cut can do toward taking off `amount`.
-fn reach(cut: Cut, amount: Mm) -> Mm { cut.max_removal else amount }
+// What a cut's extra runs can do toward taking off `amount`.
+fn reach(cut: Cut, allowed: [ExtraRuns], amount: Mm) -> Mm {
+  most = cut.max_removal else return amount
+  total = i128(most.units) * runs_at(allowed, cut.operation)
+  if total < amount.units { Mm.units(Int(total)) } else { amount }
+}
 
 // Whether the planned blank and cuts can make the new drawing, as they have to for a replacement.
 internal fn blank_suits(dimension: Dimension) -> Bool {
@@ -184,14 +220,13 @@ fn removable(cuts: [Cut]) -> Mm { cuts.sum(cut => cut.max_removal else 0) }
 
 // The rest of this file is only for the proofs above.
 
-spec fn removes(cuts: [Cut], amount: Mm) -> Bool {
-  cuts.any(cut => cut.max_removal is none)
-    or cuts.sum(cut => cut.max_removal else 0).units >= amount.units
+spec fn removes(cuts: [Cut], allowed: [ExtraRuns], amount: Mm) -> Bool {
+  cuts.any(cut => cut.max_removal is none) or rules.removal(cuts, allowed) >= amount.units
 }
 
-spec fn is_repeatable(cut: Cut, cuts: [Cut], allowed: [OperationNumber], after: Int) -> Bool {
-  allowed.has(cut.operation) and every finer in cuts {
-    if cut.operation < finer.operation <= after { allowed.has(finer.operation) }
+spec fn is_repeatable(cut: Cut, cuts: [Cut], allowed: [ExtraRuns], after: Int) -> Bool {
+  rules.runs_at(allowed, cut.operation) > 0 and every finer in cuts {
+    if cut.operation < finer.operation <= after { rules.runs_at(allowed, finer.operation) > 0 }
   }
 }
 
@@ -201,43 +236,57 @@ spec fn has_rougher_first(cuts: [Cut], after: Int) -> Bool {
   }
 }
 
-spec fn reach_of(cuts: [Cut], amount: Mm) -> Int { cuts.sum(cut => reach(cut, amount)).units }
+spec fn reach_of(cuts: [Cut], allowed: [ExtraRuns], amount: Mm) -> Int {
+  cuts.sum(cut => reach(cut, allowed, amount)).units
+}
 
 // Each cut follows a rougher one, or does more than the surplus could make up for.
-spec fn are_needed(cuts: [Cut], after: Int, amount: Mm, surplus: Int) -> Bool {
+spec fn are_needed(
+  cuts: [Cut],
+  allowed: [ExtraRuns],
+  after: Int,
+  amount: Mm,
+  surplus: Int,
+) -> Bool {
   every cut in cuts {
-    reach(cut, amount).units > surplus
+    reach(cut, allowed, amount).units > surplus
       or any rougher in cuts { rougher.operation < cut.operation <= after }
   }
 }
 
-// Counting a cut with no limit as the whole amount gives the same answer.
-proof fn reach_decides(cuts: [Cut], amount: Mm) {
+// Counting a cut that could do it all as just the whole amount gives the same answer.
+proof fn reach_decides(cuts: [Cut], allowed: [ExtraRuns], amount: Mm) {
   require amount > 0
 
-  claim removes(cuts, amount) == (reach_of(cuts, amount) >= amount.units)
+  claim removes(cuts, allowed, amount) == (reach_of(cuts, allowed, amount) >= amount.units)
 }
 
 // Some of a list's cuts, each taken once, have limits that add up to no more than the list's.
-proof fn fewer_remove_less(fewer: [Cut], cuts: [Cut]) {
+proof fn fewer_remove_less(fewer: [Cut], cuts: [Cut], allowed: [ExtraRuns]) {
   require rules.has_each_once(fewer) and every cut in fewer { cuts.has(cut) }
   decreases fewer.size
 
-  claim fewer.sum(cut => cut.max_removal else 0).units
-    <= cuts.sum(cut => cut.max_removal else 0).units
+  claim rules.removal(fewer, allowed) <= rules.removal(cuts, allowed)
 
   if fewer.last() is some(last) and cuts.find(last) is some(at) {
-    fewer_remove_less(fewer[..fewer.size - 1], cuts.without(at))
+    fewer_remove_less(fewer[..fewer.size - 1], cuts.without(at), allowed)
   }
 }
 
 // Without a cut that's needed, a finer cut is skipped or too little comes off.
-proof fn leaving_out_fails(extra: [Cut], at: Int, cuts: [Cut], after: Int, amount: Mm) {
+proof fn leaving_out_fails(
+  extra: [Cut],
+  at: Int,
+  cuts: [Cut],
+  allowed: [ExtraRuns],
+  after: Int,
+  amount: Mm,
+) {
   require amount > 0 and 0 <= at < extra.size and cuts.has(extra[at]) and rules.has_each_once(extra)
-  require are_needed(extra, after, amount, reach_of(extra, amount) - amount.units)
+  require are_needed(extra, allowed, after, amount, reach_of(extra, allowed, amount) - amount.units)
 
   claim not rules.repeats_finer_cuts(extra.without(at), cuts, after)
-    or not removes(extra.without(at), amount)
+    or not removes(extra.without(at), allowed, amount)
 
-  reach_decides(extra.without(at), amount)
+  reach_decides(extra.without(at), allowed, amount)
 }

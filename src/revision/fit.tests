@@ -3,7 +3,7 @@ import ./samples { bore, drill, grind, harden, inspect, journal, pitch, saw, siz
 // Says what becomes of good parts after an operation, as in "recut [20]".
 fn outcome(dimension: Dimension, after: OperationNumber) -> Text {
   current = dimension.size_after(after) else panic("the tests only judge what has a size")
-  match judge(dimension, current, routing.repeatable(samples.operations(), after), after) {
+  match judge(dimension, current, routing.one_run_each(samples.operations(), after), after) {
     :fits => "fits"
     :recut(cuts) => "recut {cuts.map(cut => cut.operation)}"
     :scrap(reason) => "{reason.name}"
@@ -62,7 +62,7 @@ test "a soft part goes back as far as it has to, and through every finer cut" {
   var dimension = h6(39)
   dimension.cuts[0].max_removal = 5
   unhardened = samples.operations().filter(operation => operation.kind != :harden)
-  soft = routing.repeatable(unhardened, grind)
+  soft = routing.one_run_each(unhardened, grind)
   ground = samples.range(39.984, 40)
   expect judge(dimension, ground, soft, grind) == :recut(dimension.cuts.reversed())
 
@@ -81,4 +81,19 @@ test "going back is left out when it isn't enough, and a cut that's ahead can do
 
   dimension.revised = size(39.2999, 0, -0.016)
   expect outcome(dimension, turn) == "recut [20, 50]"
+}
+
+test "a cut takes off its limit in each of the runs that it's allowed" {
+  var dimension = h6(29.8)
+  dimension.cuts[0].max_removal = 5
+  turned = dimension.size_after(turn)
+  expect judge(
+    dimension,
+    turned,
+    [ExtraRuns { operation: turn, runs: each(2, Int.max_value()) }],
+    turn,
+  ) == :recut([dimension.cuts[0]])
+
+  dimension.revised.nominal = 29.7999
+  expect judge(dimension, turned, [ExtraRuns { operation: turn, runs: 2 }], turn) is :scrap(_)
 }

@@ -40,6 +40,26 @@ pub fn runs_at(extra_runs: [ExtraRuns], operation: OperationNumber) -> RunCount 
   extra_runs.first_where(each => each.operation == operation)?.runs else 0
 }
 
+internal fn with_runs(
+  take extra_runs: List<ExtraRuns>,
+  operation: OperationNumber,
+  runs: RunCount,
+) -> List<ExtraRuns> {
+  claim every number: Int {
+    rules.runs_at(result, number)
+      == if number == operation { runs } else { rules.runs_at(extra_runs, number) }
+  }
+
+  var changed = extra_runs
+  if changed.find_where(each => each.operation == operation) is some(at) {
+    changed[at].runs = runs
+  } else {
+    changed.push(ExtraRuns { operation, runs })
+  }
+
+  changed
+}
+
 // Whether parts that have been through operation `after` are hard.
 internal fn is_hardened(operations: [Operation], after: OperationNumber) -> Bool {
   operations.any(operation => operation.kind == :harden and operation.number <= after)
@@ -52,12 +72,14 @@ pub table can_repeat(kind: Process, is_hard: Bool) -> Bool {
   :hard or :finish | _     => true
 }
 
-// The operations that can be run an extra time on parts that have been through operation `after`.
-internal fn repeatable(operations: [Operation], after: OperationNumber) -> List<OperationNumber> {
-  claim result == rules.allowed_numbers(operations, after)
+// One extra run of each operation that can have one, for parts that have been through `after`.
+internal fn one_run_each(operations: [Operation], after: OperationNumber) -> List<ExtraRuns> {
+  proved require rules.has_distinct_numbers(operations)
+
+  claim rules.has_one_run_each(result, operations, after)
 
   is_hard = is_hardened(operations, after)
   operations
     .filter(operation => can_repeat(operation.kind, is_hard))
-    .map(operation => operation.number)
+    .map(operation => ExtraRuns { operation: operation.number, runs: 1 })
 }

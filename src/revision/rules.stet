@@ -2,7 +2,7 @@
 // that one slip can't change both.
 
 import ./drawing { Cut, Dimension, Range, Toleranced }
-import ./routing { ExtraRuns, Operation, OperationNumber }
+import ./routing { ExtraRuns, Operation }
 
 // Lengths are counted here in the units of Mm's last place.
 spec fn smallest(size: Toleranced) -> Int { size.nominal.units + size.lower.units }
@@ -67,15 +67,20 @@ pub spec fn needs_no_metal_back(dimension: Dimension, sizes: Range?) -> Bool {
 }
 
 // Every part in `sizes` can be brought within the new tolerance by the cuts that come after
-// operation `after`, and one more run of each in `extra`. A position that hasn't been cut has no
-// size.
-pub spec fn can_be_finished(dimension: Dimension, sizes: Range?, after: Int, extra: [Cut]) -> Bool {
+// operation `after`, and the `allowed` runs of each in `extra`. A position that hasn't been cut has
+// no size.
+pub spec fn can_be_finished(
+  dimension: Dimension,
+  sizes: Range?,
+  after: Int,
+  extra: [Cut],
+  allowed: [ExtraRuns],
+) -> Bool {
   size = sizes else return gets_every_cut(dimension, after, extra)
   ahead = dimension.cuts.filter(cut => cut.operation > after)
   is_dropped_hole = dimension.kind == :inner and largest(dimension.revised) == 0
   least = if is_dropped_hole { 0 } else { ahead.sum(cut => cut.min_stock).units }
-  most =
-    ahead.sum(cut => cut.max_removal else 0).units + extra.sum(cut => cut.max_removal else 0).units
+  most = ahead.sum(cut => cut.max_removal else 0).units + removal(extra, allowed)
   has_no_limit =
     ahead.any(cut => cut.max_removal is none) or extra.any(cut => cut.max_removal is none)
   low = smallest(dimension.revised)
@@ -91,6 +96,11 @@ pub spec fn can_be_finished(dimension: Dimension, sizes: Range?, after: Int, ext
     :inner => size.max.units + least <= high and (has_no_limit or size.min.units + most >= low)
     :position => low <= size.min.units and size.max.units <= high
   }
+}
+
+// What these runs of the cuts can take off, leaving out the cuts that have no limit.
+pub spec fn removal(cuts: [Cut], allowed: [ExtraRuns]) -> Int {
+  cuts.sum(cut => (cut.max_removal else 0).units * runs_at(allowed, cut.operation))
 }
 
 pub spec fn runs_at(extra_runs: [ExtraRuns], number: Int) -> Int {
@@ -110,10 +120,30 @@ pub spec fn is_allowed(number: Int, operations: [Operation], after: Int) -> Bool
   }
 }
 
-pub spec fn allowed_numbers(operations: [Operation], after: Int) -> [OperationNumber] {
-  operations
-    .filter(operation => not is_ruled_out(operation, operations, after))
-    .map(operation => operation.number)
+// An operation that's ruled out gets no extra run, and only a soft one gets a second.
+pub spec fn are_allowed(extra_runs: [ExtraRuns], operations: [Operation], after: Int) -> Bool {
+  every operation in operations {
+    runs = runs_at(extra_runs, operation.number)
+    if is_ruled_out(operation, operations, after) {
+      runs == 0
+    } else {
+      runs <= 1 or operation.kind == :soft
+    }
+  }
+}
+
+pub spec fn has_one_run_each(extra_runs: [ExtraRuns], operations: [Operation], after: Int) -> Bool {
+  every operation in operations {
+    runs_at(extra_runs, operation.number)
+      == if is_ruled_out(operation, operations, after) { 0 } else { 1 }
+  }
+}
+
+// None of these cuts gets more runs from `fewer` than from `many`.
+pub spec fn has_no_more(fewer: [ExtraRuns], many: [ExtraRuns], cuts: [Cut]) -> Bool {
+  every cut in cuts {
+    runs_at(fewer, cut.operation) <= runs_at(many, cut.operation)
+  }
 }
 
 pub spec fn has_distinct_numbers(operations: [Operation]) -> Bool {
@@ -131,10 +161,12 @@ pub spec fn cuts_soft_first(operations: [Operation]) -> Bool {
   }
 }
 
-// A dimension's cuts are in order, and each is made by one of the operations.
+// A dimension's cuts are in order, and each is made by one of the operations that can cut.
 pub spec fn is_planned(dimension: Dimension, operations: [Operation]) -> Bool {
   is_rising(dimension.cuts) and every cut in dimension.cuts {
-    any operation in operations { operation.number == cut.operation }
+    any operation in operations {
+      operation.number == cut.operation and operation.kind is :soft | :hard
+    }
   }
 }
 
@@ -150,15 +182,17 @@ pub spec fn has_each_once(cuts: [Cut]) -> Bool {
   }
 }
 
-// The shop may run these cuts one extra time: they're the dimension's own, each is listed once,
+// The shop may run these cuts again: they're the dimension's own, each is listed once,
 // their operations are allowed, and each is followed by the finer cuts that had been made after it.
 pub spec fn is_permitted(
   extra: [Cut],
   dimension: Dimension,
-  allowed: [OperationNumber],
+  allowed: [ExtraRuns],
   after: Int,
 ) -> Bool {
-  (every cut in extra { dimension.cuts.has(cut) and allowed.has(cut.operation) })
+  (every cut in extra {
+    dimension.cuts.has(cut) and runs_at(allowed, cut.operation) > 0
+  })
     and has_each_once(extra)
     and repeats_finer_cuts(extra, dimension.cuts, after)
 }
@@ -172,24 +206,25 @@ pub spec fn repeats_finer_cuts(extra: [Cut], cuts: [Cut], after: Int) -> Bool {
 }
 
 // No list of extra cuts that the shop may run would finish every part in `size`.
-pub spec fn is_lost(
-  dimension: Dimension,
-  size: Range?,
-  allowed: [OperationNumber],
-  after: Int,
-) -> Bool {
+pub spec fn is_lost(dimension: Dimension, size: Range?, allowed: [ExtraRuns], after: Int) -> Bool {
   every extra: List<Cut> {
     if is_permitted(extra, dimension, allowed, after) {
-      not can_be_finished(dimension, size, after, extra)
+      not can_be_finished(dimension, size, after, extra, allowed)
     }
   }
 }
 
 // Leaving out any one of these cuts would skip a finer cut, or leave too much metal.
-pub spec fn needs_every_cut(dimension: Dimension, size: Range?, after: Int, extra: [Cut]) -> Bool {
+pub spec fn needs_every_cut(
+  dimension: Dimension,
+  size: Range?,
+  after: Int,
+  extra: [Cut],
+  allowed: [ExtraRuns],
+) -> Bool {
   every at in 0..extra.size {
     not repeats_finer_cuts(extra.without(at), dimension.cuts, after)
-      or not can_be_finished(dimension, size, after, extra.without(at))
+      or not can_be_finished(dimension, size, after, extra.without(at), allowed)
   }
 }
 

@@ -5,7 +5,7 @@ pub module
 import json { Json }
 import ./drawing { Cut, Dimension, Range }
 import ./fit { Fit, Reason }
-import ./routing { ExtraRuns, Operation, OperationNumber }
+import ./routing { ExtraRuns, Operation, OperationNumber, runs_at, with_runs }
 import ./rules
 
 // Where a group is, and what's known about its sizes. It has no counts, as they mustn't affect
@@ -46,17 +46,19 @@ pub spec fn is_sound(
   has_the_metal = every dimension in dimensions { has_its_metal(dimension, stage) }
 
   fits = every dimension in dimensions { fits_as_planned(dimension, stage) }
-  allowed = rules.allowed_numbers(operations, stage.after)
   match verdict {
     :usable => has_the_metal and fits
     :scrap(scrap) => not fits
       and not scrap.faults.is_empty()
-      and are_real(scrap.faults, dimensions, allowed, stage)
+      and are_real(scrap.faults, dimensions, operations, stage)
     :rework(rework) => has_the_metal
       and not fits
       and (every number in rework.operations { rules.is_allowed(number, operations, stage.after) })
-      and mends_each(rework.recuts, dimensions, allowed, stage)
-      and needs_every_operation(rework.recuts, dimensions, stage)
+      and rework.extra_runs.map(each => each.operation) == rework.operations
+      and (every each in rework.extra_runs { each.runs > 0 })
+      and rules.are_allowed(rework.extra_runs, operations, stage.after)
+      and mends_each(rework.recuts, dimensions, rework.extra_runs, stage)
+      and needs_every_run(rework, dimensions, stage)
       and runs_every_cut(rework.operations, rework.recuts)
       and repeats_undone_steps(rework.operations, rework.recuts, operations, stage.after)
       and runs_nothing_else(rework.operations, rework.recuts, operations, stage.after)
@@ -68,24 +70,32 @@ spec fn has_its_metal(dimension: Dimension, stage: Stage) -> Bool {
 }
 
 pub spec fn fits_as_planned(dimension: Dimension, stage: Stage) -> Bool {
-  rules.can_be_finished(dimension, stage.size_of(dimension), stage.after, [])
+  rules.can_be_finished(dimension, stage.size_of(dimension), stage.after, [], [])
 }
 
 // Each fault names a dimension that no rework could save.
 spec fn are_real(
   faults: [Fault],
   dimensions: [Dimension],
-  allowed: [OperationNumber],
+  operations: [Operation],
   stage: Stage,
 ) -> Bool {
   every fault in faults {
     any dimension in dimensions {
-      fault.misfit.dimension == dimension.name and is_lost(dimension, allowed, stage)
+      fault.misfit.dimension == dimension.name and is_beyond_saving(dimension, operations, stage)
     }
   }
 }
 
-spec fn is_lost(dimension: Dimension, allowed: [OperationNumber], stage: Stage) -> Bool {
+spec fn is_beyond_saving(dimension: Dimension, operations: [Operation], stage: Stage) -> Bool {
+  every allowed: List<ExtraRuns> {
+    if rules.has_one_run_each(allowed, operations, stage.after) {
+      is_lost(dimension, allowed, stage)
+    }
+  }
+}
+
+spec fn is_lost(dimension: Dimension, allowed: [ExtraRuns], stage: Stage) -> Bool {
   opaque
 
   rules.is_lost(dimension, stage.size_of(dimension), allowed, stage.after)
@@ -95,7 +105,7 @@ spec fn is_lost(dimension: Dimension, allowed: [OperationNumber], stage: Stage) 
 spec fn mends_each(
   recuts: [Recut],
   dimensions: [Dimension],
-  allowed: [OperationNumber],
+  allowed: [ExtraRuns],
   stage: Stage,
 ) -> Bool {
   misfits = dimensions.filter(dimension => not fits_as_planned(dimension, stage))
@@ -103,40 +113,45 @@ spec fn mends_each(
     and every at, recut in recuts { mends(recut, misfits[at], allowed, stage) }
 }
 
-spec fn mends(
-  recut: Recut,
-  dimension: Dimension,
-  allowed: [OperationNumber],
-  stage: Stage,
-) -> Bool {
+spec fn mends(recut: Recut, dimension: Dimension, allowed: [ExtraRuns], stage: Stage) -> Bool {
   opaque
 
   size = stage.size_of(dimension)
   recut.misfit.dimension == dimension.name
-    and rules.can_be_finished(dimension, size, stage.after, recut.cuts)
+    and rules.can_be_finished(dimension, size, stage.after, recut.cuts, allowed)
     and rules.is_permitted(recut.cuts, dimension, allowed, stage.after)
-    and rules.needs_every_cut(dimension, size, stage.after, recut.cuts)
+    and rules.needs_every_cut(dimension, size, stage.after, recut.cuts, allowed)
 }
 
-spec fn needs_every_operation(recuts: [Recut], dimensions: [Dimension], stage: Stage) -> Bool {
-  used = operations_of(recuts)
-  every number in used { is_needed(number, used, dimensions, stage) }
+spec fn needs_every_run(rework: Rework, dimensions: [Dimension], stage: Stage) -> Bool {
+  every recut in rework.recuts {
+    every cut in recut.cuts {
+      is_needed(cut.operation, rework.extra_runs, dimensions, stage)
+    }
+  }
 }
 
-spec fn operations_of(recuts: [Recut]) -> [OperationNumber] {
-  recuts.flat_map(recut => recut.cuts.map(cut => cut.operation))
-}
-
-// Without this operation, the rest of those that are used couldn't save some dimension.
+// With fewer runs of this operation, and no more of any other, some dimension couldn't be saved.
 spec fn is_needed(
   number: OperationNumber,
-  used: [OperationNumber],
+  used: [ExtraRuns],
   dimensions: [Dimension],
   stage: Stage,
 ) -> Bool {
-  any dimension in dimensions {
-    is_lost(dimension, used.filter(each => each != number), stage)
+  every fewer: List<ExtraRuns> {
+    if has_no_more(fewer, used, dimensions)
+        and rules.runs_at(fewer, number) < rules.runs_at(used, number) {
+      not saves_all(fewer, dimensions, stage)
+    }
   }
+}
+
+spec fn has_no_more(fewer: [ExtraRuns], many: [ExtraRuns], dimensions: [Dimension]) -> Bool {
+  every dimension in dimensions { rules.has_no_more(fewer, many, dimension.cuts) }
+}
+
+spec fn saves_all(allowed: [ExtraRuns], dimensions: [Dimension], stage: Stage) -> Bool {
+  every dimension in dimensions { not is_lost(dimension, allowed, stage) }
 }
 
 spec fn runs_every_cut(numbers: [OperationNumber], recuts: [Recut]) -> Bool {
@@ -193,103 +208,118 @@ internal fn decide(dimensions: [Dimension], operations: [Operation], stage: Stag
 
   claim is_sound(result, dimensions, operations, stage)
 
-  allowed = routing.repeatable(operations, stage.after)
+  once = routing.one_run_each(operations, stage.after)
   preferred =
-    recuts_by(allowed, dimensions, stage) else return :scrap(scrap_of(dimensions, allowed, stage))
-  if preferred.is_empty() { return :usable }
+    preferred_runs(dimensions, once, stage) else return :scrap(scrap_of(dimensions, once, stage))
+  needed = with_fewer_runs(preferred, dimensions, operations, stage)
+  recuts = recuts_by(needed, dimensions, stage)
+  if recuts.is_empty() { return :usable }
 
-  recuts = with_fewer_operations(preferred, dimensions, allowed, stage)
+  // A finishing step makes no cut, and is repeated once.
   numbers = extra_operations(recuts, operations, stage.after)
-  extra_runs = numbers.map(operation => ExtraRuns { operation, runs: 1 })
+  extra_runs =
+    numbers.map(operation => ExtraRuns { operation, runs: max(runs_at(needed, operation), 1) })
   :rework(Rework { recuts, operations: numbers, extra_runs })
 }
 
-// The recut that each dimension prefers, or none if these operations can't save one of them.
-fn recuts_by(allowed: [OperationNumber], dimensions: [Dimension], stage: Stage) -> List<Recut>? {
+// Gives each operation the runs that its neediest dimension asks for. Returns none if one of the
+// dimensions is lost.
+fn preferred_runs(dimensions: [Dimension], once: [ExtraRuns], stage: Stage) -> List<ExtraRuns>? {
   proved require every dimension in dimensions { rules.is_rising(dimension.cuts) }
 
-  claim if result is some(recuts) {
-    mends_each(recuts, dimensions, allowed, stage)
-      and runs_every_cut(allowed, recuts)
-      and every dimension in dimensions { has_its_metal(dimension, stage) }
-  } else {
-    any dimension in dimensions { is_lost(dimension, allowed, stage) }
+  var most = List<ExtraRuns>()
+  for dimension in dimensions {
+    :runs(asked) = fit.need(dimension, stage.size_of(dimension), once, stage.after) else return none
+    for each in asked {
+      if each.runs > runs_at(most, each.operation) {
+        most = with_runs(most, each.operation, each.runs)
+      }
+    }
   }
+
+  most
+}
+
+// A run costs the same however many dimensions it cuts, so one that a dimension prefers is given up
+// if the rest of the rework can do its job. Going back is given up last, as in a recut.
+fn with_fewer_runs(
+  preferred: [ExtraRuns],
+  dimensions: [Dimension],
+  operations: [Operation],
+  stage: Stage,
+) -> List<ExtraRuns> {
+  proved require every dimension in dimensions { rules.is_rising(dimension.cuts) }
+
+  numbers = operations.map(operation => operation.number)
+  candidates = numbers.filter(number => number > stage.after).reversed()
+    + numbers.filter(number => number <= stage.after)
+
+  var kept = copy preferred
+  for number in candidates { kept = with_fewest_at(number, kept, dimensions, stage) }
+  kept
+}
+
+// Lowers one operation's runs as far as they can go. There may be billions, so it halves the gap.
+fn with_fewest_at(
+  number: OperationNumber,
+  take enough: List<ExtraRuns>,
+  dimensions: [Dimension],
+  stage: Stage,
+) -> List<ExtraRuns> {
+  proved require every dimension in dimensions { rules.is_rising(dimension.cuts) }
+
+  var kept = enough, least = 0
+  while least < runs_at(kept, number) {
+    middle = least + (runs_at(kept, number) - least) / 2
+    fewer = with_runs(kept, number, middle)
+    if can_save_all(fewer, dimensions, stage) { kept = fewer } else { least = middle + 1 }
+  }
+
+  kept
+}
+
+fn can_save_all(allowed: [ExtraRuns], dimensions: [Dimension], stage: Stage) -> Bool {
+  proved require every dimension in dimensions { rules.is_rising(dimension.cuts) }
+
+  claim result == saves_all(allowed, dimensions, stage)
+
+  dimensions.all(
+    each => fit.judge(each, stage.size_of(each), allowed, stage.after) is not :scrap(_)
+  )
+}
+
+// The cuts that each dimension takes from runs that are enough for them all.
+fn recuts_by(allowed: [ExtraRuns], dimensions: [Dimension], stage: Stage) -> List<Recut> {
+  proved require every dimension in dimensions { rules.is_rising(dimension.cuts) }
+  proved require saves_all(allowed, dimensions, stage)
+
+  claim mends_each(result, dimensions, allowed, stage)
+  claim every dimension in dimensions { has_its_metal(dimension, stage) }
 
   var recuts = List<Recut>()
   for at, dimension in dimensions {
     invariant mends_each(recuts, dimensions[..at], allowed, stage)
-      and runs_every_cut(allowed, recuts)
     invariant every judged in dimensions[..at] { has_its_metal(judged, stage) }
 
     size = stage.size_of(dimension)
-    match fit.judge(dimension, size, allowed, stage.after) {
-      :fits => {}
-      :recut(cuts) => recuts.push(Recut { misfit: misfit_of(dimension, size), cuts })
-      :scrap(_) => return none
+    if fit.judge(dimension, size, allowed, stage.after) is :recut(cuts) {
+      recuts.push(Recut { misfit: misfit_of(dimension, size), cuts })
     }
   }
 
-  recuts
-}
-
-// An operation costs the same however many dimensions it cuts, so one that a dimension prefers is
-// given up if the rest of the rework can do its job. Going back is given up last, as in a recut.
-fn with_fewer_operations(
-  preferred: [Recut],
-  dimensions: [Dimension],
-  allowed: [OperationNumber],
-  stage: Stage,
-) -> List<Recut> {
-  proved require every dimension in dimensions { rules.is_rising(dimension.cuts) }
-  proved require mends_each(preferred, dimensions, allowed, stage)
-    and runs_every_cut(allowed, preferred)
-
-  claim mends_each(result, dimensions, allowed, stage) and runs_every_cut(allowed, result)
-  claim needs_every_operation(result, dimensions, stage)
-
-  used = allowed.filter(number => {
-    preferred.any(recut => recut.cuts.any(cut => cut.operation == number))
-  })
-
-  candidates = used.filter(number => number > stage.after).reversed()
-    + used.filter(number => number <= stage.after)
-
-  var recuts = copy preferred, kept = used
-  for at, number in candidates {
-    invariant mends_each(recuts, dimensions, allowed, stage) and runs_every_cut(kept, recuts)
-    invariant every each in kept { allowed.has(each) and candidates.has(each) }
-    invariant every tried in candidates[..at] {
-      if kept.has(tried) { is_needed(tried, kept, dimensions, stage) }
-    }
-
-    others = kept.filter(each => each != number)
-    recuts = recuts_by(others, dimensions, stage) else continue
-    proof still_needed(kept, others, dimensions, stage)
-    kept = others
-  }
-
-  proof still_needed(kept, operations_of(recuts), dimensions, stage)
   recuts
 }
 
 // Says why parts that no rework can save are scrap.
-fn scrap_of(dimensions: [Dimension], allowed: [OperationNumber], stage: Stage) -> Scrap {
+fn scrap_of(dimensions: [Dimension], once: [ExtraRuns], stage: Stage) -> Scrap {
   proved require every dimension in dimensions { rules.is_rising(dimension.cuts) }
-
-  claim are_real(result.faults, dimensions, allowed, stage)
-  claim every dimension in dimensions {
-    if is_lost(dimension, allowed, stage) {
-      not result.faults.is_empty() and not fits_as_planned(dimension, stage)
-    }
-  }
 
   var faults = List<Fault>(), is_worth_measuring = true
   for dimension in dimensions {
     size = stage.size_of(dimension)
-    :scrap(reason) = fit.judge(dimension, size, allowed, stage.after) else continue
+    :scrap(reason) = fit.need(dimension, size, once, stage.after) else continue
     faults.push(Fault { misfit: misfit_of(dimension, size), reason })
-    if not can_save_some(dimension, size, allowed, stage.after) { is_worth_measuring = false }
+    if not can_save_some(dimension, size, once, stage.after) { is_worth_measuring = false }
   }
 
   Scrap { faults, is_worth_measuring }
@@ -322,7 +352,7 @@ internal fn Stage.size_of(self, dimension: Dimension) -> Range? {
 fn can_save_some(
   dimension: Dimension,
   sizes: Range?,
-  allowed: [OperationNumber],
+  allowed: [ExtraRuns],
   after: OperationNumber,
 ) -> Bool {
   proved require rules.is_rising(dimension.cuts)
@@ -354,44 +384,4 @@ fn extra_operations(
       is_undone or cutting.has(operation.number)
     })
     .map(operation => operation.number)
-}
-
-// An operation that many others can't stand in for is still needed among fewer.
-proof fn still_needed(
-  many: [OperationNumber],
-  fewer: [OperationNumber],
-  dimensions: [Dimension],
-  stage: Stage,
-) {
-  require every number in fewer { many.has(number) }
-
-  claim every number in fewer {
-    if is_needed(number, many, dimensions, stage) { is_needed(number, fewer, dimensions, stage) }
-  }
-
-  prove every number in fewer {
-    every dimension in dimensions {
-      if is_lost(dimension, many.filter(each => each != number), stage) {
-        is_lost(dimension, fewer.filter(each => each != number), stage)
-      }
-    }
-  } by {
-    still_lost(
-      dimension,
-      many.filter(each => each != number),
-      fewer.filter(each => each != number),
-      stage,
-    )
-  }
-}
-
-proof fn still_lost(
-  dimension: Dimension,
-  many: [OperationNumber],
-  fewer: [OperationNumber],
-  stage: Stage,
-) {
-  require every number in fewer { many.has(number) }
-
-  claim if is_lost(dimension, many, stage) { is_lost(dimension, fewer, stage) }
 }
