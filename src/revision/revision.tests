@@ -1,4 +1,4 @@
-import ./drawing { Cut }
+import ./drawing { Cut, Dimension, Length }
 import ./samples { size }
 
 // The bore opens from 10 to 12 mm, which is too late for the hardened parts.
@@ -111,7 +111,7 @@ test "turning isn't charged when another dimension's second grinding does its wo
   job.dimensions[0].revised = size(39.7, 0, -0.016)
   expect quote(job).groups[0].verdict is :rework(sorting.Rework { operations: [20], .. })
 
-  job.dimensions.push(drawing.Dimension {
+  job.dimensions.push(Dimension {
     name: "length",
     kind: :outer,
     before: size(100, 0, -0.02),
@@ -129,7 +129,8 @@ fn summary(job: Job) -> Text {
   quoted = quote(job)
   outcome = match quoted.groups[0].verdict {
     :usable => "usable"
-    :rework(rework) => "rework {rework.operations}"
+    :rework(rework) =>
+      "rework {rework.extra_runs.map(each => "{each.runs} of {each.operation}").join(" and ")}"
     :scrap(scrap) => "scrap {scrap.faults.map(fault => fault.reason)}"
   }
 
@@ -143,7 +144,7 @@ fn with_oil_hole(after: OperationNumber) -> Job {
 }
 
 test "an added hole's position is cut with the hole" {
-  expect summary(with_oil_hole(samples.drill)) == "rework [30], EUR 110.00, 80.00 minutes"
+  expect summary(with_oil_hole(samples.drill)) == "rework 1 of 30, EUR 110.00, 80.00 minutes"
   expect summary(with_oil_hole(samples.turn)) == "usable, EUR 0.00, 0.00 minutes"
   expect summary(with_oil_hole(samples.harden))
     == "scrap [hardened, hardened], EUR 1790.00, 335.00 minutes"
@@ -158,4 +159,56 @@ test "the position of a hole that's really there can't be moved" {
   // An old position of 0 is then on the centre line.
   job.dimensions[2].before = size(0, 0, 0)
   expect summary(job) == "scrap [misplaced], EUR 1650.00, 335.00 minutes"
+}
+
+fn with_journal(nominal: Length, after: OperationNumber = samples.drill) -> Job {
+  var job = samples.batch(after)
+  job.dimensions[0].revised.nominal = nominal
+  job
+}
+
+// A diameter that was 42, and is finished by its cuts with no stock for grinding.
+fn collar(nominal: Length, cuts: [Cut], blank: Length = 45) -> Dimension {
+  before = size(42, 0, -0.1)
+  Dimension { name: "collar", kind: :outer, before, revised: size(nominal, 0, -0.1), blank, cuts }
+}
+
+test "soft parts are turned as often as it takes, and hardened ones are scrap" {
+  expect summary(with_journal(34)) == "rework 2 of 20, EUR 540.00, 365.00 minutes"
+  expect summary(with_journal(34, samples.harden))
+    == "scrap [hardened], EUR 1790.00, 335.00 minutes"
+}
+
+test "there's a second extra run only where one of each cut isn't enough" {
+  expect summary(with_journal(34.3)) == "rework 1 of 20 and 1 of 50, EUR 530.00, 355.00 minutes"
+  expect summary(with_journal(each(34.2999, 29.8))) == "rework 2 of 20, EUR 540.00, 365.00 minutes"
+  expect summary(with_journal(29.7999)) == "rework 3 of 20, EUR 780.00, 525.00 minutes"
+}
+
+test "an operation runs as often as its neediest dimension requires" {
+  var job = with_journal(34)
+  job.dimensions.push(collar(30, [Cut { operation: samples.turn, max_removal: 5 }]))
+  job.groups[0].rejects = 3
+  expect summary(job) == "rework 3 of 20, EUR 780.00, 525.00 minutes"
+  expect quote(job).parts == Tally { usable: 0, rework: 20, scrap: 3 }
+  expect quote(job).replacements == Replacements { charged: 0, free: 3 }
+}
+
+fn with_fine_turn(nominal: Length) -> Job {
+  var job = with_journal(nominal)
+  job.operations.insert(2, routing.Operation {
+    number: 25,
+    name: "Fine turn",
+    kind: :soft,
+    part_cost: 5,
+    part_minutes: 4,
+  })
+
+  job.dimensions[0].cuts[0].leaves = 0.8
+  job.dimensions[0].cuts.insert(1, Cut { operation: 25, leaves: 0.3, max_removal: 0.5 })
+  job
+}
+
+test "a finer cut that the parts have had follows the extra runs once" {
+  expect summary(with_fine_turn(30)) == "rework 2 of 20 and 1 of 25, EUR 640.00, 445.00 minutes"
 }
