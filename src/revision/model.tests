@@ -7,7 +7,7 @@ import ./job { Group, Job }
 import ./pricing { Line, Price }
 import ./revision
 import ./routing { Cost, Euros, Minutes, Operation, Process, Time }
-import ./sorting { Misfit }
+import ./sorting { Misfit, Rework }
 
 type Small = Int where 0 <= it <= 3
 type Shift = Int where -9 <= it <= 3
@@ -42,6 +42,7 @@ data Sketch {
   kinds: [Process; 4],  // of the operations after the first, which is always soft
   dimensions: [DimensionSketch; 3],
   groups: [GroupSketch; 4],
+  is_deep: Bool,  // Few jobs would share second runs by chance, so these are made to.
 }
 
 // Builds a job that's always consistent.
@@ -62,9 +63,10 @@ fn Sketch.job(self) -> Job {
     })
   }
 
-  var dimensions = List.filled_by(3, at => @dimensions[at].dimension("d{at}", operations))
+  sketches = @dimensions.map(each => if @is_deep { each.deep() } else { each })
+  var dimensions = List.filled_by(3, at => sketches[at].dimension("d{at}", operations))
   holes = dimensions.filter(each => each.kind == :inner).map(each => each.name)
-  for at, sketch in @dimensions {
+  for at, sketch in sketches {
     if sketch.kind == :position and sketch.names_hole and not holes.is_empty() {
       dimensions[at].hole = holes[at % holes.size]
     }
@@ -87,6 +89,14 @@ fn Sketch.job(self) -> Job {
   })
 
   Job { blank_cost: 0.13, operations, dimensions, groups }
+}
+
+// The new drawing takes off metal, and every cut has a limit.
+fn DimensionSketch.deep(self) -> DimensionSketch {
+  var deep = DimensionSketch { ..self, presence: :on_both, shift: min(-@shift.abs(), -3) }
+  if @kind == :position { deep.kind = :outer }
+  for edit cut in deep.cuts { cut.slack_above = cut.slack_above else 1 }
+  deep
 }
 
 fn DimensionSketch.dimension(self, name: Str, operations: [Operation]) -> Dimension {
@@ -169,7 +179,7 @@ fn sizes(dimension: Dimension, group: Group) -> List<Int> {
 
 // Whether some choice of depths takes a part of this size to the new drawing. A cut that's ahead
 // has to clean up, and an extra one may take nothing. An added hole can't miss any of its cuts, and
-// a dropped one gets none.
+// a dropped one gets none. An operation is in `extra` once for each of its runs.
 fn can_machine(dimension: Dimension, size: Int, after: Int, extra: [Int]) -> Bool {
   if not is_hole(dimension.revised) { return size == 0 }
 
@@ -180,7 +190,8 @@ fn can_machine(dimension: Dimension, size: Int, after: Int, extra: [Int]) -> Boo
 
     most = whole(cut.max_removal else 40)
     if cut.operation > after { removed = deepened(removed, whole(cut.min_stock), most) }
-    if extra.has(cut.operation) { removed = deepened(removed, 0, most) }
+    runs = extra.count(number => number == cut.operation)
+    if runs > 0 { removed = deepened(removed, 0, runs * most) }
   }
 
   removed.any(depth => {
@@ -218,18 +229,26 @@ fn is_ruled_out(job: Job, group: Group, number: Int) -> Bool {
   kind == :harden or (kind == :soft and is_hard)
 }
 
-// The cuts that can be run again, along with every finer cut after them.
+fn is_soft(job: Job, cut: Cut) -> Bool { job.operations[cut.operation - 1].kind == :soft }
+
+// The cuts that can be run again, along with every finer cut after them. A soft one gets more runs
+// than any sketch can use.
 fn repeatable(job: Job, dimension: Dimension, group: Group) -> List<Int> {
   var numbers = List<Int>()
   for cut in dimension.cuts {
     if is_ruled_out(job, group, cut.operation) {
       numbers.clear()
     } else {
-      numbers.push(cut.operation)
+      numbers.grow_by(if is_soft(job, cut) { 40 } else { 1 }, cut.operation)
     }
   }
 
   numbers
+}
+
+// Lists each operation once for each of its runs.
+fn route_of(rework: Rework) -> List<Int> {
+  rework.extra_runs.flat_map(each => List.filled(each.runs, Int(each.operation)))
 }
 
 test "sorting agrees with trying every size and depth of cut" (sketch: Sketch) {
@@ -246,10 +265,13 @@ test "sorting agrees with trying every size and depth of cut" (sketch: Sketch) {
     }
 
     if quote.groups[at].verdict is :rework(rework) {
-      extra = rework.operations.map(number => Int(number))
+      extra = route_of(rework)
       expect job.dimensions.all(each => can_finish(job, each, group, extra))
       expect not extra.any(number => is_ruled_out(job, group, number))
-      expect extra.is_sorted() and Set.of(extra).size == extra.size
+      expect extra.is_sorted() and Set.of(extra).keys() == rework.operations.map(each => Int(each))
+      expect rework.extra_runs.all(each => {
+        each.runs == 1 or job.operations[each.operation - 1].kind == :soft
+      })
     }
   }
 }
@@ -318,11 +340,15 @@ fn is_permitted(job: Job, dimension: Dimension, group: Group, extra: [Int]) -> B
   })
 }
 
+fn by_preference(numbers: [Int], group: Group) -> List<Int> {
+  numbers.filter(number => number <= group.after).reversed()
+    + numbers.filter(number => number > group.after)
+}
+
 // Every set of these operations. Counting in binary reaches a set before any larger one that
 // includes it, and lists all that use only the preferred operations before it takes up the next.
 fn choices(numbers: [Int], group: Group) -> List<List<Int>> {
-  preferred = numbers.filter(number => number <= group.after).reversed()
-    + numbers.filter(number => number > group.after)
+  preferred = by_preference(numbers, group)
   List.filled_by(1 << preferred.size, choice => {
     var chosen = List<Int>()
     for bit, number in preferred {
@@ -333,28 +359,69 @@ fn choices(numbers: [Int], group: Group) -> List<List<Int>> {
   })
 }
 
-// Tries every set of the cuts that these operations make.
+// Tries every set of the cuts that these operations make, each with all the runs that it's offered.
 fn first_recut(job: Job, dimension: Dimension, group: Group, offered: [Int]) -> List<Int>? {
-  numbers = offered.filter(number => dimension.cuts.any(cut => cut.operation == number))
-  choices(numbers, group).first_where(extra => {
-    is_permitted(job, dimension, group, extra) and can_finish(job, dimension, group, extra)
+  numbers = dimension.cuts.map(cut => Int(cut.operation)).filter(number => offered.has(number))
+  choices(numbers, group).first_where(chosen => {
+    is_permitted(job, dimension, group, chosen)
+      and can_finish(job, dimension, group, offered.filter(number => chosen.has(number)))
   })
 }
 
-// The extra operations that a group's good parts go through, or none if they're scrap.
-fn rework_route(job: Job, group: Group) -> List<Int>? {
+// The runs that a dimension would get by itself: one each of some cuts, or else more and more of
+// its largest soft cut.
+fn own_runs(job: Job, dimension: Dimension, group: Group) -> List<Int>? {
   numbers = job.operations.map(operation => Int(operation.number))
-  var preferred = List<Int>()
-  for dimension in job.dimensions { preferred += try first_recut(job, dimension, group, numbers) }
-  cutting = try choices(numbers.filter(number => preferred.has(number)), group)
-    .first_where(fewer => {
-      job.dimensions.all(each => first_recut(job, each, group, fewer) is not none)
-    })
+  if first_recut(job, dimension, group, numbers) is some(once) { return once }
+
+  soft = dimension.cuts.filter(cut => is_soft(job, cut))
+  largest = try soft.first_where(cut => {
+    soft.all(other => (other.max_removal else 40) <= (cut.max_removal else 40))
+  })
+
+  var extra = dimension.cuts
+    .map(cut => Int(cut.operation))
+    .filter(number => largest.operation < number <= group.after)
+  for _ in 0..40 {
+    extra.push(largest.operation)
+    if is_permitted(job, dimension, group, extra) and can_finish(job, dimension, group, extra) {
+      return extra
+    }
+  }
+
+  none
+}
+
+fn can_save(job: Job, group: Group, offered: [Int]) -> Bool {
+  job.dimensions.all(each => first_recut(job, each, group, offered) is not none)
+}
+
+fn without_one(runs: [Int], number: Int) -> List<Int> {
+  var fewer = copy runs
+  if fewer.find(number) is some(at) { _ = fewer.remove(at) }
+  fewer
+}
+
+// The extra runs that a group's good parts go through, or none if they're scrap.
+fn rework_route(job: Job, group: Group) -> List<Int>? {
+  // It starts with all of the runs that its neediest dimension has at each operation.
+  var cutting = List<Int>()
+  for dimension in job.dimensions {
+    var more = try own_runs(job, dimension, group)
+    for number in cutting { more = without_one(more, number) }
+    cutting += more
+  }
+
+  for number in by_preference(cutting.sorted(), group).reversed() {
+    fewer = without_one(cutting, number)
+    if can_save(job, group, fewer) { cutting = fewer }
+  }
 
   var route = List<Int>()
   for operation in job.operations {
     is_undone = operation.kind == :finish and operation.number <= group.after and route.size > 0
-    if is_undone or cutting.has(operation.number) { route.push(operation.number) }
+    if is_undone { route.push(operation.number) }
+    route += cutting.filter(number => number == operation.number)
   }
 
   route
@@ -365,7 +432,7 @@ test "a rework has the cuts and the operations that the model chooses" (sketch: 
   quote = revision.quote(job)
   for at, group in job.groups {
     :rework(rework) = quote.groups[at].verdict else continue
-    route = rework.operations.map(number => Int(number))
+    route = route_of(rework)
     expect rework_route(job, group) == route
 
     misfits = job.dimensions.filter(each => not can_finish(job, each, group, []))
@@ -378,16 +445,15 @@ test "a rework has the cuts and the operations that the model chooses" (sketch: 
   }
 }
 
-test "no operation that a rework cuts with can be left out" (sketch: Sketch) {
+test "no run that a rework cuts with can be left out" (sketch: Sketch) {
   job = sketch.job()
   quote = revision.quote(job)
   for at, group in job.groups {
     :rework(rework) = quote.groups[at].verdict else continue
+    route = route_of(rework)
     for number in rework.operations {
       if job.operations[number - 1].kind == :finish { continue }
-
-      others = rework.operations.filter(each => each != number).map(each => Int(each))
-      expect job.dimensions.any(each => first_recut(job, each, group, others) is none)
+      expect not can_save(job, group, without_one(route, number))
     }
   }
 }
@@ -412,13 +478,13 @@ test "each line of the price agrees with charging part by part" (sketch: Sketch)
     route = rework else List.filled_by(group.after, before => before + 1)
     for _ in 0..group.good {
       if rework is none { blanks += 1 }
-      for number in route {
+      for step, number in route {
         edit line = lines[number - 1]
         is_set_up = line.reworked + line.replacements > 0
         line.cost += Euros.units(101 * number + if is_set_up { 0 } else { 5003 * number })
         line.minutes += Minutes.units(7 * number + if is_set_up { 0 } else { 311 * number })
-        if rework is none { line.replacements += 1 } else { line.reworked += 1 }
-        if rework is not none { line.rework_runs += 1 }
+        if rework is none { line.replacements += 1 } else { line.rework_runs += 1 }
+        if rework is not none and not route[..step].has(number) { line.reworked += 1 }
       }
     }
   }

@@ -78,8 +78,7 @@ pub spec fn can_be_finished(
 ) -> Bool {
   size = sizes else return gets_every_cut(dimension, after, extra)
   ahead = dimension.cuts.filter(cut => cut.operation > after)
-  is_dropped_hole = dimension.kind == :inner and largest(dimension.revised) == 0
-  least = if is_dropped_hole { 0 } else { ahead.sum(cut => cut.min_stock).units }
+  least = least_removal(dimension, after)
   most = ahead.sum(cut => cut.max_removal else 0).units + removal(extra, allowed)
   has_no_limit =
     ahead.any(cut => cut.max_removal is none) or extra.any(cut => cut.max_removal is none)
@@ -98,6 +97,38 @@ pub spec fn can_be_finished(
   }
 }
 
+// What the cuts ahead have to take off to clean up.
+spec fn least_removal(dimension: Dimension, after: Int) -> Int {
+  is_dropped_hole = dimension.kind == :inner and largest(dimension.revised) == 0
+  ahead = dimension.cuts.filter(cut => cut.operation > after)
+  if is_dropped_hole { 0 } else { ahead.sum(cut => cut.min_stock).units }
+}
+
+// The leanest part has too little metal for the new drawing, once the cuts ahead have cleaned up.
+pub spec fn lacks_metal(dimension: Dimension, sizes: Range?, after: Int) -> Bool {
+  size = sizes else return false
+  match dimension.kind {
+    :outer => size.min.units - least_removal(dimension, after) < smallest(dimension.revised)
+    :inner => size.max.units + least_removal(dimension, after) > largest(dimension.revised)
+    :position => false
+  }
+}
+
+// The parts are still soft, and a soft cut can take metal off this dimension.
+pub spec fn can_be_cut_soft(dimension: Dimension, operations: [Operation], after: Int) -> Bool {
+  dimension.kind != :position
+    and not is_hard(operations, after)
+    and any cut in dimension.cuts { cut.max_removal != 0 and is_soft(cut.operation, operations) }
+}
+
+pub spec fn is_soft(number: Int, operations: [Operation]) -> Bool {
+  any operation in operations { operation.number == number and operation.kind == :soft }
+}
+
+pub spec fn is_hard(operations: [Operation], after: Int) -> Bool {
+  any earlier in operations { earlier.number <= after and earlier.kind == :harden }
+}
+
 // What these runs of the cuts can take off, leaving out the cuts that have no limit.
 pub spec fn removal(cuts: [Cut], allowed: [ExtraRuns]) -> Int {
   cuts.sum(cut => (cut.max_removal else 0).units * runs_at(allowed, cut.operation))
@@ -110,8 +141,7 @@ pub spec fn runs_at(extra_runs: [ExtraRuns], number: Int) -> Int {
 
 // Hardening is never repeated, and nor is a soft operation once the parts are hard.
 pub spec fn is_ruled_out(operation: Operation, operations: [Operation], after: Int) -> Bool {
-  is_hard = any earlier in operations { earlier.number <= after and earlier.kind == :harden }
-  operation.kind == :harden or (operation.kind == :soft and is_hard)
+  operation.kind == :harden or (operation.kind == :soft and is_hard(operations, after))
 }
 
 pub spec fn is_allowed(number: Int, operations: [Operation], after: Int) -> Bool {

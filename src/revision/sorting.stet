@@ -82,16 +82,29 @@ spec fn are_real(
 ) -> Bool {
   every fault in faults {
     any dimension in dimensions {
-      fault.misfit.dimension == dimension.name and is_beyond_saving(dimension, operations, stage)
+      fault.misfit.dimension == dimension.name
+        and is_beyond_saving(dimension, operations, stage)
+        and spares_soft_parts(fault.reason, dimension, operations, stage)
     }
+  }
+}
+
+// A dimension that can still be cut soft is lost only for too little metal, and never too much.
+spec fn spares_soft_parts(
+  reason: Reason,
+  dimension: Dimension,
+  operations: [Operation],
+  stage: Stage,
+) -> Bool {
+  if rules.can_be_cut_soft(dimension, operations, stage.after) {
+    reason == :too_little_metal
+      and rules.lacks_metal(dimension, stage.size_of(dimension), stage.after)
   }
 }
 
 spec fn is_beyond_saving(dimension: Dimension, operations: [Operation], stage: Stage) -> Bool {
   every allowed: List<ExtraRuns> {
-    if rules.has_one_run_each(allowed, operations, stage.after) {
-      is_lost(dimension, allowed, stage)
-    }
+    if rules.are_allowed(allowed, operations, stage.after) { is_lost(dimension, allowed, stage) }
   }
 }
 
