@@ -2,10 +2,7 @@
 
 ## Open questions
 
-- **May a soft cut be run more than one extra time?** It may not, so soft parts with metal to spare
-  can be scrapped. If turning has a `max_removal` of 5 and the example's journal goes from 40 to
-  34 mm, turned parts are scrap, though two more runs would save them. With no limit, they're
-  rework.
+There are none.
 
 ## Rules that must always hold
 
@@ -16,6 +13,9 @@
 5. A part that we keep can really be finished to the new drawing.
 6. The customer pays only for work that the change adds, so an unchanged drawing costs nothing.
 7. A position that has really been cut is never moved.
+8. Unhardened parts are never scrapped for too much metal on a dimension that a soft cut can remove
+   metal from.
+9. No extra run is charged that the group could be saved without.
 
 ## Other rules
 
@@ -29,17 +29,23 @@
 - A reject stays scrap whatever the new drawing says, and the shop replaces it at its own cost.
 - Both drawings use the same operations and costs, so an added hole is free on parts that haven't
   reached its operations.
-- Rework runs an operation at most one extra time, and pays its full cost for every good part of
-  the group, however many dimensions it recuts.
+- Each extra run costs the operation's full price for every good part of the group, however many
+  dimensions it recuts. A finishing step that's undone is repeated once.
 - Rework goes back through the completed cuts, latest first, as far as it has to. If that isn't
   enough, or hardening blocks it, cuts that are still ahead are run twice, earliest first. Any cut
-  that the others can then do without is left out. So is an operation whose dimensions can all be
-  recut by the rework's other operations.
+  that the others can then do without is left out.
+- If one extra run of each allowed cut isn't enough for a dimension, and the parts aren't hardened,
+  its soft cut with the largest `max_removal` (the earliest on a tie) is run as often as it takes,
+  whether it's behind the parts or ahead. Each finer cut that they've had follows once. A hard cut
+  never gets a second extra run.
+- An operation runs as often as its neediest dimension asks, and every run serves all of the
+  dimensions that it cuts. Then each run that the rest of the rework can do without is left out:
+  first at the operations ahead, latest first, and then at those behind, earliest first. So one
+  dimension's extra grinding, or its extra fine turning, can spare another a run of turning.
 - A rework is chosen by that order and not by cost, so another may be cheaper, such as grinding
   twice in place of turning again.
 - Only a hard cut needs a `max_removal`. A reamer with none is trusted to open a 10 mm bore to 20 mm
   by itself, and the drilling isn't quoted.
-- A part is scrap if one extra run of each allowed cut can't remove enough.
 - An extra run doesn't need `min_stock`, and each operation is trusted to hold the new tolerance.
 - An added hole takes all of its cuts. Parts go back for each one that they've passed, and are scrap
   if hardening rules one out. So it is with a position that names it as its `hole`.

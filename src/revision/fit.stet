@@ -3,7 +3,7 @@
 pub module
 
 import ./drawing { Cut, Dimension, Mm, Range }
-import ./routing { ExtraRuns, OperationNumber, runs_at }
+import ./routing { ExtraRuns, Operation, OperationNumber, runs_at, with_runs }
 import ./rules
 
 pub table Reason   | text: Str {
@@ -25,6 +25,7 @@ internal type Need = runs(List<ExtraRuns>) | scrap(Reason)
 internal fn need(
   dimension: Dimension,
   size: Range?,
+  operations: [Operation],
   once: [ExtraRuns],
   after: OperationNumber,
 ) -> Need {
@@ -33,8 +34,30 @@ internal fn need(
   match judge(dimension, size, once, after) {
     :fits => :runs([])
     :recut(cuts) => :runs(one_run_of(cuts))
+    :scrap(:too_much_metal) if bulk_runs(dimension, size, operations, after) is some(runs) =>
+      :runs(runs)
     :scrap(reason) => :scrap(reason)
   }
+}
+
+// Runs the largest soft cut as often as it takes, and then each finer cut that's been made once.
+// Returns none if no soft cut can remove metal.
+fn bulk_runs(
+  dimension: Dimension,
+  size: Range?,
+  operations: [Operation],
+  after: OperationNumber,
+) -> List<ExtraRuns>? {
+  stock = try stock_between(dimension.kind, try size, dimension.revised.limits())
+  soft = dimension.cuts.filter(cut => routing.cuts_soft(operations, cut.operation, after))
+  largest = try soft.max_by(cut => cut.max_removal else 0)
+  most = try largest.max_removal
+  if most == 0 { return none }
+
+  ahead = dimension.cuts.filter(cut => cut.operation > after)
+  finer = dimension.cuts.filter(cut => largest.operation < cut.operation <= after)
+  left = stock.excess - removable(ahead) - removable(finer)
+  with_runs(one_run_of(finer), largest.operation, left.units.ceil_div(most.units))
 }
 
 fn one_run_of(cuts: [Cut]) -> List<ExtraRuns> {

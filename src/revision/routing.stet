@@ -65,6 +65,17 @@ internal fn is_hardened(operations: [Operation], after: OperationNumber) -> Bool
   operations.any(operation => operation.kind == :harden and operation.number <= after)
 }
 
+// Whether this is a soft operation and the parts are still soft, so that it can run any number of
+// times.
+internal fn cuts_soft(
+  operations: [Operation],
+  number: OperationNumber,
+  after: OperationNumber,
+) -> Bool {
+  operations.any(operation => operation.number == number and operation.kind == :soft)
+    and not is_hardened(operations, after)
+}
+
 pub table can_repeat(kind: Process, is_hard: Bool) -> Bool {
   :soft            | false => true
   :soft            | true  => false

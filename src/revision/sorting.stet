@@ -222,8 +222,8 @@ internal fn decide(dimensions: [Dimension], operations: [Operation], stage: Stag
   claim is_sound(result, dimensions, operations, stage)
 
   once = routing.one_run_each(operations, stage.after)
-  preferred =
-    preferred_runs(dimensions, once, stage) else return :scrap(scrap_of(dimensions, once, stage))
+  preferred = preferred_runs(dimensions, operations, once, stage)
+    else return :scrap(scrap_of(dimensions, operations, once, stage))
   needed = with_fewer_runs(preferred, dimensions, operations, stage)
   recuts = recuts_by(needed, dimensions, stage)
   if recuts.is_empty() { return :usable }
@@ -237,12 +237,18 @@ internal fn decide(dimensions: [Dimension], operations: [Operation], stage: Stag
 
 // Gives each operation the runs that its neediest dimension asks for. Returns none if one of the
 // dimensions is lost.
-fn preferred_runs(dimensions: [Dimension], once: [ExtraRuns], stage: Stage) -> List<ExtraRuns>? {
+fn preferred_runs(
+  dimensions: [Dimension],
+  operations: [Operation],
+  once: [ExtraRuns],
+  stage: Stage,
+) -> List<ExtraRuns>? {
   proved require every dimension in dimensions { rules.is_rising(dimension.cuts) }
 
   var most = List<ExtraRuns>()
   for dimension in dimensions {
-    :runs(asked) = fit.need(dimension, stage.size_of(dimension), once, stage.after) else return none
+    :runs(asked) =
+      fit.need(dimension, stage.size_of(dimension), operations, once, stage.after) else return none
     for each in asked {
       if each.runs > runs_at(most, each.operation) {
         most = with_runs(most, each.operation, each.runs)
@@ -324,13 +330,18 @@ fn recuts_by(allowed: [ExtraRuns], dimensions: [Dimension], stage: Stage) -> Lis
 }
 
 // Says why parts that no rework can save are scrap.
-fn scrap_of(dimensions: [Dimension], once: [ExtraRuns], stage: Stage) -> Scrap {
+fn scrap_of(
+  dimensions: [Dimension],
+  operations: [Operation],
+  once: [ExtraRuns],
+  stage: Stage,
+) -> Scrap {
   proved require every dimension in dimensions { rules.is_rising(dimension.cuts) }
 
   var faults = List<Fault>(), is_worth_measuring = true
   for dimension in dimensions {
     size = stage.size_of(dimension)
-    :scrap(reason) = fit.need(dimension, size, once, stage.after) else continue
+    :scrap(reason) = fit.need(dimension, size, operations, once, stage.after) else continue
     faults.push(Fault { misfit: misfit_of(dimension, size), reason })
     if not can_save_some(dimension, size, once, stage.after) { is_worth_measuring = false }
   }
