@@ -35,6 +35,20 @@ test "the example's report" with scenarios {
   })
 }
 
+test "the JSON says how many extra runs each operation gets" {
+  job = example_text()
+    .replace(`"leaves": 0.3`, `"leaves": 0.3, "max_removal": 5`)
+    .replace(`"nominal": 40, "upper": -0.009`, `"nominal": 34, "upper": -0.009`)
+  quote = json.parse(quote_for(job, as_json: true))
+  rework = quote.at("groups").item(1).at("verdict")
+  expect rework.at("operations").tree().json() == "[20,30]"
+  expect rework.at("extra_runs").tree().json()
+    == `[{"operation":20,"runs":2},{"operation":30,"runs":1}]`
+
+  turning = quote.at("price").at("lines").item(1)
+  expect turning.at("reworked").int() == 50 and turning.at("rework_runs").int() == 100
+}
+
 test "a bad job exits with 1, and says where the mistake is" with scenarios {
   with_tool(() => {
     expect refusal(`"after": 30`, `"after": 35`)

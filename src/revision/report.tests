@@ -1,3 +1,4 @@
+import ./job { Group }
 import ./samples { size }
 
 test "with nothing to charge for, there's only the tally and the summary" {
@@ -48,6 +49,41 @@ test "second extra runs are counted for the group, and in the price" {
   expect price_table(price) == """
     Added work  Reworked  Rework runs  Replacements  Minutes     EUR
     20 Turn           20           40             0   365.00  540.00
+
+    """
+}
+
+test "a report with second runs has all that its price is worked out from" {
+  var job = samples.batch()
+  job.dimensions[0].revised.nominal = 34
+  job.groups.push(Group { after: samples.saw, good: 5 })
+  job.groups.push(Group { after: samples.harden, good: 1 })
+  expect text(revision.quote(job)) == """
+    After  Usable  Rework  Scrap  Of which rejects
+    30          0      20      0                 0
+    10          0       5      0                 0
+    40          0       0      1                 0
+    Total       0      25      1                 0
+
+    Rework 20 after 30, with 2 extra runs of 20:
+      journal is 40.284 to 40.3 and must be 33.984 to 34: recut at 20
+    Rework 5 after 10, with an extra run of 20, 50:
+      journal is 45 and must be 33.984 to 34: recut at 20, 50
+    Scrap 1 after 40:
+      journal is 40.284 to 40.3 and must be 33.984 to 34: it can't be cut that far after hardening
+
+    Added work  Reworked  Rework runs  Replacements  Minutes     EUR
+    Blanks                                        1            60.00
+    10 Saw             0            0             1    12.00   11.50
+    20 Turn           25           45             1   413.00  612.00
+    30 Drill           0            0             1    23.00   34.00
+    40 Harden          0            0             1     0.00   83.00
+    50 Grind           5            5             0    60.00   95.00
+
+    Replacements: 1 charged, and 0 free for earlier rejects
+    Added machine time: 508.00 minutes
+    Change quote: EUR 895.50
+    The planned blank doesn't suit the new journal. Check that blank_cost is for one that does.
 
     """
 }

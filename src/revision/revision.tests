@@ -212,3 +212,80 @@ fn with_fine_turn(nominal: Length) -> Job {
 test "a finer cut that the parts have had follows the extra runs once" {
   expect summary(with_fine_turn(30)) == "rework 2 of 20 and 1 of 25, EUR 640.00, 445.00 minutes"
 }
+
+test "the largest soft cut is repeated, the earliest on a tie, whether it's behind or ahead" {
+  var job = with_fine_turn(24)
+  job.dimensions[0].cuts[1].max_removal = 5
+  expect summary(job).starts_with("rework 3 of 20 and 1 of 25,")
+
+  job.dimensions[0].cuts[1].max_removal = 5.5
+  expect summary(job).starts_with("rework 3 of 25,")
+
+  job.groups[0].after = samples.turn
+  expect summary(job).starts_with("rework 1 of 20 and 1 of 25 and 1 of 50,")
+
+  job.dimensions[0].revised.nominal = 23.7999
+  expect summary(job).starts_with("rework 3 of 25,")
+  expect summary(with_journal(24.5, samples.saw)).starts_with("rework 3 of 20,")
+}
+
+test "a hard cut never gets a second extra run, even on soft parts" {
+  var job = samples.batch()
+  job.dimensions.push(collar(36, [Cut { operation: samples.grind, max_removal: 3 }], blank: 42))
+  expect summary(job).starts_with("rework 1 of 50,")
+
+  // A soft cut that can remove nothing is no help.
+  job.dimensions[3].revised.nominal = 35.9999
+  expect summary(job).starts_with("scrap [too_much_metal],")
+  job.dimensions[3].cuts.insert(0, Cut { operation: samples.turn, max_removal: 0 })
+  expect summary(job).starts_with("scrap [too_much_metal],")
+}
+
+test "a run isn't charged when another dimension's runs do its work" {
+  // The journal alone would take three runs of turning.
+  var job = with_journal(29.7999)
+  job.dimensions.push(collar(41.4, [Cut { operation: samples.grind, max_removal: 0.5 }], blank: 42))
+  expect summary(job) == "rework 2 of 20 and 1 of 50, EUR 770.00, 515.00 minutes"
+
+  // Here it would be ground twice.
+  job = with_journal(34.3)
+  job.dimensions.push(collar(32, [Cut { operation: samples.turn, max_removal: 5 }]))
+  expect summary(job) == "rework 2 of 20, EUR 540.00, 365.00 minutes"
+
+  // Here it would take two runs of turning, and one of fine turning.
+  job = with_fine_turn(33.8)
+  job.dimensions.push(collar(33, [Cut { operation: 25, max_removal: 5 }]))
+  expect summary(job).starts_with("rework 1 of 20 and 2 of 25,")
+}
+
+test "a finishing step is repeated once, and only if the runs undo it" {
+  var job = with_journal(29.7999)
+  job.operations[2].kind = :finish
+  job.dimensions.truncate(1)
+  expect summary(job) == "rework 3 of 20 and 1 of 30, EUR 890.00, 605.00 minutes"
+
+  job.groups[0].after = samples.turn
+  expect summary(job).starts_with("rework 3 of 20,")
+}
+
+test "soft parts that another dimension scraps aren't said to have too much metal" {
+  var job = with_journal(34)
+  job.dimensions[2].revised.nominal = 26
+  expect summary(job) == "scrap [misplaced], EUR 1650.00, 335.00 minutes"
+}
+
+test "billions of runs are counted exactly, or refused if they cost too much to add up" {
+  var job = samples.batch()
+  var long = collar(1, [Cut { operation: samples.turn, max_removal: 0.0001 }], blank: 1_000_000)
+  long.before.nominal = 1_000_000
+  job.dimensions[0] = Dimension {
+    ..collar(41, [Cut { operation: samples.turn, max_removal: 1_000_000 }]),
+    name: "journal",
+  }
+
+  job.dimensions.push(long)
+  expect summary(job).starts_with("rework 9999990000 of 20, EUR 2399997600060.00,")
+
+  job.groups[0].good = 1_000_000_000
+  expect quote(job) fails TooLarge {}
+}
