@@ -43,3 +43,17 @@ remade = 5000 * sum(range(HARDEN, LAST + 1))
 total = 3 * 205_000 + turned_again + remade + 10 * LAST
 assert quote["price"]["total"] == total, quote["price"]["total"]
 assert f"Change quote: EUR {total}.00\n".encode() in run()
+
+# Now turning takes off a tenth of a micrometre in a run, so it needs 9,000 more of them.
+for each in job["dimensions"]:
+    each["blank"] = 40.3
+    each["cuts"][0]["max_removal"] = 0.0001
+
+quote = json.loads(run("--json"))
+assert quote["parts"] == {"usable": 0, "rework": 295_000, "scrap": 205_500}, quote["parts"]
+
+# Parts that haven't reached a turning operation get one of those runs as planned.
+turned_again = 5000 * sum(9000 if number <= after else 8999
+                          for after in range(1, HARDEN) for number in range(11, 51))
+total = 3 * 205_000 + turned_again + remade + 10 * LAST
+assert quote["price"]["total"] == total, quote["price"]["total"]

@@ -291,20 +291,29 @@ fn with_fewest_at(
   while least < runs_at(kept, number) {
     middle = least + (runs_at(kept, number) - least) / 2
     fewer = with_runs(kept, number, middle)
-    if can_save_all(fewer, dimensions, stage) { kept = fewer } else { least = middle + 1 }
+    if saves_those_cut_at(number, fewer, dimensions, stage) {
+      kept = fewer
+    } else {
+      least = middle + 1
+    }
   }
 
   kept
 }
 
-fn can_save_all(allowed: [ExtraRuns], dimensions: [Dimension], stage: Stage) -> Bool {
+// Fewer runs of an operation matter only to the dimensions that it cuts.
+fn saves_those_cut_at(
+  number: OperationNumber,
+  allowed: [ExtraRuns],
+  dimensions: [Dimension],
+  stage: Stage,
+) -> Bool {
   proved require every dimension in dimensions { rules.is_rising(dimension.cuts) }
 
-  claim result == saves_all(allowed, dimensions, stage)
-
-  dimensions.all(
-    each => fit.judge(each, stage.size_of(each), allowed, stage.after) is not :scrap(_)
-  )
+  dimensions.all(each => {
+    not each.cuts.any(cut => cut.operation == number)
+      or fit.judge(each, stage.size_of(each), allowed, stage.after) is not :scrap(_)
+  })
 }
 
 // The cuts that each dimension takes from runs that are enough for them all.
