@@ -29,14 +29,38 @@ internal fn need(
   once: [ExtraRuns],
   after: OperationNumber,
 ) -> Need {
-  proved require rules.is_rising(dimension.cuts)
+  proved require rules.has_distinct_numbers(operations) and rules.is_planned(dimension, operations)
+  proved require rules.has_one_run_each(once, operations, after)
+
+  claim if result is :runs(runs) { rules.are_allowed(runs, operations, after) }
+  claim if result is :runs(runs) { not rules.is_lost(dimension, size, runs, after) }
+  claim if result is :scrap(_) { not rules.can_be_finished(dimension, size, after, [], []) }
+  claim if result is :scrap(_) { rules.is_beyond_saving(dimension, size, operations, after) }
+  claim if result is :scrap(reason) and rules.can_be_cut_soft(dimension, operations, after) {
+    reason == :too_little_metal and rules.lacks_metal(dimension, size, after)
+  }
 
   match judge(dimension, size, once, after) {
-    :fits => :runs([])
-    :recut(cuts) => :runs(one_run_of(cuts))
-    :scrap(:too_much_metal) if bulk_runs(dimension, size, operations, after) is some(runs) =>
+    :fits => {
+      prove rules.is_permitted([], dimension, [], after)
+      :runs([])
+    }
+    :recut(cuts) => {
+      runs = one_run_of(cuts)
+      proof same_runs_remove_the_same(cuts, once, runs)
+      prove rules.is_permitted(cuts, dimension, runs, after)
+      prove rules.can_be_finished(dimension, size, after, cuts, runs)
       :runs(runs)
-    :scrap(reason) => :scrap(reason)
+    }
+    :scrap(reason) => {
+      if reason == :too_much_metal and bulk_runs(dimension, size, operations, after) is some(runs) {
+        return :runs(runs)
+      }
+
+      prove if rules.can_be_cut_soft(dimension, operations, after) { reason == :too_little_metal }
+      proof more_runs_are_no_help(dimension, size, operations, once, after)
+      :scrap(reason)
+    }
   }
 }
 
@@ -48,6 +72,13 @@ fn bulk_runs(
   operations: [Operation],
   after: OperationNumber,
 ) -> List<ExtraRuns>? {
+  proved require rules.has_distinct_numbers(operations) and rules.is_planned(dimension, operations)
+  proved require is_only_too_full(dimension, size, after)
+
+  claim (result is not none) == rules.can_be_cut_soft(dimension, operations, after)
+  claim if result is some(runs) { rules.are_allowed(runs, operations, after) }
+  claim if result is some(runs) { not rules.is_lost(dimension, size, runs, after) }
+
   stock = try stock_between(dimension.kind, try size, dimension.revised.limits())
   soft = dimension.cuts.filter(cut => routing.cuts_soft(operations, cut.operation, after))
   largest = try soft.max_by(cut => cut.max_removal else 0)
@@ -57,10 +88,22 @@ fn bulk_runs(
   ahead = dimension.cuts.filter(cut => cut.operation > after)
   finer = dimension.cuts.filter(cut => largest.operation < cut.operation <= after)
   left = stock.excess - removable(ahead) - removable(finer)
-  with_runs(one_run_of(finer), largest.operation, left.units.ceil_div(most.units))
+  runs = with_runs(one_run_of(finer), largest.operation, left.units.ceil_div(most.units))
+
+  prove rules.is_rising(finer)
+  proof once_each_removes(finer, runs)
+  spec extra = if left > 0 { [largest] + finer } else { finer }
+  prove rules.is_permitted(extra, dimension, runs, after)
+  prove rules.removal(extra, runs) >= left.units + removable(finer).units
+  prove rules.can_be_finished(dimension, size, after, extra, runs)
+  runs
 }
 
 fn one_run_of(cuts: [Cut]) -> List<ExtraRuns> {
+  claim every number: Int {
+    rules.runs_at(result, number) == if cuts.any(cut => cut.operation == number) { 1 } else { 0 }
+  }
+
   cuts.map(cut => ExtraRuns { operation: cut.operation, runs: 1 })
 }
 
@@ -81,6 +124,14 @@ internal fn judge(
   claim if result is :recut(cuts) { rules.can_be_finished(dimension, size, after, cuts, allowed) }
   claim if result is :recut(cuts) { rules.is_permitted(cuts, dimension, allowed, after) }
   claim if result is :recut(cuts) { rules.needs_every_cut(dimension, size, after, cuts, allowed) }
+  claim if result is :scrap(reason) {
+    match reason {
+      :too_little_metal => rules.lacks_metal(dimension, size, after)
+      :misplaced => dimension.kind == :position
+      :hardened => any cut in dimension.cuts { rules.runs_at(allowed, cut.operation) == 0 }
+      :too_much_metal => is_only_too_full(dimension, size, after)
+    }
+  }
 
   current = size else return make_up_cuts(dimension.cuts, allowed, after)
   wanted = dimension.revised.limits()
@@ -97,6 +148,7 @@ internal fn judge(
   proof reach_decides(options, allowed, left)
   if options.sum(cut => reach(cut, allowed, left)) >= left {
     extra = needed_cuts(options, allowed, after, left).reversed()
+    proof reach_decides(extra, allowed, left)
     prove every at in 0..extra.size {
       not rules.repeats_finer_cuts(extra.without(at), dimension.cuts, after)
         or not removes(extra.without(at), allowed, left)
@@ -247,6 +299,15 @@ spec fn removes(cuts: [Cut], allowed: [ExtraRuns], amount: Mm) -> Bool {
   cuts.any(cut => cut.max_removal is none) or rules.removal(cuts, allowed) >= amount.units
 }
 
+// The parts have all the metal that they need, and only the cuts' limits are in the way.
+spec fn is_only_too_full(dimension: Dimension, size: Range?, after: Int) -> Bool {
+  size is not none
+    and dimension.kind != :position
+    and not rules.is_added_hole(dimension)
+    and not rules.lacks_metal(dimension, size, after)
+    and every cut in dimension.cuts { cut.max_removal is not none }
+}
+
 spec fn is_repeatable(cut: Cut, cuts: [Cut], allowed: [ExtraRuns], after: Int) -> Bool {
   rules.runs_at(allowed, cut.operation) > 0 and every finer in cuts {
     if cut.operation < finer.operation <= after { rules.runs_at(allowed, finer.operation) > 0 }
@@ -312,4 +373,83 @@ proof fn leaving_out_fails(
     or not removes(extra.without(at), allowed, amount)
 
   reach_decides(extra.without(at), allowed, amount)
+}
+
+proof fn once_each_removes(cuts: [Cut], runs: [ExtraRuns]) {
+  require every cut in cuts { rules.runs_at(runs, cut.operation) == 1 }
+
+  claim rules.removal(cuts, runs) == cuts.sum(cut => cut.max_removal else 0).units
+}
+
+internal proof fn same_runs_remove_the_same(cuts: [Cut], first: [ExtraRuns], second: [ExtraRuns]) {
+  require every cut in cuts {
+    rules.runs_at(first, cut.operation) == rules.runs_at(second, cut.operation)
+  }
+
+  claim rules.removal(cuts, first) == rules.removal(cuts, second)
+}
+
+proof fn fewer_runs_remove_less(cuts: [Cut], fewer: [ExtraRuns], many: [ExtraRuns]) {
+  require every cut in cuts {
+    cut.max_removal == 0
+      or rules.runs_at(fewer, cut.operation) <= rules.runs_at(many, cut.operation)
+  }
+
+  claim rules.removal(cuts, fewer) <= rules.removal(cuts, many)
+}
+
+// What many runs can't save, fewer can't either. Nor can more runs of a cut that removes nothing.
+internal proof fn still_lost(
+  dimension: Dimension,
+  size: Range?,
+  many: [ExtraRuns],
+  fewer: [ExtraRuns],
+  after: Int,
+) {
+  require every cut in dimension.cuts {
+    rules.runs_at(fewer, cut.operation) <= rules.runs_at(many, cut.operation)
+      or (rules.runs_at(many, cut.operation) > 0
+        and (cut.max_removal == 0 or dimension.kind == :position))
+  }
+
+  claim if rules.is_lost(dimension, size, many, after) {
+    rules.is_lost(dimension, size, fewer, after)
+  }
+
+  prove every extra: List<Cut> {
+    if rules.is_permitted(extra, dimension, fewer, after)
+        and rules.can_be_finished(dimension, size, after, extra, fewer) {
+      rules.is_permitted(extra, dimension, many, after)
+        and rules.can_be_finished(dimension, size, after, extra, many)
+    }
+  } by {
+    if dimension.kind != :position { fewer_runs_remove_less(extra, fewer, many) }
+  }
+}
+
+// Second runs are no help where metal is lacking, or no soft cut can take any off.
+proof fn more_runs_are_no_help(
+  dimension: Dimension,
+  size: Range?,
+  operations: [Operation],
+  once: [ExtraRuns],
+  after: Int,
+) {
+  require rules.is_planned(dimension, operations)
+    and rules.has_one_run_each(once, operations, after)
+  require rules.is_lost(dimension, size, once, after)
+  require rules.lacks_metal(dimension, size, after)
+    or not rules.can_be_cut_soft(dimension, operations, after)
+
+  claim rules.is_beyond_saving(dimension, size, operations, after)
+
+  if not rules.lacks_metal(dimension, size, after) {
+    prove every allowed: List<ExtraRuns> {
+      if rules.are_allowed(allowed, operations, after) {
+        rules.is_lost(dimension, size, allowed, after)
+      }
+    } by {
+      still_lost(dimension, size, once, allowed, after)
+    }
+  }
 }

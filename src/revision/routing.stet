@@ -60,6 +60,28 @@ internal fn with_runs(
   changed
 }
 
+// Gives each operation at least the runs that are asked for.
+internal fn raise_to(edit most: List<ExtraRuns>, asked: [ExtraRuns]) {
+  claim every number: Int {
+    rules.runs_at(most, number)
+      == max(rules.runs_at(old most, number), rules.runs_at(asked, number))
+  }
+
+  for at, each in asked {
+    invariant every number: Int {
+      rules.runs_at(most, number)
+        == if asked[..at].any(done => done.operation == number) {
+          max(rules.runs_at(old most, number), rules.runs_at(asked, number))
+        } else {
+          rules.runs_at(old most, number)
+        }
+    }
+
+    runs = runs_at(asked, each.operation)
+    if runs > runs_at(most, each.operation) { most = with_runs(most, each.operation, runs) }
+  }
+}
+
 // Whether parts that have been through operation `after` are hard.
 internal fn is_hardened(operations: [Operation], after: OperationNumber) -> Bool {
   operations.any(operation => operation.kind == :harden and operation.number <= after)

@@ -244,6 +244,18 @@ pub spec fn is_lost(dimension: Dimension, size: Range?, allowed: [ExtraRuns], af
   }
 }
 
+// No extra runs that the shop may make would save it, however many the soft ones are.
+pub spec fn is_beyond_saving(
+  dimension: Dimension,
+  size: Range?,
+  operations: [Operation],
+  after: Int,
+) -> Bool {
+  every allowed: List<ExtraRuns> {
+    if are_allowed(allowed, operations, after) { is_lost(dimension, size, allowed, after) }
+  }
+}
+
 // Leaving out any one of these cuts would skip a finer cut, or leave too much metal.
 pub spec fn needs_every_cut(
   dimension: Dimension,

@@ -83,29 +83,34 @@ spec fn are_real(
   every fault in faults {
     any dimension in dimensions {
       fault.misfit.dimension == dimension.name
-        and is_beyond_saving(dimension, operations, stage)
-        and spares_soft_parts(fault.reason, dimension, operations, stage)
+        and is_real(fault.reason, dimension, operations, stage)
     }
   }
 }
 
-// A dimension that can still be cut soft is lost only for too little metal, and never too much.
-spec fn spares_soft_parts(
+// No rework could save the dimension. One that can still be cut soft is lost only for too little
+// metal, and never for too much.
+spec fn is_real(
   reason: Reason,
   dimension: Dimension,
   operations: [Operation],
   stage: Stage,
 ) -> Bool {
-  if rules.can_be_cut_soft(dimension, operations, stage.after) {
-    reason == :too_little_metal
-      and rules.lacks_metal(dimension, stage.size_of(dimension), stage.after)
-  }
+  opaque
+
+  size = stage.size_of(dimension)
+  is_beyond_saving(dimension, operations, stage)
+    and if rules.can_be_cut_soft(dimension, operations, stage.after) {
+      reason == :too_little_metal and rules.lacks_metal(dimension, size, stage.after)
+    } else {
+      true
+    }
 }
 
 spec fn is_beyond_saving(dimension: Dimension, operations: [Operation], stage: Stage) -> Bool {
-  every allowed: List<ExtraRuns> {
-    if rules.are_allowed(allowed, operations, stage.after) { is_lost(dimension, allowed, stage) }
-  }
+  opaque
+
+  rules.is_beyond_saving(dimension, stage.size_of(dimension), operations, stage.after)
 }
 
 spec fn is_lost(dimension: Dimension, allowed: [ExtraRuns], stage: Stage) -> Bool {
@@ -144,16 +149,25 @@ spec fn needs_every_run(rework: Rework, dimensions: [Dimension], stage: Stage) -
   }
 }
 
-// With fewer runs of this operation, and no more of any other, some dimension couldn't be saved.
 spec fn is_needed(
   number: OperationNumber,
   used: [ExtraRuns],
   dimensions: [Dimension],
   stage: Stage,
 ) -> Bool {
+  needs_at_least(rules.runs_at(used, number), number, used, dimensions, stage)
+}
+
+// With fewer runs of this operation, and no more of any other, some dimension couldn't be saved.
+spec fn needs_at_least(
+  least: Int,
+  number: OperationNumber,
+  used: [ExtraRuns],
+  dimensions: [Dimension],
+  stage: Stage,
+) -> Bool {
   every fewer: List<ExtraRuns> {
-    if has_no_more(fewer, used, dimensions)
-        and rules.runs_at(fewer, number) < rules.runs_at(used, number) {
+    if has_no_more(fewer, used, dimensions) and rules.runs_at(fewer, number) < least {
       not saves_all(fewer, dimensions, stage)
     }
   }
@@ -228,11 +242,17 @@ internal fn decide(dimensions: [Dimension], operations: [Operation], stage: Stag
   recuts = recuts_by(needed, dimensions, stage)
   if recuts.is_empty() { return :usable }
 
-  // A finishing step makes no cut, and is repeated once.
-  numbers = extra_operations(recuts, operations, stage.after)
-  extra_runs =
-    numbers.map(operation => ExtraRuns { operation, runs: max(runs_at(needed, operation), 1) })
-  :rework(Rework { recuts, operations: numbers, extra_runs })
+  rework = rework_of(recuts, needed, operations, stage.after)
+  proof still_mends_each(rework.recuts, dimensions, needed, rework.extra_runs, stage)
+  proof still_needed(
+    operations.map(each => each.number),
+    needed,
+    rework.extra_runs,
+    dimensions,
+    stage,
+  )
+  prove needs_every_run(rework, dimensions, stage)
+  :rework(rework)
 }
 
 // Gives each operation the runs that its neediest dimension asks for. Returns none if one of the
@@ -243,17 +263,27 @@ fn preferred_runs(
   once: [ExtraRuns],
   stage: Stage,
 ) -> List<ExtraRuns>? {
-  proved require every dimension in dimensions { rules.is_rising(dimension.cuts) }
+  proved require rules.has_distinct_numbers(operations)
+  proved require every dimension in dimensions { rules.is_planned(dimension, operations) }
+  proved require rules.has_one_run_each(once, operations, stage.after)
+
+  claim if result is some(runs) {
+    rules.are_allowed(runs, operations, stage.after) and saves_all(runs, dimensions, stage)
+  } else {
+    any dimension in dimensions { is_beyond_saving(dimension, operations, stage) }
+  }
 
   var most = List<ExtraRuns>()
-  for dimension in dimensions {
+  for at, dimension in dimensions {
+    invariant rules.are_allowed(most, operations, stage.after)
+    invariant saves_all(most, dimensions[..at], stage)
+
     :runs(asked) =
       fit.need(dimension, stage.size_of(dimension), operations, once, stage.after) else return none
-    for each in asked {
-      if each.runs > runs_at(most, each.operation) {
-        most = with_runs(most, each.operation, each.runs)
-      }
-    }
+    spec before = most
+    routing.raise_to(edit most, asked)
+    proof still_saves_all(before, most, dimensions[..at], stage)
+    proof still_lost(dimension, most, asked, stage)
   }
 
   most
@@ -268,33 +298,73 @@ fn with_fewer_runs(
   stage: Stage,
 ) -> List<ExtraRuns> {
   proved require every dimension in dimensions { rules.is_rising(dimension.cuts) }
+  proved require saves_all(preferred, dimensions, stage)
+
+  claim saves_all(result, dimensions, stage)
+  claim every number: Int {
+    rules.runs_at(result, number) <= rules.runs_at(preferred, number)
+  }
+
+  claim every operation in operations { is_needed(operation.number, result, dimensions, stage) }
 
   numbers = operations.map(operation => operation.number)
   candidates = numbers.filter(number => number > stage.after).reversed()
     + numbers.filter(number => number <= stage.after)
 
   var kept = copy preferred
-  for number in candidates { kept = with_fewest_at(number, kept, dimensions, stage) }
+  for at, number in candidates {
+    invariant saves_all(kept, dimensions, stage)
+    invariant every each: Int { rules.runs_at(kept, each) <= rules.runs_at(preferred, each) }
+    invariant every tried in candidates[..at] { is_needed(tried, kept, dimensions, stage) }
+
+    spec before = kept
+    kept = with_fewest_at(number, kept, dimensions, stage)
+    proof still_needed(candidates[..at], before, kept, dimensions, stage)
+  }
+
+  prove every operation in operations { candidates.has(operation.number) }
   kept
 }
 
 // Lowers one operation's runs as far as they can go. There may be billions, so it halves the gap.
 fn with_fewest_at(
   number: OperationNumber,
-  take enough: List<ExtraRuns>,
+  enough: [ExtraRuns],
   dimensions: [Dimension],
   stage: Stage,
 ) -> List<ExtraRuns> {
   proved require every dimension in dimensions { rules.is_rising(dimension.cuts) }
+  proved require saves_all(enough, dimensions, stage)
 
-  var kept = enough, least = 0
+  claim saves_all(result, dimensions, stage) and is_needed(number, result, dimensions, stage)
+  claim every each: Int { rules.runs_at(result, each) <= rules.runs_at(enough, each) }
+
+  var kept = copy enough, least = 0
   while least < runs_at(kept, number) {
+    invariant saves_all(kept, dimensions, stage)
+    invariant every each: Int { rules.runs_at(kept, each) <= rules.runs_at(enough, each) }
+    invariant needs_at_least(least, number, kept, dimensions, stage)
+    decreases runs_at(kept, number) - least
+
     middle = least + (runs_at(kept, number) - least) / 2
     fewer = with_runs(kept, number, middle)
     if saves_those_cut_at(number, fewer, dimensions, stage) {
+      prove every each in dimensions { not is_lost(each, fewer, stage) } by {
+        if not each.cuts.any(cut => cut.operation == number) {
+          still_lost(each, fewer, kept, stage)
+        }
+      }
+
       kept = fewer
     } else {
       least = middle + 1
+      prove every other: List<ExtraRuns> {
+        if has_no_more(other, kept, dimensions) and rules.runs_at(other, number) < least {
+          not saves_all(other, dimensions, stage)
+        }
+      } by {
+        still_saves_all(other, fewer, dimensions, stage)
+      }
     }
   }
 
@@ -310,6 +380,10 @@ fn saves_those_cut_at(
 ) -> Bool {
   proved require every dimension in dimensions { rules.is_rising(dimension.cuts) }
 
+  claim result == every each in dimensions {
+    if each.cuts.any(cut => cut.operation == number) { not is_lost(each, allowed, stage) }
+  }
+
   dimensions.all(each => {
     not each.cuts.any(cut => cut.operation == number)
       or fit.judge(each, stage.size_of(each), allowed, stage.after) is not :scrap(_)
@@ -322,12 +396,16 @@ fn recuts_by(allowed: [ExtraRuns], dimensions: [Dimension], stage: Stage) -> Lis
   proved require saves_all(allowed, dimensions, stage)
 
   claim mends_each(result, dimensions, allowed, stage)
-  claim every dimension in dimensions { has_its_metal(dimension, stage) }
+  claim every recut in result {
+    every cut in recut.cuts { rules.runs_at(allowed, cut.operation) > 0 }
+  }
 
   var recuts = List<Recut>()
   for at, dimension in dimensions {
     invariant mends_each(recuts, dimensions[..at], allowed, stage)
-    invariant every judged in dimensions[..at] { has_its_metal(judged, stage) }
+    invariant every recut in recuts {
+      every cut in recut.cuts { rules.runs_at(allowed, cut.operation) > 0 }
+    }
 
     size = stage.size_of(dimension)
     if fit.judge(dimension, size, allowed, stage.after) is :recut(cuts) {
@@ -345,7 +423,16 @@ fn scrap_of(
   once: [ExtraRuns],
   stage: Stage,
 ) -> Scrap {
-  proved require every dimension in dimensions { rules.is_rising(dimension.cuts) }
+  proved require rules.has_distinct_numbers(operations)
+  proved require every dimension in dimensions { rules.is_planned(dimension, operations) }
+  proved require rules.has_one_run_each(once, operations, stage.after)
+
+  claim are_real(result.faults, dimensions, operations, stage)
+  claim every dimension in dimensions {
+    if is_beyond_saving(dimension, operations, stage) {
+      not result.faults.is_empty() and not fits_as_planned(dimension, stage)
+    }
+  }
 
   var faults = List<Fault>(), is_worth_measuring = true
   for dimension in dimensions {
@@ -396,6 +483,32 @@ fn can_save_some(
     and fit.judge(dimension, Range { min: nearest, max: nearest }, allowed, after) is not :scrap(_)
 }
 
+// A finishing step makes no cut, so it isn't among the `needed` runs, and is repeated once.
+fn rework_of(
+  take recuts: List<Recut>,
+  needed: [ExtraRuns],
+  operations: [Operation],
+  after: OperationNumber,
+) -> Rework {
+  proved require names_operations(recuts, operations)
+
+  claim result.recuts == recuts
+  claim runs_every_cut(result.operations, recuts)
+  claim repeats_undone_steps(result.operations, recuts, operations, after)
+  claim runs_nothing_else(result.operations, recuts, operations, after)
+  claim result.extra_runs.map(each => each.operation) == result.operations
+  claim every each in result.extra_runs { each.runs > 0 }
+  claim every number: OperationNumber {
+    rules.runs_at(result.extra_runs, number)
+      == if result.operations.has(number) { max(rules.runs_at(needed, number), 1) } else { 0 }
+  }
+
+  numbers = extra_operations(recuts, operations, after)
+  extra_runs =
+    numbers.map(operation => ExtraRuns { operation, runs: max(runs_at(needed, operation), 1) })
+  Rework { recuts, operations: numbers, extra_runs }
+}
+
 // The operations that make the recuts, and the completed finishing steps that those undo.
 fn extra_operations(
   recuts: [Recut],
@@ -417,4 +530,92 @@ fn extra_operations(
       is_undone or cutting.has(operation.number)
     })
     .map(operation => operation.number)
+}
+
+// A run that many others can't stand in for is still needed among fewer.
+proof fn still_needed(
+  numbers: [OperationNumber],
+  many: [ExtraRuns],
+  fewer: [ExtraRuns],
+  dimensions: [Dimension],
+  stage: Stage,
+) {
+  require has_no_more(fewer, many, dimensions)
+  require every number in numbers { is_needed(number, many, dimensions, stage) }
+
+  claim every number in numbers {
+    if rules.runs_at(fewer, number) <= rules.runs_at(many, number) {
+      is_needed(number, fewer, dimensions, stage)
+    }
+  }
+}
+
+proof fn still_lost(dimension: Dimension, many: [ExtraRuns], fewer: [ExtraRuns], stage: Stage) {
+  require rules.has_no_more(fewer, many, dimension.cuts)
+
+  claim if is_lost(dimension, many, stage) { is_lost(dimension, fewer, stage) }
+
+  fit.still_lost(dimension, stage.size_of(dimension), many, fewer, stage.after)
+}
+
+proof fn still_saves_all(
+  fewer: [ExtraRuns],
+  many: [ExtraRuns],
+  dimensions: [Dimension],
+  stage: Stage,
+) {
+  require has_no_more(fewer, many, dimensions)
+
+  claim if saves_all(fewer, dimensions, stage) { saves_all(many, dimensions, stage) }
+
+  prove every each in dimensions {
+    if is_lost(each, many, stage) { is_lost(each, fewer, stage) }
+  } by {
+    still_lost(each, many, fewer, stage)
+  }
+}
+
+// A recut depends only on the runs of its own cuts.
+proof fn still_mends_each(
+  recuts: [Recut],
+  dimensions: [Dimension],
+  first: [ExtraRuns],
+  second: [ExtraRuns],
+  stage: Stage,
+) {
+  require mends_each(recuts, dimensions, first, stage)
+  require every recut in recuts {
+    every cut in recut.cuts {
+      rules.runs_at(first, cut.operation) == rules.runs_at(second, cut.operation)
+    }
+  }
+
+  claim mends_each(recuts, dimensions, second, stage)
+
+  misfits = dimensions.filter(dimension => not fits_as_planned(dimension, stage))
+  prove every at, recut in recuts { mends(recut, misfits[at], second, stage) } by {
+    still_mends(recut, misfits[at], first, second, stage)
+  }
+}
+
+proof fn still_mends(
+  recut: Recut,
+  dimension: Dimension,
+  first: [ExtraRuns],
+  second: [ExtraRuns],
+  stage: Stage,
+) {
+  require mends(recut, dimension, first, stage)
+  require every cut in recut.cuts {
+    rules.runs_at(first, cut.operation) == rules.runs_at(second, cut.operation)
+  }
+
+  claim mends(recut, dimension, second, stage)
+
+  fit.same_runs_remove_the_same(recut.cuts, first, second)
+  prove every at in 0..recut.cuts.size {
+    rules.removal(recut.cuts.without(at), first) == rules.removal(recut.cuts.without(at), second)
+  } by {
+    fit.same_runs_remove_the_same(recut.cuts.without(at), first, second)
+  }
 }
