@@ -40,6 +40,10 @@ internal fn need(
     reason == :too_little_metal and rules.lacks_metal(dimension, size, after)
   }
 
+  claim if result is :scrap(_) and size is none {
+    rules.has_missed_a_cut(dimension, operations, after)
+  }
+
   match judge(dimension, size, once, after) {
     :fits => {
       prove rules.is_permitted([], dimension, [], after)
@@ -127,8 +131,10 @@ internal fn judge(
   claim if result is :scrap(reason) {
     match reason {
       :too_little_metal => rules.lacks_metal(dimension, size, after)
-      :misplaced => dimension.kind == :position
-      :hardened => any cut in dimension.cuts { rules.runs_at(allowed, cut.operation) == 0 }
+      :misplaced => dimension.kind == :position and size is not none
+      :hardened => any cut in dimension.cuts {
+        cut.operation <= after and rules.runs_at(allowed, cut.operation) == 0
+      }
       :too_much_metal => is_only_too_full(dimension, size, after)
     }
   }

@@ -38,8 +38,7 @@ pub proof fn unchanged_is_free(job: Job) {
       and quote.price.minutes == 0
   }
 
-  added_holes = drawing.added_holes(job.dimensions)
-  if is_consistent(job) {
+  if is_consistent(job) and drawing.added_holes(job.dimensions) returns added_holes {
     prove every group in job.groups {
       every dimension in job.dimensions {
         sorting.fits_as_planned(dimension, Stage {
@@ -57,34 +56,41 @@ pub proof fn unchanged_is_free(job: Job) {
 // Whatever its old size, a part that's kept gets every cut of an added hole's position, and parts
 // are scrapped for it only if they can't go back for one.
 pub proof fn new_position_is_cut(job: Job, group: Group, at: Size, position: Dimension) {
-  require job.groups.get(at) == group and job.dimensions.has(position)
+  require at < job.groups.size and identical(job.groups[at], group) and job.dimensions.has(position)
   require rules.locates_added_hole(position, job.dimensions)
 
   claim if revision.quote(job) returns quote {
-    match quote.groups[at].verdict {
-      :usable => rules.gets_every_cut(position, group.after, [])
-      :rework(rework) => every cut in position.cuts {
-        cut.operation > group.after or rework.operations.has(cut.operation)
-      }
-      :scrap(scrap) => if scrap.faults.any(fault => fault.misfit.dimension == position.name) {
-        any cut in position.cuts {
-          cut.operation <= group.after
-            and not rules.is_allowed(cut.operation, job.operations, group.after)
-        }
-      }
-    }
+    sorting.makes_every_cut(quote.groups[at].verdict, position, job.operations, group.after)
+  }
+
+  if revision.quote(job) returns quote and drawing.added_holes(job.dimensions) returns added_holes {
+    stage = Stage { after: group.after, measured: group.measured, added_holes }
+    sorting.uncut_position_is_cut(
+      quote.groups[at].verdict,
+      position,
+      job.dimensions,
+      job.operations,
+      stage,
+    )
   }
 }
 
 // Once any other position is cut, parts are kept only if it's already where the new drawing has it.
 pub proof fn cut_position_stays(job: Job, group: Group, at: Size, position: Dimension) {
-  require job.groups.get(at) == group and job.dimensions.has(position)
+  require at < job.groups.size and identical(job.groups[at], group) and job.dimensions.has(position)
   require position.kind == :position and not rules.locates_added_hole(position, job.dimensions)
   require any cut in position.cuts { cut.operation <= group.after }
 
   spec size = group.measured.get(position.name) else position.before.limits()
   claim if revision.quote(job) returns quote {
     quote.groups[at].verdict is :scrap(_) or size.is_within(position.revised.limits())
+  }
+
+  if revision.quote(job) returns quote and drawing.added_holes(job.dimensions) returns added_holes {
+    stage = Stage { after: group.after, measured: group.measured, added_holes }
+    prove sorting.is_sound(quote.groups[at].verdict, job.dimensions, job.operations, stage)
+    prove stage.size_of(position) == size
+    prove quote.groups[at].verdict is :scrap(_) or rules.needs_no_metal_back(position, size)
   }
 }
 

@@ -61,8 +61,9 @@ pub fn quote(job: Job) -> Quote fails Invalid | TooLarge {
 
   // No part is kept that would need metal put back, or a step that hardening rules out, and no
   // group is scrapped that rework could save.
-  claim if succeeds {
-    every at, group in job.groups { is_sound(job, group, result.groups[at].verdict) }
+  claim if succeeds { drawing.added_holes(job.dimensions) returns _ }
+  claim if succeeds and drawing.added_holes(job.dimensions) returns added_holes {
+    every at, group in job.groups { is_sound(job, group, added_holes, result.groups[at].verdict) }
   }
 
   // A group's counts, and the other groups, have no say in its verdict.
@@ -152,11 +153,11 @@ spec fn is_counted_once(group: Group, sorted: SortedGroup) -> Bool {
       == group.rejects + (if sorted.verdict is :scrap(_) { group.good } else { 0 })
 }
 
-spec fn is_sound(job: Job, group: Group, verdict: Verdict) -> Bool {
+spec fn is_sound(job: Job, group: Group, added_holes: Set<Text>, verdict: Verdict) -> Bool {
   sorting.is_sound(verdict, job.dimensions, job.operations, Stage {
     after: group.after,
     measured: group.measured,
-    added_holes: drawing.added_holes(job.dimensions),
+    added_holes,
   })
 }
 

@@ -144,6 +144,13 @@ pub spec fn is_ruled_out(operation: Operation, operations: [Operation], after: I
   operation.kind == :harden or (operation.kind == :soft and is_hard(operations, after))
 }
 
+// The parts have passed one of its cuts, and can't go back for it.
+pub spec fn has_missed_a_cut(dimension: Dimension, operations: [Operation], after: Int) -> Bool {
+  any cut in dimension.cuts {
+    cut.operation <= after and not is_allowed(cut.operation, operations, after)
+  }
+}
+
 pub spec fn is_allowed(number: Int, operations: [Operation], after: Int) -> Bool {
   every operation in operations {
     if operation.number == number { not is_ruled_out(operation, operations, after) }

@@ -65,6 +65,26 @@ pub spec fn is_sound(
   }
 }
 
+// A part that's kept gets every cut of this dimension, which is blamed only if one is ruled out.
+pub spec fn makes_every_cut(
+  verdict: Verdict,
+  dimension: Dimension,
+  operations: [Operation],
+  after: Int,
+) -> Bool {
+  match verdict {
+    :usable => rules.gets_every_cut(dimension, after, [])
+    :rework(rework) => every cut in dimension.cuts {
+      cut.operation > after or rework.operations.has(cut.operation)
+    }
+    :scrap(scrap) => if scrap.faults.any(fault => fault.misfit.dimension == dimension.name) {
+      rules.has_missed_a_cut(dimension, operations, after)
+    } else {
+      true
+    }
+  }
+}
+
 spec fn has_its_metal(dimension: Dimension, stage: Stage) -> Bool {
   rules.needs_no_metal_back(dimension, stage.size_of(dimension))
 }
@@ -89,7 +109,7 @@ spec fn are_real(
 }
 
 // No rework could save the dimension. One that can still be cut soft is lost only for too little
-// metal, and never for too much.
+// metal, and never for too much. A position with no size is lost only to hardening.
 spec fn is_real(
   reason: Reason,
   dimension: Dimension,
@@ -100,6 +120,7 @@ spec fn is_real(
 
   size = stage.size_of(dimension)
   is_beyond_saving(dimension, operations, stage)
+    and (size is not none or rules.has_missed_a_cut(dimension, operations, stage.after))
     and if rules.can_be_cut_soft(dimension, operations, stage.after) {
       reason == :too_little_metal and rules.lacks_metal(dimension, size, stage.after)
     } else {
@@ -617,5 +638,27 @@ proof fn still_mends(
     rules.removal(recut.cuts.without(at), first) == rules.removal(recut.cuts.without(at), second)
   } by {
     fit.same_runs_remove_the_same(recut.cuts.without(at), first, second)
+  }
+}
+
+internal proof fn uncut_position_is_cut(
+  verdict: Verdict,
+  position: Dimension,
+  dimensions: [Dimension],
+  operations: [Operation],
+  stage: Stage,
+) {
+  require is_sound(verdict, dimensions, operations, stage) and rules.has_distinct_names(dimensions)
+  require dimensions.has(position) and stage.size_of(position) is none
+
+  claim makes_every_cut(verdict, position, operations, stage.after)
+
+  misfits = dimensions.filter(dimension => not fits_as_planned(dimension, stage))
+  if verdict is :rework(rework) and not fits_as_planned(position, stage) {
+    prove misfits.has(position)
+    if misfits.find(position) is some(at) {
+      prove mends(rework.recuts[at], position, rework.extra_runs, stage)
+      prove rules.gets_every_cut(position, stage.after, rework.recuts[at].cuts)
+    }
   }
 }
