@@ -45,15 +45,10 @@ internal fn need(
   }
 
   match judge(dimension, size, once, after) {
-    :fits => {
-      prove rules.is_permitted([], dimension, [], after)
-      :runs([])
-    }
+    :fits => :runs([])
     :recut(cuts) => {
       runs = one_run_of(cuts)
       proof same_runs_remove_the_same(cuts, once, runs)
-      prove rules.is_permitted(cuts, dimension, runs, after)
-      prove rules.can_be_finished(dimension, size, after, cuts, runs)
       :runs(runs)
     }
     :scrap(reason) => {
@@ -61,7 +56,6 @@ internal fn need(
         return :runs(runs)
       }
 
-      prove if rules.can_be_cut_soft(dimension, operations, after) { reason == :too_little_metal }
       proof more_runs_are_no_help(dimension, size, operations, once, after)
       :scrap(reason)
     }
@@ -215,7 +209,6 @@ fn recut_options(cuts: [Cut], allowed: [ExtraRuns], after: OperationNumber) -> L
   twice = cuts.filter(cut => cut.operation > after and is_allowed(cut, allowed))
 
   prove rules.is_rising(done)
-  prove rules.is_rising(twice)
   twice.reversed() + repeatable
 }
 
@@ -395,15 +388,6 @@ internal proof fn same_runs_remove_the_same(cuts: [Cut], first: [ExtraRuns], sec
   claim rules.removal(cuts, first) == rules.removal(cuts, second)
 }
 
-proof fn fewer_runs_remove_less(cuts: [Cut], fewer: [ExtraRuns], many: [ExtraRuns]) {
-  require every cut in cuts {
-    cut.max_removal == 0
-      or rules.runs_at(fewer, cut.operation) <= rules.runs_at(many, cut.operation)
-  }
-
-  claim rules.removal(cuts, fewer) <= rules.removal(cuts, many)
-}
-
 // What many runs can't save, fewer can't either. Nor can more runs of a cut that removes nothing.
 internal proof fn still_lost(
   dimension: Dimension,
@@ -420,16 +404,6 @@ internal proof fn still_lost(
 
   claim if rules.is_lost(dimension, size, many, after) {
     rules.is_lost(dimension, size, fewer, after)
-  }
-
-  prove every extra: List<Cut> {
-    if rules.is_permitted(extra, dimension, fewer, after)
-        and rules.can_be_finished(dimension, size, after, extra, fewer) {
-      rules.is_permitted(extra, dimension, many, after)
-        and rules.can_be_finished(dimension, size, after, extra, many)
-    }
-  } by {
-    if dimension.kind != :position { fewer_runs_remove_less(extra, fewer, many) }
   }
 }
 

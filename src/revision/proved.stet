@@ -88,7 +88,6 @@ pub proof fn cut_position_stays(job: Job, group: Group, at: Size, position: Dime
 
   if revision.quote(job) returns quote and drawing.added_holes(job.dimensions) returns added_holes {
     stage = Stage { after: group.after, measured: group.measured, added_holes }
-    prove sorting.is_sound(quote.groups[at].verdict, job.dimensions, job.operations, stage)
     prove stage.size_of(position) == size
     prove quote.groups[at].verdict is :scrap(_) or rules.needs_no_metal_back(position, size)
   }

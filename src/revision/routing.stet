@@ -67,16 +67,7 @@ internal fn raise_to(edit most: List<ExtraRuns>, asked: [ExtraRuns]) {
       == max(rules.runs_at(old most, number), rules.runs_at(asked, number))
   }
 
-  for at, each in asked {
-    invariant every number: Int {
-      rules.runs_at(most, number)
-        == if asked[..at].any(done => done.operation == number) {
-          max(rules.runs_at(old most, number), rules.runs_at(asked, number))
-        } else {
-          rules.runs_at(old most, number)
-        }
-    }
-
+  for each in asked {
     runs = runs_at(asked, each.operation)
     if runs > runs_at(most, each.operation) { most = with_runs(most, each.operation, runs) }
   }

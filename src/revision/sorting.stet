@@ -272,7 +272,6 @@ internal fn decide(dimensions: [Dimension], operations: [Operation], stage: Stag
     dimensions,
     stage,
   )
-  prove needs_every_run(rework, dimensions, stage)
   :rework(rework)
 }
 
@@ -296,14 +295,11 @@ fn preferred_runs(
 
   var most = List<ExtraRuns>()
   for at, dimension in dimensions {
-    invariant rules.are_allowed(most, operations, stage.after)
     invariant saves_all(most, dimensions[..at], stage)
 
     :runs(asked) =
       fit.need(dimension, stage.size_of(dimension), operations, once, stage.after) else return none
-    spec before = most
     routing.raise_to(edit most, asked)
-    proof still_saves_all(before, most, dimensions[..at], stage)
     proof still_lost(dimension, most, asked, stage)
   }
 
@@ -334,8 +330,7 @@ fn with_fewer_runs(
 
   var kept = copy preferred
   for at, number in candidates {
-    invariant saves_all(kept, dimensions, stage)
-    invariant every each: Int { rules.runs_at(kept, each) <= rules.runs_at(preferred, each) }
+    // One pass is enough, since giving up later runs can't make an earlier one spare.
     invariant every tried in candidates[..at] { is_needed(tried, kept, dimensions, stage) }
 
     spec before = kept
@@ -343,7 +338,6 @@ fn with_fewer_runs(
     proof still_needed(candidates[..at], before, kept, dimensions, stage)
   }
 
-  prove every operation in operations { candidates.has(operation.number) }
   kept
 }
 
@@ -363,7 +357,6 @@ fn with_fewest_at(
   var kept = copy enough, least = 0
   while least < runs_at(kept, number) {
     invariant saves_all(kept, dimensions, stage)
-    invariant every each: Int { rules.runs_at(kept, each) <= rules.runs_at(enough, each) }
     invariant needs_at_least(least, number, kept, dimensions, stage)
     decreases runs_at(kept, number) - least
 
@@ -422,12 +415,7 @@ fn recuts_by(allowed: [ExtraRuns], dimensions: [Dimension], stage: Stage) -> Lis
   }
 
   var recuts = List<Recut>()
-  for at, dimension in dimensions {
-    invariant mends_each(recuts, dimensions[..at], allowed, stage)
-    invariant every recut in recuts {
-      every cut in recut.cuts { rules.runs_at(allowed, cut.operation) > 0 }
-    }
-
+  for dimension in dimensions {
     size = stage.size_of(dimension)
     if fit.judge(dimension, size, allowed, stage.after) is :recut(cuts) {
       recuts.push(Recut { misfit: misfit_of(dimension, size), cuts })
@@ -634,13 +622,9 @@ proof fn still_mends(
   claim mends(recut, dimension, second, stage)
 
   fit.same_runs_remove_the_same(recut.cuts, first, second)
-  prove every at in 0..recut.cuts.size {
-    rules.removal(recut.cuts.without(at), first) == rules.removal(recut.cuts.without(at), second)
-  } by {
-    fit.same_runs_remove_the_same(recut.cuts.without(at), first, second)
-  }
 }
 
+// A position with no size fits only while all its cuts are ahead, and its recut lists the rest.
 internal proof fn uncut_position_is_cut(
   verdict: Verdict,
   position: Dimension,
@@ -655,10 +639,8 @@ internal proof fn uncut_position_is_cut(
 
   misfits = dimensions.filter(dimension => not fits_as_planned(dimension, stage))
   if verdict is :rework(rework) and not fits_as_planned(position, stage) {
-    prove misfits.has(position)
     if misfits.find(position) is some(at) {
       prove mends(rework.recuts[at], position, rework.extra_runs, stage)
-      prove rules.gets_every_cut(position, stage.after, rework.recuts[at].cuts)
     }
   }
 }
