@@ -48,7 +48,7 @@ There are none.
   by itself, and the drilling isn't quoted.
 - An extra run doesn't need `min_stock`, and each operation is trusted to hold the new tolerance.
 - An added hole takes all of its cuts. Parts go back for each one that they've passed, and are scrap
-  if hardening rules one out. So it is with a position that names it as its `hole`.
+  if hardening rules one out. The same goes for a position that names it as its `hole`.
 - The quote shows an added hole, and its position, with a size of 0. A measured size for such a
   position is checked like any other, and then ignored.
 - A hole that the new drawing drops needs no `min_stock`, so it doesn't scrap parts that are still

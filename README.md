@@ -52,10 +52,10 @@ places, costs in euros and times in minutes, both with up to two.
 
 | Kind | For example | Can it be run again? |
 |-|-|-|
-| `soft` | sawing, turning, drilling | only before hardening |
-| `hard` | grinding, spark erosion | yes |
+| `soft` | sawing, turning, drilling | as often as it takes, but only before hardening |
+| `hard` | grinding, spark erosion | once |
 | `harden` | | no |
-| `finish` | coating, inspection | it has to be, if an operation before it is |
+| `finish` | coating, inspection | once, and it has to be if an operation before it is |
 
 **`dimensions`** each have a `name`, and an `old` and a `new` size, given as `nominal`, `upper` and
 `lower`. (In Stet, those two fields are `before` and `revised`.)
@@ -79,6 +79,18 @@ places, costs in euros and times in minutes, both with up to two.
 are taken to lie anywhere in the old tolerance, unless `measured` narrows a finished dimension. If
 measuring finds that parts differ, list them as several groups.
 
+## Extra runs in a quote
+
+A rework lists its `operations`, and `extra_runs` gives the `runs` that each part gets at each of
+them. Its recuts say which cuts each dimension uses. A line of the price counts the `reworked`
+parts, and `rework_runs` is all of their runs together. So the line costs
+
+    setup_cost + part_cost × (rework_runs + replacements)
+
+and its minutes are worked out in the same way. The report shows these counts only where there's a
+second extra run, as in `Rework 20 after 30, with 2 extra runs of 20`, and its price then has a
+column for `Rework runs`.
+
 ## What's proved
 
 For every job that gets a quote:
@@ -86,35 +98,43 @@ For every job that gets a quote:
 - Every started part is counted once, as usable, rework or scrap, and the totals add up. Each
   scrapped part has one replacement.
 - Every part that's kept still has all the metal that the new drawing needs.
-- Rework never repeats hardening, and never runs a soft operation on hardened parts.
+- Rework never repeats hardening, and never runs a soft operation on hardened parts. Only a soft
+  operation gets more than one extra run.
 - Good parts are usable exactly when the cuts ahead of them can reach the new drawing.
-- A rework has one recut for each dimension that doesn't fit, and it removes enough. Its cuts are
-  that dimension's own, each listed once, and a repeated cut is followed by every finer cut that
-  had been made. None of them can be left out without skipping a finer cut or leaving too much
-  metal.
+- A rework has one recut for each dimension that doesn't fit, and it removes enough in the
+  rework's runs. Its cuts are that dimension's own, each listed once, and a repeated cut is followed
+  by every finer cut that had been made. None of them can be left out without skipping a finer cut
+  or leaving too much metal.
 - A rework runs the operations of its recuts, and the completed finishing steps that come after
-  one of those cuts, and nothing else. Without any one of its cutting operations, the rest couldn't
-  save the group.
+  one of those cuts, and nothing else. Without any one run of its cutting operations, the rest
+  couldn't save the group.
 - A part that's kept gets every cut of an added hole, in its rework or from the operations ahead.
-- Good parts are scrapped only if no such recut could save the whole group, and that's so of each
-  dimension that the quote blames.
-- The total and the machine time are exactly those of the good parts' rework and replacements, with
-  one setup for each operation. Changing a group's number of rejects changes neither.
+  The same goes for a position that names that hole, which is blamed for scrap only if hardening
+  rules out a cut that the parts have passed.
+- Once any other position has been cut, parts are kept only if it's already within the new drawing.
+- Good parts are scrapped only if no such recut could save the whole group, with any number of soft
+  runs, and that's so of each dimension that the quote blames. On unhardened parts, one that a soft
+  cut can take metal off is blamed only if it has too little.
+- The total and the machine time are exactly those of every run of the good parts' rework and
+  replacements, with one setup for each operation. Changing a group's number of rejects changes
+  neither.
 - An unchanged drawing, or one that only widens tolerances, leaves every good part usable, and adds
   no cost or time.
 
 The proofs stop at the `Quote` that the library returns. They take the job's stock and removal
-limits on trust, judge a group by its worst possible part, and allow one extra run of each cut. They
-don't say that a rework is the cheapest one. The claims are on `quote` and in proved.stet, and the
-shop's rules that they rely on are in [rules.stet](src/revision/rules.stet).
+limits on trust, and judge a group by its worst possible part. They don't say that a rework is the
+cheapest one. The claims are on `quote` and in proved.stet, and the shop's rules that they rely on
+are in [rules.stet](src/revision/rules.stet).
 
 ## What's only tested
 
-Generated jobs, some with added and dropped holes, are compared with a model that tries every size,
-depth of cut and set of extra cuts. It checks the sorting and the total again, and also:
+Generated jobs, some with added and dropped holes and their positions, are compared with a model
+that tries every size, depth of cut and set of extra cuts, and counts runs one by one. It checks the
+sorting and the total again, and also:
 
 - That a consistent job does get a quote.
-- Which cuts and operations a rework prefers when several sets would do, and their order.
+- Which cuts and operations a rework prefers when several sets would do, and their order. That
+  includes which soft cut is repeated, and that it isn't where one run of each cut is enough.
 - That scrap lists every lost dimension, with the right reason, and the sizes that the quote shows.
 - The hints about measuring and blanks.
 - How the price is split into lines.
