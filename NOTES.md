@@ -2,7 +2,11 @@
 
 ## Open questions
 
-There are none.
+1. Should a dimension use a dropped operation that its group keeps for another dimension? The ticket
+   has each dimension decide for itself, so one that needs a recut either way doesn't use it, even
+   where that would spare an extra run. Rule 9 is read as being about the cuts that are in use.
+2. May a dimension keep only some of its dropped cuts? It keeps all or none. So parts can lose the
+   credit for two operations where one would do, or be scrap because they lack the stock for both.
 
 ## Rules that must always hold
 
@@ -11,11 +15,17 @@ There are none.
 3. Rework never repeats a step that hardening has ruled out.
 4. The customer isn't charged for parts that were already rejects.
 5. A part that we keep can really be finished to the new drawing.
-6. The customer pays only for work that the change adds, so an unchanged drawing costs nothing.
+6. The customer pays only for work that the change adds, so an unchanged drawing and route cost
+   nothing.
 7. A position that has really been cut is never moved.
 8. Unhardened parts are never scrapped for too much metal on a dimension that a soft cut can remove
    metal from.
 9. No extra run is charged that the group could be saved without.
+10. Every good or unstarted part is charged exactly one planned run of each added operation, and no
+    part is kept that can't get it.
+11. Rejects change neither what's charged nor what's credited.
+12. A revision that only drops operations and widens tolerances leaves every good part usable, and
+    never costs the customer anything.
 
 ## Other rules
 
@@ -27,8 +37,16 @@ There are none.
   be out while it has a second cut ahead.
 - A part that can be reworked is, even if a new one would be cheaper.
 - A reject stays scrap whatever the new drawing says, and the shop replaces it at its own cost.
-- Both drawings use the same operations and costs, so an added hole is free on parts that haven't
-  reached its operations.
+- An operation on both routes costs the same on each, so an added hole that only such operations cut
+  is free on parts that haven't reached them.
+- A group is said to keep a dropped operation only if its parts will run it, as planned or as an
+  extra run.
+- A dimension that's lost with its dropped cuts and without them is given its reason without them.
+  But if a soft one could still take metal off, it's lost for too little metal, as rule 8 asks.
+- Hardened parts that have missed an added soft operation are scrap for that operation. A dimension
+  is blamed as well only if it would be lost even with that planned run. Measuring can't save them.
+- The report shows planned runs, or saved runs, only if a line has some, and the unstarted parts
+  only along with either.
 - Each extra run costs the operation's full price for every good part of the group, however many
   dimensions it recuts. A finishing step that's undone is repeated once.
 - Rework goes back through the completed cuts, latest first, as far as it has to. If that isn't
@@ -48,21 +66,24 @@ There are none.
   by itself, and the drilling isn't quoted.
 - An extra run doesn't need `min_stock`, and each operation is trusted to hold the new tolerance.
 - An added hole takes all of its cuts. Parts go back for each one that they've passed, and are scrap
-  if hardening rules one out. The same goes for a position that names it as its `hole`.
+  if hardening rules one out. That's an extra run unless the operation is added. The same goes for a
+  position that names it as its `hole`.
 - The quote shows an added hole, and its position, with a size of 0. A measured size for such a
   position is checked like any other, and then ignored.
 - A hole that the new drawing drops needs no `min_stock`, so it doesn't scrap parts that are still
   solid there.
-- An operation's setup is charged once if any rework or charged replacement needs it, even if the
-  rest of the batch has yet to go through it.
-- Machine time is the setups and runs of all added work, including hardening and finishing. The
-  shop's own time for replacing rejects isn't in it.
+- An operation's setup is charged once if any run of it is charged, even if the rest of the batch
+  has yet to go through it, or more runs are saved than charged.
+- Machine time is the setups and runs of all added work, including hardening and finishing, less the
+  saved runs. The shop's own time for replacing rejects isn't in it.
 - Each scrapped part is replaced, since the job doesn't say how many were ordered. The customer pays
-  for a new blank, and the operations that the scrapped part had been through. There's no margin,
-  VAT or credit for scrap metal.
+  for a new blank, and the operations that the scrapped part had been through, apart from dropped
+  ones. There's no margin, VAT or credit for scrap metal.
 - If the planned blank can't make the new drawing, the quote says so, and still uses `blank_cost`.
   Replacements are priced with one run of each operation even then. Blanks for parts that haven't
   been started aren't priced.
 - A job is refused if its cuts couldn't have made the old drawing (the new one, for an added hole),
   if a soft operation follows hardening, or if good parts were measured outside the old tolerance.
+- An added cut's `leaves` counts only on an added hole. Even so, a dimension's last cut can't leave
+  stock, and nor can its last on the old route.
 - A length is at most a kilometre, so that sums can't overflow.
