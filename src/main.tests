@@ -73,6 +73,19 @@ test "a wrong hole exits with 1, and says where and why" with scenarios {
   })
 }
 
+test "a wrong route or count of unstarted parts exits with 1, and says where and why"
+    with scenarios {
+  with_tool(() => {
+    expect refusal(`"name": "Harden"`, `"name": "Harden", "route": "dropped"`)
+      == "change-quote: operation 40: hardening can't be added or dropped\n"
+    expect refusal(`"name": "Drill"`, `"name": "Drill", "route": "dropped"`)
+      == "change-quote: dimension bore: no operation on the new drawing's route cuts it\n"
+    expect refusal(`"name": "Drill"`, `"name": "Drill", "route": "new"`)
+      .contains("operations[2].route")
+    expect refusal(`"groups"`, `"unstarted": -1, "groups"`).contains("unstarted")
+  })
+}
+
 test "a file that can't be read exits with 2" with scenarios {
   with_tool(() => {
     expect run_command("x")

@@ -53,9 +53,21 @@ pub Dimension is Json {
   revised as "new"
 }
 
+// Whether it's a hole that the old drawing lacks.
+internal fn Dimension.was_solid(self) -> Bool {
+  @kind == :inner and @blank == 0 and @before.limits().max == 0
+}
+
 // Whether the new drawing needs a hole where the old one had solid metal.
-pub fn Dimension.is_added_hole(self) -> Bool {
-  @kind == :inner and @blank == 0 and @before.limits().max == 0 and @revised.limits().min > 0
+pub fn Dimension.is_added_hole(self) -> Bool { @was_solid() and @revised.limits().min > 0 }
+
+// Whether it's a hole that the new drawing lacks.
+internal fn Dimension.is_dropped_hole(self) -> Bool {
+  @kind == :inner and @revised.limits().max == 0
+}
+
+internal fn Dimension.without_cuts_at(self, numbers: [OperationNumber]) -> Dimension {
+  Dimension { ..self, cuts: @cuts.filter(cut => not numbers.has(cut.operation)) }
 }
 
 internal fn added_holes(dimensions: [Dimension]) -> Set<Text> {

@@ -265,8 +265,7 @@ internal fn blank_suits(dimension: Dimension) -> Bool {
 
 // The stock that these cuts need to clean up. A hole that's been dropped is no longer cut.
 fn stock_needed(dimension: Dimension, cuts: [Cut]) -> Mm {
-  is_dropped = dimension.kind == :inner and dimension.revised.limits().max == 0
-  if is_dropped { 0 } else { cuts.sum(cut => cut.min_stock) }
+  if dimension.is_dropped_hole() { 0 } else { cuts.sum(cut => cut.min_stock) }
 }
 
 // The metal between some parts and the sizes that are wanted. Either amount may be negative.

@@ -23,6 +23,7 @@ pub data Job {
   operations: List<Operation>,
   dimensions: List<Dimension>,
   groups: List<Group>,
+  unstarted: Count = 0,  // the parts that haven't been begun
 }
 
 pub Job is Json
@@ -46,6 +47,13 @@ pub table Mistake      | text: Str {
   not_a_hole           | "a position's hole has to be an inner dimension"
   measured_early       | "it has a cut ahead of it, and only finished sizes can be given"
   measured_reject      | "parts outside the old tolerance are rejects, and can't be counted as good"
+  hardening_changed    | "hardening can't be added or dropped"
+  after_added          | "no started part has been through an added operation"
+  no_old_cut           | "no operation on the old drawing's route cuts it"
+  no_new_cut           | "no operation on the new drawing's route cuts it"
+  cuts_added_hole      | "a dropped operation can't cut an added hole or its position"
+  cuts_dropped_hole    | "an added operation can't cut a dropped hole or its position"
+  added_too_early      | "an added cut can't come before one that isn't added"
 }
 
 // A job that contradicts itself, so that any quote for it would be a guess.
@@ -62,7 +70,9 @@ pub spec fn is_consistent(job: Job) -> Bool {
     and rules.has_distinct_names(job.dimensions)
     and rules.locates_only_holes(job.dimensions)
     and (every dimension in job.dimensions {
-      rules.is_planned(dimension, job.operations) and rules.makes_planned_size(dimension)
+      rules.is_planned(dimension, job.operations)
+        and not dimension.cuts.is_empty()
+        and rules.makes_planned_size(rules.as_planned(dimension, job.operations))
     })
     and every group in job.groups { has_good_sizes(group, job.dimensions) }
 }
@@ -81,15 +91,19 @@ pub fn Job.check(self) fails Invalid {
 
   check_operations(@operations)
 
+  added = routing.numbers_with(:added, @operations)
   var names = Set<Text>()
   for dimension in @dimensions {
     place = "dimension {dimension.name}"
     if names.has(dimension.name) { fail Invalid { place, mistake: :repeated_name } }
     names.add(dimension.name)
-    check_dimension(dimension, @operations, place)
+    planned = if dimension.is_added_hole() { dimension } else { dimension.without_cuts_at(added) }
+    check_plan(planned, @operations, place)
+    check_cuts(dimension, @operations, place)
   }
 
   check_holes(@dimensions)
+  check_routes(@dimensions, @operations)
   for at, group in @groups { @check_group(group, "group {at + 1}") }
 }
 
@@ -107,15 +121,21 @@ fn check_operations(operations: [Operation]) {
     if operation.kind == :soft and routing.is_hardened(operations, operation.number) {
       fail Invalid { place, mistake: :soft_after_hardening }
     }
+
+    if operation.kind == :harden and operation.route != :both {
+      fail Invalid { place, mistake: :hardening_changed }
+    }
   }
 }
 
-fn check_dimension(dimension: Dimension, operations: [Operation], place: Str) {
-  claim if succeeds { rules.is_planned(dimension, operations) }
+// The dimension has only the cuts that its sizes were planned for, which may be none.
+fn check_plan(dimension: Dimension, operations: [Operation], place: Str) {
   claim if succeeds { rules.makes_planned_size(dimension) }
 
-  last = dimension.cuts.last() else fail Invalid { place, mistake: :no_cuts }
-  if last.leaves != 0 { fail Invalid { place, mistake: :unfinished } }
+  if dimension.cuts.last() is some(last) and last.leaves != 0 {
+    fail Invalid { place, mistake: :unfinished }
+  }
+
   if dimension.kind == :position {
     if dimension.blank != 0 { fail Invalid { place, mistake: :stock_on_position } }
   } else if dimension.before.limits().min < 0 or dimension.revised.limits().min < 0 {
@@ -131,39 +151,58 @@ fn check_dimension(dimension: Dimension, operations: [Operation], place: Str) {
         dimension.size_left_by(dimension.cuts[at - 1])
       }
 
-    mistake = if cut.operation <= previous {
-      :out_of_order
-    } else {
-      cut_mistake(dimension, cut, size, operations)
-    }
-
-    if mistake is some(found) {
-      fail Invalid { place: "{place}, operation {cut.operation}", mistake: found }
-    }
+    mistake =
+      cut_mistake(dimension, cut, previous, operations) else stock_mistake(dimension, cut, size)
+    if mistake is some(found) { fail invalid_cut(place, cut, found) }
 
     previous = cut.operation
     size = dimension.size_left_by(cut)
   }
 }
 
-// A cut has to be able to make its planned size from the size that it's given. Otherwise, the
-// customer would be charged for a fault in the shop's own plan.
-fn cut_mistake(dimension: Dimension, cut: Cut, size: Range, operations: [Operation]) -> Mistake? {
+// An added cut has no part in making the old drawing, but has to make sense as any cut does.
+fn check_cuts(dimension: Dimension, operations: [Operation], place: Str) {
+  claim if succeeds {
+    rules.is_planned(dimension, operations) and not dimension.cuts.is_empty()
+  }
+
+  last = dimension.cuts.last() else fail Invalid { place, mistake: :no_cuts }
+  var previous = 0
+  for cut in dimension.cuts {
+    if cut_mistake(dimension, cut, previous, operations) is some(found) {
+      fail invalid_cut(place, cut, found)
+    }
+
+    previous = cut.operation
+  }
+
+  if last.leaves != 0 { fail Invalid { place, mistake: :unfinished } }
+}
+
+fn invalid_cut(place: Str, cut: Cut, mistake: Mistake) -> Invalid {
+  Invalid { place: "{place}, operation {cut.operation}", mistake }
+}
+
+fn cut_mistake(dimension: Dimension, cut: Cut, previous: Int, operations: [Operation]) -> Mistake? {
+  if cut.operation <= previous { return :out_of_order }
+
   operation =
     operations.first_where(each => each.number == cut.operation) else return :unknown_operation
   if operation.kind is :harden | :finish { return :not_a_cut }
-
-  stock = fit.stock_between(dimension.kind, size, dimension.size_left_by(cut)) else {
+  if dimension.kind == :position {
     return if cut == Cut { operation: cut.operation } { none } else { :stock_on_position }
   }
 
-  if cut.max_removal is some(most) {
-    if cut.min_stock > most { return :limits_reversed }
-    if stock.excess > most { return :too_much_stock }
-  } else if operation.kind == :hard {
-    return :no_max_removal  // With no limit, it would be trusted to grind through the hard skin.
-  }
+  // With no limit, a hard cut would be trusted to grind through the hard skin.
+  most = cut.max_removal else return if operation.kind == :hard { :no_max_removal } else { none }
+  if cut.min_stock > most { :limits_reversed } else { none }
+}
 
+// A cut has to be able to make its planned size from the size that it's given. Otherwise, the
+// customer would be charged for a fault in the shop's own plan.
+fn stock_mistake(dimension: Dimension, cut: Cut, size: Range) -> Mistake? {
+  stock = try fit.stock_between(dimension.kind, size, dimension.size_left_by(cut))
+  if cut.max_removal is some(most) and stock.excess > most { return :too_much_stock }
   if stock.spare < cut.min_stock { :too_little_stock } else { none }
 }
 
@@ -182,14 +221,60 @@ fn check_holes(dimensions: [Dimension]) {
   }
 }
 
+fn check_routes(dimensions: [Dimension], operations: [Operation]) {
+  added = routing.numbers_with(:added, operations)
+  dropped = routing.numbers_with(:dropped, operations)
+  for dimension in dimensions {
+    if dimension.cuts.any(cut => added.has(cut.operation) or dropped.has(cut.operation)) {
+      check_route(dimension, feature_of(dimension, dimensions), added, dropped)
+    }
+  }
+}
+
+// The hole that a position names, or else the dimension itself.
+fn feature_of(dimension: Dimension, dimensions: [Dimension]) -> read Dimension {
+  hole = dimension.hole else return dimension
+  dimensions.first_where(each => each.name == hole) else panic("the holes have been checked")
+}
+
+// A dimension is on the drawings that its feature is on.
+fn check_route(
+  dimension: Dimension,
+  feature: Dimension,
+  added: [OperationNumber],
+  dropped: [OperationNumber],
+) {
+  place = "dimension {dimension.name}"
+  if feature.is_added_hole() {
+    cut = dimension.cuts.first_where(each => dropped.has(each.operation)) else return
+    fail invalid_cut(place, cut, :cuts_added_hole)
+  }
+
+  old_cuts = dimension.cuts.filter(cut => not added.has(cut.operation))
+  if dimension.cuts.first_where(cut => added.has(cut.operation)) is some(first) {
+    if feature.is_dropped_hole() { fail invalid_cut(place, first, :cuts_dropped_hole) }
+    if old_cuts.any(cut => cut.operation > first.operation) {
+      fail invalid_cut(place, first, :added_too_early)
+    }
+  }
+
+  if old_cuts.is_empty() and not feature.was_solid() {
+    fail Invalid { place, mistake: :no_old_cut }
+  }
+
+  if dimension.cuts.all(cut => dropped.has(cut.operation)) and not feature.is_dropped_hole() {
+    fail Invalid { place, mistake: :no_new_cut }
+  }
+}
+
 fn Job.check_group(self, group: Group, place: Str) {
   proved require rules.has_distinct_names(@dimensions)
 
   claim if succeeds { has_good_sizes(group, @dimensions) }
 
-  if not @operations.any(operation => operation.number == group.after) {
-    fail Invalid { place, mistake: :unknown_operation }
-  }
+  last = @operations.first_where(operation => operation.number == group.after)
+    else fail Invalid { place, mistake: :unknown_operation }
+  if last.route == :added { fail Invalid { place, mistake: :after_added } }
 
   for name, size in group.measured {
     mistake = @measurement_mistake(name, size, group.after) else continue

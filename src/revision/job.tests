@@ -4,6 +4,10 @@ import ./samples { range, size }
 fn mistake_in(change: fn(edit Job)) -> Text {
   var job = samples.shaft()
   change(edit job)
+  mistake_of(job)
+}
+
+fn mistake_of(job: Job) -> Text {
   job.check() catch e { return "{e.place}: {e.mistake.name}" }
   "none"
 }
@@ -100,4 +104,88 @@ fn mistake_in_added(cuts: [Cut]) -> Text {
     job.dimensions[1].before = size(0, 0, 0)
     job.dimensions[1].cuts = cuts
   })
+}
+
+test "hardening is on both routes" {
+  expect mistake_in(job => job.operations[3].route = each(:added, :dropped))
+    == "operation 40: hardening_changed"
+}
+
+test "a group can be after a dropped operation, but not an added one" {
+  expect mistake_of(samples.dropping(samples.inspect)) == "none"
+
+  var job = samples.with_keyway()
+  job.groups[1].after = samples.mill
+  expect mistake_of(job) == "group 2: after_added"
+}
+
+test "each drawing's route cuts all that's on that drawing" {
+  expect mistake_of(samples.dropping(samples.drill)) == "dimension bore: no_new_cut"
+  expect mistake_in(job => job.operations[2].route = :added) == "dimension bore: no_old_cut"
+}
+
+test "a hole that a drawing lacks needs no cut there, and nor does a position that names it" {
+  var job = samples.without_bore()
+  expect mistake_of(job) == "none"
+  job.dimensions[2].hole = none
+  expect mistake_of(job) == "dimension pitch: no_new_cut"
+
+  job = samples.with_keyway()
+  job.dimensions[3].revised.nominal = each(8, 0)
+  job.dimensions[2].cuts = [Cut { operation: samples.mill }]
+  expect mistake_of(job) == "dimension pitch: no_old_cut"
+  job.dimensions[2].hole = "keyway"
+  expect mistake_of(job) == "none"
+}
+
+test "a dropped operation can't cut an added hole or its position" {
+  var job = samples.dropping(samples.grind, samples.with_keyway())
+  job.dimensions[3].cuts.push(Cut { operation: samples.grind, max_removal: 0.5 })
+  expect mistake_of(job) == "dimension keyway, operation 50: cuts_added_hole"
+
+  job.dimensions[2].hole = "keyway"
+  job.dimensions[2].cuts.push(Cut { operation: samples.grind })
+  expect mistake_of(job) == "dimension pitch, operation 50: cuts_added_hole"
+}
+
+test "an added operation can't cut a dropped hole or its position" {
+  var job = samples.adding(35, "Ream", :soft, samples.without_bore())
+  at = each(1, 2)
+  job.dimensions[at].cuts.push(Cut { operation: 35 })
+  expect mistake_of(job) == "dimension {job.dimensions[at].name}, operation 35: cuts_dropped_hole"
+}
+
+test "added cuts come last, except on an added hole or its position" {
+  var job = samples.with_keyway()
+  job.operations[5].route = each(:both, :dropped)
+  job.dimensions[3].cuts.push(Cut { operation: samples.drill })
+  job.dimensions[2].cuts.insert(0, Cut { operation: samples.mill })
+  expect mistake_of(job) == "dimension pitch, operation 25: added_too_early"
+
+  job.dimensions[2].hole = "keyway"
+  expect mistake_of(job) == "none"
+
+  job.dimensions[0].cuts.insert(1, Cut { operation: samples.mill, leaves: 0.3 })
+  expect mistake_of(job) == "dimension journal, operation 25: added_too_early"
+}
+
+fn mistake_in_honed(change: fn(edit List<Cut>)) -> Text {
+  var job = samples.with_honing(10.1)
+  change(edit job.dimensions[1].cuts)
+  mistake_of(job)
+}
+
+test "the old route has to make the old drawing without the added cuts" {
+  expect mistake_in_honed(_ => {}) == "none"
+  expect mistake_in_honed(cuts => cuts[0].leaves = 0.1) == "dimension bore: unfinished"
+  expect mistake_in_honed(cuts => cuts[0].max_removal = 9.9)
+    == "dimension bore, operation 30: too_much_stock"
+}
+
+test "an added cut has to make sense by itself" {
+  honing = "dimension bore, operation 55"
+  expect mistake_in_honed(cuts => cuts[1].max_removal = none) == "{honing}: no_max_removal"
+  expect mistake_in_honed(cuts => cuts[1].min_stock = 1) == "{honing}: limits_reversed"
+  expect mistake_in_honed(cuts => cuts.push(cuts[1])) == "{honing}: out_of_order"
+  expect mistake_in_honed(cuts => cuts[1].leaves = 0.1) == "dimension bore: unfinished"
 }

@@ -18,6 +18,12 @@ pub type Process =
   | harden
   | finish  // It cuts nothing, and has to follow any cut again, as coating and inspection do.
 
+// Which drawings an operation is for.
+pub type Route =
+  | both
+  | added    // only the new one
+  | dropped  // only the old one
+
 pub data Operation {
   number: OperationNumber,
   name: Text,
@@ -26,6 +32,15 @@ pub data Operation {
   part_minutes: Time,
   setup_cost: Cost = 0,
   setup_minutes: Time = 0,
+  route: Route = :both,
+}
+
+internal fn numbers_with(route: Route, operations: [Operation]) -> List<OperationNumber> {
+  claim every number: OperationNumber {
+    result.has(number) == rules.has_route(number, route, operations)
+  }
+
+  operations.filter(operation => operation.route == route).map(operation => operation.number)
 }
 
 pub type RunCount = Int where it >= 0

@@ -2,7 +2,7 @@
 // that one slip can't change both.
 
 import ./drawing { Cut, Dimension, Range, Toleranced }
-import ./routing { ExtraRuns, Operation }
+import ./routing { ExtraRuns, Operation, Route }
 
 // Lengths are counted here in the units of Mm's last place.
 spec fn smallest(size: Toleranced) -> Int { size.nominal.units + size.lower.units }
@@ -22,6 +22,17 @@ pub spec fn locates_added_hole(dimension: Dimension, dimensions: [Dimension]) ->
     and any hole in dimensions { hole.name == name and is_added_hole(hole) }
 }
 
+pub spec fn has_route(number: Int, route: Route, operations: [Operation]) -> Bool {
+  any operation in operations { operation.number == number and operation.route == route }
+}
+
+// The dimension as the old route cuts it, without the added operations, or as the new one does,
+// without the dropped ones.
+pub spec fn without(route: Route, dimension: Dimension, operations: [Operation]) -> Dimension {
+  cuts = dimension.cuts.filter(cut => not has_route(cut.operation, route, operations))
+  Dimension { ..dimension, cuts }
+}
+
 // Each of its cuts is still ahead, or is run again.
 pub spec fn gets_every_cut(dimension: Dimension, after: Int, extra: [Cut]) -> Bool {
   every cut in dimension.cuts { cut.operation > after or extra.has(cut) }
@@ -30,6 +41,11 @@ pub spec fn gets_every_cut(dimension: Dimension, after: Int, extra: [Cut]) -> Bo
 // The size that a dimension's cuts were planned for. An added hole's are for the new drawing.
 spec fn planned(dimension: Dimension) -> Toleranced {
   if is_added_hole(dimension) { dimension.revised } else { dimension.before }
+}
+
+// The route that makes that size.
+pub spec fn as_planned(dimension: Dimension, operations: [Operation]) -> Dimension {
+  if is_added_hole(dimension) { dimension } else { without(:added, dimension, operations) }
 }
 
 // Unmeasured parts are the size that their latest cut left, or else that of the blank.
@@ -279,8 +295,7 @@ pub spec fn needs_every_cut(
 
 // Each cut can make its planned size from what it's given, and the last leaves no stock.
 pub spec fn makes_planned_size(dimension: Dimension) -> Bool {
-  dimension.cuts.last() is some(last)
-    and last.leaves == 0
+  (dimension.cuts.last()?.leaves else 0) == 0
     and (dimension.kind == :position
       or every at in 0..dimension.cuts.size { can_cut(dimension, at) })
 }

@@ -98,3 +98,57 @@ pub fn oil_offset() -> Dimension {
   revised = size(12, 0.1, -0.1)
   Dimension { ..pitch(revised), name: "oil offset", before: size(0, 0, 0), hole: "oil hole" }
 }
+
+pub const mill = 25
+pub const hone = 55
+pub const coat = 55
+
+// The shaft with 10 unstarted parts, and 20 good ones at each of four stages.
+pub fn order() -> Job {
+  groups = [turn, drill, harden, inspect].map(after => Group { after, good: 20 })
+  Job { ..shaft(), groups, unstarted: 10 }
+}
+
+pub fn adding(number: OperationNumber, name: Str, kind: Process, take job: Job = order()) -> Job {
+  added = Operation { ..operation(number, name, kind, 6, 5, 40, 25), route: :added }
+  Job { ..job, operations: (job.operations + [added]).sorted_by(each => each.number) }
+}
+
+pub fn dropping(number: OperationNumber, take job: Job = order()) -> Job {
+  var changed = job
+  for edit each in changed.operations {
+    if each.number == number { each.route = :dropped }
+  }
+
+  changed
+}
+
+// An added operation mills an added hole, which is the fourth dimension.
+pub fn with_keyway() -> Job {
+  var job = adding(mill, "Mill", :soft)
+  cuts: List<Cut> = [Cut { operation: mill }]
+  job.dimensions.push(Dimension { ..oil_hole(), name: "keyway", revised: size(8, 0.1, 0), cuts })
+  job
+}
+
+// An added operation hones the bore.
+pub fn with_honing(nominal: Length) -> Job {
+  var job = adding(hone, "Hone", :hard)
+  job.dimensions[1].revised = size(nominal, 0.02, 0)
+  job.dimensions[1].cuts.push(Cut { operation: hone, min_stock: 0.02, max_removal: 0.2 })
+  job
+}
+
+pub fn without_grinding(journal_size: Toleranced) -> Job {
+  var job = dropping(grind)
+  job.dimensions[0].revised = journal_size
+  job
+}
+
+// The bore is dropped, along with its pitch and its drilling.
+pub fn without_bore() -> Job {
+  var job = dropping(drill)
+  job.dimensions[1].revised = size(0, 0, 0)
+  job.dimensions[2].hole = "bore"
+  job
+}
