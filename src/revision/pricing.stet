@@ -1,4 +1,4 @@
-// Prices the work that a revision adds. Rejects never reach this module.
+// Prices the work that a revision adds or saves. Rejects never reach this module.
 
 pub module
 
@@ -10,14 +10,16 @@ import ./sorting { Verdict }
 // Parts that were good by the old drawing, and what's to become of them.
 pub data Lot { after: OperationNumber, good: Count, verdict: Verdict }
 
-// The added work at one operation. It's set up once, and then run for each of `rework_runs` and
-// `replacements`.
+// The change in work at one operation. It's set up once if any run is charged, and the saved runs
+// are taken off, so its minutes and cost may be negative.
 pub data Line {
   operation: OperationNumber,
   name: Text,
   reworked: Int,
   rework_runs: Int,  // the extra runs of all those parts together
   replacements: Int,
+  planned_runs: Int = 0,  // of an added operation
+  saved_runs: Int = 0,    // of a dropped one
   minutes: Minutes,
   cost: Euros,
 }
@@ -25,7 +27,7 @@ pub data Line {
 pub data Price {
   blanks: Int,
   blanks_cost: Euros,
-  lines: List<Line>,  // only for the operations that have added work
+  lines: List<Line>,  // only for the operations that have a charged or saved run
   minutes: Minutes,   // the added machine time, with setups
   total: Euros,
 }
@@ -37,65 +39,84 @@ pub TooLarge is Shown {
   fn text(self) -> Text { "the quantities, costs or times are too large to add up" }
 }
 
-// The blanks, the total and the time are exactly what these lots need.
+// The blanks, the total and the time are exactly what these parts need.
 pub spec fn is_price_of(
   price: Price,
   lots: [Lot],
+  unstarted: Count,
   operations: [Operation],
   blank_cost: Cost,
 ) -> Bool {
   price.blanks == lots.sum(lot => if lot.verdict is :scrap(_) { lot.good } else { 0 })
     and price.total.units
-      == blank_cost.units * price.blanks + operations.sum(each => cents_at(each, lots))
-    and price.minutes.units == operations.sum(each => time_at(each, lots))
+      == blank_cost.units * price.blanks + operations.sum(each => cents_at(each, lots, unstarted))
+    and price.minutes.units == operations.sum(each => time_at(each, lots, unstarted))
 }
 
-spec fn cents_at(operation: Operation, lots: [Lot]) -> Int {
+spec fn cents_at(operation: Operation, lots: [Lot], unstarted: Count) -> Int {
   with_setup(
     operation.setup_cost.units,
     operation.part_cost.units,
-    added_runs(operation.number, lots),
+    charged_at(operation, lots, unstarted),
+    saved_at(operation, lots, unstarted),
   )
 }
 
-spec fn time_at(operation: Operation, lots: [Lot]) -> Int {
+spec fn time_at(operation: Operation, lots: [Lot], unstarted: Count) -> Int {
   with_setup(
     operation.setup_minutes.units,
     operation.part_minutes.units,
-    added_runs(operation.number, lots),
+    charged_at(operation, lots, unstarted),
+    saved_at(operation, lots, unstarted),
   )
 }
 
-spec fn with_setup(setup: Int, each: Int, runs: Int) -> Int {
-  if runs == 0 { 0 } else { setup + each * runs }
+spec fn with_setup(setup: Int, each: Int, charged: Int, saved: Int) -> Int {
+  (if charged == 0 { 0 } else { setup }) + each * (charged - saved)
 }
 
-spec fn added_runs(number: OperationNumber, lots: [Lot]) -> Int {
-  lots.sum(lot => match lot.verdict {
+spec fn charged_at(operation: Operation, lots: [Lot], unstarted: Count) -> Int {
+  planned_at(operation, lots, unstarted) + lots.sum(lot => match lot.verdict {
     :usable => 0
-    :rework(rework) => lot.good * rules.runs_at(rework.extra_runs, number)
-    :scrap(_) => if number <= lot.after { lot.good } else { 0 }
+    :rework(rework) => lot.good * rules.runs_at(rework.extra_runs, operation.number)
+    :scrap(_) => if operation.route == :both and operation.number <= lot.after {
+      lot.good
+    } else {
+      0
+    }
   })
 }
 
-// Usable parts cost nothing, not even a setup.
+spec fn planned_at(operation: Operation, lots: [Lot], unstarted: Count) -> Int {
+  if operation.route == :added { unstarted + lots.sum(lot => lot.good) } else { 0 }
+}
+
+spec fn saved_at(operation: Operation, lots: [Lot], unstarted: Count) -> Int {
+  if operation.route != :dropped { return 0 }
+  unstarted + lots.sum(lot => if lot.after >= operation.number { 0 } else { lot.good })
+}
+
+// Usable parts cost nothing on an unchanged route, not even a setup.
 internal proof fn usable_is_free(
   price: Price,
   lots: [Lot],
+  unstarted: Count,
   operations: [Operation],
   blank_cost: Cost,
 ) {
-  require is_price_of(price, lots, operations, blank_cost)
+  require is_price_of(price, lots, unstarted, operations, blank_cost)
   require every lot in lots { lot.verdict is :usable }
+  require every operation in operations { operation.route == :both }
 
   claim price.blanks == 0 and price.total == 0 and price.minutes == 0
 
-  prove every operation in operations { added_runs(operation.number, lots) == 0 }
+  prove every operation in operations { charged_at(operation, lots, unstarted) == 0 }
 }
 
-// The lots' parts have to add up to no more than an Int holds.
-internal fn price(lots: [Lot], operations: [Operation], blank_cost: Cost) -> Price fails TooLarge {
-  claim if succeeds { is_price_of(result, lots, operations, blank_cost) }
+// The lots' parts and the unstarted ones have to add up to no more than an Int holds.
+internal fn price(lots: [Lot], unstarted: Count, operations: [Operation], blank_cost: Cost) -> Price
+    fails TooLarge {
+  claim if succeeds { is_price_of(result, lots, unstarted, operations, blank_cost) }
   claim if succeeds {
     result.total.units == result.blanks_cost.units + result.lines.sum(line => line.cost.units)
       and result.minutes.units == result.lines.sum(line => line.minutes.units)
@@ -106,7 +127,7 @@ internal fn price(lots: [Lot], operations: [Operation], blank_cost: Cost) -> Pri
 
   var lines = List<Line>(), minutes: Minutes = 0, total = blanks_cost
   for operation in operations {
-    line = line_for(operation, lots) else continue
+    line = line_for(operation, lots, unstarted) else continue
     minutes = plus(minutes, line.minutes)
     total = plus(total, line.cost)
     lines.push(line)
@@ -115,31 +136,50 @@ internal fn price(lots: [Lot], operations: [Operation], blank_cost: Cost) -> Pri
   Price { blanks, blanks_cost, lines, minutes, total }
 }
 
-// Returns none if no part needs the operation, so that there's no setup to pay for.
-fn line_for(operation: Operation, lots: [Lot]) -> Line? {
+// Returns none if no run of the operation is charged or saved.
+fn line_for(operation: Operation, lots: [Lot], unstarted: Count) -> Line? {
   claim if succeeds {
     if result is some(line) {
-      line.cost.units == cents_at(operation, lots)
-        and line.minutes.units == time_at(operation, lots)
+      line.cost.units == cents_at(operation, lots, unstarted)
+        and line.minutes.units == time_at(operation, lots, unstarted)
     } else {
-      added_runs(operation.number, lots) == 0
+      charged_at(operation, lots, unstarted) == 0 and saved_at(operation, lots, unstarted) == 0
     }
   }
 
   rework_runs = lots.sum(lot => i128(lot.good) * lot.extra_runs_at(operation.number))
-  replacements = lots.sum(lot => if lot.is_remade_at(operation.number) { lot.good } else { 0 })
-  runs = Int.of(rework_runs + replacements) else fail TooLarge {}
-  if runs == 0 { return none }
+  var replacements = 0, planned_runs = 0, saved_runs = 0
+  match operation.route {
+    :both => replacements = parts_in(lots, lot => lot.is_remade_at(operation.number))
+    :added => planned_runs = unstarted + lots.sum(lot => lot.good)
+    :dropped => saved_runs = unstarted + parts_in(lots, lot => lot.skips(operation.number))
+  }
+
+  charged = Int.of(rework_runs + replacements + planned_runs) else fail TooLarge {}
+  if charged == 0 and saved_runs == 0 { return none }
+
+  var minutes = times<Minutes>(operation.part_minutes, charged - saved_runs)
+  var cost = times<Euros>(operation.part_cost, charged - saved_runs)
+  if charged > 0 {
+    minutes = plus<Minutes>(minutes, operation.setup_minutes)
+    cost = plus<Euros>(cost, operation.setup_cost)
+  }
 
   Line {
     operation: operation.number,
     name: operation.name,
-    reworked: lots.sum(lot => if lot.extra_runs_at(operation.number) > 0 { lot.good } else { 0 }),
+    reworked: parts_in(lots, lot => lot.extra_runs_at(operation.number) > 0),
     rework_runs: Int(rework_runs),
     replacements,
-    minutes: plus<Minutes>(operation.setup_minutes, times<Minutes>(operation.part_minutes, runs)),
-    cost: plus<Euros>(operation.setup_cost, times<Euros>(operation.part_cost, runs)),
+    planned_runs,
+    saved_runs,
+    minutes,
+    cost,
   }
+}
+
+fn parts_in(lots: [Lot], is_counted: fn(Lot) -> Bool) -> Int {
+  lots.sum(lot => if is_counted(lot) { lot.good } else { 0 })
 }
 
 fn Lot.extra_runs_at(self, operation: OperationNumber) -> RunCount {
@@ -150,6 +190,9 @@ fn Lot.extra_runs_at(self, operation: OperationNumber) -> RunCount {
 fn Lot.is_remade_at(self, operation: OperationNumber) -> Bool {
   @verdict is :scrap(_) and operation <= @after
 }
+
+// A scrapped part's replacement skips a dropped operation in its place.
+fn Lot.skips(self, dropped: OperationNumber) -> Bool { @after < dropped }
 
 fn plus<D: Decimal>(a: D, b: D) -> D { a.checked_add(b) else fail TooLarge {} }
 

@@ -18,7 +18,7 @@ fn reworked(
   }
 }
 
-fn price_of(lots: [Lot]) -> Price { price(lots, samples.operations(), 7) }
+fn price_of(lots: [Lot]) -> Price { price(lots, 0, samples.operations(), 7) }
 
 test "usable parts and empty lots cost nothing, not even a setup" {
   lots = [
@@ -60,4 +60,30 @@ test "a total that can't be held is refused" {
   expect price_of([scrapped(saw, Int.max_value())]) fails TooLarge {}
   expect price_of([scrapped(saw, Int.max_value() / 700)]) fails TooLarge {}
   expect price_of([reworked(turn, 1 << 62, turn, runs: 4)]) fails TooLarge {}
+}
+
+fn usable(after: OperationNumber, good: Count) -> Lot { Lot { after, good, verdict: :usable } }
+
+test "every part gets one planned run of an added operation, and no replacement a second" {
+  lots = [usable(turn, 1), reworked(drill, 2, samples.mill, runs: 3), scrapped(inspect, 4)]
+  line = price(lots, 8, samples.with_keyway().operations, 7).lines[2]
+  expect (line.rework_runs, line.replacements, line.planned_runs, line.saved_runs) == (6, 0, 15, 0)
+  expect line.cost == 40 + 21 * 6 and line.minutes == 25 + 21 * 5
+}
+
+test "parts that haven't reached a dropped operation save a run, but not its setup" {
+  lots = [usable(turn, 1), scrapped(drill, 2), usable(grind, 4), scrapped(inspect, 8)]
+  line = price(lots, 16, samples.dropping(grind).operations, 7).lines[4]
+  expect (line.rework_runs, line.replacements, line.planned_runs, line.saved_runs) == (0, 0, 0, 19)
+  expect line.cost == -19 * 9 and line.minutes == -19 * 6
+}
+
+test "a charged run needs its setup, even if as many runs are saved" {
+  priced = price([reworked(inspect, 5, grind)], 5, samples.dropping(grind).operations, 7)
+  expect priced.total == 50 and priced.minutes == 30
+}
+
+test "planned or saved runs that cost too much to add up are refused" {
+  job = each(samples.with_keyway(), samples.dropping(grind))
+  expect price([], Int.max_value(), job.operations, 7) fails TooLarge {}
 }

@@ -30,6 +30,7 @@ pub fn rejects_are_free(job: Job, at: Size, rejects: Count) -> Bool {
 // nothing.
 pub proof fn unchanged_is_free(job: Job) {
   require every dimension in job.dimensions { rules.is_no_stricter(dimension) }
+  require every operation in job.operations { operation.route == :both }
 
   claim if revision.quote(job) returns quote {
     (every group in quote.groups { group.verdict is :usable })

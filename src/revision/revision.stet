@@ -31,6 +31,7 @@ pub data Replacements {
 pub data Quote {
   groups: List<SortedGroup>,  // in the job's order
   parts: Tally,
+  unstarted: Count = 0,  // They aren't among `parts`.
   replacements: Replacements,
   price: Price,
   needs_other_blank: List<Text>,  // the dimensions that can't be made from the planned blank
@@ -59,6 +60,8 @@ pub fn quote(job: Job) -> Quote fails Invalid | TooLarge {
       == job.groups.sum(group => group.good + group.rejects)
   }
 
+  claim if succeeds { result.unstarted == job.unstarted }
+
   // No part is kept that would need metal put back, or a step that hardening rules out, and no
   // group is scrapped that rework could save.
   claim if succeeds { drawing.added_holes(job.dimensions) returns _ }
@@ -79,11 +82,19 @@ pub fn quote(job: Job) -> Quote fails Invalid | TooLarge {
 
   // The price is that of the good parts alone.
   claim if succeeds {
-    pricing.is_price_of(result.price, good_parts(job, result), job.operations, job.blank_cost)
+    pricing.is_price_of(
+      result.price,
+      good_parts(job, result),
+      job.unstarted,
+      job.operations,
+      job.blank_cost,
+    )
   }
 
   claim if succeeds and every group in result.groups { group.verdict is :usable } {
-    result.price.total == 0 and result.price.minutes == 0
+    if every operation in job.operations { operation.route == :both } {
+      result.price.total == 0 and result.price.minutes == 0
+    }
   }
 
   claim if succeeds {
@@ -94,16 +105,17 @@ pub fn quote(job: Job) -> Quote fails Invalid | TooLarge {
 
   job.check()
 
-  // Every count below is a part of this one.
+  // Every count of parts below is at most this one.
   started = job.groups.sum(group => i128(group.good) + i128(group.rejects))
-  if started > Int.max_value() { fail TooLarge {} }
+  if started + job.unstarted > Int.max_value() { fail TooLarge {} }
 
   added_holes = drawing.added_holes(job.dimensions)
   lots = job.groups.map(group => good_lot(job, group, added_holes))
-  price = pricing.price(lots, job.operations, job.blank_cost)
+  price = pricing.price(lots, job.unstarted, job.operations, job.blank_cost)
   groups = List.filled_by(lots.size, at => with_rejects(lots[at], job.groups[at].rejects))
-  proof if every lot in lots { lot.verdict is :usable } {
-    pricing.usable_is_free(price, lots, job.operations, job.blank_cost)
+  proof if lots.all(lot => lot.verdict is :usable)
+      and job.operations.all(each => each.route == :both) {
+    pricing.usable_is_free(price, lots, job.unstarted, job.operations, job.blank_cost)
   }
 
   proof scrap_adds_up(job.groups, lots, groups)
@@ -114,6 +126,7 @@ pub fn quote(job: Job) -> Quote fails Invalid | TooLarge {
       scrap: groups.sum(group => group.parts.scrap),
     },
     groups,
+    unstarted: job.unstarted,
     replacements: Replacements {
       charged: price.blanks,
       free: job.groups.sum(group => group.rejects),

@@ -58,6 +58,12 @@ test "a job with a mistake, or too many parts to count, gets no quote" {
   expect quote(job) fails Invalid { mistake: :unknown_operation, .. }
 }
 
+test "unstarted parts aren't sorted, and cost nothing on an unchanged route" {
+  quoted = quote(Job { ..wider_bore(), unstarted: 10 })
+  expect quoted == Quote { ..quote(wider_bore()), unstarted: 10 }
+  expect quote(Job { ..samples.with_keyway(), unstarted: Int.max_value() }) fails TooLarge {}
+}
+
 test "dropping a ground bore costs nothing for parts that haven't been drilled" {
   var job = samples.shaft()
   job.dimensions[1].revised = size(0, 0, 0)
