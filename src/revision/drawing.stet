@@ -3,7 +3,7 @@
 pub module
 
 import json { Json }
-import ./routing { OperationNumber }
+import ./routing { OperationNumber, Progress }
 import ./rules
 
 // Four places, since ISO 286 has tolerances such as js6 that end in half a micrometre.
@@ -89,15 +89,17 @@ pub fn Dimension.size_left_by(self, cut: Cut) -> Range {
   }
 }
 
-// The sizes that good parts may have once they've been through operation `after`. A position has
-// none until it's cut.
-pub fn Dimension.size_after(self, after: OperationNumber) -> Range? {
+// The sizes that good parts may have once they've got this far. A position has none until it's cut.
+pub fn Dimension.size_after(self, progress: Progress) -> Range? {
   if @is_added_hole() { return Range { min: 0, max: 0 } }
-  if @cuts.last_where(cut => cut.operation <= after) is some(cut) { return @size_left_by(cut) }
+  if @cuts.last_where(cut => progress.has_had(cut.operation)) is some(cut) {
+    return @size_left_by(cut)
+  }
+
   if @kind == :position { none } else { Range { min: @blank, max: @blank } }
 }
 
-// Whether it has had all of its cuts once it's been through operation `after`.
-pub fn Dimension.is_finished(self, after: OperationNumber) -> Bool {
-  @cuts.all(cut => cut.operation <= after)
+// Whether it has had all of the old route's cuts once it's been through operation `after`.
+pub fn Dimension.is_finished(self, after: OperationNumber, added: [OperationNumber]) -> Bool {
+  @cuts.all(cut => cut.operation <= after or added.has(cut.operation))
 }

@@ -3,7 +3,7 @@
 pub module
 
 import ./drawing { Cut, Dimension, Mm, Range }
-import ./routing { ExtraRuns, Operation, OperationNumber, runs_at, with_runs }
+import ./routing { ExtraRuns, Operation, Progress, runs_at, with_runs }
 import ./rules
 
 pub table Reason   | text: Str {
@@ -27,24 +27,28 @@ internal fn need(
   size: Range?,
   operations: [Operation],
   once: [ExtraRuns],
-  after: OperationNumber,
+  progress: Progress,
 ) -> Need {
   proved require rules.has_distinct_numbers(operations) and rules.is_planned(dimension, operations)
-  proved require rules.has_one_run_each(once, operations, after)
+  proved require rules.has_one_run_each(once, operations, progress.after)
 
-  claim if result is :runs(runs) { rules.are_allowed(runs, operations, after) }
-  claim if result is :runs(runs) { not rules.is_lost(dimension, size, runs, after) }
-  claim if result is :scrap(_) { not rules.can_be_finished(dimension, size, after, [], []) }
-  claim if result is :scrap(_) { rules.is_beyond_saving(dimension, size, operations, after) }
-  claim if result is :scrap(reason) and rules.can_be_cut_soft(dimension, operations, after) {
-    reason == :too_little_metal and rules.lacks_metal(dimension, size, after)
+  claim if result is :runs(runs) { rules.are_allowed(runs, operations, progress.after) }
+  claim if result is :runs(runs) { not rules.is_lost(dimension, size, runs, progress) }
+  claim if result is :scrap(_) { not rules.can_be_finished(dimension, size, progress, [], []) }
+  claim if result is :scrap(_) {
+    rules.is_beyond_saving(dimension, size, operations, progress)
+  }
+
+  claim if result is :scrap(reason)
+      and rules.can_be_cut_soft(dimension, operations, progress.after) {
+    reason == :too_little_metal and rules.lacks_metal(dimension, size, progress)
   }
 
   claim if result is :scrap(_) and size is none {
-    rules.has_missed_a_cut(dimension, operations, after)
+    rules.has_missed_a_cut(dimension, operations, progress.after)
   }
 
-  match judge(dimension, size, once, after) {
+  match judge(dimension, size, once, progress) {
     :fits => :runs([])
     :recut(cuts) => {
       runs = one_run_of(cuts)
@@ -52,11 +56,12 @@ internal fn need(
       :runs(runs)
     }
     :scrap(reason) => {
-      if reason == :too_much_metal and bulk_runs(dimension, size, operations, after) is some(runs) {
+      if reason == :too_much_metal
+          and bulk_runs(dimension, size, operations, progress) is some(runs) {
         return :runs(runs)
       }
 
-      proof more_runs_are_no_help(dimension, size, operations, once, after)
+      proof more_runs_are_no_help(dimension, size, operations, once, progress)
       :scrap(reason)
     }
   }
@@ -68,32 +73,32 @@ fn bulk_runs(
   dimension: Dimension,
   size: Range?,
   operations: [Operation],
-  after: OperationNumber,
+  progress: Progress,
 ) -> List<ExtraRuns>? {
   proved require rules.has_distinct_numbers(operations) and rules.is_planned(dimension, operations)
-  proved require is_only_too_full(dimension, size, after)
+  proved require is_only_too_full(dimension, size, progress)
 
-  claim (result is not none) == rules.can_be_cut_soft(dimension, operations, after)
-  claim if result is some(runs) { rules.are_allowed(runs, operations, after) }
-  claim if result is some(runs) { not rules.is_lost(dimension, size, runs, after) }
+  claim (result is not none) == rules.can_be_cut_soft(dimension, operations, progress.after)
+  claim if result is some(runs) { rules.are_allowed(runs, operations, progress.after) }
+  claim if result is some(runs) { not rules.is_lost(dimension, size, runs, progress) }
 
   stock = try stock_between(dimension.kind, try size, dimension.revised.limits())
-  soft = dimension.cuts.filter(cut => routing.cuts_soft(operations, cut.operation, after))
+  soft = dimension.cuts.filter(cut => routing.cuts_soft(operations, cut.operation, progress.after))
   largest = try soft.max_by(cut => cut.max_removal else 0)
   most = try largest.max_removal
   if most == 0 { return none }
 
-  ahead = dimension.cuts.filter(cut => cut.operation > after)
-  finer = dimension.cuts.filter(cut => largest.operation < cut.operation <= after)
+  ahead = dimension.cuts.filter(cut => not progress.has_had(cut.operation))
+  finer = dimension.cuts.filter(cut => was_followed_by(largest, cut, progress))
   left = stock.excess - removable(ahead) - removable(finer)
   runs = with_runs(one_run_of(finer), largest.operation, left.units.ceil_div(most.units))
 
   prove rules.is_rising(finer)
   proof once_each_removes(finer, runs)
   spec extra = if left > 0 { [largest] + finer } else { finer }
-  prove rules.is_permitted(extra, dimension, runs, after)
+  prove rules.is_permitted(extra, dimension, runs, progress)
   prove rules.removal(extra, runs) >= left.units + removable(finer).units
-  prove rules.can_be_finished(dimension, size, after, extra, runs)
+  prove rules.can_be_finished(dimension, size, progress, extra, runs)
   runs
 }
 
@@ -105,55 +110,60 @@ fn one_run_of(cuts: [Cut]) -> List<ExtraRuns> {
   cuts.map(cut => ExtraRuns { operation: cut.operation, runs: 1 })
 }
 
-// Judges parts that have been through operation `after`. They may be anywhere in `size`, so the
-// answer holds for the worst of them. It's none for a position that hasn't been cut. Each
-// operation can have only its `allowed` extra runs.
+// The parts may be anywhere in `size`, so the answer holds for the worst of them. It's none for a
+// position that hasn't been cut. Each operation can have only its `allowed` extra runs.
 internal fn judge(
   dimension: Dimension,
   size: Range?,
   allowed: [ExtraRuns],
-  after: OperationNumber,
+  progress: Progress,
 ) -> Fit {
   proved require rules.is_rising(dimension.cuts)
 
   claim if result is not :scrap(_) { rules.needs_no_metal_back(dimension, size) }
-  claim if result is :scrap(_) { rules.is_lost(dimension, size, allowed, after) }
-  claim (result is :fits) == rules.can_be_finished(dimension, size, after, [], [])
-  claim if result is :recut(cuts) { rules.can_be_finished(dimension, size, after, cuts, allowed) }
-  claim if result is :recut(cuts) { rules.is_permitted(cuts, dimension, allowed, after) }
-  claim if result is :recut(cuts) { rules.needs_every_cut(dimension, size, after, cuts, allowed) }
+  claim if result is :scrap(_) { rules.is_lost(dimension, size, allowed, progress) }
+  claim (result is :fits) == rules.can_be_finished(dimension, size, progress, [], [])
+  claim if result is :recut(cuts) {
+    rules.can_be_finished(dimension, size, progress, cuts, allowed)
+  }
+
+  claim if result is :recut(cuts) { rules.is_permitted(cuts, dimension, allowed, progress) }
+  claim if result is :recut(cuts) {
+    rules.needs_every_cut(dimension, size, progress, cuts, allowed)
+  }
+
   claim if result is :scrap(reason) {
     match reason {
-      :too_little_metal => rules.lacks_metal(dimension, size, after)
+      :too_little_metal => rules.lacks_metal(dimension, size, progress)
       :misplaced => dimension.kind == :position and size is not none
       :hardened => any cut in dimension.cuts {
-        cut.operation <= after and rules.runs_at(allowed, cut.operation) == 0
+        cut.operation <= progress.after and rules.runs_at(allowed, cut.operation) == 0
       }
-      :too_much_metal => is_only_too_full(dimension, size, after)
+      :too_much_metal => is_only_too_full(dimension, size, progress)
     }
   }
 
-  current = size else return make_up_cuts(dimension.cuts, allowed, after)
+  current = size else return make_up_cuts(dimension.cuts, allowed, progress)
   wanted = dimension.revised.limits()
   stock = stock_between(dimension.kind, current, wanted)
     else return if current.is_within(wanted) { :fits } else { :scrap(:misplaced) }
 
-  ahead = dimension.cuts.filter(cut => cut.operation > after)
+  ahead = dimension.cuts.filter(cut => not progress.has_had(cut.operation))
   if stock.spare < stock_needed(dimension, ahead) { return :scrap(:too_little_metal) }
-  if dimension.is_added_hole() { return make_up_cuts(dimension.cuts, allowed, after) }
+  if dimension.is_added_hole() { return make_up_cuts(dimension.cuts, allowed, progress) }
   if can_remove(ahead, stock.excess) { return :fits }
 
-  options = recut_options(dimension.cuts, allowed, after)
+  options = recut_options(dimension.cuts, allowed, progress)
   left = stock.excess - removable(ahead)
   proof reach_decides(options, allowed, left)
   if options.sum(cut => reach(cut, allowed, left)) >= left {
-    extra = needed_cuts(options, allowed, after, left).reversed()
+    extra = needed_cuts(options, allowed, progress, left).reversed()
     proof reach_decides(extra, allowed, left)
     prove every at in 0..extra.size {
-      not rules.repeats_finer_cuts(extra.without(at), dimension.cuts, after)
+      not rules.repeats_finer_cuts(extra.without(at), dimension.cuts, progress)
         or not removes(extra.without(at), allowed, left)
     } by {
-      leaving_out_fails(extra, at, dimension.cuts, allowed, after, left)
+      leaving_out_fails(extra, at, dimension.cuts, allowed, progress, left)
     }
 
     return :recut(extra)
@@ -161,27 +171,30 @@ internal fn judge(
 
   // A permitted rework uses only some of the options, so it can't remove more than they all do.
   prove every extra: List<Cut> {
-    if rules.is_permitted(extra, dimension, allowed, after) { not removes(extra, allowed, left) }
+    if rules.is_permitted(extra, dimension, allowed, progress) { not removes(extra, allowed, left) }
   } by {
     fewer_remove_less(extra, options, allowed)
   }
 
-  is_blocked = dimension.cuts.any(cut => cut.operation <= after and not is_allowed(cut, allowed))
+  is_blocked =
+    dimension.cuts.any(cut => cut.operation <= progress.after and not is_allowed(cut, allowed))
   :scrap(if is_blocked { :hardened } else { :too_much_metal })
 }
 
-// An added hole, or its position, takes all of its cuts, so the parts go back for each one that
-// they've passed.
-fn make_up_cuts(cuts: [Cut], allowed: [ExtraRuns], after: OperationNumber) -> Fit {
+// An added hole, or its position, takes all of its cuts, so the parts get an extra run of each
+// operation that they've already had.
+fn make_up_cuts(cuts: [Cut], allowed: [ExtraRuns], progress: Progress) -> Fit {
   proved require rules.is_rising(cuts)
 
   claim if result is :recut(extra) {
     every at in 0..extra.size {
-      extra[at].operation <= after and cuts.has(extra[at]) and not extra.without(at).has(extra[at])
+      rules.has_had(progress, extra[at].operation)
+        and cuts.has(extra[at])
+        and not extra.without(at).has(extra[at])
     }
   }
 
-  missed = cuts.filter(cut => cut.operation <= after)
+  missed = cuts.filter(cut => progress.has_had(cut.operation))
   if missed.is_empty() { return :fits }
   if missed.all(cut => is_allowed(cut, allowed)) {
     :recut(missed.reversed())
@@ -192,42 +205,49 @@ fn make_up_cuts(cuts: [Cut], allowed: [ExtraRuns], after: OperationNumber) -> Fi
 
 // The cuts that can be run an extra time, in the order that a recut gives them up. Going back is
 // given up last, since it spares a slow finishing operation from taking off the bulk.
-fn recut_options(cuts: [Cut], allowed: [ExtraRuns], after: OperationNumber) -> List<Cut> {
+fn recut_options(cuts: [Cut], allowed: [ExtraRuns], progress: Progress) -> List<Cut> {
   proved require rules.is_rising(cuts)
 
   claim every cut in result { cuts.has(cut) and rules.runs_at(allowed, cut.operation) > 0 }
-  claim rules.has_each_once(result) and has_rougher_first(result, after)
-  claim rules.repeats_finer_cuts(result, cuts, after)
+  claim rules.has_each_once(result) and has_rougher_first(result, progress)
+  claim rules.repeats_finer_cuts(result, cuts, progress)
   claim every cut in cuts {
-    if is_repeatable(cut, cuts, allowed, after) { result.has(cut) }
+    if is_repeatable(cut, cuts, allowed, progress) { result.has(cut) }
   }
 
   // A roughing cut is no use unless the finer cuts after it can be repeated too.
-  done = cuts.filter(cut => cut.operation <= after)
+  done = cuts.filter(cut => progress.has_had(cut.operation))
   ruled_out = done.find_last_where(cut => not is_allowed(cut, allowed))
   repeatable = if ruled_out is some(at) { done[at + 1..] } else { done[..] }
-  twice = cuts.filter(cut => cut.operation > after and is_allowed(cut, allowed))
+  twice = cuts.filter(cut => not progress.has_had(cut.operation) and is_allowed(cut, allowed))
 
   prove rules.is_rising(done)
   twice.reversed() + repeatable
 }
 
+fn was_followed_by(rougher: Cut, finer: Cut, progress: Progress) -> Bool {
+  rougher.operation < finer.operation
+    and progress.has_had(rougher.operation)
+    and progress.has_had(finer.operation)
+}
+
 fn is_allowed(cut: Cut, allowed: [ExtraRuns]) -> Bool { runs_at(allowed, cut.operation) > 0 }
 
 // Leaves out each of the options, in turn, that isn't needed to take off `amount`.
-fn needed_cuts(
-  options: [Cut],
-  allowed: [ExtraRuns],
-  after: OperationNumber,
-  amount: Mm,
-) -> List<Cut> {
+fn needed_cuts(options: [Cut], allowed: [ExtraRuns], progress: Progress, amount: Mm) -> List<Cut> {
   proved require amount > 0 and reach_of(options, allowed, amount) >= amount.units
-  proved require rules.has_each_once(options) and has_rougher_first(options, after)
+  proved require rules.has_each_once(options) and has_rougher_first(options, progress)
 
   claim reach_of(result, allowed, amount) >= amount.units
   claim every cut in result { options.has(cut) }
-  claim rules.has_each_once(result) and rules.repeats_finer_cuts(result, options, after)
-  claim are_needed(result, allowed, after, amount, reach_of(result, allowed, amount) - amount.units)
+  claim rules.has_each_once(result) and rules.repeats_finer_cuts(result, options, progress)
+  claim are_needed(
+    result,
+    allowed,
+    progress,
+    amount,
+    reach_of(result, allowed, amount) - amount.units,
+  )
 
   var kept = List<Cut>(), surplus = options.sum(cut => reach(cut, allowed, amount)) - amount
   for at, cut in options {
@@ -235,9 +255,9 @@ fn needed_cuts(
       and reach_of(kept, allowed, amount) + reach_of(options[at..], allowed, amount)
         == amount.units + surplus.units
     invariant every each in kept { options[..at].has(each) }
-    invariant are_needed(kept, allowed, after, amount, surplus.units)
+    invariant are_needed(kept, allowed, progress, amount, surplus.units)
 
-    follows_rougher = kept.any(rougher => rougher.operation < cut.operation <= after)
+    follows_rougher = kept.any(rougher => was_followed_by(rougher, cut, progress))
     if follows_rougher or reach(cut, allowed, amount) > surplus {
       kept.push(cut)
     } else {
@@ -253,6 +273,24 @@ fn reach(cut: Cut, allowed: [ExtraRuns], amount: Mm) -> Mm {
   most = cut.max_removal else return amount
   total = i128(most.units) * runs_at(allowed, cut.operation)
   if total < amount.units { Mm.units(Int(total)) } else { amount }
+}
+
+// Whether the luckiest part in this range would escape, so that measuring could pick it out. That's
+// the one nearest to having just the metal that the cuts ahead need.
+internal fn can_save_some(
+  dimension: Dimension,
+  sizes: Range?,
+  allowed: [ExtraRuns],
+  progress: Progress,
+) -> Bool {
+  proved require rules.is_rising(dimension.cuts)
+
+  size = sizes else return false
+  wanted = dimension.revised.limits()
+  stock = stock_needed(dimension, dimension.cuts.filter(cut => not progress.has_had(cut.operation)))
+  ideal = if dimension.kind == :inner { wanted.max - stock } else { wanted.min + stock }
+  nearest = ideal.clamp(size.min, size.max)
+  judge(dimension, Range { min: nearest, max: nearest }, allowed, progress) is not :scrap(_)
 }
 
 // Whether the planned blank and cuts can make the new drawing, as they have to for a replacement.
@@ -298,23 +336,23 @@ spec fn removes(cuts: [Cut], allowed: [ExtraRuns], amount: Mm) -> Bool {
 }
 
 // The parts have all the metal that they need, and only the cuts' limits are in the way.
-spec fn is_only_too_full(dimension: Dimension, size: Range?, after: Int) -> Bool {
+spec fn is_only_too_full(dimension: Dimension, size: Range?, progress: Progress) -> Bool {
   size is not none
     and dimension.kind != :position
     and not rules.is_added_hole(dimension)
-    and not rules.lacks_metal(dimension, size, after)
+    and not rules.lacks_metal(dimension, size, progress)
     and every cut in dimension.cuts { cut.max_removal is not none }
 }
 
-spec fn is_repeatable(cut: Cut, cuts: [Cut], allowed: [ExtraRuns], after: Int) -> Bool {
+spec fn is_repeatable(cut: Cut, cuts: [Cut], allowed: [ExtraRuns], progress: Progress) -> Bool {
   rules.runs_at(allowed, cut.operation) > 0 and every finer in cuts {
-    if cut.operation < finer.operation <= after { rules.runs_at(allowed, finer.operation) > 0 }
+    if rules.was_followed_by(cut, finer, progress) { rules.runs_at(allowed, finer.operation) > 0 }
   }
 }
 
-spec fn has_rougher_first(cuts: [Cut], after: Int) -> Bool {
+spec fn has_rougher_first(cuts: [Cut], progress: Progress) -> Bool {
   every i in 0..cuts.size {
-    every j in 0..i { not (cuts[i].operation < cuts[j].operation <= after) }
+    every j in 0..i { not rules.was_followed_by(cuts[i], cuts[j], progress) }
   }
 }
 
@@ -326,13 +364,13 @@ spec fn reach_of(cuts: [Cut], allowed: [ExtraRuns], amount: Mm) -> Int {
 spec fn are_needed(
   cuts: [Cut],
   allowed: [ExtraRuns],
-  after: Int,
+  progress: Progress,
   amount: Mm,
   surplus: Int,
 ) -> Bool {
   every cut in cuts {
     reach(cut, allowed, amount).units > surplus
-      or any rougher in cuts { rougher.operation < cut.operation <= after }
+      or any rougher in cuts { rules.was_followed_by(rougher, cut, progress) }
   }
 }
 
@@ -361,13 +399,19 @@ proof fn leaving_out_fails(
   at: Int,
   cuts: [Cut],
   allowed: [ExtraRuns],
-  after: Int,
+  progress: Progress,
   amount: Mm,
 ) {
   require amount > 0 and 0 <= at < extra.size and cuts.has(extra[at]) and rules.has_each_once(extra)
-  require are_needed(extra, allowed, after, amount, reach_of(extra, allowed, amount) - amount.units)
+  require are_needed(
+    extra,
+    allowed,
+    progress,
+    amount,
+    reach_of(extra, allowed, amount) - amount.units,
+  )
 
-  claim not rules.repeats_finer_cuts(extra.without(at), cuts, after)
+  claim not rules.repeats_finer_cuts(extra.without(at), cuts, progress)
     or not removes(extra.without(at), allowed, amount)
 
   reach_decides(extra.without(at), allowed, amount)
@@ -393,7 +437,7 @@ internal proof fn still_lost(
   size: Range?,
   many: [ExtraRuns],
   fewer: [ExtraRuns],
-  after: Int,
+  progress: Progress,
 ) {
   require every cut in dimension.cuts {
     rules.runs_at(fewer, cut.operation) <= rules.runs_at(many, cut.operation)
@@ -401,8 +445,8 @@ internal proof fn still_lost(
         and (cut.max_removal == 0 or dimension.kind == :position))
   }
 
-  claim if rules.is_lost(dimension, size, many, after) {
-    rules.is_lost(dimension, size, fewer, after)
+  claim if rules.is_lost(dimension, size, many, progress) {
+    rules.is_lost(dimension, size, fewer, progress)
   }
 }
 
@@ -412,23 +456,23 @@ proof fn more_runs_are_no_help(
   size: Range?,
   operations: [Operation],
   once: [ExtraRuns],
-  after: Int,
+  progress: Progress,
 ) {
   require rules.is_planned(dimension, operations)
-    and rules.has_one_run_each(once, operations, after)
-  require rules.is_lost(dimension, size, once, after)
-  require rules.lacks_metal(dimension, size, after)
-    or not rules.can_be_cut_soft(dimension, operations, after)
+    and rules.has_one_run_each(once, operations, progress.after)
+  require rules.is_lost(dimension, size, once, progress)
+  require rules.lacks_metal(dimension, size, progress)
+    or not rules.can_be_cut_soft(dimension, operations, progress.after)
 
-  claim rules.is_beyond_saving(dimension, size, operations, after)
+  claim rules.is_beyond_saving(dimension, size, operations, progress)
 
-  if not rules.lacks_metal(dimension, size, after) {
+  if not rules.lacks_metal(dimension, size, progress) {
     prove every allowed: List<ExtraRuns> {
-      if rules.are_allowed(allowed, operations, after) {
-        rules.is_lost(dimension, size, allowed, after)
+      if rules.are_allowed(allowed, operations, progress.after) {
+        rules.is_lost(dimension, size, allowed, progress)
       }
     } by {
-      still_lost(dimension, size, once, allowed, after)
+      still_lost(dimension, size, once, allowed, progress)
     }
   }
 }

@@ -1,9 +1,9 @@
-import ./samples { bore, drill, grind, harden, inspect, journal, pitch, saw, size, turn }
+import ./samples { bore, drill, grind, harden, inspect, journal, past, pitch, saw, size, turn }
 
 // Says what becomes of good parts after an operation, as in "recut [20]".
-fn outcome(dimension: Dimension, after: OperationNumber) -> Text {
-  current = dimension.size_after(after) else panic("the tests only judge what has a size")
-  match judge(dimension, current, routing.one_run_each(samples.operations(), after), after) {
+fn outcome(dimension: Dimension, after: routing.OperationNumber) -> Text {
+  current = dimension.size_after(past(after)) else panic("the tests only judge what has a size")
+  match judge(dimension, current, routing.one_run_each(samples.operations(), after), past(after)) {
     :fits => "fits"
     :recut(cuts) => "recut {cuts.map(cut => cut.operation)}"
     :scrap(reason) => "{reason.name}"
@@ -64,10 +64,10 @@ test "a soft part goes back as far as it has to, and through every finer cut" {
   unhardened = samples.operations().filter(operation => operation.kind != :harden)
   soft = routing.one_run_each(unhardened, grind)
   ground = samples.range(39.984, 40)
-  expect judge(dimension, ground, soft, grind) == :recut(dimension.cuts.reversed())
+  expect judge(dimension, ground, soft, past(grind)) == :recut(dimension.cuts.reversed())
 
   dimension.revised = size(34.4, 0, -0.016)
-  expect judge(dimension, ground, soft, grind) == :scrap(:too_much_metal)
+  expect judge(dimension, ground, soft, past(grind)) == :scrap(:too_much_metal)
 }
 
 test "going back is left out when it isn't enough, and a cut that's ahead can do it all" {
@@ -86,14 +86,14 @@ test "going back is left out when it isn't enough, and a cut that's ahead can do
 test "a cut takes off its limit in each of the runs that it's allowed" {
   var dimension = h6(29.8)
   dimension.cuts[0].max_removal = 5
-  turned = dimension.size_after(turn)
+  turned = dimension.size_after(past(turn))
   expect judge(
     dimension,
     turned,
     [ExtraRuns { operation: turn, runs: each(2, Int.max_value()) }],
-    turn,
+    past(turn),
   ) == :recut([dimension.cuts[0]])
 
   dimension.revised.nominal = 29.7999
-  expect judge(dimension, turned, [ExtraRuns { operation: turn, runs: 2 }], turn) is :scrap(_)
+  expect judge(dimension, turned, [ExtraRuns { operation: turn, runs: 2 }], past(turn)) is :scrap(_)
 }

@@ -74,13 +74,13 @@ pub spec fn is_consistent(job: Job) -> Bool {
         and not dimension.cuts.is_empty()
         and rules.makes_planned_size(rules.as_planned(dimension, job.operations))
     })
-    and every group in job.groups { has_good_sizes(group, job.dimensions) }
+    and every group in job.groups { has_good_sizes(group, job) }
 }
 
-spec fn has_good_sizes(group: Group, dimensions: [Dimension]) -> Bool {
-  every dimension in dimensions {
+spec fn has_good_sizes(group: Group, job: Job) -> Bool {
+  every dimension in job.dimensions {
     if group.measured.get(dimension.name) is some(size) {
-      rules.is_good_size(size, dimension, group.after)
+      rules.is_good_size(size, dimension, job.operations, group.after)
     }
   }
 }
@@ -270,20 +270,27 @@ fn check_route(
 fn Job.check_group(self, group: Group, place: Str) {
   proved require rules.has_distinct_names(@dimensions)
 
-  claim if succeeds { has_good_sizes(group, @dimensions) }
+  claim if succeeds { has_good_sizes(group, self) }
 
   last = @operations.first_where(operation => operation.number == group.after)
     else fail Invalid { place, mistake: :unknown_operation }
   if last.route == :added { fail Invalid { place, mistake: :after_added } }
 
+  added = routing.numbers_with(:added, @operations)
   for name, size in group.measured {
-    mistake = @measurement_mistake(name, size, group.after) else continue
+    mistake = @measurement_mistake(name, size, group.after, added) else continue
     fail Invalid { place: "{place}, measured {name}", mistake }
   }
 }
 
-fn Job.measurement_mistake(self, name: Str, size: Range, after: OperationNumber) -> Mistake? {
+fn Job.measurement_mistake(
+  self,
+  name: Str,
+  size: Range,
+  after: OperationNumber,
+  added: [OperationNumber],
+) -> Mistake? {
   dimension = @dimensions.first_where(each => each.name == name) else return :unknown_dimension
-  if not dimension.is_finished(after) { return :measured_early }
+  if not dimension.is_finished(after, added) { return :measured_early }
   if size.is_within(dimension.before.limits()) { none } else { :measured_reject }
 }

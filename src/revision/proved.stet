@@ -43,13 +43,17 @@ pub proof fn unchanged_is_free(job: Job) {
     prove every group in job.groups {
       every dimension in job.dimensions {
         sorting.fits_as_planned(dimension, Stage {
-          after: group.after,
+          progress: rules.progress_after(job.operations, group.after),
           measured: group.measured,
           added_holes,
         })
       }
     } by {
-      still_fits(dimension, Stage { after: group.after, measured: group.measured, added_holes })
+      still_fits(dimension, Stage {
+        progress: rules.progress_after(job.operations, group.after),
+        measured: group.measured,
+        added_holes,
+      })
     }
   }
 }
@@ -61,11 +65,21 @@ pub proof fn new_position_is_cut(job: Job, group: Group, at: Size, position: Dim
   require rules.locates_added_hole(position, job.dimensions)
 
   claim if revision.quote(job) returns quote {
-    sorting.makes_every_cut(quote.groups[at].verdict, position, job.operations, group.after)
+    sorting.makes_every_cut(
+      quote.groups[at].verdict,
+      position,
+      job.operations,
+      rules.progress_after(job.operations, group.after),
+    )
   }
 
   if revision.quote(job) returns quote and drawing.added_holes(job.dimensions) returns added_holes {
-    stage = Stage { after: group.after, measured: group.measured, added_holes }
+    stage = Stage {
+      progress: rules.progress_after(job.operations, group.after),
+      measured: group.measured,
+      added_holes,
+    }
+
     sorting.uncut_position_is_cut(
       quote.groups[at].verdict,
       position,
@@ -80,7 +94,9 @@ pub proof fn new_position_is_cut(job: Job, group: Group, at: Size, position: Dim
 pub proof fn cut_position_stays(job: Job, group: Group, at: Size, position: Dimension) {
   require at < job.groups.size and identical(job.groups[at], group) and job.dimensions.has(position)
   require position.kind == :position and not rules.locates_added_hole(position, job.dimensions)
-  require any cut in position.cuts { cut.operation <= group.after }
+  require any cut in position.cuts {
+    cut.operation <= group.after and not rules.has_route(cut.operation, :added, job.operations)
+  }
 
   spec size = group.measured.get(position.name) else position.before.limits()
   claim if revision.quote(job) returns quote {
@@ -88,7 +104,12 @@ pub proof fn cut_position_stays(job: Job, group: Group, at: Size, position: Dime
   }
 
   if revision.quote(job) returns quote and drawing.added_holes(job.dimensions) returns added_holes {
-    stage = Stage { after: group.after, measured: group.measured, added_holes }
+    stage = Stage {
+      progress: rules.progress_after(job.operations, group.after),
+      measured: group.measured,
+      added_holes,
+    }
+
     prove stage.size_of(position) == size
     prove quote.groups[at].verdict is :scrap(_) or rules.needs_no_metal_back(position, size)
   }
@@ -96,22 +117,22 @@ pub proof fn cut_position_stays(job: Job, group: Group, at: Size, position: Dime
 
 // At any stage, the cuts ahead still reach a tolerance that includes the old one.
 proof fn still_fits(dimension: Dimension, stage: Stage) {
-  require rules.is_no_stricter(dimension)
+  require rules.is_no_stricter(dimension) and stage.progress.missed.is_empty()
   require if dimension.hole is some(hole) { not stage.added_holes.has(hole) }
   require rules.is_rising(dimension.cuts) and rules.makes_planned_size(dimension)
   require if stage.measured.get(dimension.name) is some(size) {
-    rules.is_good_size(size, dimension, stage.after)
+    rules.is_good_size(size, dimension, [], stage.progress.after)
   }
 
   claim sorting.fits_as_planned(dimension, stage)
 
   cuts = dimension.cuts
-  next = cuts.find_where(cut => cut.operation > stage.after) else cuts.size
-  filter_join(cuts[..next], cuts[next..], cut => cut.operation > stage.after)
-  filter_none(cuts[..next], cut => cut.operation > stage.after)
-  filter_all(cuts[next..], cut => cut.operation > stage.after)
-  prove cuts.filter(cut => cut.operation > stage.after) == cuts[next..]
-  prove cuts.last_where(cut => cut.operation <= stage.after) == cuts.get(next - 1)
+  next = cuts.find_where(cut => cut.operation > stage.progress.after) else cuts.size
+  filter_join(cuts[..next], cuts[next..], cut => cut.operation > stage.progress.after)
+  filter_none(cuts[..next], cut => cut.operation > stage.progress.after)
+  filter_all(cuts[next..], cut => cut.operation > stage.progress.after)
+  prove cuts.filter(cut => cut.operation > stage.progress.after) == cuts[next..]
+  prove cuts.last_where(cut => cut.operation <= stage.progress.after) == cuts.get(next - 1)
   if dimension.kind != :position { rest_takes_the_stock(dimension, next) }
 }
 

@@ -73,7 +73,7 @@ pub fn quote(job: Job) -> Quote fails Invalid | TooLarge {
   claim if succeeds {
     every at, group in job.groups {
       result.groups[at].verdict == sorting.decide(job.dimensions, job.operations, Stage {
-        after: group.after,
+        progress: rules.progress_after(job.operations, group.after),
         measured: group.measured,
         added_holes: drawing.added_holes(job.dimensions),
       })
@@ -142,7 +142,8 @@ fn good_lot(job: Job, group: Group, added_holes: Set<Text>) -> Lot {
   proved require rules.has_distinct_numbers(job.operations)
   proved require every dimension in job.dimensions { rules.is_planned(dimension, job.operations) }
 
-  stage = Stage { after: group.after, measured: group.measured, added_holes }
+  progress = routing.progress_after(job.operations, group.after)
+  stage = Stage { progress, measured: group.measured, added_holes }
   verdict = sorting.decide(job.dimensions, job.operations, stage)
   Lot { after: group.after, good: group.good, verdict }
 }
@@ -168,7 +169,7 @@ spec fn is_counted_once(group: Group, sorted: SortedGroup) -> Bool {
 
 spec fn is_sound(job: Job, group: Group, added_holes: Set<Text>, verdict: Verdict) -> Bool {
   sorting.is_sound(verdict, job.dimensions, job.operations, Stage {
-    after: group.after,
+    progress: rules.progress_after(job.operations, group.after),
     measured: group.measured,
     added_holes,
   })

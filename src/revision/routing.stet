@@ -43,6 +43,24 @@ internal fn numbers_with(route: Route, operations: [Operation]) -> List<Operatio
   operations.filter(operation => operation.route == route).map(operation => operation.number)
 }
 
+// How far a group's parts have got. They've had each operation up to `after`, apart from the added
+// ones, which they've `missed`.
+pub data Progress { after: OperationNumber, missed: List<OperationNumber> = [] }
+
+pub fn progress_after(operations: [Operation], after: OperationNumber) -> Progress {
+  claim result == rules.progress_after(operations, after)
+
+  missed = operations.filter(operation => operation.route == :added and operation.number <= after)
+  Progress { after, missed: missed.map(operation => operation.number) }
+}
+
+// Any other operation counts as ahead of the parts, even if they have to go back for it.
+pub fn Progress.has_had(self, number: OperationNumber) -> Bool {
+  claim result == rules.has_had(self, number)
+
+  number <= @after and not @missed.has(number)
+}
+
 pub type RunCount = Int where it >= 0
 
 // How many extra runs of an operation each part gets.

@@ -2,7 +2,7 @@
 // that one slip can't change both.
 
 import ./drawing { Cut, Dimension, Range, Toleranced }
-import ./routing { ExtraRuns, Operation, Route }
+import ./routing { ExtraRuns, Operation, OperationNumber, Progress, Route }
 
 // Lengths are counted here in the units of Mm's last place.
 spec fn smallest(size: Toleranced) -> Int { size.nominal.units + size.lower.units }
@@ -33,9 +33,31 @@ pub spec fn without(route: Route, dimension: Dimension, operations: [Operation])
   Dimension { ..dimension, cuts }
 }
 
+pub spec fn progress_after(operations: [Operation], after: OperationNumber) -> Progress {
+  claim result.after == after
+  claim every number: OperationNumber {
+    result.missed.has(number) == (number <= after and has_route(number, :added, operations))
+  }
+
+  missed = operations.filter(operation => operation.route == :added and operation.number <= after)
+  Progress { after, missed: missed.map(operation => operation.number) }
+}
+
+// An operation that the parts haven't had is ahead of them, wherever its place is.
+pub spec fn has_had(progress: Progress, number: OperationNumber) -> Bool {
+  number <= progress.after and not progress.missed.has(number)
+}
+
+// The parts have had both of these cuts, in this order.
+pub spec fn was_followed_by(rougher: Cut, finer: Cut, progress: Progress) -> Bool {
+  rougher.operation < finer.operation
+    and has_had(progress, rougher.operation)
+    and has_had(progress, finer.operation)
+}
+
 // Each of its cuts is still ahead, or is run again.
-pub spec fn gets_every_cut(dimension: Dimension, after: Int, extra: [Cut]) -> Bool {
-  every cut in dimension.cuts { cut.operation > after or extra.has(cut) }
+pub spec fn gets_every_cut(dimension: Dimension, progress: Progress, extra: [Cut]) -> Bool {
+  every cut in dimension.cuts { not has_had(progress, cut.operation) or extra.has(cut) }
 }
 
 // The size that a dimension's cuts were planned for. An added hole's are for the new drawing.
@@ -49,12 +71,12 @@ pub spec fn as_planned(dimension: Dimension, operations: [Operation]) -> Dimensi
 }
 
 // Unmeasured parts are the size that their latest cut left, or else that of the blank.
-pub spec fn is_size_after(size: Range?, dimension: Dimension, after: Int) -> Bool {
+pub spec fn is_size_after(size: Range?, dimension: Dimension, progress: Progress) -> Bool {
   if is_added_hole(dimension) {
     return size is some(solid) and solid.min == 0 and solid.max == 0
   }
 
-  cut = dimension.cuts.last_where(each => each.operation <= after) else {
+  cut = dimension.cuts.last_where(each => has_had(progress, each.operation)) else {
     if dimension.kind == :position { return size is none }
     return size is some(blank) and blank.min == dimension.blank and blank.max == dimension.blank
   }
@@ -82,19 +104,18 @@ pub spec fn needs_no_metal_back(dimension: Dimension, sizes: Range?) -> Bool {
   }
 }
 
-// Every part in `sizes` can be brought within the new tolerance by the cuts that come after
-// operation `after`, and the `allowed` runs of each in `extra`. A position that hasn't been cut has
-// no size.
+// Every part in `sizes` can be brought within the new tolerance by the cuts ahead, and the
+// `allowed` runs of each in `extra`. A position that hasn't been cut has no size.
 pub spec fn can_be_finished(
   dimension: Dimension,
   sizes: Range?,
-  after: Int,
+  progress: Progress,
   extra: [Cut],
   allowed: [ExtraRuns],
 ) -> Bool {
-  size = sizes else return gets_every_cut(dimension, after, extra)
-  ahead = dimension.cuts.filter(cut => cut.operation > after)
-  least = least_removal(dimension, after)
+  size = sizes else return gets_every_cut(dimension, progress, extra)
+  ahead = dimension.cuts.filter(cut => not has_had(progress, cut.operation))
+  least = least_removal(dimension, progress)
   most = ahead.sum(cut => cut.max_removal else 0).units + removal(extra, allowed)
   has_no_limit =
     ahead.any(cut => cut.max_removal is none) or extra.any(cut => cut.max_removal is none)
@@ -103,7 +124,7 @@ pub spec fn can_be_finished(
 
   // No part has had any of an added hole's cuts, and it takes them all.
   if is_added_hole(dimension) {
-    return size.max.units + least <= high and gets_every_cut(dimension, after, extra)
+    return size.max.units + least <= high and gets_every_cut(dimension, progress, extra)
   }
 
   match dimension.kind {
@@ -114,18 +135,18 @@ pub spec fn can_be_finished(
 }
 
 // What the cuts ahead have to take off to clean up.
-spec fn least_removal(dimension: Dimension, after: Int) -> Int {
+spec fn least_removal(dimension: Dimension, progress: Progress) -> Int {
   is_dropped_hole = dimension.kind == :inner and largest(dimension.revised) == 0
-  ahead = dimension.cuts.filter(cut => cut.operation > after)
+  ahead = dimension.cuts.filter(cut => not has_had(progress, cut.operation))
   if is_dropped_hole { 0 } else { ahead.sum(cut => cut.min_stock).units }
 }
 
 // The leanest part has too little metal for the new drawing, once the cuts ahead have cleaned up.
-pub spec fn lacks_metal(dimension: Dimension, sizes: Range?, after: Int) -> Bool {
+pub spec fn lacks_metal(dimension: Dimension, sizes: Range?, progress: Progress) -> Bool {
   size = sizes else return false
   match dimension.kind {
-    :outer => size.min.units - least_removal(dimension, after) < smallest(dimension.revised)
-    :inner => size.max.units + least_removal(dimension, after) > largest(dimension.revised)
+    :outer => size.min.units - least_removal(dimension, progress) < smallest(dimension.revised)
+    :inner => size.max.units + least_removal(dimension, progress) > largest(dimension.revised)
     :position => false
   }
 }
@@ -241,28 +262,33 @@ pub spec fn is_permitted(
   extra: [Cut],
   dimension: Dimension,
   allowed: [ExtraRuns],
-  after: Int,
+  progress: Progress,
 ) -> Bool {
   (every cut in extra {
     dimension.cuts.has(cut) and runs_at(allowed, cut.operation) > 0
   })
     and has_each_once(extra)
-    and repeats_finer_cuts(extra, dimension.cuts, after)
+    and repeats_finer_cuts(extra, dimension.cuts, progress)
 }
 
-pub spec fn repeats_finer_cuts(extra: [Cut], cuts: [Cut], after: Int) -> Bool {
+pub spec fn repeats_finer_cuts(extra: [Cut], cuts: [Cut], progress: Progress) -> Bool {
   every rougher in extra {
     every finer in cuts {
-      if rougher.operation < finer.operation <= after { extra.has(finer) }
+      if was_followed_by(rougher, finer, progress) { extra.has(finer) }
     }
   }
 }
 
 // No list of extra cuts that the shop may run would finish every part in `size`.
-pub spec fn is_lost(dimension: Dimension, size: Range?, allowed: [ExtraRuns], after: Int) -> Bool {
+pub spec fn is_lost(
+  dimension: Dimension,
+  size: Range?,
+  allowed: [ExtraRuns],
+  progress: Progress,
+) -> Bool {
   every extra: List<Cut> {
-    if is_permitted(extra, dimension, allowed, after) {
-      not can_be_finished(dimension, size, after, extra, allowed)
+    if is_permitted(extra, dimension, allowed, progress) {
+      not can_be_finished(dimension, size, progress, extra, allowed)
     }
   }
 }
@@ -272,10 +298,12 @@ pub spec fn is_beyond_saving(
   dimension: Dimension,
   size: Range?,
   operations: [Operation],
-  after: Int,
+  progress: Progress,
 ) -> Bool {
   every allowed: List<ExtraRuns> {
-    if are_allowed(allowed, operations, after) { is_lost(dimension, size, allowed, after) }
+    if are_allowed(allowed, operations, progress.after) {
+      is_lost(dimension, size, allowed, progress)
+    }
   }
 }
 
@@ -283,13 +311,13 @@ pub spec fn is_beyond_saving(
 pub spec fn needs_every_cut(
   dimension: Dimension,
   size: Range?,
-  after: Int,
+  progress: Progress,
   extra: [Cut],
   allowed: [ExtraRuns],
 ) -> Bool {
   every at in 0..extra.size {
-    not repeats_finer_cuts(extra.without(at), dimension.cuts, after)
-      or not can_be_finished(dimension, size, after, extra.without(at), allowed)
+    not repeats_finer_cuts(extra.without(at), dimension.cuts, progress)
+      or not can_be_finished(dimension, size, progress, extra.without(at), allowed)
   }
 }
 
@@ -332,11 +360,19 @@ pub spec fn most_stock(dimension: Dimension, at: Int) -> Int {
   }
 }
 
-// Good parts can only be measured once they're finished, and are then within the old tolerance.
-pub spec fn is_good_size(size: Range, dimension: Dimension, after: Int) -> Bool {
+// Good parts can only be measured once the old route has finished them, and are then within the old
+// tolerance.
+pub spec fn is_good_size(
+  size: Range,
+  dimension: Dimension,
+  operations: [Operation],
+  after: Int,
+) -> Bool {
   smallest(dimension.before) <= size.min.units
     and size.max.units <= largest(dimension.before)
-    and every cut in dimension.cuts { cut.operation <= after }
+    and every cut in dimension.cuts {
+      cut.operation <= after or has_route(cut.operation, :added, operations)
+    }
 }
 
 pub spec fn has_distinct_names(dimensions: [Dimension]) -> Bool {

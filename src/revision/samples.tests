@@ -2,7 +2,7 @@
 
 import ./drawing { Cut, Deviation, Dimension, Length, Mm, Range, Toleranced }
 import ./job { Group, Job }
-import ./routing { Cost, Operation, OperationNumber, Process, Time }
+import ./routing { Cost, Operation, OperationNumber, Process, Progress, Time }
 
 pub const saw = 10
 pub const turn = 20
@@ -33,6 +33,8 @@ fn operation(
 ) -> Operation {
   Operation { number, name, kind, part_cost, part_minutes, setup_cost, setup_minutes }
 }
+
+pub fn past(after: OperationNumber) -> Progress { Progress { after } }
 
 pub fn size(nominal: Length, upper: Deviation, lower: Deviation) -> Toleranced {
   Toleranced { nominal, upper, lower }

@@ -5,13 +5,13 @@ pub module
 import json { Json }
 import ./drawing { Cut, Dimension, Range }
 import ./fit { Fit, Reason }
-import ./routing { ExtraRuns, Operation, OperationNumber, runs_at, with_runs }
+import ./routing { ExtraRuns, Operation, OperationNumber, Progress, runs_at, with_runs }
 import ./rules
 
 // Where a group is, and what's known about its sizes. It has no counts, as they mustn't affect
 // the verdict.
 pub data Stage {
-  after: OperationNumber,
+  progress: Progress,
   measured: read Map<Text, Range>,
   added_holes: read Set<Text>,  // the names of the holes that no started part has
 }
@@ -53,15 +53,17 @@ pub spec fn is_sound(
       and are_real(scrap.faults, dimensions, operations, stage)
     :rework(rework) => has_the_metal
       and not fits
-      and (every number in rework.operations { rules.is_allowed(number, operations, stage.after) })
+      and (every number in rework.operations {
+        rules.is_allowed(number, operations, stage.progress.after)
+      })
       and rework.extra_runs.map(each => each.operation) == rework.operations
       and (every each in rework.extra_runs { each.runs > 0 })
-      and rules.are_allowed(rework.extra_runs, operations, stage.after)
+      and rules.are_allowed(rework.extra_runs, operations, stage.progress.after)
       and mends_each(rework.recuts, dimensions, rework.extra_runs, stage)
       and needs_every_run(rework, dimensions, stage)
       and runs_every_cut(rework.operations, rework.recuts)
-      and repeats_undone_steps(rework.operations, rework.recuts, operations, stage.after)
-      and runs_nothing_else(rework.operations, rework.recuts, operations, stage.after)
+      and repeats_undone_steps(rework.operations, rework.recuts, operations, stage.progress.after)
+      and runs_nothing_else(rework.operations, rework.recuts, operations, stage.progress.after)
   }
 }
 
@@ -70,15 +72,15 @@ pub spec fn makes_every_cut(
   verdict: Verdict,
   dimension: Dimension,
   operations: [Operation],
-  after: Int,
+  progress: Progress,
 ) -> Bool {
   match verdict {
-    :usable => rules.gets_every_cut(dimension, after, [])
+    :usable => rules.gets_every_cut(dimension, progress, [])
     :rework(rework) => every cut in dimension.cuts {
-      cut.operation > after or rework.operations.has(cut.operation)
+      not rules.has_had(progress, cut.operation) or rework.operations.has(cut.operation)
     }
     :scrap(scrap) => if scrap.faults.any(fault => fault.misfit.dimension == dimension.name) {
-      rules.has_missed_a_cut(dimension, operations, after)
+      rules.has_missed_a_cut(dimension, operations, progress.after)
     } else {
       true
     }
@@ -90,7 +92,7 @@ spec fn has_its_metal(dimension: Dimension, stage: Stage) -> Bool {
 }
 
 pub spec fn fits_as_planned(dimension: Dimension, stage: Stage) -> Bool {
-  rules.can_be_finished(dimension, stage.size_of(dimension), stage.after, [], [])
+  rules.can_be_finished(dimension, stage.size_of(dimension), stage.progress, [], [])
 }
 
 // Each fault names a dimension that no rework could save.
@@ -120,9 +122,9 @@ spec fn is_real(
 
   size = stage.size_of(dimension)
   is_beyond_saving(dimension, operations, stage)
-    and (size is not none or rules.has_missed_a_cut(dimension, operations, stage.after))
-    and if rules.can_be_cut_soft(dimension, operations, stage.after) {
-      reason == :too_little_metal and rules.lacks_metal(dimension, size, stage.after)
+    and (size is not none or rules.has_missed_a_cut(dimension, operations, stage.progress.after))
+    and if rules.can_be_cut_soft(dimension, operations, stage.progress.after) {
+      reason == :too_little_metal and rules.lacks_metal(dimension, size, stage.progress)
     } else {
       true
     }
@@ -131,13 +133,13 @@ spec fn is_real(
 spec fn is_beyond_saving(dimension: Dimension, operations: [Operation], stage: Stage) -> Bool {
   opaque
 
-  rules.is_beyond_saving(dimension, stage.size_of(dimension), operations, stage.after)
+  rules.is_beyond_saving(dimension, stage.size_of(dimension), operations, stage.progress)
 }
 
 spec fn is_lost(dimension: Dimension, allowed: [ExtraRuns], stage: Stage) -> Bool {
   opaque
 
-  rules.is_lost(dimension, stage.size_of(dimension), allowed, stage.after)
+  rules.is_lost(dimension, stage.size_of(dimension), allowed, stage.progress)
 }
 
 // There's one recut for each dimension that doesn't fit, and no other.
@@ -157,9 +159,9 @@ spec fn mends(recut: Recut, dimension: Dimension, allowed: [ExtraRuns], stage: S
 
   size = stage.size_of(dimension)
   recut.misfit.dimension == dimension.name
-    and rules.can_be_finished(dimension, size, stage.after, recut.cuts, allowed)
-    and rules.is_permitted(recut.cuts, dimension, allowed, stage.after)
-    and rules.needs_every_cut(dimension, size, stage.after, recut.cuts, allowed)
+    and rules.can_be_finished(dimension, size, stage.progress, recut.cuts, allowed)
+    and rules.is_permitted(recut.cuts, dimension, allowed, stage.progress)
+    and rules.needs_every_cut(dimension, size, stage.progress, recut.cuts, allowed)
 }
 
 spec fn needs_every_run(rework: Rework, dimensions: [Dimension], stage: Stage) -> Bool {
@@ -256,14 +258,14 @@ internal fn decide(dimensions: [Dimension], operations: [Operation], stage: Stag
 
   claim is_sound(result, dimensions, operations, stage)
 
-  once = routing.one_run_each(operations, stage.after)
+  once = routing.one_run_each(operations, stage.progress.after)
   preferred = preferred_runs(dimensions, operations, once, stage)
     else return :scrap(scrap_of(dimensions, operations, once, stage))
   needed = with_fewer_runs(preferred, dimensions, operations, stage)
   recuts = recuts_by(needed, dimensions, stage)
   if recuts.is_empty() { return :usable }
 
-  rework = rework_of(recuts, needed, operations, stage.after)
+  rework = rework_of(recuts, needed, operations, stage.progress.after)
   proof still_mends_each(rework.recuts, dimensions, needed, rework.extra_runs, stage)
   proof still_needed(
     operations.map(each => each.number),
@@ -285,10 +287,10 @@ fn preferred_runs(
 ) -> List<ExtraRuns>? {
   proved require rules.has_distinct_numbers(operations)
   proved require every dimension in dimensions { rules.is_planned(dimension, operations) }
-  proved require rules.has_one_run_each(once, operations, stage.after)
+  proved require rules.has_one_run_each(once, operations, stage.progress.after)
 
   claim if result is some(runs) {
-    rules.are_allowed(runs, operations, stage.after) and saves_all(runs, dimensions, stage)
+    rules.are_allowed(runs, operations, stage.progress.after) and saves_all(runs, dimensions, stage)
   } else {
     any dimension in dimensions { is_beyond_saving(dimension, operations, stage) }
   }
@@ -297,8 +299,8 @@ fn preferred_runs(
   for at, dimension in dimensions {
     invariant saves_all(most, dimensions[..at], stage)
 
-    :runs(asked) =
-      fit.need(dimension, stage.size_of(dimension), operations, once, stage.after) else return none
+    :runs(asked) = fit.need(dimension, stage.size_of(dimension), operations, once, stage.progress)
+      else return none
     routing.raise_to(edit most, asked)
     proof still_lost(dimension, most, asked, stage)
   }
@@ -325,8 +327,8 @@ fn with_fewer_runs(
   claim every operation in operations { is_needed(operation.number, result, dimensions, stage) }
 
   numbers = operations.map(operation => operation.number)
-  candidates = numbers.filter(number => number > stage.after).reversed()
-    + numbers.filter(number => number <= stage.after)
+  candidates = numbers.filter(number => not stage.progress.has_had(number)).reversed()
+    + numbers.filter(number => stage.progress.has_had(number))
 
   var kept = copy preferred
   for at, number in candidates {
@@ -400,7 +402,7 @@ fn saves_those_cut_at(
 
   dimensions.all(each => {
     not each.cuts.any(cut => cut.operation == number)
-      or fit.judge(each, stage.size_of(each), allowed, stage.after) is not :scrap(_)
+      or fit.judge(each, stage.size_of(each), allowed, stage.progress) is not :scrap(_)
   })
 }
 
@@ -417,7 +419,7 @@ fn recuts_by(allowed: [ExtraRuns], dimensions: [Dimension], stage: Stage) -> Lis
   var recuts = List<Recut>()
   for dimension in dimensions {
     size = stage.size_of(dimension)
-    if fit.judge(dimension, size, allowed, stage.after) is :recut(cuts) {
+    if fit.judge(dimension, size, allowed, stage.progress) is :recut(cuts) {
       recuts.push(Recut { misfit: misfit_of(dimension, size), cuts })
     }
   }
@@ -434,7 +436,7 @@ fn scrap_of(
 ) -> Scrap {
   proved require rules.has_distinct_numbers(operations)
   proved require every dimension in dimensions { rules.is_planned(dimension, operations) }
-  proved require rules.has_one_run_each(once, operations, stage.after)
+  proved require rules.has_one_run_each(once, operations, stage.progress.after)
 
   claim are_real(result.faults, dimensions, operations, stage)
   claim every dimension in dimensions {
@@ -443,12 +445,15 @@ fn scrap_of(
     }
   }
 
+  added = routing.numbers_with(:added, operations)
   var faults = List<Fault>(), is_worth_measuring = true
   for dimension in dimensions {
     size = stage.size_of(dimension)
-    :scrap(reason) = fit.need(dimension, size, operations, once, stage.after) else continue
+    :scrap(reason) = fit.need(dimension, size, operations, once, stage.progress) else continue
     faults.push(Fault { misfit: misfit_of(dimension, size), reason })
-    if not can_save_some(dimension, size, once, stage.after) { is_worth_measuring = false }
+    is_worth_measuring = is_worth_measuring
+      and dimension.is_finished(stage.progress.after, added)
+      and fit.can_save_some(dimension, size, once, stage.progress)
   }
 
   Scrap { faults, is_worth_measuring }
@@ -470,26 +475,11 @@ internal fn Stage.size_of(self, dimension: Dimension) -> Range? {
   } else if @measured.has(dimension.name) {
     result == @measured.get(dimension.name)
   } else {
-    rules.is_size_after(result, dimension, @after)
+    rules.is_size_after(result, dimension, @progress)
   }
 
   if dimension.hole is some(hole) and @added_holes.has(hole) { return none }
-  if @measured.get(dimension.name) is some(size) { size } else { dimension.size_after(@after) }
-}
-
-// Whether the luckiest part in this range would escape, so that measuring could pick it out.
-fn can_save_some(
-  dimension: Dimension,
-  sizes: Range?,
-  allowed: [ExtraRuns],
-  after: OperationNumber,
-) -> Bool {
-  proved require rules.is_rising(dimension.cuts)
-
-  size = sizes else return false
-  nearest = dimension.revised.limits().min.clamp(size.min, size.max)
-  dimension.is_finished(after)
-    and fit.judge(dimension, Range { min: nearest, max: nearest }, allowed, after) is not :scrap(_)
+  if @measured.get(dimension.name) is some(size) { size } else { dimension.size_after(@progress) }
 }
 
 // A finishing step makes no cut, so it isn't among the `needed` runs, and is repeated once.
@@ -564,7 +554,7 @@ proof fn still_lost(dimension: Dimension, many: [ExtraRuns], fewer: [ExtraRuns],
 
   claim if is_lost(dimension, many, stage) { is_lost(dimension, fewer, stage) }
 
-  fit.still_lost(dimension, stage.size_of(dimension), many, fewer, stage.after)
+  fit.still_lost(dimension, stage.size_of(dimension), many, fewer, stage.progress)
 }
 
 proof fn still_saves_all(
@@ -635,7 +625,7 @@ internal proof fn uncut_position_is_cut(
   require is_sound(verdict, dimensions, operations, stage) and rules.has_distinct_names(dimensions)
   require dimensions.has(position) and stage.size_of(position) is none
 
-  claim makes_every_cut(verdict, position, operations, stage.after)
+  claim makes_every_cut(verdict, position, operations, stage.progress)
 
   misfits = dimensions.filter(dimension => not fits_as_planned(dimension, stage))
   if verdict is :rework(rework) and not fits_as_planned(position, stage) {

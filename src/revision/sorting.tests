@@ -1,10 +1,14 @@
-import ./samples { bore, drill, grind, harden, inspect, journal, pitch, range, size, turn }
+import ./samples { bore, drill, grind, harden, inspect, journal, past, pitch, range, size, turn }
 
 // Says what becomes of a group, as in "rework [20, 30]".
 fn outcome(dimensions: [Dimension], after: OperationNumber, sizes: [(Text, Range)] = []) -> Text {
   measured = Map.of_pairs(sizes)
   added_holes = drawing.added_holes(dimensions)
-  match decide(dimensions, samples.operations(), Stage { after, measured, added_holes }) {
+  match decide(dimensions, samples.operations(), Stage {
+    progress: past(after),
+    measured,
+    added_holes,
+  }) {
     :usable => "usable"
     :rework(rework) => "rework {rework.operations}"
     :scrap(scrap) => {
@@ -39,8 +43,11 @@ test "a finishing step is repeated only if it was done, and comes after the recu
 
   var operations = samples.operations()
   operations[2].kind = :finish
-  expect decide(dimensions, operations, Stage { after: grind, measured: Map(), added_holes: Set() })
-    is :rework(Rework { operations: [50], .. })
+  expect decide(dimensions, operations, Stage {
+    progress: past(grind),
+    measured: Map(),
+    added_holes: Set(),
+  }) is :rework(Rework { operations: [50], .. })
 }
 
 test "measuring can save parts when the tolerances overlap" {
