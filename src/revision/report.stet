@@ -40,8 +40,13 @@ fn explanation(group: SortedGroup) -> Text {
   match group.verdict {
     :usable => {}
     :rework(rework) => if group.parts.rework > 0 {
-      text.add("Rework {group.parts.rework} after {group.after}, ")
-      text.add("with {runs_text(rework.extra_runs)}:\n")
+      text.add("Rework {group.parts.rework} after {group.after}")
+      if not rework.goes_back_for.is_empty() {
+        text.add(", going back for {listed(rework.goes_back_for)}")
+      }
+
+      if not rework.extra_runs.is_empty() { text.add(", with {runs_text(rework.extra_runs)}") }
+      text.add(if rework.recuts.is_empty() { ".\n" } else { ":\n" })
       for recut in rework.recuts {
         operations = recut.cuts.map(cut => cut.operation).sorted()
         text.add("  {misfit_text(recut.misfit)}: recut at {listed(operations)}\n")
@@ -49,6 +54,11 @@ fn explanation(group: SortedGroup) -> Text {
     }
     :scrap(scrap) => if group.parts.scrap > group.rejects {
       text.add("Scrap {group.parts.scrap - group.rejects} after {group.after}:\n")
+      for each in scrap.ruled_out {
+        name = printf.replace_control_chars(each.name)
+        text.add("  {each.operation} {name} is added, and can't be run after hardening\n")
+      }
+
       for fault in scrap.faults {
         text.add("  {misfit_text(fault.misfit)}: {fault.reason.text}\n")
       }

@@ -1,4 +1,4 @@
-import ./job { Group }
+import ./job { Group, Job }
 import ./samples { size }
 
 test "with nothing to charge for, there's only the tally and the summary" {
@@ -86,4 +86,20 @@ test "a report with second runs has all that its price is worked out from" {
     The planned blank doesn't suit the new journal. Check that blank_cost is for one that does.
 
     """
+}
+
+fn explanations(job: Job) -> Text { revision.quote(job).groups.map(explanation).join("") }
+
+test "a group's explanation names the added operations that it goes back for, or can't" {
+  expect explanations(samples.with_keyway()) == """
+    Rework 20 after 30, going back for 25.
+    Scrap 20 after 40:
+      25 Mill is added, and can't be run after hardening
+    Scrap 20 after 60:
+      25 Mill is added, and can't be run after hardening
+
+    """
+  expect explanations(samples.with_honing(10.1))
+    == "Rework 20 after 60, going back for 55, with an extra run of 60.\n"
+  expect explanations(samples.adding(25, "a\nb", :soft)).contains("25 a\u{fffd}b is added")
 }

@@ -181,6 +181,11 @@ pub spec fn is_ruled_out(operation: Operation, operations: [Operation], after: I
   operation.kind == :harden or (operation.kind == :soft and is_hard(operations, after))
 }
 
+// The added operations that parts can no longer get.
+pub spec fn ruled_out_additions(operations: [Operation], after: Int) -> [Operation] {
+  operations.filter(each => each.route == :added and is_ruled_out(each, operations, after))
+}
+
 // The parts have passed one of its cuts, and can't go back for it.
 pub spec fn has_missed_a_cut(dimension: Dimension, operations: [Operation], after: Int) -> Bool {
   any cut in dimension.cuts {

@@ -23,13 +23,18 @@ pub data Fault { misfit: Misfit, reason: Reason }
 
 pub data Rework {
   recuts: List<Recut>,
-  operations: List<OperationNumber>,  // in order, for all of the recuts
-  extra_runs: List<ExtraRuns>,        // of each of those operations
+  operations: List<OperationNumber>,          // those that get extra runs, in order
+  extra_runs: List<ExtraRuns>,                // of each of those operations
+  goes_back_for: List<OperationNumber> = [],  // added operations, for their planned runs
 }
+
+// An added operation that the parts can't go back for, since they've been hardened.
+pub data RuledOut { operation: OperationNumber, name: Text }
 
 pub data Scrap {
   faults: List<Fault>,
   is_worth_measuring: Bool,  // Each fault is in only part of the range that the parts may have.
+  ruled_out: List<RuledOut> = [],
 }
 
 pub type Verdict = usable | rework(Rework) | scrap(Scrap)
@@ -47,12 +52,19 @@ pub spec fn is_sound(
 
   fits = every dimension in dimensions { fits_as_planned(dimension, stage) }
   match verdict {
-    :usable => has_the_metal and fits
-    :scrap(scrap) => not fits
-      and not scrap.faults.is_empty()
+    :usable => has_the_metal and fits and stage.progress.missed.is_empty()
+    :scrap(scrap) => (if scrap.faults.is_empty() {
+      not scrap.ruled_out.is_empty()
+    } else {
+      not fits
+    })
       and are_real(scrap.faults, dimensions, operations, stage)
+      and scrap.ruled_out.map(each => each.operation)
+        == rules.ruled_out_additions(operations, stage.progress.after).map(each => each.number)
     :rework(rework) => has_the_metal
-      and not fits
+      and not (fits and stage.progress.missed.is_empty())
+      and rework.goes_back_for == stage.progress.missed
+      and rules.ruled_out_additions(operations, stage.progress.after).is_empty()
       and (every number in rework.operations {
         rules.is_allowed(number, operations, stage.progress.after)
       })
@@ -62,8 +74,8 @@ pub spec fn is_sound(
       and mends_each(rework.recuts, dimensions, rework.extra_runs, stage)
       and needs_every_run(rework, dimensions, stage)
       and runs_every_cut(rework.operations, rework.recuts)
-      and repeats_undone_steps(rework.operations, rework.recuts, operations, stage.progress.after)
-      and runs_nothing_else(rework.operations, rework.recuts, operations, stage.progress.after)
+      and repeats_undone_steps(rework.operations, rework.recuts, operations, stage.progress)
+      and runs_nothing_else(rework.operations, rework.recuts, operations, stage.progress)
   }
 }
 
@@ -214,10 +226,10 @@ spec fn repeats_undone_steps(
   numbers: [OperationNumber],
   recuts: [Recut],
   operations: [Operation],
-  after: Int,
+  progress: Progress,
 ) -> Bool {
   every operation in operations {
-    if is_undone_by(recuts, operation, after) { numbers.has(operation.number) }
+    if is_undone_by(recuts, operation, progress) { numbers.has(operation.number) }
   }
 }
 
@@ -225,23 +237,29 @@ spec fn runs_nothing_else(
   numbers: [OperationNumber],
   recuts: [Recut],
   operations: [Operation],
-  after: Int,
+  progress: Progress,
 ) -> Bool {
   every number in numbers {
     (any recut in recuts {
       any cut in recut.cuts { cut.operation == number }
     })
       or any operation in operations {
-        operation.number == number and is_undone_by(recuts, operation, after)
+        operation.number == number and is_undone_by(recuts, operation, progress)
       }
   }
 }
 
-// A finishing step that the parts have had is undone by a cut that comes before it.
-spec fn is_undone_by(recuts: [Recut], operation: Operation, after: Int) -> Bool {
-  operation.kind == :finish and any recut in recuts {
-    any cut in recut.cuts { cut.operation < operation.number <= after }
+// A finishing step that the parts have had is undone by a cut, or an added operation, that comes
+// before it. That doesn't matter if the step is dropped.
+spec fn is_undone_by(recuts: [Recut], operation: Operation, progress: Progress) -> Bool {
+  follows_a_cut = any recut in recuts {
+    any cut in recut.cuts { cut.operation < operation.number }
   }
+
+  operation.kind == :finish
+    and operation.route == :both
+    and operation.number <= progress.after
+    and (follows_a_cut or any added in progress.missed { added < operation.number })
 }
 
 spec fn names_operations(recuts: [Recut], operations: [Operation]) -> Bool {
@@ -259,13 +277,17 @@ internal fn decide(dimensions: [Dimension], operations: [Operation], stage: Stag
   claim is_sound(result, dimensions, operations, stage)
 
   once = routing.one_run_each(operations, stage.progress.after)
+  if not ruled_out(operations, stage.progress.after).is_empty() {
+    return :scrap(scrap_of(dimensions, operations, once, stage))
+  }
+
   preferred = preferred_runs(dimensions, operations, once, stage)
     else return :scrap(scrap_of(dimensions, operations, once, stage))
   needed = with_fewer_runs(preferred, dimensions, operations, stage)
   recuts = recuts_by(needed, dimensions, stage)
-  if recuts.is_empty() { return :usable }
+  if recuts.is_empty() and stage.progress.missed.is_empty() { return :usable }
 
-  rework = rework_of(recuts, needed, operations, stage.progress.after)
+  rework = rework_of(recuts, needed, operations, stage.progress)
   proof still_mends_each(rework.recuts, dimensions, needed, rework.extra_runs, stage)
   proof still_needed(
     operations.map(each => each.number),
@@ -275,6 +297,16 @@ internal fn decide(dimensions: [Dimension], operations: [Operation], stage: Stag
     stage,
   )
   :rework(rework)
+}
+
+fn ruled_out(operations: [Operation], after: OperationNumber) -> List<RuledOut> {
+  claim result.map(each => each.operation)
+    == rules.ruled_out_additions(operations, after).map(each => each.number)
+
+  is_hard = routing.is_hardened(operations, after)
+  operations
+    .filter(each => each.route == :added and not routing.can_repeat(each.kind, is_hard))
+    .map(each => RuledOut { operation: each.number, name: each.name })
 }
 
 // Gives each operation the runs that its neediest dimension asks for. Returns none if one of the
@@ -446,7 +478,8 @@ fn scrap_of(
   }
 
   added = routing.numbers_with(:added, operations)
-  var faults = List<Fault>(), is_worth_measuring = true
+  too_late = ruled_out(operations, stage.progress.after)
+  var faults = List<Fault>(), is_worth_measuring = too_late.is_empty()
   for dimension in dimensions {
     size = stage.size_of(dimension)
     :scrap(reason) = fit.need(dimension, size, operations, once, stage.progress) else continue
@@ -456,7 +489,7 @@ fn scrap_of(
       and fit.can_save_some(dimension, size, once, stage.progress)
   }
 
-  Scrap { faults, is_worth_measuring }
+  Scrap { faults, is_worth_measuring, ruled_out: too_late }
 }
 
 fn misfit_of(dimension: Dimension, size: Range?) -> Misfit {
@@ -487,14 +520,14 @@ fn rework_of(
   take recuts: List<Recut>,
   needed: [ExtraRuns],
   operations: [Operation],
-  after: OperationNumber,
+  progress: Progress,
 ) -> Rework {
   proved require names_operations(recuts, operations)
 
   claim result.recuts == recuts
   claim runs_every_cut(result.operations, recuts)
-  claim repeats_undone_steps(result.operations, recuts, operations, after)
-  claim runs_nothing_else(result.operations, recuts, operations, after)
+  claim repeats_undone_steps(result.operations, recuts, operations, progress)
+  claim runs_nothing_else(result.operations, recuts, operations, progress)
   claim result.extra_runs.map(each => each.operation) == result.operations
   claim every each in result.extra_runs { each.runs > 0 }
   claim every number: OperationNumber {
@@ -502,30 +535,33 @@ fn rework_of(
       == if result.operations.has(number) { max(rules.runs_at(needed, number), 1) } else { 0 }
   }
 
-  numbers = extra_operations(recuts, operations, after)
+  numbers = extra_operations(recuts, operations, progress)
   extra_runs =
     numbers.map(operation => ExtraRuns { operation, runs: max(runs_at(needed, operation), 1) })
-  Rework { recuts, operations: numbers, extra_runs }
+  Rework { recuts, operations: numbers, extra_runs, goes_back_for: progress.missed }
 }
 
-// The operations that make the recuts, and the completed finishing steps that those undo.
+// The operations that make the recuts, and the completed finishing steps that are undone by those
+// or by going back for an added operation.
 fn extra_operations(
   recuts: [Recut],
   operations: [Operation],
-  after: OperationNumber,
+  progress: Progress,
 ) -> List<OperationNumber> {
   proved require names_operations(recuts, operations)
 
   claim runs_every_cut(result, recuts)
-  claim repeats_undone_steps(result, recuts, operations, after)
-  claim runs_nothing_else(result, recuts, operations, after)
+  claim repeats_undone_steps(result, recuts, operations, progress)
+  claim runs_nothing_else(result, recuts, operations, progress)
 
   cutting = recuts.flat_map(recut => recut.cuts.map(cut => cut.operation))
+  undoing = cutting + progress.missed
   operations
     .filter(operation => {
       is_undone = operation.kind == :finish
-        and operation.number <= after
-        and cutting.any(number => number < operation.number)
+        and operation.route == :both
+        and operation.number <= progress.after
+        and undoing.any(number => number < operation.number)
       is_undone or cutting.has(operation.number)
     })
     .map(operation => operation.number)
