@@ -4,7 +4,8 @@ import ./drawing { Dimension }
 import ./job { Count, Group, Job, is_consistent }
 import ./revision
 import ./rules
-import ./sorting { Stage }
+import ./sorting
+import ./staging { Stage, State }
 
 // However many rejects a group has, the customer pays the same.
 pub fn rejects_are_free(job: Job, at: Size, rejects: Count) -> Bool {
@@ -42,7 +43,7 @@ pub proof fn unchanged_is_free(job: Job) {
   if is_consistent(job) and drawing.added_holes(job.dimensions) returns added_holes {
     prove every group in job.groups {
       every dimension in job.dimensions {
-        sorting.fits_as_planned(dimension, Stage {
+        fits_as_planned(dimension, Stage {
           progress: rules.progress_after(job.operations, group.after),
           measured: group.measured,
           added_holes,
@@ -82,10 +83,10 @@ pub proof fn new_position_is_cut(job: Job, group: Group, at: Size, position: Dim
 
     sorting.uncut_position_is_cut(
       quote.groups[at].verdict,
-      position,
-      job.dimensions,
+      State { dimension: position, size: stage.size_of(position) },
+      stage.states_of(job.dimensions),
       job.operations,
-      stage,
+      stage.progress,
     )
   }
 }
@@ -115,6 +116,10 @@ pub proof fn cut_position_stays(job: Job, group: Group, at: Size, position: Dime
   }
 }
 
+spec fn fits_as_planned(dimension: Dimension, stage: Stage) -> Bool {
+  sorting.fits_as_planned(State { dimension, size: stage.size_of(dimension) }, stage.progress)
+}
+
 // At any stage, the cuts ahead still reach a tolerance that includes the old one.
 proof fn still_fits(dimension: Dimension, stage: Stage) {
   require rules.is_no_stricter(dimension) and stage.progress.missed.is_empty()
@@ -124,7 +129,7 @@ proof fn still_fits(dimension: Dimension, stage: Stage) {
     rules.is_good_size(size, dimension, [], stage.progress.after)
   }
 
-  claim sorting.fits_as_planned(dimension, stage)
+  claim fits_as_planned(dimension, stage)
 
   cuts = dimension.cuts
   next = cuts.find_where(cut => cut.operation > stage.progress.after) else cuts.size

@@ -10,7 +10,8 @@ import ./job { Count, Group, Invalid, Job, is_consistent }
 import ./pricing { Lot, Price, TooLarge }
 import ./routing { OperationNumber }
 import ./rules
-import ./sorting { Stage, Verdict }
+import ./sorting { Verdict }
+import ./staging { Stage }
 
 // Scrap includes the parts that were already rejects.
 pub data Tally { usable: Int, rework: Int, scrap: Int }
@@ -168,11 +169,9 @@ spec fn is_counted_once(group: Group, sorted: SortedGroup) -> Bool {
 }
 
 spec fn is_sound(job: Job, group: Group, added_holes: Set<Text>, verdict: Verdict) -> Bool {
-  sorting.is_sound(verdict, job.dimensions, job.operations, Stage {
-    progress: rules.progress_after(job.operations, group.after),
-    measured: group.measured,
-    added_holes,
-  })
+  progress = rules.progress_after(job.operations, group.after)
+  stage = Stage { progress, measured: group.measured, added_holes }
+  sorting.is_sound(verdict, stage.states_of(job.dimensions), job.operations, progress)
 }
 
 pub spec fn good_parts(job: Job, quote: Quote) -> [Lot] {

@@ -7,14 +7,7 @@ import ./drawing { Cut, Dimension, Range }
 import ./fit { Fit, Reason }
 import ./routing { ExtraRuns, Operation, OperationNumber, Progress, runs_at, with_runs }
 import ./rules
-
-// Where a group is, and what's known about its sizes. It has no counts, as they mustn't affect
-// the verdict.
-pub data Stage {
-  progress: Progress,
-  measured: read Map<Text, Range>,
-  added_holes: read Set<Text>,  // the names of the holes that no started part has
-}
+import ./staging { Stage, State }
 
 // A dimension that doesn't fit as it is. An added hole and its position have a size of 0.
 pub data Misfit { dimension: Text, size: Range, wanted: Range }
@@ -44,38 +37,38 @@ pub Verdict is Json { tag = :member("is") }
 // What every verdict promises about the good parts at this stage.
 pub spec fn is_sound(
   verdict: Verdict,
-  dimensions: [Dimension],
+  states: [State],
   operations: [Operation],
-  stage: Stage,
+  progress: Progress,
 ) -> Bool {
-  has_the_metal = every dimension in dimensions { has_its_metal(dimension, stage) }
+  has_the_metal = every state in states { rules.needs_no_metal_back(state.dimension, state.size) }
 
-  fits = every dimension in dimensions { fits_as_planned(dimension, stage) }
+  fits = every state in states { fits_as_planned(state, progress) }
   match verdict {
-    :usable => has_the_metal and fits and stage.progress.missed.is_empty()
+    :usable => has_the_metal and fits and progress.missed.is_empty()
     :scrap(scrap) => (if scrap.faults.is_empty() {
       not scrap.ruled_out.is_empty()
     } else {
       not fits
     })
-      and are_real(scrap.faults, dimensions, operations, stage)
+      and are_real(scrap.faults, states, operations, progress)
       and scrap.ruled_out.map(each => each.operation)
-        == rules.ruled_out_additions(operations, stage.progress.after).map(each => each.number)
+        == rules.ruled_out_additions(operations, progress.after).map(each => each.number)
     :rework(rework) => has_the_metal
-      and not (fits and stage.progress.missed.is_empty())
-      and rework.goes_back_for == stage.progress.missed
-      and rules.ruled_out_additions(operations, stage.progress.after).is_empty()
+      and not (fits and progress.missed.is_empty())
+      and rework.goes_back_for == progress.missed
+      and rules.ruled_out_additions(operations, progress.after).is_empty()
       and (every number in rework.operations {
-        rules.is_allowed(number, operations, stage.progress.after)
+        rules.is_allowed(number, operations, progress.after)
       })
       and rework.extra_runs.map(each => each.operation) == rework.operations
       and (every each in rework.extra_runs { each.runs > 0 })
-      and rules.are_allowed(rework.extra_runs, operations, stage.progress.after)
-      and mends_each(rework.recuts, dimensions, rework.extra_runs, stage)
-      and needs_every_run(rework, dimensions, stage)
+      and rules.are_allowed(rework.extra_runs, operations, progress.after)
+      and mends_each(rework.recuts, states, rework.extra_runs, progress)
+      and needs_every_run(rework, states, progress)
       and runs_every_cut(rework.operations, rework.recuts)
-      and repeats_undone_steps(rework.operations, rework.recuts, operations, stage.progress)
-      and runs_nothing_else(rework.operations, rework.recuts, operations, stage.progress)
+      and repeats_undone_steps(rework.operations, rework.recuts, operations, progress)
+      and runs_nothing_else(rework.operations, rework.recuts, operations, progress)
   }
 }
 
@@ -99,87 +92,77 @@ pub spec fn makes_every_cut(
   }
 }
 
-spec fn has_its_metal(dimension: Dimension, stage: Stage) -> Bool {
-  rules.needs_no_metal_back(dimension, stage.size_of(dimension))
-}
-
-pub spec fn fits_as_planned(dimension: Dimension, stage: Stage) -> Bool {
-  rules.can_be_finished(dimension, stage.size_of(dimension), stage.progress, [], [])
+pub spec fn fits_as_planned(state: State, progress: Progress) -> Bool {
+  rules.can_be_finished(state.dimension, state.size, progress, [], [])
 }
 
 // Each fault names a dimension that no rework could save.
 spec fn are_real(
   faults: [Fault],
-  dimensions: [Dimension],
+  states: [State],
   operations: [Operation],
-  stage: Stage,
+  progress: Progress,
 ) -> Bool {
   every fault in faults {
-    any dimension in dimensions {
-      fault.misfit.dimension == dimension.name
-        and is_real(fault.reason, dimension, operations, stage)
+    any state in states {
+      fault.misfit.dimension == state.dimension.name
+        and is_real(fault.reason, state, operations, progress)
     }
   }
 }
 
 // No rework could save the dimension. One that can still be cut soft is lost only for too little
 // metal, and never for too much. A position with no size is lost only to hardening.
-spec fn is_real(
-  reason: Reason,
-  dimension: Dimension,
-  operations: [Operation],
-  stage: Stage,
-) -> Bool {
+spec fn is_real(reason: Reason, state: State, operations: [Operation], progress: Progress) -> Bool {
   opaque
 
-  size = stage.size_of(dimension)
-  is_beyond_saving(dimension, operations, stage)
-    and (size is not none or rules.has_missed_a_cut(dimension, operations, stage.progress.after))
-    and if rules.can_be_cut_soft(dimension, operations, stage.progress.after) {
-      reason == :too_little_metal and rules.lacks_metal(dimension, size, stage.progress)
+  is_beyond_saving(state, operations, progress)
+    and (state.size is not none
+      or rules.has_missed_a_cut(state.dimension, operations, progress.after))
+    and if rules.can_be_cut_soft(state.dimension, operations, progress.after) {
+      reason == :too_little_metal and rules.lacks_metal(state.dimension, state.size, progress)
     } else {
       true
     }
 }
 
-spec fn is_beyond_saving(dimension: Dimension, operations: [Operation], stage: Stage) -> Bool {
+spec fn is_beyond_saving(state: State, operations: [Operation], progress: Progress) -> Bool {
   opaque
 
-  rules.is_beyond_saving(dimension, stage.size_of(dimension), operations, stage.progress)
+  rules.is_beyond_saving(state.dimension, state.size, operations, progress)
 }
 
-spec fn is_lost(dimension: Dimension, allowed: [ExtraRuns], stage: Stage) -> Bool {
+spec fn is_lost(state: State, allowed: [ExtraRuns], progress: Progress) -> Bool {
   opaque
 
-  rules.is_lost(dimension, stage.size_of(dimension), allowed, stage.progress)
+  rules.is_lost(state.dimension, state.size, allowed, progress)
 }
 
 // There's one recut for each dimension that doesn't fit, and no other.
 spec fn mends_each(
   recuts: [Recut],
-  dimensions: [Dimension],
+  states: [State],
   allowed: [ExtraRuns],
-  stage: Stage,
+  progress: Progress,
 ) -> Bool {
-  misfits = dimensions.filter(dimension => not fits_as_planned(dimension, stage))
+  misfits = states.filter(state => not fits_as_planned(state, progress))
   recuts.size == misfits.size
-    and every at, recut in recuts { mends(recut, misfits[at], allowed, stage) }
+    and every at, recut in recuts { mends(recut, misfits[at], allowed, progress) }
 }
 
-spec fn mends(recut: Recut, dimension: Dimension, allowed: [ExtraRuns], stage: Stage) -> Bool {
+spec fn mends(recut: Recut, state: State, allowed: [ExtraRuns], progress: Progress) -> Bool {
   opaque
 
-  size = stage.size_of(dimension)
-  recut.misfit.dimension == dimension.name
-    and rules.can_be_finished(dimension, size, stage.progress, recut.cuts, allowed)
-    and rules.is_permitted(recut.cuts, dimension, allowed, stage.progress)
-    and rules.needs_every_cut(dimension, size, stage.progress, recut.cuts, allowed)
+  recut.misfit.dimension == state.dimension.name
+    and rules.can_be_finished(state.dimension, state.size, progress, recut.cuts, allowed)
+    and rules.is_permitted(recut.cuts, state.dimension, allowed, progress)
+    and rules.needs_every_cut(state.dimension, state.size, progress, recut.cuts, allowed)
 }
 
-spec fn needs_every_run(rework: Rework, dimensions: [Dimension], stage: Stage) -> Bool {
+spec fn needs_every_run(rework: Rework, states: [State], progress: Progress) -> Bool {
   every recut in rework.recuts {
     every cut in recut.cuts {
-      is_needed(cut.operation, rework.extra_runs, dimensions, stage)
+      is_needed(cut.operation, rework.extra_runs, states, progress)
     }
   }
 }
@@ -187,10 +170,10 @@ spec fn needs_every_run(rework: Rework, dimensions: [Dimension], stage: Stage) -
 spec fn is_needed(
   number: OperationNumber,
   used: [ExtraRuns],
-  dimensions: [Dimension],
-  stage: Stage,
+  states: [State],
+  progress: Progress,
 ) -> Bool {
-  needs_at_least(rules.runs_at(used, number), number, used, dimensions, stage)
+  needs_at_least(rules.runs_at(used, number), number, used, states, progress)
 }
 
 // With fewer runs of this operation, and no more of any other, some dimension couldn't be saved.
@@ -198,22 +181,22 @@ spec fn needs_at_least(
   least: Int,
   number: OperationNumber,
   used: [ExtraRuns],
-  dimensions: [Dimension],
-  stage: Stage,
+  states: [State],
+  progress: Progress,
 ) -> Bool {
   every fewer: List<ExtraRuns> {
-    if has_no_more(fewer, used, dimensions) and rules.runs_at(fewer, number) < least {
-      not saves_all(fewer, dimensions, stage)
+    if has_no_more(fewer, used, states) and rules.runs_at(fewer, number) < least {
+      not saves_all(fewer, states, progress)
     }
   }
 }
 
-spec fn has_no_more(fewer: [ExtraRuns], many: [ExtraRuns], dimensions: [Dimension]) -> Bool {
-  every dimension in dimensions { rules.has_no_more(fewer, many, dimension.cuts) }
+spec fn has_no_more(fewer: [ExtraRuns], many: [ExtraRuns], states: [State]) -> Bool {
+  every state in states { rules.has_no_more(fewer, many, state.dimension.cuts) }
 }
 
-spec fn saves_all(allowed: [ExtraRuns], dimensions: [Dimension], stage: Stage) -> Bool {
-  every dimension in dimensions { not is_lost(dimension, allowed, stage) }
+spec fn saves_all(allowed: [ExtraRuns], states: [State], progress: Progress) -> Bool {
+  every state in states { not is_lost(state, allowed, progress) }
 }
 
 spec fn runs_every_cut(numbers: [OperationNumber], recuts: [Recut]) -> Bool {
@@ -274,27 +257,29 @@ internal fn decide(dimensions: [Dimension], operations: [Operation], stage: Stag
   proved require rules.has_distinct_numbers(operations)
   proved require every dimension in dimensions { rules.is_planned(dimension, operations) }
 
-  claim is_sound(result, dimensions, operations, stage)
+  claim is_sound(result, stage.states_of(dimensions), operations, stage.progress)
 
-  once = routing.one_run_each(operations, stage.progress.after)
-  if not ruled_out(operations, stage.progress.after).is_empty() {
-    return :scrap(scrap_of(dimensions, operations, once, stage))
+  progress = stage.progress
+  states = stage.states_of(dimensions)
+  once = routing.one_run_each(operations, progress.after)
+  if not ruled_out(operations, progress.after).is_empty() {
+    return :scrap(scrap_of(states, operations, once, progress))
   }
 
-  preferred = preferred_runs(dimensions, operations, once, stage)
-    else return :scrap(scrap_of(dimensions, operations, once, stage))
-  needed = with_fewer_runs(preferred, dimensions, operations, stage)
-  recuts = recuts_by(needed, dimensions, stage)
-  if recuts.is_empty() and stage.progress.missed.is_empty() { return :usable }
+  preferred = preferred_runs(states, operations, once, progress)
+    else return :scrap(scrap_of(states, operations, once, progress))
+  needed = with_fewer_runs(preferred, states, operations, progress)
+  recuts = recuts_by(needed, states, progress)
+  if recuts.is_empty() and progress.missed.is_empty() { return :usable }
 
-  rework = rework_of(recuts, needed, operations, stage.progress)
-  proof still_mends_each(rework.recuts, dimensions, needed, rework.extra_runs, stage)
+  rework = rework_of(recuts, needed, operations, progress)
+  proof still_mends_each(rework.recuts, states, needed, rework.extra_runs, progress)
   proof still_needed(
     operations.map(each => each.number),
     needed,
     rework.extra_runs,
-    dimensions,
-    stage,
+    states,
+    progress,
   )
   :rework(rework)
 }
@@ -312,29 +297,29 @@ fn ruled_out(operations: [Operation], after: OperationNumber) -> List<RuledOut> 
 // Gives each operation the runs that its neediest dimension asks for. Returns none if one of the
 // dimensions is lost.
 fn preferred_runs(
-  dimensions: [Dimension],
+  states: [State],
   operations: [Operation],
   once: [ExtraRuns],
-  stage: Stage,
+  progress: Progress,
 ) -> List<ExtraRuns>? {
   proved require rules.has_distinct_numbers(operations)
-  proved require every dimension in dimensions { rules.is_planned(dimension, operations) }
-  proved require rules.has_one_run_each(once, operations, stage.progress.after)
+  proved require every state in states { rules.is_planned(state.dimension, operations) }
+  proved require rules.has_one_run_each(once, operations, progress.after)
 
   claim if result is some(runs) {
-    rules.are_allowed(runs, operations, stage.progress.after) and saves_all(runs, dimensions, stage)
+    rules.are_allowed(runs, operations, progress.after) and saves_all(runs, states, progress)
   } else {
-    any dimension in dimensions { is_beyond_saving(dimension, operations, stage) }
+    any state in states { is_beyond_saving(state, operations, progress) }
   }
 
   var most = List<ExtraRuns>()
-  for at, dimension in dimensions {
-    invariant saves_all(most, dimensions[..at], stage)
+  for at, state in states {
+    invariant saves_all(most, states[..at], progress)
 
-    :runs(asked) = fit.need(dimension, stage.size_of(dimension), operations, once, stage.progress)
-      else return none
+    :runs(asked) =
+      fit.need(state.dimension, state.size, operations, once, progress) else return none
     routing.raise_to(edit most, asked)
-    proof still_lost(dimension, most, asked, stage)
+    proof still_lost(state, most, asked, progress)
   }
 
   most
@@ -344,32 +329,32 @@ fn preferred_runs(
 // if the rest of the rework can do its job. Going back is given up last, as in a recut.
 fn with_fewer_runs(
   preferred: [ExtraRuns],
-  dimensions: [Dimension],
+  states: [State],
   operations: [Operation],
-  stage: Stage,
+  progress: Progress,
 ) -> List<ExtraRuns> {
-  proved require every dimension in dimensions { rules.is_rising(dimension.cuts) }
-  proved require saves_all(preferred, dimensions, stage)
+  proved require every state in states { rules.is_rising(state.dimension.cuts) }
+  proved require saves_all(preferred, states, progress)
 
-  claim saves_all(result, dimensions, stage)
+  claim saves_all(result, states, progress)
   claim every number: Int {
     rules.runs_at(result, number) <= rules.runs_at(preferred, number)
   }
 
-  claim every operation in operations { is_needed(operation.number, result, dimensions, stage) }
+  claim every operation in operations { is_needed(operation.number, result, states, progress) }
 
   numbers = operations.map(operation => operation.number)
-  candidates = numbers.filter(number => not stage.progress.has_had(number)).reversed()
-    + numbers.filter(number => stage.progress.has_had(number))
+  candidates = numbers.filter(number => not progress.has_had(number)).reversed()
+    + numbers.filter(number => progress.has_had(number))
 
   var kept = copy preferred
   for at, number in candidates {
     // One pass is enough, since giving up later runs can't make an earlier one spare.
-    invariant every tried in candidates[..at] { is_needed(tried, kept, dimensions, stage) }
+    invariant every tried in candidates[..at] { is_needed(tried, kept, states, progress) }
 
     spec before = kept
-    kept = with_fewest_at(number, kept, dimensions, stage)
-    proof still_needed(candidates[..at], before, kept, dimensions, stage)
+    kept = with_fewest_at(number, kept, states, progress)
+    proof still_needed(candidates[..at], before, kept, states, progress)
   }
 
   kept
@@ -379,27 +364,27 @@ fn with_fewer_runs(
 fn with_fewest_at(
   number: OperationNumber,
   enough: [ExtraRuns],
-  dimensions: [Dimension],
-  stage: Stage,
+  states: [State],
+  progress: Progress,
 ) -> List<ExtraRuns> {
-  proved require every dimension in dimensions { rules.is_rising(dimension.cuts) }
-  proved require saves_all(enough, dimensions, stage)
+  proved require every state in states { rules.is_rising(state.dimension.cuts) }
+  proved require saves_all(enough, states, progress)
 
-  claim saves_all(result, dimensions, stage) and is_needed(number, result, dimensions, stage)
+  claim saves_all(result, states, progress) and is_needed(number, result, states, progress)
   claim every each: Int { rules.runs_at(result, each) <= rules.runs_at(enough, each) }
 
   var kept = copy enough, least = 0
   while least < runs_at(kept, number) {
-    invariant saves_all(kept, dimensions, stage)
-    invariant needs_at_least(least, number, kept, dimensions, stage)
+    invariant saves_all(kept, states, progress)
+    invariant needs_at_least(least, number, kept, states, progress)
     decreases runs_at(kept, number) - least
 
     middle = least + (runs_at(kept, number) - least) / 2
     fewer = with_runs(kept, number, middle)
-    if saves_those_cut_at(number, fewer, dimensions, stage) {
-      prove every each in dimensions { not is_lost(each, fewer, stage) } by {
-        if not each.cuts.any(cut => cut.operation == number) {
-          still_lost(each, fewer, kept, stage)
+    if saves_those_cut_at(number, fewer, states, progress) {
+      prove every each in states { not is_lost(each, fewer, progress) } by {
+        if not each.dimension.cuts.any(cut => cut.operation == number) {
+          still_lost(each, fewer, kept, progress)
         }
       }
 
@@ -407,11 +392,11 @@ fn with_fewest_at(
     } else {
       least = middle + 1
       prove every other: List<ExtraRuns> {
-        if has_no_more(other, kept, dimensions) and rules.runs_at(other, number) < least {
-          not saves_all(other, dimensions, stage)
+        if has_no_more(other, kept, states) and rules.runs_at(other, number) < least {
+          not saves_all(other, states, progress)
         }
       } by {
-        still_saves_all(other, fewer, dimensions, stage)
+        still_saves_all(other, fewer, states, progress)
       }
     }
   }
@@ -423,36 +408,37 @@ fn with_fewest_at(
 fn saves_those_cut_at(
   number: OperationNumber,
   allowed: [ExtraRuns],
-  dimensions: [Dimension],
-  stage: Stage,
+  states: [State],
+  progress: Progress,
 ) -> Bool {
-  proved require every dimension in dimensions { rules.is_rising(dimension.cuts) }
+  proved require every state in states { rules.is_rising(state.dimension.cuts) }
 
-  claim result == every each in dimensions {
-    if each.cuts.any(cut => cut.operation == number) { not is_lost(each, allowed, stage) }
+  claim result == every each in states {
+    if each.dimension.cuts.any(cut => cut.operation == number) {
+      not is_lost(each, allowed, progress)
+    }
   }
 
-  dimensions.all(each => {
-    not each.cuts.any(cut => cut.operation == number)
-      or fit.judge(each, stage.size_of(each), allowed, stage.progress) is not :scrap(_)
+  states.all(each => {
+    not each.dimension.cuts.any(cut => cut.operation == number)
+      or fit.judge(each.dimension, each.size, allowed, progress) is not :scrap(_)
   })
 }
 
 // The cuts that each dimension takes from runs that are enough for them all.
-fn recuts_by(allowed: [ExtraRuns], dimensions: [Dimension], stage: Stage) -> List<Recut> {
-  proved require every dimension in dimensions { rules.is_rising(dimension.cuts) }
-  proved require saves_all(allowed, dimensions, stage)
+fn recuts_by(allowed: [ExtraRuns], states: [State], progress: Progress) -> List<Recut> {
+  proved require every state in states { rules.is_rising(state.dimension.cuts) }
+  proved require saves_all(allowed, states, progress)
 
-  claim mends_each(result, dimensions, allowed, stage)
+  claim mends_each(result, states, allowed, progress)
   claim every recut in result {
     every cut in recut.cuts { rules.runs_at(allowed, cut.operation) > 0 }
   }
 
   var recuts = List<Recut>()
-  for dimension in dimensions {
-    size = stage.size_of(dimension)
-    if fit.judge(dimension, size, allowed, stage.progress) is :recut(cuts) {
-      recuts.push(Recut { misfit: misfit_of(dimension, size), cuts })
+  for state in states {
+    if fit.judge(state.dimension, state.size, allowed, progress) is :recut(cuts) {
+      recuts.push(Recut { misfit: misfit_of(state), cuts })
     }
   }
 
@@ -461,58 +447,42 @@ fn recuts_by(allowed: [ExtraRuns], dimensions: [Dimension], stage: Stage) -> Lis
 
 // Says why parts that no rework can save are scrap.
 fn scrap_of(
-  dimensions: [Dimension],
+  states: [State],
   operations: [Operation],
   once: [ExtraRuns],
-  stage: Stage,
+  progress: Progress,
 ) -> Scrap {
   proved require rules.has_distinct_numbers(operations)
-  proved require every dimension in dimensions { rules.is_planned(dimension, operations) }
-  proved require rules.has_one_run_each(once, operations, stage.progress.after)
+  proved require every state in states { rules.is_planned(state.dimension, operations) }
+  proved require rules.has_one_run_each(once, operations, progress.after)
 
-  claim are_real(result.faults, dimensions, operations, stage)
-  claim every dimension in dimensions {
-    if is_beyond_saving(dimension, operations, stage) {
-      not result.faults.is_empty() and not fits_as_planned(dimension, stage)
+  claim are_real(result.faults, states, operations, progress)
+  claim every state in states {
+    if is_beyond_saving(state, operations, progress) {
+      not result.faults.is_empty() and not fits_as_planned(state, progress)
     }
   }
 
   added = routing.numbers_with(:added, operations)
-  too_late = ruled_out(operations, stage.progress.after)
+  too_late = ruled_out(operations, progress.after)
   var faults = List<Fault>(), is_worth_measuring = too_late.is_empty()
-  for dimension in dimensions {
-    size = stage.size_of(dimension)
-    :scrap(reason) = fit.need(dimension, size, operations, once, stage.progress) else continue
-    faults.push(Fault { misfit: misfit_of(dimension, size), reason })
+  for state in states {
+    :scrap(reason) = fit.need(state.dimension, state.size, operations, once, progress) else continue
+    faults.push(Fault { misfit: misfit_of(state), reason })
     is_worth_measuring = is_worth_measuring
-      and dimension.is_finished(stage.progress.after, added)
-      and fit.can_save_some(dimension, size, once, stage.progress)
+      and state.dimension.is_finished(progress.after, added)
+      and fit.can_save_some(state.dimension, state.size, once, progress)
   }
 
   Scrap { faults, is_worth_measuring, ruled_out: too_late }
 }
 
-fn misfit_of(dimension: Dimension, size: Range?) -> Misfit {
+fn misfit_of(state: State) -> Misfit {
   Misfit {
-    dimension: dimension.name,
-    size: size else Range { min: 0, max: 0 },
-    wanted: dimension.revised.limits(),
+    dimension: state.dimension.name,
+    size: state.size else Range { min: 0, max: 0 },
+    wanted: state.dimension.revised.limits(),
   }
-}
-
-// A position that hasn't been cut has no size, and can still go anywhere. Nor has an added hole's,
-// whichever operations the parts have passed.
-internal fn Stage.size_of(self, dimension: Dimension) -> Range? {
-  claim if dimension.hole is some(hole) and @added_holes.has(hole) {
-    result is none
-  } else if @measured.has(dimension.name) {
-    result == @measured.get(dimension.name)
-  } else {
-    rules.is_size_after(result, dimension, @progress)
-  }
-
-  if dimension.hole is some(hole) and @added_holes.has(hole) { return none }
-  if @measured.get(dimension.name) is some(size) { size } else { dimension.size_after(@progress) }
 }
 
 // A finishing step makes no cut, so it isn't among the `needed` runs, and is repeated once.
@@ -572,80 +542,80 @@ proof fn still_needed(
   numbers: [OperationNumber],
   many: [ExtraRuns],
   fewer: [ExtraRuns],
-  dimensions: [Dimension],
-  stage: Stage,
+  states: [State],
+  progress: Progress,
 ) {
-  require has_no_more(fewer, many, dimensions)
-  require every number in numbers { is_needed(number, many, dimensions, stage) }
+  require has_no_more(fewer, many, states)
+  require every number in numbers { is_needed(number, many, states, progress) }
 
   claim every number in numbers {
     if rules.runs_at(fewer, number) <= rules.runs_at(many, number) {
-      is_needed(number, fewer, dimensions, stage)
+      is_needed(number, fewer, states, progress)
     }
   }
 }
 
-proof fn still_lost(dimension: Dimension, many: [ExtraRuns], fewer: [ExtraRuns], stage: Stage) {
-  require rules.has_no_more(fewer, many, dimension.cuts)
+proof fn still_lost(state: State, many: [ExtraRuns], fewer: [ExtraRuns], progress: Progress) {
+  require rules.has_no_more(fewer, many, state.dimension.cuts)
 
-  claim if is_lost(dimension, many, stage) { is_lost(dimension, fewer, stage) }
+  claim if is_lost(state, many, progress) { is_lost(state, fewer, progress) }
 
-  fit.still_lost(dimension, stage.size_of(dimension), many, fewer, stage.progress)
+  fit.still_lost(state.dimension, state.size, many, fewer, progress)
 }
 
 proof fn still_saves_all(
   fewer: [ExtraRuns],
   many: [ExtraRuns],
-  dimensions: [Dimension],
-  stage: Stage,
+  states: [State],
+  progress: Progress,
 ) {
-  require has_no_more(fewer, many, dimensions)
+  require has_no_more(fewer, many, states)
 
-  claim if saves_all(fewer, dimensions, stage) { saves_all(many, dimensions, stage) }
+  claim if saves_all(fewer, states, progress) { saves_all(many, states, progress) }
 
-  prove every each in dimensions {
-    if is_lost(each, many, stage) { is_lost(each, fewer, stage) }
+  prove every each in states {
+    if is_lost(each, many, progress) { is_lost(each, fewer, progress) }
   } by {
-    still_lost(each, many, fewer, stage)
+    still_lost(each, many, fewer, progress)
   }
 }
 
 // A recut depends only on the runs of its own cuts.
 proof fn still_mends_each(
   recuts: [Recut],
-  dimensions: [Dimension],
+  states: [State],
   first: [ExtraRuns],
   second: [ExtraRuns],
-  stage: Stage,
+  progress: Progress,
 ) {
-  require mends_each(recuts, dimensions, first, stage)
+  require mends_each(recuts, states, first, progress)
   require every recut in recuts {
     every cut in recut.cuts {
       rules.runs_at(first, cut.operation) == rules.runs_at(second, cut.operation)
     }
   }
 
-  claim mends_each(recuts, dimensions, second, stage)
+  claim mends_each(recuts, states, second, progress)
 
-  misfits = dimensions.filter(dimension => not fits_as_planned(dimension, stage))
-  prove every at, recut in recuts { mends(recut, misfits[at], second, stage) } by {
-    still_mends(recut, misfits[at], first, second, stage)
+  misfits = states.filter(state => not fits_as_planned(state, progress))
+  prove every at, recut in recuts { mends(recut, misfits[at], second, progress) } by {
+    still_mends(recut, misfits[at], first, second, progress)
   }
 }
 
 proof fn still_mends(
   recut: Recut,
-  dimension: Dimension,
+  state: State,
   first: [ExtraRuns],
   second: [ExtraRuns],
-  stage: Stage,
+  progress: Progress,
 ) {
-  require mends(recut, dimension, first, stage)
+  require mends(recut, state, first, progress)
   require every cut in recut.cuts {
     rules.runs_at(first, cut.operation) == rules.runs_at(second, cut.operation)
   }
 
-  claim mends(recut, dimension, second, stage)
+  claim mends(recut, state, second, progress)
 
   fit.same_runs_remove_the_same(recut.cuts, first, second)
 }
@@ -653,20 +623,24 @@ proof fn still_mends(
 // A position with no size fits only while all its cuts are ahead, and its recut lists the rest.
 internal proof fn uncut_position_is_cut(
   verdict: Verdict,
-  position: Dimension,
-  dimensions: [Dimension],
+  position: State,
+  states: [State],
   operations: [Operation],
-  stage: Stage,
+  progress: Progress,
 ) {
-  require is_sound(verdict, dimensions, operations, stage) and rules.has_distinct_names(dimensions)
-  require dimensions.has(position) and stage.size_of(position) is none
+  require is_sound(verdict, states, operations, progress)
+  require every state in states {
+    if state.dimension.name == position.dimension.name { state == position }
+  }
 
-  claim makes_every_cut(verdict, position, operations, stage.progress)
+  require states.has(position) and position.size is none
 
-  misfits = dimensions.filter(dimension => not fits_as_planned(dimension, stage))
-  if verdict is :rework(rework) and not fits_as_planned(position, stage) {
+  claim makes_every_cut(verdict, position.dimension, operations, progress)
+
+  misfits = states.filter(state => not fits_as_planned(state, progress))
+  if verdict is :rework(rework) and not fits_as_planned(position, progress) {
     if misfits.find(position) is some(at) {
-      prove mends(rework.recuts[at], position, rework.extra_runs, stage)
+      prove mends(rework.recuts[at], position, rework.extra_runs, progress)
     }
   }
 }
