@@ -19,7 +19,7 @@ pub type Fit =
   | scrap(Reason)
 
 // What a dimension asks of a rework, before the group's other dimensions have a say.
-internal type Need = runs(List<ExtraRuns>) | scrap(Reason)
+internal type Need = fits | runs(List<ExtraRuns>) | scrap(Reason)
 
 // `once` has one run of each operation that the parts can go through again.
 internal fn need(
@@ -34,11 +34,8 @@ internal fn need(
 
   claim if result is :runs(runs) { rules.are_allowed(runs, operations, progress.after) }
   claim if result is :runs(runs) { not rules.is_lost(dimension, size, runs, progress) }
-  claim if result is :scrap(_) { not rules.can_be_finished(dimension, size, progress, [], []) }
-  claim if result is :scrap(_) {
-    rules.is_beyond_saving(dimension, size, operations, progress)
-  }
-
+  claim (result is :fits) == rules.can_be_finished(dimension, size, progress, [], [])
+  claim (result is :scrap(_)) == rules.is_beyond_saving(dimension, size, operations, progress)
   claim if result is :scrap(reason)
       and rules.can_be_cut_soft(dimension, operations, progress.after) {
     reason == :too_little_metal and rules.lacks_metal(dimension, size, progress)
@@ -49,7 +46,7 @@ internal fn need(
   }
 
   match judge(dimension, size, once, progress) {
-    :fits => :runs([])
+    :fits => :fits
     :recut(cuts) => {
       runs = one_run_of(cuts)
       proof same_runs_remove_the_same(cuts, once, runs)

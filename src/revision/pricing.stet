@@ -8,7 +8,12 @@ import ./rules
 import ./sorting { Verdict }
 
 // Parts that were good by the old drawing, and what's to become of them.
-pub data Lot { after: OperationNumber, good: Count, verdict: Verdict }
+pub data Lot {
+  after: OperationNumber,
+  good: Count,
+  verdict: Verdict,
+  keeps: List<OperationNumber> = [],  // dropped operations
+}
 
 // The change in work at one operation. It's set up once if any run is charged, and the saved runs
 // are taken off, so its minutes and cost may be negative.
@@ -93,7 +98,9 @@ spec fn planned_at(operation: Operation, lots: [Lot], unstarted: Count) -> Int {
 
 spec fn saved_at(operation: Operation, lots: [Lot], unstarted: Count) -> Int {
   if operation.route != :dropped { return 0 }
-  unstarted + lots.sum(lot => if lot.after >= operation.number { 0 } else { lot.good })
+  unstarted + lots.sum(lot => {
+    if lot.after >= operation.number or lot.keeps.has(operation.number) { 0 } else { lot.good }
+  })
 }
 
 // Usable parts cost nothing on an unchanged route, not even a setup.
@@ -192,7 +199,9 @@ fn Lot.is_remade_at(self, operation: OperationNumber) -> Bool {
 }
 
 // A scrapped part's replacement skips a dropped operation in its place.
-fn Lot.skips(self, dropped: OperationNumber) -> Bool { @after < dropped }
+fn Lot.skips(self, dropped: OperationNumber) -> Bool {
+  @after < dropped and not @keeps.has(dropped)
+}
 
 fn plus<D: Decimal>(a: D, b: D) -> D { a.checked_add(b) else fail TooLarge {} }
 

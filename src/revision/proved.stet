@@ -84,7 +84,7 @@ pub proof fn new_position_is_cut(job: Job, group: Group, at: Size, position: Dim
     sorting.uncut_position_is_cut(
       quote.groups[at].verdict,
       State { dimension: position, size: stage.size_of(position) },
-      stage.states_of(job.dimensions),
+      job.dimensions.map(each => staging.state_of(each, job.operations, stage)),
       job.operations,
       stage.progress,
     )

@@ -10,7 +10,7 @@ import ./job { Count, Group, Invalid, Job, is_consistent }
 import ./pricing { Lot, Price, TooLarge }
 import ./routing { OperationNumber }
 import ./rules
-import ./sorting { Verdict }
+import ./sorting { Decision, Verdict }
 import ./staging { Stage }
 
 // Scrap includes the parts that were already rejects.
@@ -20,7 +20,8 @@ pub data SortedGroup {
   after: OperationNumber,
   parts: Tally,
   rejects: Count,
-  verdict: Verdict,  // on the good parts
+  verdict: Verdict,                   // on the good parts
+  keeps: List<OperationNumber> = [],  // the dropped operations that they still go through
 }
 
 // One new part has to be started for each scrapped one.
@@ -67,13 +68,15 @@ pub fn quote(job: Job) -> Quote fails Invalid | TooLarge {
   // group is scrapped that rework could save.
   claim if succeeds { drawing.added_holes(job.dimensions) returns _ }
   claim if succeeds and drawing.added_holes(job.dimensions) returns added_holes {
-    every at, group in job.groups { is_sound(job, group, added_holes, result.groups[at].verdict) }
+    every at, group in job.groups {
+      is_sound(job, group, added_holes, decision_on(result.groups[at]))
+    }
   }
 
   // A group's counts, and the other groups, have no say in its verdict.
   claim if succeeds {
     every at, group in job.groups {
-      result.groups[at].verdict == sorting.decide(job.dimensions, job.operations, Stage {
+      decision_on(result.groups[at]) == sorting.decide(job.dimensions, job.operations, Stage {
         progress: rules.progress_after(job.operations, group.after),
         measured: group.measured,
         added_holes: drawing.added_holes(job.dimensions),
@@ -120,6 +123,7 @@ pub fn quote(job: Job) -> Quote fails Invalid | TooLarge {
   }
 
   proof scrap_adds_up(job.groups, lots, groups)
+  dropped = routing.numbers_with(:dropped, job.operations)
   Quote {
     parts: Tally {
       usable: groups.sum(group => group.parts.usable),
@@ -134,7 +138,7 @@ pub fn quote(job: Job) -> Quote fails Invalid | TooLarge {
     },
     price,
     needs_other_blank: job.dimensions
-      .filter(each => not fit.blank_suits(each))
+      .filter(each => not fit.blank_suits(each.without_cuts_at(dropped)))
       .map(each => each.name),
   }
 }
@@ -145,8 +149,8 @@ fn good_lot(job: Job, group: Group, added_holes: Set<Text>) -> Lot {
 
   progress = routing.progress_after(job.operations, group.after)
   stage = Stage { progress, measured: group.measured, added_holes }
-  verdict = sorting.decide(job.dimensions, job.operations, stage)
-  Lot { after: group.after, good: group.good, verdict }
+  Decision { verdict, keeps } = sorting.decide(job.dimensions, job.operations, stage)
+  Lot { after: group.after, good: group.good, verdict, keeps }
 }
 
 fn with_rejects(lot: Lot, rejects: Count) -> SortedGroup {
@@ -156,7 +160,7 @@ fn with_rejects(lot: Lot, rejects: Count) -> SortedGroup {
     :scrap(_) => Tally { usable: 0, rework: 0, scrap: lot.good + rejects }
   }
 
-  SortedGroup { after: lot.after, parts, rejects, verdict: lot.verdict }
+  SortedGroup { after: lot.after, parts, rejects, verdict: lot.verdict, keeps: lot.keeps }
 }
 
 spec fn is_counted_once(group: Group, sorted: SortedGroup) -> Bool {
@@ -168,10 +172,14 @@ spec fn is_counted_once(group: Group, sorted: SortedGroup) -> Bool {
       == group.rejects + (if sorted.verdict is :scrap(_) { group.good } else { 0 })
 }
 
-spec fn is_sound(job: Job, group: Group, added_holes: Set<Text>, verdict: Verdict) -> Bool {
+pub spec fn decision_on(group: SortedGroup) -> Decision {
+  Decision { verdict: group.verdict, keeps: group.keeps }
+}
+
+spec fn is_sound(job: Job, group: Group, added_holes: Set<Text>, decision: Decision) -> Bool {
   progress = rules.progress_after(job.operations, group.after)
   stage = Stage { progress, measured: group.measured, added_holes }
-  sorting.is_sound(verdict, stage.states_of(job.dimensions), job.operations, progress)
+  sorting.is_right(decision, job.dimensions, job.operations, stage)
 }
 
 pub spec fn good_parts(job: Job, quote: Quote) -> [Lot] {
@@ -180,6 +188,7 @@ pub spec fn good_parts(job: Job, quote: Quote) -> [Lot] {
       after: job.groups[at].after,
       good: job.groups[at].good,
       verdict: quote.groups[at].verdict,
+      keeps: quote.groups[at].keeps,
     }
   })
 }

@@ -2,9 +2,9 @@
 // parts, and groups of 20 after turning, drilling, hardening and inspection.
 
 import ./drawing { Cut, Dimension }
-import ./job { Group, Job }
+import ./job { Group, Invalid, Job }
 import ./revision { SortedGroup, quote }
-import ./samples { adding, dropping, range, size, with_honing, with_keyway }
+import ./samples { adding, dropping, range, size, with_honing, with_keyway, without_grinding }
 import ./routing
 
 // Says what becomes of each group, as in "usable; rework, 1 of 30".
@@ -26,6 +26,7 @@ fn outcome(group: SortedGroup) -> Text {
     }
   }
 
+  words += group.keeps.map(number => "keep {number}")
   words.join(", ")
 }
 
@@ -123,4 +124,108 @@ test "measuring can't save parts that have missed an added soft operation" {
   var job = only_after(samples.harden, with_keyway())
   job.dimensions[1].revised.nominal = 10.05
   expect outcomes(job) == "scrap, no 25 Mill, hardened"
+}
+
+test "a dropped cut is kept where it turns scrap or a recut into a fit" {
+  var job = without_grinding(size(40, 0.1, -0.1))
+  expect outcomes(job) == "usable, keep 50; usable, keep 50; usable, keep 50; usable"
+  expect line_at(samples.grind, job) == "0 + 0 + 0 - 10: -90.00"
+  expect total(job) == "EUR -90.00, -60.00 minutes"
+
+  job.groups = [Group { after: samples.saw, good: 20, rejects: 3 }]
+  expect outcomes(job) == "usable"
+  expect line_at(samples.grind, job) == "0 + 0 + 0 - 30: -270.00"
+  expect total(job) == "EUR -270.00, -180.00 minutes"
+}
+
+test "a dropped cut that's behind is kept where it turns scrap into a recut" {
+  job = without_grinding(size(39.8, 0.1, -0.1))
+  expect outcomes(job)
+    == "usable, keep 50; usable, keep 50; usable, keep 50; rework, 1 of 50, 1 of 60, keep 50"
+  expect line_at(samples.grind, job) == "20 + 0 + 0 - 10: 140.00"
+  expect total(job) == "EUR 180.00, 120.00 minutes"
+}
+
+test "replacements aren't charged for a dropped hole's drilling" {
+  job = samples.without_bore()
+  drilled = "scrap, too_little_metal"
+  expect outcomes(job) == "usable; {drilled}; {drilled}; {drilled}"
+  expect line_at(samples.drill, job) == "0 + 0 + 0 - 30: -120.00"
+  expect total(job) == "EUR 1650.00, 745.00 minutes"
+  expect quote(job).needs_other_blank.is_empty()
+}
+
+test "a dropped finishing step is never repeated" {
+  var job = dropping(samples.inspect)
+  job.dimensions[0].revised = size(40, -0.009, -0.025)
+  expect outcomes(job) == "usable; usable; usable; rework, 1 of 50"
+  expect line_at(samples.inspect, job) == "0 + 0 + 0 - 70: -140.00"
+  expect total(job) == "EUR 90.00, 45.00 minutes"
+
+  coated = adding(samples.coat, "Coat", :finish, dropping(samples.inspect))
+  expect outcomes(coated) == "usable; usable; usable; rework, back for 55"
+}
+
+test "a dropped cut isn't kept where the dimension needs a recut either way" {
+  job = without_grinding(size(39.5, 0.1, -0.1))
+  expect outcomes(job).starts_with("rework, 1 of 20; rework, 1 of 20; rework, 1 of 50, keep 50;")
+  expect line_at(samples.grind, job) == "40 + 0 + 0 - 50: -40.00"
+}
+
+test "a scrapped group keeps nothing, so its parts are credited" {
+  var job = only_after(samples.harden, without_grinding(size(40, 0.1, -0.1)))
+  job.dimensions[2].revised.nominal = 26
+  expect outcomes(job) == "scrap, misplaced"
+  expect line_at(samples.grind, job) == "0 + 0 + 0 - 30: -270.00"
+}
+
+test "one dimension keeps a dropped cut while another, with no stock for it, skips it" {
+  var job = only_after(samples.harden, without_grinding(size(40, 0.1, -0.1)))
+  job.dimensions.push(Dimension { ..samples.journal(size(40.3, 0, -0.02)), name: "neck" })
+  expect outcomes(job) == "usable, keep 50"
+}
+
+test "a dimension keeps all of its dropped cuts, and the quote lists those that will run" {
+  var job = dropping(samples.turn, adding(samples.hone, "Hone", :hard, dropping(samples.grind)))
+  job.dimensions[0].cuts.push(Cut { operation: samples.hone, max_removal: 0.1 })
+  expect outcomes(only_after(samples.saw, job)) == "usable, keep 20, keep 50"
+  expect outcomes(only_after(samples.harden, job)) == "usable, keep 50"
+}
+
+test "measuring is worth it if a dropped cut could save the luckiest part" {
+  expect outcomes(only_after(samples.grind, without_grinding(size(39.484, 0, -0.1))))
+    == "measure, hardened"
+  expect outcomes(only_after(samples.grind, without_grinding(size(39.4839, 0, -0.1))))
+    == "scrap, hardened"
+}
+
+test "a size with a dropped cut ahead is unfinished, and can't be measured" {
+  var job = only_after(samples.harden, without_grinding(size(40.3, 0, -0.01)))
+  expect outcomes(job) == "scrap, too_little_metal"
+
+  job.groups[0].measured["journal"] = range(40.3, 40.3)
+  expect quote(job) fails Invalid { mistake: :measured_early, .. }
+}
+
+test "the blank has to suit the new route" {
+  expect quote(dropping(samples.turn)).needs_other_blank == ["journal"]
+  expect quote(without_grinding(size(45, 0, -0.016))).needs_other_blank.is_empty()
+
+  var job = adding(samples.hone, "Hone", :hard)
+  job.dimensions[0].cuts.push(Cut { operation: samples.hone, min_stock: 5, max_removal: 5 })
+  expect quote(job).needs_other_blank == ["journal"]
+}
+
+test "soft parts that lack the stock for a dropped soft cut aren't said to have too much metal" {
+  var job = only_after(samples.saw, dropping(samples.turn))
+  job.dimensions[0].cuts[0].min_stock = 3
+  job.dimensions[0].revised.nominal = 43
+  expect outcomes(job) == "scrap, too_little_metal"
+}
+
+test "a position that a dropped operation has cut can't be moved by an added one" {
+  var job = adding(35, "Bore", :soft, dropping(samples.drill))
+  for at in 1..=2 { job.dimensions[at].cuts.push(Cut { operation: 35 }) }
+  job.dimensions[2].revised.nominal = 26
+  expect outcomes(job).starts_with("usable; scrap, misplaced;")
 }

@@ -312,6 +312,20 @@ pub spec fn is_beyond_saving(
   }
 }
 
+// Its dropped cuts turn scrap into a recut or a fit, or a recut into a fit.
+pub spec fn gains_by_dropped_cuts(
+  dimension: Dimension,
+  size: Range?,
+  operations: [Operation],
+  progress: Progress,
+) -> Bool {
+  skipping = without(:dropped, dimension, operations)
+  (is_beyond_saving(skipping, size, operations, progress)
+      and not is_beyond_saving(dimension, size, operations, progress))
+    or (can_be_finished(dimension, size, progress, [], [])
+      and not can_be_finished(skipping, size, progress, [], []))
+}
+
 // Leaving out any one of these cuts would skip a finer cut, or leave too much metal.
 pub spec fn needs_every_cut(
   dimension: Dimension,

@@ -34,6 +34,35 @@ pub type Verdict = usable | rework(Rework) | scrap(Scrap)
 
 pub Verdict is Json { tag = :member("is") }
 
+// A verdict, and the dropped operations that the parts go through all the same.
+pub data Decision { verdict: Verdict, keeps: List<OperationNumber> }
+
+// The verdict is sound for the cuts that each dimension uses, and a dropped operation is kept
+// exactly if the parts will go through one of those there.
+pub spec fn is_right(
+  decision: Decision,
+  dimensions: [Dimension],
+  operations: [Operation],
+  stage: Stage,
+) -> Bool {
+  states = dimensions.map(dimension => staging.state_of(dimension, operations, stage))
+  is_sound(decision.verdict, states, operations, stage.progress) and every number: OperationNumber {
+    decision.keeps.has(number)
+      == (rules.has_route(number, :dropped, operations)
+        and goes_through(decision.verdict, number, stage.progress.after)
+        and any state in states { state.dimension.cuts.any(cut => cut.operation == number) })
+  }
+}
+
+// The operation comes later on the route, or gets an extra run.
+spec fn goes_through(verdict: Verdict, number: OperationNumber, after: Int) -> Bool {
+  match verdict {
+    :usable => number > after
+    :rework(rework) => number > after or rework.operations.has(number)
+    :scrap(_) => false
+  }
+}
+
 // What every verdict promises about the good parts at this stage.
 pub spec fn is_sound(
   verdict: Verdict,
@@ -253,21 +282,43 @@ spec fn names_operations(recuts: [Recut], operations: [Operation]) -> Bool {
   }
 }
 
-internal fn decide(dimensions: [Dimension], operations: [Operation], stage: Stage) -> Verdict {
+internal fn decide(dimensions: [Dimension], operations: [Operation], stage: Stage) -> Decision {
   proved require rules.has_distinct_numbers(operations)
   proved require every dimension in dimensions { rules.is_planned(dimension, operations) }
 
-  claim is_sound(result, stage.states_of(dimensions), operations, stage.progress)
+  claim is_right(result, dimensions, operations, stage)
 
-  progress = stage.progress
-  states = stage.states_of(dimensions)
-  once = routing.one_run_each(operations, progress.after)
-  if not ruled_out(operations, progress.after).is_empty() {
-    return :scrap(scrap_of(states, operations, once, progress))
+  once = routing.one_run_each(operations, stage.progress.after)
+  states = stage.states_of(dimensions, operations, once)
+  if try_to_save(states, operations, once, stage.progress) is some(verdict) {
+    Decision { verdict, keeps: kept_operations(verdict, states, operations, stage.progress) }
+  } else {
+    scrap = scrap_of(dimensions, states, operations, once, stage.progress)
+    Decision { verdict: :scrap(scrap), keeps: [] }
+  }
+}
+
+// Returns none if the parts are scrap.
+fn try_to_save(
+  states: [State],
+  operations: [Operation],
+  once: [ExtraRuns],
+  progress: Progress,
+) -> Verdict? {
+  proved require rules.has_distinct_numbers(operations)
+  proved require every state in states { rules.is_planned(state.dimension, operations) }
+  proved require rules.has_one_run_each(once, operations, progress.after)
+
+  claim if result is some(verdict) {
+    verdict is not :scrap(_) and is_sound(verdict, states, operations, progress)
+  } else {
+    not rules.ruled_out_additions(operations, progress.after).is_empty()
+      or any state in states { is_beyond_saving(state, operations, progress) }
   }
 
-  preferred = preferred_runs(states, operations, once, progress)
-    else return :scrap(scrap_of(states, operations, once, progress))
+  if not ruled_out(operations, progress.after).is_empty() { return none }
+
+  preferred = try preferred_runs(states, operations, once, progress)
   needed = with_fewer_runs(preferred, states, operations, progress)
   recuts = recuts_by(needed, states, progress)
   if recuts.is_empty() and progress.missed.is_empty() { return :usable }
@@ -282,6 +333,20 @@ internal fn decide(dimensions: [Dimension], operations: [Operation], stage: Stag
     progress,
   )
   :rework(rework)
+}
+
+// A kept cut that's behind the parts matters only if it gets an extra run.
+fn kept_operations(
+  verdict: Verdict,
+  states: [State],
+  operations: [Operation],
+  progress: Progress,
+) -> List<OperationNumber> {
+  routing.numbers_with(:dropped, operations).filter(number => {
+    is_run =
+      number > progress.after or (verdict is :rework(rework) and rework.operations.has(number))
+    is_run and states.any(state => state.dimension.cuts.any(cut => cut.operation == number))
+  })
 }
 
 fn ruled_out(operations: [Operation], after: OperationNumber) -> List<RuledOut> {
@@ -316,10 +381,14 @@ fn preferred_runs(
   for at, state in states {
     invariant saves_all(most, states[..at], progress)
 
-    :runs(asked) =
-      fit.need(state.dimension, state.size, operations, once, progress) else return none
-    routing.raise_to(edit most, asked)
-    proof still_lost(state, most, asked, progress)
+    match fit.need(state.dimension, state.size, operations, once, progress) {
+      :fits => {}
+      :runs(asked) => {
+        routing.raise_to(edit most, asked)
+        proof still_lost(state, most, asked, progress)
+      }
+      :scrap(_) => return none
+    }
   }
 
   most
@@ -447,11 +516,14 @@ fn recuts_by(allowed: [ExtraRuns], states: [State], progress: Progress) -> List<
 
 // Says why parts that no rework can save are scrap.
 fn scrap_of(
+  dimensions: [Dimension],
   states: [State],
   operations: [Operation],
   once: [ExtraRuns],
   progress: Progress,
 ) -> Scrap {
+  proved require dimensions.size == states.size
+  proved require every dimension in dimensions { rules.is_rising(dimension.cuts) }
   proved require rules.has_distinct_numbers(operations)
   proved require every state in states { rules.is_planned(state.dimension, operations) }
   proved require rules.has_one_run_each(once, operations, progress.after)
@@ -466,12 +538,15 @@ fn scrap_of(
   added = routing.numbers_with(:added, operations)
   too_late = ruled_out(operations, progress.after)
   var faults = List<Fault>(), is_worth_measuring = too_late.is_empty()
-  for state in states {
+  for at, state in states {
     :scrap(reason) = fit.need(state.dimension, state.size, operations, once, progress) else continue
     faults.push(Fault { misfit: misfit_of(state), reason })
+
+    // Parts that are measured become a group of their own, which may keep the dropped cuts.
     is_worth_measuring = is_worth_measuring
-      and state.dimension.is_finished(progress.after, added)
-      and fit.can_save_some(state.dimension, state.size, once, progress)
+      and dimensions[at].is_finished(progress.after, added)
+      and (fit.can_save_some(state.dimension, state.size, once, progress)
+        or fit.can_save_some(dimensions[at], state.size, once, progress))
   }
 
   Scrap { faults, is_worth_measuring, ruled_out: too_late }

@@ -4,11 +4,8 @@ import ./samples { bore, drill, grind, harden, inspect, journal, past, pitch, ra
 fn outcome(dimensions: [Dimension], after: OperationNumber, sizes: [(Text, Range)] = []) -> Text {
   measured = Map.of_pairs(sizes)
   added_holes = drawing.added_holes(dimensions)
-  match decide(dimensions, samples.operations(), Stage {
-    progress: past(after),
-    measured,
-    added_holes,
-  }) {
+  stage = Stage { progress: past(after), measured, added_holes }
+  match decide(dimensions, samples.operations(), stage).verdict {
     :usable => "usable"
     :rework(rework) => "rework {rework.operations}"
     :scrap(scrap) => {
@@ -43,11 +40,8 @@ test "a finishing step is repeated only if it was done, and comes after the recu
 
   var operations = samples.operations()
   operations[2].kind = :finish
-  expect decide(dimensions, operations, Stage {
-    progress: past(grind),
-    measured: Map(),
-    added_holes: Set(),
-  }) is :rework(Rework { operations: [50], .. })
+  stage = Stage { progress: past(grind), measured: Map(), added_holes: Set() }
+  expect decide(dimensions, operations, stage).verdict is :rework(Rework { operations: [50], .. })
 }
 
 test "measuring can save parts when the tolerances overlap" {
