@@ -3,6 +3,8 @@ import server/scenarios { CommandResult, run_command }
 
 const example: [u8] = embed "../examples/shaft.json"
 const example_report: [u8] = embed "../examples/shaft.txt"
+const rerouted: [u8] = embed "../examples/rerouted.json"
+const rerouted_report: [u8] = embed "../examples/rerouted.txt"
 
 fn example_text() -> Str { example.utf8() else panic("the example is UTF-8") }
 
@@ -47,6 +49,24 @@ test "the JSON says how many extra runs each operation gets" {
 
   turning = quote.at("price").at("lines").item(1)
   expect turning.at("reworked").int() == 50 and turning.at("rework_runs").int() == 100
+}
+
+test "the report on the example that changes the route" {
+  expect quote_for(rerouted, as_json: false).bytes == rerouted_report
+}
+
+test "the JSON says what a changed route means for each group and line" {
+  quote = json.parse(quote_for(rerouted, as_json: true))
+  groups = quote.at("groups")
+  expect quote.at("unstarted").int() == 10
+  expect groups.item(0).at("keeps").tree().json() == "[50]"
+  expect groups.item(1).at("verdict").at("goes_back_for").tree().json() == "[25]"
+  expect groups.item(2).at("verdict").at("ruled_out").tree().json()
+    == `[{"operation":25,"name":"Mill"}]`
+
+  lines = quote.at("price").at("lines")
+  expect lines.item(2).at("planned_runs").int() == 70 and lines.item(2).at("saved_runs").int() == 0
+  expect lines.item(5).at("planned_runs").int() == 0 and lines.item(5).at("saved_runs").int() == 20
 }
 
 test "a bad job exits with 1, and says where the mistake is" with scenarios {

@@ -34,13 +34,16 @@ fn parts_row(label: Str, parts: Tally, rejects: Int) -> List<Text> {
   [label, "{parts.usable}", "{parts.rework}", "{parts.scrap}", "{rejects}"]
 }
 
-// Says why a group's good parts can't be used as they are.
+// Says why a group's good parts can't just carry on along the new route.
 fn explanation(group: SortedGroup) -> Text {
+  keeping = if group.keeps.is_empty() { "" } else { ", keeping {listed(group.keeps)}" }
   var text = ""
   match group.verdict {
-    :usable => {}
+    :usable => if group.parts.usable > 0 and not group.keeps.is_empty() {
+      text.add("Use {group.parts.usable} after {group.after}{keeping}.\n")
+    }
     :rework(rework) => if group.parts.rework > 0 {
-      text.add("Rework {group.parts.rework} after {group.after}")
+      text.add("Rework {group.parts.rework} after {group.after}{keeping}")
       if not rework.goes_back_for.is_empty() {
         text.add(", going back for {listed(rework.goes_back_for)}")
       }
@@ -96,13 +99,16 @@ fn range_text(range: Range) -> Text {
 }
 
 fn price_table(price: Price) -> Text {
-  if price.lines.is_empty() { return "" }
+  if price.lines.is_empty() and price.blanks == 0 { return "" }
 
   var rows: List<List<Text>> = [
-    ["Added work", "Reworked", "Rework runs", "Replacements", "Minutes", "EUR"],
+    [
+      "Added work", "Reworked", "Rework runs", "Replacements", "Planned runs", "Saved runs",
+      "Minutes", "EUR",
+    ],
   ]
   if price.blanks > 0 {
-    rows.push(["Blanks", "", "", "{price.blanks}", "", "{price.blanks_cost}"])
+    rows.push(["Blanks", "", "", "{price.blanks}", "", "", "", "{price.blanks_cost}"])
   }
 
   for line in price.lines {
@@ -111,21 +117,35 @@ fn price_table(price: Price) -> Text {
       "{line.reworked}",
       "{line.rework_runs}",
       "{line.replacements}",
+      "{line.planned_runs}",
+      "{line.saved_runs}",
       "{line.minutes}",
       "{line.cost}",
     ])
   }
 
-  // With one run for each reworked part, the column of runs would only repeat the one before it.
-  if price.lines.all(line => line.rework_runs == line.reworked) {
-    for edit row in rows { _ = row.remove(2) }
-  }
+  if price.lines.all(line => line.saved_runs == 0) { remove_column(edit rows, 5) }
+  if price.lines.all(line => line.planned_runs == 0) { remove_column(edit rows, 4) }
 
-  unicode.format_table(rows, [:left, :right, :right, :right, :right, :right])
+  // With one run for each reworked part, the column of runs would only repeat the one before it.
+  if price.lines.all(line => line.rework_runs == line.reworked) { remove_column(edit rows, 2) }
+
+  unicode.format_table(rows, [:left, :right, :right, :right, :right, :right, :right, :right])
+}
+
+fn remove_column(edit rows: List<List<Text>>, at: Size) {
+  for edit row in rows { _ = row.remove(at) }
 }
 
 fn summary(quote: Quote) -> Text {
-  var text = """
+  var text = ""
+
+  // Unstarted parts matter only to these runs.
+  if quote.price.lines.any(line => line.planned_runs > 0 or line.saved_runs > 0) {
+    text.add("Unstarted parts: {quote.unstarted}\n")
+  }
+
+  text += """
     Replacements: {quote.replacements.charged} charged, and {quote.replacements.free} free for earlier rejects
     Added machine time: {quote.price.minutes} minutes
     Change quote: EUR {quote.price.total}

@@ -103,3 +103,54 @@ test "a group's explanation names the added operations that it goes back for, or
     == "Rework 20 after 60, going back for 55, with an extra run of 60.\n"
   expect explanations(samples.adding(25, "a\nb", :soft)).contains("25 a\u{fffd}b is added")
 }
+
+test "a report on a dropped operation says who keeps it, and what's saved" {
+  expect text(revision.quote(samples.without_grinding(size(40, 0.1, -0.1)))) == """
+    After  Usable  Rework  Scrap  Of which rejects
+    20         20       0      0                 0
+    30         20       0      0                 0
+    40         20       0      0                 0
+    60         20       0      0                 0
+    Total      80       0      0                 0
+
+    Use 20 after 20, keeping 50.
+    Use 20 after 30, keeping 50.
+    Use 20 after 40, keeping 50.
+
+    Added work  Reworked  Replacements  Saved runs  Minutes     EUR
+    50 Grind           0             0          10   -60.00  -90.00
+
+    Unstarted parts: 10
+    Replacements: 0 charged, and 0 free for earlier rejects
+    Added machine time: -60.00 minutes
+    Change quote: EUR -90.00
+
+    """
+  expect explanations(samples.without_grinding(size(39.8, 0.1, -0.1)))
+    .contains("Rework 20 after 60, keeping 50, with an extra run of 50, 60:\n")
+}
+
+test "planned runs have their own column" {
+  job = Job { ..samples.with_keyway(), groups: [] }
+  expect price_table(revision.quote(job).price) == """
+    Added work  Reworked  Replacements  Planned runs  Minutes     EUR
+    25 Mill            0             0            10    75.00  100.00
+
+    """
+}
+
+test "unstarted parts don't change the report on an unchanged route" {
+  var job = samples.shaft()
+  job.dimensions[1].revised = size(12, 0.1, 0)
+  expect text(revision.quote(Job { ..job, unstarted: 10 })) == text(revision.quote(job))
+}
+
+test "blanks are listed even if no operation is charged" {
+  var job = samples.dropping(samples.saw, samples.batch(samples.saw))
+  job.dimensions[0].revised.nominal = 50
+  expect price_table(revision.quote(job).price) == """
+    Added work  Reworked  Replacements  Minutes      EUR
+    Blanks                          20           1200.00
+
+    """
+}
