@@ -1,12 +1,13 @@
 // Compares whole quotes with a model that follows parts through the shop, one size at a time. It
 // calls none of the library's logic, and works in small whole numbers so that limits often meet.
 
+import arrays
 import ./drawing { Cut, Dimension, Feature, Mm, Range, Toleranced }
 import ./fit { Reason }
 import ./job { Group, Job }
 import ./pricing { Line, Price }
 import ./revision
-import ./routing { Cost, Euros, Minutes, Operation, Process, Time }
+import ./routing { Cost, Euros, Minutes, Operation, Process, Route, Time }
 import ./sorting { Misfit, Rework }
 
 type Small = Int where 0 <= it <= 3
@@ -42,7 +43,9 @@ data Sketch {
   kinds: [Process; 4],  // of the operations after the first, which is always soft
   dimensions: [DimensionSketch; 3],
   groups: [GroupSketch; 4],
-  is_deep: Bool,  // Few jobs would share second runs by chance, so these are made to.
+  is_deep: Bool,        // Few jobs would share second runs by chance, so these are made to.
+  routes: [Route; 4]?,  // of the operations after the first, if the route changes
+  unstarted: Small,
 }
 
 // Builds a job that's always consistent.
@@ -60,23 +63,36 @@ fn Sketch.job(self) -> Job {
       part_minutes: Time.units(7 * number),
       setup_cost: Cost.units(5003 * number),
       setup_minutes: Time.units(311 * number),
+      route: if number > 1 and kind != :harden and @routes is some(routes) {
+        routes[number - 2]
+      } else {
+        :both
+      },
     })
   }
 
   sketches = @dimensions.map(each => if @is_deep { each.deep() } else { each })
-  var dimensions = List.filled_by(3, at => sketches[at].dimension("d{at}", operations))
-  holes = dimensions.filter(each => each.kind == :inner).map(each => each.name)
+  var dimensions = List.filled_by(3, at => {
+    presence = if sketches[at].kind == :inner { sketches[at].presence } else { :on_both }
+    DimensionSketch { ..sketches[at], presence }.dimension("d{at}", operations)
+  })
+
+  holes = dimensions.filter(each => each.kind == :inner)
   for at, sketch in sketches {
     if sketch.kind == :position and sketch.names_hole and not holes.is_empty() {
-      dimensions[at].hole = holes[at % holes.size]
+      hole = holes[at % holes.size]
+      position = DimensionSketch { ..sketch, presence: presence_of(hole) }
+      dimensions[at] = Dimension { ..position.dimension("d{at}", operations), hole: hole.name }
     }
   }
 
+  old_route = operations.filter(each => each.route != :added).map(each => each.number)
   groups = @groups.map(sketch => {
-    var group = Group { after: sketch.after, good: sketch.good, rejects: sketch.rejects }
+    after = old_route.last_where(number => number <= sketch.after) else panic("1 isn't added")
+    var group = Group { after, good: sketch.good, rejects: sketch.rejects }
     first = dimensions[0]
     if sketch.measured_width is some(width)
-        and first.cuts.all(cut => cut.operation <= group.after) {
+        and first.cuts.all(cut => cut.operation <= after or not old_route.has(cut.operation)) {
       low = min(Mm(sketch.measured_from), first.before.upper)
       high = min(low + Mm(width), first.before.upper)
       group.measured["d0"] = Range {
@@ -88,7 +104,7 @@ fn Sketch.job(self) -> Job {
     group
   })
 
-  Job { blank_cost: 0.13, operations, dimensions, groups }
+  Job { blank_cost: 0.13, operations, dimensions, groups, unstarted: @unstarted }
 }
 
 // The new drawing takes off metal, and every cut has a limit.
@@ -101,20 +117,34 @@ fn DimensionSketch.deep(self) -> DimensionSketch {
 
 fn DimensionSketch.dimension(self, name: Str, operations: [Operation]) -> Dimension {
   var cuts = List<Cut>(), stock = 0
+  var needs_old_cut = @presence != :added, needs_new_cut = @presence != :dropped
   for at, operation in reverse operations {
     sketch = @cuts[at]
-    is_last_chance = at == 0 and cuts.is_empty()
+    is_last_chance = at == 0 and (needs_old_cut or needs_new_cut)
     if operation.kind is :harden | :finish or not (sketch.is_used or is_last_chance) { continue }
+
+    may_cut = match operation.route {
+      :both => true
+      :added => @presence == :added or (@presence == :on_both and needs_old_cut)
+      :dropped => @presence != :added
+    }
+
+    if not may_cut { continue }
+    if operation.route != :added { needs_old_cut = false }
+    if operation.route != :dropped { needs_new_cut = false }
 
     var cut = Cut { operation: operation.number }
     if @kind != :position {
+      // A hole has to have some size for an added operation to cut it.
+      takes =
+        max(sketch.takes, if operation.route == :added and @presence == :added { 1 } else { 0 })
       cut.leaves = Mm(stock)
-      cut.min_stock = Mm(max(sketch.takes - sketch.slack_below, 0))
+      cut.min_stock = Mm(max(takes - sketch.slack_below, 0))
       if operation.kind == :hard or sketch.slack_above is not none {
-        cut.max_removal = Mm(sketch.takes + (sketch.slack_above else 0))
+        cut.max_removal = Mm(takes + (sketch.slack_above else 0))
       }
 
-      stock += sketch.takes
+      if operation.route != :added or @presence == :added { stock += takes }
     }
 
     cuts.insert(0, cut)
@@ -153,16 +183,44 @@ fn is_added(dimension: Dimension) -> Bool {
   not is_hole(dimension.before) and dimension.revised.nominal > 0
 }
 
+fn presence_of(hole: Dimension) -> Presence {
+  if is_added(hole) { :added } else if is_hole(hole.revised) { :on_both } else { :dropped }
+}
+
 fn locates_added(job: Job, dimension: Dimension) -> Bool {
   job.dimensions.any(hole => dimension.hole == hole.name and is_added(hole))
 }
 
 fn whole(length: Mm) -> Int { length.to_int(:down) }
 
-// Every size that a good part of this group may have.
-fn sizes(dimension: Dimension, group: Group) -> List<Int> {
+fn route_at(job: Job, number: Int) -> Route { job.operations[number - 1].route }
+
+fn has_had(job: Job, after: Int, number: Int) -> Bool {
+  number <= after and route_at(job, number) != :added
+}
+
+// The added operations whose place the group has passed.
+fn passed_additions(job: Job, group: Group) -> List<Int> {
+  job.operations[..group.after].filter(each => each.route == :added).map(each => Int(each.number))
+}
+
+fn as_listed(job: Job, dimension: Dimension) -> Dimension {
+  job.dimensions.first_where(each => each.name == dimension.name) else panic("it's the job's")
+}
+
+fn old_cuts(job: Job, dimension: Dimension) -> List<Cut> {
+  as_listed(job, dimension).cuts.filter(cut => route_at(job, cut.operation) != :added)
+}
+
+fn on_new_route(job: Job, dimension: Dimension) -> Dimension {
+  cuts = dimension.cuts.filter(cut => route_at(job, cut.operation) != :dropped)
+  Dimension { ..dimension, cuts }
+}
+
+// Every size that a good part of this group may have, whichever cuts the group goes on to use.
+fn sizes(job: Job, dimension: Dimension, group: Group) -> List<Int> {
   var low = whole(dimension.blank), high = low
-  for cut in dimension.cuts {
+  for cut in old_cuts(job, dimension) {
     if cut.operation > group.after or is_added(dimension) { break }
     offset = if dimension.kind == :inner { -whole(cut.leaves) } else { whole(cut.leaves) }
     low = whole(dimension.before.nominal) + offset
@@ -180,16 +238,19 @@ fn sizes(dimension: Dimension, group: Group) -> List<Int> {
 // Whether some choice of depths takes a part of this size to the new drawing. A cut that's ahead
 // has to clean up, and an extra one may take nothing. An added hole can't miss any of its cuts, and
 // a dropped one gets none. An operation is in `extra` once for each of its runs.
-fn can_machine(dimension: Dimension, size: Int, after: Int, extra: [Int]) -> Bool {
+fn can_machine(job: Job, dimension: Dimension, size: Int, after: Int, extra: [Int]) -> Bool {
   if not is_hole(dimension.revised) { return size == 0 }
 
   var removed = Set.of([0])
   for cut in dimension.cuts {
-    is_missed = cut.operation <= after and not extra.has(cut.operation)
+    is_missed = has_had(job, after, cut.operation) and not extra.has(cut.operation)
     if is_added(dimension) and is_missed { return false }
 
     most = whole(cut.max_removal else 40)
-    if cut.operation > after { removed = deepened(removed, whole(cut.min_stock), most) }
+    if not has_had(job, after, cut.operation) {
+      removed = deepened(removed, whole(cut.min_stock), most)
+    }
+
     runs = extra.count(number => number == cut.operation)
     if runs > 0 { removed = deepened(removed, 0, runs * most) }
   }
@@ -216,11 +277,16 @@ fn deepened(removed: Set<Int>, least: Int, most: Int) -> Set<Int> {
 
 fn can_finish(job: Job, dimension: Dimension, group: Group, extra: [Int]) -> Bool {
   if locates_added(job, dimension) {
-    return dimension.cuts.all(cut => cut.operation > group.after or extra.has(cut.operation))
+    return dimension.cuts.all(
+      cut => not has_had(job, group.after, cut.operation) or extra.has(cut.operation)
+    )
   }
 
-  if dimension.kind == :position and dimension.cuts[0].operation > group.after { return true }
-  sizes(dimension, group).all(size => can_machine(dimension, size, group.after, extra))
+  if dimension.kind == :position and old_cuts(job, dimension)[0].operation > group.after {
+    return true
+  }
+
+  sizes(job, dimension, group).all(size => can_machine(job, dimension, size, group.after, extra))
 }
 
 fn is_ruled_out(job: Job, group: Group, number: Int) -> Bool {
@@ -237,13 +303,34 @@ fn repeatable(job: Job, dimension: Dimension, group: Group) -> List<Int> {
   var numbers = List<Int>()
   for cut in dimension.cuts {
     if is_ruled_out(job, group, cut.operation) {
-      numbers.clear()
+      if has_had(job, group.after, cut.operation) { numbers.clear() }
     } else {
       numbers.grow_by(if is_soft(job, cut) { 40 } else { 1 }, cut.operation)
     }
   }
 
   numbers
+}
+
+type Outcome = scrap | recut | fit
+
+fn outcome(job: Job, dimension: Dimension, group: Group) -> Outcome {
+  if can_finish(job, dimension, group, []) { return :fit }
+  if can_finish(job, dimension, group, repeatable(job, dimension, group)) { :recut } else { :scrap }
+}
+
+// Each dimension, with its dropped cuts only if they give this group a better outcome.
+fn in_use(job: Job, group: Group) -> List<Dimension> {
+  job.dimensions.map(keeping => {
+    skipping = on_new_route(job, keeping)
+    is_better =
+      skipping != keeping and Int(outcome(job, keeping, group)) > Int(outcome(job, skipping, group))
+    if is_better { keeping } else { skipping }
+  })
+}
+
+fn lost_additions(job: Job, group: Group) -> List<Int> {
+  passed_additions(job, group).filter(number => is_ruled_out(job, group, number))
 }
 
 // Lists each operation once for each of its runs.
@@ -255,9 +342,10 @@ test "sorting agrees with trying every size and depth of cut" (sketch: Sketch) {
   job = sketch.job()
   quote = revision.quote(job)
   for at, group in job.groups {
-    is_usable = job.dimensions.all(each => can_finish(job, each, group, []))
-    can_keep =
-      job.dimensions.all(each => can_finish(job, each, group, repeatable(job, each, group)))
+    dimensions = in_use(job, group)
+    outcomes = dimensions.map(each => outcome(job, each, group))
+    is_usable = outcomes.all(each => each == :fit) and passed_additions(job, group).is_empty()
+    can_keep = not outcomes.has(:scrap) and lost_additions(job, group).is_empty()
     expect quote.groups[at].parts == revision.Tally {
       usable: if is_usable { group.good } else { 0 },
       rework: if can_keep and not is_usable { group.good } else { 0 },
@@ -266,7 +354,8 @@ test "sorting agrees with trying every size and depth of cut" (sketch: Sketch) {
 
     if quote.groups[at].verdict is :rework(rework) {
       extra = route_of(rework)
-      expect job.dimensions.all(each => can_finish(job, each, group, extra))
+      expect rework.goes_back_for.map(each => Int(each)) == passed_additions(job, group)
+      expect dimensions.all(each => can_finish(job, each, group, extra))
       expect not extra.any(number => is_ruled_out(job, group, number))
       expect extra.is_sorted() and Set.of(extra).keys() == rework.operations.map(each => Int(each))
       expect rework.extra_runs.all(each => {
@@ -278,17 +367,24 @@ test "sorting agrees with trying every size and depth of cut" (sketch: Sketch) {
 
 // Whether measuring this dimension could pick out a part that can be kept.
 fn has_lucky_size(job: Job, dimension: Dimension, group: Group) -> Bool {
-  extra = repeatable(job, dimension, group)
   not locates_added(job, dimension)
-    and dimension.cuts.all(cut => cut.operation <= group.after)
-    and sizes(dimension, group).any(size => can_machine(dimension, size, group.after, extra))
+    and old_cuts(job, dimension).all(cut => cut.operation <= group.after)
+    and [dimension, as_listed(job, dimension)].any(each => {
+      extra = repeatable(job, each, group)
+      sizes(job, each, group).any(size => can_machine(job, each, size, group.after, extra))
+    })
 }
 
 // Why a dimension is lost. It has the metal if a cut with no limit would finish it.
 fn reason_for(job: Job, dimension: Dimension, group: Group) -> Reason {
   if dimension.kind == :position and not locates_added(job, dimension) { return :misplaced }
 
-  var unlimited = dimension
+  // Soft parts never have too much metal for a soft cut, even one that's dropped.
+  can_cut_soft = as_listed(job, dimension).cuts.any(cut => {
+    is_soft(job, cut) and cut.max_removal != 0 and not is_ruled_out(job, group, cut.operation)
+  })
+
+  var unlimited = if can_cut_soft { as_listed(job, dimension) } else { dimension }
   for edit cut in unlimited.cuts { cut.max_removal = none }
   numbers = dimension.cuts.map(cut => Int(cut.operation))
   if not can_finish(job, unlimited, group, numbers) { return :too_little_metal }
@@ -296,7 +392,12 @@ fn reason_for(job: Job, dimension: Dimension, group: Group) -> Reason {
 }
 
 fn misfit_of(job: Job, dimension: Dimension, group: Group) -> Misfit {
-  possible: List<Int> = if locates_added(job, dimension) { [0] } else { sizes(dimension, group) }
+  possible: List<Int> = if locates_added(job, dimension) {
+    [0]
+  } else {
+    sizes(job, dimension, group)
+  }
+
   Misfit {
     dimension: dimension.name,
     size: Range { min: Mm(possible[0]), max: Mm(possible[possible.size - 1]) },
@@ -312,11 +413,12 @@ test "scrap names each lost dimension, and says when measuring could save a part
   quote = revision.quote(job)
   for at, group in job.groups {
     :scrap(scrap) = quote.groups[at].verdict else continue
-    lost =
-      job.dimensions.filter(each => not can_finish(job, each, group, repeatable(job, each, group)))
+    lost = in_use(job, group).filter(each => outcome(job, each, group) == :scrap)
+    expect scrap.ruled_out.map(each => Int(each.operation)) == lost_additions(job, group)
     expect scrap.faults.map(fault => fault.misfit) == lost.map(each => misfit_of(job, each, group))
     expect scrap.faults.map(fault => fault.reason) == lost.map(each => reason_for(job, each, group))
-    expect scrap.is_worth_measuring == lost.all(each => has_lucky_size(job, each, group))
+    expect scrap.is_worth_measuring
+      == (scrap.ruled_out.is_empty() and lost.all(each => has_lucky_size(job, each, group)))
   }
 }
 
@@ -325,7 +427,8 @@ test "another blank is needed exactly when the planned cuts can't finish this on
 ) {
   job = sketch.job()
   unsuited = job.dimensions.filter(each => {
-    each.kind != :position and not can_machine(each, whole(each.blank), after: 0, extra: [])
+    each.kind != :position
+      and not can_machine(job, on_new_route(job, each), whole(each.blank), after: 0, extra: [])
   })
 
   expect revision.quote(job).needs_other_blank == unsuited.map(each => each.name)
@@ -333,22 +436,23 @@ test "another blank is needed exactly when the planned cuts can't finish this on
 
 // Whether these cuts may be run again, with no finer cut that's been made skipped after them.
 fn is_permitted(job: Job, dimension: Dimension, group: Group, extra: [Int]) -> Bool {
-  skipped =
-    dimension.cuts.filter(cut => cut.operation <= group.after and not extra.has(cut.operation))
+  skipped = dimension.cuts.filter(
+    cut => has_had(job, group.after, cut.operation) and not extra.has(cut.operation)
+  )
   extra.all(number => {
     not is_ruled_out(job, group, number) and skipped.all(cut => cut.operation < number)
   })
 }
 
-fn by_preference(numbers: [Int], group: Group) -> List<Int> {
-  numbers.filter(number => number <= group.after).reversed()
-    + numbers.filter(number => number > group.after)
+fn by_preference(job: Job, numbers: [Int], group: Group) -> List<Int> {
+  numbers.filter(number => has_had(job, group.after, number)).reversed()
+    + numbers.filter(number => not has_had(job, group.after, number))
 }
 
 // Every set of these operations. Counting in binary reaches a set before any larger one that
 // includes it, and lists all that use only the preferred operations before it takes up the next.
-fn choices(numbers: [Int], group: Group) -> List<List<Int>> {
-  preferred = by_preference(numbers, group)
+fn choices(job: Job, numbers: [Int], group: Group) -> List<List<Int>> {
+  preferred = by_preference(job, numbers, group)
   List.filled_by(1 << preferred.size, choice => {
     var chosen = List<Int>()
     for bit, number in preferred {
@@ -362,7 +466,7 @@ fn choices(numbers: [Int], group: Group) -> List<List<Int>> {
 // Tries every set of the cuts that these operations make, each with all the runs that it's offered.
 fn first_recut(job: Job, dimension: Dimension, group: Group, offered: [Int]) -> List<Int>? {
   numbers = dimension.cuts.map(cut => Int(cut.operation)).filter(number => offered.has(number))
-  choices(numbers, group).first_where(chosen => {
+  choices(job, numbers, group).first_where(chosen => {
     is_permitted(job, dimension, group, chosen)
       and can_finish(job, dimension, group, offered.filter(number => chosen.has(number)))
   })
@@ -381,7 +485,7 @@ fn own_runs(job: Job, dimension: Dimension, group: Group) -> List<Int>? {
 
   var extra = dimension.cuts
     .map(cut => Int(cut.operation))
-    .filter(number => largest.operation < number <= group.after)
+    .filter(number => largest.operation < number and has_had(job, group.after, number))
   for _ in 0..40 {
     extra.push(largest.operation)
     if is_permitted(job, dimension, group, extra) and can_finish(job, dimension, group, extra) {
@@ -393,7 +497,7 @@ fn own_runs(job: Job, dimension: Dimension, group: Group) -> List<Int>? {
 }
 
 fn can_save(job: Job, group: Group, offered: [Int]) -> Bool {
-  job.dimensions.all(each => first_recut(job, each, group, offered) is not none)
+  in_use(job, group).all(each => first_recut(job, each, group, offered) is not none)
 }
 
 fn without_one(runs: [Int], number: Int) -> List<Int> {
@@ -404,23 +508,28 @@ fn without_one(runs: [Int], number: Int) -> List<Int> {
 
 // The extra runs that a group's good parts go through, or none if they're scrap.
 fn rework_route(job: Job, group: Group) -> List<Int>? {
+  if not lost_additions(job, group).is_empty() { return none }
+
   // It starts with all of the runs that its neediest dimension has at each operation.
   var cutting = List<Int>()
-  for dimension in job.dimensions {
+  for dimension in in_use(job, group) {
     var more = try own_runs(job, dimension, group)
     for number in cutting { more = without_one(more, number) }
     cutting += more
   }
 
-  for number in by_preference(cutting.sorted(), group).reversed() {
+  for number in by_preference(job, cutting.sorted(), group).reversed() {
     fewer = without_one(cutting, number)
     if can_save(job, group, fewer) { cutting = fewer }
   }
 
   var route = List<Int>()
   for operation in job.operations {
-    is_undone = operation.kind == :finish and operation.number <= group.after and route.size > 0
-    if is_undone { route.push(operation.number) }
+    went_back = passed_additions(job, group).any(number => number < operation.number)
+    is_undone = operation.kind == :finish
+      and has_had(job, group.after, operation.number)
+      and (route.size > 0 or went_back)
+    if is_undone and operation.route != :dropped { route.push(operation.number) }
     route += cutting.filter(number => number == operation.number)
   }
 
@@ -435,7 +544,7 @@ test "a rework has the cuts and the operations that the model chooses" (sketch: 
     route = route_of(rework)
     expect rework_route(job, group) == route
 
-    misfits = job.dimensions.filter(each => not can_finish(job, each, group, []))
+    misfits = in_use(job, group).filter(each => not can_finish(job, each, group, []))
     expect rework.recuts.map(recut => recut.misfit)
       == misfits.map(each => misfit_of(job, each, group))
     for index, dimension in misfits {
@@ -458,6 +567,46 @@ test "no run that a rework cuts with can be left out" (sketch: Sketch) {
   }
 }
 
+// The dropped operations that a group's parts go through, as planned or again.
+fn kept_by(job: Job, group: Group) -> List<Int> {
+  extra = rework_route(job, group) else return []
+  numbers = in_use(job, group).flat_map(each => each.cuts.map(cut => Int(cut.operation)))
+  Set.of(numbers.sorted()).keys().filter(number => {
+    route_at(job, number) == :dropped and (number > group.after or extra.has(number))
+  })
+}
+
+test "a group keeps the dropped operations that the model does" (sketch: Sketch) {
+  job = sketch.job()
+  quote = revision.quote(job)
+  for at, group in job.groups {
+    expect quote.groups[at].keeps.map(each => Int(each)) == kept_by(job, group)
+  }
+}
+
+fn is_set_up(line: Line) -> Bool { line.reworked + line.replacements + line.planned_runs > 0 }
+
+fn charge_run(edit line: Line) {
+  number = line.operation
+  line.cost += Euros.units(101 * number + if is_set_up(line) { 0 } else { 5003 * number })
+  line.minutes += Minutes.units(7 * number + if is_set_up(line) { 0 } else { 311 * number })
+}
+
+// Takes one part, or its replacement, along the new route.
+fn reroute(edit lines: List<Line>, job: Job, after: Int, kept: [Int]) {
+  for edit line in lines {
+    route = route_at(job, line.operation)
+    if route == :added {
+      charge_run(edit line)
+      line.planned_runs += 1
+    } else if route == :dropped and line.operation > after and not kept.has(line.operation) {
+      line.cost -= Euros.units(101 * line.operation)
+      line.minutes -= Minutes.units(7 * line.operation)
+      line.saved_runs += 1
+    }
+  }
+}
+
 test "each line of the price agrees with charging part by part" (sketch: Sketch) {
   job = sketch.job()
   var blanks = 0
@@ -473,16 +622,18 @@ test "each line of the price agrees with charging part by part" (sketch: Sketch)
     }
   })
 
+  for _ in 0..job.unstarted { reroute(edit lines, job, after: 0, kept: []) }
   for group in job.groups {
+    kept = kept_by(job, group)
     rework = rework_route(job, group)
-    route = rework else List.filled_by(group.after, before => before + 1)
+    remade = job.operations[..group.after].filter(each => each.route == :both)
+    route = rework else remade.map(each => Int(each.number))
     for _ in 0..group.good {
+      reroute(edit lines, job, group.after, kept)
       if rework is none { blanks += 1 }
       for step, number in route {
         edit line = lines[number - 1]
-        is_set_up = line.reworked + line.replacements > 0
-        line.cost += Euros.units(101 * number + if is_set_up { 0 } else { 5003 * number })
-        line.minutes += Minutes.units(7 * number + if is_set_up { 0 } else { 311 * number })
+        charge_run(edit line)
         if rework is none { line.replacements += 1 } else { line.rework_runs += 1 }
         if rework is not none and not route[..step].has(number) { line.reworked += 1 }
       }
@@ -493,17 +644,21 @@ test "each line of the price agrees with charging part by part" (sketch: Sketch)
   expect revision.quote(job).price == Price {
     blanks,
     blanks_cost,
-    lines: lines.filter(line => line.reworked + line.replacements > 0),
+    lines: lines.filter(line => is_set_up(line) or line.saved_runs > 0),
     minutes: lines.sum(line => line.minutes),
     total: blanks_cost + lines.sum(line => line.cost),
   }
 }
 
-test "an unchanged drawing, or a wider tolerance, costs nothing" (sketch: Sketch, wider: Small) {
+fn widened(sketch: Sketch, wider: Small) -> Job {
   // A hole has to be on the old drawing to stay unchanged.
   var unrevised = sketch
   for edit dimension in unrevised.dimensions {
     if dimension.presence == :added { dimension.presence = :dropped }
+
+    // It then stays on the new drawing, so it and its position need a cut that isn't dropped.
+    may_lack_one = dimension.presence == :dropped or dimension.kind == :position
+    if may_lack_one and sketch.routes is not none { dimension.cuts[0].is_used = true }
   }
 
   var job = unrevised.job()
@@ -513,9 +668,24 @@ test "an unchanged drawing, or a wider tolerance, costs nothing" (sketch: Sketch
     dimension.revised = Toleranced { nominal, upper, lower: -min(Mm(wider), nominal) }
   }
 
-  quote = revision.quote(job)
+  job
+}
+
+test "an unchanged drawing, or a wider tolerance, costs nothing" (sketch: Sketch, wider: Small) {
+  quote = revision.quote(widened(Sketch { ..sketch, routes: none }, wider))
   expect quote.groups.all(group => group.verdict is :usable)
   expect quote.price.total == 0 and quote.price.minutes == 0 and quote.needs_other_blank.is_empty()
+}
+
+test "dropping operations and widening tolerances never costs anything" (
+  sketch: Sketch,
+  wider: Small,
+  drops: [Bool; 4],
+) {
+  routes = arrays.map(drops, is_dropped => if is_dropped { Route.dropped } else { Route.both })
+  quote = revision.quote(widened(Sketch { ..sketch, routes }, wider))
+  expect quote.groups.all(group => group.verdict is :usable)
+  expect quote.price.total <= 0 and quote.price.minutes <= 0
 }
 
 test "rejects never change the price" (sketch: Sketch) {
