@@ -57,3 +57,18 @@ turned_again = 5000 * sum(9000 if number <= after else 8999
                           for after in range(1, HARDEN) for number in range(11, 51))
 total = 3 * 205_000 + turned_again + remade + 10 * LAST
 assert quote["price"]["total"] == total, quote["price"]["total"]
+
+# Now the drawing is unchanged, but grinding gives way to an added step that can't take enough off.
+job["unstarted"] = 7
+job["operations"].append({**operation(LAST + 1), "route": "added"})
+for each in job["operations"][HARDEN:LAST]:
+    each["route"] = "dropped"
+for each in job["dimensions"]:
+    each["new"] = each["old"]
+    each["cuts"].append({"operation": LAST + 1, "max_removal": 0.1})
+
+# So every started part keeps its grinding, and only the unstarted ones save it.
+quote = json.loads(run("--json"))
+assert quote["parts"] == {"usable": 500_000, "rework": 0, "scrap": 500}, quote["parts"]
+assert quote["groups"][0]["keeps"] == list(range(HARDEN + 1, LAST + 1)), quote["groups"][0]
+assert quote["price"]["total"] == 10 + 500_007 - 7 * 40, quote["price"]["total"]
