@@ -85,7 +85,7 @@ fn bulk_runs(
   most = try largest.max_removal
   if most == 0 { return none }
 
-  ahead = dimension.cuts.filter(cut => not progress.has_had(cut.operation))
+  ahead = cuts_ahead(dimension, progress)
   finer = dimension.cuts.filter(cut => was_followed_by(largest, cut, progress))
   left = stock.excess - removable(ahead) - removable(finer)
   runs = with_runs(one_run_of(finer), largest.operation, left.units.ceil_div(most.units))
@@ -145,7 +145,7 @@ internal fn judge(
   stock = stock_between(dimension.kind, current, wanted)
     else return if current.is_within(wanted) { :fits } else { :scrap(:misplaced) }
 
-  ahead = dimension.cuts.filter(cut => not progress.has_had(cut.operation))
+  ahead = cuts_ahead(dimension, progress)
   if stock.spare < stock_needed(dimension, ahead) { return :scrap(:too_little_metal) }
   if dimension.is_added_hole() { return make_up_cuts(dimension.cuts, allowed, progress) }
   if can_remove(ahead, stock.excess) { return :fits }
@@ -156,6 +156,10 @@ internal fn judge(
   if options.sum(cut => reach(cut, allowed, left)) >= left {
     extra = needed_cuts(options, allowed, progress, left).reversed()
     proof reach_decides(extra, allowed, left)
+    prove removes(extra, allowed, left)
+    prove rules.can_be_finished(dimension, size, progress, extra, allowed)
+    prove rules.repeats_finer_cuts(extra, options, progress)
+    prove rules.is_permitted(extra, dimension, allowed, progress)
     prove every at in 0..extra.size {
       not rules.repeats_finer_cuts(extra.without(at), dimension.cuts, progress)
         or not removes(extra.without(at), allowed, left)
@@ -222,7 +226,15 @@ fn recut_options(cuts: [Cut], allowed: [ExtraRuns], progress: Progress) -> List<
   twice.reversed() + repeatable
 }
 
+fn cuts_ahead(dimension: Dimension, progress: Progress) -> List<Cut> {
+  claim result == dimension.cuts.filter(cut => not rules.has_had(progress, cut.operation))
+
+  dimension.cuts.filter(cut => not progress.has_had(cut.operation))
+}
+
 fn was_followed_by(rougher: Cut, finer: Cut, progress: Progress) -> Bool {
+  claim result == rules.was_followed_by(rougher, finer, progress)
+
   rougher.operation < finer.operation
     and progress.has_had(rougher.operation)
     and progress.has_had(finer.operation)
@@ -284,7 +296,7 @@ internal fn can_save_some(
 
   size = sizes else return false
   wanted = dimension.revised.limits()
-  stock = stock_needed(dimension, dimension.cuts.filter(cut => not progress.has_had(cut.operation)))
+  stock = stock_needed(dimension, cuts_ahead(dimension, progress))
   ideal = if dimension.kind == :inner { wanted.max - stock } else { wanted.min + stock }
   nearest = ideal.clamp(size.min, size.max)
   judge(dimension, Range { min: nearest, max: nearest }, allowed, progress) is not :scrap(_)

@@ -69,15 +69,18 @@ pub spec fn is_consistent(job: Job) -> Bool {
     and rules.cuts_soft_first(job.operations)
     and rules.has_distinct_names(job.dimensions)
     and rules.locates_only_holes(job.dimensions)
-    and (every dimension in job.dimensions {
-      rules.is_planned(dimension, job.operations)
-        and not dimension.cuts.is_empty()
-        and rules.makes_planned_size(rules.as_planned(dimension, job.operations))
-    })
+    and (every dimension in job.dimensions { can_be_made(dimension, job.operations) })
+    and rules.drops_no_new_cut(job.dimensions, job.operations)
     and every group in job.groups { has_good_sizes(group, job) }
 }
 
-spec fn has_good_sizes(group: Group, job: Job) -> Bool {
+spec fn can_be_made(dimension: Dimension, operations: [Operation]) -> Bool {
+  rules.is_planned(dimension, operations)
+    and not dimension.cuts.is_empty()
+    and rules.makes_planned_size(rules.as_planned(dimension, operations))
+}
+
+pub spec fn has_good_sizes(group: Group, job: Job) -> Bool {
   every dimension in job.dimensions {
     if group.measured.get(dimension.name) is some(size) {
       rules.is_good_size(size, dimension, job.operations, group.after)
@@ -91,15 +94,12 @@ pub fn Job.check(self) fails Invalid {
 
   check_operations(@operations)
 
-  added = routing.numbers_with(:added, @operations)
   var names = Set<Text>()
   for dimension in @dimensions {
     place = "dimension {dimension.name}"
     if names.has(dimension.name) { fail Invalid { place, mistake: :repeated_name } }
     names.add(dimension.name)
-    planned = if dimension.is_added_hole() { dimension } else { dimension.without_cuts_at(added) }
-    check_plan(planned, @operations, place)
-    check_cuts(dimension, @operations, place)
+    check_dimension(dimension, @operations, place)
   }
 
   check_holes(@dimensions)
@@ -126,6 +126,17 @@ fn check_operations(operations: [Operation]) {
       fail Invalid { place, mistake: :hardening_changed }
     }
   }
+}
+
+fn check_dimension(dimension: Dimension, operations: [Operation], place: Str) {
+  claim if succeeds { can_be_made(dimension, operations) }
+
+  added = routing.numbers_with(:added, operations)
+  planned = if dimension.is_added_hole() { dimension } else { dimension.without_cuts_at(added) }
+  proof drawing.leaves_out_route(dimension, added, :added, operations)
+  prove planned == rules.as_planned(dimension, operations)
+  check_plan(planned, operations, place)
+  check_cuts(dimension, operations, place)
 }
 
 // The dimension has only the cuts that its sizes were planned for, which may be none.
@@ -222,6 +233,10 @@ fn check_holes(dimensions: [Dimension]) {
 }
 
 fn check_routes(dimensions: [Dimension], operations: [Operation]) {
+  proved require rules.has_distinct_names(dimensions) and rules.locates_only_holes(dimensions)
+
+  claim if succeeds { rules.drops_no_new_cut(dimensions, operations) }
+
   added = routing.numbers_with(:added, operations)
   dropped = routing.numbers_with(:dropped, operations)
   for dimension in dimensions {
@@ -244,6 +259,10 @@ fn check_route(
   added: [OperationNumber],
   dropped: [OperationNumber],
 ) {
+  claim if succeeds and rules.is_added_hole(feature) {
+    every cut in dimension.cuts { not dropped.has(cut.operation) }
+  }
+
   place = "dimension {dimension.name}"
   if feature.is_added_hole() {
     cut = dimension.cuts.first_where(each => dropped.has(each.operation)) else return

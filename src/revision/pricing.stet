@@ -58,6 +58,32 @@ pub spec fn is_price_of(
     and price.minutes.units == operations.sum(each => time_at(each, lots, unstarted))
 }
 
+// There's one line for each operation with a charged or a saved run, in order.
+pub spec fn are_lines_of(
+  lines: [Line],
+  lots: [Lot],
+  unstarted: Count,
+  operations: [Operation],
+) -> Bool {
+  listed = operations.filter(each => is_listed(each, lots, unstarted))
+  lines.size == listed.size
+    and every at, line in lines { is_line_of(line, listed[at], lots, unstarted) }
+}
+
+spec fn is_listed(operation: Operation, lots: [Lot], unstarted: Count) -> Bool {
+  charged_at(operation, lots, unstarted) != 0 or saved_at(operation, lots, unstarted) != 0
+}
+
+spec fn is_line_of(line: Line, operation: Operation, lots: [Lot], unstarted: Count) -> Bool {
+  line.operation == operation.number
+    and line.rework_runs == rework_at(operation, lots)
+    and line.replacements == remade_at(operation, lots)
+    and line.planned_runs == planned_at(operation, lots, unstarted)
+    and line.saved_runs == saved_at(operation, lots, unstarted)
+    and line.cost.units == cents_at(operation, lots, unstarted)
+    and line.minutes.units == time_at(operation, lots, unstarted)
+}
+
 spec fn cents_at(operation: Operation, lots: [Lot], unstarted: Count) -> Int {
   with_setup(
     operation.setup_cost.units,
@@ -81,14 +107,22 @@ spec fn with_setup(setup: Int, each: Int, charged: Int, saved: Int) -> Int {
 }
 
 spec fn charged_at(operation: Operation, lots: [Lot], unstarted: Count) -> Int {
-  planned_at(operation, lots, unstarted) + lots.sum(lot => match lot.verdict {
-    :usable => 0
+  rework_at(operation, lots) + remade_at(operation, lots) + planned_at(operation, lots, unstarted)
+}
+
+spec fn rework_at(operation: Operation, lots: [Lot]) -> Int {
+  lots.sum(lot => match lot.verdict {
     :rework(rework) => lot.good * rules.runs_at(rework.extra_runs, operation.number)
-    :scrap(_) => if operation.route == :both and operation.number <= lot.after {
-      lot.good
-    } else {
-      0
-    }
+    :usable | :scrap(_) => 0
+  })
+}
+
+spec fn remade_at(operation: Operation, lots: [Lot]) -> Int {
+  if operation.route != :both { return 0 }
+  lots.sum(lot => if lot.verdict is :scrap(_) and operation.number <= lot.after {
+    lot.good
+  } else {
+    0
   })
 }
 
@@ -103,7 +137,7 @@ spec fn saved_at(operation: Operation, lots: [Lot], unstarted: Count) -> Int {
   })
 }
 
-// Usable parts cost nothing on an unchanged route, not even a setup.
+// With no added operation, usable parts cost nothing, not even a setup.
 internal proof fn usable_is_free(
   price: Price,
   lots: [Lot],
@@ -113,17 +147,41 @@ internal proof fn usable_is_free(
 ) {
   require is_price_of(price, lots, unstarted, operations, blank_cost)
   require every lot in lots { lot.verdict is :usable }
-  require every operation in operations { operation.route == :both }
+  require every operation in operations { operation.route != :added }
 
-  claim price.blanks == 0 and price.total == 0 and price.minutes == 0
+  claim price.blanks == 0 and price.total <= 0 and price.minutes <= 0
+  claim if every operation in operations { operation.route == :both } {
+    price.total == 0 and price.minutes == 0
+  }
 
   prove every operation in operations { charged_at(operation, lots, unstarted) == 0 }
+}
+
+internal proof fn added_is_listed(
+  lines: [Line],
+  lots: [Lot],
+  unstarted: Count,
+  operations: [Operation],
+  added: Operation,
+) {
+  require are_lines_of(lines, lots, unstarted, operations)
+  require operations.has(added) and added.route == :added
+
+  spec parts = unstarted + lots.sum(lot => lot.good)
+  claim parts == 0 or any line in lines {
+    line.operation == added.number and line.planned_runs == parts and line.replacements == 0
+  }
+
+  if operations.filter(each => is_listed(each, lots, unstarted)).find(added) is some(at) {
+    prove is_line_of(lines[at], added, lots, unstarted)
+  }
 }
 
 // The lots' parts and the unstarted ones have to add up to no more than an Int holds.
 internal fn price(lots: [Lot], unstarted: Count, operations: [Operation], blank_cost: Cost) -> Price
     fails TooLarge {
   claim if succeeds { is_price_of(result, lots, unstarted, operations, blank_cost) }
+  claim if succeeds { are_lines_of(result.lines, lots, unstarted, operations) }
   claim if succeeds {
     result.total.units == result.blanks_cost.units + result.lines.sum(line => line.cost.units)
       and result.minutes.units == result.lines.sum(line => line.minutes.units)
@@ -147,10 +205,9 @@ internal fn price(lots: [Lot], unstarted: Count, operations: [Operation], blank_
 fn line_for(operation: Operation, lots: [Lot], unstarted: Count) -> Line? {
   claim if succeeds {
     if result is some(line) {
-      line.cost.units == cents_at(operation, lots, unstarted)
-        and line.minutes.units == time_at(operation, lots, unstarted)
+      is_listed(operation, lots, unstarted) and is_line_of(line, operation, lots, unstarted)
     } else {
-      charged_at(operation, lots, unstarted) == 0 and saved_at(operation, lots, unstarted) == 0
+      not is_listed(operation, lots, unstarted)
     }
   }
 

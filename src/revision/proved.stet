@@ -1,13 +1,15 @@
 // Rules that follow from the claims of `quote`. They're here to be proved, and no code calls them.
 
 import ./drawing { Dimension }
-import ./job { Count, Group, Job, is_consistent }
-import ./revision
+import ./job { Count, Group, Job, has_good_sizes, is_consistent }
+import ./pricing { Line }
+import ./revision { stage_of }
+import ./routing { Operation }
 import ./rules
 import ./sorting
 import ./staging { Stage, State }
 
-// However many rejects a group has, the customer pays the same.
+// However many rejects a group has, the customer is charged and credited the same.
 pub fn rejects_are_free(job: Job, at: Size, rejects: Count) -> Bool {
   require at < job.groups.size
 
@@ -20,15 +22,60 @@ pub fn rejects_are_free(job: Job, at: Size, rejects: Count) -> Bool {
 
   // Both prices are of the same good parts. Without these steps, the search is long.
   prove every index in 0..job.groups.size {
-    first.groups[index].verdict == second.groups[index].verdict
+    revision.decision_on(first.groups[index]) == revision.decision_on(second.groups[index])
   }
 
   prove revision.good_parts(job, first) == revision.good_parts(other, second)
-  first.price.total == second.price.total and first.price.minutes == second.price.minutes
+  first.price.total == second.price.total
+    and first.price.minutes == second.price.minutes
+    and first.price.lines.map(billed) == second.price.lines.map(billed)
+}
+
+fn billed(line: Line) -> (Int, Int, Int, Int, Int) {
+  (line.operation, line.rework_runs, line.replacements, line.planned_runs, line.saved_runs)
+}
+
+// Every good or unstarted part is charged exactly one planned run of an added operation.
+pub proof fn added_is_charged_once(job: Job, added: Operation) {
+  require job.operations.has(added) and added.route == :added
+
+  spec parts = job.unstarted + job.groups.sum(group => group.good)
+  claim if revision.quote(job) returns quote and parts > 0 {
+    any line in quote.price.lines {
+      line.operation == added.number and line.planned_runs == parts and line.replacements == 0
+    }
+  }
+
+  if revision.quote(job) returns quote {
+    lots = revision.good_parts(job, quote)
+    prove lots.map(lot => lot.good) == job.groups.map(group => group.good)
+    prove lots.sum(lot => lot.good) == job.groups.sum(group => group.good)
+    pricing.added_is_listed(quote.price.lines, lots, job.unstarted, job.operations, added)
+  }
+}
+
+// No part is kept that can't get an added operation, and one that has passed it goes back for it.
+pub proof fn added_is_run(job: Job, group: Group, at: Size, added: Operation) {
+  require at < job.groups.size and identical(job.groups[at], group)
+  require job.operations.has(added) and added.route == :added
+
+  spec can_run = not rules.is_ruled_out(added, job.operations, group.after)
+  claim if revision.quote(job) returns quote {
+    match quote.groups[at].verdict {
+      :usable => can_run and added.number > group.after
+      :rework(rework) =>
+        can_run and rework.goes_back_for.has(added.number) == (added.number <= group.after)
+      :scrap(scrap) => can_run or scrap.ruled_out.map(each => each.operation).has(added.number)
+    }
+  }
+
+  ruled_out = rules.ruled_out_additions(job.operations, group.after)
+  prove can_run or ruled_out.has(added)
+  prove can_run or ruled_out.map(each => each.number).has(added.number)
 }
 
 // An unchanged drawing, or one that only widens tolerances, keeps every good part and costs
-// nothing.
+// nothing on an unchanged route.
 pub proof fn unchanged_is_free(job: Job) {
   require every dimension in job.dimensions { rules.is_no_stricter(dimension) }
   require every operation in job.operations { operation.route == :both }
@@ -40,21 +87,24 @@ pub proof fn unchanged_is_free(job: Job) {
       and quote.price.minutes == 0
   }
 
-  if is_consistent(job) and drawing.added_holes(job.dimensions) returns added_holes {
-    prove every group in job.groups {
-      every dimension in job.dimensions {
-        fits_as_planned(dimension, Stage {
-          progress: rules.progress_after(job.operations, group.after),
-          measured: group.measured,
-          added_holes,
-        })
-      }
-    } by {
-      still_fits(dimension, Stage {
-        progress: rules.progress_after(job.operations, group.after),
-        measured: group.measured,
-        added_holes,
-      })
+  dropping_is_free(job)
+}
+
+// Dropping operations as well still keeps every good part, and never costs anything.
+pub proof fn dropping_is_free(job: Job) {
+  require every dimension in job.dimensions { rules.is_no_stricter(dimension) }
+  require every operation in job.operations { operation.route != :added }
+
+  claim if revision.quote(job) returns quote {
+    (every group in quote.groups { group.verdict is :usable })
+      and quote.replacements.charged == 0
+      and quote.price.total <= 0
+      and quote.price.minutes <= 0
+  }
+
+  if revision.quote(job) returns quote and drawing.added_holes(job.dimensions) returns added_holes {
+    prove every at, group in job.groups { quote.groups[at].verdict is :usable } by {
+      stays_usable(revision.decision_on(quote.groups[at]), job, group, added_holes)
     }
   }
 }
@@ -75,15 +125,13 @@ pub proof fn new_position_is_cut(job: Job, group: Group, at: Size, position: Dim
   }
 
   if revision.quote(job) returns quote and drawing.added_holes(job.dimensions) returns added_holes {
-    stage = Stage {
-      progress: rules.progress_after(job.operations, group.after),
-      measured: group.measured,
-      added_holes,
-    }
+    stage = stage_of(job, group, added_holes)
 
+    filter_all(position.cuts, cut => not rules.has_route(cut.operation, :dropped, job.operations))
+    prove staging.state_of(position, job.operations, stage).dimension == position
     sorting.uncut_position_is_cut(
       quote.groups[at].verdict,
-      State { dimension: position, size: stage.size_of(position) },
+      staging.state_of(position, job.operations, stage),
       job.dimensions.map(each => staging.state_of(each, job.operations, stage)),
       job.operations,
       stage.progress,
@@ -105,14 +153,34 @@ pub proof fn cut_position_stays(job: Job, group: Group, at: Size, position: Dime
   }
 
   if revision.quote(job) returns quote and drawing.added_holes(job.dimensions) returns added_holes {
-    stage = Stage {
-      progress: rules.progress_after(job.operations, group.after),
-      measured: group.measured,
-      added_holes,
-    }
+    stage = stage_of(job, group, added_holes)
 
     prove stage.size_of(position) == size
     prove quote.groups[at].verdict is :scrap(_) or rules.needs_no_metal_back(position, size)
+  }
+}
+
+proof fn stays_usable(decision: sorting.Decision, job: Job, group: Group, added_holes: Set<Text>) {
+  require is_consistent(job)
+    and has_good_sizes(group, job)
+    and every name: Text { not added_holes.has(name) }
+  require sorting.is_right(
+    decision,
+    job.dimensions,
+    job.operations,
+    stage_of(job, group, added_holes),
+  )
+  require every dimension in job.dimensions { rules.is_no_stricter(dimension) }
+  require every operation in job.operations { operation.route != :added }
+
+  claim decision.verdict is :usable
+
+  stage = stage_of(job, group, added_holes)
+  prove stage.progress.missed.is_empty()
+  prove every dimension in job.dimensions { fits_as_planned(dimension, stage) } by {
+    filter_all(dimension.cuts, cut => not rules.has_route(cut.operation, :added, job.operations))
+    prove rules.as_planned(dimension, job.operations) == dimension
+    still_fits(dimension, stage)
   }
 }
 
@@ -124,6 +192,7 @@ spec fn fits_as_planned(dimension: Dimension, stage: Stage) -> Bool {
 proof fn still_fits(dimension: Dimension, stage: Stage) {
   require rules.is_no_stricter(dimension) and stage.progress.missed.is_empty()
   require if dimension.hole is some(hole) { not stage.added_holes.has(hole) }
+  require not dimension.cuts.is_empty()
   require rules.is_rising(dimension.cuts) and rules.makes_planned_size(dimension)
   require if stage.measured.get(dimension.name) is some(size) {
     rules.is_good_size(size, dimension, [], stage.progress.after)
@@ -132,19 +201,19 @@ proof fn still_fits(dimension: Dimension, stage: Stage) {
   claim fits_as_planned(dimension, stage)
 
   cuts = dimension.cuts
-  next = cuts.find_where(cut => cut.operation > stage.progress.after) else cuts.size
-  filter_join(cuts[..next], cuts[next..], cut => cut.operation > stage.progress.after)
-  filter_none(cuts[..next], cut => cut.operation > stage.progress.after)
-  filter_all(cuts[next..], cut => cut.operation > stage.progress.after)
-  prove cuts.filter(cut => cut.operation > stage.progress.after) == cuts[next..]
-  prove cuts.last_where(cut => cut.operation <= stage.progress.after) == cuts.get(next - 1)
+  next = cuts.find_where(cut => not rules.has_had(stage.progress, cut.operation)) else cuts.size
+  filter_join(cuts[..next], cuts[next..], cut => not rules.has_had(stage.progress, cut.operation))
+  filter_none(cuts[..next], cut => not rules.has_had(stage.progress, cut.operation))
+  filter_all(cuts[next..], cut => not rules.has_had(stage.progress, cut.operation))
+  prove cuts.filter(cut => not rules.has_had(stage.progress, cut.operation)) == cuts[next..]
+  prove cuts.last_where(cut => rules.has_had(stage.progress, cut.operation)) == cuts.get(next - 1)
   if dimension.kind != :position { rest_takes_the_stock(dimension, next) }
 }
 
 // The cuts from this index on need no more stock than they're left, and can take off all of it.
 proof fn rest_takes_the_stock(dimension: Dimension, next: Int) {
   require rules.makes_planned_size(dimension) and dimension.kind != :position
-  require 0 <= next <= dimension.cuts.size
+  require not dimension.cuts.is_empty() and 0 <= next <= dimension.cuts.size
   decreases dimension.cuts.size - next
 
   spec rest = dimension.cuts[next..]

@@ -95,9 +95,15 @@ pub fn quote(job: Job) -> Quote fails Invalid | TooLarge {
     )
   }
 
+  claim if succeeds {
+    pricing.are_lines_of(result.price.lines, good_parts(job, result), job.unstarted, job.operations)
+  }
+
   claim if succeeds and every group in result.groups { group.verdict is :usable } {
     if every operation in job.operations { operation.route == :both } {
       result.price.total == 0 and result.price.minutes == 0
+    } else if every operation in job.operations { operation.route != :added } {
+      result.price.total <= 0 and result.price.minutes <= 0
     }
   }
 
@@ -118,7 +124,7 @@ pub fn quote(job: Job) -> Quote fails Invalid | TooLarge {
   price = pricing.price(lots, job.unstarted, job.operations, job.blank_cost)
   groups = List.filled_by(lots.size, at => with_rejects(lots[at], job.groups[at].rejects))
   proof if lots.all(lot => lot.verdict is :usable)
-      and job.operations.all(each => each.route == :both) {
+      and job.operations.all(each => each.route != :added) {
     pricing.usable_is_free(price, lots, job.unstarted, job.operations, job.blank_cost)
   }
 
@@ -176,10 +182,13 @@ pub spec fn decision_on(group: SortedGroup) -> Decision {
   Decision { verdict: group.verdict, keeps: group.keeps }
 }
 
-spec fn is_sound(job: Job, group: Group, added_holes: Set<Text>, decision: Decision) -> Bool {
+pub spec fn stage_of(job: Job, group: Group, added_holes: Set<Text>) -> Stage {
   progress = rules.progress_after(job.operations, group.after)
-  stage = Stage { progress, measured: group.measured, added_holes }
-  sorting.is_right(decision, job.dimensions, job.operations, stage)
+  Stage { progress, measured: group.measured, added_holes }
+}
+
+spec fn is_sound(job: Job, group: Group, added_holes: Set<Text>, decision: Decision) -> Bool {
+  sorting.is_right(decision, job.dimensions, job.operations, stage_of(job, group, added_holes))
 }
 
 pub spec fn good_parts(job: Job, quote: Quote) -> [Lot] {

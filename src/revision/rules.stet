@@ -410,6 +410,15 @@ pub spec fn locates_only_holes(dimensions: [Dimension]) -> Bool {
   }
 }
 
+// No dropped operation cuts an added hole or its position.
+pub spec fn drops_no_new_cut(dimensions: [Dimension], operations: [Operation]) -> Bool {
+  every dimension in dimensions {
+    if is_added_hole(dimension) or locates_added_hole(dimension, dimensions) {
+      every cut in dimension.cuts { not has_route(cut.operation, :dropped, operations) }
+    }
+  }
+}
+
 // The new drawing accepts every size that the old one did.
 pub spec fn is_no_stricter(dimension: Dimension) -> Bool {
   smallest(dimension.revised) <= smallest(dimension.before)

@@ -73,8 +73,9 @@ pub spec fn is_sound(
   has_the_metal = every state in states { rules.needs_no_metal_back(state.dimension, state.size) }
 
   fits = every state in states { fits_as_planned(state, progress) }
+  can_get_additions = rules.ruled_out_additions(operations, progress.after).is_empty()
   match verdict {
-    :usable => has_the_metal and fits and progress.missed.is_empty()
+    :usable => has_the_metal and fits and can_get_additions and progress.missed.is_empty()
     :scrap(scrap) => (if scrap.faults.is_empty() {
       not scrap.ruled_out.is_empty()
     } else {
@@ -86,7 +87,7 @@ pub spec fn is_sound(
     :rework(rework) => has_the_metal
       and not (fits and progress.missed.is_empty())
       and rework.goes_back_for == progress.missed
-      and rules.ruled_out_additions(operations, progress.after).is_empty()
+      and can_get_additions
       and (every number in rework.operations {
         rules.is_allowed(number, operations, progress.after)
       })
@@ -528,6 +529,8 @@ fn scrap_of(
   proved require every state in states { rules.is_planned(state.dimension, operations) }
   proved require rules.has_one_run_each(once, operations, progress.after)
 
+  claim result.ruled_out.map(each => each.operation)
+    == rules.ruled_out_additions(operations, progress.after).map(each => each.number)
   claim are_real(result.faults, states, operations, progress)
   claim every state in states {
     if is_beyond_saving(state, operations, progress) {

@@ -5,7 +5,7 @@ pub module
 
 import ./drawing { Dimension, Range }
 import ./fit
-import ./routing { ExtraRuns, Operation, Progress }
+import ./routing { ExtraRuns, Operation, OperationNumber, Progress }
 import ./rules
 
 // Where a group is, and what's known about its sizes. It has no counts, as they mustn't affect
@@ -22,12 +22,38 @@ pub data State { dimension: Dimension, size: Range? }
 // A dimension uses its dropped cuts exactly if it gains by them. But one that's lost either way,
 // though a soft cut could take metal off, is judged with them, and so never blamed for too much.
 pub spec fn state_of(dimension: Dimension, operations: [Operation], stage: Stage) -> State {
+  claim if rules.is_planned(dimension, operations) {
+    rules.is_planned(result.dimension, operations)
+  }
+
+  claim is_no_worse(result, dimension, operations, stage.progress)
+  claim is_no_worse(
+    result,
+    rules.without(:dropped, dimension, operations),
+    operations,
+    stage.progress,
+  )
+
   size = stage.size_of(dimension)
   skipping = rules.without(:dropped, dimension, operations)
   keeps = rules.gains_by_dropped_cuts(dimension, size, operations, stage.progress)
     or (rules.is_beyond_saving(skipping, size, operations, stage.progress)
       and rules.can_be_cut_soft(dimension, operations, stage.progress.after))
   State { dimension: if keeps { dimension } else { skipping }, size }
+}
+
+// It fits if `other` would, and is lost only if that would be too.
+spec fn is_no_worse(
+  state: State,
+  other: Dimension,
+  operations: [Operation],
+  progress: Progress,
+) -> Bool {
+  State { dimension, size } = state
+  (rules.can_be_finished(dimension, size, progress, [], [])
+      or not rules.can_be_finished(other, size, progress, [], []))
+    and (rules.is_beyond_saving(other, size, operations, progress)
+      or not rules.is_beyond_saving(dimension, size, operations, progress))
 }
 
 // `once` has one run of each operation that the parts can go through again.
@@ -44,38 +70,46 @@ internal fn Stage.states_of(
   claim result == dimensions.map(dimension => state_of(dimension, operations, self))
 
   dropped = routing.numbers_with(:dropped, operations)
-  dimensions.map(dimension => {
-    size = @size_of(dimension)
-    skipping = dimension.without_cuts_at(dropped)
-    keeps = skipping.cuts.size < dimension.cuts.size
-      and is_better(dimension, skipping, size, operations, once, @progress)
-    State { dimension: if keeps { dimension } else { skipping }, size }
-  })
+  dimensions.map(dimension => @choose_cuts(dimension, operations, dropped, once))
 }
 
-fn is_better(
-  keeping: Dimension,
-  skipping: Dimension,
-  size: Range?,
+fn Stage.choose_cuts(
+  self,
+  dimension: Dimension,
   operations: [Operation],
+  dropped: [OperationNumber],
   once: [ExtraRuns],
-  progress: Progress,
-) -> Bool {
-  proved require rules.has_distinct_numbers(operations)
-  proved require rules.is_planned(keeping, operations) and rules.is_planned(skipping, operations)
-  proved require rules.has_one_run_each(once, operations, progress.after)
+) -> State {
+  proved require rules.has_distinct_numbers(operations) and rules.is_planned(dimension, operations)
+  proved require rules.has_one_run_each(once, operations, @progress.after)
+  proved require every number: OperationNumber {
+    dropped.has(number) == rules.has_route(number, :dropped, operations)
+  }
 
-  kept = fit.need(keeping, size, operations, once, progress)
-  match fit.need(skipping, size, operations, once, progress) {
+  claim result == state_of(dimension, operations, self)
+
+  size = @size_of(dimension)
+  skipping = dimension.without_cuts_at(dropped)
+  proof drawing.leaves_out_route(dimension, dropped, :dropped, operations)
+  prove skipping == rules.without(:dropped, dimension, operations)
+  if skipping.cuts == dimension.cuts { return State { dimension: skipping, size } }
+
+  prove rules.is_rising(skipping.cuts)
+  kept = fit.need(dimension, size, operations, once, @progress)
+  keeps = match fit.need(skipping, size, operations, once, @progress) {
     :fits => false
     :runs(_) => kept is :fits
     // Soft parts are never scrapped for too much metal. If a dropped soft cut can't save them, it's
     // because they lack stock, so that has to be the reason that's given.
-    :scrap(_) => kept is not :scrap(_) or can_cut_soft(keeping, operations, progress)
+    :scrap(_) => kept is not :scrap(_) or can_cut_soft(dimension, operations, @progress)
   }
+
+  State { dimension: if keeps { dimension } else { skipping }, size }
 }
 
 fn can_cut_soft(dimension: Dimension, operations: [Operation], progress: Progress) -> Bool {
+  claim result == rules.can_be_cut_soft(dimension, operations, progress.after)
+
   dimension.kind != :position and dimension.cuts.any(cut => {
     cut.max_removal != 0 and routing.cuts_soft(operations, cut.operation, progress.after)
   })
