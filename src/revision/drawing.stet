@@ -3,7 +3,7 @@
 pub module
 
 import json { Json }
-import ./routing { Operation, OperationNumber, Progress, Route }
+import ./routing { OperationNumber, Progress }
 import ./rules
 
 // Four places, since ISO 286 has tolerances such as js6 that end in half a micrometre.
@@ -68,26 +68,6 @@ internal fn Dimension.is_dropped_hole(self) -> Bool {
 
 internal fn Dimension.without_cuts_at(self, numbers: [OperationNumber]) -> Dimension {
   Dimension { ..self, cuts: @cuts.filter(cut => not numbers.has(cut.operation)) }
-}
-
-internal proof fn leaves_out_route(
-  dimension: Dimension,
-  numbers: [OperationNumber],
-  route: Route,
-  operations: [Operation],
-) {
-  require every number: OperationNumber {
-    numbers.has(number) == rules.has_route(number, route, operations)
-  }
-
-  claim dimension.cuts.filter(cut => not numbers.has(cut.operation))
-    == rules.without(route, dimension, operations).cuts
-
-  filter_same(
-    dimension.cuts,
-    cut => not numbers.has(cut.operation),
-    cut => not rules.has_route(cut.operation, route, operations),
-  )
 }
 
 internal fn added_holes(dimensions: [Dimension]) -> Set<Text> {

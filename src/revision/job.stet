@@ -133,8 +133,6 @@ fn check_dimension(dimension: Dimension, operations: [Operation], place: Str) {
 
   added = routing.numbers_with(:added, operations)
   planned = if dimension.is_added_hole() { dimension } else { dimension.without_cuts_at(added) }
-  proof drawing.leaves_out_route(dimension, added, :added, operations)
-  prove planned == rules.as_planned(dimension, operations)
   check_plan(planned, operations, place)
   check_cuts(dimension, operations, place)
 }

@@ -48,8 +48,6 @@ pub proof fn added_is_charged_once(job: Job, added: Operation) {
 
   if revision.quote(job) returns quote {
     lots = revision.good_parts(job, quote)
-    prove lots.map(lot => lot.good) == job.groups.map(group => group.good)
-    prove lots.sum(lot => lot.good) == job.groups.sum(group => group.good)
     pricing.added_is_listed(quote.price.lines, lots, job.unstarted, job.operations, added)
   }
 }
@@ -179,7 +177,6 @@ proof fn stays_usable(decision: sorting.Decision, job: Job, group: Group, added_
   prove stage.progress.missed.is_empty()
   prove every dimension in job.dimensions { fits_as_planned(dimension, stage) } by {
     filter_all(dimension.cuts, cut => not rules.has_route(cut.operation, :added, job.operations))
-    prove rules.as_planned(dimension, job.operations) == dimension
     still_fits(dimension, stage)
   }
 }

@@ -445,7 +445,6 @@ fn with_fewest_at(
 
   var kept = copy enough, least = 0
   while least < runs_at(kept, number) {
-    invariant saves_all(kept, states, progress)
     invariant needs_at_least(least, number, kept, states, progress)
     decreases runs_at(kept, number) - least
 

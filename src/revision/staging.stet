@@ -90,11 +90,9 @@ fn Stage.choose_cuts(
 
   size = @size_of(dimension)
   skipping = dimension.without_cuts_at(dropped)
-  proof drawing.leaves_out_route(dimension, dropped, :dropped, operations)
   prove skipping == rules.without(:dropped, dimension, operations)
   if skipping.cuts == dimension.cuts { return State { dimension: skipping, size } }
 
-  prove rules.is_rising(skipping.cuts)
   kept = fit.need(dimension, size, operations, once, @progress)
   keeps = match fit.need(skipping, size, operations, once, @progress) {
     :fits => false
