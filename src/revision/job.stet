@@ -131,6 +131,9 @@ fn check_operations(operations: [Operation]) {
 fn check_dimension(dimension: Dimension, operations: [Operation], place: Str) {
   claim if succeeds { can_be_made(dimension, operations) }
 
+  last = dimension.cuts.last() else fail Invalid { place, mistake: :no_cuts }
+  if last.leaves != 0 { fail Invalid { place, mistake: :unfinished } }
+
   added = routing.numbers_with(:added, operations)
   planned = if dimension.is_added_hole() { dimension } else { dimension.without_cuts_at(added) }
   check_plan(planned, operations, place)
@@ -184,8 +187,6 @@ fn check_cuts(dimension: Dimension, operations: [Operation], place: Str) {
 
     previous = cut.operation
   }
-
-  if last.leaves != 0 { fail Invalid { place, mistake: :unfinished } }
 }
 
 fn invalid_cut(place: Str, cut: Cut, mistake: Mistake) -> Invalid {

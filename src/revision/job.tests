@@ -33,6 +33,14 @@ test "a dimension has to be one that the operations finish" {
     == "dimension journal, operation 20: out_of_order"
 }
 
+test "having no cuts is the first mistake that a dimension is refused for" {
+  expect mistake_in(job => job.dimensions[2] = Dimension {
+    ..job.dimensions[2],
+    blank: 1,
+    cuts: [],
+  }) == "dimension pitch: no_cuts"
+}
+
 test "a position has no stock" {
   expect mistake_in(job => job.dimensions[2].blank = 1) == "dimension pitch: stock_on_position"
   expect mistake_in(job => job.dimensions[2].cuts[0].max_removal = 1)
