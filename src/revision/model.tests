@@ -1,7 +1,6 @@
 // Compares whole quotes with a model that follows parts through the shop, one size at a time. It
 // calls none of the library's logic, and works in small whole numbers so that limits often meet.
 
-import arrays
 import ./drawing { Cut, Dimension, Feature, Mm, Range, Toleranced }
 import ./fit { Reason }
 import ./job { Group, Job }
@@ -680,9 +679,13 @@ test "an unchanged drawing, or a wider tolerance, costs nothing" (sketch: Sketch
 test "dropping operations and widening tolerances never costs anything" (
   sketch: Sketch,
   wider: Small,
-  drops: [Bool; 4],
+  any_routes: [Route; 4],
 ) {
-  routes = arrays.map(drops, is_dropped => if is_dropped { Route.dropped } else { Route.both })
+  var routes = any_routes
+  for edit route in routes {
+    if route == :added { route = :dropped }
+  }
+
   quote = revision.quote(widened(Sketch { ..sketch, routes }, wider))
   expect quote.groups.all(group => group.verdict is :usable)
   expect quote.price.total <= 0 and quote.price.minutes <= 0
