@@ -174,11 +174,8 @@ fn check_plan(dimension: Dimension, operations: [Operation], place: Str) {
 
 // An added cut has no part in making the old drawing, but has to make sense as any cut does.
 fn check_cuts(dimension: Dimension, operations: [Operation], place: Str) {
-  claim if succeeds {
-    rules.is_planned(dimension, operations) and not dimension.cuts.is_empty()
-  }
+  claim if succeeds { rules.is_planned(dimension, operations) }
 
-  last = dimension.cuts.last() else fail Invalid { place, mistake: :no_cuts }
   var previous = 0
   for cut in dimension.cuts {
     if cut_mistake(dimension, cut, previous, operations) is some(found) {
