@@ -57,8 +57,8 @@
   whether it's behind the parts or ahead. Each finer cut that they've had follows once. A hard cut
   never gets a second extra run.
 - An operation runs as often as its neediest dimension asks, and every run serves all of the
-  dimensions that it cuts. Then each run that the rest of the rework can do without is left out:
-  first at the operations ahead, latest first, and then at those behind, earliest first. So one
+  dimensions that use a cut there. Then each run that the rest of the rework can do without is left
+  out: first at the operations ahead, latest first, and then at those behind, earliest first. So one
   dimension's extra grinding, or its extra fine turning, can spare another a run of turning.
 - A rework is chosen by that order and not by cost, so another may be cheaper, such as grinding
   twice in place of turning again.

@@ -57,6 +57,9 @@ places, costs in euros and times in minutes, both with up to two.
 | `harden` | | no |
 | `finish` | coating, inspection | once, and it has to be if an operation before it is |
 
+An operation's `route` is `both` unless it says `added` (new drawing only) or `dropped` (old drawing
+only). See [A changed route](#a-changed-route).
+
 **`dimensions`** each have a `name`, and an `old` and a `new` size, given as `nominal`, `upper` and
 `lower`. (In Stet, those two fields are `before` and `revised`.)
 
@@ -79,47 +82,102 @@ places, costs in euros and times in minutes, both with up to two.
 are taken to lie anywhere in the old tolerance, unless `measured` narrows a finished dimension. If
 measuring finds that parts differ, list them as several groups.
 
+**`unstarted`** counts the parts that haven't been begun, and is 0 if it's left out. They're neither
+usable, rework nor scrap.
+
 ## Extra runs in a quote
 
 A rework lists its `operations`, and `extra_runs` gives the `runs` that each part gets at each of
 them. Its recuts say which cuts each dimension uses. A line of the price counts the `reworked`
 parts, and `rework_runs` is all of their runs together. So the line costs
 
-    setup_cost + part_cost × (rework_runs + replacements)
+    part_cost × (rework_runs + replacements + planned_runs − saved_runs)
 
-and its minutes are worked out in the same way. The report shows these counts only where there's a
-second extra run, as in `Rework 20 after 30, with 2 extra runs of 20`, and its price then has a
-column for `Rework runs`.
+plus one `setup_cost` if any run is charged, and its minutes are worked out in the same way. The
+report shows the extra runs' counts only where there's a second one, as in `Rework 20 after 30, with
+2 extra runs of 20`, and its price then has a column for `Rework runs`.
+
+## A changed route
+
+    tmp/main examples/rerouted.json
+
+In [that job](examples/rerouted.json), milling is added for a keyway, and grinding is dropped. It
+prints [examples/rerouted.txt](examples/rerouted.txt), which comes to EUR 735.00 and says:
+
+    Use 30 after 20, keeping 50.
+    Rework 20 after 30, keeping 50, going back for 25.
+    Scrap 10 after 40:
+      25 Mill is added, and can't be run after hardening
+
+**An added operation** is one that no started part has had, so its cuts count as still ahead. Each
+good or unstarted part is charged one of the line's `planned_runs`, and a scrapped part's goes to
+its replacement. Parts past its place are rework, which lists it in `goes_back_for`, and they repeat
+the finishing steps that they've had since. If it's soft and they're hardened, they're scrap, which
+names it in `ruled_out`.
+
+**A dropped operation** is skipped. But a group's dimension keeps its dropped cuts, ahead or behind,
+where that turns scrap into a recut or a fit, or a recut into a fit. The group's `keeps` lists the
+ones that it will run. Each good or unstarted part that hasn't reached the operation is credited one
+of the line's `saved_runs`, unless its group keeps a cut there. A scrapped group keeps none, and a
+setup is never credited. Lines and totals may be negative.
+
+A dropped finishing step is never repeated, and parts that have had it are judged by their
+dimensions alone. **Stripping a dropped coating isn't priced.**
+
+A line's `replacements` is 0 at an added or dropped operation. Started parts' sizes, `leaves`,
+`measured` and the check that the cuts could make the old drawing go by the old route. The warning
+about the blank goes by the new one.
+
+A job is refused if:
+
+- hardening is added or dropped;
+- a group is `after` an added operation;
+- a dimension has no cut on one drawing's route, unless it's a hole that this drawing lacks, or a
+  position that names such a hole;
+- a dropped operation cuts an added hole or its position, or an added one cuts a dropped hole or its
+  position;
+- an added cut comes before one of that dimension's cuts that isn't added, except on an added hole
+  or its position;
+- `unstarted` is negative, or `route` is another word.
 
 ## What's proved
 
-For every job that gets a quote:
+For every job that gets a quote, where a dimension's cuts include the dropped ones only if it keeps
+them:
 
 - Every started part is counted once, as usable, rework or scrap, and the totals add up. Each
   scrapped part has one replacement.
 - Every part that's kept still has all the metal that the new drawing needs.
 - Rework never repeats hardening, and never runs a soft operation on hardened parts. Only a soft
   operation gets more than one extra run.
-- Good parts are usable exactly when the cuts ahead of them can reach the new drawing.
+- Good parts are usable exactly when the cuts ahead of them can reach the new drawing, and they
+  haven't passed an added operation.
+- No part is kept that can't get an added operation, and kept parts go back for just those that
+  they've passed.
+- In a group that's kept, a dimension keeps its dropped cuts exactly when that turns scrap into a
+  recut or a fit, or a recut into a fit. A scrapped group keeps none.
 - A rework has one recut for each dimension that doesn't fit, and it removes enough in the
   rework's runs. Its cuts are that dimension's own, each listed once, and a repeated cut is followed
   by every finer cut that had been made. None of them can be left out without skipping a finer cut
   or leaving too much metal.
-- A rework runs the operations of its recuts, and the completed finishing steps that come after
-  one of those cuts, and nothing else. Without any one run of its cutting operations, the rest
-  couldn't save the group.
+- A rework's extra runs are of the operations of its recuts, and nothing else but the completed
+  finishing steps that follow one of those cuts or an added operation, unless they're dropped.
+  Without any one extra run of its cutting operations, the rest couldn't save the group.
 - A part that's kept gets every cut of an added hole, in its rework or from the operations ahead.
   The same goes for a position that names that hole, which is blamed for scrap only if hardening
   rules out a cut that the parts have passed.
 - Once any other position has been cut, parts are kept only if it's already within the new drawing.
-- Good parts are scrapped only if no such recut could save the whole group, with any number of soft
-  runs, and that's so of each dimension that the quote blames. On unhardened parts, one that a soft
-  cut can take metal off is blamed only if it has too little.
-- The total and the machine time are exactly those of every run of the good parts' rework and
-  replacements, with one setup for each operation. Changing a group's number of rejects changes
-  neither.
-- An unchanged drawing, or one that only widens tolerances, leaves every good part usable, and adds
-  no cost or time.
+- Good parts are scrapped only if hardening rules out an added operation, which the quote names, or
+  no such recut could save the whole group, with any number of soft runs. That's so of each
+  dimension that the quote blames, with all of its dropped cuts and with none. On unhardened parts,
+  one that a soft cut can take metal off is blamed only if it has too little.
+- Every good or unstarted part is charged exactly one planned run of each added operation.
+- Each line, the total and the machine time are exactly those of the good parts' rework and
+  replacements and the planned runs, less the saved runs, with one setup for each operation that has
+  a charged run. Changing a group's number of rejects changes no charged or saved run, and neither
+  total.
+- A revision that only drops operations and widens tolerances leaves every good part usable, and
+  never adds cost or time. If it drops none, both are 0.
 
 The proofs stop at the `Quote` that the library returns. They take the job's stock and removal
 limits on trust, and judge a group by its worst possible part. They don't say that a rework is the
@@ -128,17 +186,19 @@ are in [rules.stet](src/revision/rules.stet).
 
 ## What's only tested
 
-Generated jobs, some with added and dropped holes and their positions, are compared with a model
-that tries every size, depth of cut and set of extra cuts, and counts runs one by one. It checks the
-sorting and the total again, and also:
+Generated jobs, some with added and dropped operations, holes and their positions, are compared with
+a model that tries every size, depth of cut and set of extra cuts, and counts runs one by one. It
+checks the sorting and the price again, and also:
 
 - That a consistent job does get a quote.
 - Which cuts and operations a rework prefers when several sets would do, and their order. That
   includes which soft cut is repeated, and that it isn't where one run of each cut is enough.
 - That scrap lists every lost dimension, with the right reason, and the sizes that the quote shows.
 - The hints about measuring and blanks.
-- How the price is split into lines.
+- Each line's name, and its count of reworked parts.
 
-Examples test why a job is refused, reading and writing JSON, the report and the exit codes.
+Examples test why a job is refused, reading and writing JSON, the report and the exit codes. The
+proofs don't ask for a finer cut to be repeated after an added one. A job that would need that is
+refused, which is only tested.
 
 Totals that are too large for 64 bits are checked for as it runs, and refused.
