@@ -2,11 +2,15 @@
 
 ## Open questions
 
-1. Should a dimension use a dropped operation that its group keeps for another dimension? The ticket
-   has each dimension decide for itself, so one that needs a recut either way doesn't use it, even
-   where that would spare an extra run. Rule 9 is read as being about the cuts that are in use.
-2. May a dimension keep only some of its dropped cuts? It keeps all or none. So parts can lose the
-   credit for two operations where one would do, or be scrap because they lack the stock for both.
+1. Who pays for unfinished parts that were measured too lean or too full for the *old* drawing? The
+   ticket prices any measured size by today's rules. But that would charge EUR 480.00 on an
+   unchanged drawing for 20 journals turned to 40.05, against rules 4, 6 and 12. Those rules win, so
+   such a job is refused, just where the customer would pay for the shop's own fault:
+   - Parts that no rework could bring to the old drawing are refused unless they're usable and no
+     operation is added. If so, they count as good, and their saved runs are credited.
+   - A size that needed extra runs for the old drawing is refused if the quote would recut it. The
+     quote could instead list those runs as the shop's, and charge for any more, but then an
+     unchanged drawing would have rework, which rule 12 forbids.
 
 ## Rules that must always hold
 
@@ -14,13 +18,14 @@
 2. Rework never assumes that removed metal can be put back.
 3. Rework never repeats a step that hardening has ruled out.
 4. The customer isn't charged for parts that were already rejects.
-5. A part that we keep can really be finished to the new drawing.
+5. A part that we keep can really be finished to the new drawing, from every size in its measured
+   range.
 6. The customer pays only for work that the change adds, so an unchanged drawing and route cost
    nothing.
 7. A position that has really been cut is never moved.
 8. Unhardened parts are never scrapped for too much metal on a dimension that a soft cut can remove
    metal from.
-9. No extra run is charged that the group could be saved without.
+9. No extra run is charged that the group could be saved without, by the cuts that it uses.
 10. Every good or unstarted part is charged exactly one planned run of each added operation, and no
     part is kept that can't get it.
 11. Rejects change neither what's charged nor what's credited.
@@ -32,13 +37,17 @@
 - A size that's exactly on a limit is within tolerance.
 - A group is judged by its worst possible part, even where the old and new tolerances overlap. The
   quote says when measuring might save some.
-- Unfinished sizes can't be given as measured, and the quote gives no hint about them. So a turned
-  group is scrap if its leanest possible part lacks grinding stock, and so is one whose position may
-  be out while it has a second cut ahead.
+- The hint about measuring looks only within the group's planned or measured range, for finished and
+  unfinished sizes alike. It tries each lost dimension with its dropped cuts and without them.
+- An unfinished size that's measured isn't compared with the blank. It can't be below zero or over a
+  kilometre, unless it's a position.
+- A position that's been cut can't be moved by a second cut that's still ahead.
 - A part that can be reworked is, even if a new one would be cheaper.
 - A reject stays scrap whatever the new drawing says, and the shop replaces it at its own cost.
 - An operation on both routes costs the same on each, so an added hole that only such operations cut
   is free on parts that haven't reached them.
+- Each dimension decides for itself whether to keep its dropped cuts, and keeps all of them or none.
+  So one that needs a recut either way doesn't use an operation that its group keeps for another.
 - A group is said to keep a dropped operation only if its parts will run it, as planned or as an
   extra run.
 - A dimension that's lost with its dropped cuts and without them is given its reason without them.
@@ -68,8 +77,9 @@
 - An added hole takes all of its cuts. Parts go back for each one that they've passed, and are scrap
   if hardening rules one out. That's an extra run unless the operation is added. The same goes for a
   position that names it as its `hole`.
-- The quote shows an added hole, and its position, with a size of 0. A measured size for such a
-  position is checked like any other, and then ignored.
+- The quote shows an added hole, and its position, with a size of 0. Neither can be measured while
+  it has a cut ahead that isn't added. A measured size for such a position is checked like any
+  finished one, and then ignored.
 - A hole that the new drawing drops needs no `min_stock`, so it doesn't scrap parts that are still
   solid there.
 - An operation's setup is charged once if any run of it is charged, even if the rest of the batch
@@ -83,7 +93,8 @@
   Replacements are priced with one run of each operation even then. Blanks for parts that haven't
   been started aren't priced.
 - A job is refused if its cuts couldn't have made the old drawing (the new one, for an added hole),
-  if a soft operation follows hardening, or if good parts were measured outside the old tolerance.
+  if a soft operation follows hardening, or if a finished size of good parts was measured outside
+  the old tolerance.
 - An added cut's `leaves` counts only on an added hole. Even so, a dimension's last cut can't leave
   stock, and nor can its last on the old route.
 - A length is at most a kilometre, so that sums can't overflow.
