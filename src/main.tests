@@ -106,6 +106,17 @@ test "a wrong route or count of unstarted parts exits with 1, and says where and
   })
 }
 
+test "a size that's measured before its first cut exits with 1, and says where and why"
+    with scenarios {
+  with_tool(() => {
+    why = "its first cut is still ahead, so it can't be measured yet"
+    expect refusal(`"after": 20`, `"after": 10, "measured": {"journal": {"min": 45, "max": 45}}`)
+      == "change-quote: group 1, measured journal: {why}\n"
+    expect refusal(`"after": 20`, `"after": 20, "measured": {"bore": {"min": 0, "max": 0}}`)
+      == "change-quote: group 1, measured bore: {why}\n"
+  })
+}
+
 test "a file that can't be read exits with 2" with scenarios {
   with_tool(() => {
     expect run_command("x")

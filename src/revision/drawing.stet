@@ -99,6 +99,11 @@ pub fn Dimension.size_after(self, progress: Progress) -> Range? {
   if @kind == :position { none } else { Range { min: @blank, max: @blank } }
 }
 
+// Whether it has had any of the old route's cuts once it's been through operation `after`.
+internal fn Dimension.is_begun(self, after: OperationNumber, added: [OperationNumber]) -> Bool {
+  @cuts.any(cut => cut.operation <= after and not added.has(cut.operation))
+}
+
 // Whether it has had all of the old route's cuts once it's been through operation `after`.
 pub fn Dimension.is_finished(self, after: OperationNumber, added: [OperationNumber]) -> Bool {
   @cuts.all(cut => cut.operation <= after or added.has(cut.operation))

@@ -3,7 +3,7 @@
 pub module
 
 import json { Json }
-import ./drawing { Cut, Dimension, Range }
+import ./drawing { Cut, Dimension, Length, Range }
 import ./fit
 import ./routing { Cost, Operation, OperationNumber }
 import ./rules
@@ -15,7 +15,7 @@ pub data Group {
   after: OperationNumber,              // the last operation that they've been through
   good: Count,                         // how many were good by the old drawing
   rejects: Count = 0,                  // how many more were already rejects
-  measured: Map<Text, Range> = Map(),  // the good parts' real sizes, by the dimension's name
+  measured: Map<Text, Range> = Map(),  // the good parts' sizes now, by the dimension's name
 }
 
 pub data Job {
@@ -45,6 +45,8 @@ pub table Mistake      | text: Str {
   unknown_dimension    | "no dimension has that name"
   not_a_position       | "only a position can have a hole"
   not_a_hole           | "a position's hole has to be an inner dimension"
+  measured_uncut       | "its first cut is still ahead, so it can't be measured yet"
+  measured_too_long    | "a length can't be over a kilometre"
   measured_early       | "it has a cut ahead of it, and only finished sizes can be given"
   measured_reject      | "parts outside the old tolerance are rejects, and can't be counted as good"
   hardening_changed    | "hardening can't be added or dropped"
@@ -306,6 +308,13 @@ fn Job.measurement_mistake(
   added: [OperationNumber],
 ) -> Mistake? {
   dimension = @dimensions.first_where(each => each.name == name) else return :unknown_dimension
-  if not dimension.is_finished(after, added) { return :measured_early }
-  if size.is_within(dimension.before.limits()) { none } else { :measured_reject }
+  if dimension.is_finished(after, added) {
+    return if size.is_within(dimension.before.limits()) { none } else { :measured_reject }
+  }
+
+  if feature_of(dimension, @dimensions).is_added_hole() { return :measured_early }
+  if not dimension.is_begun(after, added) { return :measured_uncut }
+  if dimension.kind == :position { return none }
+  if size.min < 0 { return :negative_size }
+  if Length.of(size.max) is none { :measured_too_long } else { none }
 }

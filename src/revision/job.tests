@@ -84,15 +84,38 @@ test "a shaft whose blank was left out isn't taken to have endless metal" {
     == "dimension journal, operation 20: too_little_stock"
 }
 
-test "a group has a known stage, and measurements of good, finished sizes" {
+test "a group has a known stage, and its finished sizes are measured within the old tolerance" {
   expect mistake_in(job => job.groups[0].after = 15) == "group 1: unknown_operation"
   expect mistake_in(job => job.groups[3].measured["journal"] = range(39.984, 40)) == "none"
   expect mistake_in(job => job.groups[3].measured["journal"] = range(39.9839, 40))
     == "group 4, measured journal: measured_reject"
-  expect mistake_in(job => job.groups[2].measured["journal"] = range(40, 40))
-    == "group 3, measured journal: measured_early"
   expect mistake_in(job => job.groups[3].measured["neck"] = range(40, 40))
     == "group 4, measured neck: unknown_dimension"
+}
+
+test "a size can be measured once it has had its first cut" {
+  expect mistake_in(job => job.groups[each(1, 2)].measured["journal"] = range(40.2, 40.4)) == "none"
+  expect mistake_in(job => job.groups[0].measured["journal"] = range(45, 45))
+    == "group 1, measured journal: measured_uncut"
+  expect mistake_in(job => job.groups[0].measured["pitch"] = range(25, 25))
+    == "group 1, measured pitch: measured_uncut"
+}
+
+test "an unfinished size is a length" {
+  expect mistake_in(job => job.groups[1].measured["journal"] = range(0, 1_000_000)) == "none"
+  expect mistake_in(job => job.groups[1].measured["journal"] = range(-0.0001, 40.3))
+    == "group 2, measured journal: negative_size"
+  expect mistake_in(job => job.groups[1].measured["journal"] = range(40.3, 1_000_000.0001))
+    == "group 2, measured journal: measured_too_long"
+}
+
+test "an added hole and its position can't be measured between their cuts" {
+  var job = samples.shaft()
+  job.dimensions += [samples.oil_hole(), samples.oil_offset()]
+  at = each(3, 4)
+  job.dimensions[at].cuts.insert(0, Cut { operation: samples.saw })
+  job.groups[0].measured[job.dimensions[at].name] = range(0, 0)
+  expect mistake_of(job) == "group 1, measured {job.dimensions[at].name}: measured_early"
 }
 
 test "an added hole's cuts have to be able to make the new drawing" {

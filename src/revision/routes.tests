@@ -2,7 +2,7 @@
 // parts, and groups of 20 after turning, drilling, hardening and inspection.
 
 import ./drawing { Cut, Dimension }
-import ./job { Group, Invalid, Job }
+import ./job { Group, Job }
 import ./revision { SortedGroup, quote }
 import ./samples { adding, dropping, range, size, with_honing, with_keyway, without_grinding }
 import ./routing
@@ -199,12 +199,12 @@ test "measuring is worth it if a dropped cut could save the luckiest part" {
     == "scrap, hardened"
 }
 
-test "a size with a dropped cut ahead is unfinished, and can't be measured" {
+test "a size with a dropped cut ahead can be measured" {
   var job = only_after(samples.harden, without_grinding(size(40.3, 0, -0.01)))
   expect outcomes(job) == "scrap, too_little_metal"
 
   job.groups[0].measured["journal"] = range(40.3, 40.3)
-  expect quote(job) fails Invalid { mistake: :measured_early, .. }
+  expect outcomes(job) == "usable"
 }
 
 test "the blank has to suit the new route" {

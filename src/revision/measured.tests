@@ -1,0 +1,126 @@
+// Sizes that are measured while they still have a cut ahead. Unless a test says otherwise, there's
+// one group of 20 good parts.
+
+import ./drawing { Cut, Length, Mm }
+import ./job { Group, Job }
+import ./revision { quote }
+import ./routing { OperationNumber }
+import ./samples { drill, grind, harden, range, size, turn }
+import ./report
+
+fn with_journal(nominal: Length, after: OperationNumber) -> Job {
+  var job = Job { ..samples.shaft(), groups: [Group { after, good: 20 }] }
+  job.dimensions[0].revised.nominal = nominal
+  job
+}
+
+fn measuring(job: Job, name: Str, min: Mm, max: Mm) -> Job {
+  var measured = job
+  measured.groups[0].measured[name] = range(min, max)
+  measured
+}
+
+// Says what becomes of each group, where "measure" is scrap with the hint, and then the price.
+fn summary(job: Job) -> Text {
+  quoted = quote(job)
+  outcomes = quoted.groups.map(group => {
+    verdict: Text = match group.verdict {
+      :usable => "usable"
+      :rework(rework) => "rework {rework.extra_runs.map(each => (each.operation, each.runs))}"
+      :scrap(scrap) => {
+        reasons = scrap.faults.map(fault => fault.reason)
+        if scrap.is_worth_measuring { "measure {reasons}" } else { "scrap {reasons}" }
+      }
+    }
+
+    if group.keeps.is_empty() { verdict } else { "{verdict}, keep {group.keeps}" }
+  })
+
+  "{outcomes.join("; ")}: EUR {quoted.price.total}, {quoted.price.minutes} minutes"
+}
+
+const free = "usable: EUR 0.00, 0.00 minutes"
+
+test "turned parts are saved if they're measured to have their grinding stock" {
+  job = with_journal(40.21, turn)
+  expect summary(measuring(job, "journal", 40.294, 40.3)) == free
+  expect report.text(quote(measuring(job, "journal", 40.2939, 40.3)))
+    .contains("journal is 40.2939 to 40.3")
+}
+
+test "a measured size is for its own group alone" {
+  var job = with_journal(40.21, turn)
+  job.groups = [
+    Group { after: turn, good: 12, measured: Map.of_pairs([("journal", range(40.294, 40.3))]) },
+    Group { after: turn, good: 8, measured: Map.of_pairs([("journal", range(40.284, 40.2939))]) },
+  ]
+  expect summary(job) == "usable; scrap [too_little_metal]: EUR 234.00, 135.00 minutes"
+  expect quote(job).parts == revision.Tally { usable: 12, rework: 0, scrap: 8 }
+}
+
+test "more stock than planned can save parts" {
+  job = with_journal(40.25, harden)
+  expect summary(job) == "scrap [too_little_metal]: EUR 730.00, 335.00 minutes"
+  expect summary(measuring(job, "journal", 40.35, 40.4)) == free
+}
+
+test "less stock than planned can scrap parts" {
+  job = with_journal(40.05, drill)
+  expect summary(job) == free
+  expect summary(measuring(job, "journal", 40.12, 40.13))
+    == "scrap [too_little_metal]: EUR 590.00, 335.00 minutes"
+}
+
+test "extra runs go by the fullest part that was measured" {
+  job = with_journal(39.9, harden)
+  expect summary(measuring(job, "journal", 40.35, 40.4)) == free
+  expect summary(measuring(job, "journal", 40.35, 40.4001))
+    == "rework [(50, 1)]: EUR 230.00, 150.00 minutes"
+}
+
+test "parts that are measured within the new drawing skip a dropped cut" {
+  var job = samples.dropping(grind, with_journal(40.2, harden))
+  job.dimensions[0].revised = size(40.2, 0.05, -0.05)
+  expect summary(job) == "usable, keep [50]: EUR 0.00, 0.00 minutes"
+
+  job = measuring(job, "journal", 40.2, 40.25)
+  expect summary(job) == "usable: EUR -180.00, -120.00 minutes"
+  expect quote(job).price.lines.map(line => line.saved_runs) == [20]
+}
+
+// The pitch is drilled and then ground, and the new drawing halves its tolerance.
+fn with_ground_pitch() -> Job {
+  var job = with_journal(40, drill)
+  job.dimensions[2].cuts.push(Cut { operation: grind })
+  job.dimensions[2].revised = size(25, 0.05, -0.05)
+  job
+}
+
+test "a position can be measured between its cuts, even below zero" {
+  var job = with_ground_pitch()
+  expect summary(measuring(job, "pitch", 24.96, 25.05)) == free
+
+  job.dimensions[2].before.nominal = 0
+  job.dimensions[2].revised.nominal = 0
+  expect summary(measuring(job, "pitch", -0.04, 0.05)) == free
+}
+
+// The bore is drilled to between 9.8 and 9.9, and then ground.
+fn with_ground_bore(nominal: Length) -> Job {
+  var job = with_journal(40, drill)
+  job.dimensions[1].revised.nominal = nominal
+  job.dimensions[1].cuts = [
+    Cut { operation: drill, leaves: 0.2 },
+    Cut { operation: grind, min_stock: 0.1, max_removal: 0.3 },
+  ]
+  job
+}
+
+test "a bore can be measured with its stock still in it" {
+  job = with_ground_bore(9.8)
+  expect summary(measuring(job, "bore", 9.7, 9.8)) == free
+  expect summary(measuring(job, "bore", 9.8001, 9.85))
+    == "scrap [too_little_metal]: EUR 590.00, 335.00 minutes"
+  expect summary(measuring(with_ground_bore(10.1), "bore", 9.7999, 9.9))
+    == "rework [(30, 1)]: EUR 110.00, 80.00 minutes"
+}
