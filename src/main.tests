@@ -117,6 +117,16 @@ test "a size that's measured before its first cut exits with 1, and says where a
   })
 }
 
+test "a size that the old drawing couldn't have used exits with 1, and says where and why"
+    with scenarios {
+  with_tool(() => {
+    expect refusal(`"after": 30`, `"after": 30, "measured": {"journal": {"min": 40, "max": 40}}`)
+      == "change-quote: group 2, measured journal: parts that can't be finished to the old drawing are rejects, and can't be charged for\n"
+    expect refusal(`"after": 30`, `"after": 30, "measured": {"journal": {"min": 41, "max": 41}}`)
+      == "change-quote: group 2, measured journal: even the old drawing would need an extra run, which can't be charged for\n"
+  })
+}
+
 test "a file that can't be read exits with 2" with scenarios {
   with_tool(() => {
     expect run_command("x")

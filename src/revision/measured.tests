@@ -2,7 +2,7 @@
 // one group of 20 good parts.
 
 import ./drawing { Cut, Length, Mm }
-import ./job { Group, Job }
+import ./job { Group, Invalid, Job }
 import ./revision { quote }
 import ./routing { OperationNumber }
 import ./samples { drill, grind, harden, range, size, turn }
@@ -22,7 +22,7 @@ fn measuring(job: Job, name: Str, min: Mm, max: Mm) -> Job {
 
 // Says what becomes of each group, where "measure" is scrap with the hint, and then the price.
 fn summary(job: Job) -> Text {
-  quoted = quote(job)
+  quoted = quote(job) catch Invalid(e) { return "{e.place}: {e.mistake.name}" }
   outcomes = quoted.groups.map(group => {
     verdict: Text = match group.verdict {
       :usable => "usable"
@@ -123,4 +123,58 @@ test "a bore can be measured with its stock still in it" {
     == "scrap [too_little_metal]: EUR 590.00, 335.00 minutes"
   expect summary(measuring(with_ground_bore(10.1), "bore", 9.7999, 9.9))
     == "rework [(30, 1)]: EUR 110.00, 80.00 minutes"
+}
+
+const lost_journal = "group 1, measured journal: measured_lost"
+const full_journal = "group 1, measured journal: measured_rework"
+
+test "an unchanged drawing is free up to the limits of the cuts ahead, and refused beyond them" {
+  job = with_journal(40, each(turn, harden))
+  expect summary(measuring(job, "journal", 40.084, 40.5)) == free
+  expect summary(measuring(job, "journal", 40.0839, 40.3)) == lost_journal
+  expect summary(measuring(job, "journal", 40.3, 40.5001)) == full_journal
+
+  expect summary(measuring(with_ground_bore(10), "bore", 9.7, 10)) == free
+  expect summary(measuring(with_ground_bore(10), "bore", 9.7, 10.0001)).ends_with("measured_lost")
+  expect summary(measuring(with_ground_bore(10), "bore", 9.6999, 10)).ends_with("measured_rework")
+}
+
+test "parts that the old drawing had lost aren't charged for as scrap or rework" {
+  expect summary(measuring(with_journal(each(40.21, 39), turn), "journal", 40.05, 40.06))
+    == lost_journal
+  expect summary(measuring(with_journal(39.9, harden), "journal", 40.3, 41.0001)) == lost_journal
+  expect summary(measuring(with_ground_pitch(), "pitch", 25, 25.1001))
+    == "group 1, measured pitch: measured_lost"
+
+  // It makes no difference that another dimension is to blame.
+  var job = with_journal(39.9, drill)
+  job.dimensions[each(1, 2)].revised.nominal += 1
+  expect summary(measuring(job, "journal", 40.05, 40.06)) == lost_journal
+}
+
+test "parts that the old drawing had lost can be used if nothing is charged for them" {
+  job = measuring(with_journal(39.9, turn), "journal", 40.05, 40.06)
+  expect summary(job) == free
+  expect summary(samples.adding(samples.coat, "Coat", :finish, job)) == lost_journal
+
+  var unground = samples.dropping(grind, job)
+  unground.dimensions[0].revised = size(40, 0.1, -0.1)
+  expect summary(unground) == "usable: EUR -180.00, -120.00 minutes"
+}
+
+test "a size that was too full for the old drawing is refused only if it would be recut" {
+  expect summary(measuring(with_journal(39, drill), "journal", 40.55, 40.6)) == full_journal
+  expect summary(measuring(with_journal(40.7, drill), "journal", 40.55, 40.6))
+    == "scrap [too_little_metal]: EUR 590.00, 335.00 minutes"
+
+  var job = measuring(with_journal(40.25, drill), "journal", 40.55, 40.6)
+  expect summary(job) == free
+  job.dimensions[1].revised.nominal = 12
+  expect summary(job) == "rework [(30, 1)]: EUR 110.00, 80.00 minutes"
+}
+
+test "the old drawing is judged by the old route" {
+  var job = samples.adding(samples.hone, "Hone", :hard, with_journal(40, harden))
+  job.dimensions[0].cuts.push(Cut { operation: samples.hone, min_stock: 0.1, max_removal: 0.1 })
+  expect summary(measuring(job, "journal", 40.084, 40.1)).starts_with("scrap [too_little_metal]")
 }

@@ -7,6 +7,7 @@ import json { Json }
 import ./drawing
 import ./fit
 import ./job { Count, Group, Invalid, Job, is_consistent }
+import ./off_plan
 import ./pricing { Lot, Price, TooLarge }
 import ./routing { OperationNumber }
 import ./rules
@@ -121,6 +122,10 @@ pub fn quote(job: Job) -> Quote fails Invalid | TooLarge {
 
   added_holes = drawing.added_holes(job.dimensions)
   lots = job.groups.map(group => good_lot(job, group, added_holes))
+  for at, group in job.groups {
+    off_plan.check(job, group, lots[at].verdict, "group {at + 1}")
+  }
+
   price = pricing.price(lots, job.unstarted, job.operations, job.blank_cost)
   groups = List.filled_by(lots.size, at => with_rejects(lots[at], job.groups[at].rejects))
   proof if lots.all(lot => lot.verdict is :usable)
