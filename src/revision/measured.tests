@@ -43,7 +43,10 @@ const free = "usable: EUR 0.00, 0.00 minutes"
 
 test "turned parts are saved if they're measured to have their grinding stock" {
   job = with_journal(40.21, turn)
+  hinted = "measure [too_little_metal]: EUR 480.00, 255.00 minutes"
+  expect summary(job) == hinted
   expect summary(measuring(job, "journal", 40.294, 40.3)) == free
+  expect summary(measuring(job, "journal", 40.2939, 40.3)) == hinted
   expect report.text(quote(measuring(job, "journal", 40.2939, 40.3)))
     .contains("journal is 40.2939 to 40.3")
 }
@@ -98,6 +101,7 @@ fn with_ground_pitch() -> Job {
 
 test "a position can be measured between its cuts, even below zero" {
   var job = with_ground_pitch()
+  expect summary(job) == "measure [misplaced]: EUR 590.00, 335.00 minutes"
   expect summary(measuring(job, "pitch", 24.96, 25.05)) == free
 
   job.dimensions[2].before.nominal = 0
@@ -118,11 +122,30 @@ fn with_ground_bore(nominal: Length) -> Job {
 
 test "a bore can be measured with its stock still in it" {
   job = with_ground_bore(9.8)
+  expect summary(job).starts_with("measure [too_little_metal]")
   expect summary(measuring(job, "bore", 9.7, 9.8)) == free
   expect summary(measuring(job, "bore", 9.8001, 9.85))
     == "scrap [too_little_metal]: EUR 590.00, 335.00 minutes"
   expect summary(measuring(with_ground_bore(10.1), "bore", 9.7999, 9.9))
     == "rework [(30, 1)]: EUR 110.00, 80.00 minutes"
+}
+
+test "measuring is worth it if the luckiest part could skip a dropped cut that's ahead" {
+  var job = samples.dropping(grind, with_journal(40.316, each(turn, harden)))
+  expect summary(job).starts_with("measure [too_little_metal]")
+  expect summary(measuring(job, "journal", 40.3, 40.3)).starts_with("usable:")
+
+  job.dimensions[0].revised.nominal = 40.3161
+  expect summary(job).starts_with("scrap [too_little_metal]")
+}
+
+test "measuring is worth it if the leanest hardened part could be ground to size" {
+  expect summary(with_journal(39.284, harden)).starts_with("measure [hardened]")
+  expect summary(with_journal(39.2839, harden)).starts_with("scrap [hardened]")
+}
+
+test "there's no hint about a size that can't be measured yet" {
+  expect summary(with_journal(44.9161, samples.saw)).starts_with("scrap [too_little_metal]")
 }
 
 const lost_journal = "group 1, measured journal: measured_lost"

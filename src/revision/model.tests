@@ -216,6 +216,18 @@ fn on_new_route(job: Job, dimension: Dimension) -> Dimension {
   Dimension { ..dimension, cuts }
 }
 
+fn is_finished(job: Job, dimension: Dimension, group: Group) -> Bool {
+  old_cuts(job, dimension).all(cut => cut.operation <= group.after)
+}
+
+fn can_measure(job: Job, dimension: Dimension, group: Group) -> Bool {
+  if is_finished(job, dimension, group) { return true }
+
+  not is_added(dimension)
+    and not locates_added(job, dimension)
+    and old_cuts(job, dimension)[0].operation <= group.after
+}
+
 // Every size that a good part of this group may have, whichever cuts the group goes on to use.
 fn sizes(job: Job, dimension: Dimension, group: Group) -> List<Int> {
   var low = whole(dimension.blank), high = low
@@ -366,9 +378,10 @@ test "sorting agrees with trying every size and depth of cut" (sketch: Sketch) {
 
 // Whether measuring this dimension could pick out a part that can be kept.
 fn has_lucky_size(job: Job, dimension: Dimension, group: Group) -> Bool {
-  not locates_added(job, dimension)
-    and old_cuts(job, dimension).all(cut => cut.operation <= group.after)
-    and [dimension, as_listed(job, dimension)].any(each => {
+  listed = as_listed(job, dimension)
+  can_measure(job, listed, group)
+    and not locates_added(job, dimension)
+    and [listed, on_new_route(job, listed)].any(each => {
       extra = repeatable(job, each, group)
       sizes(job, each, group).any(size => can_machine(job, each, size, group.after, extra))
     })

@@ -201,7 +201,7 @@ test "measuring is worth it if a dropped cut could save the luckiest part" {
 
 test "a size with a dropped cut ahead can be measured" {
   var job = only_after(samples.harden, without_grinding(size(40.3, 0, -0.01)))
-  expect outcomes(job) == "scrap, too_little_metal"
+  expect outcomes(job) == "measure, too_little_metal"
 
   job.groups[0].measured["journal"] = range(40.3, 40.3)
   expect outcomes(job) == "usable"

@@ -537,18 +537,19 @@ fn scrap_of(
     }
   }
 
-  added = routing.numbers_with(:added, operations)
+  dropped = routing.numbers_with(:dropped, operations)
   too_late = ruled_out(operations, progress.after)
   var faults = List<Fault>(), is_worth_measuring = too_late.is_empty()
   for at, state in states {
     :scrap(reason) = fit.need(state.dimension, state.size, operations, once, progress) else continue
     faults.push(Fault { misfit: misfit_of(state), reason })
 
-    // Parts that are measured become a group of their own, which may keep the dropped cuts.
+    // Parts that are measured become a group of their own, which may keep the dropped cuts or skip
+    // them. What can't be measured yet has one size or none, and so has no luckier part.
+    listed = dimensions[at]
     is_worth_measuring = is_worth_measuring
-      and dimensions[at].is_finished(progress.after, added)
-      and (fit.can_save_some(state.dimension, state.size, once, progress)
-        or fit.can_save_some(dimensions[at], state.size, once, progress))
+      and (fit.can_save_some(listed, state.size, once, progress)
+        or fit.can_save_some(listed.without_cuts_at(dropped), state.size, once, progress))
   }
 
   Scrap { faults, is_worth_measuring, ruled_out: too_late }
