@@ -3,7 +3,7 @@
 
 import ./drawing { Cut, Dimension, Feature, Mm, Range, Toleranced }
 import ./fit { Reason }
-import ./job { Group, Job }
+import ./job { Group, Invalid, Job, Mistake }
 import ./pricing { Line, Price }
 import ./revision
 import ./routing { Cost, Euros, Minutes, Operation, Process, Route, Time }
@@ -11,6 +11,7 @@ import ./sorting { Misfit, Rework }
 
 type Small = Int where 0 <= it <= 3
 type Shift = Int where -9 <= it <= 3
+type Drift = Int where -4 <= it <= 4
 
 // What one of the five operations does to a dimension.
 data CutSketch { is_used: Bool, takes: Small, slack_below: Small, slack_above: Small? }
@@ -36,6 +37,7 @@ data GroupSketch {
   rejects: Small,
   measured_from: Small,
   measured_width: Small?,
+  drift: Drift,  // how far an unfinished size is from its plan, if it's measured
 }
 
 data Sketch {
@@ -47,8 +49,11 @@ data Sketch {
   unstarted: Small,
 }
 
-// Builds a job that's always consistent.
-fn Sketch.job(self) -> Job {
+// Builds a job that always gets a quote.
+fn Sketch.job(self) -> Job { without_shop_faults(@consistent_job()) }
+
+// Builds a job that's always consistent, though the shop may have strayed too far from its plan.
+fn Sketch.consistent_job(self) -> Job {
   var operations = List<Operation>(), is_hard = false
   for number in 1..=5 {
     var kind = if number == 1 { Process.soft } else { @kinds[number - 2] }
@@ -86,24 +91,26 @@ fn Sketch.job(self) -> Job {
   }
 
   old_route = operations.filter(each => each.route != :added).map(each => each.number)
-  groups = @groups.map(sketch => {
+  var job = Job { blank_cost: 0.13, operations, dimensions, groups: [], unstarted: @unstarted }
+  for sketch in @groups {
     after = old_route.last_where(number => number <= sketch.after) else panic("1 isn't added")
     var group = Group { after, good: sketch.good, rejects: sketch.rejects }
     first = dimensions[0]
-    if sketch.measured_width is some(width)
-        and first.cuts.all(cut => cut.operation <= after or not old_route.has(cut.operation)) {
-      low = min(Mm(sketch.measured_from), first.before.upper)
-      high = min(low + Mm(width), first.before.upper)
-      group.measured["d0"] = Range {
-        min: first.before.nominal + low,
-        max: first.before.nominal + high,
+    if sketch.measured_width is some(width) and can_measure(job, first, group) {
+      group.measured["d0"] = if is_finished(job, first, group) {
+        low = min(Mm(sketch.measured_from), first.before.upper)
+        high = min(low + Mm(width), first.before.upper)
+        Range { min: first.before.nominal + low, max: first.before.nominal + high }
+      } else {
+        low = max(sizes(job, first, group)[0] + sketch.drift, 0)
+        Range { min: Mm(low), max: Mm(low + width) }
       }
     }
 
-    group
-  })
+    job.groups.push(group)
+  }
 
-  Job { blank_cost: 0.13, operations, dimensions, groups, unstarted: @unstarted }
+  job
 }
 
 // The new drawing takes off metal, and every cut has a limit.
@@ -342,6 +349,48 @@ fn in_use(job: Job, group: Group) -> List<Dimension> {
 
 fn lost_additions(job: Job, group: Group) -> List<Int> {
   passed_additions(job, group).filter(number => is_ruled_out(job, group, number))
+}
+
+// Says if the customer would pay for what the first dimension needed even on the old drawing.
+fn shop_fault(job: Job, group: Group) -> Mistake? {
+  first = job.dimensions[0]
+  if group.measured.is_empty() or is_finished(job, first, group) { return none }
+
+  unrevised = Dimension { ..first, revised: first.before, cuts: old_cuts(job, first) }
+  on_old_drawing = outcome(job, unrevised, group)
+  if on_old_drawing == :fit { return none }
+
+  outcomes = in_use(job, group).map(each => outcome(job, each, group))
+  if on_old_drawing == :scrap {
+    is_free =
+      outcomes.all(each => each == :fit) and job.operations.all(each => each.route != :added)
+    return if is_free { none } else { :measured_lost }
+  }
+
+  is_kept = not outcomes.has(:scrap) and lost_additions(job, group).is_empty()
+  if is_kept and outcomes[0] == :recut { :measured_rework } else { none }
+}
+
+fn without_shop_faults(job: Job) -> Job {
+  groups = job.groups.map(group => {
+    if shop_fault(job, group) is none { group } else { Group { ..group, measured: Map() } }
+  })
+
+  Job { ..job, groups }
+}
+
+test "a consistent job is refused exactly if it would charge for the shop's fault" (
+  sketch: Sketch,
+) {
+  job = sketch.consistent_job()
+  for group in job.groups {
+    alone = Job { ..job, groups: [group] }
+    if shop_fault(job, group) is some(mistake) {
+      expect revision.quote(alone) fails Invalid { place: "group 1, measured d0", mistake }
+    } else {
+      _ = revision.quote(alone)
+    }
+  }
 }
 
 // Lists each operation once for each of its runs.
@@ -673,14 +722,14 @@ fn widened(sketch: Sketch, wider: Small) -> Job {
     if may_lack_one and sketch.routes is not none { dimension.cuts[0].is_used = true }
   }
 
-  var job = unrevised.job()
+  var job = unrevised.consistent_job()
   for edit dimension in job.dimensions {
     nominal = dimension.before.nominal
     upper = dimension.before.upper + Mm(wider)
     dimension.revised = Toleranced { nominal, upper, lower: -min(Mm(wider), nominal) }
   }
 
-  job
+  without_shop_faults(job)
 }
 
 test "an unchanged drawing, or a wider tolerance, costs nothing" (sketch: Sketch, wider: Small) {
