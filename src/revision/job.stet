@@ -287,7 +287,7 @@ fn check_route(
 }
 
 fn Job.check_group(self, group: Group, place: Str) {
-  proved require rules.has_distinct_names(@dimensions)
+  proved require rules.has_distinct_names(@dimensions) and rules.locates_only_holes(@dimensions)
 
   claim if succeeds { has_good_sizes(group, self) }
 
@@ -309,6 +309,17 @@ fn Job.measurement_mistake(
   after: OperationNumber,
   added: [OperationNumber],
 ) -> Mistake? {
+  proved require rules.has_distinct_names(@dimensions) and rules.locates_only_holes(@dimensions)
+  proved require every number: OperationNumber {
+    added.has(number) == rules.has_route(number, :added, @operations)
+  }
+
+  claim if result is none {
+    every each in @dimensions {
+      if each.name == name { rules.is_good_size(size, each, @operations, after) }
+    }
+  }
+
   dimension = @dimensions.first_where(each => each.name == name) else return :unknown_dimension
   if dimension.is_finished(after, added) {
     return if size.is_within(dimension.before.limits()) { none } else { :measured_reject }

@@ -1,15 +1,49 @@
 // An unfinished size may be measured so far off its plan that even the old drawing would have
 // needed rework, or new parts. The change didn't cause that, so the customer mustn't pay for it.
 
-import ./drawing { Dimension }
+import ./drawing { Dimension, Range }
 import ./fit
 import ./job { Group, Invalid, Job, Mistake }
-import ./routing
+import ./routing { Operation, OperationNumber }
+import ./rules
 import ./sorting { Verdict }
+
+pub spec fn charges_no_fault(verdict: Verdict, group: Group, job: Job) -> Bool {
+  every dimension in job.dimensions {
+    if group.measured.get(dimension.name) is some(size) {
+      rules.is_finished(dimension, job.operations, group.after)
+        or is_fair(verdict, dimension, size, job.operations, group.after)
+    }
+  }
+}
+
+// Parts that the old drawing had lost are charged nothing, and a size that it couldn't have reached
+// as planned isn't recut.
+pub spec fn is_fair(
+  verdict: Verdict,
+  dimension: Dimension,
+  size: Range,
+  operations: [Operation],
+  after: OperationNumber,
+) -> Bool {
+  unrevised = rules.unrevised(dimension, operations)
+  progress = rules.progress_after(operations, after)
+  if rules.is_beyond_saving(unrevised, size, operations, progress) {
+    return verdict is :usable and every operation in operations { operation.route != :added }
+  }
+
+  rules.can_be_finished(unrevised, size, progress, [], [])
+    or not sorting.has_recut(verdict, dimension.name)
+}
 
 // Fails if this verdict on the group would charge for the shop's own fault. Such a size is welcome
 // otherwise, since too much stock may be just what the new drawing needs.
 internal fn check(job: Job, group: Group, verdict: Verdict, place: Str) fails Invalid {
+  proved require rules.has_distinct_numbers(job.operations)
+  proved require every dimension in job.dimensions { rules.is_planned(dimension, job.operations) }
+
+  claim if succeeds { charges_no_fault(verdict, group, job) }
+
   if group.measured.is_empty() { return }
 
   added = routing.numbers_with(:added, job.operations)

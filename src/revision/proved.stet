@@ -1,10 +1,11 @@
 // Rules that follow from the claims of `quote`. They're here to be proved, and no code calls them.
 
-import ./drawing { Dimension }
+import ./drawing { Cut, Dimension, Mm, Range }
 import ./job { Count, Group, Job, has_good_sizes, is_consistent }
+import ./off_plan
 import ./pricing { Line }
 import ./revision { stage_of }
-import ./routing { Operation }
+import ./routing { ExtraRuns, Operation, Progress }
 import ./rules
 import ./sorting
 import ./staging { Stage, State }
@@ -158,6 +159,46 @@ pub proof fn cut_position_stays(job: Job, group: Group, at: Size, position: Dime
   }
 }
 
+// A part that's kept can be finished to the new drawing from any size in its measured range, by the
+// cuts ahead of it and its rework's extra runs.
+pub proof fn measured_can_be_finished(
+  job: Job,
+  group: Group,
+  at: Size,
+  dimension: Dimension,
+  size: Mm,
+) {
+  require at < job.groups.size and identical(job.groups[at], group)
+  require job.dimensions.has(dimension) and not rules.locates_added_hole(dimension, job.dimensions)
+  require group.measured.get(dimension.name) is some(range) and range.min <= size <= range.max
+
+  claim if revision.quote(job) returns quote
+      and drawing.added_holes(job.dimensions) returns added_holes {
+    stage = stage_of(job, group, added_holes)
+    in_use = staging.state_of(dimension, job.operations, stage).dimension
+    sorting.finishes(
+      quote.groups[at].verdict,
+      in_use,
+      Range { min: size, max: size },
+      stage.progress,
+    )
+  }
+
+  if revision.quote(job) returns quote and drawing.added_holes(job.dimensions) returns added_holes {
+    stage = stage_of(job, group, added_holes)
+    state = staging.state_of(dimension, job.operations, stage)
+    prove state.size == group.measured.get(dimension.name)
+    sorting.each_size_is_finished(
+      quote.groups[at].verdict,
+      state,
+      Range { min: size, max: size },
+      job.dimensions.map(each => staging.state_of(each, job.operations, stage)),
+      job.operations,
+      stage.progress,
+    )
+  }
+}
+
 proof fn stays_usable(decision: sorting.Decision, job: Job, group: Group, added_holes: Set<Text>) {
   require is_consistent(job)
     and has_good_sizes(group, job)
@@ -168,6 +209,7 @@ proof fn stays_usable(decision: sorting.Decision, job: Job, group: Group, added_
     job.operations,
     stage_of(job, group, added_holes),
   )
+  require off_plan.charges_no_fault(decision.verdict, group, job)
   require every dimension in job.dimensions { rules.is_no_stricter(dimension) }
   require every operation in job.operations { operation.route != :added }
 
@@ -175,10 +217,54 @@ proof fn stays_usable(decision: sorting.Decision, job: Job, group: Group, added_
 
   stage = stage_of(job, group, added_holes)
   prove stage.progress.missed.is_empty()
-  prove every dimension in job.dimensions { fits_as_planned(dimension, stage) } by {
-    filter_all(dimension.cuts, cut => not rules.has_route(cut.operation, :added, job.operations))
-    still_fits(dimension, stage)
+  if decision.verdict is not :usable {
+    prove every dimension in job.dimensions {
+      is_blameless(dimension, decision.verdict, job.operations, stage)
+    } by {
+      filter_all(dimension.cuts, cut => not rules.has_route(cut.operation, :added, job.operations))
+      if group.measured.get(dimension.name) is some(size)
+          and not rules.is_finished(dimension, job.operations, group.after) {
+        prove rules.unrevised(dimension, job.operations)
+          == Dimension { ..dimension, revised: dimension.before }
+        prove stage.size_of(dimension) == size
+        wider_is_no_harder(dimension, size, stage.progress)
+      } else {
+        still_fits(dimension, stage)
+        prove rules.are_allowed([], job.operations, group.after)
+        prove not rules.is_lost(dimension, stage.size_of(dimension), [], stage.progress)
+      }
+    }
+
+    states = job.dimensions.map(each => staging.state_of(each, job.operations, stage))
+    sorting.some_dimension_is_blamed(decision.verdict, states, job.operations, stage.progress)
   }
+}
+
+// It can be saved, and isn't recut unless it fits without that.
+spec fn is_blameless(
+  dimension: Dimension,
+  verdict: sorting.Verdict,
+  operations: [Operation],
+  stage: Stage,
+) -> Bool {
+  not rules.is_beyond_saving(dimension, stage.size_of(dimension), operations, stage.progress)
+    and (fits_as_planned(dimension, stage) or not sorting.has_recut(verdict, dimension.name))
+}
+
+// Whatever would have reached the old tolerance reaches one that includes it.
+proof fn wider_is_no_harder(dimension: Dimension, size: Range, progress: Progress) {
+  require rules.is_no_stricter(dimension)
+  require not dimension.cuts.is_empty() and rules.makes_planned_size(dimension)
+
+  spec unrevised = Dimension { ..dimension, revised: dimension.before }
+  claim every extra: List<Cut>, allowed: List<ExtraRuns> {
+    if rules.can_be_finished(unrevised, size, progress, extra, allowed) {
+      rules.can_be_finished(dimension, size, progress, extra, allowed)
+    }
+  }
+
+  // A hole of size 0 needs no stock, since its blank has none to give.
+  if dimension.kind != :position { rest_takes_the_stock(dimension, 0) }
 }
 
 spec fn fits_as_planned(dimension: Dimension, stage: Stage) -> Bool {
@@ -192,7 +278,8 @@ proof fn still_fits(dimension: Dimension, stage: Stage) {
   require not dimension.cuts.is_empty()
   require rules.is_rising(dimension.cuts) and rules.makes_planned_size(dimension)
   require if stage.measured.get(dimension.name) is some(size) {
-    rules.is_good_size(size, dimension, [], stage.progress.after)
+    rules.is_finished(dimension, [], stage.progress.after)
+      and rules.is_good_size(size, dimension, [], stage.progress.after)
   }
 
   claim fits_as_planned(dimension, stage)

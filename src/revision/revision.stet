@@ -74,6 +74,13 @@ pub fn quote(job: Job) -> Quote fails Invalid | TooLarge {
     }
   }
 
+  // The customer doesn't pay for a measured size that was already wrong for the old drawing.
+  claim if succeeds {
+    every at, group in job.groups {
+      off_plan.charges_no_fault(result.groups[at].verdict, group, job)
+    }
+  }
+
   // A group's counts, and the other groups, have no say in its verdict.
   claim if succeeds {
     every at, group in job.groups {

@@ -379,19 +379,34 @@ pub spec fn most_stock(dimension: Dimension, at: Int) -> Int {
   }
 }
 
-// Good parts can only be measured once the old route has finished them, and are then within the old
-// tolerance.
+// It has had all of the old route's cuts.
+pub spec fn is_finished(dimension: Dimension, operations: [Operation], after: Int) -> Bool {
+  every cut in dimension.cuts {
+    cut.operation <= after or has_route(cut.operation, :added, operations)
+  }
+}
+
+// Good parts' finished sizes are within the old tolerance. Any other can only be measured once it
+// has had a cut, which an added hole hasn't.
 pub spec fn is_good_size(
   size: Range,
   dimension: Dimension,
   operations: [Operation],
   after: Int,
 ) -> Bool {
-  smallest(dimension.before) <= size.min.units
-    and size.max.units <= largest(dimension.before)
-    and every cut in dimension.cuts {
-      cut.operation <= after or has_route(cut.operation, :added, operations)
-    }
+  if is_finished(dimension, operations, after) {
+    return smallest(dimension.before) <= size.min.units
+      and size.max.units <= largest(dimension.before)
+  }
+
+  not is_added_hole(dimension) and any cut in dimension.cuts {
+    cut.operation <= after and not has_route(cut.operation, :added, operations)
+  }
+}
+
+// The dimension as it would have been made if neither the drawing nor the route had changed.
+pub spec fn unrevised(dimension: Dimension, operations: [Operation]) -> Dimension {
+  Dimension { ..without(:added, dimension, operations), revised: dimension.before }
 }
 
 pub spec fn has_distinct_names(dimensions: [Dimension]) -> Bool {

@@ -122,6 +122,29 @@ pub spec fn makes_every_cut(
   }
 }
 
+// Parts of this size reach the new drawing by the verdict's own cuts and runs, unless they're
+// scrap.
+pub spec fn finishes(
+  verdict: Verdict,
+  dimension: Dimension,
+  size: Range,
+  progress: Progress,
+) -> Bool {
+  match verdict {
+    :usable => rules.can_be_finished(dimension, size, progress, [], [])
+    :rework(rework) => rules.can_be_finished(dimension, size, progress, [], [])
+      or any recut in rework.recuts {
+        recut.misfit.dimension == dimension.name
+          and rules.can_be_finished(dimension, size, progress, recut.cuts, rework.extra_runs)
+      }
+    :scrap(_) => true
+  }
+}
+
+pub spec fn has_recut(verdict: Verdict, name: Str) -> Bool {
+  verdict is :rework(rework) and any recut in rework.recuts { recut.misfit.dimension == name }
+}
+
 pub spec fn fits_as_planned(state: State, progress: Progress) -> Bool {
   rules.can_be_finished(state.dimension, state.size, progress, [], [])
 }
@@ -720,5 +743,48 @@ internal proof fn uncut_position_is_cut(
     if misfits.find(position) is some(at) {
       prove mends(rework.recuts[at], position, rework.extra_runs, progress)
     }
+  }
+}
+
+// What finishes the leanest and the fullest part finishes those between them.
+internal proof fn each_size_is_finished(
+  verdict: Verdict,
+  state: State,
+  size: Range,
+  states: [State],
+  operations: [Operation],
+  progress: Progress,
+) {
+  require is_sound(verdict, states, operations, progress)
+  require states.has(state) and state.size is some(range) and size.is_within(range)
+
+  claim finishes(verdict, state.dimension, size, progress)
+
+  misfits = states.filter(each => not fits_as_planned(each, progress))
+  if verdict is :rework(rework) and not fits_as_planned(state, progress) {
+    if misfits.find(state) is some(at) {
+      prove mends(rework.recuts[at], state, rework.extra_runs, progress)
+    }
+  }
+}
+
+// With no operation added, parts are usable unless a dimension is lost, or is recut.
+internal proof fn some_dimension_is_blamed(
+  verdict: Verdict,
+  states: [State],
+  operations: [Operation],
+  progress: Progress,
+) {
+  require is_sound(verdict, states, operations, progress) and verdict is not :usable
+  require progress.missed.is_empty() and every operation in operations { operation.route != :added }
+
+  claim any state in states {
+    rules.is_beyond_saving(state.dimension, state.size, operations, progress)
+      or (not fits_as_planned(state, progress) and has_recut(verdict, state.dimension.name))
+  }
+
+  misfits = states.filter(state => not fits_as_planned(state, progress))
+  if verdict is :rework(rework) {
+    prove mends(rework.recuts[0], misfits[0], rework.extra_runs, progress)
   }
 }
