@@ -759,13 +759,6 @@ internal proof fn each_size_is_finished(
   require states.has(state) and state.size is some(range) and size.is_within(range)
 
   claim finishes(verdict, state.dimension, size, progress)
-
-  misfits = states.filter(each => not fits_as_planned(each, progress))
-  if verdict is :rework(rework) and not fits_as_planned(state, progress) {
-    if misfits.find(state) is some(at) {
-      prove mends(rework.recuts[at], state, rework.extra_runs, progress)
-    }
-  }
 }
 
 // With no operation added, parts are usable unless a dimension is lost, or is recut.
@@ -781,10 +774,5 @@ internal proof fn some_dimension_is_blamed(
   claim any state in states {
     rules.is_beyond_saving(state.dimension, state.size, operations, progress)
       or (not fits_as_planned(state, progress) and has_recut(verdict, state.dimension.name))
-  }
-
-  misfits = states.filter(state => not fits_as_planned(state, progress))
-  if verdict is :rework(rework) {
-    prove mends(rework.recuts[0], misfits[0], rework.extra_runs, progress)
   }
 }

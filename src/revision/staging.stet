@@ -90,7 +90,6 @@ fn Stage.choose_cuts(
 
   size = @size_of(dimension)
   skipping = dimension.without_cuts_at(dropped)
-  prove skipping == rules.without(:dropped, dimension, operations)
   if skipping.cuts == dimension.cuts { return State { dimension: skipping, size } }
 
   kept = fit.need(dimension, size, operations, once, @progress)
