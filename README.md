@@ -79,11 +79,50 @@ only). See [A changed route](#a-changed-route).
 
 **`groups`** are the started parts. Each gives the last operation that it's been through as
 `after`, how many parts were `good` by the old drawing, and how many more were `rejects`. Good parts
-are taken to lie anywhere in the old tolerance, unless `measured` narrows a finished dimension. If
-measuring finds that parts differ, list them as several groups.
+are taken to lie anywhere in the old tolerance, plus the stock that their last cut `leaves`, unless
+`measured` gives their sizes. See [Measured sizes](#measured-sizes).
 
 **`unstarted`** counts the parts that haven't been begun, and is 0 if it's left out. They're neither
 usable, rework nor scrap.
+
+## Measured sizes
+
+A group's `measured` gives the `min` and `max` that a dimension has now, by its name. That takes the
+place of the planned range for this group alone, and the quote shows it as the size. If measuring
+finds that parts differ, list them as several groups.
+
+- A finished size has to be within the old tolerance.
+- An outer size, inner size or position that has had a cut on the old route, and has more ahead, is
+  given with its stock still on. It may lie outside the planned range.
+- A size is refused if its first cut on the old route is still ahead. So is an added hole or its
+  position, while it has any cut ahead that isn't added.
+
+In [this job](examples/measured.json), the journal grows to 40.21, so turned parts need 40.294 to be
+ground. The plan only promises 40.284, which would scrap them all. But measuring saves this group:
+
+    {"after": 20, "good": 12, "measured": {"journal": {"min": 40.294, "max": 40.3}}}
+
+`tmp/main examples/measured.json` prints [examples/measured.txt](examples/measured.txt). Those 12
+are usable, 8 more were measured too lean, and 5 have yet to be measured:
+
+    Scrap 8 after 20:
+      journal is 40.284 to 40.2939 and must be 40.194 to 40.21: too little metal is left
+    Scrap 5 after 30:
+      journal is 40.284 to 40.3 and must be 40.194 to 40.21: too little metal is left
+      Measuring these parts may save some.
+
+That hint, `is_worth_measuring` in the JSON and the library, means that each lost dimension has a
+size in its planned or measured range that could be kept.
+
+**The customer doesn't pay for the shop's own fault.** If the cuts ahead couldn't have brought a
+measured size to the *old* drawing, the job is refused where it would charge for that:
+
+- If no rework could have either, as with a journal turned to 40.05, the parts were already lost.
+  They're accepted only if they're usable, and no operation is added. Otherwise list them as
+  `rejects`.
+- If it would have taken an extra run, as with a journal left at 40.6, the job is refused if the
+  quote would recut that dimension. Make the shop's own run first and measure again, or leave that
+  measurement out.
 
 ## Extra runs in a quote
 
@@ -148,6 +187,11 @@ them:
 - Every started part is counted once, as usable, rework or scrap, and the totals add up. Each
   scrapped part has one replacement.
 - Every part that's kept still has all the metal that the new drawing needs.
+- A part that's kept can be finished to the new drawing from every size in its measured range, by
+  the cuts ahead and its rework's runs. A size that's given for an added hole's position is ignored.
+- If no rework could bring a measured, unfinished size to the old drawing, its group is usable and
+  no operation is added. If it would have needed an extra run, it isn't recut. That's checked on
+  every call, and the job is refused otherwise.
 - Rework never repeats hardening, and never runs a soft operation on hardened parts. Only a soft
   operation gets more than one extra run.
 - Good parts are usable exactly when the cuts ahead of them can reach the new drawing, and they
@@ -177,7 +221,7 @@ them:
   a charged run. Changing a group's number of rejects changes no charged or saved run, and neither
   total.
 - A revision that only drops operations and widens tolerances leaves every good part usable, and
-  never adds cost or time. If it drops none, both are 0.
+  never adds cost or time, whatever was measured. If it drops none, both are 0.
 
 The proofs stop at the `Quote` that the library returns. They take the job's stock and removal
 limits on trust, and judge a group by its worst possible part. They don't say that a rework is the
@@ -186,11 +230,11 @@ are in [rules.stet](src/revision/rules.stet).
 
 ## What's only tested
 
-Generated jobs, some with added and dropped operations, holes and their positions, are compared with
-a model that tries every size, depth of cut and set of extra cuts, and counts runs one by one. It
-checks the sorting and the price again, and also:
+Generated jobs, some with added and dropped operations, holes and their positions, and measured
+sizes, are compared with a model that tries every size, depth of cut and set of extra cuts, and
+counts runs one by one. It checks the sorting and the price again, and also:
 
-- That a consistent job does get a quote.
+- That a consistent job does get a quote, unless it would charge for the shop's own fault.
 - Which cuts and operations a rework prefers when several sets would do, and their order. That
   includes which soft cut is repeated, and that it isn't where one run of each cut is enough.
 - That scrap lists every lost dimension, with the right reason, and the sizes that the quote shows.

@@ -5,6 +5,8 @@ const example: [u8] = embed "../examples/shaft.json"
 const example_report: [u8] = embed "../examples/shaft.txt"
 const rerouted: [u8] = embed "../examples/rerouted.json"
 const rerouted_report: [u8] = embed "../examples/rerouted.txt"
+const measured: [u8] = embed "../examples/measured.json"
+const measured_report: [u8] = embed "../examples/measured.txt"
 
 fn example_text() -> Str { example.utf8() else panic("the example is UTF-8") }
 
@@ -67,6 +69,17 @@ test "the JSON says what a changed route means for each group and line" {
   lines = quote.at("price").at("lines")
   expect lines.item(2).at("planned_runs").int() == 70 and lines.item(2).at("saved_runs").int() == 0
   expect lines.item(5).at("planned_runs").int() == 0 and lines.item(5).at("saved_runs").int() == 20
+}
+
+test "the report and the JSON on the example with measured stock" {
+  expect quote_for(measured, as_json: false).bytes == measured_report
+
+  quote = json.parse(quote_for(measured, as_json: true))
+  lean = quote.at("groups").item(1).at("verdict")
+  expect lean.at("faults").item(0).at("misfit").at("size").tree().json()
+    == `{"min":40.2840,"max":40.2939}`
+  expect lean.at("is_worth_measuring").tree().json() == "false"
+  expect quote.at("groups").item(2).at("verdict").at("is_worth_measuring").tree().json() == "true"
 }
 
 test "a bad job exits with 1, and says where the mistake is" with scenarios {
