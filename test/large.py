@@ -72,3 +72,11 @@ quote = json.loads(run("--json"))
 assert quote["parts"] == {"usable": 500_000, "rework": 0, "scrap": 500}, quote["parts"]
 assert quote["groups"][0]["keeps"] == list(range(HARDEN + 1, LAST + 1)), quote["groups"][0]
 assert quote["price"]["total"] == 10 + 500_007 - 7 * 40, quote["price"]["total"]
+
+# Now every size that's been turned but not ground is measured, with stock that the added step can
+# take off by itself. So groups that have had all of their turning save all of their grinding.
+measured = {each["name"]: {"min": 40.05, "max": 40.1} for each in job["dimensions"]}
+job["groups"] = [{"after": 50 + at % 11, "good": 1000, "measured": measured} for at in range(500)]
+quote = json.loads(run("--json"))
+assert quote["parts"] == {"usable": 500_000, "rework": 0, "scrap": 0}, quote["parts"]
+assert quote["price"]["total"] == 10 + 500_007 - 500_007 * 40, quote["price"]["total"]
