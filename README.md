@@ -181,52 +181,65 @@ A job is refused if:
 
 ## What's proved
 
-For every job that gets a quote, where a dimension's cuts include the dropped ones only if it keeps
-them:
+These rules hold for every job that gets a quote. A dimension's cuts include its dropped ones only
+if it keeps them.
+
+**Sorting**
 
 - Every started part is counted once, as usable, rework or scrap, and the totals add up. Each
   scrapped part has one replacement.
-- Every part that's kept still has all the metal that the new drawing needs.
-- A part that's kept can be finished to the new drawing from every size in its measured range, by
-  the cuts ahead and its rework's runs. A size that's given for an added hole's position is ignored.
-- If no rework could bring a measured, unfinished size to the old drawing, its group is usable and
-  no operation is added. If it would have needed an extra run, it isn't recut. That's checked on
-  every call, and the job is refused otherwise.
-- Rework never repeats hardening, and never runs a soft operation on hardened parts. Only a soft
-  operation gets more than one extra run.
 - Good parts are usable exactly when the cuts ahead of them can reach the new drawing, and they
   haven't passed an added operation.
-- No part is kept that can't get an added operation, and kept parts go back for just those that
-  they've passed.
-- In a group that's kept, a dimension keeps its dropped cuts exactly when that turns scrap into a
-  recut or a fit, or a recut into a fit. A scrapped group keeps none.
-- A rework has one recut for each dimension that doesn't fit, and it removes enough in the
-  rework's runs. Its cuts are that dimension's own, each listed once, and a repeated cut is followed
-  by every finer cut that had been made. None of them can be left out without skipping a finer cut
-  or leaving too much metal.
-- A rework's extra runs are of the operations of its recuts, and nothing else but the completed
-  finishing steps that follow one of those cuts or an added operation, unless they're dropped.
-  Without any one extra run of its cutting operations, the rest couldn't save the group.
-- A part that's kept gets every cut of an added hole, in its rework or from the operations ahead.
-  The same goes for a position that names that hole, which is blamed for scrap only if hardening
-  rules out a cut that the parts have passed.
-- Once any other position has been cut, parts are kept only if it's already within the new drawing.
-- Good parts are scrapped only if hardening rules out an added operation, which the quote names, or
-  no such recut could save the whole group, with any number of soft runs. That's so of each
-  dimension that the quote blames, with all of its dropped cuts and with none. On unhardened parts,
-  one that a soft cut can take metal off is blamed only if it has too little.
-- Every good or unstarted part is charged exactly one planned run of each added operation.
-- Each line, the total and the machine time are exactly those of the good parts' rework and
-  replacements and the planned runs, less the saved runs, with one setup for each operation that has
-  a charged run. Changing a group's number of rejects changes no charged or saved run, and neither
-  total.
-- A revision that only drops operations and widens tolerances leaves every good part usable, and
-  never adds cost or time, whatever was measured. If it drops none, both are 0.
+- Good parts are scrapped only for an added operation that hardening rules out, or a dimension that
+  no rework could save for the whole group, with all of its dropped cuts or with none. The quote
+  names at least one such cause, and no false one.
+- Unhardened parts are never scrapped for too much metal where a soft cut can take metal off.
+- In a group that's kept, a dimension keeps its dropped cuts exactly when that saves it from scrap
+  or spares it a recut. A scrapped group keeps none.
 
-The proofs stop at the `Quote` that the library returns. They take the job's stock and removal
-limits on trust, and judge a group by its worst possible part. They don't say that a rework is the
-cheapest one. The claims are on `quote` and in proved.stet, and the shop's rules that they rely on
-are in [rules.stet](src/revision/rules.stet).
+**A part that's kept**
+
+- It still has all the metal that the new drawing needs.
+- It can be finished to the new drawing from every size in its measured range, by the cuts ahead and
+  its rework's runs. A size that's given for an added hole's position is ignored.
+- It can get every added operation, and goes back for just those that it has passed.
+- It gets every cut of an added hole, and of a position that names that hole. Such a position scraps
+  parts only if hardening rules out a cut that they've passed.
+- Any other position that has been cut is already within the new drawing.
+
+**Rework**
+
+- It never repeats hardening, and never runs a soft operation on hardened parts. Only a soft
+  operation gets more than one extra run.
+- It recuts just the dimensions that don't fit, each by its own cuts, and takes off enough. A cut
+  that's repeated is followed by every finer cut that had been made.
+- It has no cut, and no extra run of a cutting operation, that the rest could do without.
+- Its only other extra runs repeat the completed finishing steps that follow a recut or an added
+  operation, unless they're dropped.
+
+**The price**
+
+- Each line, the total and the machine time are exactly those of the good parts' rework and
+  replacements and the planned runs, less the saved runs. An operation with a charged run has one
+  setup.
+- Every good or unstarted part is charged exactly one planned run of each added operation.
+- The number of rejects changes nothing that's charged or credited.
+- A revision that only drops operations and widens tolerances leaves every good part usable, and
+  never adds cost or time. If it drops none, both are 0. A measured size that would break this rule
+  gets the job refused.
+- The customer doesn't pay for the shop's own fault, but only part of that is proved. Parts that
+  were measured beyond saving for the old drawing aren't charged for, and a size that needed an
+  extra run for the old drawing isn't recut. Both are checked on every call, by refusing the job.
+  **Parts that needed that extra run can still be scrapped at the customer's cost, or lose the
+  customer a credit.** See [REVIEWS.md](REVIEWS.md).
+
+The proofs trust the job's stock and removal limits, and that unmeasured parts are as planned. They
+assume that every operation can hold the new tolerance, and that an extra run needs no `min_stock`.
+All of a group's parts get the same cuts, so splitting a scrapped group may save some, or even all.
+A rework may not be the cheapest one.
+
+The proofs stop at the `Quote` that the library returns. The claims are on `quote` and in
+proved.stet, and the shop's rules that they rely on are in [rules.stet](src/revision/rules.stet).
 
 ## What's only tested
 
