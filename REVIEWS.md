@@ -75,3 +75,61 @@ question in NOTES.md.
 - The large jobs in test/large.py, which take under six seconds together.
 
 The library was tried through the command alone.
+
+## 2027-01-07, second review, at 3b68312
+
+**No new bug.** The code hasn't changed, and the bug above still gives EUR 730.00. Inputs start from
+the same shaft and group of 20. A new operation costs EUR 6 a part, with a setup of EUR 40.
+
+### For the owner to decide
+
+These follow README.md or NOTES.md, or aren't covered there, and could hurt a user.
+
+1. **Swapping one operation for another scraps finished parts that meet the drawing.** Drop 30, and
+   add a soft 35 that cuts the same bore and pitch. A group after 60 is scrap, since it can't get
+   35: EUR 1050.00. Or drop 50, and add a hard 55 with the same limits on the journal. That's
+   EUR 930.00, and "journal is 39.984 to 40 and must be 39.984 to 40: too little metal is left".
+2. **A drilled hole can move by 10 mm for nothing.** Give the pitch `"hole": "bore"`, a cut at 50
+   alone and a new nominal of 35. A group after 30 is usable for EUR 0.00, with no warning, though
+   its bore is already drilled. With the pitch's cut at 30 listed too, it's scrap for EUR 590.00.
+3. **Hardening rules out only soft cuts and itself.** Each of these is rework, with no warning:
+   - With a rough grinding at 35 (`hard`, from 2 of stock to 0.3, `max_removal` 2) and a new journal
+     of 37.5, a group after 60 is ground by 2.5 for EUR 430.00. That uses the limit for soft metal
+     on hardened parts, and could go through their hard skin.
+   - With nitriding at 55 (`harden`) and a new journal of 39.5, a group after 60 has 0.5 ground off
+     its nitrided surface for EUR 270.00.
+   - A group after 40 goes back for an added `finish` step 35, such as masking for the hardening
+     that it has already had: EUR 160.00.
+4. **A rework or a tolerance may be beyond the machine.** With a new journal of 40 (-0.01, -0.016),
+   a group after 60 is reground for EUR 270.00, though no part has more than 0.016 to spare, and
+   grinding needs 0.1 to clean up. A bore tightened to 10 (+0.001, 0) is drilled at no extra cost on
+   a group after 20.
+5. **Unstarted parts aren't charged for extra runs.** With a new journal of 30 and a `max_removal`
+   of 5 for turning, 120 parts after 10 cost EUR 2940.00. If 100 of them haven't been sawn yet, it's
+   EUR 540.00, though they need the same turning. Both quotes only say to check `blank_cost`, which
+   is in neither price.
+6. **An added hole is missed if its old size of 0 has a tolerance.** Add a hole of 4 (+0.1, 0), and
+   a position of 12 that names it, both cut at 30, but give the old hole as 0 (+0.1, 0). A group
+   after 30 is scrap because "a position can't be moved": EUR 590.00, where drilling would do.
+7. **Two refusals are awkward.** A position can't have a negative nominal, such as -25, which
+   README.md doesn't say. And a measurement that's reversed or has too many places is refused at
+   `groups[0].measured.*`, without the dimension's name.
+
+### Tried, with nothing found
+
+- 20,000 random jobs that each add or drop a hole, with up to two positions for each hole, changed
+  routes, hard cuts and finishing steps before hardening, and a second hardening. All were quoted,
+  and a separate model agreed on the verdicts and lost dimensions. Given the quote's extra runs, it
+  agreed on the totals and minutes too. There were 875 usable, 4,285 rework and 14,840 scrap.
+- For those jobs, the build from before the ticket differs at most in the hint, and the report's
+  total is the JSON's. Shuffling the dimensions, splitting the group and changing its rejects leave
+  the price as it is.
+- The hint, followed up on 10,016 of the scrapped groups by measuring their lost dimensions at each
+  whole millimetre of the planned range. Parts were saved in just the 723 that had the hint.
+- The library from another project: README.md's `stet add` and sample, jobs built as records, both
+  kinds of failure, quotes written to JSON and read back, and `stet prove deps`.
+- A dimension measured twice in one group, also by an escaped name; decimal commas, `1.000` as a
+  count, numbers in quotes and nulls; the largest and smallest measurements that fit in 64 bits;
+  names that are empty, wide, or hold a direction mark; and a job with no dimensions.
+- Input through a link and a slow pipe, a closed standard input, and odd arguments.
+- 100,000 measured groups, and 10,000 added holes with 20,000 positions: under a second each.
