@@ -4,15 +4,8 @@
 import ./drawing { Cut, Length, Mm }
 import ./job { Group, Invalid, Job }
 import ./revision { quote }
-import ./routing { OperationNumber }
-import ./samples { drill, grind, harden, range, size, turn }
+import ./samples { drill, grind, harden, range, size, turn, with_journal }
 import ./report
-
-fn with_journal(nominal: Length, after: OperationNumber) -> Job {
-  var job = Job { ..samples.shaft(), groups: [Group { after, good: 20 }] }
-  job.dimensions[0].revised.nominal = nominal
-  job
-}
 
 fn measuring(job: Job, name: Str, min: Mm, max: Mm) -> Job {
   var measured = job

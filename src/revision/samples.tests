@@ -2,7 +2,7 @@
 
 import ./drawing { Cut, Deviation, Dimension, Length, Mm, Range, Toleranced }
 import ./job { Group, Job }
-import ./routing { Cost, Operation, OperationNumber, Process, Progress, Time }
+import ./routing { Cost, Operation, OperationNumber, Process, Progress, Route, Time }
 
 pub const saw = 10
 pub const turn = 20
@@ -91,6 +91,13 @@ pub fn batch(after: OperationNumber = drill) -> Job {
   job
 }
 
+// The shaft with another nominal size for its journal, and 20 good parts at one stage.
+pub fn with_journal(nominal: Length, after: OperationNumber) -> Job {
+  var job = Job { ..shaft(), groups: [Group { after, good: 20 }] }
+  job.dimensions[0].revised.nominal = nominal
+  job
+}
+
 // A hole that the revision adds.
 pub fn oil_hole() -> Dimension {
   Dimension { ..bore(size(4, 0.1, 0)), name: "oil hole", before: size(0, 0, 0) }
@@ -111,9 +118,19 @@ pub fn order() -> Job {
   Job { ..shaft(), groups, unstarted: 10 }
 }
 
+pub fn including(
+  number: OperationNumber,
+  name: Str,
+  kind: Process,
+  take job: Job,
+  route: Route = :both,
+) -> Job {
+  further = Operation { ..operation(number, name, kind, 6, 5, 40, 25), route }
+  Job { ..job, operations: (job.operations + [further]).sorted_by(each => each.number) }
+}
+
 pub fn adding(number: OperationNumber, name: Str, kind: Process, take job: Job = order()) -> Job {
-  added = Operation { ..operation(number, name, kind, 6, 5, 40, 25), route: :added }
-  Job { ..job, operations: (job.operations + [added]).sorted_by(each => each.number) }
+  including(number, name, kind, job, route: :added)
 }
 
 pub fn dropping(number: OperationNumber, take job: Job = order()) -> Job {
