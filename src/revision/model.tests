@@ -308,9 +308,8 @@ fn can_finish(job: Job, dimension: Dimension, group: Group, extra: [Int]) -> Boo
 }
 
 fn is_ruled_out(job: Job, group: Group, number: Int) -> Bool {
-  kind = job.operations[number - 1].kind
-  is_hard = job.operations[..group.after].any(operation => operation.kind == :harden)
-  kind == :harden or (kind == :soft and is_hard)
+  latest = job.operations[..group.after].last_where(operation => operation.kind == :harden)
+  job.operations[number - 1].kind == :harden or number < (latest?.number else 0)
 }
 
 fn is_soft(job: Job, cut: Cut) -> Bool { job.operations[cut.operation - 1].kind == :soft }

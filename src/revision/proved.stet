@@ -73,6 +73,24 @@ pub proof fn added_is_run(job: Job, group: Group, at: Size, added: Operation) {
   prove can_run or ruled_out.map(each => each.number).has(added.number)
 }
 
+// Whatever a rework sends parts through, again or for the first time, comes after every hardening
+// that they've had.
+pub proof fn hardened_never_go_back(job: Job, group: Group, at: Size, hardening: Operation) {
+  require at < job.groups.size and identical(job.groups[at], group)
+  require job.operations.has(hardening) and hardening.kind == :harden
+  require hardening.number <= group.after
+
+  claim if revision.quote(job) returns quote and quote.groups[at].verdict is :rework(rework) {
+    every operation in job.operations {
+      if operation.number <= hardening.number {
+        rules.runs_at(rework.extra_runs, operation.number) == 0
+          and not rework.operations.has(operation.number)
+          and not rework.goes_back_for.has(operation.number)
+      }
+    }
+  }
+}
+
 // An unchanged drawing, or one that only widens tolerances, keeps every good part and costs
 // nothing on an unchanged route.
 pub proof fn unchanged_is_free(job: Job) {
