@@ -16,7 +16,8 @@
 
 1. Every started part is counted once, as usable, rework or scrap.
 2. Rework never assumes that removed metal can be put back.
-3. Rework never repeats a step that hardening has ruled out.
+3. Rework never repeats a step that hardening has ruled out, and hardened parts never go back to a
+   step that comes before their hardening.
 4. The customer isn't charged for parts that were already rejects.
 5. A part that we keep can really be finished to the new drawing, from every size in its measured
    range.
@@ -52,8 +53,9 @@
   extra run.
 - A dimension that's lost with its dropped cuts and without them is given its reason without them.
   But if a soft one could still take metal off, it's lost for too little metal, as rule 8 asks.
-- Hardened parts that have missed an added soft operation are scrap for that operation. A dimension
-  is blamed as well only if it would be lost even with that planned run. Measuring can't save them.
+- Parts that have been hardened since they missed an added operation are scrap for that operation. A
+  dimension is blamed as well only if it would be lost even with that planned run. Measuring can't
+  save them.
 - The report shows planned runs, or saved runs, only if a line has some, and the unstarted parts
   only along with either.
 - Each extra run costs the operation's full price for every good part of the group, however many

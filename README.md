@@ -52,10 +52,15 @@ places, costs in euros and times in minutes, both with up to two.
 
 | Kind | For example | Can it be run again? |
 |-|-|-|
-| `soft` | sawing, turning, drilling | as often as it takes, but only before hardening |
+| `soft` | sawing, turning, drilling | as often as it takes |
 | `hard` | grinding, spark erosion | once |
 | `harden` | | no |
 | `finish` | coating, inspection | once, and it has to be if an operation before it is |
+
+Once parts have had a hardening, every operation numbered below it is ruled out for them, whatever
+its kind. They get no extra run of it, and can't go back for it if it's added. So **a step that
+hardened parts can get has to be numbered after the hardening,** which a `soft` one can't be. A
+hardening that's still ahead rules out nothing.
 
 An operation's `route` is `both` unless it says `added` (new drawing only) or `dropped` (old drawing
 only). See [A changed route](#a-changed-route).
@@ -151,7 +156,7 @@ prints [examples/rerouted.txt](examples/rerouted.txt), which comes to EUR 735.00
 **An added operation** is one that no started part has had, so its cuts count as still ahead. Each
 good or unstarted part is charged one of the line's `planned_runs`, and a scrapped part's goes to
 its replacement. Parts past its place are rework, which lists it in `goes_back_for`, and they repeat
-the finishing steps that they've had since. If it's soft and they're hardened, they're scrap, which
+the finishing steps that they've had since. If they've had a hardening since, they're scrap, which
 names it in `ruled_out`.
 
 **A dropped operation** is skipped. But a group's dimension keeps its dropped cuts, ahead or behind,
@@ -209,8 +214,8 @@ if it keeps them.
 
 **Rework**
 
-- It never repeats hardening, and never runs a soft operation on hardened parts. Only a soft
-  operation gets more than one extra run.
+- It never repeats hardening, and never sends hardened parts to a soft operation, or to any that
+  comes before a hardening that they've had. Only a soft operation gets more than one extra run.
 - It recuts just the dimensions that don't fit, each by its own cuts, and takes off enough. A cut
   that's repeated is followed by every finer cut that had been made.
 - It has no cut, and no extra run of a cutting operation, that the rest could do without.

@@ -89,6 +89,13 @@ pub proof fn hardened_never_go_back(job: Job, group: Group, at: Size, hardening:
       }
     }
   }
+
+  ruled_out = rules.ruled_out_additions(job.operations, group.after)
+  prove every operation in job.operations {
+    if operation.number < hardening.number and operation.route == :added {
+      ruled_out.has(operation)
+    }
+  }
 }
 
 // An unchanged drawing, or one that only widens tolerances, keeps every good part and costs

@@ -110,11 +110,19 @@ test "an added hole's other cuts are extra runs, before or after its added one" 
   expect outcomes(job) == "rework, back for 25, 1 of 20, 1 of 30"
 }
 
-test "hardened parts go back for a hard operation whose place is before hardening" {
-  var job = only_after(samples.harden, adding(35, "Hone", :hard))
-  job.dimensions[1].cuts.push(Cut { operation: 35, max_removal: 0.2 })
+// The bore is honed from 10 to 10.4, which takes two runs.
+fn honed_at(number: routing.OperationNumber, after: routing.OperationNumber) -> Job {
+  var job = only_after(after, adding(number, "Hone", :hard))
+  job.dimensions[1].cuts.push(Cut { operation: number, max_removal: 0.2 })
   job.dimensions[1].revised.nominal = 10.4
-  expect outcomes(job) == "rework, back for 35, 1 of 35"
+  job
+}
+
+test "hardened parts go back for a hard operation only if its place is after hardening" {
+  expect outcomes(honed_at(35, samples.harden)) == "scrap, no 35 Hone, hardened"
+
+  var job = honed_at(45, samples.grind)
+  expect outcomes(job) == "rework, back for 45, 1 of 45"
 
   job.dimensions[1].revised.nominal = 10.4001
   expect outcomes(job) == "measure, hardened"

@@ -122,11 +122,20 @@ internal fn cuts_soft(
     and not is_hardened(operations, after)
 }
 
-pub table can_repeat(kind: Process, is_hard: Bool) -> Bool {
-  :soft            | false => true
-  :soft            | true  => false
-  :harden          | _     => false
-  :hard or :finish | _     => true
+// The latest hardening that parts have had once they've been through operation `after`.
+internal fn latest_hardening(operations: [Operation], after: OperationNumber) -> OperationNumber? {
+  hardenings = operations.filter(each => each.kind == :harden and each.number <= after)
+  hardenings.map(each => each.number).max()
+}
+
+// Whether parts whose latest hardening is this one can't get an extra run of the operation, or go
+// back for it.
+internal fn Operation.is_ruled_out(self, hardening: OperationNumber?) -> Bool {
+  match @kind {
+    :soft => hardening is not none
+    :harden => true
+    :hard | :finish => hardening is some(number) and @number < number
+  }
 }
 
 // One extra run of each operation that can have one, for parts that have been through `after`.
@@ -135,8 +144,8 @@ internal fn one_run_each(operations: [Operation], after: OperationNumber) -> Lis
 
   claim rules.has_one_run_each(result, operations, after)
 
-  is_hard = is_hardened(operations, after)
+  hardening = latest_hardening(operations, after)
   operations
-    .filter(operation => can_repeat(operation.kind, is_hard))
+    .filter(operation => not operation.is_ruled_out(hardening))
     .map(operation => ExtraRuns { operation: operation.number, runs: 1 })
 }

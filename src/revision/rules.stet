@@ -43,6 +43,10 @@ pub spec fn progress_after(operations: [Operation], after: OperationNumber) -> P
   Progress { after, missed: missed.map(operation => operation.number) }
 }
 
+pub spec fn misses_only_additions(progress: Progress, operations: [Operation]) -> Bool {
+  every number in progress.missed { has_route(number, :added, operations) }
+}
+
 // An operation that the parts haven't had is ahead of them, wherever its place is.
 pub spec fn has_had(progress: Progress, number: OperationNumber) -> Bool {
   number <= progress.after and not progress.missed.has(number)
@@ -176,9 +180,14 @@ pub spec fn runs_at(extra_runs: [ExtraRuns], number: Int) -> Int {
   extra_runs[at].runs
 }
 
-// Hardening is never repeated, and nor is a soft operation once the parts are hard.
+// Hardening is never repeated. Parts that have had one get no soft operation, and none that comes
+// before it.
 pub spec fn is_ruled_out(operation: Operation, operations: [Operation], after: Int) -> Bool {
-  operation.kind == :harden or (operation.kind == :soft and is_hard(operations, after))
+  operation.kind == :harden
+    or (operation.kind == :soft and is_hard(operations, after))
+    or any later in operations {
+      later.kind == :harden and operation.number < later.number <= after
+    }
 }
 
 // The added operations that parts can no longer get.

@@ -21,7 +21,7 @@ pub data Rework {
   goes_back_for: List<OperationNumber> = [],  // added operations, for their planned runs
 }
 
-// An added operation that the parts can't go back for, since they've been hardened.
+// An added operation that the parts can't go back for, as they've been hardened since.
 pub data RuledOut { operation: OperationNumber, name: Text }
 
 pub data Scrap {
@@ -309,6 +309,7 @@ spec fn names_operations(recuts: [Recut], operations: [Operation]) -> Bool {
 internal fn decide(dimensions: [Dimension], operations: [Operation], stage: Stage) -> Decision {
   proved require rules.has_distinct_numbers(operations)
   proved require every dimension in dimensions { rules.is_planned(dimension, operations) }
+  proved require rules.misses_only_additions(stage.progress, operations)
 
   claim is_right(result, dimensions, operations, stage)
 
@@ -332,6 +333,7 @@ fn try_to_save(
   proved require rules.has_distinct_numbers(operations)
   proved require every state in states { rules.is_planned(state.dimension, operations) }
   proved require rules.has_one_run_each(once, operations, progress.after)
+  proved require rules.misses_only_additions(progress, operations)
 
   claim if result is some(verdict) {
     verdict is not :scrap(_) and is_sound(verdict, states, operations, progress)
@@ -348,6 +350,11 @@ fn try_to_save(
   if recuts.is_empty() and progress.missed.is_empty() { return :usable }
 
   rework = rework_of(recuts, needed, operations, progress)
+
+  // The parts go back only to after their hardening, so the steps that are undone come after it
+  // too.
+  prove every number in progress.missed { rules.is_allowed(number, operations, progress.after) }
+  prove every number in rework.operations { rules.is_allowed(number, operations, progress.after) }
   proof still_mends_each(rework.recuts, states, needed, rework.extra_runs, progress)
   proof still_needed(
     operations.map(each => each.number),
@@ -377,9 +384,9 @@ fn ruled_out(operations: [Operation], after: OperationNumber) -> List<RuledOut> 
   claim result.map(each => each.operation)
     == rules.ruled_out_additions(operations, after).map(each => each.number)
 
-  is_hard = routing.is_hardened(operations, after)
+  hardening = routing.latest_hardening(operations, after)
   operations
-    .filter(each => each.route == :added and not routing.can_repeat(each.kind, is_hard))
+    .filter(each => each.route == :added and each.is_ruled_out(hardening))
     .map(each => RuledOut { operation: each.number, name: each.name })
 }
 
