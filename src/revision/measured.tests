@@ -189,6 +189,60 @@ test "a size that was too full for the old drawing is refused only if it would b
   expect summary(job) == "rework [(30, 1)]: EUR 110.00, 80.00 minutes"
 }
 
+const too_full = "group 1, measured journal: measured_too_full"
+
+test "a size that's too full for both drawings isn't charged for as scrap" {
+  expect summary(measuring(with_journal(39.9, harden), "journal", 40.6, 40.95)) == too_full
+
+  job = with_journal(39.5, harden)
+  expect summary(measuring(job, "journal", 40.5, 40.5))
+    == "rework [(50, 1)]: EUR 230.00, 150.00 minutes"
+  expect summary(measuring(job, "journal", 40.5001, 40.5001)) == too_full
+}
+
+test "a size that's too full for the old drawing alone is quoted" {
+  job = with_journal(40.1, harden)
+  expect summary(measuring(job, "journal", 40.6, 40.6)) == free
+  expect summary(measuring(job, "journal", 40.6, 40.6001)) == full_journal
+  expect summary(measuring(with_journal(41, harden), "journal", 40.6, 40.6))
+    == "scrap [too_little_metal]: EUR 730.00, 335.00 minutes"
+}
+
+fn unground(nominal: Length) -> Job {
+  var job = samples.dropping(grind, with_journal(nominal, harden))
+  job.dimensions[0].revised = size(nominal, 0.05, -0.05)
+  job
+}
+
+test "a size that's too full for both drawings doesn't cost the customer a credit" {
+  expect summary(measuring(unground(40.3), "journal", 40.6, 40.7)) == too_full
+  expect summary(measuring(unground(40.3), "journal", 40.4, 40.5))
+    == "usable, keep [50]: EUR 0.00, 0.00 minutes"
+  expect summary(measuring(unground(40.65), "journal", 40.6, 40.7))
+    == "usable: EUR -180.00, -120.00 minutes"
+
+  // No rework could have brought these to the old drawing.
+  expect summary(measuring(unground(40.6), "journal", 41.05, 41.1)) == too_full
+}
+
+test "a bore that's too full for both drawings is refused, whatever scraps the group" {
+  var job = with_ground_bore(10)
+  job.dimensions[2].revised.nominal = 26
+  expect summary(measuring(job, "bore", 9.6999, 9.9)) == "group 1, measured bore: measured_too_full"
+  expect summary(measuring(job, "bore", 9.7, 9.9)).starts_with("scrap [misplaced]")
+}
+
+test "an added cut counts toward the new drawing, and not the old one" {
+  var job = samples.adding(samples.hone, "Hone", :hard, with_journal(40, harden))
+  job.dimensions[0].cuts.push(Cut { operation: samples.hone, max_removal: 0.1 })
+  job.dimensions[2].revised.nominal = 26
+  expect summary(measuring(job, "journal", 40.6, 40.6)).starts_with("scrap [misplaced]")
+  expect summary(measuring(job, "journal", 40.6, 40.6001)) == too_full
+
+  job.dimensions[0].revised.nominal = 39.9
+  expect summary(measuring(job, "journal", 40.5, 40.5001)) == too_full
+}
+
 test "the old drawing is judged by the old route" {
   var job = samples.adding(samples.hone, "Hone", :hard, with_journal(40, harden))
   job.dimensions[0].cuts.push(Cut { operation: samples.hone, min_stock: 0.1, max_removal: 0.1 })
