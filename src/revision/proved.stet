@@ -224,6 +224,30 @@ pub proof fn measured_can_be_finished(
   }
 }
 
+// Metal that the shop should already have taken off costs the customer nothing. Such a size isn't
+// recut, keeps no dropped cut, and is lost only if its leanest part has too little metal.
+pub proof fn oversize_is_free(job: Job, group: Group, at: Size, dimension: Dimension, size: Range) {
+  require at < job.groups.size and identical(job.groups[at], group)
+  require job.dimensions.has(dimension) and group.measured.get(dimension.name) == size
+
+  spec progress = rules.progress_after(job.operations, group.after)
+
+  require rules.is_too_full(rules.unrevised(dimension, job.operations), size, progress)
+
+  spec on_new_route = rules.without(:dropped, dimension, job.operations)
+  claim if revision.quote(job) returns quote
+      and drawing.added_holes(job.dimensions) returns added_holes {
+    if quote.groups[at].verdict is :scrap(scrap) {
+      rules.lacks_metal(on_new_route, size, progress)
+        or every fault in scrap.faults { fault.misfit.dimension != dimension.name }
+    } else {
+      in_use = staging.state_of(dimension, job.operations, stage_of(job, group, added_holes))
+      in_use.dimension == on_new_route
+        and not sorting.has_recut(quote.groups[at].verdict, dimension.name)
+    }
+  }
+}
+
 proof fn stays_usable(decision: sorting.Decision, job: Job, group: Group, added_holes: Set<Text>) {
   require is_consistent(job)
     and has_good_sizes(group, job)

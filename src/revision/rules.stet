@@ -155,6 +155,17 @@ pub spec fn lacks_metal(dimension: Dimension, sizes: Range?, progress: Progress)
   }
 }
 
+// One run of each cut ahead can't take enough off the fullest part.
+pub spec fn is_too_full(dimension: Dimension, size: Range, progress: Progress) -> Bool {
+  ahead = dimension.cuts.filter(cut => not has_had(progress, cut.operation))
+  most = ahead.sum(cut => cut.max_removal else 0).units
+  not ahead.any(cut => cut.max_removal is none) and match dimension.kind {
+    :outer => size.max.units - most > largest(dimension.revised)
+    :inner => size.min.units + most < smallest(dimension.revised)
+    :position => false
+  }
+}
+
 // The parts are still soft, and a soft cut can take metal off this dimension.
 pub spec fn can_be_cut_soft(dimension: Dimension, operations: [Operation], after: Int) -> Bool {
   dimension.kind != :position
