@@ -2,15 +2,7 @@
 
 ## Open questions
 
-1. Who pays for unfinished parts that were measured too lean or too full for the *old* drawing? The
-   ticket prices any measured size by today's rules. But that would charge EUR 480.00 on an
-   unchanged drawing for 20 journals turned to 40.05, against rules 4, 6 and 12. Those rules win, so
-   such a job is refused, just where the customer would pay for the shop's own fault:
-   - Parts that no rework could bring to the old drawing are refused unless they're usable and no
-     operation is added. If so, they count as good, and their saved runs are credited.
-   - A size that needed extra runs for the old drawing is refused if the quote would recut it. The
-     quote could instead list those runs as the shop's, and charge for any more, but then an
-     unchanged drawing would have rework, which rule 12 forbids.
+None.
 
 ## Rules that must always hold
 
@@ -32,6 +24,8 @@
 11. Rejects change neither what's charged nor what's credited.
 12. A revision that only drops operations and widens tolerances leaves every good part usable, and
     never costs the customer anything.
+13. The customer never pays, or loses a credit, for metal that the shop should already have taken
+    off.
 
 ## Other rules
 
@@ -42,6 +36,9 @@
   unfinished sizes alike. It tries each lost dimension with its dropped cuts and without them.
 - An unfinished size that's measured isn't compared with the blank. It can't be below zero or over a
   kilometre, unless it's a position.
+- Parts that were measured beyond saving for the old drawing count as good if the job is accepted,
+  and their saved runs are credited.
+- A size that's too full for both drawings is refused even in a group with no good parts.
 - A position that's been cut can't be moved by a second cut that's still ahead.
 - A part that can be reworked is, even if a new one would be cheaper.
 - A reject stays scrap whatever the new drawing says, and the shop replaces it at its own cost.

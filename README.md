@@ -119,15 +119,17 @@ are usable, 8 more were measured too lean, and 5 have yet to be measured:
 That hint, `is_worth_measuring` in the JSON and the library, means that each lost dimension has a
 size in its planned or measured range that could be kept.
 
-**The customer doesn't pay for the shop's own fault.** If the cuts ahead couldn't have brought a
-measured size to the *old* drawing, the job is refused where it would charge for that:
+**The customer doesn't pay for the shop's own fault.** A job that would charge for it is refused,
+and a quote never lists the shop's own runs.
 
-- If no rework could have either, as with a journal turned to 40.05, the parts were already lost.
-  They're accepted only if they're usable, and no operation is added. Otherwise list them as
-  `rejects`.
-- If it would have taken an extra run, as with a journal left at 40.6, the job is refused if the
-  quote would recut that dimension. Make the shop's own run first and measure again, or leave that
-  measurement out.
+- A size is *too full* for a drawing if one run of each cut ahead, on that drawing's route, can't
+  take enough off its fullest part to reach tolerance. Dropped cuts don't count for the new drawing,
+  nor added ones for the old. If an outer or inner size is too full for both drawings, the job is
+  refused, whatever the group's verdict would be. Make the shop's own run first and measure again,
+  or leave that measurement out.
+- If no rework could have brought a size to the *old* drawing, as with a journal turned to 40.05,
+  the parts were already lost. They're accepted only if they're usable, and no operation is added.
+  Otherwise list them as `rejects`.
 
 ## Extra runs in a quote
 
@@ -232,11 +234,10 @@ if it keeps them.
 - A revision that only drops operations and widens tolerances leaves every good part usable, and
   never adds cost or time. If it drops none, both are 0. A measured size that would break this rule
   gets the job refused.
-- The customer doesn't pay for the shop's own fault, but only part of that is proved. Parts that
-  were measured beyond saving for the old drawing aren't charged for, and a size that needed an
-  extra run for the old drawing isn't recut. Both are checked on every call, by refusing the job.
-  **Parts that needed that extra run can still be scrapped at the customer's cost, or lose the
-  customer a credit.** See [REVIEWS.md](REVIEWS.md).
+- The customer never pays, or loses a credit, for metal that the shop should already have taken off.
+  A measured size that's too full for the old drawing isn't recut, keeps no dropped cut, and is lost
+  only if its leanest part has too little metal. Nor are parts charged for that were measured beyond
+  saving for the old drawing. Both are checked on every call, by refusing the job.
 
 The proofs trust the job's stock and removal limits, and that unmeasured parts are as planned. They
 assume that every operation can hold the new tolerance, and that an extra run needs no `min_stock`.
@@ -252,7 +253,8 @@ Generated jobs, some with added and dropped operations, holes and their position
 sizes, are compared with a model that tries every size, depth of cut and set of extra cuts, and
 counts runs one by one. It checks the sorting and the price again, and also:
 
-- That a consistent job does get a quote, unless it would charge for the shop's own fault.
+- That a consistent job does get a quote, unless it would charge for the shop's own fault, or has a
+  size that's too full for both drawings.
 - Which cuts and operations a rework prefers when several sets would do, and their order. That
   includes which soft cut is repeated, and that it isn't where one run of each cut is enough.
 - That scrap lists every lost dimension, with the right reason, and the sizes that the quote shows.

@@ -137,6 +137,11 @@ test "a size that the old drawing couldn't have used exits with 1, and says wher
       == "change-quote: group 2, measured journal: parts that can't be finished to the old drawing are rejects, and can't be charged for\n"
     expect refusal(`"after": 30`, `"after": 30, "measured": {"journal": {"min": 41, "max": 41}}`)
       == "change-quote: group 2, measured journal: even the old drawing would need an extra run, which can't be charged for\n"
+    expect refusal(
+      `"after": 40`,
+      `"after": 40, "measured": {"journal": {"min": 40.6, "max": 40.6}}`,
+    )
+      == "change-quote: group 3, measured journal: the cuts ahead can't take enough off for either drawing, and the shop's oversize can't be charged for\n"
   })
 }
 

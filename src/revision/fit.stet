@@ -310,6 +310,14 @@ internal fn blank_suits(dimension: Dimension) -> Bool {
     and can_remove(dimension.cuts, stock.excess)
 }
 
+// Whether one run of each cut ahead leaves too much metal on the fullest part.
+internal fn is_too_full(dimension: Dimension, size: Range, progress: Progress) -> Bool {
+  claim result == rules.is_too_full(dimension, size, progress)
+
+  stock = stock_between(dimension.kind, size, dimension.revised.limits()) else return false
+  not can_remove(cuts_ahead(dimension, progress), stock.excess)
+}
+
 // The stock that these cuts need to clean up. A hole that's been dropped is no longer cut.
 fn stock_needed(dimension: Dimension, cuts: [Cut]) -> Mm {
   if dimension.is_dropped_hole() { 0 } else { cuts.sum(cut => cut.min_stock) }

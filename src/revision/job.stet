@@ -51,6 +51,7 @@ pub table Mistake      | text: Str {
   measured_reject      | "parts outside the old tolerance are rejects, and can't be counted as good"
   measured_lost        | "parts that can't be finished to the old drawing are rejects, and can't be charged for"
   measured_rework      | "even the old drawing would need an extra run, which can't be charged for"
+  measured_too_full    | "the cuts ahead can't take enough off for either drawing, and the shop's oversize can't be charged for"
   hardening_changed    | "hardening can't be added or dropped"
   after_added          | "no started part has been through an added operation"
   no_old_cut           | "no operation on the old drawing's route cuts it"

@@ -178,7 +178,7 @@ test "parts that the old drawing had lost can be used if nothing is charged for 
   expect summary(unground) == "usable: EUR -180.00, -120.00 minutes"
 }
 
-test "a size that was too full for the old drawing is refused only if it would be recut" {
+test "a size that was too full for the old drawing is refused if it would be recut" {
   expect summary(measuring(with_journal(39, drill), "journal", 40.55, 40.6)) == full_journal
   expect summary(measuring(with_journal(40.7, drill), "journal", 40.55, 40.6))
     == "scrap [too_little_metal]: EUR 590.00, 335.00 minutes"

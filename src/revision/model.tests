@@ -350,6 +350,17 @@ fn lost_additions(job: Job, group: Group) -> List<Int> {
   passed_additions(job, group).filter(number => is_ruled_out(job, group, number))
 }
 
+// Whether some part is still short of the tolerance after the deepest run of each cut ahead.
+fn is_too_full(job: Job, dimension: Dimension, group: Group) -> Bool {
+  ahead = dimension.cuts.filter(cut => not has_had(job, group.after, cut.operation))
+  depth = ahead.sum(cut => whole(cut.max_removal else 200))
+  sizes(job, dimension, group).any(size => match dimension.kind {
+    :outer => Mm(size - depth) > dimension.revised.nominal + dimension.revised.upper
+    :inner => Mm(size + depth) < dimension.revised.nominal
+    :position => false
+  })
+}
+
 // Says if the customer would pay for what the first dimension needed even on the old drawing.
 fn shop_fault(job: Job, group: Group) -> Mistake? {
   first = job.dimensions[0]
@@ -363,11 +374,14 @@ fn shop_fault(job: Job, group: Group) -> Mistake? {
   if on_old_drawing == :scrap {
     is_free =
       outcomes.all(each => each == :fit) and job.operations.all(each => each.route != :added)
-    return if is_free { none } else { :measured_lost }
+    if not is_free { return :measured_lost }
   }
 
   is_kept = not outcomes.has(:scrap) and lost_additions(job, group).is_empty()
-  if is_kept and outcomes[0] == :recut { :measured_rework } else { none }
+  if is_kept and outcomes[0] == :recut { return :measured_rework }
+
+  drawings = [unrevised, on_new_route(job, first)]
+  if drawings.all(each => is_too_full(job, each, group)) { :measured_too_full } else { none }
 }
 
 fn without_shop_faults(job: Job) -> Job {

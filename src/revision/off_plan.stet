@@ -17,8 +17,8 @@ pub spec fn charges_no_fault(verdict: Verdict, group: Group, job: Job) -> Bool {
   }
 }
 
-// Parts that the old drawing had lost are charged nothing, and a size that it couldn't have reached
-// as planned isn't recut.
+// No size is too full for both drawings. Parts that the old drawing had lost are charged nothing,
+// and a size that it couldn't have reached as planned isn't recut.
 pub spec fn is_fair(
   verdict: Verdict,
   dimension: Dimension,
@@ -28,6 +28,12 @@ pub spec fn is_fair(
 ) -> Bool {
   unrevised = rules.unrevised(dimension, operations)
   progress = rules.progress_after(operations, after)
+  on_new_route = rules.without(:dropped, dimension, operations)
+  if rules.is_too_full(unrevised, size, progress)
+      and rules.is_too_full(on_new_route, size, progress) {
+    return false
+  }
+
   if rules.is_beyond_saving(unrevised, size, operations, progress) {
     return verdict is :usable and every operation in operations { operation.route != :added }
   }
@@ -36,8 +42,9 @@ pub spec fn is_fair(
     or not sorting.has_recut(verdict, dimension.name)
 }
 
-// Fails if this verdict on the group would charge for the shop's own fault. Such a size is welcome
-// otherwise, since too much stock may be just what the new drawing needs.
+// Fails if this verdict on the group would charge for the shop's own fault, or if a size is too
+// full for both drawings. One that's off its plan is welcome otherwise, since too much stock may be
+// just what the new drawing needs.
 internal fn check(job: Job, group: Group, verdict: Verdict, place: Str) fails Invalid {
   proved require rules.has_distinct_numbers(job.operations)
   proved require every dimension in job.dimensions { rules.is_planned(dimension, job.operations) }
@@ -47,6 +54,7 @@ internal fn check(job: Job, group: Group, verdict: Verdict, place: Str) fails In
   if group.measured.is_empty() { return }
 
   added = routing.numbers_with(:added, job.operations)
+  dropped = routing.numbers_with(:dropped, job.operations)
   progress = routing.progress_after(job.operations, group.after)
   once = routing.one_run_each(job.operations, group.after)
   for dimension in job.dimensions {
@@ -54,10 +62,16 @@ internal fn check(job: Job, group: Group, verdict: Verdict, place: Str) fails In
     if dimension.is_finished(group.after, added) { continue }
 
     unrevised = Dimension { ..dimension.without_cuts_at(added), revised: dimension.before }
+    on_new_route = dimension.without_cuts_at(dropped)
+    prove unrevised == rules.unrevised(dimension, job.operations)
+    prove on_new_route == rules.without(:dropped, dimension, job.operations)
+    is_too_full =
+      fit.is_too_full(unrevised, size, progress) and fit.is_too_full(on_new_route, size, progress)
     mistake: Mistake = match fit.need(unrevised, size, job.operations, once, progress) {
       :runs(_) if is_recut(dimension, verdict) => :measured_rework
       // Even usable parts are charged for an added operation.
       :scrap(_) if verdict is not :usable or not added.is_empty() => :measured_lost
+      _ if is_too_full => :measured_too_full
       else => continue
     }
 

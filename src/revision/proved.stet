@@ -246,6 +246,46 @@ pub proof fn oversize_is_free(job: Job, group: Group, at: Size, dimension: Dimen
         and not sorting.has_recut(quote.groups[at].verdict, dimension.name)
     }
   }
+
+  if revision.quote(job) returns quote and drawing.added_holes(job.dimensions) returns added_holes {
+    stage = stage_of(job, group, added_holes)
+    state = staging.state_of(dimension, job.operations, stage)
+    prove not rules.is_finished(dimension, job.operations, group.after)
+    prove state.size == size
+    prove not rules.is_too_full(on_new_route, size, progress)
+    if rules.lacks_metal(on_new_route, size, progress) {
+      fewer_cuts_need_less(dimension.cuts, job.operations, progress)
+      prove rules.lacks_metal(state.dimension, size, progress)
+    } else {
+      prove rules.can_be_finished(on_new_route, size, progress, [], [])
+      prove rules.are_allowed([], job.operations, group.after)
+      prove not rules.is_lost(on_new_route, size, [], progress)
+      prove state.dimension == on_new_route
+    }
+
+    sorting.follows_the_state(
+      quote.groups[at].verdict,
+      state,
+      job.dimensions.map(each => staging.state_of(each, job.operations, stage)),
+      job.operations,
+      progress,
+    )
+  }
+}
+
+// The cuts ahead need no more stock without the dropped ones than with them.
+proof fn fewer_cuts_need_less(cuts: [Cut], operations: [Operation], progress: Progress) {
+  spec fewer = cuts.filter(cut => not rules.has_route(cut.operation, :dropped, operations))
+  claim fewer
+      .filter(cut => not rules.has_had(progress, cut.operation))
+      .sum(cut => cut.min_stock).units
+    <= cuts
+      .filter(cut => not rules.has_had(progress, cut.operation))
+      .sum(cut => cut.min_stock).units
+
+  if cuts.size > 0 {
+    fewer_cuts_need_less(cuts[..cuts.size - 1], operations, progress)
+  }
 }
 
 proof fn stays_usable(decision: sorting.Decision, job: Job, group: Group, added_holes: Set<Text>) {

@@ -783,3 +783,28 @@ internal proof fn some_dimension_is_blamed(
       or (not fits_as_planned(state, progress) and has_recut(verdict, state.dimension.name))
   }
 }
+
+// A dimension that fits is neither recut nor blamed, and one that lacks metal scraps the parts.
+internal proof fn follows_the_state(
+  verdict: Verdict,
+  state: State,
+  states: [State],
+  operations: [Operation],
+  progress: Progress,
+) {
+  require is_sound(verdict, states, operations, progress) and states.has(state)
+  require every other in states {
+    if other.dimension.name == state.dimension.name { other == state }
+  }
+
+  claim if rules.lacks_metal(state.dimension, state.size, progress) { verdict is :scrap(_) }
+  claim if fits_as_planned(state, progress) { not has_recut(verdict, state.dimension.name) }
+  claim if fits_as_planned(state, progress) and verdict is :scrap(scrap) {
+    every fault in scrap.faults { fault.misfit.dimension != state.dimension.name }
+  }
+
+  prove rules.are_allowed([], operations, progress.after)
+  prove if fits_as_planned(state, progress) {
+    not rules.is_lost(state.dimension, state.size, [], progress)
+  }
+}
