@@ -1,0 +1,64 @@
+// Holes and the positions that name them. There's one group of 20 good parts.
+
+import ./drawing { Cut, Length }
+import ./job { Invalid, Job }
+import ./revision { quote }
+import ./routing { OperationNumber }
+import ./samples { drill, grind, size, turn }
+
+fn summary(job: Job) -> Text {
+  quoted = quote(job) catch Invalid(e) { return "{e.place}: {e.mistake.name}" }
+  outcome: Text = match quoted.groups[0].verdict {
+    :usable => "usable"
+    :rework(rework) => "rework {rework.extra_runs.map(each => (each.operation, each.runs))}"
+    :scrap(_) => "scrap"
+  }
+
+  "{outcome}: EUR {quoted.price.total}"
+}
+
+// The pitch names the bore, and is cut by these operations.
+fn with_pitch(nominal: Length, numbers: [OperationNumber], after: OperationNumber) -> Job {
+  var job = samples.with_journal(40, after)
+  job.dimensions[2].hole = "bore"
+  job.dimensions[2].revised.nominal = nominal
+  job.dimensions[2].cuts = numbers.map(operation => Cut { operation })
+  job
+}
+
+const late_pitch = "dimension pitch, operation 50: position_too_late"
+
+test "a position can't be first cut after the hole that it names" {
+  expect summary(with_pitch(each(35, 25), [grind], each(drill, turn))) == late_pitch
+}
+
+test "a position that's first cut with its hole, or before it, can move until then" {
+  expect summary(with_pitch(35, [drill, grind], drill)) == "scrap: EUR 590.00"
+  expect summary(with_pitch(35, [drill, grind], turn)) == "usable: EUR 0.00"
+  expect summary(with_pitch(35, [turn], turn)) == "scrap: EUR 480.00"
+}
+
+test "a hole's first cut counts even if it's dropped, or the hole is" {
+  var job = samples.dropping(drill, with_pitch(35, [grind], drill))
+  job.dimensions[1].cuts.push(Cut { operation: grind, max_removal: 0.5 })
+  job.dimensions[1].revised = each(size(10, 0.1, 0), size(0, 0, 0))
+  expect summary(job) == late_pitch
+}
+
+test "a late position can't be refused if it names no hole" {
+  var job = with_pitch(35, [grind], drill)
+  job.dimensions[2].hole = none
+  expect summary(job) == "usable: EUR 0.00"
+}
+
+fn with_oil_hole() -> Job {
+  var job = samples.with_journal(40, drill)
+  job.dimensions += [samples.oil_hole(), samples.oil_offset()]
+  job
+}
+
+test "an added hole's position may be cut later than the hole" {
+  var job = with_oil_hole()
+  job.dimensions[4].cuts[0].operation = each(drill, grind)
+  expect summary(job) == "rework [(30, 1)]: EUR 110.00"
+}
