@@ -184,6 +184,27 @@ pub proof fn cut_position_stays(job: Job, group: Group, at: Size, position: Dime
   }
 }
 
+// Once a hole of the old drawing has been cut, parts are kept only if each position that names it
+// is already where the new drawing has it, whichever cuts that position lists.
+pub proof fn cut_hole_stays(
+  job: Job,
+  group: Group,
+  at: Size,
+  position: Dimension,
+  hole: Dimension,
+) {
+  require at < job.groups.size and identical(job.groups[at], group)
+  require job.dimensions.has(position) and job.dimensions.has(hole) and position.hole == hole.name
+  require hole.before.limits().max > 0 and any cut in hole.cuts { cut.operation <= group.after }
+
+  spec size = group.measured.get(position.name) else position.before.limits()
+  claim if revision.quote(job) returns quote {
+    quote.groups[at].verdict is :scrap(_) or size.is_within(position.revised.limits())
+  }
+
+  if revision.quote(job) succeeds { cut_position_stays(job, group, at, position) }
+}
+
 // A part that's kept can be finished to the new drawing from any size in its measured range, by the
 // cuts ahead of it and its rework's extra runs.
 pub proof fn measured_can_be_finished(
