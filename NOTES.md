@@ -15,7 +15,8 @@ None.
    range.
 6. The customer pays only for work that the change adds, so an unchanged drawing and route cost
    nothing.
-7. A position that has really been cut is never moved.
+7. A position that has really been cut is never moved. Nor does a position ever move a hole that it
+   names, once that hole has been cut.
 8. Unhardened parts are never scrapped for too much metal on a dimension that a soft cut can remove
    metal from.
 9. No extra run is charged that the group could be saved without, by the cuts that it uses.
@@ -40,6 +41,8 @@ None.
   and their saved runs are credited.
 - A size that's too full for both drawings is refused even in a group with no good parts.
 - A position that's been cut can't be moved by a second cut that's still ahead.
+- The first cuts of a position and its hole are the first that each lists, on either route. A
+  position that's cut too late is refused even if the new drawing drops its hole.
 - A part that can be reworked is, even if a new one would be cheaper.
 - A reject stays scrap whatever the new drawing says, and the shop replaces it at its own cost.
 - An operation on both routes costs the same on each, so an added hole that only such operations cut

@@ -81,6 +81,9 @@ only). See [A changed route](#a-changed-route).
   hole, the position's old size doesn't count, and it takes all of its cuts as the hole does. With
   any other `hole`, or none, it's taken to have been cut to the old drawing, even at 0. So it can
   scrap parts if it's an added hole's and doesn't say so, or if the new drawing drops its hole.
+- A job is refused if a position's first cut comes after the first cut of the hole that it names,
+  unless that's an added hole. **This can't be checked for a position with no `hole`,** which is
+  taken to be free to move until its own first cut.
 
 **`groups`** are the started parts. Each gives the last operation that it's been through as
 `after`, how many parts were `good` by the old drawing, and how many more were `rejects`. Good parts
@@ -212,7 +215,9 @@ if it keeps them.
 - It can get every added operation, and goes back for just those that it has passed.
 - It gets every cut of an added hole, and of a position that names that hole. Such a position scraps
   parts only if hardening rules out a cut that they've passed.
-- Any other position that has been cut is already within the new drawing.
+- Any other position that has been cut is already within the new drawing. So is one that names a
+  hole of the old drawing, once that hole has been cut. A job whose cuts would let it move is
+  refused, which is checked on every call.
 
 **Rework**
 

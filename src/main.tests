@@ -103,6 +103,11 @@ test "a wrong hole exits with 1, and says where and why" with scenarios {
       == "change-quote: dimension pitch, hole journal: a position's hole has to be an inner dimension\n"
     expect refusal(`"name": "journal"`, `"name": "journal", "hole": "bore"`)
       == "change-quote: dimension journal, hole bore: only a position can have a hole\n"
+    expect refusal(
+      "-0.2},\n     \"cuts\": [\{\"operation\": 30",
+      `-0.2}, "hole": "bore", "cuts": [{"operation": 50`,
+    )
+      == "change-quote: dimension pitch, operation 50: a position's first cut can't come after the first cut of its hole\n"
   })
 }
 

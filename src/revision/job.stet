@@ -45,6 +45,7 @@ pub table Mistake      | text: Str {
   unknown_dimension    | "no dimension has that name"
   not_a_position       | "only a position can have a hole"
   not_a_hole           | "a position's hole has to be an inner dimension"
+  position_too_late    | "a position's first cut can't come after the first cut of its hole"
   measured_uncut       | "its first cut is still ahead, so it can't be measured yet"
   measured_too_long    | "a length can't be over a kilometre"
   measured_early       | "it has a cut ahead of it, and only finished sizes can be given"
@@ -76,6 +77,8 @@ pub spec fn is_consistent(job: Job) -> Bool {
     and rules.locates_only_holes(job.dimensions)
     and (every dimension in job.dimensions { can_be_made(dimension, job.operations) })
     and rules.drops_no_new_cut(job.dimensions, job.operations)
+    and rules.places_old_holes(job.dimensions, job.operations)
+    and rules.places_holes_in_time(job.dimensions)
     and every group in job.groups { has_good_sizes(group, job) }
 }
 
@@ -109,6 +112,7 @@ pub fn Job.check(self) fails Invalid {
 
   check_holes(@dimensions)
   check_routes(@dimensions, @operations)
+  check_first_cuts(@dimensions)
   for at, group in @groups { @check_group(group, "group {at + 1}") }
 }
 
@@ -235,8 +239,10 @@ fn check_holes(dimensions: [Dimension]) {
 
 fn check_routes(dimensions: [Dimension], operations: [Operation]) {
   proved require rules.has_distinct_names(dimensions) and rules.locates_only_holes(dimensions)
+  proved require every dimension in dimensions { rules.is_rising(dimension.cuts) }
 
   claim if succeeds { rules.drops_no_new_cut(dimensions, operations) }
+  claim if succeeds { rules.places_old_holes(dimensions, operations) }
 
   added = routing.numbers_with(:added, operations)
   dropped = routing.numbers_with(:dropped, operations)
@@ -260,8 +266,14 @@ fn check_route(
   added: [OperationNumber],
   dropped: [OperationNumber],
 ) {
+  proved require rules.is_rising(dimension.cuts)
+
   claim if succeeds and rules.is_added_hole(feature) {
     every cut in dimension.cuts { not dropped.has(cut.operation) }
+  }
+
+  claim if succeeds and feature.before.limits().max > 0 and dimension.cuts.first() is some(first) {
+    not added.has(first.operation)
   }
 
   place = "dimension {dimension.name}"
@@ -284,6 +296,25 @@ fn check_route(
 
   if dimension.cuts.all(cut => dropped.has(cut.operation)) and not feature.is_dropped_hole() {
     fail Invalid { place, mistake: :no_new_cut }
+  }
+}
+
+// Cutting a hole fixes where it is. A position that listed only later cuts would still seem free to
+// move. No started part has an added hole, so its position may be cut at any time.
+fn check_first_cuts(dimensions: [Dimension]) {
+  proved require rules.has_distinct_names(dimensions)
+  proved require every dimension in dimensions { not dimension.cuts.is_empty() }
+
+  claim if succeeds { rules.places_holes_in_time(dimensions) }
+
+  holes = dimensions.filter(each => not each.is_added_hole())
+  first_cuts = Map.of(holes, hole => (hole.name, hole.cuts[0].operation))
+  for position in dimensions {
+    if position.hole is some(hole)
+        and first_cuts.get(hole) is some(first)
+        and position.cuts[0].operation > first {
+      fail invalid_cut("dimension {position.name}", position.cuts[0], :position_too_late)
+    }
   }
 }
 

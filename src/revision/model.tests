@@ -85,7 +85,14 @@ fn Sketch.consistent_job(self) -> Job {
   for at, sketch in sketches {
     if sketch.kind == :position and sketch.names_hole and not holes.is_empty() {
       hole = holes[at % holes.size]
-      position = DimensionSketch { ..sketch, presence: presence_of(hole) }
+      var position = DimensionSketch { ..sketch, presence: presence_of(hole) }
+
+      // It has to be cut by the time that its hole is, unless that's added.
+      first = hole.cuts[0].operation
+      if not is_added(hole) and position.dimension("", operations).cuts[0].operation > first {
+        position.cuts[first - 1].is_used = true
+      }
+
       dimensions[at] = Dimension { ..position.dimension("d{at}", operations), hole: hole.name }
     }
   }

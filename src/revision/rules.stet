@@ -445,6 +445,30 @@ pub spec fn locates_only_holes(dimensions: [Dimension]) -> Bool {
   }
 }
 
+pub spec fn first_cut(dimension: Dimension) -> Int { dimension.cuts.first()?.operation else 0 }
+
+// A position's first cut is no later than that of the hole that it names, unless that's added.
+pub spec fn places_holes_in_time(dimensions: [Dimension]) -> Bool {
+  every position in dimensions {
+    every hole in dimensions {
+      if position.hole == hole.name and not is_added_hole(hole) {
+        first_cut(position) <= first_cut(hole)
+      }
+    }
+  }
+}
+
+// The position of a hole that's on the old drawing has its first cut on the old route.
+pub spec fn places_old_holes(dimensions: [Dimension], operations: [Operation]) -> Bool {
+  every position in dimensions {
+    every hole in dimensions {
+      if position.hole == hole.name and largest(hole.before) > 0 {
+        not has_route(first_cut(position), :added, operations)
+      }
+    }
+  }
+}
+
 // No dropped operation cuts an added hole or its position.
 pub spec fn drops_no_new_cut(dimensions: [Dimension], operations: [Operation]) -> Bool {
   every dimension in dimensions {
