@@ -62,3 +62,27 @@ test "an added hole's position may be cut later than the hole" {
   job.dimensions[4].cuts[0].operation = each(drill, grind)
   expect summary(job) == "rework [(30, 1)]: EUR 110.00"
 }
+
+test "an inner size of 0 can't have a tolerance, on either drawing" {
+  vague = size(0, 0.1, each(0, 0.1))
+  var job = with_oil_hole()
+  job.dimensions[3].before = vague
+  expect summary(job) == "dimension oil hole: toleranced_zero"
+
+  job = samples.with_journal(40, drill)
+  job.dimensions[1].revised = vague
+  expect summary(job) == "dimension bore: toleranced_zero"
+}
+
+test "an inner size of 0 can't have a negative deviation either" {
+  var job = with_oil_hole()
+  job.dimensions[3].before = size(0, each(0, 0.1), -0.1)
+  expect summary(job) == "dimension oil hole: negative_size"
+}
+
+test "a position of 0 may have a tolerance" {
+  var job = with_oil_hole()
+  job.dimensions[4].before = size(0, 0.1, -0.1)
+  job.dimensions[4].revised.nominal = 0
+  expect summary(job) == "rework [(30, 1)]: EUR 110.00"
+}
