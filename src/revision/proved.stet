@@ -163,6 +163,18 @@ pub proof fn new_position_is_cut(job: Job, group: Group, at: Size, position: Dim
   }
 }
 
+// A nominal size of 0 is never mistaken for a hole. So one in solid metal that only the new drawing
+// gives a size is an added hole, and one that the new drawing gives as 0 is a dropped one.
+pub proof fn zero_is_no_hole(job: Job, hole: Dimension) {
+  require job.dimensions.has(hole) and hole.kind == :inner
+
+  claim if revision.quote(job) succeeds and hole.before.nominal == 0 and hole.blank == 0 {
+    rules.is_added_hole(hole) == (hole.revised.limits().min > 0)
+  }
+
+  claim if revision.quote(job) succeeds and hole.revised.nominal == 0 { hole.is_dropped_hole() }
+}
+
 // Once any other position is cut, parts are kept only if it's already where the new drawing has it.
 pub proof fn cut_position_stays(job: Job, group: Group, at: Size, position: Dimension) {
   require at < job.groups.size and identical(job.groups[at], group) and job.dimensions.has(position)
