@@ -82,6 +82,8 @@ None.
 - The quote shows an added hole, and its position, with a size of 0. Neither can be measured while
   it has a cut ahead that isn't added. A measured size for such a position is checked like any
   finished one, and then ignored.
+- An old inner size of 0.1 (0 and -0.1) is accepted, and is a hole that's already there. Only an
+  upper limit of 0 means that a drawing has no hole.
 - A hole that the new drawing drops needs no `min_stock`, so it doesn't scrap parts that are still
   solid there.
 - An operation's setup is charged once if any run of it is charged, even if the rest of the batch

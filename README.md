@@ -75,8 +75,9 @@ only). See [A changed route](#a-changed-route).
   `min_stock` that it needs to clean up, and the `max_removal` of one run. A `hard` cut needs that
   limit, and a position has none of the three. On a diameter, they count both sides. A cut with no
   `max_removal` is trusted to take off any amount, so give one for a reamer or the like.
-- A hole that's added or dropped has a size of 0 on the drawing that lacks it. An added hole's
-  `cuts` are those that make it on a new part.
+- A hole that's added or dropped has a size of 0 on the drawing that lacks it. **That 0 can't have a
+  tolerance:** a job is refused if an inner size on either drawing has a `nominal` of 0 and a
+  deviation that isn't 0. An added hole's `cuts` are those that make it on a new part.
 - A position may have `hole`, the name of the `inner` dimension that it locates. If that's an added
   hole, the position's old size doesn't count, and it takes all of its cuts as the hole does. With
   any other `hole`, or none, it's taken to have been cut to the old drawing, even at 0. So it can
@@ -203,6 +204,8 @@ if it keeps them.
 - Good parts are scrapped only for an added operation that hardening rules out, or a dimension that
   no rework could save for the whole group, with all of its dropped cuts or with none. The quote
   names at least one such cause, and no false one.
+- An inner size with a nominal of 0 is never taken for a hole. That's checked on every call, by
+  refusing a job that gives it a tolerance.
 - Unhardened parts are never scrapped for too much metal where a soft cut can take metal off.
 - In a group that's kept, a dimension keeps its dropped cuts exactly when that saves it from scrap
   or spares it a recut. A scrapped group keeps none.

@@ -103,6 +103,8 @@ test "a wrong hole exits with 1, and says where and why" with scenarios {
       == "change-quote: dimension pitch, hole journal: a position's hole has to be an inner dimension\n"
     expect refusal(`"name": "journal"`, `"name": "journal", "hole": "bore"`)
       == "change-quote: dimension journal, hole bore: only a position can have a hole\n"
+    expect refusal(`"nominal": 10.05`, `"nominal": 0`)
+      == "change-quote: dimension bore: an inner size of 0 means that there's no hole, so its deviations have to be 0\n"
     expect refusal(
       "-0.2},\n     \"cuts\": [\{\"operation\": 30",
       `-0.2}, "hole": "bore", "cuts": [{"operation": 50`,

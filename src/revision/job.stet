@@ -3,7 +3,7 @@
 pub module
 
 import json { Json }
-import ./drawing { Cut, Dimension, Length, Range }
+import ./drawing { Cut, Dimension, Length, Range, Toleranced }
 import ./fit
 import ./routing { Cost, Operation, OperationNumber }
 import ./rules
@@ -33,6 +33,7 @@ pub table Mistake      | text: Str {
   soft_after_hardening | "a soft operation can't follow hardening"
   repeated_name        | "another dimension has that name"
   negative_size        | "a size can't be below zero"
+  toleranced_zero      | "an inner size of 0 means that there's no hole, so its deviations have to be 0"
   no_cuts              | "no operation cuts it"
   unfinished           | "its last cut leaves stock"
   unknown_operation    | "no operation has that number"
@@ -85,6 +86,7 @@ pub spec fn is_consistent(job: Job) -> Bool {
 spec fn can_be_made(dimension: Dimension, operations: [Operation]) -> Bool {
   rules.is_planned(dimension, operations)
     and not dimension.cuts.is_empty()
+    and rules.has_exact_zeros(dimension)
     and rules.makes_planned_size(rules.as_planned(dimension, operations))
 }
 
@@ -151,7 +153,9 @@ fn check_dimension(dimension: Dimension, operations: [Operation], place: Str) {
 
 // The dimension has only the cuts that its sizes were planned for, which may be none.
 fn check_plan(dimension: Dimension, operations: [Operation], place: Str) {
-  claim if succeeds { rules.makes_planned_size(dimension) }
+  claim if succeeds {
+    rules.makes_planned_size(dimension) and rules.has_exact_zeros(dimension)
+  }
 
   if dimension.cuts.last() is some(last) and last.leaves != 0 {
     fail Invalid { place, mistake: :unfinished }
@@ -161,6 +165,11 @@ fn check_plan(dimension: Dimension, operations: [Operation], place: Str) {
     if dimension.blank != 0 { fail Invalid { place, mistake: :stock_on_position } }
   } else if dimension.before.limits().min < 0 or dimension.revised.limits().min < 0 {
     fail Invalid { place, mistake: :negative_size }
+  }
+
+  if dimension.kind == :inner
+      and (is_toleranced_zero(dimension.before) or is_toleranced_zero(dimension.revised)) {
+    fail Invalid { place, mistake: :toleranced_zero }
   }
 
   var previous = 0, size = Range { min: dimension.blank, max: dimension.blank }
@@ -179,6 +188,10 @@ fn check_plan(dimension: Dimension, operations: [Operation], place: Str) {
     previous = cut.operation
     size = dimension.size_left_by(cut)
   }
+}
+
+fn is_toleranced_zero(size: Toleranced) -> Bool {
+  size.nominal == 0 and (size.upper != 0 or size.lower != 0)
 }
 
 // An added cut has no part in making the old drawing, but has to make sense as any cut does.

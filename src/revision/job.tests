@@ -162,7 +162,7 @@ test "a hole that a drawing lacks needs no cut there, and nor does a position th
   expect mistake_of(job) == "dimension pitch: no_new_cut"
 
   job = samples.with_keyway()
-  job.dimensions[3].revised.nominal = each(8, 0)
+  job.dimensions[3].revised = each(size(8, 0.1, 0), size(0.1, 0, -0.1))
   job.dimensions[2].cuts = [Cut { operation: samples.mill }]
   expect mistake_of(job) == "dimension pitch: no_old_cut"
   job.dimensions[2].hole = "keyway"

@@ -105,9 +105,8 @@ fn Sketch.consistent_job(self) -> Job {
     first = dimensions[0]
     if sketch.measured_width is some(width) and can_measure(job, first, group) {
       group.measured["d0"] = if is_finished(job, first, group) {
-        low = min(Mm(sketch.measured_from), first.before.upper)
-        high = min(low + Mm(width), first.before.upper)
-        Range { min: first.before.nominal + low, max: first.before.nominal + high }
+        low = min(smallest(first.before) + Mm(sketch.measured_from), largest(first.before))
+        Range { min: low, max: min(low + Mm(width), largest(first.before)) }
       } else {
         low = max(sizes(job, first, group)[0] + sketch.drift, 0)
         Range { min: Mm(low), max: Mm(low + width) }
@@ -180,7 +179,7 @@ fn DimensionSketch.dimension(self, name: Str, operations: [Operation]) -> Dimens
 
   if @kind == :inner and @presence != :on_both {
     solid = Toleranced { nominal: 0, upper: 0, lower: 0 }
-    hole = Toleranced { nominal: Mm(stock), upper: Mm(@new_width), lower: 0 }
+    hole = between(Mm(stock), Mm(stock + @new_width))
     dimension.blank = 0
     dimension.before = if @presence == :added { solid } else { hole }
     dimension.revised = if @presence == :added { hole } else { solid }
@@ -189,11 +188,19 @@ fn DimensionSketch.dimension(self, name: Str, operations: [Operation]) -> Dimens
   dimension
 }
 
-fn is_hole(size: Toleranced) -> Bool { size.nominal + size.upper > 0 }
+// The nominal size is the upper limit, so that it's 0 only where there's no hole.
+fn between(low: Mm, high: Mm) -> Toleranced {
+  Toleranced { nominal: high, upper: 0, lower: low - high }
+}
+
+fn smallest(size: Toleranced) -> Mm { size.nominal + size.lower }
+fn largest(size: Toleranced) -> Mm { size.nominal + size.upper }
+
+fn is_hole(size: Toleranced) -> Bool { largest(size) > 0 }
 
 // Whether the new drawing needs a hole where the old one had solid metal.
 fn is_added(dimension: Dimension) -> Bool {
-  not is_hole(dimension.before) and dimension.revised.nominal > 0
+  not is_hole(dimension.before) and smallest(dimension.revised) > 0
 }
 
 fn presence_of(hole: Dimension) -> Presence {
@@ -248,8 +255,8 @@ fn sizes(job: Job, dimension: Dimension, group: Group) -> List<Int> {
   for cut in old_cuts(job, dimension) {
     if cut.operation > group.after or is_added(dimension) { break }
     offset = if dimension.kind == :inner { -whole(cut.leaves) } else { whole(cut.leaves) }
-    low = whole(dimension.before.nominal) + offset
-    high = low + whole(dimension.before.upper)
+    low = whole(smallest(dimension.before)) + offset
+    high = whole(largest(dimension.before)) + offset
   }
 
   if group.measured.get(dimension.name) is some(range) {
@@ -287,7 +294,7 @@ fn can_machine(job: Job, dimension: Dimension, size: Int, after: Int, extra: [In
       :position => size
     })
 
-    dimension.revised.nominal <= finished <= dimension.revised.nominal + dimension.revised.upper
+    smallest(dimension.revised) <= finished <= largest(dimension.revised)
   })
 }
 
@@ -362,8 +369,8 @@ fn is_too_full(job: Job, dimension: Dimension, group: Group) -> Bool {
   ahead = dimension.cuts.filter(cut => not has_had(job, group.after, cut.operation))
   depth = ahead.sum(cut => whole(cut.max_removal else 200))
   sizes(job, dimension, group).any(size => match dimension.kind {
-    :outer => Mm(size - depth) > dimension.revised.nominal + dimension.revised.upper
-    :inner => Mm(size + depth) < dimension.revised.nominal
+    :outer => Mm(size - depth) > largest(dimension.revised)
+    :inner => Mm(size + depth) < smallest(dimension.revised)
     :position => false
   })
 }
@@ -482,10 +489,7 @@ fn misfit_of(job: Job, dimension: Dimension, group: Group) -> Misfit {
   Misfit {
     dimension: dimension.name,
     size: Range { min: Mm(possible[0]), max: Mm(possible[possible.size - 1]) },
-    wanted: Range {
-      min: dimension.revised.nominal,
-      max: dimension.revised.nominal + dimension.revised.upper,
-    },
+    wanted: Range { min: smallest(dimension.revised), max: largest(dimension.revised) },
   }
 }
 
@@ -744,9 +748,8 @@ fn widened(sketch: Sketch, wider: Small) -> Job {
 
   var job = unrevised.consistent_job()
   for edit dimension in job.dimensions {
-    nominal = dimension.before.nominal
-    upper = dimension.before.upper + Mm(wider)
-    dimension.revised = Toleranced { nominal, upper, lower: -min(Mm(wider), nominal) }
+    low = max(smallest(dimension.before) - Mm(wider), 0)
+    dimension.revised = between(low, largest(dimension.before) + Mm(wider))
   }
 
   without_shop_faults(job)

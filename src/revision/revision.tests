@@ -75,7 +75,7 @@ test "dropping a ground bore costs nothing for parts that haven't been drilled" 
   expect quote(job).needs_other_blank.is_empty()
 
   // The smallest hole still has to be cut.
-  job.dimensions[1].revised = size(0, 0.0001, 0)
+  job.dimensions[1].revised = size(0.0001, 0, -0.0001)
   expect quote(job).parts.usable == 0 and quote(job).needs_other_blank == ["bore"]
 }
 

@@ -16,6 +16,13 @@ pub spec fn is_added_hole(dimension: Dimension) -> Bool {
     and smallest(dimension.revised) > 0
 }
 
+// An inner size with a nominal of 0 has no tolerance, on either drawing.
+pub spec fn has_exact_zeros(dimension: Dimension) -> Bool {
+  dimension.kind != :inner or every size in [dimension.before, dimension.revised] {
+    size.nominal != 0 or (smallest(size) == 0 and largest(size) == 0)
+  }
+}
+
 // It's the position of an added hole, so no started part has it, whatever its old size says.
 pub spec fn locates_added_hole(dimension: Dimension, dimensions: [Dimension]) -> Bool {
   dimension.hole is some(name)
