@@ -1,3 +1,4 @@
+import ./drawing { Cut }
 import ./job { Group, Job }
 import ./samples { size }
 
@@ -153,4 +154,57 @@ test "blanks are listed even if no operation is charged" {
     Blanks                          20           1200.00
 
     """
+}
+
+// An added honing needs 0.15 on the journal.
+fn honed(nominal: drawing.Length, after: OperationNumber) -> Job {
+  var job = samples.adding(samples.hone, "Hone", :hard, samples.with_journal(nominal, after))
+  job.dimensions[0].cuts.push(Cut { operation: samples.hone, min_stock: 0.15, max_removal: 0.5 })
+  job
+}
+
+test "too little metal is explained by the stock that the cuts ahead need" {
+  job = honed(40, samples.inspect)
+  expect revision.quote(job).price.total == 1160
+  expect explanations(job) == """
+    Scrap 20 after 60:
+      journal is 39.984 to 40 and must be 39.984 to 40: too little metal is left, as the cuts ahead need 0.15 to clean up
+
+    """
+
+  expect revision.quote(honed(40.1, samples.harden)).price.total == 890
+  expect explanations(honed(40.1, samples.harden))
+    .contains(": too little metal is left, as the cuts ahead need 0.25 to clean up\n")
+  expect explanations(samples.with_journal(40.21, samples.turn))
+    .contains(": too little metal is left, as the cuts ahead need 0.1 to clean up\n")
+}
+
+test "no stock is mentioned where the cuts ahead need none, or it isn't the reason" {
+  expect explanations(samples.with_journal(40.21, samples.inspect))
+    .contains(": too little metal is left\n")
+  expect explanations(samples.with_journal(38, samples.harden))
+    .contains(": it can't be cut that far after hardening\n")
+
+  // A dropped hole is no longer cut.
+  var job = samples.with_journal(40, samples.drill)
+  job.dimensions[1].revised = size(0, 0, 0)
+  job.dimensions[1].cuts = [
+    Cut { operation: samples.drill, leaves: 0.2 },
+    Cut { operation: samples.grind, min_stock: 0.1, max_removal: 0.3 },
+  ]
+  expect explanations(job).contains(": too little metal is left\n")
+}
+
+test "a dropped cut's stock is mentioned only if the parts couldn't do without that cut" {
+  unground = samples.with_journal(40.4, each(samples.turn, samples.harden))
+  expect explanations(samples.dropping(samples.grind, unground))
+    .contains(": too little metal is left\n")
+
+  // Grinding alone can't take 2 mm off the bar, and turning would take too much.
+  var job = samples.dropping(samples.turn, samples.with_journal(43, samples.saw))
+  job.dimensions[0].cuts[0].min_stock = 3
+  expect explanations(job).contains(", as the cuts ahead need 3.1 to clean up\n")
+
+  job.dimensions[0].revised.nominal = 45
+  expect explanations(job).contains(", as the cuts ahead need 0.1 to clean up\n")
 }
