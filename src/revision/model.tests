@@ -5,6 +5,7 @@ import ./drawing { Cut, Dimension, Feature, Mm, Range, Toleranced }
 import ./fit { Reason }
 import ./job { Group, Invalid, Job, Mistake }
 import ./pricing { Line, Price }
+import ./report
 import ./revision
 import ./routing { Cost, Euros, Minutes, Operation, Process, Route, Time }
 import ./sorting { Misfit, Rework }
@@ -504,6 +505,43 @@ test "scrap names each lost dimension, and says when measuring could save a part
     expect scrap.faults.map(fault => fault.reason) == lost.map(each => reason_for(job, each, group))
     expect scrap.is_worth_measuring
       == (scrap.ruled_out.is_empty() and lost.all(each => has_lucky_size(job, each, group)))
+  }
+}
+
+// The most that can come off the leanest part.
+fn spare_stock(job: Job, dimension: Dimension, group: Group) -> Mm {
+  Misfit { size, wanted, .. } = misfit_of(job, dimension, group)
+  if dimension.kind == :inner { wanted.max - size.max } else { size.min - wanted.min }
+}
+
+// What the cuts ahead need. The dropped ones count only if there's enough for the others.
+fn stock_ahead(job: Job, dimension: Dimension, group: Group) -> Mm {
+  if not is_hole(dimension.revised) { return 0 }
+
+  ahead = dimension.cuts.filter(cut => not has_had(job, group.after, cut.operation))
+  others = ahead.filter(cut => route_at(job, cut.operation) != :dropped).sum(cut => cut.min_stock)
+  if spare_stock(job, dimension, group) < others { others } else { ahead.sum(cut => cut.min_stock) }
+}
+
+test "the numbers in a line of the report bear out that too little metal is left" (sketch: Sketch) {
+  job = sketch.job()
+  for group in job.groups {
+    quote = revision.quote(Job { ..job, groups: [Group { ..group, good: 1 }] })
+    written = report.text(quote)
+    for dimension in job.dimensions {
+      line = written.lines().first_where(each => each.starts_with("  {dimension.name} is "))
+        else continue
+      (_, ending) = line.cut_text(": too little metal is left")
+      if ending is none {
+        expect not line.contains("clean up")
+        continue
+      }
+
+      stock = stock_ahead(job, dimension, group)
+      expect spare_stock(job, dimension, group) < stock
+      expect ending
+        == if stock > 0 { ", as the cuts ahead need {whole(stock)} to clean up" } else { "" }
+    }
   }
 }
 
