@@ -51,8 +51,10 @@ None.
   So one that needs a recut either way doesn't use an operation that its group keeps for another.
 - A group is said to keep a dropped operation only if its parts will run it, as planned or as an
   extra run.
-- A dimension that's lost with its dropped cuts and without them is given its reason without them.
-  But if a soft one could still take metal off, it's lost for too little metal, as rule 8 asks.
+- A dimension that's lost with its dropped cuts and without them is given its reason without them,
+  and the stock that the other cuts ahead need. But if that reason would be too much metal, and a
+  soft one could still take some off, it's judged with them. It's then lost for too little metal, as
+  rule 8 asks, and their stock counts too.
 - Parts that have been hardened since they missed an added operation are scrap for that operation. A
   dimension is blamed as well only if it would be lost even with that planned run. Measuring can't
   save them.

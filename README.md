@@ -115,12 +115,15 @@ ground. The plan only promises 40.284, which would scrap them all. But measuring
 are usable, 8 more were measured too lean, and 5 have yet to be measured:
 
     Scrap 8 after 20:
-      journal is 40.284 to 40.2939 and must be 40.194 to 40.21: too little metal is left
+      journal is 40.284 to 40.2939 and must be 40.194 to 40.21: too little metal is left, as the cuts ahead need 0.1 to clean up
     Scrap 5 after 30:
-      journal is 40.284 to 40.3 and must be 40.194 to 40.21: too little metal is left
+      journal is 40.284 to 40.3 and must be 40.194 to 40.21: too little metal is left, as the cuts ahead need 0.1 to clean up
       Measuring these parts may save some.
 
-That hint, `is_worth_measuring` in the JSON and the library, means that each lost dimension has a
+Where too little metal is left, the line gives the total `min_stock` of the cuts ahead, if they need
+any. That's the fault's `stock_needed` in the JSON and the library, which is 0 for any other reason.
+
+The hint, `is_worth_measuring` in the JSON and the library, means that each lost dimension has a
 size in its planned or measured range that could be kept.
 
 **The customer doesn't pay for the shop's own fault.** A job that would charge for it is refused,
@@ -204,6 +207,9 @@ if it keeps them.
 - Good parts are scrapped only for an added operation that hardening rules out, or a dimension that
   no rework could save for the whole group, with all of its dropped cuts or with none. The quote
   names at least one such cause, and no false one.
+- A lost dimension is said to have too little metal exactly when it has, and its `stock_needed` is
+  then what the cuts ahead that it's judged with need. Which dropped cuts those include is in
+  [NOTES.md](NOTES.md).
 - An inner size with a nominal of 0 is never taken for a hole. That's checked on every call, by
   refusing a job that gives it a tolerance.
 - Unhardened parts are never scrapped for too much metal where a soft cut can take metal off.

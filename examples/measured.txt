@@ -5,9 +5,9 @@ After  Usable  Rework  Scrap  Of which rejects
 Total      12       0     13                 0
 
 Scrap 8 after 20:
-  journal is 40.284 to 40.2939 and must be 40.194 to 40.21: too little metal is left
+  journal is 40.284 to 40.2939 and must be 40.194 to 40.21: too little metal is left, as the cuts ahead need 0.1 to clean up
 Scrap 5 after 30:
-  journal is 40.284 to 40.3 and must be 40.194 to 40.21: too little metal is left
+  journal is 40.284 to 40.3 and must be 40.194 to 40.21: too little metal is left, as the cuts ahead need 0.1 to clean up
   Measuring these parts may save some.
 
 Added work  Reworked  Replacements  Minutes     EUR

@@ -78,6 +78,7 @@ test "the report and the JSON on the example with measured stock" {
   lean = quote.at("groups").item(1).at("verdict")
   expect lean.at("faults").item(0).at("misfit").at("size").tree().json()
     == `{"min":40.2840,"max":40.2939}`
+  expect lean.at("faults").item(0).at("stock_needed").tree().json() == "0.1000"
   expect lean.at("is_worth_measuring").tree().json() == "false"
   expect quote.at("groups").item(2).at("verdict").at("is_worth_measuring").tree().json() == "true"
 }

@@ -36,6 +36,10 @@ internal fn need(
   claim if result is :runs(runs) { not rules.is_lost(dimension, size, runs, progress) }
   claim (result is :fits) == rules.can_be_finished(dimension, size, progress, [], [])
   claim (result is :scrap(_)) == rules.is_beyond_saving(dimension, size, operations, progress)
+  claim if result is :scrap(reason) {
+    (reason == :too_little_metal) == rules.lacks_metal(dimension, size, progress)
+  }
+
   claim if result is :scrap(reason)
       and rules.can_be_cut_soft(dimension, operations, progress.after) {
     reason == :too_little_metal and rules.lacks_metal(dimension, size, progress)
@@ -129,6 +133,7 @@ internal fn judge(
     rules.needs_every_cut(dimension, size, progress, cuts, allowed)
   }
 
+  claim if rules.lacks_metal(dimension, size, progress) { result is :scrap(:too_little_metal) }
   claim if result is :scrap(reason) {
     match reason {
       :too_little_metal => rules.lacks_metal(dimension, size, progress)
@@ -296,7 +301,7 @@ internal fn can_save_some(
 
   size = sizes else return false
   wanted = dimension.revised.limits()
-  stock = stock_needed(dimension, cuts_ahead(dimension, progress))
+  stock = stock_needed_ahead(dimension, progress)
   ideal = if dimension.kind == :inner { wanted.max - stock } else { wanted.min + stock }
   nearest = ideal.clamp(size.min, size.max)
   judge(dimension, Range { min: nearest, max: nearest }, allowed, progress) is not :scrap(_)
@@ -316,6 +321,12 @@ internal fn is_too_full(dimension: Dimension, size: Range, progress: Progress) -
 
   stock = stock_between(dimension.kind, size, dimension.revised.limits()) else return false
   not can_remove(cuts_ahead(dimension, progress), stock.excess)
+}
+
+internal fn stock_needed_ahead(dimension: Dimension, progress: Progress) -> Mm {
+  claim result.units == rules.least_removal(dimension, progress)
+
+  stock_needed(dimension, cuts_ahead(dimension, progress))
 }
 
 // The stock that these cuts need to clean up. A hole that's been dropped is no longer cut.

@@ -4,11 +4,11 @@ pub module
 
 import printf
 import unicode
-import ./drawing { Range }
+import ./drawing { Mm, Range }
 import ./pricing { Price }
 import ./revision { Quote, SortedGroup, Tally }
 import ./routing { ExtraRuns, OperationNumber }
-import ./sorting { Misfit }
+import ./sorting { Fault, Misfit }
 
 pub fn text(quote: Quote) -> Text {
   sections = [
@@ -63,7 +63,7 @@ fn explanation(group: SortedGroup) -> Text {
       }
 
       for fault in scrap.faults {
-        text.add("  {misfit_text(fault.misfit)}: {fault.reason.text}\n")
+        text.add("  {misfit_text(fault.misfit)}: {reason_text(fault)}\n")
       }
 
       if scrap.is_worth_measuring { text.add("  Measuring these parts may save some.\n") }
@@ -93,10 +93,17 @@ fn misfit_text(misfit: Misfit) -> Text {
   "{name} is {range_text(misfit.size)} and must be {range_text(misfit.wanted)}"
 }
 
-fn range_text(range: Range) -> Text {
-  min = range.min.text().without_trailing_zeros()
-  if range.min == range.max { min } else { "{min} to {range.max.text().without_trailing_zeros()}" }
+fn reason_text(fault: Fault) -> Text {
+  if fault.stock_needed == 0 { return fault.reason.text }
+  "{fault.reason.text}, as the cuts ahead need {length_text(fault.stock_needed)} to clean up"
 }
+
+fn range_text(range: Range) -> Text {
+  min = length_text(range.min)
+  if range.min == range.max { min } else { "{min} to {length_text(range.max)}" }
+}
+
+fn length_text(length: Mm) -> Text { length.text().without_trailing_zeros() }
 
 fn price_table(price: Price) -> Text {
   if price.lines.is_empty() and price.blanks == 0 { return "" }

@@ -146,7 +146,7 @@ pub spec fn can_be_finished(
 }
 
 // What the cuts ahead have to take off to clean up.
-spec fn least_removal(dimension: Dimension, progress: Progress) -> Int {
+pub spec fn least_removal(dimension: Dimension, progress: Progress) -> Int {
   is_dropped_hole = dimension.kind == :inner and largest(dimension.revised) == 0
   ahead = dimension.cuts.filter(cut => not has_had(progress, cut.operation))
   if is_dropped_hole { 0 } else { ahead.sum(cut => cut.min_stock).units }

@@ -3,7 +3,7 @@
 pub module
 
 import json { Json }
-import ./drawing { Cut, Dimension, Range }
+import ./drawing { Cut, Dimension, Mm, Range }
 import ./fit { Fit, Reason }
 import ./routing { ExtraRuns, Operation, OperationNumber, Progress, runs_at, with_runs }
 import ./rules
@@ -12,7 +12,12 @@ import ./staging { Stage, State }
 // A dimension that doesn't fit as it is. An added hole and its position have a size of 0.
 pub data Misfit { dimension: Text, size: Range, wanted: Range }
 pub data Recut { misfit: Misfit, cuts: List<Cut> }
-pub data Fault { misfit: Misfit, reason: Reason }
+
+pub data Fault {
+  misfit: Misfit,
+  reason: Reason,
+  stock_needed: Mm = 0,  // what the cuts ahead need to clean up, if there's too little metal
+}
 
 pub data Rework {
   recuts: List<Recut>,
@@ -158,25 +163,25 @@ spec fn are_real(
 ) -> Bool {
   every fault in faults {
     any state in states {
-      fault.misfit.dimension == state.dimension.name
-        and is_real(fault.reason, state, operations, progress)
+      fault.misfit.dimension == state.dimension.name and is_real(fault, state, operations, progress)
     }
   }
 }
 
 // No rework could save the dimension. One that can still be cut soft is lost only for too little
-// metal, and never for too much. A position with no size is lost only to hardening.
-spec fn is_real(reason: Reason, state: State, operations: [Operation], progress: Progress) -> Bool {
+// metal, and never for too much. A position with no size is lost only to hardening. Too little
+// metal is the reason exactly if it's true, and comes with the stock that it was judged by.
+spec fn is_real(fault: Fault, state: State, operations: [Operation], progress: Progress) -> Bool {
   opaque
 
+  lacks_metal = rules.lacks_metal(state.dimension, state.size, progress)
   is_beyond_saving(state, operations, progress)
     and (state.size is not none
       or rules.has_missed_a_cut(state.dimension, operations, progress.after))
-    and if rules.can_be_cut_soft(state.dimension, operations, progress.after) {
-      reason == :too_little_metal and rules.lacks_metal(state.dimension, state.size, progress)
-    } else {
-      true
-    }
+    and (lacks_metal or not rules.can_be_cut_soft(state.dimension, operations, progress.after))
+    and (fault.reason == :too_little_metal) == lacks_metal
+    and fault.stock_needed.units
+      == if lacks_metal { rules.least_removal(state.dimension, progress) } else { 0 }
 }
 
 spec fn is_beyond_saving(state: State, operations: [Operation], progress: Progress) -> Bool {
@@ -572,7 +577,12 @@ fn scrap_of(
   var faults = List<Fault>(), is_worth_measuring = too_late.is_empty()
   for at, state in states {
     :scrap(reason) = fit.need(state.dimension, state.size, operations, once, progress) else continue
-    faults.push(Fault { misfit: misfit_of(state), reason })
+    var fault = Fault { misfit: misfit_of(state), reason }
+    if reason == :too_little_metal {
+      fault.stock_needed = fit.stock_needed_ahead(state.dimension, progress)
+    }
+
+    faults.push(fault)
 
     // Parts that are measured become a group of their own, which may keep the dropped cuts or skip
     // them. What can't be measured yet has one size or none, and so has no luckier part.

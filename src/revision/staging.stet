@@ -19,8 +19,9 @@ pub data Stage {
 // A dimension with just the cuts that a group uses, and the sizes that its good parts may have.
 pub data State { dimension: Dimension, size: Range? }
 
-// A dimension uses its dropped cuts exactly if it gains by them. But one that's lost either way,
-// though a soft cut could take metal off, is judged with them, and so never blamed for too much.
+// A dimension uses its dropped cuts exactly if it gains by them. But one that's lost for too much
+// metal without them, though a soft cut could take some off, is judged with them, and so never
+// blamed for that.
 pub spec fn state_of(dimension: Dimension, operations: [Operation], stage: Stage) -> State {
   claim if rules.is_planned(dimension, operations) {
     rules.is_planned(result.dimension, operations)
@@ -38,6 +39,7 @@ pub spec fn state_of(dimension: Dimension, operations: [Operation], stage: Stage
   skipping = rules.without(:dropped, dimension, operations)
   keeps = rules.gains_by_dropped_cuts(dimension, size, operations, stage.progress)
     or (rules.is_beyond_saving(skipping, size, operations, stage.progress)
+      and not rules.lacks_metal(skipping, size, stage.progress)
       and rules.can_be_cut_soft(dimension, operations, stage.progress.after))
   State { dimension: if keeps { dimension } else { skipping }, size }
 }
@@ -98,7 +100,8 @@ fn Stage.choose_cuts(
     :runs(_) => kept is :fits
     // Soft parts are never scrapped for too much metal. If a dropped soft cut can't save them, it's
     // because they lack stock, so that has to be the reason that's given.
-    :scrap(_) => kept is not :scrap(_) or can_cut_soft(dimension, operations, @progress)
+    :scrap(reason) => kept is not :scrap(_)
+      or (reason != :too_little_metal and can_cut_soft(dimension, operations, @progress))
   }
 
   State { dimension: if keeps { dimension } else { skipping }, size }
