@@ -80,3 +80,19 @@ job["groups"] = [{"after": 50 + at % 11, "good": 1000, "measured": measured} for
 quote = json.loads(run("--json"))
 assert quote["parts"] == {"usable": 500_000, "rework": 0, "scrap": 0}, quote["parts"]
 assert quote["price"]["total"] == 10 + 500_007 - 500_007 * 40, quote["price"]["total"]
+
+# Now the very last size is a tenth of a micrometre too full for both drawings.
+job["groups"][-1]["measured"] = {**measured, "diameter 499": {"min": 40.05, "max": 40.4001}}
+refused = subprocess.run([os.environ["PROGRAM"]], input=json.dumps(job).encode(),
+                         capture_output=True)
+assert refused.returncode == 1 and b"group 500, measured diameter 499" in refused.stderr, refused
+
+# Now there are 10,000 holes, each with two positions that name it, and nothing changes.
+size = {"nominal": 5, "upper": 0.1, "lower": 0}
+job["operations"] = [operation(number) for number in range(1, LAST + 1)]
+job["groups"] = [{"after": LAST, "good": 1000}]
+job["dimensions"] = [
+    {"name": f"{name} {at}", "old": size, "new": size, "cuts": [{"operation": 1 + at % 50}],
+     **({"kind": "inner"} if name == "hole" else {"kind": "position", "hole": f"hole {at}"})}
+    for name in ["x", "y", "hole"] for at in range(10_000)]
+assert json.loads(run("--json"))["parts"] == {"usable": 1000, "rework": 0, "scrap": 0}
