@@ -1,7 +1,7 @@
 import ./samples { bore, drill, grind, harden, inspect, journal, past, pitch, saw, size, turn }
 
-// Says what becomes of good parts after an operation, as in "recut [20]".
-fn outcome(dimension: Dimension, after: routing.OperationNumber) -> Text {
+// Says how one dimension fits after an operation. A recut lists its cuts, as in "recut [20]".
+fn fit_after(dimension: Dimension, after: routing.OperationNumber) -> Text {
   current = dimension.size_after(past(after)) else panic("the tests only judge what has a size")
   match judge(dimension, current, routing.one_run_each(samples.operations(), after), past(after)) {
     :fits => "fits"
@@ -14,48 +14,48 @@ fn h6(nominal: drawing.Length) -> Dimension { journal(size(nominal, 0, -0.016)) 
 
 test "the same tolerance or a wider one fits at every stage" {
   after = each(saw, turn, drill, harden, grind, inspect)
-  expect outcome(h6(40), after) == "fits"
-  expect outcome(journal(size(40, 0.1, -0.1)), after) == "fits"
+  expect fit_after(h6(40), after) == "fits"
+  expect fit_after(journal(size(40, 0.1, -0.1)), after) == "fits"
 }
 
 test "grinding that's still ahead absorbs a small change, up to its limits" {
-  expect outcome(h6(each(39.8, 40.2)), each(turn, harden)) == "fits"
-  expect outcome(h6(40.2001), turn) == "too_little_metal"
-  expect outcome(h6(39.7999), turn) == "recut [20]"
+  expect fit_after(h6(each(39.8, 40.2)), each(turn, harden)) == "fits"
+  expect fit_after(h6(40.2001), turn) == "too_little_metal"
+  expect fit_after(h6(39.7999), turn) == "recut [20]"
 }
 
 test "a ground shaft can shrink, but can't grow" {
-  expect outcome(h6(each(39.9999, 39.5)), grind) == "recut [50]"
-  expect outcome(h6(40.0001), grind) == "too_little_metal"
+  expect fit_after(h6(each(39.9999, 39.5)), grind) == "recut [50]"
+  expect fit_after(h6(40.0001), grind) == "too_little_metal"
 }
 
 test "a tighter tolerance is judged by the worst part" {
-  expect outcome(journal(size(40, -0.005, -0.016)), grind) == "recut [50]"
-  expect outcome(journal(size(40, 0, -0.011)), grind) == "too_little_metal"
+  expect fit_after(journal(size(40, -0.005, -0.016)), grind) == "recut [50]"
+  expect fit_after(journal(size(40, 0, -0.011)), grind) == "too_little_metal"
 }
 
 test "hardening rules out turning, and leaves what one more grinding can take" {
-  expect outcome(h6(30), drill) == "recut [20]"
-  expect outcome(h6(39.3), harden) == "recut [50]"
-  expect outcome(h6(39.2999), harden) == "hardened"
-  expect outcome(h6(39.4999), grind) == "hardened"
+  expect fit_after(h6(30), drill) == "recut [20]"
+  expect fit_after(h6(39.3), harden) == "recut [50]"
+  expect fit_after(h6(39.2999), harden) == "hardened"
+  expect fit_after(h6(39.4999), grind) == "hardened"
 }
 
 test "a drilled bore can grow until it's hardened, and can never shrink" {
-  expect outcome(bore(size(12, 0.1, 0)), drill) == "recut [30]"
-  expect outcome(bore(size(12, 0.1, 0)), each(harden, inspect)) == "hardened"
-  expect outcome(bore(size(8, 0.1, 0)), turn) == "fits"
-  expect outcome(bore(size(8, 0.1, 0)), drill) == "too_little_metal"
+  expect fit_after(bore(size(12, 0.1, 0)), drill) == "recut [30]"
+  expect fit_after(bore(size(12, 0.1, 0)), each(harden, inspect)) == "hardened"
+  expect fit_after(bore(size(8, 0.1, 0)), turn) == "fits"
+  expect fit_after(bore(size(8, 0.1, 0)), drill) == "too_little_metal"
 }
 
 test "a position that's been cut either fits or is scrap" {
-  expect outcome(pitch(size(25.1, 0.2, -0.2)), drill) == "fits"
-  expect outcome(pitch(size(each(24.9, 25.1), 0.1, -0.1)), drill) == "misplaced"
+  expect fit_after(pitch(size(25.1, 0.2, -0.2)), drill) == "fits"
+  expect fit_after(pitch(size(each(24.9, 25.1), 0.1, -0.1)), drill) == "misplaced"
 }
 
 test "a blank that's too small is scrap before it's cut" {
-  expect outcome(h6(44.9), saw) == "fits"
-  expect outcome(h6(45), saw) == "too_little_metal"
+  expect fit_after(h6(44.9), saw) == "fits"
+  expect fit_after(h6(45), saw) == "too_little_metal"
 }
 
 test "a soft part goes back as far as it has to, and through every finer cut" {
@@ -74,13 +74,13 @@ test "going back is left out when it isn't enough, and a cut that's ahead can do
   var dimension = h6(39.4)
   dimension.blank = 40.5
   dimension.cuts[0].max_removal = 0.2
-  expect outcome(dimension, turn) == "recut [50]"
+  expect fit_after(dimension, turn) == "recut [50]"
 
   dimension.revised = size(39.6, 0, -0.016)
-  expect outcome(dimension, turn) == "recut [20]"
+  expect fit_after(dimension, turn) == "recut [20]"
 
   dimension.revised = size(39.2999, 0, -0.016)
-  expect outcome(dimension, turn) == "recut [20, 50]"
+  expect fit_after(dimension, turn) == "recut [20, 50]"
 }
 
 test "a cut takes off its limit in each of the runs that it's allowed" {

@@ -5,20 +5,7 @@ import ./job { Group, Job }
 import ./revision { quote }
 import ./routing { OperationNumber }
 import ./samples { adding, grind, harden, including, inspect, with_journal }
-
-fn summary(job: Job) -> Text {
-  quoted = quote(job)
-  outcome: Text = match quoted.groups[0].verdict {
-    :usable => "usable"
-    :rework(rework) => "rework {rework.extra_runs.map(each => (each.operation, each.runs))}"
-    :scrap(scrap) => {
-      missed = scrap.ruled_out.map(each => "no {each.operation}")
-      "scrap, {(missed + scrap.faults.map(fault => "{fault.reason}")).join(", ")}"
-    }
-  }
-
-  "{outcome}: EUR {quoted.price.total}, {quoted.price.minutes} minutes"
-}
+import ./summaries { summary }
 
 const rough_grind = 35
 const nitride = 55
@@ -31,10 +18,11 @@ fn rough_ground(nominal: Length, after: OperationNumber) -> Job {
 }
 
 test "a hard cut that comes before hardening is repeated only on soft parts" {
-  expect summary(rough_ground(37.5, inspect)) == "scrap, hardened: EUR 1160.00, 640.00 minutes"
+  expect summary(rough_ground(37.5, inspect))
+    == "scrap, journal hardened: EUR 1160.00, 640.00 minutes"
   expect summary(rough_ground(39.5, inspect))
-    == "rework [(50, 1), (60, 1)]: EUR 270.00, 180.00 minutes"
-  expect summary(rough_ground(38, rough_grind)) == "rework [(35, 1)]: EUR 160.00, 125.00 minutes"
+    == "rework, 1 of 50, 1 of 60: EUR 270.00, 180.00 minutes"
+  expect summary(rough_ground(38, rough_grind)) == "rework, 1 of 35: EUR 160.00, 125.00 minutes"
 }
 
 fn nitrided(after: OperationNumber) -> Job {
@@ -42,13 +30,14 @@ fn nitrided(after: OperationNumber) -> Job {
 }
 
 test "a second hardening rules out the grinding before it, once the parts have had it" {
-  expect summary(nitrided(nitride)) == "scrap, hardened: EUR 1120.00, 610.00 minutes"
-  expect summary(nitrided(inspect)) == "scrap, hardened: EUR 1160.00, 640.00 minutes"
-  expect summary(nitrided(grind)) == "rework [(50, 1)]: EUR 230.00, 150.00 minutes"
+  expect summary(nitrided(nitride)) == "scrap, journal hardened: EUR 1120.00, 610.00 minutes"
+  expect summary(nitrided(inspect)) == "scrap, journal hardened: EUR 1160.00, 640.00 minutes"
+  expect summary(nitrided(grind)) == "rework, 1 of 50: EUR 230.00, 150.00 minutes"
 }
 
 test "hardened parts can get an added finishing step only if it's numbered after the hardening" {
   job = with_journal(40, harden)
-  expect summary(adding(35, "Mask", :finish, job)) == "scrap, no 35: EUR 890.00, 460.00 minutes"
+  expect summary(adding(35, "Mask", :finish, job))
+    == "scrap, no 35 Mask: EUR 890.00, 460.00 minutes"
   expect summary(adding(45, "Mask", :finish, job)) == "usable: EUR 160.00, 125.00 minutes"
 }

@@ -5,17 +5,7 @@ import ./job { Invalid, Job }
 import ./revision { quote }
 import ./routing { OperationNumber }
 import ./samples { drill, grind, size, turn }
-
-fn summary(job: Job) -> Text {
-  quoted = quote(job) catch Invalid(e) { return "{e.place}: {e.mistake.name}" }
-  outcome: Text = match quoted.groups[0].verdict {
-    :usable => "usable"
-    :rework(rework) => "rework {rework.extra_runs.map(each => (each.operation, each.runs))}"
-    :scrap(_) => "scrap"
-  }
-
-  "{outcome}: EUR {quoted.price.total}"
-}
+import ./summaries { free, summary }
 
 // The pitch names the bore, and is cut by these operations.
 fn with_pitch(nominal: Length, numbers: [OperationNumber], after: OperationNumber) -> Job {
@@ -33,9 +23,11 @@ test "a position can't be first cut after the hole that it names" {
 }
 
 test "a position that's first cut with its hole, or before it, can move until then" {
-  expect summary(with_pitch(35, [drill, grind], drill)) == "scrap: EUR 590.00"
-  expect summary(with_pitch(35, [drill, grind], turn)) == "usable: EUR 0.00"
-  expect summary(with_pitch(35, [turn], turn)) == "scrap: EUR 480.00"
+  expect summary(with_pitch(35, [drill, grind], drill))
+    == "scrap, pitch misplaced: EUR 590.00, 335.00 minutes"
+  expect summary(with_pitch(35, [drill, grind], turn)) == free
+  expect summary(with_pitch(35, [turn], turn))
+    == "scrap, pitch misplaced: EUR 480.00, 255.00 minutes"
 }
 
 test "a hole's first cut counts even if it's dropped, or the hole is" {
@@ -48,7 +40,7 @@ test "a hole's first cut counts even if it's dropped, or the hole is" {
 test "a late position can't be refused if it names no hole" {
   var job = with_pitch(35, [grind], drill)
   job.dimensions[2].hole = none
-  expect summary(job) == "usable: EUR 0.00"
+  expect summary(job) == free
 }
 
 fn with_oil_hole() -> Job {
@@ -60,7 +52,7 @@ fn with_oil_hole() -> Job {
 test "an added hole's position may be cut later than the hole" {
   var job = with_oil_hole()
   job.dimensions[4].cuts[0].operation = each(drill, grind)
-  expect summary(job) == "rework [(30, 1)]: EUR 110.00"
+  expect summary(job) == "rework, 1 of 30: EUR 110.00, 80.00 minutes"
 }
 
 test "an inner size of 0 can't have a tolerance, on either drawing" {
@@ -84,5 +76,5 @@ test "a position of 0 may have a tolerance" {
   var job = with_oil_hole()
   job.dimensions[4].before = size(0, 0.1, -0.1)
   job.dimensions[4].revised.nominal = 0
-  expect summary(job) == "rework [(30, 1)]: EUR 110.00"
+  expect summary(job) == "rework, 1 of 30: EUR 110.00, 80.00 minutes"
 }

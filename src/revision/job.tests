@@ -1,15 +1,11 @@
 import ./samples { range, size }
+import ./summaries { mistake_of }
 
 // Changes the sample job, and says what's then wrong with it.
 fn mistake_in(change: fn(edit Job)) -> Text {
   var job = samples.shaft()
   change(edit job)
   mistake_of(job)
-}
-
-fn mistake_of(job: Job) -> Text {
-  job.check() catch e { return "{e.place}: {e.mistake.name}" }
-  "none"
 }
 
 expect mistake_in(_ => {}) == "none"

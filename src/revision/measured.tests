@@ -3,9 +3,10 @@
 
 import ./drawing { Cut, Length, Mm }
 import ./job { Group, Invalid, Job }
+import ./report
 import ./revision { quote }
 import ./samples { drill, grind, harden, range, size, turn, with_journal }
-import ./report
+import ./summaries { free, summary }
 
 fn measuring(job: Job, name: Str, min: Mm, max: Mm) -> Job {
   var measured = job
@@ -13,30 +14,9 @@ fn measuring(job: Job, name: Str, min: Mm, max: Mm) -> Job {
   measured
 }
 
-// Says what becomes of each group, where "measure" is scrap with the hint, and then the price.
-fn summary(job: Job) -> Text {
-  quoted = quote(job) catch Invalid(e) { return "{e.place}: {e.mistake.name}" }
-  outcomes = quoted.groups.map(group => {
-    verdict: Text = match group.verdict {
-      :usable => "usable"
-      :rework(rework) => "rework {rework.extra_runs.map(each => (each.operation, each.runs))}"
-      :scrap(scrap) => {
-        reasons = scrap.faults.map(fault => fault.reason)
-        if scrap.is_worth_measuring { "measure {reasons}" } else { "scrap {reasons}" }
-      }
-    }
-
-    if group.keeps.is_empty() { verdict } else { "{verdict}, keep {group.keeps}" }
-  })
-
-  "{outcomes.join("; ")}: EUR {quoted.price.total}, {quoted.price.minutes} minutes"
-}
-
-const free = "usable: EUR 0.00, 0.00 minutes"
-
 test "turned parts are saved if they're measured to have their grinding stock" {
   job = with_journal(40.21, turn)
-  hinted = "measure [too_little_metal]: EUR 480.00, 255.00 minutes"
+  hinted = "measure, journal too_little_metal: EUR 480.00, 255.00 minutes"
   expect summary(job) == hinted
   expect summary(measuring(job, "journal", 40.294, 40.3)) == free
   expect summary(measuring(job, "journal", 40.2939, 40.3)) == hinted
@@ -50,13 +30,13 @@ test "a measured size is for its own group alone" {
     Group { after: turn, good: 12, measured: Map.of_pairs([("journal", range(40.294, 40.3))]) },
     Group { after: turn, good: 8, measured: Map.of_pairs([("journal", range(40.284, 40.2939))]) },
   ]
-  expect summary(job) == "usable; scrap [too_little_metal]: EUR 234.00, 135.00 minutes"
+  expect summary(job) == "usable; scrap, journal too_little_metal: EUR 234.00, 135.00 minutes"
   expect quote(job).parts == revision.Tally { usable: 12, rework: 0, scrap: 8 }
 }
 
 test "more stock than planned can save parts" {
   job = with_journal(40.25, harden)
-  expect summary(job) == "scrap [too_little_metal]: EUR 730.00, 335.00 minutes"
+  expect summary(job) == "scrap, journal too_little_metal: EUR 730.00, 335.00 minutes"
   expect summary(measuring(job, "journal", 40.35, 40.4)) == free
 }
 
@@ -64,20 +44,20 @@ test "less stock than planned can scrap parts" {
   job = with_journal(40.05, drill)
   expect summary(job) == free
   expect summary(measuring(job, "journal", 40.12, 40.13))
-    == "scrap [too_little_metal]: EUR 590.00, 335.00 minutes"
+    == "scrap, journal too_little_metal: EUR 590.00, 335.00 minutes"
 }
 
 test "extra runs go by the fullest part that was measured" {
   job = with_journal(39.9, harden)
   expect summary(measuring(job, "journal", 40.35, 40.4)) == free
   expect summary(measuring(job, "journal", 40.35, 40.4001))
-    == "rework [(50, 1)]: EUR 230.00, 150.00 minutes"
+    == "rework, 1 of 50: EUR 230.00, 150.00 minutes"
 }
 
 test "parts that are measured within the new drawing skip a dropped cut" {
   var job = samples.dropping(grind, with_journal(40.2, harden))
   job.dimensions[0].revised = size(40.2, 0.05, -0.05)
-  expect summary(job) == "usable, keep [50]: EUR 0.00, 0.00 minutes"
+  expect summary(job) == "usable, keep 50: EUR 0.00, 0.00 minutes"
 
   job = measuring(job, "journal", 40.2, 40.25)
   expect summary(job) == "usable: EUR -180.00, -120.00 minutes"
@@ -94,7 +74,7 @@ fn with_ground_pitch() -> Job {
 
 test "a position can be measured between its cuts, even below zero" {
   var job = with_ground_pitch()
-  expect summary(job) == "measure [misplaced]: EUR 590.00, 335.00 minutes"
+  expect summary(job) == "measure, pitch misplaced: EUR 590.00, 335.00 minutes"
   expect summary(measuring(job, "pitch", 24.96, 25.05)) == free
 
   job.dimensions[2].before.nominal = 0
@@ -115,30 +95,30 @@ fn with_ground_bore(nominal: Length) -> Job {
 
 test "a bore can be measured with its stock still in it" {
   job = with_ground_bore(9.8)
-  expect summary(job).starts_with("measure [too_little_metal]")
+  expect summary(job).starts_with("measure, bore too_little_metal:")
   expect summary(measuring(job, "bore", 9.7, 9.8)) == free
   expect summary(measuring(job, "bore", 9.8001, 9.85))
-    == "scrap [too_little_metal]: EUR 590.00, 335.00 minutes"
+    == "scrap, bore too_little_metal: EUR 590.00, 335.00 minutes"
   expect summary(measuring(with_ground_bore(10.1), "bore", 9.7999, 9.9))
-    == "rework [(30, 1)]: EUR 110.00, 80.00 minutes"
+    == "rework, 1 of 30: EUR 110.00, 80.00 minutes"
 }
 
 test "measuring is worth it if the luckiest part could skip a dropped cut that's ahead" {
   var job = samples.dropping(grind, with_journal(40.316, each(turn, harden)))
-  expect summary(job).starts_with("measure [too_little_metal]")
+  expect summary(job).starts_with("measure, journal too_little_metal:")
   expect summary(measuring(job, "journal", 40.3, 40.3)).starts_with("usable:")
 
   job.dimensions[0].revised.nominal = 40.3161
-  expect summary(job).starts_with("scrap [too_little_metal]")
+  expect summary(job).starts_with("scrap, journal too_little_metal:")
 }
 
 test "measuring is worth it if the leanest hardened part could be ground to size" {
-  expect summary(with_journal(39.284, harden)).starts_with("measure [hardened]")
-  expect summary(with_journal(39.2839, harden)).starts_with("scrap [hardened]")
+  expect summary(with_journal(39.284, harden)).starts_with("measure, journal hardened:")
+  expect summary(with_journal(39.2839, harden)).starts_with("scrap, journal hardened:")
 }
 
 test "there's no hint about a size that can't be measured yet" {
-  expect summary(with_journal(44.9161, samples.saw)).starts_with("scrap [too_little_metal]")
+  expect summary(with_journal(44.9161, samples.saw)).starts_with("scrap, journal too_little_metal:")
 }
 
 const lost_journal = "group 1, measured journal: measured_lost"
@@ -181,12 +161,12 @@ test "parts that the old drawing had lost can be used if nothing is charged for 
 test "a size that was too full for the old drawing is refused if it would be recut" {
   expect summary(measuring(with_journal(39, drill), "journal", 40.55, 40.6)) == full_journal
   expect summary(measuring(with_journal(40.7, drill), "journal", 40.55, 40.6))
-    == "scrap [too_little_metal]: EUR 590.00, 335.00 minutes"
+    == "scrap, journal too_little_metal: EUR 590.00, 335.00 minutes"
 
   var job = measuring(with_journal(40.25, drill), "journal", 40.55, 40.6)
   expect summary(job) == free
   job.dimensions[1].revised.nominal = 12
-  expect summary(job) == "rework [(30, 1)]: EUR 110.00, 80.00 minutes"
+  expect summary(job) == "rework, 1 of 30: EUR 110.00, 80.00 minutes"
 }
 
 const too_full = "group 1, measured journal: measured_too_full"
@@ -196,7 +176,7 @@ test "a size that's too full for both drawings isn't charged for as scrap" {
 
   job = with_journal(39.5, harden)
   expect summary(measuring(job, "journal", 40.5, 40.5))
-    == "rework [(50, 1)]: EUR 230.00, 150.00 minutes"
+    == "rework, 1 of 50: EUR 230.00, 150.00 minutes"
   expect summary(measuring(job, "journal", 40.5001, 40.5001)) == too_full
 }
 
@@ -205,7 +185,7 @@ test "a size that's too full for the old drawing alone is quoted" {
   expect summary(measuring(job, "journal", 40.6, 40.6)) == free
   expect summary(measuring(job, "journal", 40.6, 40.6001)) == full_journal
   expect summary(measuring(with_journal(41, harden), "journal", 40.6, 40.6))
-    == "scrap [too_little_metal]: EUR 730.00, 335.00 minutes"
+    == "scrap, journal too_little_metal: EUR 730.00, 335.00 minutes"
 }
 
 fn unground(nominal: Length) -> Job {
@@ -217,7 +197,7 @@ fn unground(nominal: Length) -> Job {
 test "a size that's too full for both drawings doesn't cost the customer a credit" {
   expect summary(measuring(unground(40.3), "journal", 40.6, 40.7)) == too_full
   expect summary(measuring(unground(40.3), "journal", 40.4, 40.5))
-    == "usable, keep [50]: EUR 0.00, 0.00 minutes"
+    == "usable, keep 50: EUR 0.00, 0.00 minutes"
   expect summary(measuring(unground(40.65), "journal", 40.6, 40.7))
     == "usable: EUR -180.00, -120.00 minutes"
 
@@ -229,14 +209,14 @@ test "a bore that's too full for both drawings is refused, whatever scraps the g
   var job = with_ground_bore(10)
   job.dimensions[2].revised.nominal = 26
   expect summary(measuring(job, "bore", 9.6999, 9.9)) == "group 1, measured bore: measured_too_full"
-  expect summary(measuring(job, "bore", 9.7, 9.9)).starts_with("scrap [misplaced]")
+  expect summary(measuring(job, "bore", 9.7, 9.9)).starts_with("scrap, pitch misplaced:")
 }
 
 test "an added cut counts toward the new drawing, and not the old one" {
   var job = samples.adding(samples.hone, "Hone", :hard, with_journal(40, harden))
   job.dimensions[0].cuts.push(Cut { operation: samples.hone, max_removal: 0.1 })
   job.dimensions[2].revised.nominal = 26
-  expect summary(measuring(job, "journal", 40.6, 40.6)).starts_with("scrap [misplaced]")
+  expect summary(measuring(job, "journal", 40.6, 40.6)).starts_with("scrap, pitch misplaced:")
   expect summary(measuring(job, "journal", 40.6, 40.6001)) == too_full
 
   job.dimensions[0].revised.nominal = 39.9
@@ -246,5 +226,6 @@ test "an added cut counts toward the new drawing, and not the old one" {
 test "the old drawing is judged by the old route" {
   var job = samples.adding(samples.hone, "Hone", :hard, with_journal(40, harden))
   job.dimensions[0].cuts.push(Cut { operation: samples.hone, min_stock: 0.1, max_removal: 0.1 })
-  expect summary(measuring(job, "journal", 40.084, 40.1)).starts_with("scrap [too_little_metal]")
+  expect summary(measuring(job, "journal", 40.084, 40.1))
+    .starts_with("scrap, journal too_little_metal:")
 }

@@ -1,5 +1,6 @@
 import ./drawing { Cut, Dimension, Length }
 import ./samples { size }
+import ./summaries { free, outcome, outcomes, summary }
 
 // The bore opens from 10 to 12 mm, which is too late for the hardened parts.
 fn wider_bore() -> Job {
@@ -94,7 +95,7 @@ test "an added hole can be drilled and then ground" {
     Cut { operation: samples.grind, min_stock: 0.1, max_removal: 0.3 },
   ]))
   expect quoted.parts == Tally { usable: 30, rework: 20, scrap: 18 }
-  expect quoted.groups[1].verdict is :rework(sorting.Rework { operations: [30], .. })
+  expect outcome(quoted.groups[1].verdict) == "rework, 1 of 30"
   expect quoted.price.total == 777.50 and quoted.needs_other_blank.is_empty()
 }
 
@@ -102,8 +103,8 @@ test "an added hole's last cut doesn't stand in for its first, even with no limi
   var job = added_bore([Cut { operation: samples.turn }, Cut { operation: samples.drill }])
   job.groups[0].after = samples.turn
   quoted = quote(job)
-  expect quoted.groups[0].verdict is :rework(sorting.Rework { operations: [20], .. })
-  expect quoted.groups[1].verdict is :rework(sorting.Rework { operations: [20, 30], .. })
+  expect outcome(quoted.groups[0].verdict) == "rework, 1 of 20"
+  expect outcome(quoted.groups[1].verdict) == "rework, 1 of 20, 1 of 30"
 }
 
 test "the customer isn't charged for an added hole that its own cuts can't make" {
@@ -115,7 +116,7 @@ test "turning isn't charged when another dimension's second grinding does its wo
   var job = samples.shaft()
   job.groups = [Group { after: samples.turn, good: 30 }]
   job.dimensions[0].revised = size(39.7, 0, -0.016)
-  expect quote(job).groups[0].verdict is :rework(sorting.Rework { operations: [20], .. })
+  expect outcomes(job) == "rework, 1 of 20"
 
   job.dimensions.push(Dimension {
     name: "length",
@@ -126,21 +127,8 @@ test "turning isn't charged when another dimension's second grinding does its wo
     cuts: [Cut { operation: samples.grind, max_removal: 0.5 }],
   })
 
-  expect quote(job).groups[0].verdict is :rework(sorting.Rework { operations: [50], .. })
+  expect outcomes(job) == "rework, 1 of 50"
   expect quote(job).price.total == 50 + 30 * 9
-}
-
-// Sums up the quote for a job with one group.
-fn summary(job: Job) -> Text {
-  quoted = quote(job)
-  outcome = match quoted.groups[0].verdict {
-    :usable => "usable"
-    :rework(rework) =>
-      "rework {rework.extra_runs.map(each => "{each.runs} of {each.operation}").join(" and ")}"
-    :scrap(scrap) => "scrap {scrap.faults.map(fault => fault.reason)}"
-  }
-
-  "{outcome}, EUR {quoted.price.total}, {quoted.price.minutes} minutes"
 }
 
 fn with_oil_hole(after: OperationNumber) -> Job {
@@ -150,21 +138,21 @@ fn with_oil_hole(after: OperationNumber) -> Job {
 }
 
 test "an added hole's position is cut with the hole" {
-  expect summary(with_oil_hole(samples.drill)) == "rework 1 of 30, EUR 110.00, 80.00 minutes"
-  expect summary(with_oil_hole(samples.turn)) == "usable, EUR 0.00, 0.00 minutes"
+  expect summary(with_oil_hole(samples.drill)) == "rework, 1 of 30: EUR 110.00, 80.00 minutes"
+  expect summary(with_oil_hole(samples.turn)) == free
   expect summary(with_oil_hole(samples.harden))
-    == "scrap [hardened, hardened], EUR 1790.00, 335.00 minutes"
+    == "scrap, oil hole hardened, oil offset hardened: EUR 1790.00, 335.00 minutes"
 }
 
 test "the position of a hole that's really there can't be moved" {
   var job = samples.batch()
   job.dimensions[2].hole = "bore"
   job.dimensions[2].revised = size(26, 0.1, -0.1)
-  expect summary(job) == "scrap [misplaced], EUR 1650.00, 335.00 minutes"
+  expect summary(job) == "scrap, pitch misplaced: EUR 1650.00, 335.00 minutes"
 
   // An old position of 0 is then on the centre line.
   job.dimensions[2].before = size(0, 0, 0)
-  expect summary(job) == "scrap [misplaced], EUR 1650.00, 335.00 minutes"
+  expect summary(job) == "scrap, pitch misplaced: EUR 1650.00, 335.00 minutes"
 }
 
 fn with_journal(nominal: Length, after: OperationNumber = samples.drill) -> Job {
@@ -180,22 +168,22 @@ fn collar(nominal: Length, cuts: [Cut], blank: Length = 45) -> Dimension {
 }
 
 test "soft parts are turned as often as it takes, and hardened ones are scrap" {
-  expect summary(with_journal(34)) == "rework 2 of 20, EUR 540.00, 365.00 minutes"
+  expect summary(with_journal(34)) == "rework, 2 of 20: EUR 540.00, 365.00 minutes"
   expect summary(with_journal(34, samples.harden))
-    == "scrap [hardened], EUR 1790.00, 335.00 minutes"
+    == "scrap, journal hardened: EUR 1790.00, 335.00 minutes"
 }
 
 test "there's a second extra run only where one of each cut isn't enough" {
-  expect summary(with_journal(34.3)) == "rework 1 of 20 and 1 of 50, EUR 530.00, 355.00 minutes"
-  expect summary(with_journal(each(34.2999, 29.8))) == "rework 2 of 20, EUR 540.00, 365.00 minutes"
-  expect summary(with_journal(29.7999)) == "rework 3 of 20, EUR 780.00, 525.00 minutes"
+  expect summary(with_journal(34.3)) == "rework, 1 of 20, 1 of 50: EUR 530.00, 355.00 minutes"
+  expect summary(with_journal(each(34.2999, 29.8))) == "rework, 2 of 20: EUR 540.00, 365.00 minutes"
+  expect summary(with_journal(29.7999)) == "rework, 3 of 20: EUR 780.00, 525.00 minutes"
 }
 
 test "an operation runs as often as its neediest dimension requires" {
   var job = with_journal(34)
   job.dimensions.push(collar(30, [Cut { operation: samples.turn, max_removal: 5 }]))
   job.groups[0].rejects = 3
-  expect summary(job) == "rework 3 of 20, EUR 780.00, 525.00 minutes"
+  expect summary(job) == "rework, 3 of 20: EUR 780.00, 525.00 minutes"
   expect quote(job).parts == Tally { usable: 0, rework: 20, scrap: 3 }
   expect quote(job).replacements == Replacements { charged: 0, free: 3 }
 }
@@ -216,68 +204,68 @@ fn with_fine_turn(nominal: Length) -> Job {
 }
 
 test "a finer cut that the parts have had follows the extra runs once" {
-  expect summary(with_fine_turn(30)) == "rework 2 of 20 and 1 of 25, EUR 640.00, 445.00 minutes"
+  expect summary(with_fine_turn(30)) == "rework, 2 of 20, 1 of 25: EUR 640.00, 445.00 minutes"
 }
 
 test "the largest soft cut is repeated, the earliest on a tie, whether it's behind or ahead" {
   var job = with_fine_turn(24)
   job.dimensions[0].cuts[1].max_removal = 5
-  expect summary(job).starts_with("rework 3 of 20 and 1 of 25,")
+  expect summary(job).starts_with("rework, 3 of 20, 1 of 25:")
 
   job.dimensions[0].cuts[1].max_removal = 5.5
-  expect summary(job).starts_with("rework 3 of 25,")
+  expect summary(job).starts_with("rework, 3 of 25:")
 
   job.groups[0].after = samples.turn
-  expect summary(job).starts_with("rework 1 of 20 and 1 of 25 and 1 of 50,")
+  expect summary(job).starts_with("rework, 1 of 20, 1 of 25, 1 of 50:")
 
   job.dimensions[0].revised.nominal = 23.7999
-  expect summary(job).starts_with("rework 3 of 25,")
-  expect summary(with_journal(24.5, samples.saw)).starts_with("rework 3 of 20,")
+  expect summary(job).starts_with("rework, 3 of 25:")
+  expect summary(with_journal(24.5, samples.saw)).starts_with("rework, 3 of 20:")
 }
 
 test "a hard cut never gets a second extra run, even on soft parts" {
   var job = samples.batch()
   job.dimensions.push(collar(36, [Cut { operation: samples.grind, max_removal: 3 }], blank: 42))
-  expect summary(job).starts_with("rework 1 of 50,")
+  expect summary(job).starts_with("rework, 1 of 50:")
 
   // A soft cut that can remove nothing is no help.
   job.dimensions[3].revised.nominal = 35.9999
-  expect summary(job).starts_with("scrap [too_much_metal],")
+  expect summary(job).starts_with("scrap, collar too_much_metal:")
   job.dimensions[3].cuts.insert(0, Cut { operation: samples.turn, max_removal: 0 })
-  expect summary(job).starts_with("scrap [too_much_metal],")
+  expect summary(job).starts_with("measure, collar too_much_metal:")
 }
 
 test "a run isn't charged when another dimension's runs do its work" {
   // The journal alone would take three runs of turning.
   var job = with_journal(29.7999)
   job.dimensions.push(collar(41.4, [Cut { operation: samples.grind, max_removal: 0.5 }], blank: 42))
-  expect summary(job) == "rework 2 of 20 and 1 of 50, EUR 770.00, 515.00 minutes"
+  expect summary(job) == "rework, 2 of 20, 1 of 50: EUR 770.00, 515.00 minutes"
 
   // Here it would be ground twice.
   job = with_journal(34.3)
   job.dimensions.push(collar(32, [Cut { operation: samples.turn, max_removal: 5 }]))
-  expect summary(job) == "rework 2 of 20, EUR 540.00, 365.00 minutes"
+  expect summary(job) == "rework, 2 of 20: EUR 540.00, 365.00 minutes"
 
   // Here it would take two runs of turning, and one of fine turning.
   job = with_fine_turn(33.8)
   job.dimensions.push(collar(33, [Cut { operation: 25, max_removal: 5 }]))
-  expect summary(job).starts_with("rework 1 of 20 and 2 of 25,")
+  expect summary(job).starts_with("rework, 1 of 20, 2 of 25:")
 }
 
 test "a finishing step is repeated once, and only if the runs undo it" {
   var job = with_journal(29.7999)
   job.operations[2].kind = :finish
   job.dimensions.truncate(1)
-  expect summary(job) == "rework 3 of 20 and 1 of 30, EUR 890.00, 605.00 minutes"
+  expect summary(job) == "rework, 3 of 20, 1 of 30: EUR 890.00, 605.00 minutes"
 
   job.groups[0].after = samples.turn
-  expect summary(job).starts_with("rework 3 of 20,")
+  expect summary(job).starts_with("rework, 3 of 20:")
 }
 
 test "soft parts that another dimension scraps aren't said to have too much metal" {
   var job = with_journal(34)
   job.dimensions[2].revised.nominal = 26
-  expect summary(job) == "scrap [misplaced], EUR 1650.00, 335.00 minutes"
+  expect summary(job) == "scrap, pitch misplaced: EUR 1650.00, 335.00 minutes"
 }
 
 test "billions of runs are counted exactly, or refused if they cost too much to add up" {
@@ -290,7 +278,7 @@ test "billions of runs are counted exactly, or refused if they cost too much to 
   }
 
   job.dimensions.push(long)
-  expect summary(job).starts_with("rework 9999990000 of 20, EUR 2399997600060.00,")
+  expect summary(job).starts_with("rework, 9999990000 of 20: EUR 2399997600060.00,")
 
   job.groups[0].good = 1_000_000_000
   expect quote(job) fails TooLarge {}

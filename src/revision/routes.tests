@@ -4,43 +4,9 @@
 import ./drawing { Cut, Dimension }
 import ./job { Group, Job }
 import ./revision { SortedGroup, quote }
-import ./samples { adding, dropping, range, size, with_honing, with_keyway, without_grinding }
 import ./routing
-
-// Says what becomes of each group, as in "usable; rework, 1 of 30".
-fn outcomes(job: Job) -> Text { quote(job).groups.map(outcome).join("; ") }
-
-fn outcome(group: SortedGroup) -> Text {
-  var words = List<Text>()
-  match group.verdict {
-    :usable => words.push("usable")
-    :rework(rework) => {
-      words.push("rework")
-      words += rework.goes_back_for.map(number => "back for {number}")
-      words += rework.extra_runs.map(each => "{each.runs} of {each.operation}")
-    }
-    :scrap(scrap) => {
-      words.push(if scrap.is_worth_measuring { "measure" } else { "scrap" })
-      words += scrap.ruled_out.map(each => "no {each.operation} {each.name}")
-      words += scrap.faults.map(fault => "{fault.reason}")
-    }
-  }
-
-  words += group.keeps.map(number => "keep {number}")
-  words.join(", ")
-}
-
-fn total(job: Job) -> Text {
-  price = quote(job).price
-  "EUR {price.total}, {price.minutes} minutes"
-}
-
-// A line's rework runs, replacements, planned runs and saved runs, and then its cost.
-fn line_at(number: routing.OperationNumber, job: Job) -> Text {
-  price = quote(job).price
-  line = price.lines.first_where(each => each.operation == number) else return "none"
-  "{line.rework_runs} + {line.replacements} + {line.planned_runs} - {line.saved_runs}: {line.cost}"
-}
+import ./samples { adding, dropping, range, size, with_honing, with_keyway, without_grinding }
+import ./summaries { line_at, outcomes, total }
 
 fn only_after(after: routing.OperationNumber, job: Job) -> Job {
   Job { ..job, groups: [Group { after, good: 20 }] }
@@ -51,7 +17,7 @@ fn honed_late(nominal: drawing.Length) -> Job { only_after(samples.inspect, with
 
 test "an added cut needs its stock, even on parts that have passed its place" {
   job = with_honing(10.0999)
-  lean = "measure, too_little_metal"
+  lean = "measure, bore too_little_metal"
   expect outcomes(job) == "usable; {lean}; {lean}; {lean}"
   expect total(job) == "EUR 2620.00, 1510.00 minutes"
 }
@@ -65,10 +31,10 @@ test "an added cut gets extra runs as any cut that's ahead does" {
 }
 
 test "sizes can be measured before an added cut, which is worth it if some part could be honed" {
-  expect outcomes(honed_late(10)) == "measure, too_little_metal"
-  expect outcomes(honed_late(9.9999)) == "scrap, too_little_metal"
-  expect outcomes(honed_late(10.5)) == "measure, hardened"
-  expect outcomes(honed_late(10.5001)) == "scrap, hardened"
+  expect outcomes(honed_late(10)) == "measure, bore too_little_metal"
+  expect outcomes(honed_late(9.9999)) == "scrap, bore too_little_metal"
+  expect outcomes(honed_late(10.5)) == "measure, bore hardened"
+  expect outcomes(honed_late(10.5001)) == "scrap, bore hardened"
 
   var job = only_after(samples.drill, with_honing(10.0999))
   job.groups[0].measured["bore"] = range(10, 10.0999)
@@ -119,19 +85,19 @@ fn honed_at(number: routing.OperationNumber, after: routing.OperationNumber) -> 
 }
 
 test "hardened parts go back for a hard operation only if its place is after hardening" {
-  expect outcomes(honed_at(35, samples.harden)) == "scrap, no 35 Hone, hardened"
+  expect outcomes(honed_at(35, samples.harden)) == "scrap, no 35 Hone, bore hardened"
 
   var job = honed_at(45, samples.grind)
   expect outcomes(job) == "rework, back for 45, 1 of 45"
 
   job.dimensions[1].revised.nominal = 10.4001
-  expect outcomes(job) == "measure, hardened"
+  expect outcomes(job) == "measure, bore hardened"
 }
 
 test "measuring can't save parts that have missed an added soft operation" {
   var job = only_after(samples.harden, with_keyway())
   job.dimensions[1].revised.nominal = 10.05
-  expect outcomes(job) == "scrap, no 25 Mill, hardened"
+  expect outcomes(job) == "scrap, no 25 Mill, bore hardened"
 }
 
 test "a dropped cut is kept where it turns scrap or a recut into a fit" {
@@ -156,7 +122,7 @@ test "a dropped cut that's behind is kept where it turns scrap into a recut" {
 
 test "replacements aren't charged for a dropped hole's drilling" {
   job = samples.without_bore()
-  drilled = "scrap, too_little_metal"
+  drilled = "scrap, bore too_little_metal"
   expect outcomes(job) == "usable; {drilled}; {drilled}; {drilled}"
   expect line_at(samples.drill, job) == "0 + 0 + 0 - 30: -120.00"
   expect total(job) == "EUR 1650.00, 745.00 minutes"
@@ -183,7 +149,7 @@ test "a dropped cut isn't kept where the dimension needs a recut either way" {
 test "a scrapped group keeps nothing, so its parts are credited" {
   var job = only_after(samples.harden, without_grinding(size(40, 0.1, -0.1)))
   job.dimensions[2].revised.nominal = 26
-  expect outcomes(job) == "scrap, misplaced"
+  expect outcomes(job) == "scrap, pitch misplaced"
   expect line_at(samples.grind, job) == "0 + 0 + 0 - 30: -270.00"
 }
 
@@ -202,14 +168,14 @@ test "a dimension keeps all of its dropped cuts, and the quote lists those that 
 
 test "measuring is worth it if a dropped cut could save the luckiest part" {
   expect outcomes(only_after(samples.grind, without_grinding(size(39.484, 0, -0.1))))
-    == "measure, hardened"
+    == "measure, journal hardened"
   expect outcomes(only_after(samples.grind, without_grinding(size(39.4839, 0, -0.1))))
-    == "scrap, hardened"
+    == "scrap, journal hardened"
 }
 
 test "a size with a dropped cut ahead can be measured" {
   var job = only_after(samples.harden, without_grinding(size(40.3, 0, -0.01)))
-  expect outcomes(job) == "measure, too_little_metal"
+  expect outcomes(job) == "measure, journal too_little_metal"
 
   job.groups[0].measured["journal"] = range(40.3, 40.3)
   expect outcomes(job) == "usable"
@@ -228,12 +194,12 @@ test "soft parts that lack the stock for a dropped soft cut aren't said to have 
   var job = only_after(samples.saw, dropping(samples.turn))
   job.dimensions[0].cuts[0].min_stock = 3
   job.dimensions[0].revised.nominal = 43
-  expect outcomes(job) == "scrap, too_little_metal"
+  expect outcomes(job) == "scrap, journal too_little_metal"
 }
 
 test "a position that a dropped operation has cut can't be moved by an added one" {
   var job = adding(35, "Bore", :soft, dropping(samples.drill))
   for at in 1..=2 { job.dimensions[at].cuts.push(Cut { operation: 35 }) }
   job.dimensions[2].revised.nominal = 26
-  expect outcomes(job).starts_with("usable; scrap, misplaced;")
+  expect outcomes(job).starts_with("usable; scrap, pitch misplaced;")
 }
