@@ -2,9 +2,8 @@
 
 import ./drawing { Cut, Length }
 import ./job { Group, Job }
-import ./revision { quote }
 import ./routing { OperationNumber }
-import ./samples { adding, grind, harden, including, inspect, with_journal }
+import ./samples { adding, batch, grind, harden, including, inspect, with_journal }
 import ./summaries { summary }
 
 const rough_grind = 35
@@ -36,7 +35,7 @@ test "a second hardening rules out the grinding before it, once the parts have h
 }
 
 test "hardened parts can get an added finishing step only if it's numbered after the hardening" {
-  job = with_journal(40, harden)
+  job = batch(harden)
   expect summary(adding(35, "Mask", :finish, job))
     == "scrap, no 35 Mask: EUR 890.00, 460.00 minutes"
   expect summary(adding(45, "Mask", :finish, job)) == "usable: EUR 160.00, 125.00 minutes"

@@ -2,14 +2,13 @@
 
 import ./drawing { Cut, Length }
 import ./job { Invalid, Job }
-import ./revision { quote }
 import ./routing { OperationNumber }
-import ./samples { drill, grind, size, turn }
+import ./samples { batch, drill, grind, size, turn, with_oil_hole }
 import ./summaries { free, summary }
 
 // The pitch names the bore, and is cut by these operations.
 fn with_pitch(nominal: Length, numbers: [OperationNumber], after: OperationNumber) -> Job {
-  var job = samples.with_journal(40, after)
+  var job = batch(after)
   job.dimensions[2].hole = "bore"
   job.dimensions[2].revised.nominal = nominal
   job.dimensions[2].cuts = numbers.map(operation => Cut { operation })
@@ -43,37 +42,31 @@ test "a late position can't be refused if it names no hole" {
   expect summary(job) == free
 }
 
-fn with_oil_hole() -> Job {
-  var job = samples.with_journal(40, drill)
-  job.dimensions += [samples.oil_hole(), samples.oil_offset()]
-  job
-}
-
 test "an added hole's position may be cut later than the hole" {
-  var job = with_oil_hole()
+  var job = with_oil_hole(batch(drill))
   job.dimensions[4].cuts[0].operation = each(drill, grind)
   expect summary(job) == "rework, 1 of 30: EUR 110.00, 80.00 minutes"
 }
 
 test "an inner size of 0 can't have a tolerance, on either drawing" {
   vague = size(0, 0.1, each(0, 0.1))
-  var job = with_oil_hole()
+  var job = with_oil_hole(batch(drill))
   job.dimensions[3].before = vague
   expect summary(job) == "dimension oil hole: toleranced_zero"
 
-  job = samples.with_journal(40, drill)
+  job = batch(drill)
   job.dimensions[1].revised = vague
   expect summary(job) == "dimension bore: toleranced_zero"
 }
 
 test "an inner size of 0 can't have a negative deviation either" {
-  var job = with_oil_hole()
+  var job = with_oil_hole(batch(drill))
   job.dimensions[3].before = size(0, each(0, 0.1), -0.1)
   expect summary(job) == "dimension oil hole: negative_size"
 }
 
 test "a position of 0 may have a tolerance" {
-  var job = with_oil_hole()
+  var job = with_oil_hole(batch(drill))
   job.dimensions[4].before = size(0, 0.1, -0.1)
   job.dimensions[4].revised.nominal = 0
   expect summary(job) == "rework, 1 of 30: EUR 110.00, 80.00 minutes"

@@ -197,7 +197,7 @@ test "added cuts come last, except on an added hole or its position" {
 }
 
 fn mistake_in_honed(change: fn(edit List<Cut>)) -> Text {
-  var job = samples.with_honing(10.1)
+  var job = samples.with_honed_bore(10.1)
   change(edit job.dimensions[1].cuts)
   mistake_of(job)
 }

@@ -5,14 +5,8 @@ import ./drawing { Cut, Length, Mm }
 import ./job { Group, Invalid, Job }
 import ./report
 import ./revision { quote }
-import ./samples { drill, grind, harden, range, size, turn, with_journal }
+import ./samples { batch, drill, grind, harden, measuring, range, size, turn, with_journal }
 import ./summaries { free, summary }
-
-fn measuring(job: Job, name: Str, min: Mm, max: Mm) -> Job {
-  var measured = job
-  measured.groups[0].measured[name] = range(min, max)
-  measured
-}
 
 test "turned parts are saved if they're measured to have their grinding stock" {
   job = with_journal(40.21, turn)
@@ -54,9 +48,15 @@ test "extra runs go by the fullest part that was measured" {
     == "rework, 1 of 50: EUR 230.00, 150.00 minutes"
 }
 
+// Grinding is dropped, and the parts have been hardened.
+fn unground(nominal: Length) -> Job {
+  var job = samples.dropping(grind, with_journal(nominal, harden))
+  job.dimensions[0].revised = size(nominal, 0.05, -0.05)
+  job
+}
+
 test "parts that are measured within the new drawing skip a dropped cut" {
-  var job = samples.dropping(grind, with_journal(40.2, harden))
-  job.dimensions[0].revised = size(40.2, 0.05, -0.05)
+  var job = unground(40.2)
   expect summary(job) == "usable, keep 50: EUR 0.00, 0.00 minutes"
 
   job = measuring(job, "journal", 40.2, 40.25)
@@ -66,7 +66,7 @@ test "parts that are measured within the new drawing skip a dropped cut" {
 
 // The pitch is drilled and then ground, and the new drawing halves its tolerance.
 fn with_ground_pitch() -> Job {
-  var job = with_journal(40, drill)
+  var job = batch(drill)
   job.dimensions[2].cuts.push(Cut { operation: grind })
   job.dimensions[2].revised = size(25, 0.05, -0.05)
   job
@@ -84,12 +84,9 @@ test "a position can be measured between its cuts, even below zero" {
 
 // The bore is drilled to between 9.8 and 9.9, and then ground.
 fn with_ground_bore(nominal: Length) -> Job {
-  var job = with_journal(40, drill)
+  var job = batch(drill)
   job.dimensions[1].revised.nominal = nominal
-  job.dimensions[1].cuts = [
-    Cut { operation: drill, leaves: 0.2 },
-    Cut { operation: grind, min_stock: 0.1, max_removal: 0.3 },
-  ]
+  job.dimensions[1].cuts = samples.drilled_and_ground
   job
 }
 
@@ -125,7 +122,7 @@ const lost_journal = "group 1, measured journal: measured_lost"
 const full_journal = "group 1, measured journal: measured_rework"
 
 test "an unchanged drawing is free up to the limits of the cuts ahead, and refused beyond them" {
-  job = with_journal(40, each(turn, harden))
+  job = batch(each(turn, harden))
   expect summary(measuring(job, "journal", 40.084, 40.5)) == free
   expect summary(measuring(job, "journal", 40.0839, 40.3)) == lost_journal
   expect summary(measuring(job, "journal", 40.3, 40.5001)) == full_journal
@@ -188,12 +185,6 @@ test "a size that's too full for the old drawing alone is quoted" {
     == "scrap, journal too_little_metal: EUR 730.00, 335.00 minutes"
 }
 
-fn unground(nominal: Length) -> Job {
-  var job = samples.dropping(grind, with_journal(nominal, harden))
-  job.dimensions[0].revised = size(nominal, 0.05, -0.05)
-  job
-}
-
 test "a size that's too full for both drawings doesn't cost the customer a credit" {
   expect summary(measuring(unground(40.3), "journal", 40.6, 40.7)) == too_full
   expect summary(measuring(unground(40.3), "journal", 40.4, 40.5))
@@ -213,8 +204,7 @@ test "a bore that's too full for both drawings is refused, whatever scraps the g
 }
 
 test "an added cut counts toward the new drawing, and not the old one" {
-  var job = samples.adding(samples.hone, "Hone", :hard, with_journal(40, harden))
-  job.dimensions[0].cuts.push(Cut { operation: samples.hone, max_removal: 0.1 })
+  var job = samples.with_honed_journal(batch(harden), min_stock: 0, max_removal: 0.1)
   job.dimensions[2].revised.nominal = 26
   expect summary(measuring(job, "journal", 40.6, 40.6)).starts_with("scrap, pitch misplaced:")
   expect summary(measuring(job, "journal", 40.6, 40.6001)) == too_full
@@ -224,8 +214,7 @@ test "an added cut counts toward the new drawing, and not the old one" {
 }
 
 test "the old drawing is judged by the old route" {
-  var job = samples.adding(samples.hone, "Hone", :hard, with_journal(40, harden))
-  job.dimensions[0].cuts.push(Cut { operation: samples.hone, min_stock: 0.1, max_removal: 0.1 })
+  job = samples.with_honed_journal(batch(harden), min_stock: 0.1, max_removal: 0.1)
   expect summary(measuring(job, "journal", 40.084, 40.1))
     .starts_with("scrap, journal too_little_metal:")
 }

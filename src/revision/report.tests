@@ -55,8 +55,7 @@ test "second extra runs are counted for the group, and in the price" {
 }
 
 test "a report with second runs has all that its price is worked out from" {
-  var job = samples.batch()
-  job.dimensions[0].revised.nominal = 34
+  var job = samples.forging(34)
   job.groups.push(Group { after: samples.saw, good: 5 })
   job.groups.push(Group { after: samples.harden, good: 1 })
   expect text(revision.quote(job)) == """
@@ -100,7 +99,7 @@ test "a group's explanation names the added operations that it goes back for, or
       25 Mill is added, and can't be run after hardening
 
     """
-  expect explanations(samples.with_honing(10.1))
+  expect explanations(samples.with_honed_bore(10.1))
     == "Rework 20 after 60, going back for 55, with an extra run of 60.\n"
   expect explanations(samples.adding(25, "a\nb", :soft)).contains("25 a\u{fffd}b is added")
 }
@@ -147,8 +146,7 @@ test "unstarted parts don't change the report on an unchanged route" {
 }
 
 test "blanks are listed even if no operation is charged" {
-  var job = samples.dropping(samples.saw, samples.batch(samples.saw))
-  job.dimensions[0].revised.nominal = 50
+  job = samples.dropping(samples.saw, samples.forging(50, samples.saw))
   expect price_table(revision.quote(job).price) == """
     Added work  Reworked  Replacements  Minutes      EUR
     Blanks                          20           1200.00
@@ -156,11 +154,9 @@ test "blanks are listed even if no operation is charged" {
     """
 }
 
-// An added honing needs 0.15 on the journal.
 fn honed(nominal: drawing.Length, after: OperationNumber) -> Job {
-  var job = samples.adding(samples.hone, "Hone", :hard, samples.with_journal(nominal, after))
-  job.dimensions[0].cuts.push(Cut { operation: samples.hone, min_stock: 0.15, max_removal: 0.5 })
-  job
+  job = samples.with_journal(nominal, after)
+  samples.with_honed_journal(job, min_stock: 0.15, max_removal: 0.5)
 }
 
 test "too little metal is explained by the stock that the cuts ahead need" {
@@ -186,12 +182,9 @@ test "no stock is mentioned where the cuts ahead need none, or it isn't the reas
     .contains(": it can't be cut that far after hardening\n")
 
   // A dropped hole is no longer cut.
-  var job = samples.with_journal(40, samples.drill)
+  var job = samples.batch(samples.drill)
   job.dimensions[1].revised = size(0, 0, 0)
-  job.dimensions[1].cuts = [
-    Cut { operation: samples.drill, leaves: 0.2 },
-    Cut { operation: samples.grind, min_stock: 0.1, max_removal: 0.3 },
-  ]
+  job.dimensions[1].cuts = samples.drilled_and_ground
   expect explanations(job).contains(": too little metal is left\n")
 }
 

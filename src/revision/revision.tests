@@ -1,5 +1,5 @@
 import ./drawing { Cut, Dimension, Length }
-import ./samples { size }
+import ./samples { forging, size, with_oil_hole }
 import ./summaries { free, outcome, outcomes, summary }
 
 // The bore opens from 10 to 12 mm, which is too late for the hardened parts.
@@ -68,10 +68,7 @@ test "unstarted parts aren't sorted, and cost nothing on an unchanged route" {
 test "dropping a ground bore costs nothing for parts that haven't been drilled" {
   var job = samples.shaft()
   job.dimensions[1].revised = size(0, 0, 0)
-  job.dimensions[1].cuts = [
-    Cut { operation: samples.drill, leaves: 0.2 },
-    Cut { operation: samples.grind, min_stock: 0.1, max_removal: 0.3 },
-  ]
+  job.dimensions[1].cuts = samples.drilled_and_ground
   expect quote(job).parts == Tally { usable: 30, rework: 0, scrap: 38 }
   expect quote(job).needs_other_blank.is_empty()
 
@@ -90,10 +87,7 @@ fn added_bore(cuts: [Cut]) -> Job {
 }
 
 test "an added hole can be drilled and then ground" {
-  quoted = quote(added_bore([
-    Cut { operation: samples.drill, leaves: 0.2 },
-    Cut { operation: samples.grind, min_stock: 0.1, max_removal: 0.3 },
-  ]))
+  quoted = quote(added_bore(samples.drilled_and_ground))
   expect quoted.parts == Tally { usable: 30, rework: 20, scrap: 18 }
   expect outcome(quoted.groups[1].verdict) == "rework, 1 of 30"
   expect quoted.price.total == 777.50 and quoted.needs_other_blank.is_empty()
@@ -131,21 +125,16 @@ test "turning isn't charged when another dimension's second grinding does its wo
   expect quote(job).price.total == 50 + 30 * 9
 }
 
-fn with_oil_hole(after: OperationNumber) -> Job {
-  var job = samples.batch(after)
-  job.dimensions += [samples.oil_hole(), samples.oil_offset()]
-  job
-}
-
 test "an added hole's position is cut with the hole" {
-  expect summary(with_oil_hole(samples.drill)) == "rework, 1 of 30: EUR 110.00, 80.00 minutes"
-  expect summary(with_oil_hole(samples.turn)) == free
-  expect summary(with_oil_hole(samples.harden))
+  expect summary(with_oil_hole(forging(after: samples.drill)))
+    == "rework, 1 of 30: EUR 110.00, 80.00 minutes"
+  expect summary(with_oil_hole(forging(after: samples.turn))) == free
+  expect summary(with_oil_hole(forging(after: samples.harden)))
     == "scrap, oil hole hardened, oil offset hardened: EUR 1790.00, 335.00 minutes"
 }
 
 test "the position of a hole that's really there can't be moved" {
-  var job = samples.batch()
+  var job = forging()
   job.dimensions[2].hole = "bore"
   job.dimensions[2].revised = size(26, 0.1, -0.1)
   expect summary(job) == "scrap, pitch misplaced: EUR 1650.00, 335.00 minutes"
@@ -155,12 +144,6 @@ test "the position of a hole that's really there can't be moved" {
   expect summary(job) == "scrap, pitch misplaced: EUR 1650.00, 335.00 minutes"
 }
 
-fn with_journal(nominal: Length, after: OperationNumber = samples.drill) -> Job {
-  var job = samples.batch(after)
-  job.dimensions[0].revised.nominal = nominal
-  job
-}
-
 // A diameter that was 42, and is finished by its cuts with no stock for grinding.
 fn collar(nominal: Length, cuts: [Cut], blank: Length = 45) -> Dimension {
   before = size(42, 0, -0.1)
@@ -168,19 +151,19 @@ fn collar(nominal: Length, cuts: [Cut], blank: Length = 45) -> Dimension {
 }
 
 test "soft parts are turned as often as it takes, and hardened ones are scrap" {
-  expect summary(with_journal(34)) == "rework, 2 of 20: EUR 540.00, 365.00 minutes"
-  expect summary(with_journal(34, samples.harden))
+  expect summary(forging(34)) == "rework, 2 of 20: EUR 540.00, 365.00 minutes"
+  expect summary(forging(34, samples.harden))
     == "scrap, journal hardened: EUR 1790.00, 335.00 minutes"
 }
 
 test "there's a second extra run only where one of each cut isn't enough" {
-  expect summary(with_journal(34.3)) == "rework, 1 of 20, 1 of 50: EUR 530.00, 355.00 minutes"
-  expect summary(with_journal(each(34.2999, 29.8))) == "rework, 2 of 20: EUR 540.00, 365.00 minutes"
-  expect summary(with_journal(29.7999)) == "rework, 3 of 20: EUR 780.00, 525.00 minutes"
+  expect summary(forging(34.3)) == "rework, 1 of 20, 1 of 50: EUR 530.00, 355.00 minutes"
+  expect summary(forging(each(34.2999, 29.8))) == "rework, 2 of 20: EUR 540.00, 365.00 minutes"
+  expect summary(forging(29.7999)) == "rework, 3 of 20: EUR 780.00, 525.00 minutes"
 }
 
 test "an operation runs as often as its neediest dimension requires" {
-  var job = with_journal(34)
+  var job = forging(34)
   job.dimensions.push(collar(30, [Cut { operation: samples.turn, max_removal: 5 }]))
   job.groups[0].rejects = 3
   expect summary(job) == "rework, 3 of 20: EUR 780.00, 525.00 minutes"
@@ -189,7 +172,7 @@ test "an operation runs as often as its neediest dimension requires" {
 }
 
 fn with_fine_turn(nominal: Length) -> Job {
-  var job = with_journal(nominal)
+  var job = forging(nominal)
   job.operations.insert(2, routing.Operation {
     number: 25,
     name: "Fine turn",
@@ -220,11 +203,11 @@ test "the largest soft cut is repeated, the earliest on a tie, whether it's behi
 
   job.dimensions[0].revised.nominal = 23.7999
   expect summary(job).starts_with("rework, 3 of 25:")
-  expect summary(with_journal(24.5, samples.saw)).starts_with("rework, 3 of 20:")
+  expect summary(forging(24.5, samples.saw)).starts_with("rework, 3 of 20:")
 }
 
 test "a hard cut never gets a second extra run, even on soft parts" {
-  var job = samples.batch()
+  var job = forging()
   job.dimensions.push(collar(36, [Cut { operation: samples.grind, max_removal: 3 }], blank: 42))
   expect summary(job).starts_with("rework, 1 of 50:")
 
@@ -237,12 +220,12 @@ test "a hard cut never gets a second extra run, even on soft parts" {
 
 test "a run isn't charged when another dimension's runs do its work" {
   // The journal alone would take three runs of turning.
-  var job = with_journal(29.7999)
+  var job = forging(29.7999)
   job.dimensions.push(collar(41.4, [Cut { operation: samples.grind, max_removal: 0.5 }], blank: 42))
   expect summary(job) == "rework, 2 of 20, 1 of 50: EUR 770.00, 515.00 minutes"
 
   // Here it would be ground twice.
-  job = with_journal(34.3)
+  job = forging(34.3)
   job.dimensions.push(collar(32, [Cut { operation: samples.turn, max_removal: 5 }]))
   expect summary(job) == "rework, 2 of 20: EUR 540.00, 365.00 minutes"
 
@@ -253,7 +236,7 @@ test "a run isn't charged when another dimension's runs do its work" {
 }
 
 test "a finishing step is repeated once, and only if the runs undo it" {
-  var job = with_journal(29.7999)
+  var job = forging(29.7999)
   job.operations[2].kind = :finish
   job.dimensions.truncate(1)
   expect summary(job) == "rework, 3 of 20, 1 of 30: EUR 890.00, 605.00 minutes"
@@ -263,13 +246,13 @@ test "a finishing step is repeated once, and only if the runs undo it" {
 }
 
 test "soft parts that another dimension scraps aren't said to have too much metal" {
-  var job = with_journal(34)
+  var job = forging(34)
   job.dimensions[2].revised.nominal = 26
   expect summary(job) == "scrap, pitch misplaced: EUR 1650.00, 335.00 minutes"
 }
 
 test "billions of runs are counted exactly, or refused if they cost too much to add up" {
-  var job = samples.batch()
+  var job = forging()
   var long = collar(1, [Cut { operation: samples.turn, max_removal: 0.0001 }], blank: 1_000_000)
   long.before.nominal = 1_000_000
   job.dimensions[0] = Dimension {

@@ -5,27 +5,27 @@ import ./drawing { Cut, Dimension }
 import ./job { Group, Job }
 import ./revision { SortedGroup, quote }
 import ./routing
-import ./samples { adding, dropping, range, size, with_honing, with_keyway, without_grinding }
+import ./samples {
+  adding, dropping, only_after, range, size, with_honed_bore, with_keyway, without_grinding,
+}
 import ./summaries { line_at, outcomes, total }
 
-fn only_after(after: routing.OperationNumber, job: Job) -> Job {
-  Job { ..job, groups: [Group { after, good: 20 }] }
+// The bore is honed as far as this, in a group that has passed the honing's place.
+fn honed_late(nominal: drawing.Length) -> Job {
+  only_after(samples.inspect, with_honed_bore(nominal))
 }
 
-// The bore is honed as far as this, in a group that has passed the honing's place.
-fn honed_late(nominal: drawing.Length) -> Job { only_after(samples.inspect, with_honing(nominal)) }
-
 test "an added cut needs its stock, even on parts that have passed its place" {
-  job = with_honing(10.0999)
+  job = with_honed_bore(10.0999)
   lean = "measure, bore too_little_metal"
   expect outcomes(job) == "usable; {lean}; {lean}; {lean}"
   expect total(job) == "EUR 2620.00, 1510.00 minutes"
 }
 
 test "an added cut gets extra runs as any cut that's ahead does" {
-  expect outcomes(with_honing(10.2001))
+  expect outcomes(with_honed_bore(10.2001))
     == "usable; rework, 1 of 30; rework, 1 of 55; rework, back for 55, 1 of 55, 1 of 60"
-  expect total(with_honing(10.2001)) == "EUR 970.00, 785.00 minutes"
+  expect total(with_honed_bore(10.2001)) == "EUR 970.00, 785.00 minutes"
   expect quote(honed_late(10.4)).parts.rework == 20
   expect quote(honed_late(10.4001)).parts.scrap == 20
 }
@@ -36,7 +36,7 @@ test "sizes can be measured before an added cut, which is worth it if some part 
   expect outcomes(honed_late(10.5)) == "measure, bore hardened"
   expect outcomes(honed_late(10.5001)) == "scrap, bore hardened"
 
-  var job = only_after(samples.drill, with_honing(10.0999))
+  var job = only_after(samples.drill, with_honed_bore(10.0999))
   job.groups[0].measured["bore"] = range(10, 10.0999)
   expect outcomes(job) == "usable"
 }
@@ -51,7 +51,7 @@ test "soft parts go back for an added soft operation, and hardened ones are scra
 }
 
 test "going back repeats the finishing steps that came after" {
-  job = each(adding(samples.coat, "Coat", :finish), with_honing(10.1), with_honing(10.2))
+  job = each(adding(samples.coat, "Coat", :finish), with_honed_bore(10.1), with_honed_bore(10.2))
   expect outcomes(job) == "usable; usable; usable; rework, back for 55, 1 of 60"
   expect total(job) == "EUR 620.00, 505.00 minutes"
 }
@@ -65,7 +65,7 @@ test "an added operation is charged for unstarted parts, and not at all for no p
 }
 
 test "an added finishing step that follows a recut gets only its planned run" {
-  var job = only_after(samples.inspect, adding(57, "Coat", :finish, with_honing(10.1)))
+  var job = only_after(samples.inspect, adding(57, "Coat", :finish, with_honed_bore(10.1)))
   job.dimensions[0].revised.nominal = 39.9
   expect outcomes(job) == "rework, back for 55, back for 57, 1 of 50, 1 of 60"
 }
@@ -160,8 +160,8 @@ test "one dimension keeps a dropped cut while another, with no stock for it, ski
 }
 
 test "a dimension keeps all of its dropped cuts, and the quote lists those that will run" {
-  var job = dropping(samples.turn, adding(samples.hone, "Hone", :hard, dropping(samples.grind)))
-  job.dimensions[0].cuts.push(Cut { operation: samples.hone, max_removal: 0.1 })
+  uncut = dropping(samples.turn, dropping(samples.grind))
+  job = samples.with_honed_journal(uncut, min_stock: 0, max_removal: 0.1)
   expect outcomes(only_after(samples.saw, job)) == "usable, keep 20, keep 50"
   expect outcomes(only_after(samples.harden, job)) == "usable, keep 50"
 }
@@ -185,8 +185,7 @@ test "the blank has to suit the new route" {
   expect quote(dropping(samples.turn)).needs_other_blank == ["journal"]
   expect quote(without_grinding(size(45, 0, -0.016))).needs_other_blank.is_empty()
 
-  var job = adding(samples.hone, "Hone", :hard)
-  job.dimensions[0].cuts.push(Cut { operation: samples.hone, min_stock: 5, max_removal: 5 })
+  job = samples.with_honed_journal(samples.order(), min_stock: 5, max_removal: 5)
   expect quote(job).needs_other_blank == ["journal"]
 }
 

@@ -84,19 +84,39 @@ pub fn shaft() -> Job {
   }
 }
 
-// The shaft with a dear blank, at most 5 mm to a run of turning, and 20 good parts at one stage.
-pub fn batch(after: OperationNumber = drill) -> Job {
-  var job = Job { ..shaft(), blank_cost: 60, groups: [Group { after, good: 20 }] }
+// The shaft with 20 good parts at one stage.
+pub fn batch(after: OperationNumber) -> Job { only_after(after, shaft()) }
+
+pub fn only_after(after: OperationNumber, job: Job) -> Job {
+  Job { ..job, groups: [Group { after, good: 20 }] }
+}
+
+// A batch with another nominal size for its journal.
+pub fn with_journal(nominal: Length, after: OperationNumber) -> Job {
+  var job = batch(after)
+  job.dimensions[0].revised.nominal = nominal
+  job
+}
+
+// The same, made from a forging. Its blank costs EUR 60, and a run of turning takes at most 5 mm.
+pub fn forging(nominal: Length = 40, after: OperationNumber = drill) -> Job {
+  var job = Job { ..with_journal(nominal, after), blank_cost: 60 }
   job.dimensions[0].cuts[0].max_removal = 5
   job
 }
 
-// The shaft with another nominal size for its journal, and 20 good parts at one stage.
-pub fn with_journal(nominal: Length, after: OperationNumber) -> Job {
-  var job = Job { ..shaft(), groups: [Group { after, good: 20 }] }
-  job.dimensions[0].revised.nominal = nominal
-  job
+// Gives the first group a measured size.
+pub fn measuring(job: Job, name: Str, min: Mm, max: Mm) -> Job {
+  var measured = job
+  measured.groups[0].measured[name] = range(min, max)
+  measured
 }
+
+// A bore's cuts. These drill the old one to between 9.8 and 9.9, and then grind it.
+pub const drilled_and_ground: List<Cut> = [
+  Cut { operation: drill, leaves: 0.2 },
+  Cut { operation: grind, min_stock: 0.1, max_removal: 0.3 },
+]
 
 // A hole that the revision adds.
 pub fn oil_hole() -> Dimension {
@@ -106,6 +126,11 @@ pub fn oil_hole() -> Dimension {
 pub fn oil_offset() -> Dimension {
   revised = size(12, 0.1, -0.1)
   Dimension { ..pitch(revised), name: "oil offset", before: size(0, 0, 0), hole: "oil hole" }
+}
+
+// The oil hole is the fourth dimension, and its offset the fifth.
+pub fn with_oil_hole(job: Job) -> Job {
+  Job { ..job, dimensions: job.dimensions + [oil_hole(), oil_offset()] }
 }
 
 pub const mill = 25
@@ -151,11 +176,18 @@ pub fn with_keyway() -> Job {
 }
 
 // An added operation hones the bore.
-pub fn with_honing(nominal: Length) -> Job {
+pub fn with_honed_bore(nominal: Length) -> Job {
   var job = adding(hone, "Hone", :hard)
   job.dimensions[1].revised = size(nominal, 0.02, 0)
   job.dimensions[1].cuts.push(Cut { operation: hone, min_stock: 0.02, max_removal: 0.2 })
   job
+}
+
+// An added operation hones the journal.
+pub fn with_honed_journal(job: Job, min_stock: Length, max_removal: Length) -> Job {
+  var honed = adding(hone, "Hone", :hard, job)
+  honed.dimensions[0].cuts.push(Cut { operation: hone, min_stock, max_removal })
+  honed
 }
 
 pub fn without_grinding(journal_size: Toleranced) -> Job {
