@@ -3,8 +3,8 @@
 import ./drawing { Cut, Length }
 import ./job { Group, Job }
 import ./routing { OperationNumber }
-import ./samples { adding, batch, grind, harden, including, inspect, with_journal }
-import ./summaries { summary }
+import ./samples { adding, batch, grind, harden, including, inspect, only_after, with_journal }
+import ./summaries { outcomes, summary }
 
 const rough_grind = 35
 const nitride = 55
@@ -39,4 +39,22 @@ test "hardened parts can get an added finishing step only if it's numbered after
   expect summary(adding(35, "Mask", :finish, job))
     == "scrap, no 35 Mask: EUR 890.00, 460.00 minutes"
   expect summary(adding(45, "Mask", :finish, job)) == "usable: EUR 160.00, 125.00 minutes"
+}
+
+// The bore is honed from 10 to 10.4, which takes two runs.
+fn honed_at(number: OperationNumber, after: OperationNumber) -> Job {
+  var job = only_after(after, adding(number, "Hone", :hard))
+  job.dimensions[1].cuts.push(Cut { operation: number, max_removal: 0.2 })
+  job.dimensions[1].revised.nominal = 10.4
+  job
+}
+
+test "hardened parts go back for a hard operation only if its place is after hardening" {
+  expect outcomes(honed_at(35, harden)) == "scrap, no 35 Hone, bore hardened"
+
+  var job = honed_at(45, grind)
+  expect outcomes(job) == "rework, back for 45, 1 of 45"
+
+  job.dimensions[1].revised.nominal = 10.4001
+  expect outcomes(job) == "measure, bore hardened"
 }

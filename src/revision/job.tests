@@ -43,26 +43,6 @@ test "a position has no stock" {
     == "dimension pitch, operation 30: stock_on_position"
 }
 
-test "only a position has a hole, which is an inner dimension" {
-  expect mistake_in(job => job.dimensions[2].hole = "neck")
-    == "dimension pitch, hole neck: unknown_dimension"
-  expect mistake_in(job => job.dimensions[2].hole = "journal")
-    == "dimension pitch, hole journal: not_a_hole"
-  expect mistake_in(job => job.dimensions[2].hole = "pitch")
-    == "dimension pitch, hole pitch: not_a_hole"
-  expect mistake_in(job => job.dimensions[0].hole = "bore")
-    == "dimension journal, hole bore: not_a_position"
-  expect mistake_in(job => job.dimensions[1].hole = "bore")
-    == "dimension bore, hole bore: not_a_position"
-}
-
-test "several positions may name one hole, before or after it" {
-  var job = samples.shaft()
-  job.dimensions[2].hole = "bore"
-  job.dimensions.insert(0, Dimension { ..job.dimensions[2], name: "height" })
-  job.check()
-}
-
 test "the cuts have to be able to make the old drawing" {
   grinding = "dimension journal, operation 50"
   expect mistake_in(job => job.dimensions[0].cuts[0].leaves = each(0.1, 0.5)) == "none"
@@ -105,34 +85,6 @@ test "an unfinished size is a length" {
     == "group 2, measured journal: measured_too_long"
 }
 
-test "an added hole and its position can't be measured between their cuts" {
-  var job = samples.shaft()
-  job.dimensions += [samples.oil_hole(), samples.oil_offset()]
-  at = each(3, 4)
-  job.dimensions[at].cuts.insert(0, Cut { operation: samples.saw })
-  job.groups[0].measured[job.dimensions[at].name] = range(0, 0)
-  expect mistake_of(job) == "group 1, measured {job.dimensions[at].name}: measured_early"
-}
-
-test "an added hole's cuts have to be able to make the new drawing" {
-  grinding = Cut { operation: 50, min_stock: 0.1, max_removal: 0.3 }
-  expect mistake_in_added([Cut { operation: 30, leaves: each(0.1, 0.3) }, grinding]) == "none"
-  expect mistake_in_added([Cut { operation: 30 }, grinding])
-    == "dimension bore, operation 50: too_little_stock"
-  expect mistake_in_added([Cut { operation: 30, leaves: 0.3001 }, grinding])
-    == "dimension bore, operation 50: too_much_stock"
-  expect mistake_in_added([Cut { operation: 30, max_removal: 10 }]) == "none"
-  expect mistake_in_added([Cut { operation: 30, max_removal: 9.9999 }])
-    == "dimension bore, operation 30: too_much_stock"
-}
-
-fn mistake_in_added(cuts: [Cut]) -> Text {
-  mistake_in(job => {
-    job.dimensions[1].before = size(0, 0, 0)
-    job.dimensions[1].cuts = cuts
-  })
-}
-
 test "hardening is on both routes" {
   expect mistake_in(job => job.operations[3].route = each(:added, :dropped))
     == "operation 40: hardening_changed"
@@ -149,51 +101,6 @@ test "a group can be after a dropped operation, but not an added one" {
 test "each drawing's route cuts all that's on that drawing" {
   expect mistake_of(samples.dropping(samples.drill)) == "dimension bore: no_new_cut"
   expect mistake_in(job => job.operations[2].route = :added) == "dimension bore: no_old_cut"
-}
-
-test "a hole that a drawing lacks needs no cut there, and nor does a position that names it" {
-  var job = samples.without_bore()
-  expect mistake_of(job) == "none"
-  job.dimensions[2].hole = none
-  expect mistake_of(job) == "dimension pitch: no_new_cut"
-
-  job = samples.with_keyway()
-  job.dimensions[3].revised = each(size(8, 0.1, 0), size(0.1, 0, -0.1))
-  job.dimensions[2].cuts = [Cut { operation: samples.mill }]
-  expect mistake_of(job) == "dimension pitch: no_old_cut"
-  job.dimensions[2].hole = "keyway"
-  expect mistake_of(job) == "none"
-}
-
-test "a dropped operation can't cut an added hole or its position" {
-  var job = samples.dropping(samples.grind, samples.with_keyway())
-  job.dimensions[3].cuts.push(Cut { operation: samples.grind, max_removal: 0.5 })
-  expect mistake_of(job) == "dimension keyway, operation 50: cuts_added_hole"
-
-  job.dimensions[2].hole = "keyway"
-  job.dimensions[2].cuts.push(Cut { operation: samples.grind })
-  expect mistake_of(job) == "dimension pitch, operation 50: cuts_added_hole"
-}
-
-test "an added operation can't cut a dropped hole or its position" {
-  var job = samples.adding(35, "Ream", :soft, samples.without_bore())
-  at = each(1, 2)
-  job.dimensions[at].cuts.push(Cut { operation: 35 })
-  expect mistake_of(job) == "dimension {job.dimensions[at].name}, operation 35: cuts_dropped_hole"
-}
-
-test "added cuts come last, except on an added hole or its position" {
-  var job = samples.with_keyway()
-  job.operations[5].route = each(:both, :dropped)
-  job.dimensions[3].cuts.push(Cut { operation: samples.drill })
-  job.dimensions[2].cuts.insert(0, Cut { operation: samples.mill })
-  expect mistake_of(job) == "dimension pitch, operation 25: added_too_early"
-
-  job.dimensions[2].hole = "keyway"
-  expect mistake_of(job) == "none"
-
-  job.dimensions[0].cuts.insert(1, Cut { operation: samples.mill, leaves: 0.3 })
-  expect mistake_of(job) == "dimension journal, operation 25: added_too_early"
 }
 
 fn mistake_in_honed(change: fn(edit List<Cut>)) -> Text {

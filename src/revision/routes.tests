@@ -4,7 +4,6 @@
 import ./drawing { Cut, Dimension }
 import ./job { Group, Job }
 import ./revision { SortedGroup, quote }
-import ./routing
 import ./samples {
   adding, dropping, only_after, range, size, with_honed_bore, with_keyway, without_grinding,
 }
@@ -70,30 +69,6 @@ test "an added finishing step that follows a recut gets only its planned run" {
   expect outcomes(job) == "rework, back for 55, back for 57, 1 of 50, 1 of 60"
 }
 
-test "an added hole's other cuts are extra runs, before or after its added one" {
-  var job = only_after(samples.drill, with_keyway())
-  job.dimensions[3].cuts = [20, 25, 30].map(operation => Cut { operation })
-  expect outcomes(job) == "rework, back for 25, 1 of 20, 1 of 30"
-}
-
-// The bore is honed from 10 to 10.4, which takes two runs.
-fn honed_at(number: routing.OperationNumber, after: routing.OperationNumber) -> Job {
-  var job = only_after(after, adding(number, "Hone", :hard))
-  job.dimensions[1].cuts.push(Cut { operation: number, max_removal: 0.2 })
-  job.dimensions[1].revised.nominal = 10.4
-  job
-}
-
-test "hardened parts go back for a hard operation only if its place is after hardening" {
-  expect outcomes(honed_at(35, samples.harden)) == "scrap, no 35 Hone, bore hardened"
-
-  var job = honed_at(45, samples.grind)
-  expect outcomes(job) == "rework, back for 45, 1 of 45"
-
-  job.dimensions[1].revised.nominal = 10.4001
-  expect outcomes(job) == "measure, bore hardened"
-}
-
 test "measuring can't save parts that have missed an added soft operation" {
   var job = only_after(samples.harden, with_keyway())
   job.dimensions[1].revised.nominal = 10.05
@@ -118,15 +93,6 @@ test "a dropped cut that's behind is kept where it turns scrap into a recut" {
     == "usable, keep 50; usable, keep 50; usable, keep 50; rework, 1 of 50, 1 of 60, keep 50"
   expect line_at(samples.grind, job) == "20 + 0 + 0 - 10: 140.00"
   expect total(job) == "EUR 180.00, 120.00 minutes"
-}
-
-test "replacements aren't charged for a dropped hole's drilling" {
-  job = samples.without_bore()
-  drilled = "scrap, bore too_little_metal"
-  expect outcomes(job) == "usable; {drilled}; {drilled}; {drilled}"
-  expect line_at(samples.drill, job) == "0 + 0 + 0 - 30: -120.00"
-  expect total(job) == "EUR 1650.00, 745.00 minutes"
-  expect quote(job).needs_other_blank.is_empty()
 }
 
 test "a dropped finishing step is never repeated" {

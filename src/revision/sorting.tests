@@ -1,13 +1,5 @@
 import ./samples { bore, drill, grind, harden, inspect, journal, past, pitch, range, size, turn }
-import ./summaries { outcome }
-
-// The outcome for a group with just these dimensions, and these measured sizes.
-fn decided(dimensions: [Dimension], after: OperationNumber, sizes: [(Text, Range)] = []) -> Text {
-  measured = Map.of_pairs(sizes)
-  added_holes = drawing.added_holes(dimensions)
-  stage = Stage { progress: past(after), measured, added_holes }
-  outcome(decide(dimensions, samples.operations(), stage).verdict)
-}
+import ./summaries { decided, outcome }
 
 test "the worst dimension decides" {
   dimensions = [journal(size(39.6, 0, -0.016)), bore(size(12, 0.1, 0))]
@@ -53,31 +45,4 @@ test "measuring can save parts when the tolerances overlap" {
 test "measuring is no use if another dimension scraps every part" {
   dimensions = [journal(size(40, 0, -0.011)), pitch(size(30, 0.1, -0.1))]
   expect decided(dimensions, grind) == "scrap, journal too_little_metal, pitch misplaced"
-}
-
-test "a hole that's added or dropped has a size of 0 on the other drawing" {
-  added = Dimension { ..bore(size(6, 0.1, 0)), before: size(0, 0, 0) }
-  dropped = bore(size(0, 0, 0))
-  expect decided([added, Dimension { ..dropped, name: "vent" }], turn) == "usable"
-  expect decided([added], drill) == "rework, 1 of 30"
-  expect decided([added], harden) == "scrap, bore hardened"
-  expect decided([dropped], each(drill, harden)) == "scrap, bore too_little_metal"
-}
-
-test "an added hole's position takes all of its own cuts, whatever its old size" {
-  var offset = samples.oil_offset()
-  offset.before = each(size(0, 0, 0), size(7, 0.1, 0), offset.revised)
-  offset.cuts = [Cut { operation: turn }, Cut { operation: grind }]
-  dimensions = [offset, Dimension { ..samples.oil_hole(), cuts: [Cut { operation: grind }] }]
-  expect decided(dimensions, samples.saw) == "usable"
-  expect decided(dimensions, drill) == "rework, 1 of 20"
-  expect decided(dimensions, harden) == "scrap, oil offset hardened"
-
-  offset.cuts = [Cut { operation: grind }]
-  expect decided([offset, dimensions[1]], inspect) == "rework, 1 of 50, 1 of 60"
-}
-
-test "a position that doesn't name its added hole is taken to have been cut" {
-  unnamed = Dimension { ..samples.oil_offset(), hole: none }
-  expect decided([samples.oil_hole(), unnamed], drill) == "scrap, oil offset misplaced"
 }

@@ -1,9 +1,12 @@
 // Puts the library's answers into a few words, so that all of the tests spell them the same way.
 
+import ./drawing { Dimension, Range }
 import ./job { Invalid, Job }
 import ./revision { SortedGroup, quote }
 import ./routing { OperationNumber }
+import ./samples
 import ./sorting { Verdict }
+import ./staging { Stage }
 
 // As in "usable", "rework, back for 25, 2 of 30" or "scrap, no 25 Mill, bore hardened". Scrap is
 // spelled "measure" if it comes with the hint that measuring may save some.
@@ -24,6 +27,18 @@ pub fn outcome(verdict: Verdict) -> Text {
   }
 
   words.join(", ")
+}
+
+// The outcome for a group with just these dimensions, and these measured sizes.
+pub fn decided(
+  dimensions: [Dimension],
+  after: OperationNumber,
+  sizes: [(Text, Range)] = [],
+) -> Text {
+  measured = Map.of_pairs(sizes)
+  added_holes = drawing.added_holes(dimensions)
+  stage = Stage { progress: samples.past(after), measured, added_holes }
+  outcome(sorting.decide(dimensions, samples.operations(), stage).verdict)
 }
 
 // What becomes of each group, as in "usable, keep 50; rework, 1 of 30".
