@@ -1,7 +1,7 @@
 // What a hardening rules out for the parts that have had it. There's one group of 20 good parts.
 
 import ./drawing { Cut, Length }
-import ./job { Group, Job }
+import ./job { Job }
 import ./routing { OperationNumber }
 import ./samples { adding, batch, grind, harden, including, inspect, only_after, with_journal }
 import ./summaries { outcomes, summary }

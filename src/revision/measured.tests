@@ -1,8 +1,8 @@
 // Sizes that are measured while they still have a cut ahead. Unless a test says otherwise, there's
 // one group of 20 good parts.
 
-import ./drawing { Cut, Length, Mm }
-import ./job { Group, Invalid, Job }
+import ./drawing { Cut, Length }
+import ./job { Group, Job }
 import ./report
 import ./revision { quote }
 import ./samples { batch, drill, grind, harden, measuring, range, size, turn, with_journal }

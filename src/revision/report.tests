@@ -1,4 +1,4 @@
-import ./drawing { Cut }
+import ./drawing
 import ./job { Group, Job }
 import ./samples { size }
 

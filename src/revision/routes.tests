@@ -3,7 +3,7 @@
 
 import ./drawing { Cut, Dimension }
 import ./job { Group, Job }
-import ./revision { SortedGroup, quote }
+import ./revision { quote }
 import ./samples {
   adding, dropping, only_after, range, size, with_honed_bore, with_keyway, without_grinding,
 }

@@ -4,7 +4,7 @@ pub module
 
 import json { Json }
 import ./drawing { Cut, Dimension, Mm, Range }
-import ./fit { Fit, Reason }
+import ./fit { Reason }
 import ./routing { ExtraRuns, Operation, OperationNumber, Progress, runs_at, with_runs }
 import ./rules
 import ./staging { Stage, State }
