@@ -96,6 +96,13 @@ test "a bad job exits with 1, and says where the mistake is" with scenarios {
   })
 }
 
+test "a negative nominal size exits with 1, even for a position" with scenarios {
+  with_tool(() => {
+    expect refusal(`"nominal": 25, "upper": 0.2`, `"nominal": -25, "upper": 0.2`)
+      .contains("dimensions[2].new.nominal")
+  })
+}
+
 test "a wrong hole exits with 1, and says where and why" with scenarios {
   with_tool(() => {
     expect refusal(`"name": "pitch"`, `"name": "pitch", "hole": "neck"`)
@@ -157,6 +164,13 @@ test "a file that can't be read exits with 2" with scenarios {
   with_tool(() => {
     expect run_command("x")
       == CommandResult { exit_code: 2, stderr: "change-quote: \"x\": no such file or folder\n" }
+  })
+}
+
+test "an unknown option exits with 2, and prints no quote" with scenarios {
+  with_tool(() => {
+    ran = run_command("--xml shaft.json")
+    expect ran.exit_code == 2 and ran.stdout.is_empty() and ran.stderr.contains("unknown option")
   })
 }
 

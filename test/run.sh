@@ -32,5 +32,11 @@ expect_text err blank_cost
 expect_exit 2 "$PROGRAM" missing
 expect_text err 'no such file or folder'
 
+# Writing to this device fails as it does on a full disk. Not every system has one.
+if [ -c /dev/full ]; then
+  expect_exit 3 sh -c '"$PROGRAM" shaft.json > /dev/full'
+  expect_text err 'the output is incomplete'
+fi
+
 expect_exit 0 "$PROGRAM" --help
 expect_text out usage

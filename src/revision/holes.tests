@@ -162,6 +162,14 @@ test "an added hole and its position can't be measured between their cuts" {
   expect mistake_of(job) == "group 1, measured {job.dimensions[at].name}: measured_early"
 }
 
+test "an added hole's position is measured against its old size, and then ignored" {
+  job = with_oil_hole(batch(drill))
+  expect summary(samples.measuring(job, "oil offset", 0, 0))
+    == "rework, 1 of 30: EUR 110.00, 80.00 minutes"
+  expect summary(samples.measuring(job, "oil offset", 12, 12))
+    == "group 1, measured oil offset: measured_reject"
+}
+
 test "an added hole's position may be cut later than the hole" {
   var job = with_oil_hole(batch(drill))
   job.dimensions[4].cuts[0].operation = each(drill, grind)
@@ -206,6 +214,12 @@ test "an inner size of 0 can't have a negative deviation either" {
   var job = with_oil_hole(batch(drill))
   job.dimensions[3].before = size(0, each(0, 0.1), -0.1)
   expect summary(job) == "dimension oil hole: negative_size"
+}
+
+test "a hole whose old limits only reach down to 0 is already there" {
+  var job = with_oil_hole(batch(drill))
+  job.dimensions[3].before = size(0.1, 0, -0.1)
+  expect summary(job) == "scrap, oil offset misplaced: EUR 590.00, 335.00 minutes"
 }
 
 test "a position of 0 may have a tolerance" {

@@ -123,3 +123,17 @@ test "an added cut has to make sense by itself" {
   expect mistake_in_honed(cuts => cuts.push(cuts[1])) == "{honing}: out_of_order"
   expect mistake_in_honed(cuts => cuts[1].leaves = 0.1) == "dimension bore: unfinished"
 }
+
+test "a mistake in the old route's plan is reported before one that involves an added cut" {
+  unlimited = Cut { operation: samples.hone }
+  honing = Cut { ..unlimited, max_removal: 0.2 }
+  drilling = Cut { operation: samples.drill }
+  expect mistake_in_honed(cuts => cuts = [
+    each(unlimited, honing),
+    Cut { ..drilling, max_removal: 1 },
+  ]) == "dimension bore, operation 30: too_much_stock"
+  expect mistake_in_honed(cuts => cuts = [unlimited, drilling])
+    == "dimension bore, operation 55: no_max_removal"
+  expect mistake_in_honed(cuts => cuts = [honing, drilling])
+    == "dimension bore, operation 30: out_of_order"
+}

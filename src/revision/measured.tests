@@ -177,6 +177,14 @@ test "a size that's too full for both drawings isn't charged for as scrap" {
   expect summary(measuring(job, "journal", 40.5001, 40.5001)) == too_full
 }
 
+test "a size that's too full for both drawings is refused even with no good parts" {
+  var job = with_journal(39.9, harden)
+  job.groups = [Group { after: harden, good: 0, rejects: 20 }]
+  expect summary(measuring(job, "journal", 40.6, 40.95)) == too_full
+  expect summary(job) == free
+  expect quote(job).replacements == revision.Replacements { charged: 0, free: 20 }
+}
+
 test "a size that's too full for the old drawing alone is quoted" {
   job = with_journal(40.1, harden)
   expect summary(measuring(job, "journal", 40.6, 40.6)) == free

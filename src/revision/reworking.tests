@@ -39,6 +39,25 @@ test "soft parts are turned as often as it takes, and hardened ones are scrap" {
     == "scrap, journal hardened: EUR 1790.00, 335.00 minutes"
 }
 
+test "parts that can be reworked are, even where new ones would be cheaper" {
+  var job = samples.with_journal(20, samples.turn)
+  job.dimensions[0].cuts[0].max_removal = 4.7
+  expect summary(job) == "rework, 5 of 20: EUR 1260.00, 845.00 minutes"
+
+  job.dimensions[0].revised.nominal = 41
+  expect summary(job) == "scrap, journal too_little_metal: EUR 480.00, 255.00 minutes"
+}
+
+test "a soft cut with no limit is trusted to take off any amount" {
+  var job = samples.including(35, "Ream", :soft, samples.batch(35))
+  job.dimensions[1].cuts = [Cut { operation: samples.drill, leaves: 0.2 }, Cut { operation: 35 }]
+  job.dimensions[1].revised.nominal = 20
+  expect summary(job) == "rework, 1 of 35: EUR 160.00, 125.00 minutes"
+
+  job.dimensions[1].cuts[1].max_removal = 0.3
+  expect summary(job) == "rework, 1 of 30, 1 of 35: EUR 270.00, 205.00 minutes"
+}
+
 test "there's a second extra run only where one of each cut isn't enough" {
   expect summary(forging(34.3)) == "rework, 1 of 20, 1 of 50: EUR 530.00, 355.00 minutes"
   expect summary(forging(each(34.2999, 29.8))) == "rework, 2 of 20: EUR 540.00, 365.00 minutes"

@@ -1,5 +1,5 @@
 import ./samples { bore, drill, grind, harden, inspect, journal, past, pitch, range, size, turn }
-import ./summaries { decided, outcome }
+import ./summaries { decided, free, outcome, summary }
 
 test "the worst dimension decides" {
   dimensions = [journal(size(39.6, 0, -0.016)), bore(size(12, 0.1, 0))]
@@ -12,6 +12,12 @@ test "the worst dimension decides" {
 test "a position can move until it's cut" {
   expect decided([pitch(size(30, 0.1, -0.1))], turn) == "usable"
   expect decided([pitch(size(30, 0.1, -0.1))], drill) == "scrap, pitch misplaced"
+}
+
+test "a position below zero is given by its deviations" {
+  var job = samples.batch(turn)
+  job.dimensions[2].revised = size(0, -24.9, -25.1)
+  expect summary(job) == free
 }
 
 test "two dimensions share one run of an operation" {
