@@ -105,43 +105,66 @@ fn range_text(range: Range) -> Text {
 
 fn length_text(length: Mm) -> Text { length.text().without_trailing_zeros() }
 
+// One column of the price table.
+data Column {
+  heading: Text,
+  for_blanks: Text = "",
+  for_lines: List<Text>,
+  align: unicode.Align = :right,
+  is_shown: Bool = true,
+}
+
+fn price_columns(price: Price) -> List<Column> {
+  lines = price.lines
+  [
+    Column {
+      heading: "Added work",
+      for_blanks: "Blanks",
+      for_lines: lines.map(line => "{line.operation} {line.name}"),
+      align: :left,
+    },
+    Column { heading: "Reworked", for_lines: lines.map(line => "{line.reworked}") },
+    Column {
+      heading: "Rework runs",
+      for_lines: lines.map(line => "{line.rework_runs}"),
+      // With one run for each reworked part, it would only repeat the column before it.
+      is_shown: lines.any(line => line.rework_runs != line.reworked),
+    },
+    Column {
+      heading: "Replacements",
+      for_blanks: "{price.blanks}",
+      for_lines: lines.map(line => "{line.replacements}"),
+    },
+    Column {
+      heading: "Planned runs",
+      for_lines: lines.map(line => "{line.planned_runs}"),
+      is_shown: lines.any(line => line.planned_runs != 0),
+    },
+    Column {
+      heading: "Saved runs",
+      for_lines: lines.map(line => "{line.saved_runs}"),
+      is_shown: lines.any(line => line.saved_runs != 0),
+    },
+    Column { heading: "Minutes", for_lines: lines.map(line => "{line.minutes}") },
+    Column {
+      heading: "EUR",
+      for_blanks: "{price.blanks_cost}",
+      for_lines: lines.map(line => "{line.cost}"),
+    },
+  ]
+}
+
 fn price_table(price: Price) -> Text {
   if price.lines.is_empty() and price.blanks == 0 { return "" }
 
-  var rows: List<List<Text>> = [
-    [
-      "Added work", "Reworked", "Rework runs", "Replacements", "Planned runs", "Saved runs",
-      "Minutes", "EUR",
-    ],
-  ]
-  if price.blanks > 0 {
-    rows.push(["Blanks", "", "", "{price.blanks}", "", "", "", "{price.blanks_cost}"])
-  }
+  var columns = price_columns(price)
+  columns.retain(column => column.is_shown)
 
-  for line in price.lines {
-    rows.push([
-      "{line.operation} {line.name}",
-      "{line.reworked}",
-      "{line.rework_runs}",
-      "{line.replacements}",
-      "{line.planned_runs}",
-      "{line.saved_runs}",
-      "{line.minutes}",
-      "{line.cost}",
-    ])
-  }
+  var rows: List<List<Text>> = [columns.map(column => column.heading)]
+  if price.blanks > 0 { rows.push(columns.map(column => column.for_blanks)) }
+  for at in 0..price.lines.size { rows.push(columns.map(column => column.for_lines[at])) }
 
-  if price.lines.all(line => line.saved_runs == 0) { remove_column(edit rows, 5) }
-  if price.lines.all(line => line.planned_runs == 0) { remove_column(edit rows, 4) }
-
-  // With one run for each reworked part, the column of runs would only repeat the one before it.
-  if price.lines.all(line => line.rework_runs == line.reworked) { remove_column(edit rows, 2) }
-
-  unicode.format_table(rows, [:left, :right, :right, :right, :right, :right, :right, :right])
-}
-
-fn remove_column(edit rows: List<List<Text>>, at: Size) {
-  for edit row in rows { _ = row.remove(at) }
+  unicode.format_table(rows, columns.map(column => column.align))
 }
 
 fn summary(quote: Quote) -> Text {
