@@ -7,6 +7,7 @@ import ./job { Group, Invalid, Job, Mistake }
 import ./routing { Operation, OperationNumber }
 import ./rules
 import ./sorting { Verdict }
+import ./soundness
 
 pub spec fn charges_no_fault(verdict: Verdict, group: Group, job: Job) -> Bool {
   every dimension in job.dimensions {
@@ -39,7 +40,7 @@ pub spec fn is_fair(
   }
 
   rules.can_be_finished(unrevised, size, progress, [], [])
-    or not sorting.has_recut(verdict, dimension.name)
+    or not soundness.has_recut(verdict, dimension.name)
 }
 
 // Fails if this verdict on the group would charge for the shop's own fault, or if a size is too

@@ -1,14 +1,16 @@
 // Rules that follow from the claims of `quote`. They're here to be proved, and no code calls them.
 
-import ./drawing { Cut, Dimension, Mm, Range }
-import ./job { Count, Group, Job, has_good_sizes, is_consistent }
+import ./drawing { Dimension, Mm, Range }
+import ./job { Count, Group, Job }
+import ./lemmas
 import ./off_plan
 import ./pricing { Line }
 import ./revision { stage_of }
-import ./routing { ExtraRuns, Operation, Progress }
+import ./routing { Operation }
 import ./rules
 import ./sorting
-import ./staging { Stage, State }
+import ./soundness
+import ./staging
 
 // However many rejects a group has, the customer is charged and credited the same.
 pub fn rejects_are_free(job: Job, at: Size, rejects: Count) -> Bool {
@@ -128,7 +130,7 @@ pub proof fn dropping_is_free(job: Job) {
 
   if revision.quote(job) returns quote and drawing.added_holes(job.dimensions) returns added_holes {
     prove every at, group in job.groups { quote.groups[at].verdict is :usable } by {
-      stays_usable(revision.decision_on(quote.groups[at]), job, group, added_holes)
+      lemmas.stays_usable(revision.decision_on(quote.groups[at]), job, group, added_holes)
     }
   }
 }
@@ -140,7 +142,7 @@ pub proof fn new_position_is_cut(job: Job, group: Group, at: Size, position: Dim
   require rules.locates_added_hole(position, job.dimensions)
 
   claim if revision.quote(job) returns quote {
-    sorting.makes_every_cut(
+    soundness.makes_every_cut(
       quote.groups[at].verdict,
       position,
       job.operations,
@@ -153,7 +155,7 @@ pub proof fn new_position_is_cut(job: Job, group: Group, at: Size, position: Dim
 
     filter_all(position.cuts, cut => not rules.has_route(cut.operation, :dropped, job.operations))
     prove staging.state_of(position, job.operations, stage).dimension == position
-    sorting.uncut_position_is_cut(
+    lemmas.uncut_position_is_cut(
       quote.groups[at].verdict,
       staging.state_of(position, job.operations, stage),
       job.dimensions.map(each => staging.state_of(each, job.operations, stage)),
@@ -234,7 +236,7 @@ pub proof fn measured_can_be_finished(
       and drawing.added_holes(job.dimensions) returns added_holes {
     stage = stage_of(job, group, added_holes)
     in_use = staging.state_of(dimension, job.operations, stage).dimension
-    sorting.finishes(
+    soundness.finishes(
       quote.groups[at].verdict,
       in_use,
       Range { min: size, max: size },
@@ -246,7 +248,7 @@ pub proof fn measured_can_be_finished(
     stage = stage_of(job, group, added_holes)
     state = staging.state_of(dimension, job.operations, stage)
     prove state.size == group.measured.get(dimension.name)
-    sorting.each_size_is_finished(
+    lemmas.each_size_is_finished(
       quote.groups[at].verdict,
       state,
       Range { min: size, max: size },
@@ -276,7 +278,7 @@ pub proof fn oversize_is_free(job: Job, group: Group, at: Size, dimension: Dimen
     } else {
       in_use = staging.state_of(dimension, job.operations, stage_of(job, group, added_holes))
       in_use.dimension == on_new_route
-        and not sorting.has_recut(quote.groups[at].verdict, dimension.name)
+        and not soundness.has_recut(quote.groups[at].verdict, dimension.name)
     }
   }
 
@@ -287,7 +289,7 @@ pub proof fn oversize_is_free(job: Job, group: Group, at: Size, dimension: Dimen
     prove state.size == size
     prove not rules.is_too_full(on_new_route, size, progress)
     if rules.lacks_metal(on_new_route, size, progress) {
-      fewer_cuts_need_less(dimension.cuts, job.operations, progress)
+      lemmas.fewer_cuts_need_less(dimension.cuts, job.operations, progress)
       prove rules.lacks_metal(state.dimension, size, progress)
     } else {
       prove rules.can_be_finished(on_new_route, size, progress, [], [])
@@ -296,7 +298,7 @@ pub proof fn oversize_is_free(job: Job, group: Group, at: Size, dimension: Dimen
       prove state.dimension == on_new_route
     }
 
-    sorting.follows_the_state(
+    lemmas.follows_the_state(
       quote.groups[at].verdict,
       state,
       job.dimensions.map(each => staging.state_of(each, job.operations, stage)),
@@ -304,128 +306,4 @@ pub proof fn oversize_is_free(job: Job, group: Group, at: Size, dimension: Dimen
       progress,
     )
   }
-}
-
-// The cuts ahead need no more stock without the dropped ones than with them.
-proof fn fewer_cuts_need_less(cuts: [Cut], operations: [Operation], progress: Progress) {
-  spec fewer = cuts.filter(cut => not rules.has_route(cut.operation, :dropped, operations))
-  claim fewer
-      .filter(cut => not rules.has_had(progress, cut.operation))
-      .sum(cut => cut.min_stock).units
-    <= cuts
-      .filter(cut => not rules.has_had(progress, cut.operation))
-      .sum(cut => cut.min_stock).units
-
-  if cuts.size > 0 {
-    fewer_cuts_need_less(cuts[..cuts.size - 1], operations, progress)
-  }
-}
-
-proof fn stays_usable(decision: sorting.Decision, job: Job, group: Group, added_holes: Set<Text>) {
-  require is_consistent(job)
-    and has_good_sizes(group, job)
-    and every name: Text { not added_holes.has(name) }
-  require sorting.is_right(
-    decision,
-    job.dimensions,
-    job.operations,
-    stage_of(job, group, added_holes),
-  )
-  require off_plan.charges_no_fault(decision.verdict, group, job)
-  require every dimension in job.dimensions { rules.is_no_stricter(dimension) }
-  require every operation in job.operations { operation.route != :added }
-
-  claim decision.verdict is :usable
-
-  stage = stage_of(job, group, added_holes)
-  prove stage.progress.missed.is_empty()
-  if decision.verdict is not :usable {
-    prove every dimension in job.dimensions {
-      is_blameless(dimension, decision.verdict, job.operations, stage)
-    } by {
-      filter_all(dimension.cuts, cut => not rules.has_route(cut.operation, :added, job.operations))
-      if group.measured.get(dimension.name) is some(size)
-          and not rules.is_finished(dimension, job.operations, group.after) {
-        prove rules.unrevised(dimension, job.operations)
-          == Dimension { ..dimension, revised: dimension.before }
-        prove stage.size_of(dimension) == size
-        wider_is_no_harder(dimension, size, stage.progress)
-      } else {
-        still_fits(dimension, stage)
-        prove rules.are_allowed([], job.operations, group.after)
-        prove not rules.is_lost(dimension, stage.size_of(dimension), [], stage.progress)
-      }
-    }
-
-    states = job.dimensions.map(each => staging.state_of(each, job.operations, stage))
-    sorting.some_dimension_is_blamed(decision.verdict, states, job.operations, stage.progress)
-  }
-}
-
-// It can be saved, and isn't recut unless it fits without that.
-spec fn is_blameless(
-  dimension: Dimension,
-  verdict: sorting.Verdict,
-  operations: [Operation],
-  stage: Stage,
-) -> Bool {
-  not rules.is_beyond_saving(dimension, stage.size_of(dimension), operations, stage.progress)
-    and (fits_as_planned(dimension, stage) or not sorting.has_recut(verdict, dimension.name))
-}
-
-// Whatever would have reached the old tolerance reaches one that includes it.
-proof fn wider_is_no_harder(dimension: Dimension, size: Range, progress: Progress) {
-  require rules.is_no_stricter(dimension)
-  require not dimension.cuts.is_empty() and rules.makes_planned_size(dimension)
-
-  spec unrevised = Dimension { ..dimension, revised: dimension.before }
-  claim every extra: List<Cut>, allowed: List<ExtraRuns> {
-    if rules.can_be_finished(unrevised, size, progress, extra, allowed) {
-      rules.can_be_finished(dimension, size, progress, extra, allowed)
-    }
-  }
-
-  // A hole of size 0 needs no stock, since its blank has none to give.
-  if dimension.kind != :position { rest_takes_the_stock(dimension, 0) }
-}
-
-spec fn fits_as_planned(dimension: Dimension, stage: Stage) -> Bool {
-  sorting.fits_as_planned(State { dimension, size: stage.size_of(dimension) }, stage.progress)
-}
-
-// At any stage, the cuts ahead still reach a tolerance that includes the old one.
-proof fn still_fits(dimension: Dimension, stage: Stage) {
-  require rules.is_no_stricter(dimension) and stage.progress.missed.is_empty()
-  require if dimension.hole is some(hole) { not stage.added_holes.has(hole) }
-  require not dimension.cuts.is_empty()
-  require rules.is_rising(dimension.cuts) and rules.makes_planned_size(dimension)
-  require if stage.measured.get(dimension.name) is some(size) {
-    rules.is_finished(dimension, [], stage.progress.after)
-      and rules.is_good_size(size, dimension, [], stage.progress.after)
-  }
-
-  claim fits_as_planned(dimension, stage)
-
-  cuts = dimension.cuts
-  next = cuts.find_where(cut => not rules.has_had(stage.progress, cut.operation)) else cuts.size
-  filter_join(cuts[..next], cuts[next..], cut => not rules.has_had(stage.progress, cut.operation))
-  filter_none(cuts[..next], cut => not rules.has_had(stage.progress, cut.operation))
-  filter_all(cuts[next..], cut => not rules.has_had(stage.progress, cut.operation))
-  prove cuts.filter(cut => not rules.has_had(stage.progress, cut.operation)) == cuts[next..]
-  prove cuts.last_where(cut => rules.has_had(stage.progress, cut.operation)) == cuts.get(next - 1)
-  if dimension.kind != :position { rest_takes_the_stock(dimension, next) }
-}
-
-// The cuts from this index on need no more stock than they're left, and can take off all of it.
-proof fn rest_takes_the_stock(dimension: Dimension, next: Int) {
-  require rules.makes_planned_size(dimension) and dimension.kind != :position
-  require not dimension.cuts.is_empty() and 0 <= next <= dimension.cuts.size
-  decreases dimension.cuts.size - next
-
-  spec rest = dimension.cuts[next..]
-  claim rest.sum(cut => cut.min_stock).units <= rules.least_stock(dimension, next)
-  claim rest.any(cut => cut.max_removal is none)
-    or rest.sum(cut => cut.max_removal else 0).units >= rules.most_stock(dimension, next)
-
-  if next < dimension.cuts.size { rest_takes_the_stock(dimension, next + 1) }
 }

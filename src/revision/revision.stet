@@ -12,6 +12,7 @@ import ./pricing { Lot, Price, TooLarge }
 import ./routing { OperationNumber }
 import ./rules
 import ./sorting { Decision, Verdict }
+import ./soundness
 import ./staging { Stage }
 
 // Scrap includes the parts that were already rejects.
@@ -70,7 +71,12 @@ pub fn quote(job: Job) -> Quote fails Invalid | TooLarge {
   claim if succeeds { drawing.added_holes(job.dimensions) returns _ }
   claim if succeeds and drawing.added_holes(job.dimensions) returns added_holes {
     every at, group in job.groups {
-      is_sound(job, group, added_holes, decision_on(result.groups[at]))
+      soundness.is_sound_decision(
+        decision_on(result.groups[at]),
+        job.dimensions,
+        job.operations,
+        stage_of(job, group, added_holes),
+      )
     }
   }
 
@@ -197,10 +203,6 @@ pub spec fn decision_on(group: SortedGroup) -> Decision {
 pub spec fn stage_of(job: Job, group: Group, added_holes: Set<Text>) -> Stage {
   progress = rules.progress_after(job.operations, group.after)
   Stage { progress, measured: group.measured, added_holes }
-}
-
-spec fn is_sound(job: Job, group: Group, added_holes: Set<Text>, decision: Decision) -> Bool {
-  sorting.is_right(decision, job.dimensions, job.operations, stage_of(job, group, added_holes))
 }
 
 pub spec fn good_parts(job: Job, quote: Quote) -> [Lot] {

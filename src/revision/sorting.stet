@@ -7,6 +7,11 @@ import ./drawing { Cut, Dimension, Mm, Range }
 import ./fit { Reason }
 import ./routing { ExtraRuns, Operation, OperationNumber, Progress, runs_at, with_runs }
 import ./rules
+import ./soundness {
+  are_real, fits_as_planned, has_no_more, is_beyond_saving, is_lost, is_needed, is_sound_decision,
+  is_sound_verdict, mends, mends_each, needs_at_least, repeats_undone_steps, runs_every_cut,
+  runs_nothing_else, saves_all,
+}
 import ./staging { Stage, State }
 
 // A dimension that doesn't fit as it is. An added hole and its position have a size of 0.
@@ -42,281 +47,12 @@ pub Verdict is Json { tag = :member("is") }
 // A verdict, and the dropped operations that the parts go through all the same.
 pub data Decision { verdict: Verdict, keeps: List<OperationNumber> }
 
-// The verdict is sound for the cuts that each dimension uses, and a dropped operation is kept
-// exactly if the parts will go through one of those there.
-pub spec fn is_right(
-  decision: Decision,
-  dimensions: [Dimension],
-  operations: [Operation],
-  stage: Stage,
-) -> Bool {
-  states = dimensions.map(dimension => staging.state_of(dimension, operations, stage))
-  is_sound(decision.verdict, states, operations, stage.progress) and every number: OperationNumber {
-    decision.keeps.has(number)
-      == (rules.has_route(number, :dropped, operations)
-        and goes_through(decision.verdict, number, stage.progress.after)
-        and any state in states { state.dimension.cuts.any(cut => cut.operation == number) })
-  }
-}
-
-// The operation comes later on the route, or gets an extra run.
-spec fn goes_through(verdict: Verdict, number: OperationNumber, after: Int) -> Bool {
-  match verdict {
-    :usable => number > after
-    :rework(rework) => number > after or rework.operations.has(number)
-    :scrap(_) => false
-  }
-}
-
-// What every verdict promises about the good parts at this stage.
-pub spec fn is_sound(
-  verdict: Verdict,
-  states: [State],
-  operations: [Operation],
-  progress: Progress,
-) -> Bool {
-  has_the_metal = every state in states { rules.needs_no_metal_back(state.dimension, state.size) }
-
-  fits = every state in states { fits_as_planned(state, progress) }
-  can_get_additions = rules.ruled_out_additions(operations, progress.after).is_empty()
-  match verdict {
-    :usable => has_the_metal and fits and can_get_additions and progress.missed.is_empty()
-    :scrap(scrap) => (if scrap.faults.is_empty() {
-      not scrap.ruled_out.is_empty()
-    } else {
-      not fits
-    })
-      and are_real(scrap.faults, states, operations, progress)
-      and scrap.ruled_out.map(each => each.operation)
-        == rules.ruled_out_additions(operations, progress.after).map(each => each.number)
-    :rework(rework) => has_the_metal
-      and not (fits and progress.missed.is_empty())
-      and rework.goes_back_for == progress.missed
-      and can_get_additions
-      and (every number in rework.operations {
-        rules.is_allowed(number, operations, progress.after)
-      })
-      and rework.extra_runs.map(each => each.operation) == rework.operations
-      and (every each in rework.extra_runs { each.runs > 0 })
-      and rules.are_allowed(rework.extra_runs, operations, progress.after)
-      and mends_each(rework.recuts, states, rework.extra_runs, progress)
-      and needs_every_run(rework, states, progress)
-      and runs_every_cut(rework.operations, rework.recuts)
-      and repeats_undone_steps(rework.operations, rework.recuts, operations, progress)
-      and runs_nothing_else(rework.operations, rework.recuts, operations, progress)
-  }
-}
-
-// A part that's kept gets every cut of this dimension, which is blamed only if one is ruled out.
-pub spec fn makes_every_cut(
-  verdict: Verdict,
-  dimension: Dimension,
-  operations: [Operation],
-  progress: Progress,
-) -> Bool {
-  match verdict {
-    :usable => rules.gets_every_cut(dimension, progress, [])
-    :rework(rework) => every cut in dimension.cuts {
-      not rules.has_had(progress, cut.operation) or rework.operations.has(cut.operation)
-    }
-    :scrap(scrap) => if scrap.faults.any(fault => fault.misfit.dimension == dimension.name) {
-      rules.has_missed_a_cut(dimension, operations, progress.after)
-    } else {
-      true
-    }
-  }
-}
-
-// Parts of this size reach the new drawing by the verdict's own cuts and runs, unless they're
-// scrap.
-pub spec fn finishes(
-  verdict: Verdict,
-  dimension: Dimension,
-  size: Range,
-  progress: Progress,
-) -> Bool {
-  match verdict {
-    :usable => rules.can_be_finished(dimension, size, progress, [], [])
-    :rework(rework) => rules.can_be_finished(dimension, size, progress, [], [])
-      or any recut in rework.recuts {
-        recut.misfit.dimension == dimension.name
-          and rules.can_be_finished(dimension, size, progress, recut.cuts, rework.extra_runs)
-      }
-    :scrap(_) => true
-  }
-}
-
-pub spec fn has_recut(verdict: Verdict, name: Str) -> Bool {
-  verdict is :rework(rework) and any recut in rework.recuts { recut.misfit.dimension == name }
-}
-
-pub spec fn fits_as_planned(state: State, progress: Progress) -> Bool {
-  rules.can_be_finished(state.dimension, state.size, progress, [], [])
-}
-
-// Each fault names a dimension that no rework could save.
-spec fn are_real(
-  faults: [Fault],
-  states: [State],
-  operations: [Operation],
-  progress: Progress,
-) -> Bool {
-  every fault in faults {
-    any state in states {
-      fault.misfit.dimension == state.dimension.name and is_real(fault, state, operations, progress)
-    }
-  }
-}
-
-// No rework could save the dimension. One that can still be cut soft is lost only for too little
-// metal, and never for too much. A position with no size is lost only to hardening. Too little
-// metal is the reason exactly if it's true, and comes with the stock that it was judged by.
-spec fn is_real(fault: Fault, state: State, operations: [Operation], progress: Progress) -> Bool {
-  opaque
-
-  lacks_metal = rules.lacks_metal(state.dimension, state.size, progress)
-  is_beyond_saving(state, operations, progress)
-    and (state.size is not none
-      or rules.has_missed_a_cut(state.dimension, operations, progress.after))
-    and (lacks_metal or not rules.can_be_cut_soft(state.dimension, operations, progress.after))
-    and (fault.reason == :too_little_metal) == lacks_metal
-    and fault.stock_needed.units
-      == if lacks_metal { rules.least_removal(state.dimension, progress) } else { 0 }
-}
-
-spec fn is_beyond_saving(state: State, operations: [Operation], progress: Progress) -> Bool {
-  opaque
-
-  rules.is_beyond_saving(state.dimension, state.size, operations, progress)
-}
-
-spec fn is_lost(state: State, allowed: [ExtraRuns], progress: Progress) -> Bool {
-  opaque
-
-  rules.is_lost(state.dimension, state.size, allowed, progress)
-}
-
-// There's one recut for each dimension that doesn't fit, and no other.
-spec fn mends_each(
-  recuts: [Recut],
-  states: [State],
-  allowed: [ExtraRuns],
-  progress: Progress,
-) -> Bool {
-  misfits = states.filter(state => not fits_as_planned(state, progress))
-  recuts.size == misfits.size
-    and every at, recut in recuts { mends(recut, misfits[at], allowed, progress) }
-}
-
-spec fn mends(recut: Recut, state: State, allowed: [ExtraRuns], progress: Progress) -> Bool {
-  opaque
-
-  recut.misfit.dimension == state.dimension.name
-    and rules.can_be_finished(state.dimension, state.size, progress, recut.cuts, allowed)
-    and rules.is_permitted(recut.cuts, state.dimension, allowed, progress)
-    and rules.needs_every_cut(state.dimension, state.size, progress, recut.cuts, allowed)
-}
-
-spec fn needs_every_run(rework: Rework, states: [State], progress: Progress) -> Bool {
-  every recut in rework.recuts {
-    every cut in recut.cuts {
-      is_needed(cut.operation, rework.extra_runs, states, progress)
-    }
-  }
-}
-
-spec fn is_needed(
-  number: OperationNumber,
-  used: [ExtraRuns],
-  states: [State],
-  progress: Progress,
-) -> Bool {
-  needs_at_least(rules.runs_at(used, number), number, used, states, progress)
-}
-
-// With fewer runs of this operation, and no more of any other, some dimension couldn't be saved.
-spec fn needs_at_least(
-  least: Int,
-  number: OperationNumber,
-  used: [ExtraRuns],
-  states: [State],
-  progress: Progress,
-) -> Bool {
-  every fewer: List<ExtraRuns> {
-    if has_no_more(fewer, used, states) and rules.runs_at(fewer, number) < least {
-      not saves_all(fewer, states, progress)
-    }
-  }
-}
-
-spec fn has_no_more(fewer: [ExtraRuns], many: [ExtraRuns], states: [State]) -> Bool {
-  every state in states { rules.has_no_more(fewer, many, state.dimension.cuts) }
-}
-
-spec fn saves_all(allowed: [ExtraRuns], states: [State], progress: Progress) -> Bool {
-  every state in states { not is_lost(state, allowed, progress) }
-}
-
-spec fn runs_every_cut(numbers: [OperationNumber], recuts: [Recut]) -> Bool {
-  every recut in recuts {
-    every cut in recut.cuts { numbers.has(cut.operation) }
-  }
-}
-
-spec fn repeats_undone_steps(
-  numbers: [OperationNumber],
-  recuts: [Recut],
-  operations: [Operation],
-  progress: Progress,
-) -> Bool {
-  every operation in operations {
-    if is_undone_by(recuts, operation, progress) { numbers.has(operation.number) }
-  }
-}
-
-spec fn runs_nothing_else(
-  numbers: [OperationNumber],
-  recuts: [Recut],
-  operations: [Operation],
-  progress: Progress,
-) -> Bool {
-  every number in numbers {
-    (any recut in recuts {
-      any cut in recut.cuts { cut.operation == number }
-    })
-      or any operation in operations {
-        operation.number == number and is_undone_by(recuts, operation, progress)
-      }
-  }
-}
-
-// A finishing step that the parts have had is undone by a cut, or an added operation, that comes
-// before it. That doesn't matter if the step is dropped.
-spec fn is_undone_by(recuts: [Recut], operation: Operation, progress: Progress) -> Bool {
-  follows_a_cut = any recut in recuts {
-    any cut in recut.cuts { cut.operation < operation.number }
-  }
-
-  operation.kind == :finish
-    and operation.route == :both
-    and operation.number <= progress.after
-    and (follows_a_cut or any added in progress.missed { added < operation.number })
-}
-
-spec fn names_operations(recuts: [Recut], operations: [Operation]) -> Bool {
-  every recut in recuts {
-    every cut in recut.cuts {
-      any operation in operations { operation.number == cut.operation }
-    }
-  }
-}
-
 internal fn decide(dimensions: [Dimension], operations: [Operation], stage: Stage) -> Decision {
   proved require rules.has_distinct_numbers(operations)
   proved require every dimension in dimensions { rules.is_planned(dimension, operations) }
   proved require rules.misses_only_additions(stage.progress, operations)
 
-  claim is_right(result, dimensions, operations, stage)
+  claim is_sound_decision(result, dimensions, operations, stage)
 
   once = routing.one_run_each(operations, stage.progress.after)
   states = stage.states_of(dimensions, operations, once)
@@ -341,7 +77,7 @@ fn try_to_save(
   proved require rules.misses_only_additions(progress, operations)
 
   claim if result is some(verdict) {
-    verdict is not :scrap(_) and is_sound(verdict, states, operations, progress)
+    verdict is not :scrap(_) and is_sound_verdict(verdict, states, operations, progress)
   } else {
     not rules.ruled_out_additions(operations, progress.after).is_empty()
       or any state in states { is_beyond_saving(state, operations, progress) }
@@ -655,6 +391,14 @@ fn extra_operations(
     .map(operation => operation.number)
 }
 
+spec fn names_operations(recuts: [Recut], operations: [Operation]) -> Bool {
+  every recut in recuts {
+    every cut in recut.cuts {
+      any operation in operations { operation.number == cut.operation }
+    }
+  }
+}
+
 // A run that many others can't stand in for is still needed among fewer.
 proof fn still_needed(
   numbers: [OperationNumber],
@@ -736,85 +480,4 @@ proof fn still_mends(
   claim mends(recut, state, second, progress)
 
   fit.same_runs_remove_the_same(recut.cuts, first, second)
-}
-
-// A position with no size fits only while all its cuts are ahead, and its recut lists the rest.
-internal proof fn uncut_position_is_cut(
-  verdict: Verdict,
-  position: State,
-  states: [State],
-  operations: [Operation],
-  progress: Progress,
-) {
-  require is_sound(verdict, states, operations, progress)
-  require every state in states {
-    if state.dimension.name == position.dimension.name { state == position }
-  }
-
-  require states.has(position) and position.size is none
-
-  claim makes_every_cut(verdict, position.dimension, operations, progress)
-
-  misfits = states.filter(state => not fits_as_planned(state, progress))
-  if verdict is :rework(rework) and not fits_as_planned(position, progress) {
-    if misfits.find(position) is some(at) {
-      prove mends(rework.recuts[at], position, rework.extra_runs, progress)
-    }
-  }
-}
-
-// What finishes the leanest and the fullest part finishes those between them.
-internal proof fn each_size_is_finished(
-  verdict: Verdict,
-  state: State,
-  size: Range,
-  states: [State],
-  operations: [Operation],
-  progress: Progress,
-) {
-  require is_sound(verdict, states, operations, progress)
-  require states.has(state) and state.size is some(range) and size.is_within(range)
-
-  claim finishes(verdict, state.dimension, size, progress)
-}
-
-// With no operation added, parts are usable unless a dimension is lost, or is recut.
-internal proof fn some_dimension_is_blamed(
-  verdict: Verdict,
-  states: [State],
-  operations: [Operation],
-  progress: Progress,
-) {
-  require is_sound(verdict, states, operations, progress) and verdict is not :usable
-  require progress.missed.is_empty() and every operation in operations { operation.route != :added }
-
-  claim any state in states {
-    rules.is_beyond_saving(state.dimension, state.size, operations, progress)
-      or (not fits_as_planned(state, progress) and has_recut(verdict, state.dimension.name))
-  }
-}
-
-// A dimension that fits is neither recut nor blamed, and one that lacks metal scraps the parts.
-internal proof fn follows_the_state(
-  verdict: Verdict,
-  state: State,
-  states: [State],
-  operations: [Operation],
-  progress: Progress,
-) {
-  require is_sound(verdict, states, operations, progress) and states.has(state)
-  require every other in states {
-    if other.dimension.name == state.dimension.name { other == state }
-  }
-
-  claim if rules.lacks_metal(state.dimension, state.size, progress) { verdict is :scrap(_) }
-  claim if fits_as_planned(state, progress) { not has_recut(verdict, state.dimension.name) }
-  claim if fits_as_planned(state, progress) and verdict is :scrap(scrap) {
-    every fault in scrap.faults { fault.misfit.dimension != state.dimension.name }
-  }
-
-  prove rules.are_allowed([], operations, progress.after)
-  prove if fits_as_planned(state, progress) {
-    not rules.is_lost(state.dimension, state.size, [], progress)
-  }
 }

@@ -1,0 +1,270 @@
+// What a decision on a group has to promise, in the terms of rules.stet. Like those, it's written
+// apart from the code that it judges, so that one slip can't change both.
+
+import ./drawing { Dimension, Range }
+import ./routing { ExtraRuns, Operation, OperationNumber, Progress }
+import ./rules
+import ./sorting { Decision, Fault, Recut, Rework, Verdict }
+import ./staging { Stage, State }
+
+// The verdict is sound for the cuts that each dimension uses, and a dropped operation is kept
+// exactly if the parts will go through one of those there.
+pub spec fn is_sound_decision(
+  decision: Decision,
+  dimensions: [Dimension],
+  operations: [Operation],
+  stage: Stage,
+) -> Bool {
+  states = dimensions.map(dimension => staging.state_of(dimension, operations, stage))
+  is_sound_verdict(decision.verdict, states, operations, stage.progress)
+    and every number: OperationNumber {
+      decision.keeps.has(number)
+        == (rules.has_route(number, :dropped, operations)
+          and goes_through(decision.verdict, number, stage.progress.after)
+          and any state in states { state.dimension.cuts.any(cut => cut.operation == number) })
+    }
+}
+
+// The operation comes later on the route, or gets an extra run.
+spec fn goes_through(verdict: Verdict, number: OperationNumber, after: Int) -> Bool {
+  match verdict {
+    :usable => number > after
+    :rework(rework) => number > after or rework.operations.has(number)
+    :scrap(_) => false
+  }
+}
+
+// What every verdict promises about the good parts at this stage.
+pub spec fn is_sound_verdict(
+  verdict: Verdict,
+  states: [State],
+  operations: [Operation],
+  progress: Progress,
+) -> Bool {
+  has_the_metal = every state in states { rules.needs_no_metal_back(state.dimension, state.size) }
+
+  fits = every state in states { fits_as_planned(state, progress) }
+  can_get_additions = rules.ruled_out_additions(operations, progress.after).is_empty()
+  match verdict {
+    :usable => has_the_metal and fits and can_get_additions and progress.missed.is_empty()
+    :scrap(scrap) => (if scrap.faults.is_empty() {
+      not scrap.ruled_out.is_empty()
+    } else {
+      not fits
+    })
+      and are_real(scrap.faults, states, operations, progress)
+      and scrap.ruled_out.map(each => each.operation)
+        == rules.ruled_out_additions(operations, progress.after).map(each => each.number)
+    :rework(rework) => has_the_metal
+      and not (fits and progress.missed.is_empty())
+      and rework.goes_back_for == progress.missed
+      and can_get_additions
+      and (every number in rework.operations {
+        rules.is_allowed(number, operations, progress.after)
+      })
+      and rework.extra_runs.map(each => each.operation) == rework.operations
+      and (every each in rework.extra_runs { each.runs > 0 })
+      and rules.are_allowed(rework.extra_runs, operations, progress.after)
+      and mends_each(rework.recuts, states, rework.extra_runs, progress)
+      and needs_every_run(rework, states, progress)
+      and runs_every_cut(rework.operations, rework.recuts)
+      and repeats_undone_steps(rework.operations, rework.recuts, operations, progress)
+      and runs_nothing_else(rework.operations, rework.recuts, operations, progress)
+  }
+}
+
+// A part that's kept gets every cut of this dimension, which is blamed only if one is ruled out.
+pub spec fn makes_every_cut(
+  verdict: Verdict,
+  dimension: Dimension,
+  operations: [Operation],
+  progress: Progress,
+) -> Bool {
+  match verdict {
+    :usable => rules.gets_every_cut(dimension, progress, [])
+    :rework(rework) => every cut in dimension.cuts {
+      not rules.has_had(progress, cut.operation) or rework.operations.has(cut.operation)
+    }
+    :scrap(scrap) => if scrap.faults.any(fault => fault.misfit.dimension == dimension.name) {
+      rules.has_missed_a_cut(dimension, operations, progress.after)
+    } else {
+      true
+    }
+  }
+}
+
+// Parts of this size reach the new drawing by the verdict's own cuts and runs, unless they're
+// scrap.
+pub spec fn finishes(
+  verdict: Verdict,
+  dimension: Dimension,
+  size: Range,
+  progress: Progress,
+) -> Bool {
+  match verdict {
+    :usable => rules.can_be_finished(dimension, size, progress, [], [])
+    :rework(rework) => rules.can_be_finished(dimension, size, progress, [], [])
+      or any recut in rework.recuts {
+        recut.misfit.dimension == dimension.name
+          and rules.can_be_finished(dimension, size, progress, recut.cuts, rework.extra_runs)
+      }
+    :scrap(_) => true
+  }
+}
+
+pub spec fn has_recut(verdict: Verdict, name: Str) -> Bool {
+  verdict is :rework(rework) and any recut in rework.recuts { recut.misfit.dimension == name }
+}
+
+pub spec fn fits_as_planned(state: State, progress: Progress) -> Bool {
+  rules.can_be_finished(state.dimension, state.size, progress, [], [])
+}
+
+// Each fault names a dimension that no rework could save.
+pub spec fn are_real(
+  faults: [Fault],
+  states: [State],
+  operations: [Operation],
+  progress: Progress,
+) -> Bool {
+  every fault in faults {
+    any state in states {
+      fault.misfit.dimension == state.dimension.name and is_real(fault, state, operations, progress)
+    }
+  }
+}
+
+// No rework could save the dimension. One that can still be cut soft is lost only for too little
+// metal, and never for too much. A position with no size is lost only to hardening. Too little
+// metal is the reason exactly if it's true, and comes with the stock that it was judged by.
+spec fn is_real(fault: Fault, state: State, operations: [Operation], progress: Progress) -> Bool {
+  opaque
+
+  lacks_metal = rules.lacks_metal(state.dimension, state.size, progress)
+  is_beyond_saving(state, operations, progress)
+    and (state.size is not none
+      or rules.has_missed_a_cut(state.dimension, operations, progress.after))
+    and (lacks_metal or not rules.can_be_cut_soft(state.dimension, operations, progress.after))
+    and (fault.reason == :too_little_metal) == lacks_metal
+    and fault.stock_needed.units
+      == if lacks_metal { rules.least_removal(state.dimension, progress) } else { 0 }
+}
+
+pub spec fn is_beyond_saving(state: State, operations: [Operation], progress: Progress) -> Bool {
+  opaque
+
+  rules.is_beyond_saving(state.dimension, state.size, operations, progress)
+}
+
+pub spec fn is_lost(state: State, allowed: [ExtraRuns], progress: Progress) -> Bool {
+  opaque
+
+  rules.is_lost(state.dimension, state.size, allowed, progress)
+}
+
+// There's one recut for each dimension that doesn't fit, and no other.
+pub spec fn mends_each(
+  recuts: [Recut],
+  states: [State],
+  allowed: [ExtraRuns],
+  progress: Progress,
+) -> Bool {
+  misfits = states.filter(state => not fits_as_planned(state, progress))
+  recuts.size == misfits.size
+    and every at, recut in recuts { mends(recut, misfits[at], allowed, progress) }
+}
+
+pub spec fn mends(recut: Recut, state: State, allowed: [ExtraRuns], progress: Progress) -> Bool {
+  opaque
+
+  recut.misfit.dimension == state.dimension.name
+    and rules.can_be_finished(state.dimension, state.size, progress, recut.cuts, allowed)
+    and rules.is_permitted(recut.cuts, state.dimension, allowed, progress)
+    and rules.needs_every_cut(state.dimension, state.size, progress, recut.cuts, allowed)
+}
+
+spec fn needs_every_run(rework: Rework, states: [State], progress: Progress) -> Bool {
+  every recut in rework.recuts {
+    every cut in recut.cuts {
+      is_needed(cut.operation, rework.extra_runs, states, progress)
+    }
+  }
+}
+
+pub spec fn is_needed(
+  number: OperationNumber,
+  used: [ExtraRuns],
+  states: [State],
+  progress: Progress,
+) -> Bool {
+  needs_at_least(rules.runs_at(used, number), number, used, states, progress)
+}
+
+// With fewer runs of this operation, and no more of any other, some dimension couldn't be saved.
+pub spec fn needs_at_least(
+  least: Int,
+  number: OperationNumber,
+  used: [ExtraRuns],
+  states: [State],
+  progress: Progress,
+) -> Bool {
+  every fewer: List<ExtraRuns> {
+    if has_no_more(fewer, used, states) and rules.runs_at(fewer, number) < least {
+      not saves_all(fewer, states, progress)
+    }
+  }
+}
+
+pub spec fn has_no_more(fewer: [ExtraRuns], many: [ExtraRuns], states: [State]) -> Bool {
+  every state in states { rules.has_no_more(fewer, many, state.dimension.cuts) }
+}
+
+pub spec fn saves_all(allowed: [ExtraRuns], states: [State], progress: Progress) -> Bool {
+  every state in states { not is_lost(state, allowed, progress) }
+}
+
+pub spec fn runs_every_cut(numbers: [OperationNumber], recuts: [Recut]) -> Bool {
+  every recut in recuts {
+    every cut in recut.cuts { numbers.has(cut.operation) }
+  }
+}
+
+pub spec fn repeats_undone_steps(
+  numbers: [OperationNumber],
+  recuts: [Recut],
+  operations: [Operation],
+  progress: Progress,
+) -> Bool {
+  every operation in operations {
+    if is_undone_by(recuts, operation, progress) { numbers.has(operation.number) }
+  }
+}
+
+pub spec fn runs_nothing_else(
+  numbers: [OperationNumber],
+  recuts: [Recut],
+  operations: [Operation],
+  progress: Progress,
+) -> Bool {
+  every number in numbers {
+    (any recut in recuts {
+      any cut in recut.cuts { cut.operation == number }
+    })
+      or any operation in operations {
+        operation.number == number and is_undone_by(recuts, operation, progress)
+      }
+  }
+}
+
+// A finishing step that the parts have had is undone by a cut, or an added operation, that comes
+// before it. That doesn't matter if the step is dropped.
+spec fn is_undone_by(recuts: [Recut], operation: Operation, progress: Progress) -> Bool {
+  follows_a_cut = any recut in recuts {
+    any cut in recut.cuts { cut.operation < operation.number }
+  }
+
+  operation.kind == :finish
+    and operation.route == :both
+    and operation.number <= progress.after
+    and (follows_a_cut or any added in progress.missed { added < operation.number })
+}
