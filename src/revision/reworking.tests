@@ -4,7 +4,6 @@ import ./drawing { Cut, Dimension, Length }
 import ./job { Group, Job }
 import ./pricing { TooLarge }
 import ./revision { Replacements, Tally, quote }
-import ./routing
 import ./samples { forging, size }
 import ./summaries { outcomes, summary }
 

@@ -1,0 +1,353 @@
+// Searches for the fewest extra runs that save all of a group's dimensions.
+
+import ./fit
+import ./routing { ExtraRuns, Operation, OperationNumber, Progress, runs_at, with_runs }
+import ./rules
+import ./sorting { Recut, Rework, Verdict }
+import ./soundness {
+  fits_as_planned, has_no_more, is_beyond_saving, is_lost, is_needed, is_sound_verdict, mends,
+  mends_each, needs_at_least, repeats_undone_steps, runs_every_cut, runs_nothing_else, saves_all,
+}
+import ./staging { State }
+
+// Returns none if the parts are scrap.
+internal fn try_to_save(
+  states: [State],
+  operations: [Operation],
+  once: [ExtraRuns],
+  progress: Progress,
+) -> Verdict? {
+  proved require rules.has_distinct_numbers(operations)
+  proved require every state in states { rules.is_planned(state.dimension, operations) }
+  proved require rules.has_one_run_each(once, operations, progress.after)
+  proved require rules.misses_only_additions(progress, operations)
+
+  claim if result is some(verdict) {
+    verdict is not :scrap(_) and is_sound_verdict(verdict, states, operations, progress)
+  } else {
+    not rules.ruled_out_additions(operations, progress.after).is_empty()
+      or any state in states { is_beyond_saving(state, operations, progress) }
+  }
+
+  if not sorting.ruled_out(operations, progress.after).is_empty() { return none }
+
+  preferred = try preferred_runs(states, operations, once, progress)
+  needed = with_fewer_runs(preferred, states, operations, progress)
+  recuts = recuts_by(needed, states, progress)
+  if recuts.is_empty() and progress.missed.is_empty() { return :usable }
+
+  rework = rework_of(recuts, needed, operations, progress)
+
+  // The parts go back only to after their hardening, so the steps that are undone come after it
+  // too.
+  prove every number in progress.missed { rules.is_allowed(number, operations, progress.after) }
+  prove every number in rework.operations { rules.is_allowed(number, operations, progress.after) }
+  proof still_mends_each(rework.recuts, states, needed, rework.extra_runs, progress)
+  proof still_needed(
+    operations.map(each => each.number),
+    needed,
+    rework.extra_runs,
+    states,
+    progress,
+  )
+  :rework(rework)
+}
+
+// Gives each operation the runs that its neediest dimension asks for. Returns none if one of the
+// dimensions is lost.
+fn preferred_runs(
+  states: [State],
+  operations: [Operation],
+  once: [ExtraRuns],
+  progress: Progress,
+) -> List<ExtraRuns>? {
+  proved require rules.has_distinct_numbers(operations)
+  proved require every state in states { rules.is_planned(state.dimension, operations) }
+  proved require rules.has_one_run_each(once, operations, progress.after)
+
+  claim if result is some(runs) {
+    rules.are_allowed(runs, operations, progress.after) and saves_all(runs, states, progress)
+  } else {
+    any state in states { is_beyond_saving(state, operations, progress) }
+  }
+
+  var most = List<ExtraRuns>()
+  for at, state in states {
+    invariant saves_all(most, states[..at], progress)
+
+    match fit.need(state.dimension, state.size, operations, once, progress) {
+      :fits => {}
+      :runs(asked) => {
+        routing.raise_to(edit most, asked)
+        proof still_lost(state, most, asked, progress)
+      }
+      :scrap(_) => return none
+    }
+  }
+
+  most
+}
+
+// A run costs the same however many dimensions it cuts, so one that a dimension prefers is given up
+// if the rest of the rework can do its job. Going back is given up last, as in a recut.
+fn with_fewer_runs(
+  preferred: [ExtraRuns],
+  states: [State],
+  operations: [Operation],
+  progress: Progress,
+) -> List<ExtraRuns> {
+  proved require every state in states { rules.is_rising(state.dimension.cuts) }
+  proved require saves_all(preferred, states, progress)
+
+  claim saves_all(result, states, progress)
+  claim every number: Int {
+    rules.runs_at(result, number) <= rules.runs_at(preferred, number)
+  }
+
+  claim every operation in operations { is_needed(operation.number, result, states, progress) }
+
+  numbers = operations.map(operation => operation.number)
+  candidates = numbers.filter(number => not progress.has_had(number)).reversed()
+    + numbers.filter(number => progress.has_had(number))
+
+  var kept = copy preferred
+  for at, number in candidates {
+    // One pass is enough, since giving up later runs can't make an earlier one spare.
+    invariant every tried in candidates[..at] { is_needed(tried, kept, states, progress) }
+
+    spec before = kept
+    kept = with_fewest_at(number, kept, states, progress)
+    proof still_needed(candidates[..at], before, kept, states, progress)
+  }
+
+  kept
+}
+
+// Lowers one operation's runs as far as they can go. There may be billions, so it halves the gap.
+fn with_fewest_at(
+  number: OperationNumber,
+  enough: [ExtraRuns],
+  states: [State],
+  progress: Progress,
+) -> List<ExtraRuns> {
+  proved require every state in states { rules.is_rising(state.dimension.cuts) }
+  proved require saves_all(enough, states, progress)
+
+  claim saves_all(result, states, progress) and is_needed(number, result, states, progress)
+  claim every each: Int { rules.runs_at(result, each) <= rules.runs_at(enough, each) }
+
+  var kept = copy enough, least = 0
+  while least < runs_at(kept, number) {
+    invariant needs_at_least(least, number, kept, states, progress)
+    decreases runs_at(kept, number) - least
+
+    middle = least + (runs_at(kept, number) - least) / 2
+    fewer = with_runs(kept, number, middle)
+    if saves_those_cut_at(number, fewer, states, progress) {
+      prove every each in states { not is_lost(each, fewer, progress) } by {
+        if not each.dimension.cuts.any(cut => cut.operation == number) {
+          still_lost(each, fewer, kept, progress)
+        }
+      }
+
+      kept = fewer
+    } else {
+      least = middle + 1
+      prove every other: List<ExtraRuns> {
+        if has_no_more(other, kept, states) and rules.runs_at(other, number) < least {
+          not saves_all(other, states, progress)
+        }
+      } by {
+        still_saves_all(other, fewer, states, progress)
+      }
+    }
+  }
+
+  kept
+}
+
+// Fewer runs of an operation matter only to the dimensions that it cuts.
+fn saves_those_cut_at(
+  number: OperationNumber,
+  allowed: [ExtraRuns],
+  states: [State],
+  progress: Progress,
+) -> Bool {
+  proved require every state in states { rules.is_rising(state.dimension.cuts) }
+
+  claim result == every each in states {
+    if each.dimension.cuts.any(cut => cut.operation == number) {
+      not is_lost(each, allowed, progress)
+    }
+  }
+
+  states.all(each => {
+    not each.dimension.cuts.any(cut => cut.operation == number)
+      or fit.judge(each.dimension, each.size, allowed, progress) is not :scrap(_)
+  })
+}
+
+// The cuts that each dimension takes from runs that are enough for them all.
+fn recuts_by(allowed: [ExtraRuns], states: [State], progress: Progress) -> List<Recut> {
+  proved require every state in states { rules.is_rising(state.dimension.cuts) }
+  proved require saves_all(allowed, states, progress)
+
+  claim mends_each(result, states, allowed, progress)
+  claim every recut in result {
+    every cut in recut.cuts { rules.runs_at(allowed, cut.operation) > 0 }
+  }
+
+  var recuts = List<Recut>()
+  for state in states {
+    if fit.judge(state.dimension, state.size, allowed, progress) is :recut(cuts) {
+      recuts.push(Recut { misfit: sorting.misfit_of(state), cuts })
+    }
+  }
+
+  recuts
+}
+
+// A finishing step makes no cut, so it isn't among the `needed` runs, and is repeated once.
+fn rework_of(
+  take recuts: List<Recut>,
+  needed: [ExtraRuns],
+  operations: [Operation],
+  progress: Progress,
+) -> Rework {
+  proved require names_operations(recuts, operations)
+
+  claim result.recuts == recuts
+  claim runs_every_cut(result.operations, recuts)
+  claim repeats_undone_steps(result.operations, recuts, operations, progress)
+  claim runs_nothing_else(result.operations, recuts, operations, progress)
+  claim result.extra_runs.map(each => each.operation) == result.operations
+  claim every each in result.extra_runs { each.runs > 0 }
+  claim every number: OperationNumber {
+    rules.runs_at(result.extra_runs, number)
+      == if result.operations.has(number) { max(rules.runs_at(needed, number), 1) } else { 0 }
+  }
+
+  numbers = extra_operations(recuts, operations, progress)
+  extra_runs =
+    numbers.map(operation => ExtraRuns { operation, runs: max(runs_at(needed, operation), 1) })
+  Rework { recuts, operations: numbers, extra_runs, goes_back_for: progress.missed }
+}
+
+// The operations that make the recuts, and the completed finishing steps that are undone by those
+// or by going back for an added operation.
+fn extra_operations(
+  recuts: [Recut],
+  operations: [Operation],
+  progress: Progress,
+) -> List<OperationNumber> {
+  proved require names_operations(recuts, operations)
+
+  claim runs_every_cut(result, recuts)
+  claim repeats_undone_steps(result, recuts, operations, progress)
+  claim runs_nothing_else(result, recuts, operations, progress)
+
+  cutting = recuts.flat_map(recut => recut.cuts.map(cut => cut.operation))
+  undoing = cutting + progress.missed
+  operations
+    .filter(operation => {
+      is_undone = operation.kind == :finish
+        and operation.route == :both
+        and operation.number <= progress.after
+        and undoing.any(number => number < operation.number)
+      is_undone or cutting.has(operation.number)
+    })
+    .map(operation => operation.number)
+}
+
+// The rest of this file is only for the proofs above.
+
+spec fn names_operations(recuts: [Recut], operations: [Operation]) -> Bool {
+  every recut in recuts {
+    every cut in recut.cuts {
+      any operation in operations { operation.number == cut.operation }
+    }
+  }
+}
+
+// A run that many others can't stand in for is still needed among fewer.
+proof fn still_needed(
+  numbers: [OperationNumber],
+  many: [ExtraRuns],
+  fewer: [ExtraRuns],
+  states: [State],
+  progress: Progress,
+) {
+  require has_no_more(fewer, many, states)
+  require every number in numbers { is_needed(number, many, states, progress) }
+
+  claim every number in numbers {
+    if rules.runs_at(fewer, number) <= rules.runs_at(many, number) {
+      is_needed(number, fewer, states, progress)
+    }
+  }
+}
+
+proof fn still_lost(state: State, many: [ExtraRuns], fewer: [ExtraRuns], progress: Progress) {
+  require rules.has_no_more(fewer, many, state.dimension.cuts)
+
+  claim if is_lost(state, many, progress) { is_lost(state, fewer, progress) }
+
+  fit.still_lost(state.dimension, state.size, many, fewer, progress)
+}
+
+proof fn still_saves_all(
+  fewer: [ExtraRuns],
+  many: [ExtraRuns],
+  states: [State],
+  progress: Progress,
+) {
+  require has_no_more(fewer, many, states)
+
+  claim if saves_all(fewer, states, progress) { saves_all(many, states, progress) }
+
+  prove every each in states {
+    if is_lost(each, many, progress) { is_lost(each, fewer, progress) }
+  } by {
+    still_lost(each, many, fewer, progress)
+  }
+}
+
+// A recut depends only on the runs of its own cuts.
+proof fn still_mends_each(
+  recuts: [Recut],
+  states: [State],
+  first: [ExtraRuns],
+  second: [ExtraRuns],
+  progress: Progress,
+) {
+  require mends_each(recuts, states, first, progress)
+  require every recut in recuts {
+    every cut in recut.cuts {
+      rules.runs_at(first, cut.operation) == rules.runs_at(second, cut.operation)
+    }
+  }
+
+  claim mends_each(recuts, states, second, progress)
+
+  misfits = states.filter(state => not fits_as_planned(state, progress))
+  prove every at, recut in recuts { mends(recut, misfits[at], second, progress) } by {
+    still_mends(recut, misfits[at], first, second, progress)
+  }
+}
+
+proof fn still_mends(
+  recut: Recut,
+  state: State,
+  first: [ExtraRuns],
+  second: [ExtraRuns],
+  progress: Progress,
+) {
+  require mends(recut, state, first, progress)
+  require every cut in recut.cuts {
+    rules.runs_at(first, cut.operation) == rules.runs_at(second, cut.operation)
+  }
+
+  claim mends(recut, state, second, progress)
+
+  fit.same_runs_remove_the_same(recut.cuts, first, second)
+}
