@@ -71,9 +71,7 @@ internal fn Dimension.without_cuts_at(self, numbers: [OperationNumber]) -> Dimen
 }
 
 internal fn added_holes(dimensions: [Dimension]) -> Set<Text> {
-  claim every name: Text {
-    result.has(name) == any hole in dimensions { hole.name == name and rules.is_added_hole(hole) }
-  }
+  claim rules.are_added_holes(result, dimensions)
 
   Set.of(dimensions.filter(each => each.is_added_hole()).map(each => each.name))
 }
@@ -91,6 +89,8 @@ pub fn Dimension.size_left_by(self, cut: Cut) -> Range {
 
 // The sizes that good parts may have once they've got this far. A position has none until it's cut.
 pub fn Dimension.size_after(self, progress: Progress) -> Range? {
+  claim rules.is_size_after(result, self, progress)
+
   if @is_added_hole() { return Range { min: 0, max: 0 } }
   if @cuts.last_where(cut => progress.has_had(cut.operation)) is some(cut) {
     return @size_left_by(cut)

@@ -3,33 +3,33 @@
 import ./drawing { Cut, Dimension, Range }
 import ./job { Group, Job, has_good_sizes, is_consistent }
 import ./off_plan
-import ./revision { stage_of }
+import ./revision { dimensions_of, size_in, stage_of }
 import ./routing { ExtraRuns, Operation, Progress }
 import ./rules
-import ./sorting { Decision, Verdict }
+import ./sizing { SizedDimension }
+import ./sorting { Verdict }
 import ./soundness {
-  finishes, fits_as_planned, has_recut, is_sound_decision, is_sound_verdict, makes_every_cut, mends,
+  finishes, fits_as_planned, has_recut, is_sound_verdict, makes_every_cut, mends,
 }
-import ./staging { Stage, State }
 
 // A position with no size fits only while all its cuts are ahead, and its recut lists the rest.
 internal proof fn uncut_position_is_cut(
   verdict: Verdict,
-  position: State,
-  states: [State],
+  position: SizedDimension,
+  dimensions: [SizedDimension],
   operations: [Operation],
   progress: Progress,
 ) {
-  require is_sound_verdict(verdict, states, operations, progress)
-  require every state in states {
-    if state.dimension.name == position.dimension.name { state == position }
+  require is_sound_verdict(verdict, dimensions, operations, progress)
+  require every dimension in dimensions {
+    if dimension.in_use.name == position.in_use.name { dimension == position }
   }
 
-  require states.has(position) and position.size is none
+  require dimensions.has(position) and position.size is none
 
-  claim makes_every_cut(verdict, position.dimension, operations, progress)
+  claim makes_every_cut(verdict, position.in_use, operations, progress)
 
-  misfits = states.filter(state => not fits_as_planned(state, progress))
+  misfits = dimensions.filter(dimension => not fits_as_planned(dimension, progress))
   if verdict is :rework(rework) and not fits_as_planned(position, progress) {
     if misfits.find(position) is some(at) {
       prove mends(rework.recuts[at], position, rework.extra_runs, progress)
@@ -40,56 +40,56 @@ internal proof fn uncut_position_is_cut(
 // What finishes the leanest and the fullest part finishes those between them.
 internal proof fn each_size_is_finished(
   verdict: Verdict,
-  state: State,
+  dimension: SizedDimension,
   size: Range,
-  states: [State],
+  dimensions: [SizedDimension],
   operations: [Operation],
   progress: Progress,
 ) {
-  require is_sound_verdict(verdict, states, operations, progress)
-  require states.has(state) and state.size is some(range) and size.is_within(range)
+  require is_sound_verdict(verdict, dimensions, operations, progress)
+  require dimensions.has(dimension) and dimension.size is some(range) and size.is_within(range)
 
-  claim finishes(verdict, state.dimension, size, progress)
+  claim finishes(verdict, dimension.in_use, size, progress)
 }
 
 // With no operation added, parts are usable unless a dimension is lost, or is recut.
 internal proof fn some_dimension_is_blamed(
   verdict: Verdict,
-  states: [State],
+  dimensions: [SizedDimension],
   operations: [Operation],
   progress: Progress,
 ) {
-  require is_sound_verdict(verdict, states, operations, progress) and verdict is not :usable
+  require is_sound_verdict(verdict, dimensions, operations, progress) and verdict is not :usable
   require progress.missed.is_empty() and every operation in operations { operation.route != :added }
 
-  claim any state in states {
-    rules.is_beyond_saving(state.dimension, state.size, operations, progress)
-      or (not fits_as_planned(state, progress) and has_recut(verdict, state.dimension.name))
+  claim any dimension in dimensions {
+    rules.is_beyond_saving(dimension.in_use, dimension.size, operations, progress)
+      or (not fits_as_planned(dimension, progress) and has_recut(verdict, dimension.in_use.name))
   }
 }
 
 // A dimension that fits is neither recut nor blamed, and one that lacks metal scraps the parts.
-internal proof fn follows_the_state(
+internal proof fn verdict_follows_the_fit(
   verdict: Verdict,
-  state: State,
-  states: [State],
+  dimension: SizedDimension,
+  dimensions: [SizedDimension],
   operations: [Operation],
   progress: Progress,
 ) {
-  require is_sound_verdict(verdict, states, operations, progress) and states.has(state)
-  require every other in states {
-    if other.dimension.name == state.dimension.name { other == state }
+  require is_sound_verdict(verdict, dimensions, operations, progress) and dimensions.has(dimension)
+  require every other in dimensions {
+    if other.in_use.name == dimension.in_use.name { other == dimension }
   }
 
-  claim if rules.lacks_metal(state.dimension, state.size, progress) { verdict is :scrap(_) }
-  claim if fits_as_planned(state, progress) { not has_recut(verdict, state.dimension.name) }
-  claim if fits_as_planned(state, progress) and verdict is :scrap(scrap) {
-    every fault in scrap.faults { fault.misfit.dimension != state.dimension.name }
+  claim if rules.lacks_metal(dimension.in_use, dimension.size, progress) { verdict is :scrap(_) }
+  claim if fits_as_planned(dimension, progress) { not has_recut(verdict, dimension.in_use.name) }
+  claim if fits_as_planned(dimension, progress) and verdict is :scrap(scrap) {
+    every fault in scrap.faults { fault.misfit.dimension != dimension.in_use.name }
   }
 
   prove rules.are_allowed([], operations, progress.after)
-  prove if fits_as_planned(state, progress) {
-    not rules.is_lost(state.dimension, state.size, [], progress)
+  prove if fits_as_planned(dimension, progress) {
+    not rules.is_lost(dimension.in_use, dimension.size, [], progress)
   }
 }
 
@@ -108,56 +108,52 @@ internal proof fn fewer_cuts_need_less(cuts: [Cut], operations: [Operation], pro
   }
 }
 
-internal proof fn stays_usable(decision: Decision, job: Job, group: Group, added_holes: Set<Text>) {
-  require is_consistent(job)
-    and has_good_sizes(group, job)
-    and every name: Text { not added_holes.has(name) }
-  require is_sound_decision(
-    decision,
-    job.dimensions,
-    job.operations,
-    stage_of(job, group, added_holes),
-  )
-  require off_plan.charges_no_fault(decision.verdict, group, job)
+// A group stays usable if no tolerance is narrowed and no operation is added.
+internal proof fn stays_usable(verdict: Verdict, job: Job, group: Group) {
+  require is_consistent(job) and has_good_sizes(group, job)
+  require is_sound_verdict(verdict, dimensions_of(job, group), job.operations, stage_of(job, group))
+  require off_plan.charges_no_fault(verdict, group, job)
   require every dimension in job.dimensions { rules.is_no_stricter(dimension) }
   require every operation in job.operations { operation.route != :added }
 
-  claim decision.verdict is :usable
+  claim verdict is :usable
 
-  stage = stage_of(job, group, added_holes)
-  prove stage.progress.missed.is_empty()
-  if decision.verdict is not :usable {
+  progress = stage_of(job, group)
+  prove progress.missed.is_empty()
+  if verdict is not :usable {
     prove every dimension in job.dimensions {
-      is_blameless(dimension, decision.verdict, job.operations, stage)
+      is_blameless(dimension, size_in(job, group, dimension), verdict, job.operations, progress)
     } by {
       filter_all(dimension.cuts, cut => not rules.has_route(cut.operation, :added, job.operations))
+      prove not rules.locates_added_hole(dimension, job.dimensions)
       if group.measured.get(dimension.name) is some(size)
           and not rules.is_finished(dimension, job.operations, group.after) {
         prove rules.unrevised(dimension, job.operations)
           == Dimension { ..dimension, revised: dimension.before }
-        prove stage.size_of(dimension) == size
-        wider_is_no_harder(dimension, size, stage.progress)
+        prove size_in(job, group, dimension) == size
+        wider_is_no_harder(dimension, size, progress)
       } else {
-        still_fits(dimension, stage)
-        prove rules.are_allowed([], job.operations, group.after)
-        prove not rules.is_lost(dimension, stage.size_of(dimension), [], stage.progress)
+        still_fits(dimension, size_in(job, group, dimension), progress)
+        prove rules.are_allowed([], job.operations, progress.after)
+        prove not rules.is_lost(dimension, size_in(job, group, dimension), [], progress)
       }
     }
 
-    states = job.dimensions.map(each => staging.state_of(each, job.operations, stage))
-    some_dimension_is_blamed(decision.verdict, states, job.operations, stage.progress)
+    some_dimension_is_blamed(verdict, dimensions_of(job, group), job.operations, progress)
   }
 }
 
 // It can be saved, and isn't recut unless it fits without that.
 spec fn is_blameless(
   dimension: Dimension,
+  size: Range?,
   verdict: Verdict,
   operations: [Operation],
-  stage: Stage,
+  progress: Progress,
 ) -> Bool {
-  not rules.is_beyond_saving(dimension, stage.size_of(dimension), operations, stage.progress)
-    and (fits_as_listed(dimension, stage) or not has_recut(verdict, dimension.name))
+  not rules.is_beyond_saving(dimension, size, operations, progress)
+    and (rules.can_be_finished(dimension, size, progress, [], [])
+      or not has_recut(verdict, dimension.name))
 }
 
 // Whatever would have reached the old tolerance reaches one that includes it.
@@ -176,30 +172,25 @@ proof fn wider_is_no_harder(dimension: Dimension, size: Range, progress: Progres
   if dimension.kind != :position { rest_takes_the_stock(dimension, 0) }
 }
 
-spec fn fits_as_listed(dimension: Dimension, stage: Stage) -> Bool {
-  fits_as_planned(State { dimension, size: stage.size_of(dimension) }, stage.progress)
-}
-
 // At any stage, the cuts ahead still reach a tolerance that includes the old one.
-proof fn still_fits(dimension: Dimension, stage: Stage) {
-  require rules.is_no_stricter(dimension) and stage.progress.missed.is_empty()
-  require if dimension.hole is some(hole) { not stage.added_holes.has(hole) }
+proof fn still_fits(dimension: Dimension, size: Range?, progress: Progress) {
+  require rules.is_no_stricter(dimension) and progress.missed.is_empty()
   require not dimension.cuts.is_empty()
   require rules.is_rising(dimension.cuts) and rules.makes_planned_size(dimension)
-  require if stage.measured.get(dimension.name) is some(size) {
-    rules.is_finished(dimension, [], stage.progress.after)
-      and rules.is_good_size(size, dimension, [], stage.progress.after)
-  }
+  require rules.is_size_after(size, dimension, progress)
+    or (size is some(measured)
+      and rules.is_finished(dimension, [], progress.after)
+      and rules.is_good_size(measured, dimension, [], progress.after))
 
-  claim fits_as_listed(dimension, stage)
+  claim rules.can_be_finished(dimension, size, progress, [], [])
 
   cuts = dimension.cuts
-  next = cuts.find_where(cut => not rules.has_had(stage.progress, cut.operation)) else cuts.size
-  filter_join(cuts[..next], cuts[next..], cut => not rules.has_had(stage.progress, cut.operation))
-  filter_none(cuts[..next], cut => not rules.has_had(stage.progress, cut.operation))
-  filter_all(cuts[next..], cut => not rules.has_had(stage.progress, cut.operation))
-  prove cuts.filter(cut => not rules.has_had(stage.progress, cut.operation)) == cuts[next..]
-  prove cuts.last_where(cut => rules.has_had(stage.progress, cut.operation)) == cuts.get(next - 1)
+  next = cuts.find_where(cut => not rules.has_had(progress, cut.operation)) else cuts.size
+  filter_join(cuts[..next], cuts[next..], cut => not rules.has_had(progress, cut.operation))
+  filter_none(cuts[..next], cut => not rules.has_had(progress, cut.operation))
+  filter_all(cuts[next..], cut => not rules.has_had(progress, cut.operation))
+  prove cuts.filter(cut => not rules.has_had(progress, cut.operation)) == cuts[next..]
+  prove cuts.last_where(cut => rules.has_had(progress, cut.operation)) == cuts.get(next - 1)
   if dimension.kind != :position { rest_takes_the_stock(dimension, next) }
 }
 

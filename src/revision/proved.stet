@@ -5,12 +5,11 @@ import ./job { Count, Group, Job }
 import ./lemmas
 import ./off_plan
 import ./pricing { Line }
-import ./revision { stage_of }
+import ./revision { dimensions_of, size_in, sized_in, stage_of }
 import ./routing { Operation }
 import ./rules
 import ./sorting
 import ./soundness
-import ./staging
 
 // However many rejects a group has, the customer is charged and credited the same.
 pub fn rejects_are_free(job: Job, at: Size, rejects: Count) -> Bool {
@@ -128,9 +127,9 @@ pub proof fn dropping_is_free(job: Job) {
       and quote.price.minutes <= 0
   }
 
-  if revision.quote(job) returns quote and drawing.added_holes(job.dimensions) returns added_holes {
+  if revision.quote(job) returns quote {
     prove every at, group in job.groups { quote.groups[at].verdict is :usable } by {
-      lemmas.stays_usable(revision.decision_on(quote.groups[at]), job, group, added_holes)
+      lemmas.stays_usable(quote.groups[at].verdict, job, group)
     }
   }
 }
@@ -146,21 +145,19 @@ pub proof fn new_position_is_cut(job: Job, group: Group, at: Size, position: Dim
       quote.groups[at].verdict,
       position,
       job.operations,
-      rules.progress_after(job.operations, group.after),
+      stage_of(job, group),
     )
   }
 
-  if revision.quote(job) returns quote and drawing.added_holes(job.dimensions) returns added_holes {
-    stage = stage_of(job, group, added_holes)
-
+  if revision.quote(job) returns quote {
     filter_all(position.cuts, cut => not rules.has_route(cut.operation, :dropped, job.operations))
-    prove staging.state_of(position, job.operations, stage).dimension == position
+    prove sized_in(job, group, position).in_use == position
     lemmas.uncut_position_is_cut(
       quote.groups[at].verdict,
-      staging.state_of(position, job.operations, stage),
-      job.dimensions.map(each => staging.state_of(each, job.operations, stage)),
+      sized_in(job, group, position),
+      dimensions_of(job, group),
       job.operations,
-      stage.progress,
+      stage_of(job, group),
     )
   }
 }
@@ -190,10 +187,8 @@ pub proof fn cut_position_stays(job: Job, group: Group, at: Size, position: Dime
     quote.groups[at].verdict is :scrap(_) or size.is_within(position.revised.limits())
   }
 
-  if revision.quote(job) returns quote and drawing.added_holes(job.dimensions) returns added_holes {
-    stage = stage_of(job, group, added_holes)
-
-    prove stage.size_of(position) == size
+  if revision.quote(job) returns quote {
+    prove size_in(job, group, position) == size
     prove quote.groups[at].verdict is :scrap(_) or rules.needs_no_metal_back(position, size)
   }
 }
@@ -232,29 +227,26 @@ pub proof fn measured_can_be_finished(
   require job.dimensions.has(dimension) and not rules.locates_added_hole(dimension, job.dimensions)
   require group.measured.get(dimension.name) is some(range) and range.min <= size <= range.max
 
-  claim if revision.quote(job) returns quote
-      and drawing.added_holes(job.dimensions) returns added_holes {
-    stage = stage_of(job, group, added_holes)
-    in_use = staging.state_of(dimension, job.operations, stage).dimension
+  claim if revision.quote(job) returns quote {
+    in_use = sized_in(job, group, dimension).in_use
     soundness.finishes(
       quote.groups[at].verdict,
       in_use,
       Range { min: size, max: size },
-      stage.progress,
+      stage_of(job, group),
     )
   }
 
-  if revision.quote(job) returns quote and drawing.added_holes(job.dimensions) returns added_holes {
-    stage = stage_of(job, group, added_holes)
-    state = staging.state_of(dimension, job.operations, stage)
-    prove state.size == group.measured.get(dimension.name)
+  if revision.quote(job) returns quote {
+    sized = sized_in(job, group, dimension)
+    prove sized.size == group.measured.get(dimension.name)
     lemmas.each_size_is_finished(
       quote.groups[at].verdict,
-      state,
+      sized,
       Range { min: size, max: size },
-      job.dimensions.map(each => staging.state_of(each, job.operations, stage)),
+      dimensions_of(job, group),
       job.operations,
-      stage.progress,
+      stage_of(job, group),
     )
   }
 }
@@ -265,43 +257,40 @@ pub proof fn oversize_is_free(job: Job, group: Group, at: Size, dimension: Dimen
   require at < job.groups.size and identical(job.groups[at], group)
   require job.dimensions.has(dimension) and group.measured.get(dimension.name) == size
 
-  spec progress = rules.progress_after(job.operations, group.after)
+  spec progress = stage_of(job, group)
 
   require rules.is_too_full(rules.unrevised(dimension, job.operations), size, progress)
 
   spec on_new_route = rules.without(:dropped, dimension, job.operations)
-  claim if revision.quote(job) returns quote
-      and drawing.added_holes(job.dimensions) returns added_holes {
+  claim if revision.quote(job) returns quote {
     if quote.groups[at].verdict is :scrap(scrap) {
       rules.lacks_metal(on_new_route, size, progress)
         or every fault in scrap.faults { fault.misfit.dimension != dimension.name }
     } else {
-      in_use = staging.state_of(dimension, job.operations, stage_of(job, group, added_holes))
-      in_use.dimension == on_new_route
+      sized_in(job, group, dimension).in_use == on_new_route
         and not soundness.has_recut(quote.groups[at].verdict, dimension.name)
     }
   }
 
-  if revision.quote(job) returns quote and drawing.added_holes(job.dimensions) returns added_holes {
-    stage = stage_of(job, group, added_holes)
-    state = staging.state_of(dimension, job.operations, stage)
+  if revision.quote(job) returns quote {
+    sized = sized_in(job, group, dimension)
     prove not rules.is_finished(dimension, job.operations, group.after)
-    prove state.size == size
+    prove sized.size == size
     prove not rules.is_too_full(on_new_route, size, progress)
     if rules.lacks_metal(on_new_route, size, progress) {
       lemmas.fewer_cuts_need_less(dimension.cuts, job.operations, progress)
-      prove rules.lacks_metal(state.dimension, size, progress)
+      prove rules.lacks_metal(sized.in_use, size, progress)
     } else {
       prove rules.can_be_finished(on_new_route, size, progress, [], [])
       prove rules.are_allowed([], job.operations, group.after)
       prove not rules.is_lost(on_new_route, size, [], progress)
-      prove state.dimension == on_new_route
+      prove sized.in_use == on_new_route
     }
 
-    lemmas.follows_the_state(
+    lemmas.verdict_follows_the_fit(
       quote.groups[at].verdict,
-      state,
-      job.dimensions.map(each => staging.state_of(each, job.operations, stage)),
+      sized,
+      dimensions_of(job, group),
       job.operations,
       progress,
     )

@@ -4,16 +4,16 @@
 pub module
 
 import json { Json }
-import ./drawing
+import ./drawing { Dimension, Range }
 import ./fit
 import ./job { Count, Group, Invalid, Job, is_consistent }
 import ./off_plan
 import ./pricing { Lot, Price, TooLarge }
-import ./routing { OperationNumber }
+import ./routing { OperationNumber, Progress }
 import ./rules
+import ./sizing { SizedDimension }
 import ./sorting { Decision, Verdict }
 import ./soundness
-import ./staging { Stage }
 
 // Scrap includes the parts that were already rejects.
 pub data Tally { usable: Int, rework: Int, scrap: Int }
@@ -68,14 +68,13 @@ pub fn quote(job: Job) -> Quote fails Invalid | TooLarge {
 
   // No part is kept that would need metal put back, or a step that hardening rules out, and no
   // group is scrapped that rework could save.
-  claim if succeeds { drawing.added_holes(job.dimensions) returns _ }
-  claim if succeeds and drawing.added_holes(job.dimensions) returns added_holes {
+  claim if succeeds {
     every at, group in job.groups {
       soundness.is_sound_decision(
         decision_on(result.groups[at]),
-        job.dimensions,
+        dimensions_of(job, group),
         job.operations,
-        stage_of(job, group, added_holes),
+        stage_of(job, group),
       )
     }
   }
@@ -90,11 +89,12 @@ pub fn quote(job: Job) -> Quote fails Invalid | TooLarge {
   // A group's counts, and the other groups, have no say in its verdict.
   claim if succeeds {
     every at, group in job.groups {
-      decision_on(result.groups[at]) == sorting.decide(job.dimensions, job.operations, Stage {
-        progress: rules.progress_after(job.operations, group.after),
-        measured: group.measured,
-        added_holes: drawing.added_holes(job.dimensions),
-      })
+      decision_on(result.groups[at]) == sorting.decide(
+        dimensions_of(job, group),
+        job.operations,
+        routing.one_run_each(job.operations, group.after),
+        stage_of(job, group),
+      )
     }
   }
 
@@ -170,10 +170,13 @@ pub fn quote(job: Job) -> Quote fails Invalid | TooLarge {
 fn good_lot(job: Job, group: Group, added_holes: Set<Text>) -> Lot {
   proved require rules.has_distinct_numbers(job.operations)
   proved require every dimension in job.dimensions { rules.is_planned(dimension, job.operations) }
+  proved require rules.are_added_holes(added_holes, job.dimensions)
 
   progress = routing.progress_after(job.operations, group.after)
-  stage = Stage { progress, measured: group.measured, added_holes }
-  Decision { verdict, keeps } = sorting.decide(job.dimensions, job.operations, stage)
+  once = routing.one_run_each(job.operations, group.after)
+  dimensions =
+    sizing.size_each(job.dimensions, added_holes, group.measured, job.operations, once, progress)
+  Decision { verdict, keeps } = sorting.decide(dimensions, job.operations, once, progress)
   Lot { after: group.after, good: group.good, verdict, keeps }
 }
 
@@ -196,16 +199,27 @@ spec fn is_counted_once(group: Group, sorted: SortedGroup) -> Bool {
       == group.rejects + (if sorted.verdict is :scrap(_) { group.good } else { 0 })
 }
 
-pub spec fn decision_on(group: SortedGroup) -> Decision {
+internal spec fn decision_on(group: SortedGroup) -> Decision {
   Decision { verdict: group.verdict, keeps: group.keeps }
 }
 
-pub spec fn stage_of(job: Job, group: Group, added_holes: Set<Text>) -> Stage {
-  progress = rules.progress_after(job.operations, group.after)
-  Stage { progress, measured: group.measured, added_holes }
+internal spec fn stage_of(job: Job, group: Group) -> Progress {
+  rules.progress_after(job.operations, group.after)
 }
 
-pub spec fn good_parts(job: Job, quote: Quote) -> [Lot] {
+internal spec fn size_in(job: Job, group: Group, dimension: Dimension) -> Range? {
+  sizing.size_of(dimension, job.dimensions, group.measured, stage_of(job, group))
+}
+
+internal spec fn sized_in(job: Job, group: Group, dimension: Dimension) -> SizedDimension {
+  sizing.sized(dimension, size_in(job, group, dimension), job.operations, stage_of(job, group))
+}
+
+internal spec fn dimensions_of(job: Job, group: Group) -> [SizedDimension] {
+  job.dimensions.map(dimension => sized_in(job, group, dimension))
+}
+
+internal spec fn good_parts(job: Job, quote: Quote) -> [Lot] {
   range_list(0, min(job.groups.size, quote.groups.size)).map(at => {
     Lot {
       after: job.groups[at].after,

@@ -3,37 +3,38 @@
 import ./fit
 import ./routing { ExtraRuns, Operation, OperationNumber, Progress, runs_at, with_runs }
 import ./rules
+import ./sizing { SizedDimension }
 import ./sorting { Recut, Rework, Verdict }
 import ./soundness {
-  fits_as_planned, has_no_more, is_beyond_saving, is_lost, is_needed, is_sound_verdict, mends,
-  mends_each, needs_at_least, repeats_undone_steps, runs_every_cut, runs_nothing_else, saves_all,
+  are_planned, fits_as_planned, has_no_more, is_beyond_saving, is_lost, is_needed, is_sound_verdict,
+  mends, mends_each, needs_at_least, repeats_undone_steps, runs_every_cut, runs_nothing_else,
+  saves_all,
 }
-import ./staging { State }
 
 // Returns none if the parts are scrap.
 internal fn try_to_save(
-  states: [State],
+  dimensions: [SizedDimension],
   operations: [Operation],
   once: [ExtraRuns],
   progress: Progress,
 ) -> Verdict? {
   proved require rules.has_distinct_numbers(operations)
-  proved require every state in states { rules.is_planned(state.dimension, operations) }
+  proved require are_planned(dimensions, operations)
   proved require rules.has_one_run_each(once, operations, progress.after)
   proved require rules.misses_only_additions(progress, operations)
 
   claim if result is some(verdict) {
-    verdict is not :scrap(_) and is_sound_verdict(verdict, states, operations, progress)
+    verdict is not :scrap(_) and is_sound_verdict(verdict, dimensions, operations, progress)
   } else {
     not rules.ruled_out_additions(operations, progress.after).is_empty()
-      or any state in states { is_beyond_saving(state, operations, progress) }
+      or any dimension in dimensions { is_beyond_saving(dimension, operations, progress) }
   }
 
   if not sorting.ruled_out(operations, progress.after).is_empty() { return none }
 
-  preferred = try preferred_runs(states, operations, once, progress)
-  needed = with_fewer_runs(preferred, states, operations, progress)
-  recuts = recuts_by(needed, states, progress)
+  preferred = try preferred_runs(dimensions, operations, once, progress)
+  needed = with_fewer_runs(preferred, dimensions, operations, progress)
+  recuts = recuts_by(needed, dimensions, progress)
   if recuts.is_empty() and progress.missed.is_empty() { return :usable }
 
   rework = rework_of(recuts, needed, operations, progress)
@@ -42,12 +43,12 @@ internal fn try_to_save(
   // too.
   prove every number in progress.missed { rules.is_allowed(number, operations, progress.after) }
   prove every number in rework.operations { rules.is_allowed(number, operations, progress.after) }
-  proof still_mends_each(rework.recuts, states, needed, rework.extra_runs, progress)
+  proof still_mends_each(rework.recuts, dimensions, needed, rework.extra_runs, progress)
   proof still_needed(
     operations.map(each => each.number),
     needed,
     rework.extra_runs,
-    states,
+    dimensions,
     progress,
   )
   :rework(rework)
@@ -56,30 +57,30 @@ internal fn try_to_save(
 // Gives each operation the runs that its neediest dimension asks for. Returns none if one of the
 // dimensions is lost.
 fn preferred_runs(
-  states: [State],
+  dimensions: [SizedDimension],
   operations: [Operation],
   once: [ExtraRuns],
   progress: Progress,
 ) -> List<ExtraRuns>? {
   proved require rules.has_distinct_numbers(operations)
-  proved require every state in states { rules.is_planned(state.dimension, operations) }
+  proved require are_planned(dimensions, operations)
   proved require rules.has_one_run_each(once, operations, progress.after)
 
   claim if result is some(runs) {
-    rules.are_allowed(runs, operations, progress.after) and saves_all(runs, states, progress)
+    rules.are_allowed(runs, operations, progress.after) and saves_all(runs, dimensions, progress)
   } else {
-    any state in states { is_beyond_saving(state, operations, progress) }
+    any dimension in dimensions { is_beyond_saving(dimension, operations, progress) }
   }
 
   var most = List<ExtraRuns>()
-  for at, state in states {
-    invariant saves_all(most, states[..at], progress)
+  for at, dimension in dimensions {
+    invariant saves_all(most, dimensions[..at], progress)
 
-    match fit.need(state.dimension, state.size, operations, once, progress) {
+    match fit.need(dimension.in_use, dimension.size, operations, once, progress) {
       :fits => {}
       :runs(asked) => {
         routing.raise_to(edit most, asked)
-        proof still_lost(state, most, asked, progress)
+        proof still_lost(dimension, most, asked, progress)
       }
       :scrap(_) => return none
     }
@@ -92,19 +93,19 @@ fn preferred_runs(
 // if the rest of the rework can do its job. Going back is given up last, as in a recut.
 fn with_fewer_runs(
   preferred: [ExtraRuns],
-  states: [State],
+  dimensions: [SizedDimension],
   operations: [Operation],
   progress: Progress,
 ) -> List<ExtraRuns> {
-  proved require every state in states { rules.is_rising(state.dimension.cuts) }
-  proved require saves_all(preferred, states, progress)
+  proved require every dimension in dimensions { rules.is_rising(dimension.in_use.cuts) }
+  proved require saves_all(preferred, dimensions, progress)
 
-  claim saves_all(result, states, progress)
+  claim saves_all(result, dimensions, progress)
   claim every number: Int {
     rules.runs_at(result, number) <= rules.runs_at(preferred, number)
   }
 
-  claim every operation in operations { is_needed(operation.number, result, states, progress) }
+  claim every operation in operations { is_needed(operation.number, result, dimensions, progress) }
 
   numbers = operations.map(operation => operation.number)
   candidates = numbers.filter(number => not progress.has_had(number)).reversed()
@@ -113,11 +114,11 @@ fn with_fewer_runs(
   var kept = copy preferred
   for at, number in candidates {
     // One pass is enough, since giving up later runs can't make an earlier one spare.
-    invariant every tried in candidates[..at] { is_needed(tried, kept, states, progress) }
+    invariant every tried in candidates[..at] { is_needed(tried, kept, dimensions, progress) }
 
     spec before = kept
-    kept = with_fewest_at(number, kept, states, progress)
-    proof still_needed(candidates[..at], before, kept, states, progress)
+    kept = with_fewest_at(number, kept, dimensions, progress)
+    proof still_needed(candidates[..at], before, kept, dimensions, progress)
   }
 
   kept
@@ -127,25 +128,25 @@ fn with_fewer_runs(
 fn with_fewest_at(
   number: OperationNumber,
   enough: [ExtraRuns],
-  states: [State],
+  dimensions: [SizedDimension],
   progress: Progress,
 ) -> List<ExtraRuns> {
-  proved require every state in states { rules.is_rising(state.dimension.cuts) }
-  proved require saves_all(enough, states, progress)
+  proved require every dimension in dimensions { rules.is_rising(dimension.in_use.cuts) }
+  proved require saves_all(enough, dimensions, progress)
 
-  claim saves_all(result, states, progress) and is_needed(number, result, states, progress)
+  claim saves_all(result, dimensions, progress) and is_needed(number, result, dimensions, progress)
   claim every each: Int { rules.runs_at(result, each) <= rules.runs_at(enough, each) }
 
   var kept = copy enough, least = 0
   while least < runs_at(kept, number) {
-    invariant needs_at_least(least, number, kept, states, progress)
+    invariant needs_at_least(least, number, kept, dimensions, progress)
     decreases runs_at(kept, number) - least
 
     middle = least + (runs_at(kept, number) - least) / 2
     fewer = with_runs(kept, number, middle)
-    if saves_those_cut_at(number, fewer, states, progress) {
-      prove every each in states { not is_lost(each, fewer, progress) } by {
-        if not each.dimension.cuts.any(cut => cut.operation == number) {
+    if saves_those_cut_at(number, fewer, dimensions, progress) {
+      prove every each in dimensions { not is_lost(each, fewer, progress) } by {
+        if not each.in_use.cuts.any(cut => cut.operation == number) {
           still_lost(each, fewer, kept, progress)
         }
       }
@@ -154,11 +155,11 @@ fn with_fewest_at(
     } else {
       least = middle + 1
       prove every other: List<ExtraRuns> {
-        if has_no_more(other, kept, states) and rules.runs_at(other, number) < least {
-          not saves_all(other, states, progress)
+        if has_no_more(other, kept, dimensions) and rules.runs_at(other, number) < least {
+          not saves_all(other, dimensions, progress)
         }
       } by {
-        still_saves_all(other, fewer, states, progress)
+        still_saves_all(other, fewer, dimensions, progress)
       }
     }
   }
@@ -170,37 +171,39 @@ fn with_fewest_at(
 fn saves_those_cut_at(
   number: OperationNumber,
   allowed: [ExtraRuns],
-  states: [State],
+  dimensions: [SizedDimension],
   progress: Progress,
 ) -> Bool {
-  proved require every state in states { rules.is_rising(state.dimension.cuts) }
+  proved require every dimension in dimensions { rules.is_rising(dimension.in_use.cuts) }
 
-  claim result == every each in states {
-    if each.dimension.cuts.any(cut => cut.operation == number) {
-      not is_lost(each, allowed, progress)
-    }
+  claim result == every each in dimensions {
+    if each.in_use.cuts.any(cut => cut.operation == number) { not is_lost(each, allowed, progress) }
   }
 
-  states.all(each => {
-    not each.dimension.cuts.any(cut => cut.operation == number)
-      or fit.judge(each.dimension, each.size, allowed, progress) is not :scrap(_)
+  dimensions.all(each => {
+    not each.in_use.cuts.any(cut => cut.operation == number)
+      or fit.judge(each.in_use, each.size, allowed, progress) is not :scrap(_)
   })
 }
 
 // The cuts that each dimension takes from runs that are enough for them all.
-fn recuts_by(allowed: [ExtraRuns], states: [State], progress: Progress) -> List<Recut> {
-  proved require every state in states { rules.is_rising(state.dimension.cuts) }
-  proved require saves_all(allowed, states, progress)
+fn recuts_by(
+  allowed: [ExtraRuns],
+  dimensions: [SizedDimension],
+  progress: Progress,
+) -> List<Recut> {
+  proved require every dimension in dimensions { rules.is_rising(dimension.in_use.cuts) }
+  proved require saves_all(allowed, dimensions, progress)
 
-  claim mends_each(result, states, allowed, progress)
+  claim mends_each(result, dimensions, allowed, progress)
   claim every recut in result {
     every cut in recut.cuts { rules.runs_at(allowed, cut.operation) > 0 }
   }
 
   var recuts = List<Recut>()
-  for state in states {
-    if fit.judge(state.dimension, state.size, allowed, progress) is :recut(cuts) {
-      recuts.push(Recut { misfit: sorting.misfit_of(state), cuts })
+  for dimension in dimensions {
+    if fit.judge(dimension.in_use, dimension.size, allowed, progress) is :recut(cuts) {
+      recuts.push(Recut { misfit: sorting.misfit_of(dimension), cuts })
     }
   }
 
@@ -274,38 +277,43 @@ proof fn still_needed(
   numbers: [OperationNumber],
   many: [ExtraRuns],
   fewer: [ExtraRuns],
-  states: [State],
+  dimensions: [SizedDimension],
   progress: Progress,
 ) {
-  require has_no_more(fewer, many, states)
-  require every number in numbers { is_needed(number, many, states, progress) }
+  require has_no_more(fewer, many, dimensions)
+  require every number in numbers { is_needed(number, many, dimensions, progress) }
 
   claim every number in numbers {
     if rules.runs_at(fewer, number) <= rules.runs_at(many, number) {
-      is_needed(number, fewer, states, progress)
+      is_needed(number, fewer, dimensions, progress)
     }
   }
 }
 
-proof fn still_lost(state: State, many: [ExtraRuns], fewer: [ExtraRuns], progress: Progress) {
-  require rules.has_no_more(fewer, many, state.dimension.cuts)
+proof fn still_lost(
+  dimension: SizedDimension,
+  many: [ExtraRuns],
+  fewer: [ExtraRuns],
+  progress: Progress,
+) {
+  require rules.has_no_more(fewer, many, dimension.in_use.cuts)
 
-  claim if is_lost(state, many, progress) { is_lost(state, fewer, progress) }
+  claim if is_lost(dimension, many, progress) { is_lost(dimension, fewer, progress) }
 
-  fit.still_lost(state.dimension, state.size, many, fewer, progress)
+  fit.still_lost(dimension.in_use, dimension.size, many, fewer, progress)
 }
 
 proof fn still_saves_all(
   fewer: [ExtraRuns],
   many: [ExtraRuns],
-  states: [State],
+  dimensions: [SizedDimension],
   progress: Progress,
 ) {
-  require has_no_more(fewer, many, states)
+  require has_no_more(fewer, many, dimensions)
 
-  claim if saves_all(fewer, states, progress) { saves_all(many, states, progress) }
+  claim if saves_all(fewer, dimensions, progress) { saves_all(many, dimensions, progress) }
 
-  prove every each in states {
+  prove every each in dimensions {
     if is_lost(each, many, progress) { is_lost(each, fewer, progress) }
   } by {
     still_lost(each, many, fewer, progress)
@@ -315,21 +323,21 @@ proof fn still_saves_all(
 // A recut depends only on the runs of its own cuts.
 proof fn still_mends_each(
   recuts: [Recut],
-  states: [State],
+  dimensions: [SizedDimension],
   first: [ExtraRuns],
   second: [ExtraRuns],
   progress: Progress,
 ) {
-  require mends_each(recuts, states, first, progress)
+  require mends_each(recuts, dimensions, first, progress)
   require every recut in recuts {
     every cut in recut.cuts {
       rules.runs_at(first, cut.operation) == rules.runs_at(second, cut.operation)
     }
   }
 
-  claim mends_each(recuts, states, second, progress)
+  claim mends_each(recuts, dimensions, second, progress)
 
-  misfits = states.filter(state => not fits_as_planned(state, progress))
+  misfits = dimensions.filter(dimension => not fits_as_planned(dimension, progress))
   prove every at, recut in recuts { mends(recut, misfits[at], second, progress) } by {
     still_mends(recut, misfits[at], first, second, progress)
   }
@@ -337,17 +345,17 @@ proof fn still_mends_each(
 
 proof fn still_mends(
   recut: Recut,
-  state: State,
+  dimension: SizedDimension,
   first: [ExtraRuns],
   second: [ExtraRuns],
   progress: Progress,
 ) {
-  require mends(recut, state, first, progress)
+  require mends(recut, dimension, first, progress)
   require every cut in recut.cuts {
     rules.runs_at(first, cut.operation) == rules.runs_at(second, cut.operation)
   }
 
-  claim mends(recut, state, second, progress)
+  claim mends(recut, dimension, second, progress)
 
   fit.same_runs_remove_the_same(recut.cuts, first, second)
 }

@@ -16,6 +16,12 @@ pub spec fn is_added_hole(dimension: Dimension) -> Bool {
     and smallest(dimension.revised) > 0
 }
 
+pub spec fn are_added_holes(names: Set<Text>, dimensions: [Dimension]) -> Bool {
+  every name: Text {
+    names.has(name) == any hole in dimensions { hole.name == name and is_added_hole(hole) }
+  }
+}
+
 // An inner size with a nominal of 0 has no tolerance, on either drawing.
 pub spec fn has_exact_zeros(dimension: Dimension) -> Bool {
   dimension.kind != :inner or every size in [dimension.before, dimension.revised] {

@@ -8,8 +8,8 @@ import ./fit { Reason }
 import ./reworking
 import ./routing { ExtraRuns, Operation, OperationNumber, Progress }
 import ./rules
-import ./soundness { are_real, fits_as_planned, is_beyond_saving, is_sound_decision }
-import ./staging { Stage, State }
+import ./sizing { SizedDimension }
+import ./soundness { are_planned, are_real, fits_as_planned, is_beyond_saving, is_sound_decision }
 
 // A dimension that doesn't fit as it is. An added hole and its position have a size of 0.
 pub data Misfit { dimension: Text, size: Range, wanted: Range }
@@ -44,34 +44,38 @@ pub Verdict is Json { tag = :member("is") }
 // A verdict, and the dropped operations that the parts go through all the same.
 pub data Decision { verdict: Verdict, keeps: List<OperationNumber> }
 
-internal fn decide(dimensions: [Dimension], operations: [Operation], stage: Stage) -> Decision {
+internal fn decide(
+  dimensions: [SizedDimension],
+  operations: [Operation],
+  once: [ExtraRuns],
+  progress: Progress,
+) -> Decision {
   proved require rules.has_distinct_numbers(operations)
-  proved require every dimension in dimensions { rules.is_planned(dimension, operations) }
-  proved require rules.misses_only_additions(stage.progress, operations)
+  proved require are_planned(dimensions, operations)
+  proved require rules.has_one_run_each(once, operations, progress.after)
+  proved require rules.misses_only_additions(progress, operations)
 
-  claim is_sound_decision(result, dimensions, operations, stage)
+  claim is_sound_decision(result, dimensions, operations, progress)
 
-  once = routing.one_run_each(operations, stage.progress.after)
-  states = stage.states_of(dimensions, operations, once)
-  if reworking.try_to_save(states, operations, once, stage.progress) is some(verdict) {
-    Decision { verdict, keeps: kept_operations(verdict, states, operations, stage.progress) }
+  if reworking.try_to_save(dimensions, operations, once, progress) is some(verdict) {
+    Decision { verdict, keeps: kept_operations(verdict, dimensions, operations, progress) }
   } else {
-    scrap = scrap_of(dimensions, states, operations, once, stage.progress)
-    Decision { verdict: :scrap(scrap), keeps: [] }
+    Decision { verdict: :scrap(scrap_of(dimensions, operations, once, progress)), keeps: [] }
   }
 }
 
 // A kept cut that's behind the parts matters only if it gets an extra run.
 fn kept_operations(
   verdict: Verdict,
-  states: [State],
+  dimensions: [SizedDimension],
   operations: [Operation],
   progress: Progress,
 ) -> List<OperationNumber> {
   routing.numbers_with(:dropped, operations).filter(number => {
     is_run =
       number > progress.after or (verdict is :rework(rework) and rework.operations.has(number))
-    is_run and states.any(state => state.dimension.cuts.any(cut => cut.operation == number))
+    is_run
+      and dimensions.any(dimension => dimension.in_use.cuts.any(cut => cut.operation == number))
   })
 }
 
@@ -87,54 +91,52 @@ internal fn ruled_out(operations: [Operation], after: OperationNumber) -> List<R
 
 // Says why parts that no rework can save are scrap.
 fn scrap_of(
-  dimensions: [Dimension],
-  states: [State],
+  dimensions: [SizedDimension],
   operations: [Operation],
   once: [ExtraRuns],
   progress: Progress,
 ) -> Scrap {
-  proved require dimensions.size == states.size
-  proved require every dimension in dimensions { rules.is_rising(dimension.cuts) }
   proved require rules.has_distinct_numbers(operations)
-  proved require every state in states { rules.is_planned(state.dimension, operations) }
+  proved require are_planned(dimensions, operations)
   proved require rules.has_one_run_each(once, operations, progress.after)
 
   claim result.ruled_out.map(each => each.operation)
     == rules.ruled_out_additions(operations, progress.after).map(each => each.number)
-  claim are_real(result.faults, states, operations, progress)
-  claim every state in states {
-    if is_beyond_saving(state, operations, progress) {
-      not result.faults.is_empty() and not fits_as_planned(state, progress)
+  claim are_real(result.faults, dimensions, operations, progress)
+  claim every dimension in dimensions {
+    if is_beyond_saving(dimension, operations, progress) {
+      not result.faults.is_empty() and not fits_as_planned(dimension, progress)
     }
   }
 
   dropped = routing.numbers_with(:dropped, operations)
   too_late = ruled_out(operations, progress.after)
   var faults = List<Fault>(), is_worth_measuring = too_late.is_empty()
-  for at, state in states {
-    :scrap(reason) = fit.need(state.dimension, state.size, operations, once, progress) else continue
-    var fault = Fault { misfit: misfit_of(state), reason }
+  for dimension in dimensions {
+    :scrap(reason) =
+      fit.need(dimension.in_use, dimension.size, operations, once, progress) else continue
+    var fault = Fault { misfit: misfit_of(dimension), reason }
     if reason == :too_little_metal {
-      fault.stock_needed = fit.stock_needed_ahead(state.dimension, progress)
+      fault.stock_needed = fit.stock_needed_ahead(dimension.in_use, progress)
     }
 
     faults.push(fault)
 
     // Parts that are measured become a group of their own, which may keep the dropped cuts or skip
     // them. What can't be measured yet has one size or none, and so has no luckier part.
-    listed = dimensions[at]
+    SizedDimension { listed, size, .. } = dimension
     is_worth_measuring = is_worth_measuring
-      and (fit.can_save_some(listed, state.size, once, progress)
-        or fit.can_save_some(listed.without_cuts_at(dropped), state.size, once, progress))
+      and (fit.can_save_some(listed, size, once, progress)
+        or fit.can_save_some(listed.without_cuts_at(dropped), size, once, progress))
   }
 
   Scrap { faults, is_worth_measuring, ruled_out: too_late }
 }
 
-internal fn misfit_of(state: State) -> Misfit {
+internal fn misfit_of(dimension: SizedDimension) -> Misfit {
   Misfit {
-    dimension: state.dimension.name,
-    size: state.size else Range { min: 0, max: 0 },
-    wanted: state.dimension.revised.limits(),
+    dimension: dimension.in_use.name,
+    size: dimension.size else Range { min: 0, max: 0 },
+    wanted: dimension.in_use.revised.limits(),
   }
 }

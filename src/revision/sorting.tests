@@ -1,5 +1,5 @@
-import ./samples { bore, drill, grind, harden, inspect, journal, past, pitch, range, size, turn }
-import ./summaries { decided, free, outcome, summary }
+import ./samples { bore, drill, grind, harden, inspect, journal, pitch, range, size, turn }
+import ./summaries { decided, free, summary }
 
 test "the worst dimension decides" {
   dimensions = [journal(size(39.6, 0, -0.016)), bore(size(12, 0.1, 0))]
@@ -32,8 +32,7 @@ test "a finishing step is repeated only if it was done, and comes after the recu
 
   var operations = samples.operations()
   operations[2].kind = :finish
-  stage = Stage { progress: past(grind), measured: Map(), added_holes: Set() }
-  expect outcome(decide(dimensions, operations, stage).verdict) == "rework, 1 of 50"
+  expect decided(dimensions, grind, [], operations) == "rework, 1 of 50"
 }
 
 test "measuring can save parts when the tolerances overlap" {

@@ -4,24 +4,32 @@
 import ./drawing { Dimension, Range }
 import ./routing { ExtraRuns, Operation, OperationNumber, Progress }
 import ./rules
+import ./sizing { SizedDimension }
 import ./sorting { Decision, Fault, Recut, Rework, Verdict }
-import ./staging { Stage, State }
 
-// The verdict is sound for the cuts that each dimension uses, and a dropped operation is kept
-// exactly if the parts will go through one of those there.
+// What the decision relies on in a job that has passed its check.
+pub spec fn are_planned(dimensions: [SizedDimension], operations: [Operation]) -> Bool {
+  every dimension in dimensions {
+    rules.is_planned(dimension.in_use, operations) and rules.is_rising(dimension.listed.cuts)
+  }
+}
+
+// The verdict is sound, and a dropped operation is kept exactly if the parts will go through it for
+// a cut that they use.
 pub spec fn is_sound_decision(
   decision: Decision,
-  dimensions: [Dimension],
+  dimensions: [SizedDimension],
   operations: [Operation],
-  stage: Stage,
+  progress: Progress,
 ) -> Bool {
-  states = dimensions.map(dimension => staging.state_of(dimension, operations, stage))
-  is_sound_verdict(decision.verdict, states, operations, stage.progress)
+  is_sound_verdict(decision.verdict, dimensions, operations, progress)
     and every number: OperationNumber {
       decision.keeps.has(number)
         == (rules.has_route(number, :dropped, operations)
-          and goes_through(decision.verdict, number, stage.progress.after)
-          and any state in states { state.dimension.cuts.any(cut => cut.operation == number) })
+          and goes_through(decision.verdict, number, progress.after)
+          and any dimension in dimensions {
+            dimension.in_use.cuts.any(cut => cut.operation == number)
+          })
     }
 }
 
@@ -37,13 +45,15 @@ spec fn goes_through(verdict: Verdict, number: OperationNumber, after: Int) -> B
 // What every verdict promises about the good parts at this stage.
 pub spec fn is_sound_verdict(
   verdict: Verdict,
-  states: [State],
+  dimensions: [SizedDimension],
   operations: [Operation],
   progress: Progress,
 ) -> Bool {
-  has_the_metal = every state in states { rules.needs_no_metal_back(state.dimension, state.size) }
+  has_the_metal = every dimension in dimensions {
+    rules.needs_no_metal_back(dimension.in_use, dimension.size)
+  }
 
-  fits = every state in states { fits_as_planned(state, progress) }
+  fits = every dimension in dimensions { fits_as_planned(dimension, progress) }
   can_get_additions = rules.ruled_out_additions(operations, progress.after).is_empty()
   match verdict {
     :usable => has_the_metal and fits and can_get_additions and progress.missed.is_empty()
@@ -52,7 +62,7 @@ pub spec fn is_sound_verdict(
     } else {
       not fits
     })
-      and are_real(scrap.faults, states, operations, progress)
+      and are_real(scrap.faults, dimensions, operations, progress)
       and scrap.ruled_out.map(each => each.operation)
         == rules.ruled_out_additions(operations, progress.after).map(each => each.number)
     :rework(rework) => has_the_metal
@@ -65,8 +75,8 @@ pub spec fn is_sound_verdict(
       and rework.extra_runs.map(each => each.operation) == rework.operations
       and (every each in rework.extra_runs { each.runs > 0 })
       and rules.are_allowed(rework.extra_runs, operations, progress.after)
-      and mends_each(rework.recuts, states, rework.extra_runs, progress)
-      and needs_every_run(rework, states, progress)
+      and mends_each(rework.recuts, dimensions, rework.extra_runs, progress)
+      and needs_every_run(rework, dimensions, progress)
       and runs_every_cut(rework.operations, rework.recuts)
       and repeats_undone_steps(rework.operations, rework.recuts, operations, progress)
       and runs_nothing_else(rework.operations, rework.recuts, operations, progress)
@@ -116,20 +126,21 @@ pub spec fn has_recut(verdict: Verdict, name: Str) -> Bool {
   verdict is :rework(rework) and any recut in rework.recuts { recut.misfit.dimension == name }
 }
 
-pub spec fn fits_as_planned(state: State, progress: Progress) -> Bool {
-  rules.can_be_finished(state.dimension, state.size, progress, [], [])
+pub spec fn fits_as_planned(dimension: SizedDimension, progress: Progress) -> Bool {
+  rules.can_be_finished(dimension.in_use, dimension.size, progress, [], [])
 }
 
 // Each fault names a dimension that no rework could save.
 pub spec fn are_real(
   faults: [Fault],
-  states: [State],
+  dimensions: [SizedDimension],
   operations: [Operation],
   progress: Progress,
 ) -> Bool {
   every fault in faults {
-    any state in states {
-      fault.misfit.dimension == state.dimension.name and is_real(fault, state, operations, progress)
+    any dimension in dimensions {
+      fault.misfit.dimension == dimension.in_use.name
+        and is_real(fault, dimension, operations, progress)
     }
   }
 }
@@ -137,56 +148,70 @@ pub spec fn are_real(
 // No rework could save the dimension. One that can still be cut soft is lost only for too little
 // metal, and never for too much. A position with no size is lost only to hardening. Too little
 // metal is the reason exactly if it's true, and comes with the stock that it was judged by.
-spec fn is_real(fault: Fault, state: State, operations: [Operation], progress: Progress) -> Bool {
+spec fn is_real(
+  fault: Fault,
+  dimension: SizedDimension,
+  operations: [Operation],
+  progress: Progress,
+) -> Bool {
   opaque
 
-  lacks_metal = rules.lacks_metal(state.dimension, state.size, progress)
-  is_beyond_saving(state, operations, progress)
-    and (state.size is not none
-      or rules.has_missed_a_cut(state.dimension, operations, progress.after))
-    and (lacks_metal or not rules.can_be_cut_soft(state.dimension, operations, progress.after))
+  lacks_metal = rules.lacks_metal(dimension.in_use, dimension.size, progress)
+  is_beyond_saving(dimension, operations, progress)
+    and (dimension.size is not none
+      or rules.has_missed_a_cut(dimension.in_use, operations, progress.after))
+    and (lacks_metal or not rules.can_be_cut_soft(dimension.in_use, operations, progress.after))
     and (fault.reason == :too_little_metal) == lacks_metal
     and fault.stock_needed.units
-      == if lacks_metal { rules.least_removal(state.dimension, progress) } else { 0 }
+      == if lacks_metal { rules.least_removal(dimension.in_use, progress) } else { 0 }
 }
 
-pub spec fn is_beyond_saving(state: State, operations: [Operation], progress: Progress) -> Bool {
+pub spec fn is_beyond_saving(
+  dimension: SizedDimension,
+  operations: [Operation],
+  progress: Progress,
+) -> Bool {
   opaque
 
-  rules.is_beyond_saving(state.dimension, state.size, operations, progress)
+  rules.is_beyond_saving(dimension.in_use, dimension.size, operations, progress)
 }
 
-pub spec fn is_lost(state: State, allowed: [ExtraRuns], progress: Progress) -> Bool {
+pub spec fn is_lost(dimension: SizedDimension, allowed: [ExtraRuns], progress: Progress) -> Bool {
   opaque
 
-  rules.is_lost(state.dimension, state.size, allowed, progress)
+  rules.is_lost(dimension.in_use, dimension.size, allowed, progress)
 }
 
 // There's one recut for each dimension that doesn't fit, and no other.
 pub spec fn mends_each(
   recuts: [Recut],
-  states: [State],
+  dimensions: [SizedDimension],
   allowed: [ExtraRuns],
   progress: Progress,
 ) -> Bool {
-  misfits = states.filter(state => not fits_as_planned(state, progress))
+  misfits = dimensions.filter(dimension => not fits_as_planned(dimension, progress))
   recuts.size == misfits.size
     and every at, recut in recuts { mends(recut, misfits[at], allowed, progress) }
 }
 
-pub spec fn mends(recut: Recut, state: State, allowed: [ExtraRuns], progress: Progress) -> Bool {
+pub spec fn mends(
+  recut: Recut,
+  dimension: SizedDimension,
+  allowed: [ExtraRuns],
+  progress: Progress,
+) -> Bool {
   opaque
 
-  recut.misfit.dimension == state.dimension.name
-    and rules.can_be_finished(state.dimension, state.size, progress, recut.cuts, allowed)
-    and rules.is_permitted(recut.cuts, state.dimension, allowed, progress)
-    and rules.needs_every_cut(state.dimension, state.size, progress, recut.cuts, allowed)
+  recut.misfit.dimension == dimension.in_use.name
+    and rules.can_be_finished(dimension.in_use, dimension.size, progress, recut.cuts, allowed)
+    and rules.is_permitted(recut.cuts, dimension.in_use, allowed, progress)
+    and rules.needs_every_cut(dimension.in_use, dimension.size, progress, recut.cuts, allowed)
 }
 
-spec fn needs_every_run(rework: Rework, states: [State], progress: Progress) -> Bool {
+spec fn needs_every_run(rework: Rework, dimensions: [SizedDimension], progress: Progress) -> Bool {
   every recut in rework.recuts {
     every cut in recut.cuts {
-      is_needed(cut.operation, rework.extra_runs, states, progress)
+      is_needed(cut.operation, rework.extra_runs, dimensions, progress)
     }
   }
 }
@@ -194,10 +219,10 @@ spec fn needs_every_run(rework: Rework, states: [State], progress: Progress) -> 
 pub spec fn is_needed(
   number: OperationNumber,
   used: [ExtraRuns],
-  states: [State],
+  dimensions: [SizedDimension],
   progress: Progress,
 ) -> Bool {
-  needs_at_least(rules.runs_at(used, number), number, used, states, progress)
+  needs_at_least(rules.runs_at(used, number), number, used, dimensions, progress)
 }
 
 // With fewer runs of this operation, and no more of any other, some dimension couldn't be saved.
@@ -205,22 +230,30 @@ pub spec fn needs_at_least(
   least: Int,
   number: OperationNumber,
   used: [ExtraRuns],
-  states: [State],
+  dimensions: [SizedDimension],
   progress: Progress,
 ) -> Bool {
   every fewer: List<ExtraRuns> {
-    if has_no_more(fewer, used, states) and rules.runs_at(fewer, number) < least {
-      not saves_all(fewer, states, progress)
+    if has_no_more(fewer, used, dimensions) and rules.runs_at(fewer, number) < least {
+      not saves_all(fewer, dimensions, progress)
     }
   }
 }
 
-pub spec fn has_no_more(fewer: [ExtraRuns], many: [ExtraRuns], states: [State]) -> Bool {
-  every state in states { rules.has_no_more(fewer, many, state.dimension.cuts) }
+pub spec fn has_no_more(
+  fewer: [ExtraRuns],
+  many: [ExtraRuns],
+  dimensions: [SizedDimension],
+) -> Bool {
+  every dimension in dimensions { rules.has_no_more(fewer, many, dimension.in_use.cuts) }
 }
 
-pub spec fn saves_all(allowed: [ExtraRuns], states: [State], progress: Progress) -> Bool {
-  every state in states { not is_lost(state, allowed, progress) }
+pub spec fn saves_all(
+  allowed: [ExtraRuns],
+  dimensions: [SizedDimension],
+  progress: Progress,
+) -> Bool {
+  every dimension in dimensions { not is_lost(dimension, allowed, progress) }
 }
 
 pub spec fn runs_every_cut(numbers: [OperationNumber], recuts: [Recut]) -> Bool {

@@ -5,8 +5,8 @@ import ./job { Invalid, Job }
 import ./revision { SortedGroup, quote }
 import ./routing { OperationNumber }
 import ./samples
+import ./sizing
 import ./sorting { Verdict }
-import ./staging { Stage }
 
 // As in "usable", "rework, back for 25, 2 of 30" or "scrap, no 25 Mill, bore hardened". Scrap is
 // spelled "measure" if it comes with the hint that measuring may save some.
@@ -34,11 +34,14 @@ pub fn decided(
   dimensions: [Dimension],
   after: OperationNumber,
   sizes: [(Text, Range)] = [],
+  operations: List<routing.Operation> = samples.operations(),
 ) -> Text {
   measured = Map.of_pairs(sizes)
   added_holes = drawing.added_holes(dimensions)
-  stage = Stage { progress: samples.past(after), measured, added_holes }
-  outcome(sorting.decide(dimensions, samples.operations(), stage).verdict)
+  once = routing.one_run_each(operations, after)
+  progress = samples.past(after)
+  sized = sizing.size_each(dimensions, added_holes, measured, operations, once, progress)
+  outcome(sorting.decide(sized, operations, once, progress).verdict)
 }
 
 // What becomes of each group, as in "usable, keep 50; rework, 1 of 30".
