@@ -3,8 +3,9 @@
 pub module
 
 import json { Json }
-import ./routing { OperationNumber, Progress }
+import ./routing { OperationNumber }
 import ./rules
+import ./staging { Stage }
 
 // Four places, since ISO 286 has tolerances such as js6 that end in half a micrometre.
 pub type Mm = Decimal(4)
@@ -87,12 +88,12 @@ pub fn Dimension.size_left_by(self, cut: Cut) -> Range {
   }
 }
 
-// The sizes that good parts may have once they've got this far. A position has none until it's cut.
-pub fn Dimension.size_after(self, progress: Progress) -> Range? {
-  claim rules.is_size_after(result, self, progress)
+// The sizes that good parts may have at this stage. A position has none until it's cut.
+internal fn Dimension.size_after(self, stage: Stage) -> Range? {
+  claim rules.is_size_after(result, self, stage)
 
   if @is_added_hole() { return Range { min: 0, max: 0 } }
-  if @cuts.last_where(cut => progress.has_had(cut.operation)) is some(cut) {
+  if @cuts.last_where(cut => stage.has_had(cut.operation)) is some(cut) {
     return @size_left_by(cut)
   }
 

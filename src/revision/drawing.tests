@@ -26,5 +26,5 @@ test "a position has no size until it's cut" {
 test "no part has the size that an added cut leaves" {
   job = samples.with_keyway()
   flat = Dimension { ..journal(size(39, 0, 0)), cuts: [Cut { operation: samples.mill }] }
-  expect flat.size_after(routing.progress_after(job.operations, drill)) == range(45, 45)
+  expect flat.size_after(Stage(job.operations, drill)) == range(45, 45)
 }

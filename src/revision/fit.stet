@@ -3,8 +3,9 @@
 pub module
 
 import ./drawing { Cut, Dimension, Mm, Range }
-import ./routing { ExtraRuns, Operation, Progress, runs_at, with_runs }
+import ./routing { ExtraRuns, runs_at, with_runs }
 import ./rules
+import ./staging { Stage }
 
 pub table Reason   | text: Str {
   too_little_metal | "too little metal is left"
@@ -22,47 +23,36 @@ pub type Fit =
 internal type Need = fits | runs(List<ExtraRuns>) | scrap(Reason)
 
 // `once` has one run of each operation that the parts can go through again.
-internal fn need(
-  dimension: Dimension,
-  size: Range?,
-  operations: [Operation],
-  once: [ExtraRuns],
-  progress: Progress,
-) -> Need {
-  proved require rules.has_distinct_numbers(operations) and rules.is_planned(dimension, operations)
-  proved require rules.has_one_run_each(once, operations, progress.after)
+internal fn need(dimension: Dimension, size: Range?, stage: Stage) -> Need {
+  proved require rules.is_planned(dimension, stage.operations)
 
-  claim if result is :runs(runs) { rules.are_allowed(runs, operations, progress.after) }
-  claim if result is :runs(runs) { not rules.is_lost(dimension, size, runs, progress) }
-  claim (result is :fits) == rules.can_be_finished(dimension, size, progress, [], [])
-  claim (result is :scrap(_)) == rules.is_beyond_saving(dimension, size, operations, progress)
+  claim if result is :runs(runs) { rules.are_allowed(runs, stage) }
+  claim if result is :runs(runs) { not rules.is_lost(dimension, size, runs, stage) }
+  claim (result is :fits) == rules.can_be_finished(dimension, size, stage, [], [])
+  claim (result is :scrap(_)) == rules.is_beyond_saving(dimension, size, stage)
   claim if result is :scrap(reason) {
-    (reason == :too_little_metal) == rules.lacks_metal(dimension, size, progress)
+    (reason == :too_little_metal) == rules.lacks_metal(dimension, size, stage)
   }
 
-  claim if result is :scrap(reason)
-      and rules.can_be_cut_soft(dimension, operations, progress.after) {
-    reason == :too_little_metal and rules.lacks_metal(dimension, size, progress)
+  claim if result is :scrap(reason) and rules.can_be_cut_soft(dimension, stage) {
+    reason == :too_little_metal and rules.lacks_metal(dimension, size, stage)
   }
 
-  claim if result is :scrap(_) and size is none {
-    rules.has_missed_a_cut(dimension, operations, progress.after)
-  }
+  claim if result is :scrap(_) and size is none { rules.has_missed_a_cut(dimension, stage) }
 
-  match judge(dimension, size, once, progress) {
+  match judge(dimension, size, stage.one_run_each, stage) {
     :fits => :fits
     :recut(cuts) => {
       runs = one_run_of(cuts)
-      proof same_runs_remove_the_same(cuts, once, runs)
+      proof same_runs_remove_the_same(cuts, stage.one_run_each, runs)
       :runs(runs)
     }
     :scrap(reason) => {
-      if reason == :too_much_metal
-          and bulk_runs(dimension, size, operations, progress) is some(runs) {
+      if reason == :too_much_metal and bulk_runs(dimension, size, stage) is some(runs) {
         return :runs(runs)
       }
 
-      proof more_runs_are_no_help(dimension, size, operations, once, progress)
+      proof more_runs_are_no_help(dimension, size, stage)
       :scrap(reason)
     }
   }
@@ -70,36 +60,31 @@ internal fn need(
 
 // Runs the largest soft cut as often as it takes, and then each finer cut that's been made once.
 // Returns none if no soft cut can remove metal.
-fn bulk_runs(
-  dimension: Dimension,
-  size: Range?,
-  operations: [Operation],
-  progress: Progress,
-) -> List<ExtraRuns>? {
-  proved require rules.has_distinct_numbers(operations) and rules.is_planned(dimension, operations)
-  proved require is_only_too_full(dimension, size, progress)
+fn bulk_runs(dimension: Dimension, size: Range?, stage: Stage) -> List<ExtraRuns>? {
+  proved require rules.is_planned(dimension, stage.operations)
+  proved require is_only_too_full(dimension, size, stage)
 
-  claim (result is not none) == rules.can_be_cut_soft(dimension, operations, progress.after)
-  claim if result is some(runs) { rules.are_allowed(runs, operations, progress.after) }
-  claim if result is some(runs) { not rules.is_lost(dimension, size, runs, progress) }
+  claim (result is not none) == rules.can_be_cut_soft(dimension, stage)
+  claim if result is some(runs) { rules.are_allowed(runs, stage) }
+  claim if result is some(runs) { not rules.is_lost(dimension, size, runs, stage) }
 
   stock = try stock_between(dimension.kind, try size, dimension.revised.limits())
-  soft = dimension.cuts.filter(cut => routing.cuts_soft(operations, cut.operation, progress.after))
+  soft = dimension.cuts.filter(cut => stage.cuts_soft(cut.operation))
   largest = try soft.max_by(cut => cut.max_removal else 0)
   most = try largest.max_removal
   if most == 0 { return none }
 
-  ahead = cuts_ahead(dimension, progress)
-  finer = dimension.cuts.filter(cut => was_followed_by(largest, cut, progress))
+  ahead = cuts_ahead(dimension, stage)
+  finer = dimension.cuts.filter(cut => was_followed_by(largest, cut, stage))
   left = stock.excess - removable(ahead) - removable(finer)
   runs = with_runs(one_run_of(finer), largest.operation, left.units.ceil_div(most.units))
 
   prove rules.is_rising(finer)
   proof once_each_removes(finer, runs)
   spec extra = if left > 0 { [largest] + finer } else { finer }
-  prove rules.is_permitted(extra, dimension, runs, progress)
+  prove rules.is_permitted(extra, dimension, runs, stage)
   prove rules.removal(extra, runs) >= left.units + removable(finer).units
-  prove rules.can_be_finished(dimension, size, progress, extra, runs)
+  prove rules.can_be_finished(dimension, size, stage, extra, runs)
   runs
 }
 
@@ -113,63 +98,54 @@ fn one_run_of(cuts: [Cut]) -> List<ExtraRuns> {
 
 // The parts may be anywhere in `size`, so the answer holds for the worst of them. It's none for a
 // position that hasn't been cut. Each operation can have only its `allowed` extra runs.
-internal fn judge(
-  dimension: Dimension,
-  size: Range?,
-  allowed: [ExtraRuns],
-  progress: Progress,
-) -> Fit {
+internal fn judge(dimension: Dimension, size: Range?, allowed: [ExtraRuns], stage: Stage) -> Fit {
   proved require rules.is_rising(dimension.cuts)
 
   claim if result is not :scrap(_) { rules.needs_no_metal_back(dimension, size) }
-  claim if result is :scrap(_) { rules.is_lost(dimension, size, allowed, progress) }
-  claim (result is :fits) == rules.can_be_finished(dimension, size, progress, [], [])
-  claim if result is :recut(cuts) {
-    rules.can_be_finished(dimension, size, progress, cuts, allowed)
-  }
+  claim if result is :scrap(_) { rules.is_lost(dimension, size, allowed, stage) }
+  claim (result is :fits) == rules.can_be_finished(dimension, size, stage, [], [])
+  claim if result is :recut(cuts) { rules.can_be_finished(dimension, size, stage, cuts, allowed) }
 
-  claim if result is :recut(cuts) { rules.is_permitted(cuts, dimension, allowed, progress) }
-  claim if result is :recut(cuts) {
-    rules.needs_every_cut(dimension, size, progress, cuts, allowed)
-  }
+  claim if result is :recut(cuts) { rules.is_permitted(cuts, dimension, allowed, stage) }
+  claim if result is :recut(cuts) { rules.needs_every_cut(dimension, size, stage, cuts, allowed) }
 
-  claim if rules.lacks_metal(dimension, size, progress) { result is :scrap(:too_little_metal) }
+  claim if rules.lacks_metal(dimension, size, stage) { result is :scrap(:too_little_metal) }
   claim if result is :scrap(reason) {
     match reason {
-      :too_little_metal => rules.lacks_metal(dimension, size, progress)
+      :too_little_metal => rules.lacks_metal(dimension, size, stage)
       :misplaced => dimension.kind == :position and size is not none
       :hardened => any cut in dimension.cuts {
-        cut.operation <= progress.after and rules.runs_at(allowed, cut.operation) == 0
+        cut.operation <= stage.after and rules.runs_at(allowed, cut.operation) == 0
       }
-      :too_much_metal => is_only_too_full(dimension, size, progress)
+      :too_much_metal => is_only_too_full(dimension, size, stage)
     }
   }
 
-  current = size else return make_up_cuts(dimension.cuts, allowed, progress)
+  current = size else return make_up_cuts(dimension.cuts, allowed, stage)
   wanted = dimension.revised.limits()
   stock = stock_between(dimension.kind, current, wanted)
     else return if current.is_within(wanted) { :fits } else { :scrap(:misplaced) }
 
-  ahead = cuts_ahead(dimension, progress)
+  ahead = cuts_ahead(dimension, stage)
   if stock.spare < stock_needed(dimension, ahead) { return :scrap(:too_little_metal) }
-  if dimension.is_added_hole() { return make_up_cuts(dimension.cuts, allowed, progress) }
+  if dimension.is_added_hole() { return make_up_cuts(dimension.cuts, allowed, stage) }
   if can_remove(ahead, stock.excess) { return :fits }
 
-  options = recut_options(dimension.cuts, allowed, progress)
+  options = recut_options(dimension.cuts, allowed, stage)
   left = stock.excess - removable(ahead)
   proof reach_decides(options, allowed, left)
   if options.sum(cut => reach(cut, allowed, left)) >= left {
-    extra = needed_cuts(options, allowed, progress, left).reversed()
+    extra = needed_cuts(options, allowed, stage, left).reversed()
     proof reach_decides(extra, allowed, left)
     prove removes(extra, allowed, left)
-    prove rules.can_be_finished(dimension, size, progress, extra, allowed)
-    prove rules.repeats_finer_cuts(extra, options, progress)
-    prove rules.is_permitted(extra, dimension, allowed, progress)
+    prove rules.can_be_finished(dimension, size, stage, extra, allowed)
+    prove rules.repeats_finer_cuts(extra, options, stage)
+    prove rules.is_permitted(extra, dimension, allowed, stage)
     prove every at in 0..extra.size {
-      not rules.repeats_finer_cuts(extra.without(at), dimension.cuts, progress)
+      not rules.repeats_finer_cuts(extra.without(at), dimension.cuts, stage)
         or not removes(extra.without(at), allowed, left)
     } by {
-      leaving_out_fails(extra, at, dimension.cuts, allowed, progress, left)
+      leaving_out_fails(extra, at, dimension.cuts, allowed, stage, left)
     }
 
     return :recut(extra)
@@ -177,30 +153,30 @@ internal fn judge(
 
   // A permitted rework uses only some of the options, so it can't remove more than they all do.
   prove every extra: List<Cut> {
-    if rules.is_permitted(extra, dimension, allowed, progress) { not removes(extra, allowed, left) }
+    if rules.is_permitted(extra, dimension, allowed, stage) { not removes(extra, allowed, left) }
   } by {
     fewer_remove_less(extra, options, allowed)
   }
 
   is_blocked =
-    dimension.cuts.any(cut => cut.operation <= progress.after and not is_allowed(cut, allowed))
+    dimension.cuts.any(cut => cut.operation <= stage.after and not is_allowed(cut, allowed))
   :scrap(if is_blocked { :hardened } else { :too_much_metal })
 }
 
 // An added hole, or its position, takes all of its cuts, so the parts get an extra run of each
 // operation that they've already had.
-fn make_up_cuts(cuts: [Cut], allowed: [ExtraRuns], progress: Progress) -> Fit {
+fn make_up_cuts(cuts: [Cut], allowed: [ExtraRuns], stage: Stage) -> Fit {
   proved require rules.is_rising(cuts)
 
   claim if result is :recut(extra) {
     every at in 0..extra.size {
-      rules.has_had(progress, extra[at].operation)
+      rules.has_had(stage, extra[at].operation)
         and cuts.has(extra[at])
         and not extra.without(at).has(extra[at])
     }
   }
 
-  missed = cuts.filter(cut => progress.has_had(cut.operation))
+  missed = cuts.filter(cut => stage.has_had(cut.operation))
   if missed.is_empty() { return :fits }
   if missed.all(cut => is_allowed(cut, allowed)) {
     :recut(missed.reversed())
@@ -211,57 +187,51 @@ fn make_up_cuts(cuts: [Cut], allowed: [ExtraRuns], progress: Progress) -> Fit {
 
 // The cuts that can be run an extra time, in the order that a recut gives them up. Going back is
 // given up last, since it spares a slow finishing operation from taking off the bulk.
-fn recut_options(cuts: [Cut], allowed: [ExtraRuns], progress: Progress) -> List<Cut> {
+fn recut_options(cuts: [Cut], allowed: [ExtraRuns], stage: Stage) -> List<Cut> {
   proved require rules.is_rising(cuts)
 
   claim every cut in result { cuts.has(cut) and rules.runs_at(allowed, cut.operation) > 0 }
-  claim rules.has_each_once(result) and has_rougher_first(result, progress)
-  claim rules.repeats_finer_cuts(result, cuts, progress)
+  claim rules.has_each_once(result) and has_rougher_first(result, stage)
+  claim rules.repeats_finer_cuts(result, cuts, stage)
   claim every cut in cuts {
-    if is_repeatable(cut, cuts, allowed, progress) { result.has(cut) }
+    if is_repeatable(cut, cuts, allowed, stage) { result.has(cut) }
   }
 
   // A roughing cut is no use unless the finer cuts after it can be repeated too.
-  done = cuts.filter(cut => progress.has_had(cut.operation))
+  done = cuts.filter(cut => stage.has_had(cut.operation))
   ruled_out = done.find_last_where(cut => not is_allowed(cut, allowed))
   repeatable = if ruled_out is some(at) { done[at + 1..] } else { done[..] }
-  twice = cuts.filter(cut => not progress.has_had(cut.operation) and is_allowed(cut, allowed))
+  twice = cuts.filter(cut => not stage.has_had(cut.operation) and is_allowed(cut, allowed))
 
   prove rules.is_rising(done)
   twice.reversed() + repeatable
 }
 
-fn cuts_ahead(dimension: Dimension, progress: Progress) -> List<Cut> {
-  claim result == dimension.cuts.filter(cut => not rules.has_had(progress, cut.operation))
+fn cuts_ahead(dimension: Dimension, stage: Stage) -> List<Cut> {
+  claim result == dimension.cuts.filter(cut => not rules.has_had(stage, cut.operation))
 
-  dimension.cuts.filter(cut => not progress.has_had(cut.operation))
+  dimension.cuts.filter(cut => not stage.has_had(cut.operation))
 }
 
-fn was_followed_by(rougher: Cut, finer: Cut, progress: Progress) -> Bool {
-  claim result == rules.was_followed_by(rougher, finer, progress)
+fn was_followed_by(rougher: Cut, finer: Cut, stage: Stage) -> Bool {
+  claim result == rules.was_followed_by(rougher, finer, stage)
 
   rougher.operation < finer.operation
-    and progress.has_had(rougher.operation)
-    and progress.has_had(finer.operation)
+    and stage.has_had(rougher.operation)
+    and stage.has_had(finer.operation)
 }
 
 fn is_allowed(cut: Cut, allowed: [ExtraRuns]) -> Bool { runs_at(allowed, cut.operation) > 0 }
 
 // Leaves out each of the options, in turn, that isn't needed to take off `amount`.
-fn needed_cuts(options: [Cut], allowed: [ExtraRuns], progress: Progress, amount: Mm) -> List<Cut> {
+fn needed_cuts(options: [Cut], allowed: [ExtraRuns], stage: Stage, amount: Mm) -> List<Cut> {
   proved require amount > 0 and reach_of(options, allowed, amount) >= amount.units
-  proved require rules.has_each_once(options) and has_rougher_first(options, progress)
+  proved require rules.has_each_once(options) and has_rougher_first(options, stage)
 
   claim reach_of(result, allowed, amount) >= amount.units
   claim every cut in result { options.has(cut) }
-  claim rules.has_each_once(result) and rules.repeats_finer_cuts(result, options, progress)
-  claim are_needed(
-    result,
-    allowed,
-    progress,
-    amount,
-    reach_of(result, allowed, amount) - amount.units,
-  )
+  claim rules.has_each_once(result) and rules.repeats_finer_cuts(result, options, stage)
+  claim are_needed(result, allowed, stage, amount, reach_of(result, allowed, amount) - amount.units)
 
   var kept = List<Cut>(), surplus = options.sum(cut => reach(cut, allowed, amount)) - amount
   for at, cut in options {
@@ -269,9 +239,9 @@ fn needed_cuts(options: [Cut], allowed: [ExtraRuns], progress: Progress, amount:
       and reach_of(kept, allowed, amount) + reach_of(options[at..], allowed, amount)
         == amount.units + surplus.units
     invariant every each in kept { options[..at].has(each) }
-    invariant are_needed(kept, allowed, progress, amount, surplus.units)
+    invariant are_needed(kept, allowed, stage, amount, surplus.units)
 
-    follows_rougher = kept.any(rougher => was_followed_by(rougher, cut, progress))
+    follows_rougher = kept.any(rougher => was_followed_by(rougher, cut, stage))
     if follows_rougher or reach(cut, allowed, amount) > surplus {
       kept.push(cut)
     } else {
@@ -291,20 +261,15 @@ fn reach(cut: Cut, allowed: [ExtraRuns], amount: Mm) -> Mm {
 
 // Whether the luckiest part in this range would escape, so that measuring could pick it out. That's
 // the one nearest to having just the metal that the cuts ahead need.
-internal fn can_save_some(
-  dimension: Dimension,
-  sizes: Range?,
-  allowed: [ExtraRuns],
-  progress: Progress,
-) -> Bool {
+internal fn can_save_some(dimension: Dimension, sizes: Range?, stage: Stage) -> Bool {
   proved require rules.is_rising(dimension.cuts)
 
   size = sizes else return false
   wanted = dimension.revised.limits()
-  stock = stock_needed_ahead(dimension, progress)
+  stock = stock_needed_ahead(dimension, stage)
   ideal = if dimension.kind == :inner { wanted.max - stock } else { wanted.min + stock }
   nearest = ideal.clamp(size.min, size.max)
-  judge(dimension, Range { min: nearest, max: nearest }, allowed, progress) is not :scrap(_)
+  judge(dimension, Range { min: nearest, max: nearest }, stage.one_run_each, stage) is not :scrap(_)
 }
 
 // Whether the planned blank and cuts can make the new drawing, as they have to for a replacement.
@@ -316,17 +281,17 @@ internal fn blank_suits(dimension: Dimension) -> Bool {
 }
 
 // Whether one run of each cut ahead leaves too much metal on the fullest part.
-internal fn is_too_full(dimension: Dimension, size: Range, progress: Progress) -> Bool {
-  claim result == rules.is_too_full(dimension, size, progress)
+internal fn is_too_full(dimension: Dimension, size: Range, stage: Stage) -> Bool {
+  claim result == rules.is_too_full(dimension, size, stage)
 
   stock = stock_between(dimension.kind, size, dimension.revised.limits()) else return false
-  not can_remove(cuts_ahead(dimension, progress), stock.excess)
+  not can_remove(cuts_ahead(dimension, stage), stock.excess)
 }
 
-internal fn stock_needed_ahead(dimension: Dimension, progress: Progress) -> Mm {
-  claim result.units == rules.least_removal(dimension, progress)
+internal fn stock_needed_ahead(dimension: Dimension, stage: Stage) -> Mm {
+  claim result.units == rules.least_removal(dimension, stage)
 
-  stock_needed(dimension, cuts_ahead(dimension, progress))
+  stock_needed(dimension, cuts_ahead(dimension, stage))
 }
 
 // The stock that these cuts need to clean up. A hole that's been dropped is no longer cut.
@@ -364,23 +329,23 @@ spec fn removes(cuts: [Cut], allowed: [ExtraRuns], amount: Mm) -> Bool {
 }
 
 // The parts have all the metal that they need, and only the cuts' limits are in the way.
-spec fn is_only_too_full(dimension: Dimension, size: Range?, progress: Progress) -> Bool {
+spec fn is_only_too_full(dimension: Dimension, size: Range?, stage: Stage) -> Bool {
   size is not none
     and dimension.kind != :position
     and not rules.is_added_hole(dimension)
-    and not rules.lacks_metal(dimension, size, progress)
+    and not rules.lacks_metal(dimension, size, stage)
     and every cut in dimension.cuts { cut.max_removal is not none }
 }
 
-spec fn is_repeatable(cut: Cut, cuts: [Cut], allowed: [ExtraRuns], progress: Progress) -> Bool {
+spec fn is_repeatable(cut: Cut, cuts: [Cut], allowed: [ExtraRuns], stage: Stage) -> Bool {
   rules.runs_at(allowed, cut.operation) > 0 and every finer in cuts {
-    if rules.was_followed_by(cut, finer, progress) { rules.runs_at(allowed, finer.operation) > 0 }
+    if rules.was_followed_by(cut, finer, stage) { rules.runs_at(allowed, finer.operation) > 0 }
   }
 }
 
-spec fn has_rougher_first(cuts: [Cut], progress: Progress) -> Bool {
+spec fn has_rougher_first(cuts: [Cut], stage: Stage) -> Bool {
   every i in 0..cuts.size {
-    every j in 0..i { not rules.was_followed_by(cuts[i], cuts[j], progress) }
+    every j in 0..i { not rules.was_followed_by(cuts[i], cuts[j], stage) }
   }
 }
 
@@ -392,13 +357,13 @@ spec fn reach_of(cuts: [Cut], allowed: [ExtraRuns], amount: Mm) -> Int {
 spec fn are_needed(
   cuts: [Cut],
   allowed: [ExtraRuns],
-  progress: Progress,
+  stage: Stage,
   amount: Mm,
   surplus: Int,
 ) -> Bool {
   every cut in cuts {
     reach(cut, allowed, amount).units > surplus
-      or any rougher in cuts { rules.was_followed_by(rougher, cut, progress) }
+      or any rougher in cuts { rules.was_followed_by(rougher, cut, stage) }
   }
 }
 
@@ -427,19 +392,13 @@ proof fn leaving_out_fails(
   at: Int,
   cuts: [Cut],
   allowed: [ExtraRuns],
-  progress: Progress,
+  stage: Stage,
   amount: Mm,
 ) {
   require amount > 0 and 0 <= at < extra.size and cuts.has(extra[at]) and rules.has_each_once(extra)
-  require are_needed(
-    extra,
-    allowed,
-    progress,
-    amount,
-    reach_of(extra, allowed, amount) - amount.units,
-  )
+  require are_needed(extra, allowed, stage, amount, reach_of(extra, allowed, amount) - amount.units)
 
-  claim not rules.repeats_finer_cuts(extra.without(at), cuts, progress)
+  claim not rules.repeats_finer_cuts(extra.without(at), cuts, stage)
     or not removes(extra.without(at), allowed, amount)
 
   reach_decides(extra.without(at), allowed, amount)
@@ -465,7 +424,7 @@ internal proof fn still_lost(
   size: Range?,
   many: [ExtraRuns],
   fewer: [ExtraRuns],
-  progress: Progress,
+  stage: Stage,
 ) {
   require every cut in dimension.cuts {
     rules.runs_at(fewer, cut.operation) <= rules.runs_at(many, cut.operation)
@@ -473,34 +432,24 @@ internal proof fn still_lost(
         and (cut.max_removal == 0 or dimension.kind == :position))
   }
 
-  claim if rules.is_lost(dimension, size, many, progress) {
-    rules.is_lost(dimension, size, fewer, progress)
+  claim if rules.is_lost(dimension, size, many, stage) {
+    rules.is_lost(dimension, size, fewer, stage)
   }
 }
 
 // Second runs are no help where metal is lacking, or no soft cut can take any off.
-proof fn more_runs_are_no_help(
-  dimension: Dimension,
-  size: Range?,
-  operations: [Operation],
-  once: [ExtraRuns],
-  progress: Progress,
-) {
-  require rules.is_planned(dimension, operations)
-    and rules.has_one_run_each(once, operations, progress.after)
-  require rules.is_lost(dimension, size, once, progress)
-  require rules.lacks_metal(dimension, size, progress)
-    or not rules.can_be_cut_soft(dimension, operations, progress.after)
+proof fn more_runs_are_no_help(dimension: Dimension, size: Range?, stage: Stage) {
+  require rules.is_planned(dimension, stage.operations)
+  require rules.is_lost(dimension, size, stage.one_run_each, stage)
+  require rules.lacks_metal(dimension, size, stage) or not rules.can_be_cut_soft(dimension, stage)
 
-  claim rules.is_beyond_saving(dimension, size, operations, progress)
+  claim rules.is_beyond_saving(dimension, size, stage)
 
-  if not rules.lacks_metal(dimension, size, progress) {
+  if not rules.lacks_metal(dimension, size, stage) {
     prove every allowed: List<ExtraRuns> {
-      if rules.are_allowed(allowed, operations, progress.after) {
-        rules.is_lost(dimension, size, allowed, progress)
-      }
+      if rules.are_allowed(allowed, stage) { rules.is_lost(dimension, size, allowed, stage) }
     } by {
-      still_lost(dimension, size, once, allowed, progress)
+      still_lost(dimension, size, stage.one_run_each, allowed, stage)
     }
   }
 }

@@ -2,8 +2,9 @@ import ./samples { bore, drill, grind, harden, inspect, journal, past, pitch, sa
 
 // Says how one dimension fits after an operation. A recut lists its cuts, as in "recut [20]".
 fn fit_after(dimension: Dimension, after: routing.OperationNumber) -> Text {
-  current = dimension.size_after(past(after)) else panic("the tests only judge what has a size")
-  match judge(dimension, current, routing.one_run_each(samples.operations(), after), past(after)) {
+  stage = past(after)
+  current = dimension.size_after(stage) else panic("the tests only judge what has a size")
+  match judge(dimension, current, stage.one_run_each, stage) {
     :fits => "fits"
     :recut(cuts) => "recut {cuts.map(cut => cut.operation)}"
     :scrap(reason) => "{reason.name}"
@@ -61,13 +62,13 @@ test "a blank that's too small is scrap before it's cut" {
 test "a soft part goes back as far as it has to, and through every finer cut" {
   var dimension = h6(39)
   dimension.cuts[0].max_removal = 5
-  unhardened = samples.operations().filter(operation => operation.kind != :harden)
-  soft = routing.one_run_each(unhardened, grind)
+  unhardened = samples.operations.filter(operation => operation.kind != :harden)
+  soft = Stage(unhardened, grind)
   ground = samples.range(39.984, 40)
-  expect judge(dimension, ground, soft, past(grind)) == :recut(dimension.cuts.reversed())
+  expect judge(dimension, ground, soft.one_run_each, soft) == :recut(dimension.cuts.reversed())
 
   dimension.revised = size(34.4, 0, -0.016)
-  expect judge(dimension, ground, soft, past(grind)) == :scrap(:too_much_metal)
+  expect judge(dimension, ground, soft.one_run_each, soft) == :scrap(:too_much_metal)
 }
 
 test "going back is left out when it isn't enough, and a cut that's ahead can do it all" {

@@ -129,7 +129,8 @@ fn check_operations(operations: [Operation]) {
       fail Invalid { place, mistake: :out_of_order }
     }
 
-    if operation.kind == :soft and routing.is_hardened(operations, operation.number) {
+    if operation.kind == :soft
+        and routing.latest_hardening(operations, operation.number) is not none {
       fail Invalid { place, mistake: :soft_after_hardening }
     }
 

@@ -18,7 +18,7 @@ fn reworked(
   }
 }
 
-fn price_of(lots: [Lot]) -> Price { price(lots, 0, samples.operations(), 7) }
+fn price_of(lots: [Lot]) -> Price { price(lots, 0, samples.operations, 7) }
 
 test "usable parts and empty lots cost nothing, not even a setup" {
   lots = [

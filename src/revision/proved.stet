@@ -69,7 +69,7 @@ pub proof fn added_is_run(job: Job, group: Group, at: Size, added: Operation) {
     }
   }
 
-  ruled_out = rules.ruled_out_additions(job.operations, group.after)
+  ruled_out = rules.ruled_out_additions(stage_of(job, group))
   prove can_run or ruled_out.has(added)
   prove can_run or ruled_out.map(each => each.number).has(added.number)
 }
@@ -91,7 +91,7 @@ pub proof fn hardened_never_go_back(job: Job, group: Group, at: Size, hardening:
     }
   }
 
-  ruled_out = rules.ruled_out_additions(job.operations, group.after)
+  ruled_out = rules.ruled_out_additions(stage_of(job, group))
   prove every operation in job.operations {
     if operation.number < hardening.number and operation.route == :added {
       ruled_out.has(operation)
@@ -141,12 +141,7 @@ pub proof fn new_position_is_cut(job: Job, group: Group, at: Size, position: Dim
   require rules.locates_added_hole(position, job.dimensions)
 
   claim if revision.quote(job) returns quote {
-    soundness.makes_every_cut(
-      quote.groups[at].verdict,
-      position,
-      job.operations,
-      stage_of(job, group),
-    )
+    soundness.makes_every_cut(quote.groups[at].verdict, position, stage_of(job, group))
   }
 
   if revision.quote(job) returns quote {
@@ -156,7 +151,6 @@ pub proof fn new_position_is_cut(job: Job, group: Group, at: Size, position: Dim
       quote.groups[at].verdict,
       sized_in(job, group, position),
       dimensions_of(job, group),
-      job.operations,
       stage_of(job, group),
     )
   }
@@ -245,7 +239,6 @@ pub proof fn measured_can_be_finished(
       sized,
       Range { min: size, max: size },
       dimensions_of(job, group),
-      job.operations,
       stage_of(job, group),
     )
   }
@@ -257,14 +250,14 @@ pub proof fn oversize_is_free(job: Job, group: Group, at: Size, dimension: Dimen
   require at < job.groups.size and identical(job.groups[at], group)
   require job.dimensions.has(dimension) and group.measured.get(dimension.name) == size
 
-  spec progress = stage_of(job, group)
+  spec stage = stage_of(job, group)
 
-  require rules.is_too_full(rules.unrevised(dimension, job.operations), size, progress)
+  require rules.is_too_full(rules.unrevised(dimension, job.operations), size, stage)
 
   spec on_new_route = rules.without(:dropped, dimension, job.operations)
   claim if revision.quote(job) returns quote {
     if quote.groups[at].verdict is :scrap(scrap) {
-      rules.lacks_metal(on_new_route, size, progress)
+      rules.lacks_metal(on_new_route, size, stage)
         or every fault in scrap.faults { fault.misfit.dimension != dimension.name }
     } else {
       sized_in(job, group, dimension).in_use == on_new_route
@@ -276,14 +269,14 @@ pub proof fn oversize_is_free(job: Job, group: Group, at: Size, dimension: Dimen
     sized = sized_in(job, group, dimension)
     prove not rules.is_finished(dimension, job.operations, group.after)
     prove sized.size == size
-    prove not rules.is_too_full(on_new_route, size, progress)
-    if rules.lacks_metal(on_new_route, size, progress) {
-      lemmas.fewer_cuts_need_less(dimension.cuts, job.operations, progress)
-      prove rules.lacks_metal(sized.in_use, size, progress)
+    prove not rules.is_too_full(on_new_route, size, stage)
+    if rules.lacks_metal(on_new_route, size, stage) {
+      lemmas.fewer_cuts_need_less(dimension.cuts, stage)
+      prove rules.lacks_metal(sized.in_use, size, stage)
     } else {
-      prove rules.can_be_finished(on_new_route, size, progress, [], [])
-      prove rules.are_allowed([], job.operations, group.after)
-      prove not rules.is_lost(on_new_route, size, [], progress)
+      prove rules.can_be_finished(on_new_route, size, stage, [], [])
+      prove rules.are_allowed([], stage_of(job, group))
+      prove not rules.is_lost(on_new_route, size, [], stage)
       prove sized.in_use == on_new_route
     }
 
@@ -291,8 +284,7 @@ pub proof fn oversize_is_free(job: Job, group: Group, at: Size, dimension: Dimen
       quote.groups[at].verdict,
       sized,
       dimensions_of(job, group),
-      job.operations,
-      progress,
+      stage,
     )
   }
 }

@@ -9,11 +9,12 @@ import ./fit
 import ./job { Count, Group, Invalid, Job, is_consistent }
 import ./off_plan
 import ./pricing { Lot, Price, TooLarge }
-import ./routing { OperationNumber, Progress }
+import ./routing { OperationNumber }
 import ./rules
 import ./sizing { SizedDimension }
 import ./sorting { Decision, Verdict }
 import ./soundness
+import ./staging { Stage }
 
 // Scrap includes the parts that were already rejects.
 pub data Tally { usable: Int, rework: Int, scrap: Int }
@@ -73,7 +74,6 @@ pub fn quote(job: Job) -> Quote fails Invalid | TooLarge {
       soundness.is_sound_decision(
         decision_on(result.groups[at]),
         dimensions_of(job, group),
-        job.operations,
         stage_of(job, group),
       )
     }
@@ -82,19 +82,20 @@ pub fn quote(job: Job) -> Quote fails Invalid | TooLarge {
   // The customer doesn't pay for a measured size that was already wrong for the old drawing.
   claim if succeeds {
     every at, group in job.groups {
-      off_plan.charges_no_fault(result.groups[at].verdict, group, job)
+      off_plan.charges_no_fault(
+        result.groups[at].verdict,
+        job.dimensions,
+        group.measured,
+        stage_of(job, group),
+      )
     }
   }
 
   // A group's counts, and the other groups, have no say in its verdict.
   claim if succeeds {
     every at, group in job.groups {
-      decision_on(result.groups[at]) == sorting.decide(
-        dimensions_of(job, group),
-        job.operations,
-        routing.one_run_each(job.operations, group.after),
-        stage_of(job, group),
-      )
+      decision_on(result.groups[at])
+        == sorting.decide(dimensions_of(job, group), stage_of(job, group))
     }
   }
 
@@ -134,11 +135,7 @@ pub fn quote(job: Job) -> Quote fails Invalid | TooLarge {
   if started + job.unstarted > Int.max_value() { fail TooLarge {} }
 
   added_holes = drawing.added_holes(job.dimensions)
-  lots = job.groups.map(group => good_lot(job, group, added_holes))
-  for at, group in job.groups {
-    off_plan.check(job, group, lots[at].verdict, "group {at + 1}")
-  }
-
+  lots = List.filled_by(job.groups.size, at => good_lot(job, at, added_holes))
   price = pricing.price(lots, job.unstarted, job.operations, job.blank_cost)
   groups = List.filled_by(lots.size, at => with_rejects(lots[at], job.groups[at].rejects))
   proof if lots.all(lot => lot.verdict is :usable)
@@ -167,16 +164,17 @@ pub fn quote(job: Job) -> Quote fails Invalid | TooLarge {
   }
 }
 
-fn good_lot(job: Job, group: Group, added_holes: Set<Text>) -> Lot {
-  proved require rules.has_distinct_numbers(job.operations)
+// Decides what becomes of the good parts of the group at this index.
+fn good_lot(job: Job, at: Size, added_holes: Set<Text>) -> Lot {
+  proved require at < job.groups.size and rules.has_distinct_numbers(job.operations)
   proved require every dimension in job.dimensions { rules.is_planned(dimension, job.operations) }
   proved require rules.are_added_holes(added_holes, job.dimensions)
 
-  progress = routing.progress_after(job.operations, group.after)
-  once = routing.one_run_each(job.operations, group.after)
-  dimensions =
-    sizing.size_each(job.dimensions, added_holes, group.measured, job.operations, once, progress)
-  Decision { verdict, keeps } = sorting.decide(dimensions, job.operations, once, progress)
+  group = job.groups[at]
+  stage = Stage(job.operations, group.after)
+  dimensions = sizing.size_each(job.dimensions, added_holes, group.measured, stage)
+  Decision { verdict, keeps } = sorting.decide(dimensions, stage)
+  off_plan.check(verdict, job.dimensions, group.measured, stage, "group {at + 1}")
   Lot { after: group.after, good: group.good, verdict, keeps }
 }
 
@@ -203,19 +201,27 @@ internal spec fn decision_on(group: SortedGroup) -> Decision {
   Decision { verdict: group.verdict, keeps: group.keeps }
 }
 
-internal spec fn stage_of(job: Job, group: Group) -> Progress {
-  rules.progress_after(job.operations, group.after)
+internal spec fn stage_of(job: Job, group: Group) -> Stage {
+  require rules.has_distinct_numbers(job.operations)
+
+  Stage(job.operations, group.after)
 }
 
 internal spec fn size_in(job: Job, group: Group, dimension: Dimension) -> Range? {
+  require rules.has_distinct_numbers(job.operations)
+
   sizing.size_of(dimension, job.dimensions, group.measured, stage_of(job, group))
 }
 
 internal spec fn sized_in(job: Job, group: Group, dimension: Dimension) -> SizedDimension {
-  sizing.sized(dimension, size_in(job, group, dimension), job.operations, stage_of(job, group))
+  require rules.has_distinct_numbers(job.operations)
+
+  sizing.sized(dimension, size_in(job, group, dimension), stage_of(job, group))
 }
 
 internal spec fn dimensions_of(job: Job, group: Group) -> [SizedDimension] {
+  require rules.has_distinct_numbers(job.operations)
+
   job.dimensions.map(dimension => sized_in(job, group, dimension))
 }
 

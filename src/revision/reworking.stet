@@ -1,7 +1,7 @@
 // Searches for the fewest extra runs that save all of a group's dimensions.
 
 import ./fit
-import ./routing { ExtraRuns, Operation, OperationNumber, Progress, runs_at, with_runs }
+import ./routing { ExtraRuns, Operation, OperationNumber, runs_at, with_runs }
 import ./rules
 import ./sizing { SizedDimension }
 import ./sorting { Recut, Rework, Verdict }
@@ -10,77 +10,63 @@ import ./soundness {
   mends, mends_each, needs_at_least, repeats_undone_steps, runs_every_cut, runs_nothing_else,
   saves_all,
 }
+import ./staging { Stage }
 
 // Returns none if the parts are scrap.
-internal fn try_to_save(
-  dimensions: [SizedDimension],
-  operations: [Operation],
-  once: [ExtraRuns],
-  progress: Progress,
-) -> Verdict? {
-  proved require rules.has_distinct_numbers(operations)
-  proved require are_planned(dimensions, operations)
-  proved require rules.has_one_run_each(once, operations, progress.after)
-  proved require rules.misses_only_additions(progress, operations)
+internal fn try_to_save(dimensions: [SizedDimension], stage: Stage) -> Verdict? {
+  proved require are_planned(dimensions, stage.operations)
 
   claim if result is some(verdict) {
-    verdict is not :scrap(_) and is_sound_verdict(verdict, dimensions, operations, progress)
+    verdict is not :scrap(_) and is_sound_verdict(verdict, dimensions, stage)
   } else {
-    not rules.ruled_out_additions(operations, progress.after).is_empty()
-      or any dimension in dimensions { is_beyond_saving(dimension, operations, progress) }
+    not rules.ruled_out_additions(stage).is_empty()
+      or any dimension in dimensions { is_beyond_saving(dimension, stage) }
   }
 
-  if not sorting.ruled_out(operations, progress.after).is_empty() { return none }
+  if not sorting.ruled_out(stage).is_empty() { return none }
 
-  preferred = try preferred_runs(dimensions, operations, once, progress)
-  needed = with_fewer_runs(preferred, dimensions, operations, progress)
-  recuts = recuts_by(needed, dimensions, progress)
-  if recuts.is_empty() and progress.missed.is_empty() { return :usable }
+  preferred = try preferred_runs(dimensions, stage)
+  needed = with_fewer_runs(preferred, dimensions, stage)
+  recuts = recuts_by(needed, dimensions, stage)
+  if recuts.is_empty() and stage.missed.is_empty() { return :usable }
 
-  rework = rework_of(recuts, needed, operations, progress)
+  rework = rework_of(recuts, needed, stage)
 
   // The parts go back only to after their hardening, so the steps that are undone come after it
   // too.
-  prove every number in progress.missed { rules.is_allowed(number, operations, progress.after) }
-  prove every number in rework.operations { rules.is_allowed(number, operations, progress.after) }
-  proof still_mends_each(rework.recuts, dimensions, needed, rework.extra_runs, progress)
+  prove every number in stage.missed { rules.is_allowed(number, stage) }
+  prove every number in rework.operations { rules.is_allowed(number, stage) }
+  proof still_mends_each(rework.recuts, dimensions, needed, rework.extra_runs, stage)
   proof still_needed(
-    operations.map(each => each.number),
+    stage.operations.map(each => each.number),
     needed,
     rework.extra_runs,
     dimensions,
-    progress,
+    stage,
   )
   :rework(rework)
 }
 
 // Gives each operation the runs that its neediest dimension asks for. Returns none if one of the
 // dimensions is lost.
-fn preferred_runs(
-  dimensions: [SizedDimension],
-  operations: [Operation],
-  once: [ExtraRuns],
-  progress: Progress,
-) -> List<ExtraRuns>? {
-  proved require rules.has_distinct_numbers(operations)
-  proved require are_planned(dimensions, operations)
-  proved require rules.has_one_run_each(once, operations, progress.after)
+fn preferred_runs(dimensions: [SizedDimension], stage: Stage) -> List<ExtraRuns>? {
+  proved require are_planned(dimensions, stage.operations)
 
   claim if result is some(runs) {
-    rules.are_allowed(runs, operations, progress.after) and saves_all(runs, dimensions, progress)
+    rules.are_allowed(runs, stage) and saves_all(runs, dimensions, stage)
   } else {
-    any dimension in dimensions { is_beyond_saving(dimension, operations, progress) }
+    any dimension in dimensions { is_beyond_saving(dimension, stage) }
   }
 
   var most = List<ExtraRuns>()
   for at, dimension in dimensions {
-    invariant saves_all(most, dimensions[..at], progress)
+    invariant saves_all(most, dimensions[..at], stage)
 
-    match fit.need(dimension.in_use, dimension.size, operations, once, progress) {
+    match fit.need(dimension.in_use, dimension.size, stage) {
       :fits => {}
       :runs(asked) => {
         routing.raise_to(edit most, asked)
-        proof still_lost(dimension, most, asked, progress)
+        proof still_lost(dimension, most, asked, stage)
       }
       :scrap(_) => return none
     }
@@ -94,31 +80,32 @@ fn preferred_runs(
 fn with_fewer_runs(
   preferred: [ExtraRuns],
   dimensions: [SizedDimension],
-  operations: [Operation],
-  progress: Progress,
+  stage: Stage,
 ) -> List<ExtraRuns> {
   proved require every dimension in dimensions { rules.is_rising(dimension.in_use.cuts) }
-  proved require saves_all(preferred, dimensions, progress)
+  proved require saves_all(preferred, dimensions, stage)
 
-  claim saves_all(result, dimensions, progress)
+  claim saves_all(result, dimensions, stage)
   claim every number: Int {
     rules.runs_at(result, number) <= rules.runs_at(preferred, number)
   }
 
-  claim every operation in operations { is_needed(operation.number, result, dimensions, progress) }
+  claim every operation in stage.operations {
+    is_needed(operation.number, result, dimensions, stage)
+  }
 
-  numbers = operations.map(operation => operation.number)
-  candidates = numbers.filter(number => not progress.has_had(number)).reversed()
-    + numbers.filter(number => progress.has_had(number))
+  numbers = stage.operations.map(operation => operation.number)
+  candidates = numbers.filter(number => not stage.has_had(number)).reversed()
+    + numbers.filter(number => stage.has_had(number))
 
   var kept = copy preferred
   for at, number in candidates {
     // One pass is enough, since giving up later runs can't make an earlier one spare.
-    invariant every tried in candidates[..at] { is_needed(tried, kept, dimensions, progress) }
+    invariant every tried in candidates[..at] { is_needed(tried, kept, dimensions, stage) }
 
     spec before = kept
-    kept = with_fewest_at(number, kept, dimensions, progress)
-    proof still_needed(candidates[..at], before, kept, dimensions, progress)
+    kept = with_fewest_at(number, kept, dimensions, stage)
+    proof still_needed(candidates[..at], before, kept, dimensions, stage)
   }
 
   kept
@@ -129,25 +116,25 @@ fn with_fewest_at(
   number: OperationNumber,
   enough: [ExtraRuns],
   dimensions: [SizedDimension],
-  progress: Progress,
+  stage: Stage,
 ) -> List<ExtraRuns> {
   proved require every dimension in dimensions { rules.is_rising(dimension.in_use.cuts) }
-  proved require saves_all(enough, dimensions, progress)
+  proved require saves_all(enough, dimensions, stage)
 
-  claim saves_all(result, dimensions, progress) and is_needed(number, result, dimensions, progress)
+  claim saves_all(result, dimensions, stage) and is_needed(number, result, dimensions, stage)
   claim every each: Int { rules.runs_at(result, each) <= rules.runs_at(enough, each) }
 
   var kept = copy enough, least = 0
   while least < runs_at(kept, number) {
-    invariant needs_at_least(least, number, kept, dimensions, progress)
+    invariant needs_at_least(least, number, kept, dimensions, stage)
     decreases runs_at(kept, number) - least
 
     middle = least + (runs_at(kept, number) - least) / 2
     fewer = with_runs(kept, number, middle)
-    if saves_those_cut_at(number, fewer, dimensions, progress) {
-      prove every each in dimensions { not is_lost(each, fewer, progress) } by {
+    if saves_those_cut_at(number, fewer, dimensions, stage) {
+      prove every each in dimensions { not is_lost(each, fewer, stage) } by {
         if not each.in_use.cuts.any(cut => cut.operation == number) {
-          still_lost(each, fewer, kept, progress)
+          still_lost(each, fewer, kept, stage)
         }
       }
 
@@ -156,10 +143,10 @@ fn with_fewest_at(
       least = middle + 1
       prove every other: List<ExtraRuns> {
         if has_no_more(other, kept, dimensions) and rules.runs_at(other, number) < least {
-          not saves_all(other, dimensions, progress)
+          not saves_all(other, dimensions, stage)
         }
       } by {
-        still_saves_all(other, fewer, dimensions, progress)
+        still_saves_all(other, fewer, dimensions, stage)
       }
     }
   }
@@ -172,37 +159,33 @@ fn saves_those_cut_at(
   number: OperationNumber,
   allowed: [ExtraRuns],
   dimensions: [SizedDimension],
-  progress: Progress,
+  stage: Stage,
 ) -> Bool {
   proved require every dimension in dimensions { rules.is_rising(dimension.in_use.cuts) }
 
   claim result == every each in dimensions {
-    if each.in_use.cuts.any(cut => cut.operation == number) { not is_lost(each, allowed, progress) }
+    if each.in_use.cuts.any(cut => cut.operation == number) { not is_lost(each, allowed, stage) }
   }
 
   dimensions.all(each => {
     not each.in_use.cuts.any(cut => cut.operation == number)
-      or fit.judge(each.in_use, each.size, allowed, progress) is not :scrap(_)
+      or fit.judge(each.in_use, each.size, allowed, stage) is not :scrap(_)
   })
 }
 
 // The cuts that each dimension takes from runs that are enough for them all.
-fn recuts_by(
-  allowed: [ExtraRuns],
-  dimensions: [SizedDimension],
-  progress: Progress,
-) -> List<Recut> {
+fn recuts_by(allowed: [ExtraRuns], dimensions: [SizedDimension], stage: Stage) -> List<Recut> {
   proved require every dimension in dimensions { rules.is_rising(dimension.in_use.cuts) }
-  proved require saves_all(allowed, dimensions, progress)
+  proved require saves_all(allowed, dimensions, stage)
 
-  claim mends_each(result, dimensions, allowed, progress)
+  claim mends_each(result, dimensions, allowed, stage)
   claim every recut in result {
     every cut in recut.cuts { rules.runs_at(allowed, cut.operation) > 0 }
   }
 
   var recuts = List<Recut>()
   for dimension in dimensions {
-    if fit.judge(dimension.in_use, dimension.size, allowed, progress) is :recut(cuts) {
+    if fit.judge(dimension.in_use, dimension.size, allowed, stage) is :recut(cuts) {
       recuts.push(Recut { misfit: sorting.misfit_of(dimension), cuts })
     }
   }
@@ -211,18 +194,13 @@ fn recuts_by(
 }
 
 // A finishing step makes no cut, so it isn't among the `needed` runs, and is repeated once.
-fn rework_of(
-  take recuts: List<Recut>,
-  needed: [ExtraRuns],
-  operations: [Operation],
-  progress: Progress,
-) -> Rework {
-  proved require names_operations(recuts, operations)
+fn rework_of(take recuts: List<Recut>, needed: [ExtraRuns], stage: Stage) -> Rework {
+  proved require names_operations(recuts, stage.operations)
 
   claim result.recuts == recuts
   claim runs_every_cut(result.operations, recuts)
-  claim repeats_undone_steps(result.operations, recuts, operations, progress)
-  claim runs_nothing_else(result.operations, recuts, operations, progress)
+  claim repeats_undone_steps(result.operations, recuts, stage)
+  claim runs_nothing_else(result.operations, recuts, stage)
   claim result.extra_runs.map(each => each.operation) == result.operations
   claim every each in result.extra_runs { each.runs > 0 }
   claim every number: OperationNumber {
@@ -230,32 +208,28 @@ fn rework_of(
       == if result.operations.has(number) { max(rules.runs_at(needed, number), 1) } else { 0 }
   }
 
-  numbers = extra_operations(recuts, operations, progress)
+  numbers = extra_operations(recuts, stage)
   extra_runs =
     numbers.map(operation => ExtraRuns { operation, runs: max(runs_at(needed, operation), 1) })
-  Rework { recuts, operations: numbers, extra_runs, goes_back_for: progress.missed }
+  Rework { recuts, operations: numbers, extra_runs, goes_back_for: stage.missed }
 }
 
 // The operations that make the recuts, and the completed finishing steps that are undone by those
 // or by going back for an added operation.
-fn extra_operations(
-  recuts: [Recut],
-  operations: [Operation],
-  progress: Progress,
-) -> List<OperationNumber> {
-  proved require names_operations(recuts, operations)
+fn extra_operations(recuts: [Recut], stage: Stage) -> List<OperationNumber> {
+  proved require names_operations(recuts, stage.operations)
 
   claim runs_every_cut(result, recuts)
-  claim repeats_undone_steps(result, recuts, operations, progress)
-  claim runs_nothing_else(result, recuts, operations, progress)
+  claim repeats_undone_steps(result, recuts, stage)
+  claim runs_nothing_else(result, recuts, stage)
 
   cutting = recuts.flat_map(recut => recut.cuts.map(cut => cut.operation))
-  undoing = cutting + progress.missed
-  operations
+  undoing = cutting + stage.missed
+  stage.operations
     .filter(operation => {
       is_undone = operation.kind == :finish
         and operation.route == :both
-        and operation.number <= progress.after
+        and operation.number <= stage.after
         and undoing.any(number => number < operation.number)
       is_undone or cutting.has(operation.number)
     })
@@ -278,14 +252,14 @@ proof fn still_needed(
   many: [ExtraRuns],
   fewer: [ExtraRuns],
   dimensions: [SizedDimension],
-  progress: Progress,
+  stage: Stage,
 ) {
   require has_no_more(fewer, many, dimensions)
-  require every number in numbers { is_needed(number, many, dimensions, progress) }
+  require every number in numbers { is_needed(number, many, dimensions, stage) }
 
   claim every number in numbers {
     if rules.runs_at(fewer, number) <= rules.runs_at(many, number) {
-      is_needed(number, fewer, dimensions, progress)
+      is_needed(number, fewer, dimensions, stage)
     }
   }
 }
@@ -294,29 +268,29 @@ proof fn still_lost(
   dimension: SizedDimension,
   many: [ExtraRuns],
   fewer: [ExtraRuns],
-  progress: Progress,
+  stage: Stage,
 ) {
   require rules.has_no_more(fewer, many, dimension.in_use.cuts)
 
-  claim if is_lost(dimension, many, progress) { is_lost(dimension, fewer, progress) }
+  claim if is_lost(dimension, many, stage) { is_lost(dimension, fewer, stage) }
 
-  fit.still_lost(dimension.in_use, dimension.size, many, fewer, progress)
+  fit.still_lost(dimension.in_use, dimension.size, many, fewer, stage)
 }
 
 proof fn still_saves_all(
   fewer: [ExtraRuns],
   many: [ExtraRuns],
   dimensions: [SizedDimension],
-  progress: Progress,
+  stage: Stage,
 ) {
   require has_no_more(fewer, many, dimensions)
 
-  claim if saves_all(fewer, dimensions, progress) { saves_all(many, dimensions, progress) }
+  claim if saves_all(fewer, dimensions, stage) { saves_all(many, dimensions, stage) }
 
   prove every each in dimensions {
-    if is_lost(each, many, progress) { is_lost(each, fewer, progress) }
+    if is_lost(each, many, stage) { is_lost(each, fewer, stage) }
   } by {
-    still_lost(each, many, fewer, progress)
+    still_lost(each, many, fewer, stage)
   }
 }
 
@@ -326,20 +300,20 @@ proof fn still_mends_each(
   dimensions: [SizedDimension],
   first: [ExtraRuns],
   second: [ExtraRuns],
-  progress: Progress,
+  stage: Stage,
 ) {
-  require mends_each(recuts, dimensions, first, progress)
+  require mends_each(recuts, dimensions, first, stage)
   require every recut in recuts {
     every cut in recut.cuts {
       rules.runs_at(first, cut.operation) == rules.runs_at(second, cut.operation)
     }
   }
 
-  claim mends_each(recuts, dimensions, second, progress)
+  claim mends_each(recuts, dimensions, second, stage)
 
-  misfits = dimensions.filter(dimension => not fits_as_planned(dimension, progress))
-  prove every at, recut in recuts { mends(recut, misfits[at], second, progress) } by {
-    still_mends(recut, misfits[at], first, second, progress)
+  misfits = dimensions.filter(dimension => not fits_as_planned(dimension, stage))
+  prove every at, recut in recuts { mends(recut, misfits[at], second, stage) } by {
+    still_mends(recut, misfits[at], first, second, stage)
   }
 }
 
@@ -348,14 +322,14 @@ proof fn still_mends(
   dimension: SizedDimension,
   first: [ExtraRuns],
   second: [ExtraRuns],
-  progress: Progress,
+  stage: Stage,
 ) {
-  require mends(recut, dimension, first, progress)
+  require mends(recut, dimension, first, stage)
   require every cut in recut.cuts {
     rules.runs_at(first, cut.operation) == rules.runs_at(second, cut.operation)
   }
 
-  claim mends(recut, dimension, second, progress)
+  claim mends(recut, dimension, second, stage)
 
   fit.same_runs_remove_the_same(recut.cuts, first, second)
 }

@@ -43,24 +43,6 @@ internal fn numbers_with(route: Route, operations: [Operation]) -> List<Operatio
   operations.filter(operation => operation.route == route).map(operation => operation.number)
 }
 
-// How far a group's parts have got. They've had each operation up to `after`, apart from the added
-// ones, which they've `missed`.
-pub data Progress { after: OperationNumber, missed: List<OperationNumber> = [] }
-
-pub fn progress_after(operations: [Operation], after: OperationNumber) -> Progress {
-  claim result == rules.progress_after(operations, after)
-
-  missed = operations.filter(operation => operation.route == :added and operation.number <= after)
-  Progress { after, missed: missed.map(operation => operation.number) }
-}
-
-// Any other operation counts as ahead of the parts, even if they have to go back for it.
-pub fn Progress.has_had(self, number: OperationNumber) -> Bool {
-  claim result == rules.has_had(self, number)
-
-  number <= @after and not @missed.has(number)
-}
-
 pub type RunCount = Int where it >= 0
 
 // How many extra runs of an operation each part gets.
@@ -106,24 +88,11 @@ internal fn raise_to(edit most: List<ExtraRuns>, asked: [ExtraRuns]) {
   }
 }
 
-// Whether parts that have been through operation `after` are hard.
-internal fn is_hardened(operations: [Operation], after: OperationNumber) -> Bool {
-  operations.any(operation => operation.kind == :harden and operation.number <= after)
-}
-
-// Whether this is a soft operation and the parts are still soft, so that it can run any number of
-// times.
-internal fn cuts_soft(
-  operations: [Operation],
-  number: OperationNumber,
-  after: OperationNumber,
-) -> Bool {
-  operations.any(operation => operation.number == number and operation.kind == :soft)
-    and not is_hardened(operations, after)
-}
-
-// The latest hardening that parts have had once they've been through operation `after`.
+// The latest hardening that parts have had once they've been through operation `after`. It's none
+// while they're soft.
 internal fn latest_hardening(operations: [Operation], after: OperationNumber) -> OperationNumber? {
+  claim rules.is_latest_hardening(result, operations, after)
+
   hardenings = operations.filter(each => each.kind == :harden and each.number <= after)
   hardenings.map(each => each.number).max()
 }
@@ -136,16 +105,4 @@ internal fn Operation.is_ruled_out(self, hardening: OperationNumber?) -> Bool {
     :harden => true
     :hard | :finish => hardening is some(number) and @number < number
   }
-}
-
-// One extra run of each operation that can have one, for parts that have been through `after`.
-internal fn one_run_each(operations: [Operation], after: OperationNumber) -> List<ExtraRuns> {
-  proved require rules.has_distinct_numbers(operations)
-
-  claim rules.has_one_run_each(result, operations, after)
-
-  hardening = latest_hardening(operations, after)
-  operations
-    .filter(operation => not operation.is_ruled_out(hardening))
-    .map(operation => ExtraRuns { operation: operation.number, runs: 1 })
 }

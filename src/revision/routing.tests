@@ -1,6 +1,7 @@
 import ./samples
 
 test "parts are hard from the hardening step on" {
-  expect not is_hardened(samples.operations(), samples.drill)
-  expect is_hardened(samples.operations(), each(samples.harden, samples.inspect))
+  expect latest_hardening(samples.operations, samples.drill) is none
+  expect latest_hardening(samples.operations, each(samples.harden, samples.inspect))
+    == samples.harden
 }

@@ -2,7 +2,8 @@
 // that one slip can't change both.
 
 import ./drawing { Cut, Dimension, Range, Toleranced }
-import ./routing { ExtraRuns, Operation, OperationNumber, Progress, Route }
+import ./routing { ExtraRuns, Operation, OperationNumber, Route }
+import ./staging { Stage }
 
 // Lengths are counted here in the units of Mm's last place.
 spec fn smallest(size: Toleranced) -> Int { size.nominal.units + size.lower.units }
@@ -46,35 +47,31 @@ pub spec fn without(route: Route, dimension: Dimension, operations: [Operation])
   Dimension { ..dimension, cuts }
 }
 
-pub spec fn progress_after(operations: [Operation], after: OperationNumber) -> Progress {
-  claim result.after == after
+// The added operations whose place the parts have passed.
+pub spec fn missed_additions(operations: [Operation], after: Int) -> [OperationNumber] {
   claim every number: OperationNumber {
-    result.missed.has(number) == (number <= after and has_route(number, :added, operations))
+    result.has(number) == (number <= after and has_route(number, :added, operations))
   }
 
   missed = operations.filter(operation => operation.route == :added and operation.number <= after)
-  Progress { after, missed: missed.map(operation => operation.number) }
-}
-
-pub spec fn misses_only_additions(progress: Progress, operations: [Operation]) -> Bool {
-  every number in progress.missed { has_route(number, :added, operations) }
+  missed.map(operation => operation.number)
 }
 
 // An operation that the parts haven't had is ahead of them, wherever its place is.
-pub spec fn has_had(progress: Progress, number: OperationNumber) -> Bool {
-  number <= progress.after and not progress.missed.has(number)
+pub spec fn has_had(stage: Stage, number: OperationNumber) -> Bool {
+  number <= stage.after and not stage.missed.has(number)
 }
 
 // The parts have had both of these cuts, in this order.
-pub spec fn was_followed_by(rougher: Cut, finer: Cut, progress: Progress) -> Bool {
+pub spec fn was_followed_by(rougher: Cut, finer: Cut, stage: Stage) -> Bool {
   rougher.operation < finer.operation
-    and has_had(progress, rougher.operation)
-    and has_had(progress, finer.operation)
+    and has_had(stage, rougher.operation)
+    and has_had(stage, finer.operation)
 }
 
 // Each of its cuts is still ahead, or is run again.
-pub spec fn gets_every_cut(dimension: Dimension, progress: Progress, extra: [Cut]) -> Bool {
-  every cut in dimension.cuts { not has_had(progress, cut.operation) or extra.has(cut) }
+pub spec fn gets_every_cut(dimension: Dimension, stage: Stage, extra: [Cut]) -> Bool {
+  every cut in dimension.cuts { not has_had(stage, cut.operation) or extra.has(cut) }
 }
 
 // The size that a dimension's cuts were planned for. An added hole's are for the new drawing.
@@ -88,12 +85,12 @@ pub spec fn as_planned(dimension: Dimension, operations: [Operation]) -> Dimensi
 }
 
 // Unmeasured parts are the size that their latest cut left, or else that of the blank.
-pub spec fn is_size_after(size: Range?, dimension: Dimension, progress: Progress) -> Bool {
+pub spec fn is_size_after(size: Range?, dimension: Dimension, stage: Stage) -> Bool {
   if is_added_hole(dimension) {
     return size is some(solid) and solid.min == 0 and solid.max == 0
   }
 
-  cut = dimension.cuts.last_where(each => has_had(progress, each.operation)) else {
+  cut = dimension.cuts.last_where(each => has_had(stage, each.operation)) else {
     if dimension.kind == :position { return size is none }
     return size is some(blank) and blank.min == dimension.blank and blank.max == dimension.blank
   }
@@ -126,13 +123,13 @@ pub spec fn needs_no_metal_back(dimension: Dimension, sizes: Range?) -> Bool {
 pub spec fn can_be_finished(
   dimension: Dimension,
   sizes: Range?,
-  progress: Progress,
+  stage: Stage,
   extra: [Cut],
   allowed: [ExtraRuns],
 ) -> Bool {
-  size = sizes else return gets_every_cut(dimension, progress, extra)
-  ahead = dimension.cuts.filter(cut => not has_had(progress, cut.operation))
-  least = least_removal(dimension, progress)
+  size = sizes else return gets_every_cut(dimension, stage, extra)
+  ahead = dimension.cuts.filter(cut => not has_had(stage, cut.operation))
+  least = least_removal(dimension, stage)
   most = ahead.sum(cut => cut.max_removal else 0).units + removal(extra, allowed)
   has_no_limit =
     ahead.any(cut => cut.max_removal is none) or extra.any(cut => cut.max_removal is none)
@@ -141,7 +138,7 @@ pub spec fn can_be_finished(
 
   // No part has had any of an added hole's cuts, and it takes them all.
   if is_added_hole(dimension) {
-    return size.max.units + least <= high and gets_every_cut(dimension, progress, extra)
+    return size.max.units + least <= high and gets_every_cut(dimension, stage, extra)
   }
 
   match dimension.kind {
@@ -152,25 +149,25 @@ pub spec fn can_be_finished(
 }
 
 // What the cuts ahead have to take off to clean up.
-pub spec fn least_removal(dimension: Dimension, progress: Progress) -> Int {
+pub spec fn least_removal(dimension: Dimension, stage: Stage) -> Int {
   is_dropped_hole = dimension.kind == :inner and largest(dimension.revised) == 0
-  ahead = dimension.cuts.filter(cut => not has_had(progress, cut.operation))
+  ahead = dimension.cuts.filter(cut => not has_had(stage, cut.operation))
   if is_dropped_hole { 0 } else { ahead.sum(cut => cut.min_stock).units }
 }
 
 // The leanest part has too little metal for the new drawing, once the cuts ahead have cleaned up.
-pub spec fn lacks_metal(dimension: Dimension, sizes: Range?, progress: Progress) -> Bool {
+pub spec fn lacks_metal(dimension: Dimension, sizes: Range?, stage: Stage) -> Bool {
   size = sizes else return false
   match dimension.kind {
-    :outer => size.min.units - least_removal(dimension, progress) < smallest(dimension.revised)
-    :inner => size.max.units + least_removal(dimension, progress) > largest(dimension.revised)
+    :outer => size.min.units - least_removal(dimension, stage) < smallest(dimension.revised)
+    :inner => size.max.units + least_removal(dimension, stage) > largest(dimension.revised)
     :position => false
   }
 }
 
 // One run of each cut ahead can't take enough off the fullest part.
-pub spec fn is_too_full(dimension: Dimension, size: Range, progress: Progress) -> Bool {
-  ahead = dimension.cuts.filter(cut => not has_had(progress, cut.operation))
+pub spec fn is_too_full(dimension: Dimension, size: Range, stage: Stage) -> Bool {
+  ahead = dimension.cuts.filter(cut => not has_had(stage, cut.operation))
   most = ahead.sum(cut => cut.max_removal else 0).units
   not ahead.any(cut => cut.max_removal is none) and match dimension.kind {
     :outer => size.max.units - most > largest(dimension.revised)
@@ -180,10 +177,12 @@ pub spec fn is_too_full(dimension: Dimension, size: Range, progress: Progress) -
 }
 
 // The parts are still soft, and a soft cut can take metal off this dimension.
-pub spec fn can_be_cut_soft(dimension: Dimension, operations: [Operation], after: Int) -> Bool {
+pub spec fn can_be_cut_soft(dimension: Dimension, stage: Stage) -> Bool {
   dimension.kind != :position
-    and not is_hard(operations, after)
-    and any cut in dimension.cuts { cut.max_removal != 0 and is_soft(cut.operation, operations) }
+    and not is_hard(stage.operations, stage.after)
+    and any cut in dimension.cuts {
+      cut.max_removal != 0 and is_soft(cut.operation, stage.operations)
+    }
 }
 
 pub spec fn is_soft(number: Int, operations: [Operation]) -> Bool {
@@ -192,6 +191,17 @@ pub spec fn is_soft(number: Int, operations: [Operation]) -> Bool {
 
 pub spec fn is_hard(operations: [Operation], after: Int) -> Bool {
   any earlier in operations { earlier.number <= after and earlier.kind == :harden }
+}
+
+pub spec fn is_latest_hardening(
+  latest: OperationNumber?,
+  operations: [Operation],
+  after: Int,
+) -> Bool {
+  number = latest else return not is_hard(operations, after)
+  number <= after
+    and (any each in operations { each.kind == :harden and each.number == number })
+    and not any later in operations { later.kind == :harden and number < later.number <= after }
 }
 
 // What these runs of the cuts can take off, leaving out the cuts that have no limit.
@@ -215,28 +225,30 @@ pub spec fn is_ruled_out(operation: Operation, operations: [Operation], after: I
 }
 
 // The added operations that parts can no longer get.
-pub spec fn ruled_out_additions(operations: [Operation], after: Int) -> [Operation] {
-  operations.filter(each => each.route == :added and is_ruled_out(each, operations, after))
+pub spec fn ruled_out_additions(stage: Stage) -> [Operation] {
+  stage.operations.filter(
+    each => each.route == :added and is_ruled_out(each, stage.operations, stage.after)
+  )
 }
 
 // The parts have passed one of its cuts, and can't go back for it.
-pub spec fn has_missed_a_cut(dimension: Dimension, operations: [Operation], after: Int) -> Bool {
+pub spec fn has_missed_a_cut(dimension: Dimension, stage: Stage) -> Bool {
   any cut in dimension.cuts {
-    cut.operation <= after and not is_allowed(cut.operation, operations, after)
+    cut.operation <= stage.after and not is_allowed(cut.operation, stage)
   }
 }
 
-pub spec fn is_allowed(number: Int, operations: [Operation], after: Int) -> Bool {
-  every operation in operations {
-    if operation.number == number { not is_ruled_out(operation, operations, after) }
+pub spec fn is_allowed(number: Int, stage: Stage) -> Bool {
+  every operation in stage.operations {
+    if operation.number == number { not is_ruled_out(operation, stage.operations, stage.after) }
   }
 }
 
 // An operation that's ruled out gets no extra run, and only a soft one gets a second.
-pub spec fn are_allowed(extra_runs: [ExtraRuns], operations: [Operation], after: Int) -> Bool {
-  every operation in operations {
+pub spec fn are_allowed(extra_runs: [ExtraRuns], stage: Stage) -> Bool {
+  every operation in stage.operations {
     runs = runs_at(extra_runs, operation.number)
-    if is_ruled_out(operation, operations, after) {
+    if is_ruled_out(operation, stage.operations, stage.after) {
       runs == 0
     } else {
       runs <= 1 or operation.kind == :soft
@@ -300,19 +312,19 @@ pub spec fn is_permitted(
   extra: [Cut],
   dimension: Dimension,
   allowed: [ExtraRuns],
-  progress: Progress,
+  stage: Stage,
 ) -> Bool {
   (every cut in extra {
     dimension.cuts.has(cut) and runs_at(allowed, cut.operation) > 0
   })
     and has_each_once(extra)
-    and repeats_finer_cuts(extra, dimension.cuts, progress)
+    and repeats_finer_cuts(extra, dimension.cuts, stage)
 }
 
-pub spec fn repeats_finer_cuts(extra: [Cut], cuts: [Cut], progress: Progress) -> Bool {
+pub spec fn repeats_finer_cuts(extra: [Cut], cuts: [Cut], stage: Stage) -> Bool {
   every rougher in extra {
     every finer in cuts {
-      if was_followed_by(rougher, finer, progress) { extra.has(finer) }
+      if was_followed_by(rougher, finer, stage) { extra.has(finer) }
     }
   }
 }
@@ -322,54 +334,41 @@ pub spec fn is_lost(
   dimension: Dimension,
   size: Range?,
   allowed: [ExtraRuns],
-  progress: Progress,
+  stage: Stage,
 ) -> Bool {
   every extra: List<Cut> {
-    if is_permitted(extra, dimension, allowed, progress) {
-      not can_be_finished(dimension, size, progress, extra, allowed)
+    if is_permitted(extra, dimension, allowed, stage) {
+      not can_be_finished(dimension, size, stage, extra, allowed)
     }
   }
 }
 
 // No extra runs that the shop may make would save it, however many the soft ones are.
-pub spec fn is_beyond_saving(
-  dimension: Dimension,
-  size: Range?,
-  operations: [Operation],
-  progress: Progress,
-) -> Bool {
+pub spec fn is_beyond_saving(dimension: Dimension, size: Range?, stage: Stage) -> Bool {
   every allowed: List<ExtraRuns> {
-    if are_allowed(allowed, operations, progress.after) {
-      is_lost(dimension, size, allowed, progress)
-    }
+    if are_allowed(allowed, stage) { is_lost(dimension, size, allowed, stage) }
   }
 }
 
 // Its dropped cuts turn scrap into a recut or a fit, or a recut into a fit.
-pub spec fn gains_by_dropped_cuts(
-  dimension: Dimension,
-  size: Range?,
-  operations: [Operation],
-  progress: Progress,
-) -> Bool {
-  skipping = without(:dropped, dimension, operations)
-  (is_beyond_saving(skipping, size, operations, progress)
-      and not is_beyond_saving(dimension, size, operations, progress))
-    or (can_be_finished(dimension, size, progress, [], [])
-      and not can_be_finished(skipping, size, progress, [], []))
+pub spec fn gains_by_dropped_cuts(dimension: Dimension, size: Range?, stage: Stage) -> Bool {
+  skipping = without(:dropped, dimension, stage.operations)
+  (is_beyond_saving(skipping, size, stage) and not is_beyond_saving(dimension, size, stage))
+    or (can_be_finished(dimension, size, stage, [], [])
+      and not can_be_finished(skipping, size, stage, [], []))
 }
 
 // Leaving out any one of these cuts would skip a finer cut, or leave too much metal.
 pub spec fn needs_every_cut(
   dimension: Dimension,
   size: Range?,
-  progress: Progress,
+  stage: Stage,
   extra: [Cut],
   allowed: [ExtraRuns],
 ) -> Bool {
   every at in 0..extra.size {
-    not repeats_finer_cuts(extra.without(at), dimension.cuts, progress)
-      or not can_be_finished(dimension, size, progress, extra.without(at), allowed)
+    not repeats_finer_cuts(extra.without(at), dimension.cuts, stage)
+      or not can_be_finished(dimension, size, stage, extra.without(at), allowed)
   }
 }
 

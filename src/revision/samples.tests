@@ -2,7 +2,8 @@
 
 import ./drawing { Cut, Deviation, Dimension, Length, Mm, Range, Toleranced }
 import ./job { Group, Job }
-import ./routing { Cost, Operation, OperationNumber, Process, Progress, Route, Time }
+import ./routing { Cost, Operation, OperationNumber, Process, Route, Time }
+import ./staging { Stage }
 
 pub const saw = 10
 pub const turn = 20
@@ -11,16 +12,14 @@ pub const harden = 40
 pub const grind = 50
 pub const inspect = 60
 
-pub fn operations() -> List<Operation> {
-  [
-    operation(saw, "Saw", :soft, 1.50, 2, 10, 10),
-    operation(turn, "Turn", :soft, 12, 8, 60, 45),
-    operation(drill, "Drill", :soft, 4, 3, 30, 20),
-    operation(harden, "Harden", :harden, 3, 0, 80, 0),
-    operation(grind, "Grind", :hard, 9, 6, 50, 30),
-    operation(inspect, "Inspect", :finish, 2, 1.5, 0, 0),
-  ]
-}
+pub const operations: List<Operation> = [
+  operation(saw, "Saw", :soft, 1.50, 2, 10, 10),
+  operation(turn, "Turn", :soft, 12, 8, 60, 45),
+  operation(drill, "Drill", :soft, 4, 3, 30, 20),
+  operation(harden, "Harden", :harden, 3, 0, 80, 0),
+  operation(grind, "Grind", :hard, 9, 6, 50, 30),
+  operation(inspect, "Inspect", :finish, 2, 1.5, 0, 0),
+]
 
 fn operation(
   number: OperationNumber,
@@ -34,7 +33,7 @@ fn operation(
   Operation { number, name, kind, part_cost, part_minutes, setup_cost, setup_minutes }
 }
 
-pub fn past(after: OperationNumber) -> Progress { Progress { after } }
+pub fn past(after: OperationNumber) -> Stage { Stage(operations, after) }
 
 pub fn size(nominal: Length, upper: Deviation, lower: Deviation) -> Toleranced {
   Toleranced { nominal, upper, lower }
@@ -73,7 +72,7 @@ pub fn pitch(revised: Toleranced) -> Dimension {
 pub fn shaft() -> Job {
   Job {
     blank_cost: 7,
-    operations: operations(),
+    operations,
     dimensions: [journal(size(40, 0, -0.016)), bore(size(10, 0.1, 0)), pitch(size(25, 0.1, -0.1))],
     groups: [
       Group { after: saw, good: 30 },

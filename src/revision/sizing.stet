@@ -3,8 +3,8 @@
 
 import ./drawing { Dimension, Range }
 import ./fit
-import ./routing { ExtraRuns, Operation, OperationNumber, Progress }
 import ./rules
+import ./staging { Stage }
 
 // One of the job's dimensions, as a group's good parts have it.
 pub data SizedDimension {
@@ -19,46 +19,38 @@ pub spec fn size_of(
   dimension: Dimension,
   dimensions: [Dimension],
   measured: Map<Text, Range>,
-  progress: Progress,
+  stage: Stage,
 ) -> Range? {
   if rules.locates_added_hole(dimension, dimensions) { return none }
-  if measured.get(dimension.name) is some(size) { size } else { dimension.size_after(progress) }
+  if measured.get(dimension.name) is some(size) { size } else { dimension.size_after(stage) }
 }
 
 // A dimension uses its dropped cuts exactly if it gains by them. But one that's lost for too much
 // metal without them, though a soft cut could take some off, is judged with them, and so never
 // blamed for that.
-pub spec fn sized(
-  dimension: Dimension,
-  size: Range?,
-  operations: [Operation],
-  progress: Progress,
-) -> SizedDimension {
-  claim if rules.is_planned(dimension, operations) { rules.is_planned(result.in_use, operations) }
+pub spec fn sized(dimension: Dimension, size: Range?, stage: Stage) -> SizedDimension {
+  claim if rules.is_planned(dimension, stage.operations) {
+    rules.is_planned(result.in_use, stage.operations)
+  }
 
-  claim is_no_worse(result, dimension, operations, progress)
-  claim is_no_worse(result, rules.without(:dropped, dimension, operations), operations, progress)
+  claim is_no_worse(result, dimension, stage)
+  claim is_no_worse(result, rules.without(:dropped, dimension, stage.operations), stage)
 
-  skipping = rules.without(:dropped, dimension, operations)
-  keeps = rules.gains_by_dropped_cuts(dimension, size, operations, progress)
-    or (rules.is_beyond_saving(skipping, size, operations, progress)
-      and not rules.lacks_metal(skipping, size, progress)
-      and rules.can_be_cut_soft(dimension, operations, progress.after))
+  skipping = rules.without(:dropped, dimension, stage.operations)
+  keeps = rules.gains_by_dropped_cuts(dimension, size, stage)
+    or (rules.is_beyond_saving(skipping, size, stage)
+      and not rules.lacks_metal(skipping, size, stage)
+      and rules.can_be_cut_soft(dimension, stage))
   SizedDimension { listed: dimension, in_use: if keeps { dimension } else { skipping }, size }
 }
 
 // It fits if `other` would, and is lost only if that would be too.
-spec fn is_no_worse(
-  dimension: SizedDimension,
-  other: Dimension,
-  operations: [Operation],
-  progress: Progress,
-) -> Bool {
+spec fn is_no_worse(dimension: SizedDimension, other: Dimension, stage: Stage) -> Bool {
   SizedDimension { in_use, size, .. } = dimension
-  (rules.can_be_finished(in_use, size, progress, [], [])
-      or not rules.can_be_finished(other, size, progress, [], []))
-    and (rules.is_beyond_saving(other, size, operations, progress)
-      or not rules.is_beyond_saving(in_use, size, operations, progress))
+  (rules.can_be_finished(in_use, size, stage, [], [])
+      or not rules.can_be_finished(other, size, stage, [], []))
+    and (rules.is_beyond_saving(other, size, stage)
+      or not rules.is_beyond_saving(in_use, size, stage))
 }
 
 // The names of the added holes are passed in, since they're the same for every group.
@@ -66,29 +58,17 @@ internal fn size_each(
   dimensions: [Dimension],
   added_holes: Set<Text>,
   measured: Map<Text, Range>,
-  operations: [Operation],
-  once: [ExtraRuns],
-  progress: Progress,
+  stage: Stage,
 ) -> List<SizedDimension> {
-  proved require rules.has_distinct_numbers(operations)
-  proved require every dimension in dimensions { rules.is_planned(dimension, operations) }
-  proved require rules.has_one_run_each(once, operations, progress.after)
+  proved require every dimension in dimensions { rules.is_planned(dimension, stage.operations) }
   proved require rules.are_added_holes(added_holes, dimensions)
 
   claim result == dimensions.map(each => {
-    sized(each, size_of(each, dimensions, measured, progress), operations, progress)
+    sized(each, size_of(each, dimensions, measured, stage), stage)
   })
 
-  dropped = routing.numbers_with(:dropped, operations)
   dimensions.map(each => {
-    choose_cuts(
-      each,
-      current_size(each, added_holes, measured, progress),
-      dropped,
-      operations,
-      once,
-      progress,
-    )
+    choose_cuts(each, current_size(each, added_holes, measured, stage), stage)
   })
 }
 
@@ -96,49 +76,36 @@ fn current_size(
   dimension: Dimension,
   added_holes: Set<Text>,
   measured: Map<Text, Range>,
-  progress: Progress,
+  stage: Stage,
 ) -> Range? {
   if dimension.hole is some(hole) and added_holes.has(hole) { return none }
-  if measured.get(dimension.name) is some(size) { size } else { dimension.size_after(progress) }
+  if measured.get(dimension.name) is some(size) { size } else { dimension.size_after(stage) }
 }
 
-fn choose_cuts(
-  listed: Dimension,
-  size: Range?,
-  dropped: [OperationNumber],
-  operations: [Operation],
-  once: [ExtraRuns],
-  progress: Progress,
-) -> SizedDimension {
-  proved require rules.has_distinct_numbers(operations) and rules.is_planned(listed, operations)
-  proved require rules.has_one_run_each(once, operations, progress.after)
-  proved require every number: OperationNumber {
-    dropped.has(number) == rules.has_route(number, :dropped, operations)
-  }
+fn choose_cuts(listed: Dimension, size: Range?, stage: Stage) -> SizedDimension {
+  proved require rules.is_planned(listed, stage.operations)
 
-  claim result == sized(listed, size, operations, progress)
+  claim result == sized(listed, size, stage)
 
-  skipping = listed.without_cuts_at(dropped)
+  skipping = listed.without_cuts_at(stage.dropped)
   if skipping.cuts == listed.cuts { return SizedDimension { listed, in_use: skipping, size } }
 
-  kept = fit.need(listed, size, operations, once, progress)
-  keeps = match fit.need(skipping, size, operations, once, progress) {
+  kept = fit.need(listed, size, stage)
+  keeps = match fit.need(skipping, size, stage) {
     :fits => false
     :runs(_) => kept is :fits
     // Soft parts are never scrapped for too much metal. If a dropped soft cut can't save them, it's
     // because they lack stock, so that has to be the reason that's given.
-    :scrap(reason) => kept is not :scrap(_)
-      or (reason != :too_little_metal and can_cut_soft(listed, operations, progress))
+    :scrap(reason) =>
+      kept is not :scrap(_) or (reason != :too_little_metal and can_cut_soft(listed, stage))
   }
 
   SizedDimension { listed, in_use: if keeps { listed } else { skipping }, size }
 }
 
-fn can_cut_soft(dimension: Dimension, operations: [Operation], progress: Progress) -> Bool {
-  claim result == rules.can_be_cut_soft(dimension, operations, progress.after)
+fn can_cut_soft(dimension: Dimension, stage: Stage) -> Bool {
+  claim result == rules.can_be_cut_soft(dimension, stage)
 
   dimension.kind != :position
-    and dimension.cuts.any(
-      cut => cut.max_removal != 0 and routing.cuts_soft(operations, cut.operation, progress.after)
-    )
+    and dimension.cuts.any(cut => cut.max_removal != 0 and stage.cuts_soft(cut.operation))
 }

@@ -6,10 +6,11 @@ import json { Json }
 import ./drawing { Cut, Dimension, Mm, Range }
 import ./fit { Reason }
 import ./reworking
-import ./routing { ExtraRuns, Operation, OperationNumber, Progress }
+import ./routing { ExtraRuns, OperationNumber }
 import ./rules
 import ./sizing { SizedDimension }
 import ./soundness { are_planned, are_real, fits_as_planned, is_beyond_saving, is_sound_decision }
+import ./staging { Stage }
 
 // A dimension that doesn't fit as it is. An added hole and its position have a size of 0.
 pub data Misfit { dimension: Text, size: Range, wanted: Range }
@@ -44,23 +45,15 @@ pub Verdict is Json { tag = :member("is") }
 // A verdict, and the dropped operations that the parts go through all the same.
 pub data Decision { verdict: Verdict, keeps: List<OperationNumber> }
 
-internal fn decide(
-  dimensions: [SizedDimension],
-  operations: [Operation],
-  once: [ExtraRuns],
-  progress: Progress,
-) -> Decision {
-  proved require rules.has_distinct_numbers(operations)
-  proved require are_planned(dimensions, operations)
-  proved require rules.has_one_run_each(once, operations, progress.after)
-  proved require rules.misses_only_additions(progress, operations)
+internal fn decide(dimensions: [SizedDimension], stage: Stage) -> Decision {
+  proved require are_planned(dimensions, stage.operations)
 
-  claim is_sound_decision(result, dimensions, operations, progress)
+  claim is_sound_decision(result, dimensions, stage)
 
-  if reworking.try_to_save(dimensions, operations, once, progress) is some(verdict) {
-    Decision { verdict, keeps: kept_operations(verdict, dimensions, operations, progress) }
+  if reworking.try_to_save(dimensions, stage) is some(verdict) {
+    Decision { verdict, keeps: kept_operations(verdict, dimensions, stage) }
   } else {
-    Decision { verdict: :scrap(scrap_of(dimensions, operations, once, progress)), keeps: [] }
+    Decision { verdict: :scrap(scrap_of(dimensions, stage)), keeps: [] }
   }
 }
 
@@ -68,56 +61,44 @@ internal fn decide(
 fn kept_operations(
   verdict: Verdict,
   dimensions: [SizedDimension],
-  operations: [Operation],
-  progress: Progress,
+  stage: Stage,
 ) -> List<OperationNumber> {
-  routing.numbers_with(:dropped, operations).filter(number => {
-    is_run =
-      number > progress.after or (verdict is :rework(rework) and rework.operations.has(number))
+  stage.dropped.filter(number => {
+    is_run = number > stage.after or (verdict is :rework(rework) and rework.operations.has(number))
     is_run
       and dimensions.any(dimension => dimension.in_use.cuts.any(cut => cut.operation == number))
   })
 }
 
-internal fn ruled_out(operations: [Operation], after: OperationNumber) -> List<RuledOut> {
+internal fn ruled_out(stage: Stage) -> List<RuledOut> {
   claim result.map(each => each.operation)
-    == rules.ruled_out_additions(operations, after).map(each => each.number)
+    == rules.ruled_out_additions(stage).map(each => each.number)
 
-  hardening = routing.latest_hardening(operations, after)
-  operations
-    .filter(each => each.route == :added and each.is_ruled_out(hardening))
+  stage.operations
+    .filter(each => each.route == :added and each.is_ruled_out(stage.hardening))
     .map(each => RuledOut { operation: each.number, name: each.name })
 }
 
 // Says why parts that no rework can save are scrap.
-fn scrap_of(
-  dimensions: [SizedDimension],
-  operations: [Operation],
-  once: [ExtraRuns],
-  progress: Progress,
-) -> Scrap {
-  proved require rules.has_distinct_numbers(operations)
-  proved require are_planned(dimensions, operations)
-  proved require rules.has_one_run_each(once, operations, progress.after)
+fn scrap_of(dimensions: [SizedDimension], stage: Stage) -> Scrap {
+  proved require are_planned(dimensions, stage.operations)
 
   claim result.ruled_out.map(each => each.operation)
-    == rules.ruled_out_additions(operations, progress.after).map(each => each.number)
-  claim are_real(result.faults, dimensions, operations, progress)
+    == rules.ruled_out_additions(stage).map(each => each.number)
+  claim are_real(result.faults, dimensions, stage)
   claim every dimension in dimensions {
-    if is_beyond_saving(dimension, operations, progress) {
-      not result.faults.is_empty() and not fits_as_planned(dimension, progress)
+    if is_beyond_saving(dimension, stage) {
+      not result.faults.is_empty() and not fits_as_planned(dimension, stage)
     }
   }
 
-  dropped = routing.numbers_with(:dropped, operations)
-  too_late = ruled_out(operations, progress.after)
+  too_late = ruled_out(stage)
   var faults = List<Fault>(), is_worth_measuring = too_late.is_empty()
   for dimension in dimensions {
-    :scrap(reason) =
-      fit.need(dimension.in_use, dimension.size, operations, once, progress) else continue
+    :scrap(reason) = fit.need(dimension.in_use, dimension.size, stage) else continue
     var fault = Fault { misfit: misfit_of(dimension), reason }
     if reason == :too_little_metal {
-      fault.stock_needed = fit.stock_needed_ahead(dimension.in_use, progress)
+      fault.stock_needed = fit.stock_needed_ahead(dimension.in_use, stage)
     }
 
     faults.push(fault)
@@ -126,8 +107,8 @@ fn scrap_of(
     // them. What can't be measured yet has one size or none, and so has no luckier part.
     SizedDimension { listed, size, .. } = dimension
     is_worth_measuring = is_worth_measuring
-      and (fit.can_save_some(listed, size, once, progress)
-        or fit.can_save_some(listed.without_cuts_at(dropped), size, once, progress))
+      and (fit.can_save_some(listed, size, stage)
+        or fit.can_save_some(listed.without_cuts_at(stage.dropped), size, stage))
   }
 
   Scrap { faults, is_worth_measuring, ruled_out: too_late }

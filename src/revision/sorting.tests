@@ -30,7 +30,7 @@ test "a finishing step is repeated only if it was done, and comes after the recu
   expect decided(dimensions, grind) == "rework, 1 of 50"
   expect decided(dimensions, inspect) == "rework, 1 of 50, 1 of 60"
 
-  var operations = samples.operations()
+  var operations = samples.operations
   operations[2].kind = :finish
   expect decided(dimensions, grind, [], operations) == "rework, 1 of 50"
 }

@@ -7,6 +7,7 @@ import ./routing { OperationNumber }
 import ./samples
 import ./sizing
 import ./sorting { Verdict }
+import ./staging { Stage }
 
 // As in "usable", "rework, back for 25, 2 of 30" or "scrap, no 25 Mill, bore hardened". Scrap is
 // spelled "measure" if it comes with the hint that measuring may save some.
@@ -34,14 +35,13 @@ pub fn decided(
   dimensions: [Dimension],
   after: OperationNumber,
   sizes: [(Text, Range)] = [],
-  operations: List<routing.Operation> = samples.operations(),
+  operations: List<routing.Operation> = samples.operations,
 ) -> Text {
   measured = Map.of_pairs(sizes)
   added_holes = drawing.added_holes(dimensions)
-  once = routing.one_run_each(operations, after)
-  progress = samples.past(after)
-  sized = sizing.size_each(dimensions, added_holes, measured, operations, once, progress)
-  outcome(sorting.decide(sized, operations, once, progress).verdict)
+  stage = Stage(operations, after)
+  sized = sizing.size_each(dimensions, added_holes, measured, stage)
+  outcome(sorting.decide(sized, stage).verdict)
 }
 
 // What becomes of each group, as in "usable, keep 50; rework, 1 of 30".
