@@ -143,79 +143,89 @@ fn check_operations(operations: [Operation]) {
 fn check_dimension(dimension: Dimension, operations: [Operation], place: Str) {
   claim if succeeds { can_be_made(dimension, operations) }
 
-  last = dimension.cuts.last() else fail Invalid { place, mistake: :no_cuts }
-  if last.leaves != 0 { fail Invalid { place, mistake: :unfinished } }
+  // Its stock was planned for the old route, unless it's an added hole, which has no old plan.
+  unplanned: List<OperationNumber> = if dimension.is_added_hole() {
+    []
+  } else {
+    routing.numbers_with(:added, operations)
+  }
 
-  added = routing.numbers_with(:added, operations)
-  planned = if dimension.is_added_hole() { dimension } else { dimension.without_cuts_at(added) }
-  check_plan(planned, operations, place)
-  check_cuts(dimension, operations, place)
+  mistake = ending_mistake(dimension.cuts, unplanned) else size_mistake(dimension)
+  if mistake is some(found) { fail Invalid { place, mistake: found } }
+
+  check_cuts(dimension, unplanned, operations, place)
 }
 
-// The dimension has only the cuts that its sizes were planned for, which may be none.
-fn check_plan(dimension: Dimension, operations: [Operation], place: Str) {
-  claim if succeeds {
-    rules.makes_planned_size(dimension) and rules.has_exact_zeros(dimension)
-  }
+// The last cut finishes the new drawing, and the last planned one finished the old, so neither can
+// leave stock.
+fn ending_mistake(cuts: [Cut], unplanned: [OperationNumber]) -> Mistake? {
+  last = cuts.last() else return :no_cuts
+  last_planned = cuts.last_where(cut => not unplanned.has(cut.operation)) else last
+  if last.leaves != 0 or last_planned.leaves != 0 { :unfinished } else { none }
+}
 
-  if dimension.cuts.last() is some(last) and last.leaves != 0 {
-    fail Invalid { place, mistake: :unfinished }
-  }
-
+fn size_mistake(dimension: Dimension) -> Mistake? {
   if dimension.kind == :position {
-    if dimension.blank != 0 { fail Invalid { place, mistake: :stock_on_position } }
-  } else if dimension.before.limits().min < 0 or dimension.revised.limits().min < 0 {
-    fail Invalid { place, mistake: :negative_size }
+    return if dimension.blank != 0 { :stock_on_position } else { none }
   }
 
-  if dimension.kind == :inner
-      and (is_toleranced_zero(dimension.before) or is_toleranced_zero(dimension.revised)) {
-    fail Invalid { place, mistake: :toleranced_zero }
-  }
-
-  var previous = 0, size = Range { min: dimension.blank, max: dimension.blank }
-  for at, cut in dimension.cuts {
-    invariant size
-      == if at == 0 {
-        Range { min: dimension.blank, max: dimension.blank }
-      } else {
-        dimension.size_left_by(dimension.cuts[at - 1])
-      }
-
-    mistake =
-      cut_mistake(dimension, cut, previous, operations) else stock_mistake(dimension, cut, size)
-    if mistake is some(found) { fail invalid_cut(place, cut, found) }
-
-    previous = cut.operation
-    size = dimension.size_left_by(cut)
-  }
+  sizes = [dimension.before, dimension.revised]
+  if sizes.any(size => size.limits().min < 0) { return :negative_size }
+  if dimension.kind == :inner and sizes.any(is_toleranced_zero) { :toleranced_zero } else { none }
 }
 
 fn is_toleranced_zero(size: Toleranced) -> Bool {
   size.nominal == 0 and (size.upper != 0 or size.lower != 0)
 }
 
-// An added cut has no part in making the old drawing, but has to make sense as any cut does.
-fn check_cuts(dimension: Dimension, operations: [Operation], place: Str) {
-  claim if succeeds { rules.is_planned(dimension, operations) }
+// Every cut has to be in order and make sense by itself. The planned ones also have to make their
+// sizes without the others. A mistake in that plan is reported first, so any other is held back.
+fn check_cuts(
+  dimension: Dimension,
+  unplanned: [OperationNumber],
+  operations: [Operation],
+  place: Str,
+) {
+  spec plan = Dimension {
+    ..dimension,
+    cuts: dimension.cuts.filter(cut => not unplanned.has(cut.operation)),
+  }
 
-  var previous = 0
+  claim if succeeds { rules.is_planned(dimension, operations) }
+  claim if succeeds and dimension.kind != :position {
+    every at in 0..plan.cuts.size { rules.can_cut(plan, at) }
+  }
+
+  var previous: Cut? = none, previous_planned: Cut? = none, held_back: Invalid? = none
   for cut in dimension.cuts {
-    if cut_mistake(dimension, cut, previous, operations) is some(found) {
-      fail invalid_cut(place, cut, found)
+    own_mistake = cut_mistake(dimension, cut, operations)
+    if not unplanned.has(cut.operation) {
+      mistake = order_mistake(previous_planned, cut)
+        else own_mistake
+        else stock_mistake(dimension, previous_planned, cut)
+      if mistake is some(found) { fail invalid_cut(place, cut, found) }
+      previous_planned = cut
     }
 
-    previous = cut.operation
+    if held_back is none and (order_mistake(previous, cut) else own_mistake) is some(found) {
+      held_back = invalid_cut(place, cut, found)
+    }
+
+    previous = cut
   }
+
+  if held_back is some(invalid) { fail invalid }
 }
 
 fn invalid_cut(place: Str, cut: Cut, mistake: Mistake) -> Invalid {
   Invalid { place: "{place}, operation {cut.operation}", mistake }
 }
 
-fn cut_mistake(dimension: Dimension, cut: Cut, previous: Int, operations: [Operation]) -> Mistake? {
-  if cut.operation <= previous { return :out_of_order }
+fn order_mistake(previous: Cut?, cut: Cut) -> Mistake? {
+  if cut.operation <= (try previous).operation { :out_of_order } else { none }
+}
 
+fn cut_mistake(dimension: Dimension, cut: Cut, operations: [Operation]) -> Mistake? {
   operation =
     operations.first_where(each => each.number == cut.operation) else return :unknown_operation
   if operation.kind is :harden | :finish { return :not_a_cut }
@@ -230,7 +240,9 @@ fn cut_mistake(dimension: Dimension, cut: Cut, previous: Int, operations: [Opera
 
 // A cut has to be able to make its planned size from the size that it's given. Otherwise, the
 // customer would be charged for a fault in the shop's own plan.
-fn stock_mistake(dimension: Dimension, cut: Cut, size: Range) -> Mistake? {
+fn stock_mistake(dimension: Dimension, previous: Cut?, cut: Cut) -> Mistake? {
+  blank = Range { min: dimension.blank, max: dimension.blank }
+  size = if previous is some(earlier) { dimension.size_left_by(earlier) } else { blank }
   stock = try fit.stock_between(dimension.kind, size, dimension.size_left_by(cut))
   if cut.max_removal is some(most) and stock.excess > most { return :too_much_stock }
   if stock.spare < cut.min_stock { :too_little_stock } else { none }
