@@ -28,6 +28,7 @@ pub data Job {
 
 pub Job is Json
 
+// Why a job is refused. `measured_early` is only for an added hole or its position.
 pub table Mistake      | text: Str {
   out_of_order         | "operation numbers have to rise"
   soft_after_hardening | "a soft operation can't follow hardening"
@@ -98,24 +99,32 @@ pub spec fn has_good_sizes(group: Group, job: Job) -> Bool {
   }
 }
 
+// A job's dimensions, by their names.
+type ByName = Map<Str, read Dimension>
+
+spec fn is_index_of(by_name: ByName, dimensions: [Dimension]) -> Bool {
+  (every dimension in dimensions { by_name.get(dimension.name) == dimension })
+    and every name, dimension in by_name { dimension.name == name and dimensions.has(dimension) }
+}
+
 // Fails with the first mistake that it finds.
 pub fn Job.check(self) fails Invalid {
   claim if succeeds { is_consistent(self) }
 
   check_operations(@operations)
 
-  var names = Set<Text>()
+  var by_name = ByName()
   for dimension in @dimensions {
     place = "dimension {dimension.name}"
-    if names.has(dimension.name) { fail Invalid { place, mistake: :repeated_name } }
-    names.add(dimension.name)
+    if by_name.has(dimension.name) { fail Invalid { place, mistake: :repeated_name } }
+    by_name[dimension.name] = dimension
     check_dimension(dimension, @operations, place)
   }
 
-  check_holes(@dimensions)
-  check_routes(@dimensions, @operations)
-  check_first_cuts(@dimensions)
-  for at, group in @groups { @check_group(group, "group {at + 1}") }
+  check_holes(@dimensions, by_name)
+  check_routes(@dimensions, by_name, @operations)
+  check_first_cuts(@dimensions, by_name)
+  for at, group in @groups { @check_group(group, by_name, "group {at + 1}") }
 }
 
 fn check_operations(operations: [Operation]) {
@@ -248,23 +257,28 @@ fn stock_mistake(dimension: Dimension, previous: Cut?, cut: Cut) -> Mistake? {
   if stock.spare < cut.min_stock { :too_little_stock } else { none }
 }
 
-fn check_holes(dimensions: [Dimension]) {
+// Returns none if it names no hole, or one that the job lacks.
+fn hole_of(position: Dimension, by_name: ByName) -> read Dimension? {
+  by_name.get(try position.hole)
+}
+
+fn check_holes(dimensions: [Dimension], by_name: ByName) {
+  proved require is_index_of(by_name, dimensions)
+
   claim if succeeds { rules.locates_only_holes(dimensions) }
 
-  inner = Set.of(dimensions.filter(each => each.kind == :inner).map(each => each.name))
   for dimension in dimensions {
-    hole = dimension.hole else continue
-    place = "dimension {dimension.name}, hole {hole}"
+    name = dimension.hole else continue
+    place = "dimension {dimension.name}, hole {name}"
     if dimension.kind != :position { fail Invalid { place, mistake: :not_a_position } }
-    if inner.has(hole) { continue }
 
-    is_known = dimensions.any(each => each.name == hole)
-    fail Invalid { place, mistake: if is_known { :not_a_hole } else { :unknown_dimension } }
+    hole = hole_of(dimension, by_name) else fail Invalid { place, mistake: :unknown_dimension }
+    if hole.kind != :inner { fail Invalid { place, mistake: :not_a_hole } }
   }
 }
 
-fn check_routes(dimensions: [Dimension], operations: [Operation]) {
-  proved require rules.has_distinct_names(dimensions) and rules.locates_only_holes(dimensions)
+fn check_routes(dimensions: [Dimension], by_name: ByName, operations: [Operation]) {
+  proved require is_index_of(by_name, dimensions)
   proved require every dimension in dimensions { rules.is_rising(dimension.cuts) }
 
   claim if succeeds { rules.drops_no_new_cut(dimensions, operations) }
@@ -274,15 +288,9 @@ fn check_routes(dimensions: [Dimension], operations: [Operation]) {
   dropped = routing.numbers_with(:dropped, operations)
   for dimension in dimensions {
     if dimension.cuts.any(cut => added.has(cut.operation) or dropped.has(cut.operation)) {
-      check_route(dimension, feature_of(dimension, dimensions), added, dropped)
+      check_route(dimension, hole_of(dimension, by_name) else dimension, added, dropped)
     }
   }
-}
-
-// The hole that a position names, or else the dimension itself.
-fn feature_of(dimension: Dimension, dimensions: [Dimension]) -> read Dimension {
-  hole = dimension.hole else return dimension
-  dimensions.first_where(each => each.name == hole) else panic("the holes have been checked")
 }
 
 // A dimension is on the drawings that its feature is on.
@@ -327,25 +335,22 @@ fn check_route(
 
 // Cutting a hole fixes where it is. A position that listed only later cuts would still seem free to
 // move. No started part has an added hole, so its position may be cut at any time.
-fn check_first_cuts(dimensions: [Dimension]) {
-  proved require rules.has_distinct_names(dimensions)
+fn check_first_cuts(dimensions: [Dimension], by_name: ByName) {
+  proved require is_index_of(by_name, dimensions)
   proved require every dimension in dimensions { not dimension.cuts.is_empty() }
 
   claim if succeeds { rules.places_holes_in_time(dimensions) }
 
-  holes = dimensions.filter(each => not each.is_added_hole())
-  first_cuts = Map.of(holes, hole => (hole.name, hole.cuts[0].operation))
   for position in dimensions {
-    if position.hole is some(hole)
-        and first_cuts.get(hole) is some(first)
-        and position.cuts[0].operation > first {
+    hole = hole_of(position, by_name) else continue
+    if position.cuts[0].operation > hole.cuts[0].operation and not hole.is_added_hole() {
       fail invalid_cut("dimension {position.name}", position.cuts[0], :position_too_late)
     }
   }
 }
 
-fn Job.check_group(self, group: Group, place: Str) {
-  proved require rules.has_distinct_names(@dimensions) and rules.locates_only_holes(@dimensions)
+fn Job.check_group(self, group: Group, by_name: ByName, place: Str) {
+  proved require is_index_of(by_name, @dimensions)
 
   claim if succeeds { has_good_sizes(group, self) }
 
@@ -355,7 +360,7 @@ fn Job.check_group(self, group: Group, place: Str) {
 
   added = routing.numbers_with(:added, @operations)
   for name, size in group.measured {
-    mistake = @measurement_mistake(name, size, group.after, added) else continue
+    mistake = @measurement_mistake(name, size, group.after, added, by_name) else continue
     fail Invalid { place: "{place}, measured {name}", mistake }
   }
 }
@@ -366,8 +371,9 @@ fn Job.measurement_mistake(
   size: Range,
   after: OperationNumber,
   added: [OperationNumber],
+  by_name: ByName,
 ) -> Mistake? {
-  proved require rules.has_distinct_names(@dimensions) and rules.locates_only_holes(@dimensions)
+  proved require is_index_of(by_name, @dimensions)
   proved require every number: OperationNumber {
     added.has(number) == rules.has_route(number, :added, @operations)
   }
@@ -378,12 +384,16 @@ fn Job.measurement_mistake(
     }
   }
 
-  dimension = @dimensions.first_where(each => each.name == name) else return :unknown_dimension
+  dimension = by_name.get(name) else return :unknown_dimension
   if dimension.is_finished(after, added) {
     return if size.is_within(dimension.before.limits()) { none } else { :measured_reject }
   }
 
-  if feature_of(dimension, @dimensions).is_added_hole() { return :measured_early }
+  // Despite its words, this mistake is only for an added hole or its position, which no started
+  // part has. Any other size can be measured between its cuts.
+  feature = hole_of(dimension, by_name) else dimension
+  if feature.is_added_hole() { return :measured_early }
+
   if not dimension.is_begun(after, added) { return :measured_uncut }
   if dimension.kind == :position { return none }
   if size.min < 0 { return :negative_size }

@@ -68,6 +68,10 @@ internal fn check(
     prove on_new_route == rules.without(:dropped, dimension, stage.operations)
     is_too_full =
       fit.is_too_full(unrevised, size, stage) and fit.is_too_full(on_new_route, size, stage)
+
+    // A size that's too full for both drawings often meets one of the first two arms as well. Those
+    // come first because they say more: what the old drawing needed, and what would be charged for.
+    // The third catches the rest, where the oversize could cost the customer a credit or new parts.
     mistake: Mistake = match fit.need(unrevised, size, stage) {
       :runs(_) if is_recut(dimension, verdict) => :measured_rework
       // Even usable parts are charged for an added operation.
