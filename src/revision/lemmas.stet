@@ -3,7 +3,7 @@
 import ./drawing { Cut, Dimension, Range }
 import ./job { Group, Job, has_good_sizes, is_consistent }
 import ./off_plan
-import ./revision { dimensions_of, size_in, stage_of }
+import ./promises { dimensions_of, size_in, stage_of }
 import ./routing { ExtraRuns }
 import ./rules
 import ./sizing { SizedDimension }

@@ -5,7 +5,8 @@ import ./job { Count, Group, Job }
 import ./lemmas
 import ./off_plan
 import ./pricing { Line }
-import ./revision { dimensions_of, size_in, sized_in, stage_of }
+import ./promises { dimensions_of, size_in, sized_in, stage_of }
+import ./revision
 import ./routing { Operation }
 import ./rules
 import ./sorting
@@ -24,10 +25,10 @@ pub fn rejects_are_free(job: Job, at: Size, rejects: Count) -> Bool {
 
   // Both prices are of the same good parts. Without these steps, the search is long.
   prove every index in 0..job.groups.size {
-    revision.decision_on(first.groups[index]) == revision.decision_on(second.groups[index])
+    promises.decision_on(first.groups[index]) == promises.decision_on(second.groups[index])
   }
 
-  prove revision.good_parts(job, first) == revision.good_parts(other, second)
+  prove promises.good_parts(job, first) == promises.good_parts(other, second)
   first.price.total == second.price.total
     and first.price.minutes == second.price.minutes
     and first.price.lines.map(billed) == second.price.lines.map(billed)
@@ -49,7 +50,7 @@ pub proof fn added_is_charged_once(job: Job, added: Operation) {
   }
 
   if revision.quote(job) returns quote {
-    lots = revision.good_parts(job, quote)
+    lots = promises.good_parts(job, quote)
     pricing.added_is_listed(quote.price.lines, lots, job.unstarted, job.operations, added)
   }
 }
