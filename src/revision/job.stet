@@ -195,18 +195,17 @@ fn check_cuts(
   operations: [Operation],
   place: Str,
 ) {
-  spec plan = Dimension {
-    ..dimension,
-    cuts: dimension.cuts.filter(cut => not unplanned.has(cut.operation)),
-  }
-
   claim if succeeds { rules.is_planned(dimension, operations) }
-  claim if succeeds and dimension.kind != :position {
-    every at in 0..plan.cuts.size { rules.can_cut(plan, at) }
+  claim if succeeds {
+    can_make_each_cut(planned_part(dimension, dimension.cuts, unplanned))
   }
 
   var previous: Cut? = none, previous_planned: Cut? = none, held_back: Invalid? = none
-  for cut in dimension.cuts {
+  for at, cut in dimension.cuts {
+    spec so_far = planned_part(dimension, dimension.cuts[..at], unplanned)
+
+    invariant previous_planned == so_far.cuts.last() and can_make_each_cut(so_far)
+
     own_mistake = cut_mistake(dimension, cut, operations)
     if not unplanned.has(cut.operation) {
       mistake = order_mistake(previous_planned, cut)
@@ -224,6 +223,14 @@ fn check_cuts(
   }
 
   if held_back is some(invalid) { fail invalid }
+}
+
+spec fn planned_part(dimension: Dimension, cuts: [Cut], unplanned: [OperationNumber]) -> Dimension {
+  Dimension { ..dimension, cuts: cuts.filter(cut => not unplanned.has(cut.operation)) }
+}
+
+spec fn can_make_each_cut(dimension: Dimension) -> Bool {
+  dimension.kind == :position or every at in 0..dimension.cuts.size { rules.can_cut(dimension, at) }
 }
 
 fn invalid_cut(place: Str, cut: Cut, mistake: Mistake) -> Invalid {
@@ -278,7 +285,7 @@ fn check_holes(dimensions: [Dimension], by_name: ByName) {
 }
 
 fn check_routes(dimensions: [Dimension], by_name: ByName, operations: [Operation]) {
-  proved require is_index_of(by_name, dimensions)
+  proved require is_index_of(by_name, dimensions) and rules.locates_only_holes(dimensions)
   proved require every dimension in dimensions { rules.is_rising(dimension.cuts) }
 
   claim if succeeds { rules.drops_no_new_cut(dimensions, operations) }
@@ -350,7 +357,7 @@ fn check_first_cuts(dimensions: [Dimension], by_name: ByName) {
 }
 
 fn Job.check_group(self, group: Group, by_name: ByName, place: Str) {
-  proved require is_index_of(by_name, @dimensions)
+  proved require is_index_of(by_name, @dimensions) and rules.locates_only_holes(@dimensions)
 
   claim if succeeds { has_good_sizes(group, self) }
 
@@ -373,7 +380,7 @@ fn Job.measurement_mistake(
   added: [OperationNumber],
   by_name: ByName,
 ) -> Mistake? {
-  proved require is_index_of(by_name, @dimensions)
+  proved require is_index_of(by_name, @dimensions) and rules.locates_only_holes(@dimensions)
   proved require every number: OperationNumber {
     added.has(number) == rules.has_route(number, :added, @operations)
   }

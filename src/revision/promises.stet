@@ -37,11 +37,24 @@ spec fn is_counted_once(group: Group, sorted: SortedGroup) -> Bool {
 // is scrapped that rework could save. Nor does the customer pay for a measured size that was
 // already wrong for the old drawing.
 pub spec fn sorts_fairly(job: Job, group: Group, decision: Decision) -> Bool {
+  opaque
+
   require rules.has_distinct_numbers(job.operations)
 
   stage = stage_of(job, group)
   soundness.is_sound_decision(decision, dimensions_of(job, group), stage)
     and off_plan.charges_no_fault(decision.verdict, job.dimensions, group.measured, stage)
+}
+
+// A group's counts, and the other groups, have no say in its verdict.
+pub spec fn is_decided_alone(job: Job, group: Group, decision: Decision) -> Bool {
+  opaque
+
+  require rules.has_distinct_numbers(job.operations)
+
+  dimensions = dimensions_of(job, group)
+  soundness.are_planned(dimensions, job.operations)
+    and decision == sorting.decide(dimensions, stage_of(job, group))
 }
 
 // The price and its lines are those of the good parts alone.

@@ -3,13 +3,11 @@
 import ./drawing { Dimension, Mm, Range }
 import ./job { Count, Group, Job }
 import ./lemmas
-import ./off_plan
 import ./pricing { Line }
 import ./promises { dimensions_of, size_in, sized_in, stage_of }
 import ./revision
 import ./routing { Operation }
 import ./rules
-import ./sorting
 import ./soundness
 
 // However many rejects a group has, the customer is charged and credited the same.
@@ -70,9 +68,17 @@ pub proof fn added_is_run(job: Job, group: Group, at: Size, added: Operation) {
     }
   }
 
-  ruled_out = rules.ruled_out_additions(stage_of(job, group))
-  prove can_run or ruled_out.has(added)
-  prove can_run or ruled_out.map(each => each.number).has(added.number)
+  if revision.quote(job) returns quote {
+    prove promises.sorts_fairly(job, group, promises.decision_on(quote.groups[at]))
+    prove soundness.is_sound_verdict(
+      quote.groups[at].verdict,
+      dimensions_of(job, group),
+      stage_of(job, group),
+    )
+    ruled_out = rules.ruled_out_additions(stage_of(job, group))
+    prove can_run or ruled_out.has(added)
+    prove can_run or ruled_out.map(each => each.number).has(added.number)
+  }
 }
 
 // Whatever a rework sends parts through, again or for the first time, comes after every hardening
@@ -92,10 +98,18 @@ pub proof fn hardened_never_go_back(job: Job, group: Group, at: Size, hardening:
     }
   }
 
-  ruled_out = rules.ruled_out_additions(stage_of(job, group))
-  prove every operation in job.operations {
-    if operation.number < hardening.number and operation.route == :added {
-      ruled_out.has(operation)
+  if revision.quote(job) returns quote {
+    prove promises.sorts_fairly(job, group, promises.decision_on(quote.groups[at]))
+    prove soundness.is_sound_verdict(
+      quote.groups[at].verdict,
+      dimensions_of(job, group),
+      stage_of(job, group),
+    )
+    ruled_out = rules.ruled_out_additions(stage_of(job, group))
+    prove every operation in job.operations {
+      if operation.number < hardening.number and operation.route == :added {
+        ruled_out.has(operation)
+      }
     }
   }
 }
@@ -250,6 +264,7 @@ pub proof fn measured_can_be_finished(
 pub proof fn oversize_is_free(job: Job, group: Group, at: Size, dimension: Dimension, size: Range) {
   require at < job.groups.size and identical(job.groups[at], group)
   require job.dimensions.has(dimension) and group.measured.get(dimension.name) == size
+  require rules.has_distinct_numbers(job.operations)  // as in every job that gets a quote
 
   spec stage = stage_of(job, group)
 
@@ -276,7 +291,7 @@ pub proof fn oversize_is_free(job: Job, group: Group, at: Size, dimension: Dimen
       prove rules.lacks_metal(sized.in_use, size, stage)
     } else {
       prove rules.can_be_finished(on_new_route, size, stage, [], [])
-      prove rules.are_allowed([], stage_of(job, group))
+      prove rules.are_allowed([], stage)
       prove not rules.is_lost(on_new_route, size, [], stage)
       prove sized.in_use == on_new_route
     }

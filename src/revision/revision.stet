@@ -9,7 +9,7 @@ import ./fit
 import ./job { Count, Group, Invalid, Job, is_consistent }
 import ./off_plan
 import ./pricing { Lot, Price, TooLarge }
-import ./promises { decision_on, dimensions_of, sorts_fairly, stage_of }
+import ./promises { dimensions_of, is_decided_alone, sorts_fairly }
 import ./routing { OperationNumber }
 import ./rules
 import ./sizing
@@ -53,13 +53,9 @@ pub fn quote(job: Job) -> Quote fails Invalid | TooLarge {
   claim if succeeds { promises.keeps_usable_free(job, result) }
   claim if succeeds { promises.replaces_all_scrap(job, result) }
   claim if succeeds {
-    every at, group in job.groups { sorts_fairly(job, group, decision_on(result.groups[at])) }
-  }
-
-  // A group's counts, and the other groups, have no say in its verdict.
-  claim if succeeds {
     every at, group in job.groups {
-      decision_on(result.groups[at]) == decide(dimensions_of(job, group), stage_of(job, group))
+      decision = promises.decision_on(result.groups[at])
+      sorts_fairly(job, group, decision) and is_decided_alone(job, group, decision)
     }
   }
 
@@ -69,11 +65,7 @@ pub fn quote(job: Job) -> Quote fails Invalid | TooLarge {
   started = job.groups.sum(group => i128(group.good) + i128(group.rejects))
   if started + job.unstarted > Int.max_value() { fail TooLarge {} }
 
-  added_holes = drawing.added_holes(job.dimensions)
-  lots = List.filled_by(job.groups.size, at => {
-    good_lot(job, job.groups[at], added_holes, "group {at + 1}")
-  })
-
+  lots = good_lots(job)
   price = pricing.price(lots, job.unstarted, job.operations, job.blank_cost)
   groups = List.filled_by(lots.size, at => with_rejects(lots[at], job.groups[at].rejects))
   proof if lots.all(lot => lot.verdict is :usable)
@@ -102,24 +94,30 @@ pub fn quote(job: Job) -> Quote fails Invalid | TooLarge {
   }
 }
 
-// Decides what becomes of a group's good parts. Fails if that would charge for the shop's fault.
-fn good_lot(job: Job, group: Group, added_holes: Set<Text>, place: Str) -> Lot {
+// Decides what becomes of each group's good parts. Fails if that would charge for the shop's fault.
+fn good_lots(job: Job) -> List<Lot> {
   proved require rules.has_distinct_numbers(job.operations)
   proved require every dimension in job.dimensions { rules.is_planned(dimension, job.operations) }
-  proved require rules.are_added_holes(added_holes, job.dimensions)
 
-  claim if succeeds { result.after == group.after and result.good == group.good }
   claim if succeeds {
-    decision = Decision { verdict: result.verdict, keeps: result.keeps }
-    sorts_fairly(job, group, decision)
-      and decision == decide(dimensions_of(job, group), stage_of(job, group))
+    result.size == job.groups.size
+      and every at, lot in result { is_lot_of(job, job.groups[at], lot) }
   }
 
-  stage = Stage(job.operations, group.after)
-  dimensions = sizing.size_each(job.dimensions, added_holes, group.measured, stage)
-  Decision { verdict, keeps } = decide(dimensions, stage)
-  off_plan.check(verdict, job.dimensions, group.measured, stage, place)
-  Lot { after: group.after, good: group.good, verdict, keeps }
+  added_holes = drawing.added_holes(job.dimensions)
+  var lots = List<Lot>()
+  for at, group in job.groups {
+    invariant lots.size == at and every done, lot in lots { is_lot_of(job, job.groups[done], lot) }
+
+    stage = Stage(job.operations, group.after)
+    dimensions = sizing.size_each(job.dimensions, added_holes, group.measured, stage)
+    prove dimensions == dimensions_of(job, group)
+    Decision { verdict, keeps } = decide(dimensions, stage)
+    off_plan.check(verdict, job.dimensions, group.measured, stage, "group {at + 1}")
+    lots.push(Lot { after: group.after, good: group.good, verdict, keeps })
+  }
+
+  lots
 }
 
 fn with_rejects(lot: Lot, rejects: Count) -> SortedGroup {
@@ -130,6 +128,16 @@ fn with_rejects(lot: Lot, rejects: Count) -> SortedGroup {
   }
 
   SortedGroup { after: lot.after, parts, rejects, verdict: lot.verdict, keeps: lot.keeps }
+}
+
+spec fn is_lot_of(job: Job, group: Group, lot: Lot) -> Bool {
+  require rules.has_distinct_numbers(job.operations)
+
+  decision = Decision { verdict: lot.verdict, keeps: lot.keeps }
+  lot.after == group.after
+    and lot.good == group.good
+    and sorts_fairly(job, group, decision)
+    and is_decided_alone(job, group, decision)
 }
 
 proof fn scrap_adds_up(groups: [Group], lots: [Lot], sorted: [SortedGroup]) {

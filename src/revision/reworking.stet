@@ -225,15 +225,20 @@ fn extra_operations(recuts: [Recut], stage: Stage) -> List<OperationNumber> {
 
   cutting = recuts.flat_map(recut => recut.cuts.map(cut => cut.operation))
   undoing = cutting + stage.missed
-  stage.operations
-    .filter(operation => {
-      is_undone = operation.kind == :finish
-        and operation.route == :both
-        and operation.number <= stage.after
-        and undoing.any(number => number < operation.number)
-      is_undone or cutting.has(operation.number)
-    })
-    .map(operation => operation.number)
+  repeated = stage.operations.filter(operation => {
+    is_undone = operation.kind == :finish
+      and operation.route == :both
+      and operation.number <= stage.after
+      and undoing.any(number => number < operation.number)
+    is_undone or cutting.has(operation.number)
+  })
+
+  prove every operation in repeated { stage.operations.has(operation) }
+  prove every operation in repeated {
+    cutting.has(operation.number) or soundness.is_undone_by(recuts, operation, stage)
+  }
+
+  repeated.map(operation => operation.number)
 }
 
 // The rest of this file is only for the proofs above.

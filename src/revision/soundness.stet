@@ -247,7 +247,7 @@ pub spec fn runs_nothing_else(numbers: [OperationNumber], recuts: [Recut], stage
 
 // A finishing step that the parts have had is undone by a cut, or an added operation, that comes
 // before it. That doesn't matter if the step is dropped.
-spec fn is_undone_by(recuts: [Recut], operation: Operation, stage: Stage) -> Bool {
+pub spec fn is_undone_by(recuts: [Recut], operation: Operation, stage: Stage) -> Bool {
   follows_a_cut = any recut in recuts {
     any cut in recut.cuts { cut.operation < operation.number }
   }
