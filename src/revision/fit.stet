@@ -137,8 +137,6 @@ internal fn judge(dimension: Dimension, size: Range?, allowed: [ExtraRuns], stag
   if options.sum(cut => reach(cut, allowed, left)) >= left {
     extra = needed_cuts(options, allowed, stage, left).reversed()
     proof reach_decides(extra, allowed, left)
-    prove removes(extra, allowed, left)
-    prove rules.can_be_finished(dimension, size, stage, extra, allowed)
     prove rules.repeats_finer_cuts(extra, options, stage)
     prove rules.is_permitted(extra, dimension, allowed, stage)
     prove every at in 0..extra.size {

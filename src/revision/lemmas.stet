@@ -117,7 +117,6 @@ internal proof fn stays_usable(verdict: Verdict, job: Job, group: Group) {
       is_blameless(dimension, size_in(job, group, dimension), verdict, stage)
     } by {
       filter_all(dimension.cuts, cut => not rules.has_route(cut.operation, :added, job.operations))
-      prove not rules.locates_added_hole(dimension, job.dimensions)
       if group.measured.get(dimension.name) is some(size)
           and not rules.is_finished(dimension, job.operations, group.after) {
         prove rules.unrevised(dimension, job.operations)

@@ -99,7 +99,6 @@ pub proof fn hardened_never_go_back(job: Job, group: Group, at: Size, hardening:
   }
 
   if revision.quote(job) returns quote {
-    prove promises.sorts_fairly(job, group, promises.decision_on(quote.groups[at]))
     prove soundness.is_sound_verdict(
       quote.groups[at].verdict,
       dimensions_of(job, group),
@@ -248,7 +247,6 @@ pub proof fn measured_can_be_finished(
 
   if revision.quote(job) returns quote {
     sized = sized_in(job, group, dimension)
-    prove sized.size == group.measured.get(dimension.name)
     lemmas.each_size_is_finished(
       quote.groups[at].verdict,
       sized,

@@ -233,7 +233,6 @@ fn extra_operations(recuts: [Recut], stage: Stage) -> List<OperationNumber> {
     is_undone or cutting.has(operation.number)
   })
 
-  prove every operation in repeated { stage.operations.has(operation) }
   prove every operation in repeated {
     cutting.has(operation.number) or soundness.is_undone_by(recuts, operation, stage)
   }
