@@ -22,7 +22,7 @@ pub type Fit =
 // What a dimension asks of a rework, before the group's other dimensions have a say.
 internal type Need = fits | runs(List<ExtraRuns>) | scrap(Reason)
 
-// `once` has one run of each operation that the parts can go through again.
+// Tries one extra run of each cut that isn't ruled out, and then more runs of a soft one.
 internal fn need(dimension: Dimension, size: Range?, stage: Stage) -> Need {
   proved require rules.is_planned(dimension, stage.operations)
 

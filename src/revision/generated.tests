@@ -1,10 +1,7 @@
 // Quotes the generated jobs of sketches.tests, and compares the answers with those of model.tests.
 
-import ./drawing
-import ./fit
 import ./job { Group, Invalid, Job }
 import ./model
-import ./pricing
 import ./report
 import ./revision
 import ./routing { Route }

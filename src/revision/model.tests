@@ -6,8 +6,6 @@ import ./drawing { Cut, Dimension, Mm, Range, Toleranced }
 import ./fit { Reason }
 import ./job { Group, Job, Mistake }
 import ./pricing { Line, Price }
-import ./report
-import ./revision
 import ./routing { Euros, Minutes, Route }
 import ./sorting { Misfit }
 

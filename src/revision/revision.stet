@@ -14,7 +14,6 @@ import ./routing { OperationNumber }
 import ./rules
 import ./sizing
 import ./sorting { Decision, Verdict, decide }
-import ./soundness
 import ./staging { Stage }
 
 // Scrap includes the parts that were already rejects.

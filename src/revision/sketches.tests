@@ -2,14 +2,9 @@
 // lengths are small whole numbers, so that limits often meet.
 
 import ./drawing { Cut, Dimension, Feature, Mm, Range, Toleranced }
-import ./fit
 import ./job { Group, Job }
 import ./model { largest, smallest }
-import ./pricing
-import ./report
-import ./revision
 import ./routing { Cost, Operation, Process, Route, Time }
-import ./sorting
 
 pub type Small = Int where 0 <= it <= 3
 type Shift = Int where -9 <= it <= 3
