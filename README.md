@@ -1,46 +1,87 @@
 # Drawing changed mid-batch
 
-A library that prices a customer's drawing revision for parts that are already in production. It
-sorts each group of parts into usable, rework or scrap, and returns the change quote, the
-replacement quantities and the added machine time. A small command drives it.
+Halfway through an order, a customer sends the machine shop a revised drawing. This library tells
+the estimator what that change costs. It works out which of the started parts are still usable,
+which can be reworked and which are scrap. Then it returns the change quote, the number of
+replacements and the added machine time. A small command drives it.
 
-## The command
+## An example
+
+[examples/shaft.json](examples/shaft.json) is a *job*: the operations, the old and new drawings, and
+the parts that have been started. This shaft is sawn (operation 10), turned (20), drilled (30),
+hardened (40), ground (50) and inspected (60). The customer has changed three dimensions:
+
+| Dimension | How it's made | Old drawing, in mm | New drawing, in mm | The change |
+|-|-|-|-|-|
+| journal | turned, then ground | 39.984 to 40 | 39.975 to 39.991 | It's a little thinner. |
+| bore | drilled | 10 to 10.1 | 10.05 to 10.15 | It's a little wider. |
+| pitch | drilled | 24.9 to 25.1 | 24.8 to 25.2 | Its tolerance is looser. |
+
+The 68 started parts are in four groups. A *group* is some parts that have got equally far, and it's
+known by the last operation that they've been through. To get the quote, run this in the project's
+folder:
 
     stet build
     tmp/main examples/shaft.json
-    tmp/main --json < examples/shaft.json
 
-The first run prints [examples/shaft.txt](examples/shaft.txt), which gives the reason for each
-group and ends with:
+It prints:
+
+    After  Usable  Rework  Scrap  Of which rejects
+    20         30       0      0                 0
+    30          0      20      1                 1
+    40          0       0     10                 0
+    60          0       5      2                 2
+    Total      30      25     13                 3
+
+    Rework 20 after 30, with an extra run of 30:
+      bore is 10 to 10.1 and must be 10.05 to 10.15: recut at 30
+    Scrap 10 after 40:
+      bore is 10 to 10.1 and must be 10.05 to 10.15: it can't be cut that far after hardening
+      Measuring these parts may save some.
+    Rework 5 after 60, with an extra run of 50, 60:
+      journal is 39.984 to 40 and must be 39.975 to 39.991: recut at 50
+
+    Added work  Reworked  Replacements  Minutes     EUR
+    Blanks                          10            70.00
+    10 Saw             0            10    30.00   25.00
+    20 Turn            0            10   125.00  180.00
+    30 Drill          20            10   110.00  150.00
+    40 Harden          0            10     0.00  110.00
+    50 Grind           5             0    60.00   95.00
+    60 Inspect         5             0     7.50   10.00
 
     Replacements: 10 charged, and 3 free for earlier rejects
     Added machine time: 332.50 minutes
     Change quote: EUR 640.00
 
-It exits with 1 for a job that it refuses, 2 for a wrong option or a file that can't be read, and 3
-if output was lost.
+The looser pitch harms no part, so the journal and the bore decide each group.
 
-## The library
+- **The 30 parts after turning are usable.** They have yet to be drilled and ground, and those
+  operations can simply work to the new drawing.
+- **The 20 good parts after drilling are rework.** Their bores may be as small as 10, but the metal
+  is still soft, so they're drilled again.
+- **The 10 parts after hardening are scrap.** Their bores may be too small as well, and hardened
+  parts can't be drilled. A group is judged by its worst possible part. Some of these bores may
+  already be 10.05 or more, so the quote suggests measuring them.
+- **The 5 good parts after inspection are rework.** The job says that their bores were measured at
+  10.06 to 10.09, which fits. Their journals may be too thick, so they're ground and inspected again.
 
-Add it to your project with `stet add THIS_FOLDER/src/revision shop/revision`. Build a `Job` as a
-record, or read one from JSON:
+The customer pays for the extra runs, and for bringing 10 new blanks as far as the scrapped parts
+had got. Three more parts were already rejects. They stay scrap whatever the new drawing says, and
+the shop replaces them at its own cost.
 
-```stet
-import io
-import json
-import shop/revision
-import shop/revision/job { Job }
+## Running the command
 
-fn main() {
-  quote = revision.quote(json.decode_strict<Job>(io.read_stdin()))
-  Console.print("{quote.parts.scrap} scrap, EUR {quote.price.total}")
-}
-```
+The command reads the job from the file that you name, or else from standard input. With `--json`,
+it prints the quote as JSON:
 
-`quote` fails with `job.Invalid`, which says where the job contradicts itself, or with
-`pricing.TooLarge`. `report.text(quote)` writes the command's report.
+    tmp/main --json < examples/shaft.json
 
-## A job
+It refuses a job that contradicts itself, says where the first mistake is, and exits with 1. It
+exits with 2 for a wrong option or a file that can't be read, and with 3 if the quote couldn't be
+written in full.
+
+## Writing a job
 
 Start from [examples/shaft.json](examples/shaft.json). Lengths are in millimetres with up to four
 places, costs in euros and times in minutes, both with up to two.
@@ -62,11 +103,9 @@ its kind. They get no extra run of it, and can't go back for it if it's added. S
 hardened parts can get has to be numbered after the hardening,** which a `soft` one can't be. A
 hardening that's still ahead rules out nothing.
 
-An operation's `route` is `both` unless it says `added` (new drawing only) or `dropped` (old drawing
-only). See [A changed route](#a-changed-route).
-
 **`dimensions`** each have a `name`, and an `old` and a `new` size, given as `nominal`, `upper` and
-`lower`. (In Stet, those two fields are `before` and `revised`.)
+`lower`. **A nominal size can't be negative, even for a position.** Give a position of -25 ± 0.1 as
+a `nominal` of 0, with an `upper` of -24.9 and a `lower` of -25.1.
 
 - `kind` is `outer` if cutting makes it smaller, `inner` if cutting makes it larger, or `position`
   if it can't be moved once it's cut.
@@ -75,16 +114,6 @@ only). See [A changed route](#a-changed-route).
   `min_stock` that it needs to clean up, and the `max_removal` of one run. A `hard` cut needs that
   limit, and a position has none of the three. On a diameter, they count both sides. A cut with no
   `max_removal` is trusted to take off any amount, so give one for a reamer or the like.
-- A hole that's added or dropped has a size of 0 on the drawing that lacks it. **That 0 can't have a
-  tolerance:** a job is refused if an inner size on either drawing has a `nominal` of 0 and a
-  deviation that isn't 0. An added hole's `cuts` are those that make it on a new part.
-- A position may have `hole`, the name of the `inner` dimension that it locates. If that's an added
-  hole, the position's old size doesn't count, and it takes all of its cuts as the hole does. With
-  any other `hole`, or none, it's taken to have been cut to the old drawing, even at 0. So it can
-  scrap parts if it's an added hole's and doesn't say so, or if the new drawing drops its hole.
-- A job is refused if a position's first cut comes after the first cut of the hole that it names,
-  unless that's an added hole. **This can't be checked for a position with no `hole`,** which is
-  taken to be free to move until its own first cut.
 
 **`groups`** are the started parts. Each gives the last operation that it's been through as
 `after`, how many parts were `good` by the old drawing, and how many more were `rejects`. Good parts
@@ -93,6 +122,22 @@ are taken to lie anywhere in the old tolerance, plus the stock that their last c
 
 **`unstarted`** counts the parts that haven't been begun, and is 0 if it's left out. They're neither
 usable, rework nor scrap.
+
+## How the price is worked out
+
+For each good part that's scrapped, the customer pays for a new blank and the operations that the
+part had been through. There's no margin, VAT or credit for scrap metal. **Parts that can be
+reworked are, even if new ones would be cheaper.**
+
+In the JSON, a rework lists its `operations`, and `extra_runs` gives the `runs` that each part gets
+at each of them. Its recuts say which cuts each dimension uses. A line of the price counts the
+`reworked` parts, and `rework_runs` is all of their runs together. So the line costs
+
+    part_cost × (rework_runs + replacements + planned_runs − saved_runs)
+
+plus one `setup_cost` if any run is charged, and its minutes are worked out in the same way. The
+report shows the extra runs' counts only where there's a second one, as in `Rework 20 after 30, with
+2 extra runs of 20`, and its price then has a column for `Rework runs`.
 
 ## Measured sizes
 
@@ -138,19 +183,10 @@ and a quote never lists the shop's own runs.
   the parts were already lost. They're accepted only if they're usable, and no operation is added.
   Otherwise list them as `rejects`.
 
-## Extra runs in a quote
-
-A rework lists its `operations`, and `extra_runs` gives the `runs` that each part gets at each of
-them. Its recuts say which cuts each dimension uses. A line of the price counts the `reworked`
-parts, and `rework_runs` is all of their runs together. So the line costs
-
-    part_cost × (rework_runs + replacements + planned_runs − saved_runs)
-
-plus one `setup_cost` if any run is charged, and its minutes are worked out in the same way. The
-report shows the extra runs' counts only where there's a second one, as in `Rework 20 after 30, with
-2 extra runs of 20`, and its price then has a column for `Rework runs`.
-
 ## A changed route
+
+A revision may change the *route*, which is the sequence of operations. An operation's `route` is
+`both` unless it says `added` (new drawing only) or `dropped` (old drawing only). To see one, run:
 
     tmp/main examples/rerouted.json
 
@@ -192,6 +228,43 @@ A job is refused if:
 - an added cut comes before one of that dimension's cuts that isn't added, except on an added hole
   or its position;
 - `unstarted` is negative, or `route` is another word.
+
+## Holes and their positions
+
+A hole that's added or dropped has a size of 0 on the drawing that lacks it. **That 0 can't have a
+tolerance:** a job is refused if an inner size on either drawing has a `nominal` of 0 and a
+deviation that isn't 0. An added hole's `cuts` are those that make it on a new part, and a started
+part has to get all of them.
+
+A position may have `hole`, the name of the `inner` dimension that it locates. If that's an added
+hole, the position's old size doesn't count, and it takes all of its cuts as the hole does. With any
+other `hole`, or none, it's taken to have been cut to the old drawing, even at 0. So a position can
+scrap parts if it belongs to an added hole and doesn't say so, or if the new drawing drops its hole.
+
+A job is refused if a position's first cut comes after the first cut of the hole that it names,
+unless that's an added hole. **This can't be checked for a position with no `hole`,** which is taken
+to be free to move until its own first cut.
+
+## Using the library
+
+Add it to your project with `stet add THIS_FOLDER/src/revision shop/revision`. Build a `Job` as a
+record, or read one from JSON:
+
+```stet
+import io
+import json
+import shop/revision
+import shop/revision/job { Job }
+
+fn main() {
+  quote = revision.quote(json.decode_strict<Job>(io.read_stdin()))
+  Console.print("{quote.parts.scrap} scrap, EUR {quote.price.total}")
+}
+```
+
+`quote` fails with `job.Invalid`, which says where the job contradicts itself, or with
+`pricing.TooLarge`. `report.text(quote)` writes the command's report. In Stet, a dimension's `old`
+and `new` are called `before` and `revised`.
 
 ## What's proved
 
@@ -258,25 +331,28 @@ assume that every operation can hold the new tolerance, and that an extra run ne
 All of a group's parts get the same cuts, so splitting a scrapped group may save some, or even all.
 A rework may not be the cheapest one.
 
-The proofs stop at the `Quote` that the library returns. The claims are on `quote` and in
-proved.stet, and the shop's rules that they rely on are in [rules.stet](src/revision/rules.stet).
+The proofs stop at the `Quote` that the library returns. Its claims are spelled out in
+[promises.stet](src/revision/promises.stet), and the rules that follow from them are in
+[proved.stet](src/revision/proved.stet). Both use the terms of
+[soundness.stet](src/revision/soundness.stet) and [rules.stet](src/revision/rules.stet).
+`stet prove --thorough` checks the proofs, and `stet test --thorough --scripts` runs the tests.
 
 ## What's only tested
 
 Generated jobs, some with added and dropped operations, holes and their positions, and measured
 sizes, are compared with a model that tries every size, depth of cut and set of extra cuts, and
-counts runs one by one. It checks the sorting and the price again, and also:
+counts runs one by one. It checks the sorting and the price again, and these rules as well:
 
-- That a consistent job does get a quote, unless it would charge for the shop's own fault, or has a
-  size that's too full for both drawings.
-- Which cuts and operations a rework prefers when several sets would do, and their order. That
-  includes which soft cut is repeated, and that it isn't where one run of each cut is enough.
-- That scrap lists every lost dimension, with the right reason, and the sizes that the quote shows.
-- The hints about measuring and blanks.
-- Each line's name, and its count of reworked parts.
+- A consistent job does get a quote, unless it would charge for the shop's own fault, or has a size
+  that's too full for both drawings.
+- When several sets of cuts and operations would do, a rework has the preferred one, in the right
+  order. It repeats the right soft cut, and doesn't where one run of each cut is enough.
+- Scrap lists every lost dimension with the right reason, and the quote shows the right sizes.
+- The hints about measuring and blanks are given exactly where they apply.
+- Each line has the right name, and the right count of reworked parts.
 
 Examples test why a job is refused, reading and writing JSON, the report and the exit codes. The
 proofs don't ask for a finer cut to be repeated after an added one. A job that would need that is
 refused, which is only tested.
 
-Totals that are too large for 64 bits are checked for as it runs, and refused.
+The library checks on every call that its totals fit in 64 bits, and refuses the job if they don't.
