@@ -64,7 +64,8 @@ The looser pitch harms no part, so the journal and the bore decide each group.
   parts can't be drilled. A group is judged by its worst possible part. Some of these bores may
   already be 10.05 or more, so the quote suggests measuring them.
 - **The 5 good parts after inspection are rework.** The job says that their bores were measured at
-  10.06 to 10.09, which fits. Their journals may be too thick, so they're ground and inspected again.
+  10.06 to 10.09, which fits. Their journals may be too thick, so they're ground and inspected
+  again.
 
 The customer pays for the extra runs, and for bringing 10 new blanks as far as the scrapped parts
 had got. Three more parts were already rejects. They stay scrap whatever the new drawing says, and
@@ -126,8 +127,8 @@ usable, rework nor scrap.
 ## How the price is worked out
 
 For each good part that's scrapped, the customer pays for a new blank and the operations that the
-part had been through. There's no margin, VAT or credit for scrap metal. **Parts that can be
-reworked are, even if new ones would be cheaper.**
+part had been through, unless the revision drops them. There's no margin, VAT or credit for scrap
+metal. **Parts that can be reworked are, even if new ones would be cheaper.**
 
 In the JSON, a rework lists its `operations`, and `extra_runs` gives the `runs` that each part gets
 at each of them. Its recuts say which cuts each dimension uses. A line of the price counts the
